@@ -1,0 +1,15 @@
+# Notes
+
+## Open questions about the spec
+- **Does the budget cover more than the table?** The spec says that the table fits it, so only the table is counted. The items and their positions take the same memory whatever the budget is.
+- **Is the end of a range inside it?** "Between two positions" doesn't say. It isn't, as with a slice.
+- **When is the share chosen?** The spec calls it both "chosen" and "declared". It's declared once for each index, and a sequence can have any number of indexes.
+
+## Rules that must always hold
+1. The value and the count that I'm given for a range are the ones that I'd get by tallying it.
+2. A tie goes to the value that appeared first in the whole sequence, even if another comes first in my range.
+3. The table never takes more bytes than my budget.
+4. The block size is the smallest whose table fits my budget.
+5. No value above the share that I declared is ever missed.
+6. A value at or below that share is never reported, and each one that is comes once, with its true count.
+7. A range that isn't inside the sequence is refused, and is never trimmed to fit.

@@ -1,0 +1,65 @@
+// Where each value occurs in a sequence. Values are known here only by their ids, which are
+// numbered from 0 in the order that the values first appear.
+
+import ./packed { Packed, width_below }
+
+pub type Occurrences {
+  ids: Packed,        // The id at each position.
+  positions: Packed,  // Every position, sorted by id and then by position. Its indexes are "slots".
+  starts: Packed,     // Each id's first slot, and then the number of slots.
+}
+
+// Returns the distinct values, in the order of their ids, and where they occur.
+pub fn index_items<T: Key + Copy>(items: [T]) -> (List<T>, Occurrences) {
+  var counts = Map<T, Int>(), wide_ids = Packed.zeros(items.size, width_below(items.size))
+  for position, item in items {
+    id = counts.position_or_insert(item, 0)
+    counts.value_at(id) += 1
+    wide_ids.set(position, id)
+  }
+
+  var ids = Packed.zeros(items.size, width_below(counts.size))
+  for position in 0..items.size { ids.set(position, wide_ids.get(position)) }
+  (counts.keys(), sort_positions(ids, counts.values()))
+}
+
+// A counting sort, which leaves each id's positions in order.
+fn sort_positions(take ids: Packed, counts: [Int]) -> Occurrences {
+  var starts = Packed.zeros(counts.size + 1, width_below(ids.size + 1))
+  for id, count in counts { starts.set(id + 1, starts.get(id) + count) }
+
+  var positions = Packed.zeros(ids.size, width_below(ids.size)), next_slots = copy starts
+  for position in 0..ids.size {
+    id = ids.get(position)
+    slot = next_slots.get(id)
+    next_slots.set(id, slot + 1)
+    positions.set(slot, position)
+  }
+
+  Occurrences { ids, positions, starts }
+}
+
+pub fn Occurrences.size(self) -> Size { @ids.size }
+
+pub fn Occurrences.id_count(self) -> Size { @starts.size - 1 }
+
+pub inline fn Occurrences.id_at(self, position: Int) -> Size { @ids.get(position) }
+
+// Counts an id in from..to.
+pub fn Occurrences.count(self, id: Size, from: Int, to: Int) -> Size {
+  end = @starts.get(id + 1)
+  first = @first_slot_from(from, @starts.get(id), end)
+  @first_slot_from(to, first, end) - first
+}
+
+// Searches the slots low..high, which belong to one id, for the first that holds this position or a
+// later one. Returns high if there's none.
+fn Occurrences.first_slot_from(self, position: Int, low: Int, high: Int) -> Int {
+  var first = low, last = high
+  while first < last {
+    middle = first + (last - first) / 2
+    if @positions.get(middle) < position { first = middle + 1 } else { last = middle }
+  }
+
+  first
+}

@@ -1,0 +1,40 @@
+// How a sequence is cut into blocks, and how a range falls across them. Items after the last whole
+// block belong to no block.
+
+// The bytes in a table that has one entry for each span of one or more whole blocks.
+pub spec fn table_bytes_for(item_count: Int, block_size: Int, entry_bytes: Int) -> Int {
+  block_count = if block_size >= 1 { item_count / block_size } else { 0 }
+  block_count * (block_count + 1) / 2 * entry_bytes
+}
+
+// There's always an answer, since a block that's longer than the sequence needs no table.
+pub fn smallest_block_size(item_count: Size, entry_bytes: Int, budget: Size) -> Int {
+  require entry_bytes >= 1
+  claim result >= 1 and table_bytes_for(item_count, result, entry_bytes) <= budget
+  claim every smaller in 1..result { table_bytes_for(item_count, smaller, entry_bytes) > budget }
+
+  item_count / (most_blocks(budget / entry_bytes) + 1) + 1
+}
+
+// Returns the most blocks whose spans fit in this many entries.
+fn most_blocks(entries: Size) -> Size {
+  claim result * (result + 1) / 2 <= entries < (result + 1) * (result + 2) / 2
+
+  ((8 * entries + 1).isqrt() - 1) / 2
+}
+
+// The blocks from first up to, but not including, end.
+pub data Span { first: Size, end: Size }
+
+// Returns all the blocks that lie wholly in from..to, or none if no block does.
+pub fn whole_blocks(from: Size, to: Size, block_size: Int) -> Span? {
+  require block_size >= 1
+  claim if result is some(span) { span.first < span.end }
+  claim every block: Size {
+    (result is some(span) and span.first <= block < span.end)
+      == (from <= block * block_size and (block + 1) * block_size <= to)
+  }
+
+  span = Span { first: from.ceil_div(block_size), end: to / block_size }
+  if span.first < span.end { span } else { none }
+}

@@ -6,6 +6,7 @@ import ./packed { Packed, width_below }
 pub type Occurrences {
   ids: Packed,        // The id at each position.
   positions: Packed,  // Every position, sorted by id and then by position. Its indexes are "slots".
+  slots: Packed,      // The slot that holds each position.
   starts: Packed,     // Each id's first slot, and then the number of slots.
 }
 
@@ -29,14 +30,16 @@ fn sort_positions(take ids: Packed, counts: [Int]) -> Occurrences {
   for id, count in counts { starts.set(id + 1, starts.get(id) + count) }
 
   var positions = Packed.zeros(ids.size, width_below(ids.size)), next_slots = copy starts
+  var slots = Packed.zeros(ids.size, width_below(ids.size))
   for position in 0..ids.size {
     id = ids.get(position)
     slot = next_slots.get(id)
     next_slots.set(id, slot + 1)
     positions.set(slot, position)
+    slots.set(position, slot)
   }
 
-  Occurrences { ids, positions, starts }
+  Occurrences { ids, positions, slots, starts }
 }
 
 pub fn Occurrences.size(self) -> Size { @ids.size }
@@ -50,6 +53,31 @@ pub fn Occurrences.count(self, id: Size, from: Int, to: Int) -> Size {
   end = @starts.get(id + 1)
   first = @first_slot_from(from, @starts.get(id), end)
   @first_slot_from(to, first, end) - first
+}
+
+// Counts the value at this position in position..to, if it occurs there at least `needed` times.
+// Finding that it doesn't takes one look at its positions.
+pub inline fn Occurrences.count_onward(self, position: Int, to: Int, needed: Int) -> Size? {
+  require position < to, needed >= 1
+
+  first = @slots.get(position)
+  limit = @starts.get(@id_at(position) + 1)
+  var end = first + needed
+  if end > limit or @positions.get(end - 1) >= to { return none }
+  while end < limit and @positions.get(end) < to { end += 1 }
+  end - first
+}
+
+// The same, for from..=position.
+pub inline fn Occurrences.count_backward(self, position: Int, from: Int, needed: Int) -> Size? {
+  require from <= position, needed >= 1
+
+  end = @slots.get(position) + 1
+  limit = @starts.get(@id_at(position))
+  var first = end - needed
+  if first < limit or @positions.get(first) < from { return none }
+  while first > limit and @positions.get(first - 1) >= from { first -= 1 }
+  end - first
 }
 
 // Searches the slots low..high, which belong to one id, for the first that holds this position or a

@@ -18,6 +18,23 @@ test "every count matches a tally" (items: List<Digit>) {
   }
 }
 
+test "a count from a position is given only if it's large enough" (items: List<Digit>) {
+  (_, occurrences) = index_items(items)
+  for to in 0..=items.size {
+    for from in 0..to {
+      of_first = items[from..to].count(item => item == items[from])
+      expect occurrences.count_onward(from, to, 1) == of_first
+      expect occurrences.count_onward(from, to, of_first) == of_first
+      expect occurrences.count_onward(from, to, of_first + 1) is none
+
+      of_last = items[from..to].count(item => item == items[to - 1])
+      expect occurrences.count_backward(to - 1, from, 1) == of_last
+      expect occurrences.count_backward(to - 1, from, of_last) == of_last
+      expect occurrences.count_backward(to - 1, from, of_last + 1) is none
+    }
+  }
+}
+
 test "sizes on each side of a wider number" {
   size = each(255, 256, 257, 65_535, 65_536, 65_537)
   (_, same) = index_items(List.filled(size, 7))

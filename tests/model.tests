@@ -1,0 +1,55 @@
+// A slow, plain version of the package, written from the spec, and inputs to compare them on.
+
+import random
+import rangemode { Counted }
+
+// Every value in from..to, commonest first, and then in the order of the whole sequence.
+pub fn full_tally(items: [Int], from: Int, to: Int) -> List<Counted<Int>> {
+  var counts = Map<Int, Int>()
+  for item in items { counts[item] = 0 }
+  for item in items[from..to] { counts[item] += 1 }
+  counts
+    .map((value, count) => Counted { value, count })
+    .filter(counted => counted.count > 0)
+    .sorted_by(counted => -counted.count)
+}
+
+// Every list of this size whose items are in 0..value_count.
+pub fn every_list(size: Size, value_count: Int) -> List<List<Int>> {
+  List.filled_by(value_count.pow(size), number => {
+    List.filled_by(size, digit => number / value_count.pow(digit) % value_count)
+  })
+}
+
+pub type Shape = even | skewed | taking_turns | runs | drifting
+
+pub fn shaped_items(shape: Shape, size: Size, value_count: Int, seed: u64) -> List<Int> {
+  var rng = random.new(seed), items = List<Int>()
+  for position in 0..size {
+    items.push(match shape {
+      :even => rng.below(value_count)
+      :skewed => rng.below(rng.below(value_count) + 1)
+      :taking_turns => value_count - position % value_count
+      :runs => if position > 0 and rng.below(20) > 0 {
+        items[position - 1]
+      } else {
+        rng.below(value_count)
+      }
+      :drifting => position * value_count / size + rng.below(4)
+    })
+  }
+
+  items
+}
+
+// Ranges of every scale of length, so that short ones are as likely as long ones.
+pub fn some_ranges(size: Size, count: Size, seed: u64) -> List<(Int, Int)> {
+  var rng = random.new(seed), ranges: List<(Int, Int)> = [(0, size)]
+  for _ in 0..count {
+    length = rng.below((size >> rng.below(8)) + 1)
+    from = rng.below(size - length + 1)
+    ranges.push((from, from + length))
+  }
+
+  ranges
+}

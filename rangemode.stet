@@ -1,14 +1,20 @@
-// A frozen sequence that finds the commonest value in any range, trading memory for speed.
+// A frozen sequence that finds the commonest value in any range, or all the values above a given
+// share of it, trading memory for speed.
 //
 // Positions start at 0. A range is from..to, which includes from and leaves out to, as a slice
 // does.
 
 pub module
 
+import ./src/candidates { Candidates }
 import ./src/mode { find_mode }
 import ./src/occurrences { Occurrences, index_items }
+import ./src/share as shares
 import ./src/tally { Tally }
 import ./src/winners { Winners }
+
+pub type Share = shares.Share
+pub type BadShare = shares.BadShare
 
 // A value, and how often it occurs in the range that was asked about.
 pub data Counted<T> { value: T, count: Size }
@@ -20,7 +26,7 @@ BadRange is Shown {
   fn text(self) -> Text { "{@from}..{@to} isn't a range within 0..{@size}" }
 }
 
-pub type Sequence<T: Key + Copy + Owned> { contents: Contents<T>, winners: Winners }
+pub type Sequence<T: Key + Copy + Owned> { contents: Frozen<Contents<T>>, winners: Winners }
 
 // The distinct values, in the order that they first appear, and where each one occurs.
 type Contents<T: Key + Copy + Owned> { values: List<T>, occurrences: Occurrences }
@@ -30,7 +36,7 @@ type Contents<T: Key + Copy + Owned> { values: List<T>, occurrences: Occurrences
 pub fn Sequence.new(items: [T], budget_bytes: Size) -> Sequence<T> {
   (values, occurrences) = index_items(items)
   winners = Winners(occurrences, budget_bytes)
-  Sequence { contents: Contents { values, occurrences }, winners }
+  Sequence { contents: Frozen.of(Contents { values, occurrences }), winners }
 }
 
 pub fn Sequence.size(self) -> Size { @contents.occurrences.size() }
@@ -53,6 +59,26 @@ pub fn Sequence.mode(self, from: Int, to: Int) -> Counted<T>? fails BadRange {
   @contents.check_range(from, to)
   if from == to { return none }
   @contents.counted(find_mode(@contents.occurrences, @winners, from, to))
+}
+
+// Finds the values above one share, in any range of the sequence that it was made from.
+pub type ShareIndex<T: Key + Copy + Owned> { contents: Frozen<Contents<T>>, candidates: Candidates }
+
+// Builds an index for this share. It uses the sequence's items without copying them, can outlive
+// the sequence, and doesn't use its table or count toward its budget.
+pub fn Sequence.share_index(self, share: Share) -> ShareIndex<T> {
+  ShareIndex { contents: @contents, candidates: Candidates(@contents.occurrences, share) }
+}
+
+pub fn ShareIndex.share(self) -> Share { @candidates.share }
+
+// Returns every value that makes up more than the share of from..to. The commonest come first, and
+// ties are in the order that the values first appeared in the whole sequence.
+pub fn ShareIndex.above(self, from: Int, to: Int) -> List<Counted<T>> fails BadRange {
+  @contents.check_range(from, to)
+  var tallies = @candidates.above(@contents.occurrences, from, to)
+  tallies.sort_with((a, b) => a.beats(b))
+  tallies.map(tally => @contents.counted(tally))
 }
 
 fn Contents.check_range(self, from: Int, to: Int) {

@@ -55,6 +55,12 @@ pub fn Occurrences.count(self, id: Size, from: Int, to: Int) -> Size {
   @first_slot_from(to, first, end) - first
 }
 
+// Whether the value at this position is absent from from..position.
+pub inline fn Occurrences.is_first_since(self, position: Int, from: Int) -> Bool {
+  slot = @slots.get(position)
+  slot == @starts.get(@id_at(position)) or @positions.get(slot - 1) < from
+}
+
 // Counts the value at this position in position..to, if it occurs there at least `needed` times.
 // Finding that it doesn't takes one look at its positions.
 pub inline fn Occurrences.count_onward(self, position: Int, to: Int, needed: Int) -> Size? {

@@ -25,6 +25,13 @@ pub fn Packed.zeros(size: Size, width: Width) -> Packed {
   Packed { bytes: List.filled(size * width, u8(0)), width, size }
 }
 
+// Each number has to be below limit.
+pub fn Packed.of(numbers: [Size], limit: Size) -> Packed {
+  var packed = Packed.zeros(numbers.size, width_below(limit))
+  for index, number in numbers { packed.set(index, number) }
+  packed
+}
+
 pub fn Packed.byte_count(self) -> Size { @bytes.size }
 
 pub inline fn Packed.get(self, index: Int) -> Size {

@@ -14,6 +14,17 @@ pub fn full_tally(items: [Int], from: Int, to: Int) -> List<Counted<Int>> {
     .sorted_by(counted => -counted.count)
 }
 
+pub fn tally_above(
+  items: [Int],
+  from: Int,
+  to: Int,
+  numerator: Int,
+  denominator: Int,
+) -> List<Counted<Int>> {
+  full_tally(items, from, to)
+    .filter(counted => counted.count * denominator > (to - from) * numerator)
+}
+
 // Every list of this size whose items are in 0..value_count.
 pub fn every_list(size: Size, value_count: Int) -> List<List<Int>> {
   List.filled_by(value_count.pow(size), number => {

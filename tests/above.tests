@@ -1,0 +1,82 @@
+import rangemode { BadRange, BadShare, Counted, Sequence, Share, ShareIndex }
+import ./model { Shape, every_list, shaped_items, some_ranges, tally_above }
+
+fn index_of(items: [Int], numerator: Int, denominator: Int) -> ShareIndex<Int> {
+  Sequence<Int>.new(items, 0).share_index(Share(numerator, denominator))
+}
+
+test "values come commonest first, and then in the order of the whole sequence" {
+  expect index_of([9, 1, 1, 9, 9, 5, 5, 5, 7], 1, 5).above(1, 9) == [
+    Counted { value: 5, count: 3 },
+    Counted { value: 9, count: 2 },
+    Counted { value: 1, count: 2 },
+  ]
+}
+
+test "a value that's exactly at the share isn't above it" {
+  index = index_of(List.filled(300, 1) + List.filled(700, 2), 7, 10)
+  expect index.above(0, 1000).is_empty()
+  expect index.above(1, 1000) == [Counted { value: 2, count: 700 }]
+}
+
+test "an empty range has no values" {
+  expect index_of([], 0, 1).above(0, 0).is_empty()
+  expect index_of([4, 5], 0, 1).above(2, 2).is_empty()
+}
+
+test "a range that isn't inside the sequence is refused" {
+  (from, to) = each((-1, 2), (0, 4), (2, 1), (4, 4), (Int.min_value(), Int.max_value()))
+  expect index_of([4, 5, 6], 1, 2).above(from, to) fails BadRange { size: 3, .. }
+}
+
+test "an index knows its share" {
+  expect index_of([1], 1, 4).share() == Share(1, 4)
+  expect index_of([1], 5, 4) fails BadShare { .. }
+}
+
+test "every range of every short sequence matches a tally" {
+  (numerator, denominator) = each((0, 1), (1, 4), (1, 3), (1, 2), (2, 3), (1, 1))
+  for items in every_list(each(0..=5), 3) {
+    index = index_of(items, numerator, denominator)
+    for to in 0..=items.size {
+      for from in 0..=to {
+        expect index.above(from, to) == tally_above(items, from, to, numerator, denominator)
+      }
+    }
+  }
+}
+
+test "longer sequences of each shape match a tally" {
+  items = shaped_items(each(Shape.all), 700, each(2, 5, 30, 300), 3)
+  for (numerator, denominator) in [(0, 1), (1, 30), (1, 5), (1, 2), (9, 10), (1, 1)] {
+    index = index_of(items, numerator, denominator)
+    for (from, to) in some_ranges(items.size, 30, 4) {
+      expect index.above(from, to) == tally_above(items, from, to, numerator, denominator)
+    }
+  }
+}
+
+// The value is barely above half of the range, and occurs nowhere else. It's bunched at one end,
+// split between both ends, or spread out, and the range lies across the windows in every way.
+type Layout = front | back | both_ends | spread
+
+test "a value that's barely above the share is never missed" {
+  length = each(15, 16, 17, 31, 32, 33, 63, 64)
+  layout = each(Layout.all)
+  count = length / 2 + 1
+  for from in 0..=140 - length {
+    var items = List.filled_by(140, position => position)
+    for nth in 0..count {
+      offset = match layout {
+        :front => nth
+        :back => length - 1 - nth
+        :both_ends => if nth % 2 == 0 { nth / 2 } else { length - 1 - nth / 2 }
+        :spread => min(2 * nth, length - 1)
+      }
+
+      items[from + offset] = -1
+    }
+
+    expect index_of(items, 1, 2).above(from, from + length) == [Counted { value: -1, count }]
+  }
+}

@@ -86,6 +86,15 @@ pub inline fn Occurrences.count_backward(self, position: Int, from: Int, needed:
   end - first
 }
 
+// Returns the latest `from` for which from..=position has the value at this position `needed`
+// times, if there is one.
+pub inline fn Occurrences.reach_backward(self, position: Int, needed: Int) -> Size? {
+  require needed >= 1
+
+  first = @slots.get(position) + 1 - needed
+  if first < @starts.get(@id_at(position)) { none } else { @positions.get(first) }
+}
+
 // Searches the slots low..high, which belong to one id, for the first that holds this position or a
 // later one. Returns high if there's none.
 fn Occurrences.first_slot_from(self, position: Int, low: Int, high: Int) -> Int {

@@ -15,18 +15,10 @@ pub fn Winners.new(occurrences: Occurrences, budget: Size) -> Winners {
   block_count = occurrences.size() / block_size
 
   var ids = Packed.zeros(block_count * (block_count + 1) / 2, width)
-  for first in 0..block_count {
-    var counts = List.filled(occurrences.id_count(), 0), leader = Tally { id: 0, count: 0 }
-    for last in first..block_count {
-      for position in last * block_size..(last + 1) * block_size {
-        id = occurrences.id_at(position)
-        counts[id] += 1
-        tally = Tally { id, count: counts[id] }
-        if tally.beats(leader) { leader = tally }
-      }
-
-      ids.set(entry_for(Span { first, end: last + 1 }), leader.id)
-    }
+  var leaders = List<Tally>(), block_counts = List.filled(occurrences.id_count(), 0)
+  for end in 1..=block_count {
+    add_block(edit leaders, edit block_counts, occurrences, block_size)
+    for first, leader in leaders { ids.set(entry_for(Span { first, end }), leader.id) }
   }
 
   Winners { block_size, ids }
@@ -41,4 +33,58 @@ fn entry_for(span: Span) -> Int {
   require span.first < span.end
 
   span.end * (span.end - 1) / 2 + span.first
+}
+
+// leaders[first] is the winner of the span from block `first` to the last block added. This adds
+// the next block to every span, where only the old leader or a value in that block can win.
+// block_counts is scratch space, with a 0 for each id before and after.
+fn add_block(
+  edit leaders: List<Tally>,
+  edit block_counts: [Int],
+  occurrences: Occurrences,
+  block_size: Int,
+) {
+  from = leaders.size * block_size
+  for position in from..from + block_size { block_counts[occurrences.id_at(position)] += 1 }
+
+  leaders.push(Tally { id: 0, count: 0 })
+  for edit leader in leaders { leader.count += block_counts[leader.id] }
+
+  for position in reverse from..from + block_size {
+    id = occurrences.id_at(position)
+    if block_counts[id] == 0 { continue }
+    block_counts[id] = 0
+    challenge_spans(edit leaders, occurrences, position, block_size)
+  }
+}
+
+// Gives the lead to the value at this position, which is its last in the newest block, wherever it
+// has earned it.
+//
+// If the value has to reach back several blocks for as many occurrences as a span's leader has, it
+// loses all the spans in between too, so they're skipped. Most values then visit few spans.
+fn challenge_spans(
+  edit leaders: [Tally],
+  occurrences: Occurrences,
+  position: Int,
+  block_size: Int,
+) {
+  id = occurrences.id_at(position)
+  var first = leaders.size - 1
+  while first >= 0 {
+    if leaders[first].id != id {
+      needed = leaders[first].needed_by(id)
+      reach = occurrences.reach_backward(position, needed) else return
+      if reach < first * block_size {
+        first = reach / block_size
+        continue
+      }
+
+      count = occurrences.count_backward(position, first * block_size, needed)
+        else panic("the value is within reach")
+      leaders[first] = Tally { id, count }
+    }
+
+    first -= 1
+  }
 }

@@ -10,6 +10,9 @@ import ./tally { Tally }
 pub type Winners { pub readonly block_size: Int, ids: Packed }
 
 pub fn Winners.new(occurrences: Occurrences, budget: Size) -> Winners {
+  claim result.is_finest_within(budget, occurrences.size())
+  claim result.entry_bytes() == width_below(occurrences.id_count())
+
   width = width_below(occurrences.id_count())
   block_size = smallest_block_size(occurrences.size(), width, budget)
   block_count = occurrences.size() / block_size
@@ -27,6 +30,18 @@ pub fn Winners.new(occurrences: Occurrences, budget: Size) -> Winners {
 pub fn Winners.id_for(self, span: Span) -> Size { @ids.get(entry_for(span)) }
 
 pub fn Winners.byte_count(self) -> Size { @ids.byte_count() }
+
+pub spec fn Winners.entry_bytes(self) -> Int { @ids.width }
+
+// The table has an entry for every span and fits the budget, and with smaller blocks it wouldn't.
+pub spec fn Winners.is_finest_within(self, budget: Int, item_count: Int) -> Bool {
+  @block_size >= 1
+    and @byte_count() == table_bytes_for(item_count, @block_size, @entry_bytes())
+    and @byte_count() <= budget
+    and every smaller in 1..@block_size {
+      table_bytes_for(item_count, smaller, @entry_bytes()) > budget
+    }
+}
 
 // The table is a triangle, with a row for each end.
 fn entry_for(span: Span) -> Int {

@@ -6,7 +6,10 @@ test "ids follow the order in which values first appear" {
 
 type Digit = u8 where it < 4
 
-test "every count matches a tally" (items: List<Digit>) {
+// These tests tally every range, which takes cubic time.
+type Digits = List<Digit> where it.size <= 40
+
+test "every count matches a tally" (items: Digits) {
   (values, occurrences) = index_items(items)
   expect occurrences.size() == items.size
   for id, value in values {
@@ -18,7 +21,7 @@ test "every count matches a tally" (items: List<Digit>) {
   }
 }
 
-test "a count from a position is given only if it's large enough" (items: List<Digit>) {
+test "a count from a position is given only if it's large enough" (items: Digits) {
   (_, occurrences) = index_items(items)
   for to in 0..=items.size {
     for from in 0..to {

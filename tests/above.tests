@@ -80,3 +80,12 @@ test "a value that's barely above the share is never missed" {
     expect index_of(items, 1, 2).above(from, from + length) == [Counted { value: -1, count }]
   }
 }
+
+type Percent = Int where 0 <= it <= 100
+
+test "a generated sequence matches a tally" (items: List<Int>, percent: Percent, seed: u64) {
+  index = index_of(items, percent, 100)
+  for (from, to) in some_ranges(items.size, 10, seed) {
+    expect index.above(from, to) == tally_above(items, from, to, percent, 100)
+  }
+}

@@ -89,3 +89,10 @@ test "the block size is the smallest whose table fits" {
     expect size == 1 or spans_of_whole_blocks(300, size - 1) * entry_bytes > budget
   }
 }
+
+test "a generated sequence matches a tally" (items: List<Int>, budget: u8, seed: u64) {
+  sequence = Sequence<Int>.new(items, budget)
+  for (from, to) in some_ranges(items.size, 10, seed) {
+    expect sequence.mode(from, to) == full_tally(items, from, to).first()
+  }
+}

@@ -63,9 +63,10 @@ type Layout = front | back | both_ends | spread
 test "a value that's barely above the share is never missed" {
   length = each(15, 16, 17, 31, 32, 33, 63, 64)
   layout = each(Layout.all)
+  size = each(128, 140)  // The last window is full, or cut short.
   count = length / 2 + 1
-  for from in 0..=140 - length {
-    var items = List.filled_by(140, position => position)
+  for from in 0..=size - length {
+    var items = List.filled_by(size, position => position)
     for nth in 0..count {
       offset = match layout {
         :front => nth

@@ -86,13 +86,20 @@ pub inline fn Occurrences.count_backward(self, position: Int, from: Int, needed:
   end - first
 }
 
-// Returns the latest `from` for which from..=position has the value at this position `needed`
-// times, if there is one.
-pub inline fn Occurrences.reach_backward(self, position: Int, needed: Int) -> Size? {
-  require needed >= 1
+// One value's positions up to some point, which are in the slots first..end.
+pub type History { positions: read Packed, first: Size, end: Size }
 
-  first = @slots.get(position) + 1 - needed
-  if first < @starts.get(@id_at(position)) { none } else { @positions.get(first) }
+// Returns where the value at this position has occurred, up to and including here.
+pub fn Occurrences.history_at(self, position: Int) -> History {
+  first = @starts.get(@id_at(position))
+  History { positions: @positions, first, end: @slots.get(position) + 1 }
+}
+
+// Returns the position that's nth from the end, counting from 1, if there are that many.
+pub inline fn History.nth_latest(self, nth: Int) -> Size? {
+  require nth >= 1
+
+  if nth > @end - @first { none } else { @positions.get(@end - nth) }
 }
 
 // Searches the slots low..high, which belong to one id, for the first that holds this position or a

@@ -85,13 +85,17 @@ fn challenge_spans(
   block_size: Int,
 ) {
   id = occurrences.id_at(position)
+  history = occurrences.history_at(position)
   var first = leaders.size - 1
   while first >= 0 {
     if leaders[first].id != id {
       needed = leaders[first].needed_by(id)
-      reach = occurrences.reach_backward(position, needed) else return
+      reach = history.nth_latest(needed) else return
       if reach < first * block_size {
-        first = reach / block_size
+        // In a near tie the reach is usually in the next block back. Trying that first lets the
+        // processor carry on without waiting for a division.
+        first -= 1
+        if reach < first * block_size { first = reach / block_size }
         continue
       }
 

@@ -13,3 +13,9 @@
 5. No value above the share that I declared is ever missed.
 6. A value at or below that share is never reported, and each one that is comes once, with its true count.
 7. A range that isn't inside the sequence is refused, and is never trimmed to fit.
+
+## Other rules
+- Items after the last whole block belong to no block, and have no entries in the table.
+- If the budget can't hold one entry, the block size is one more than the number of items, and every query scans its range.
+- An empty sequence has a block size of 1.
+- Shares are equal only if they're written alike, so `Share(1, 2)` isn't `Share(2, 4)`, though they find the same values.

@@ -5,24 +5,30 @@ import random
 import rangemode { Counted, Sequence, Share }
 
 const query_count = 20_000
-const checked_count = 10
+const checked_count = 20
 
-type Shape = even | skewed | taking_turns
+type Shape = even | skewed | taking_turns | missing_turns
 
 fn make_items(shape: Shape, size: Size, value_count: Int) -> List<Int> {
-  var rng = random.new(1)
+  var rng = random.new(1), turn = 0
   List.filled_by(size, position => match shape {
     :even => rng.below(value_count)
     :skewed => rng.below(rng.below(rng.below(value_count) + 1) + 1)
     :taking_turns => position % value_count
+    :missing_turns => {
+      turn += if rng.below(100) == 0 { 2 } else { 1 }
+      turn % value_count
+    }
   })
 }
 
+// Each scale of length is as likely as any other.
 fn make_ranges(size: Size) -> List<(Int, Int)> {
   var rng = random.new(2)
   List.filled_by(query_count, _ => {
-    (a, b) = (rng.below(size), rng.below(size))
-    (min(a, b), max(a, b) + 1)
+    length = F64(size).pow(rng.float()).to_int_clamped(1, size)
+    from = rng.below(size - length + 1)
+    (from, from + length)
   })
 }
 
@@ -50,8 +56,8 @@ fn measure(shape: Shape, size: Size, value_count: Int, budget: Size) -> Bool {
   (aboves, above_time) = timed(() => ranges.map(((from, to)) => index.above(from, to)))
   Console.print(
     "{shape.name}, {value_count} values, blocks of {sequence.block_size()}: "
-      + "new {build_time.ms()} ms, mode {mode_time.micros() * 1000 / query_count} ns, "
-      + "share_index {index_time.ms()} ms, above {above_time.micros() * 1000 / query_count} ns"
+      + "new {build_time}, mode {mode_time.micros() * 1000 / query_count} ns, "
+      + "share_index {index_time}, above {above_time.micros() * 1000 / query_count} ns"
   )
 
   for at, (from, to) in ranges[..checked_count] {
@@ -80,7 +86,7 @@ fn main() -> u8 {
   }
 
   for shape in Shape.all {
-    for value_count in [4, 200, 5000, size] {
+    for value_count in [4, 200, 5000, size / 25 + 1, size] {
       if not measure(shape, size, value_count, budget) { return 1 }
     }
   }

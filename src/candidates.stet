@@ -36,15 +36,17 @@ pub fn Candidates.new(occurrences: Occurrences, share: Share) -> Candidates {
   Candidates { share, levels }
 }
 
-// Returns the tallies of the values above the share of from..to, in no particular order.
+// Returns the tallies of the values above the share of from..to, best first.
 pub fn Candidates.above(self, occurrences: Occurrences, from: Size, to: Size) -> List<Tally> {
   require from <= to <= occurrences.size()
 
   needed = @share.lowest_count_above(to - from)
   level = @levels.last_where(level => level.stride <= to - from)
-    else return scan(occurrences, from, to, needed)
+    else return occurrences.scan_frequent(from, to, needed)
 
-  count_each(occurrences, level.ids_for(from / level.stride), from, to, needed)
+  var tallies = count_each(occurrences, level.ids_for(from / level.stride), from, to, needed)
+  tallies.sort_with((a, b) => a.beats(b))
+  tallies
 }
 
 // `below` is the level with half this stride, if there is one.
@@ -55,7 +57,7 @@ fn Level.new(occurrences: Occurrences, stride: Int, needed: Int, below: read Lev
     to = min(from + strides_per_window * stride, occurrences.size())
     tallies = match below {
       some(level) => count_each(occurrences, level.ids_for_double(window), from, to, needed)
-      none => scan(occurrences, from, to, needed)
+      none => occurrences.scan_frequent(from, to, needed)
     }
 
     for tally in tallies { ids.push(tally.id) }
@@ -100,19 +102,6 @@ fn count_each(
   for id in ids {
     count = occurrences.count(id, from, to)
     if count >= needed { tallies.push(Tally { id, count }) }
-  }
-
-  tallies
-}
-
-// Tallies every value that occurs at least `needed` times in from..to.
-fn scan(occurrences: Occurrences, from: Int, to: Int, needed: Int) -> List<Tally> {
-  var tallies = List<Tally>()
-  for position in from..to {
-    if not occurrences.is_first_since(position, from) { continue }
-    if occurrences.count_onward(position, to, needed) is some(count) {
-      tallies.push(Tally { id: occurrences.id_at(position), count })
-    }
   }
 
   tallies

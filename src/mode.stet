@@ -10,10 +10,7 @@ import ./winners { Winners }
 pub fn find_mode(occurrences: Occurrences, winners: Winners, from: Size, to: Size) -> Tally {
   require from < to <= occurrences.size()
 
-  span = whole_blocks(from, to, winners.block_size) else {
-    first_item = Tally { id: occurrences.id_at(from), count: 1 }
-    return challenge_from_left(occurrences, first_item, from, to, to)
-  }
+  span = whole_blocks(from, to, winners.block_size) else return occurrences.scan_commonest(from, to)
 
   id = winners.id_for(span)
   winner = Tally { id, count: occurrences.count(id, from, to) }

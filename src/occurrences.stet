@@ -2,6 +2,8 @@
 // numbered from 0 in the order that the values first appear.
 
 import ./packed { Packed, width_below }
+import ./scans
+import ./tally { Tally }
 
 pub type Occurrences {
   ids: Packed,        // The id at each position.
@@ -48,17 +50,21 @@ pub fn Occurrences.id_count(self) -> Size { @starts.size - 1 }
 
 pub inline fn Occurrences.id_at(self, position: Int) -> Size { @ids.get(position) }
 
+// Returns the commonest id in from..to, by reading all of it.
+pub fn Occurrences.scan_commonest(self, from: Size, to: Size) -> Tally {
+  scans.commonest(@ids, @id_count(), from, to)
+}
+
+// Tallies the ids that occur at least `needed` times in from..to, best first, by reading all of it.
+pub fn Occurrences.scan_frequent(self, from: Size, to: Size, needed: Int) -> List<Tally> {
+  scans.frequent(@ids, @id_count(), from, to, needed)
+}
+
 // Counts an id in from..to.
 pub fn Occurrences.count(self, id: Size, from: Int, to: Int) -> Size {
   end = @starts.get(id + 1)
   first = @first_slot_from(from, @starts.get(id), end)
   @first_slot_from(to, first, end) - first
-}
-
-// Whether the value at this position is absent from from..position.
-pub inline fn Occurrences.is_first_since(self, position: Int, from: Int) -> Bool {
-  slot = @slots.get(position)
-  slot == @starts.get(@id_at(position)) or @positions.get(slot - 1) < from
 }
 
 // Counts the value at this position in position..to, if it occurs there at least `needed` times.

@@ -42,6 +42,21 @@ pub inline fn Packed.get(self, index: Int) -> Size {
   Int(word & ((u64(1) << (8 * @width)) - 1))
 }
 
+// Calls visit with each index in from..to and its number. The usual widths get loops of their own.
+pub inline fn Packed.for_each(self, from: Size, to: Size, visit: fn(Size, Size)) {
+  require from <= to <= @size
+
+  bytes = @bytes[from * @width..to * @width]
+  match @width {
+    1 => for at, byte in bytes { visit(from + at, byte) }
+    2 => for at in 0..bytes.size / 2 { visit(from + at, bytes.load_le16(2 * at)) }
+    3 => for at in 0..bytes.size / 3 {
+      visit(from + at, Int(bytes.load_le16(3 * at)) | (Int(bytes[3 * at + 2]) << 16))
+    }
+    else => for index in from..to { visit(index, @get(index)) }
+  }
+}
+
 pub inline fn Packed.set(edit self, index: Int, number: Size) {
   require 0 <= index < @size, number < 1 << (8 * @width)
 

@@ -22,4 +22,8 @@ test "it behaves like a List" (width: Width, writes: List<(u8, u64)>) {
   }
 
   expect List.filled_by(12, index => Int(numbers.get(index))) == model
+
+  var visited = List<(Int, Int)>()
+  numbers.for_each(3, 12, (index, number) => visited.push((index, number)))
+  expect visited == List.filled_by(9, offset => (3 + offset, model[3 + offset]))
 }

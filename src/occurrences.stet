@@ -50,6 +50,14 @@ pub fn Occurrences.id_count(self) -> Size { @starts.size - 1 }
 
 pub inline fn Occurrences.id_at(self, position: Int) -> Size { @ids.get(position) }
 
+// Calls visit with each position in from..to and its id.
+pub inline fn Occurrences.for_each(self, from: Size, to: Size, visit: fn(Size, Size)) {
+  @ids.for_each(from, to, visit)
+}
+
+// How often an id occurs in the whole sequence.
+pub fn Occurrences.total(self, id: Size) -> Size { @starts.get(id + 1) - @starts.get(id) }
+
 // Returns the commonest id in from..to, by reading all of it.
 pub fn Occurrences.scan_commonest(self, from: Size, to: Size) -> Tally {
   scans.commonest(@ids, @id_count(), from, to)
@@ -90,22 +98,6 @@ pub inline fn Occurrences.count_backward(self, position: Int, from: Int, needed:
   if first < limit or @positions.get(first) < from { return none }
   while first > limit and @positions.get(first - 1) >= from { first -= 1 }
   end - first
-}
-
-// One value's positions up to some point, which are in the slots first..end.
-pub type History { positions: read Packed, first: Size, end: Size }
-
-// Returns where the value at this position has occurred, up to and including here.
-pub fn Occurrences.history_at(self, position: Int) -> History {
-  first = @starts.get(@id_at(position))
-  History { positions: @positions, first, end: @slots.get(position) + 1 }
-}
-
-// Returns the position that's nth from the end, counting from 1, if there are that many.
-pub inline fn History.nth_latest(self, nth: Int) -> Size? {
-  require nth >= 1
-
-  if nth > @end - @first { none } else { @positions.get(@end - nth) }
 }
 
 // Searches the slots low..high, which belong to one id, for the first that holds this position or a

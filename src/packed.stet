@@ -26,10 +26,19 @@ pub fn Packed.zeros(size: Size, width: Width) -> Packed {
 }
 
 // Each number has to be below limit.
-pub fn Packed.of(numbers: [Size], limit: Size) -> Packed {
-  var packed = Packed.zeros(numbers.size, width_below(limit))
-  for index, number in numbers { packed.set(index, number) }
-  packed
+pub fn Packed.of(numbers: [Int], limit: Size) -> Packed {
+  width = width_below(limit)
+  var bytes = List.filled(numbers.size * width, u8(0))
+  store_numbers(edit bytes, width, numbers)
+  Packed.of_bytes(bytes, width)
+}
+
+// Makes a list from bytes that `store` has filled, which lets several cores each fill a part.
+pub fn Packed.of_bytes(take bytes: List<u8>, width: Width) -> Packed {
+  claim result.byte_count() == bytes.size and result.width == width
+
+  size = bytes.size / width
+  Packed { bytes, width, size }
 }
 
 pub fn Packed.byte_count(self) -> Size { @bytes.size }
@@ -58,10 +67,27 @@ pub inline fn Packed.for_each(self, from: Size, to: Size, visit: fn(Size, Size))
 }
 
 pub inline fn Packed.set(edit self, index: Int, number: Size) {
-  require 0 <= index < @size, number < 1 << (8 * @width)
+  store(edit @bytes, @width, index, number)
+}
 
-  at = index * @width
-  for byte in 0..@width { @bytes[at + byte] = u8.wrap(number >> (8 * byte)) }
+pub inline fn store(edit bytes: [u8], width: Width, index: Int, number: Size) {
+  require number < 1 << (8 * width)
+
+  match width {
+    1 => bytes[index] = u8(number)
+    2 => bytes.store_le16(2 * index, u16(number))
+    3 => {
+      bytes.store_le16(3 * index, u16.wrap(number))
+      bytes[3 * index + 2] = u8(number >> 16)
+    }
+    else => for byte in 0..width { bytes[width * index + byte] = u8.wrap(number >> (8 * byte)) }
+  }
+}
+
+pub fn store_numbers(edit bytes: [u8], width: Width, numbers: [Int]) {
+  require bytes.size == numbers.size * width
+
+  for index, number in numbers { store(edit bytes, width, index, number) }
 }
 
 // Reads the last few bytes of a list as a little-endian number.

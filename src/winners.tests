@@ -1,3 +1,4 @@
+import random
 import ./occurrences { index_items }
 
 // Tallies the items, and breaks a tie by the order of values.
@@ -26,6 +27,57 @@ test "each span's winner is the one that a tally finds" (items: List<Digit>, bud
 test "values that take turns, so that most spans are tied" {
   period = each(1, 2, 3, 7, 20)
   expect_every_winner(List.filled_by(100, position => position % period), each(0, 1, 10, 100, 600))
+}
+
+type Shape = even | skewed | taking_turns | missing_turns | bursts | all_distinct
+
+fn shaped_items(shape: Shape, size: Size) -> List<Int> {
+  var rng = random.new(1), turn = 0
+  List.filled_by(size, position => match shape {
+    :even => rng.below(40)
+    :skewed => rng.below(rng.below(rng.below(200) + 1) + 1)
+    :taking_turns => position % 150
+    :missing_turns => {
+      turn += 1 + Int(rng.below(20) == 0)
+      turn % 90
+    }
+    :bursts => if position % 97 < position % 13 { position / 97 } else { 100 + rng.below(500) }
+    :all_distinct => position
+  })
+}
+
+// Grows each span an item at a time.
+fn expect_every_long_winner(items: [Int], budget: Size) {
+  (values, occurrences) = index_items(items)
+  winners = Winners(occurrences, budget)
+  size = winners.block_size
+  for first in 0..items.size / size {
+    var counts = List.filled(values.size, 0), leader = 0
+    for end in first + 1..=items.size / size {
+      for position in (end - 1) * size..end * size {
+        id = occurrences.id_at(position)
+        counts[id] += 1
+        if (counts[id], leader) > (counts[leader], id) { leader = id }
+      }
+
+      expect winners.id_for(Span { first, end }) == leader
+    }
+  }
+}
+
+test "spans across several groups of blocks" {
+  (size, budget) = each((256, 1_000_000), (330, 1_000_000), (900, 60_000))
+  expect_every_long_winner(shaped_items(each(Shape.all), size), budget)
+}
+
+test "a span's winner may be in neither its first group nor its last" {
+  distinct = List.filled_by(150, position => position + 1)
+  expect_every_long_winner(distinct + [0, 0] + distinct.map(item => -item), 1_000_000)
+}
+
+test "a value may occur more than 255 times in a block" {
+  var rng = random.new(2)
+  expect_every_long_winner(List.filled_by(8000, _ => rng.below(2)), 55)
 }
 
 test "an entry has as many bytes as the ids need" {

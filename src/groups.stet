@@ -1,0 +1,167 @@
+// What the table's build needs to know about each group of consecutive blocks: which values are in
+// it, and how often they occur in each block. Values with the same counts can share a profile.
+
+import parallel
+import ./occurrences { Occurrences }
+import ./packed { Packed }
+
+pub const group_blocks = 64
+
+// Each batch of groups has its own scratch space, and can have its own core.
+const batch_count = 8
+
+// Only a contender can win a span. They're numbered from 0, in the order of their ids.
+pub data Groups { groups: List<Group>, contender_ids: List<Size> }
+
+pub type Group {
+  pub readonly block_count: Size,
+  pub readonly weakest_win: Size,        // The lowest count that wins one of its blocks.
+  pub readonly contenders: Packed,       // Those that occur in it.
+  pub readonly profile_numbers: Packed,  // The profile that each of those has.
+  profiles: Profiles,
+}
+
+// Profile n is runs[starts[n]..starts[n + 1]]. Profile 0 is empty, for a value that isn't there.
+type Profiles { runs: List<Run> = [], starts: List<Size> = [0, 0], totals: List<Size> = [0] }
+
+// Occurrences in one block of a group. A larger count takes several runs.
+data Run { block: u8, count: u8 }
+
+pub fn Groups.new(occurrences: Occurrences, block_size: Size, block_count: Size) -> Groups {
+  wins = parallel.filled_by(block_count, block => {
+    occurrences.scan_commonest(block * block_size, (block + 1) * block_size).count
+  })
+
+  // A span's winner occurs at least as often as the winner of any block in the span.
+  weakest_win = wins.min() else 0
+  var contender_ids = List<Size>()
+  for id in 0..occurrences.id_count() {
+    if occurrences.total(id) >= weakest_win { contender_ids.push(id) }
+  }
+
+  var numbers = List<Size>.filled(occurrences.id_count(), contender_ids.size)
+  for number, id in contender_ids { numbers[id] = number }
+
+  group_count = block_count.ceil_div(group_blocks)
+  batch_size = max(group_count.ceil_div(batch_count), 1)
+  batches = parallel.filled_by(group_count.ceil_div(batch_size), batch => {
+    var builder = Builder { counts: List.filled(contender_ids.size + 1, 0) }, groups = List<Group>()
+    for group in batch * batch_size..min((batch + 1) * batch_size, group_count) {
+      group_wins = wins.chunk_up_to(group, group_blocks)
+      for block in 0..group_wins.size {
+        from = (group * group_blocks + block) * block_size
+        builder.add_block(occurrences, numbers, from, from + block_size, u8(block))
+      }
+
+      groups.push(builder.finish(group_wins))
+    }
+
+    groups
+  })
+
+  var groups = List<Group>()
+  for batch in take batches { groups.append(batch) }
+  Groups { groups, contender_ids }
+}
+
+pub fn Group.profile_count(self) -> Size { @profiles.totals.size }
+
+// How often a value with this profile occurs in the whole group.
+pub inline fn Group.total(self, profile: Size) -> Size { @profiles.totals[profile] }
+
+// Returns how often a value with this profile occurs in each block.
+pub inline fn Group.block_counts(self, profile: Size) -> [Int; group_blocks] {
+  var counts = [0; group_blocks]
+  for run in @profiles.runs_of(profile) { counts[run.block] += run.count }
+  counts
+}
+
+inline fn Profiles.runs_of(self, profile: Size) -> [Run] {
+  @runs[@starts[profile]..@starts[profile + 1]]
+}
+
+// Gathers one group after another. `counts` has an item for each contender, and one more that all
+// the other values share. They're 0 between calls.
+type Builder { counts: List<Int>, seen: List<Size> = [], runs: List<(Size, Run)> = [] }
+
+fn Builder.add_block(
+  edit self,
+  occurrences: Occurrences,
+  numbers: [Size],
+  from: Size,
+  to: Size,
+  block: u8,
+) {
+  @seen.grow_to(min(to - from, @counts.size) + 1, 0)
+  edit counts = @counts[..]
+  edit seen = @seen[..]
+  var seen_count = 0
+  occurrences.for_each(from, to, (_, id) => {
+    contender = numbers[id]
+    seen[seen_count] = contender
+    seen_count += Int(counts[contender] == 0)
+    counts[contender] += 1
+  })
+
+  counts[counts.size - 1] = 0
+  for contender in seen[..seen_count] {
+    var left = replace(edit counts[contender], 0)
+    while left > 0 {
+      count = u8(min(left, 255))
+      @runs.push((contender, Run { block, count }))
+      left -= count
+    }
+  }
+}
+
+// Makes a group of the blocks that were added, whose winners had these counts.
+fn Builder.finish(edit self, wins: [Size]) -> Group {
+  var contenders = List<Size>()
+  for (contender, _) in @runs {
+    if @counts[contender] == 0 { contenders.push(contender) }
+    @counts[contender] += 1
+  }
+
+  // A counting sort by contender, which leaves the end of each one's runs in `counts`.
+  var sorted = List.filled(@runs.size, Run { block: 0, count: 0 }), start = 0
+  for contender in contenders { start += replace(edit @counts[contender], start) }
+  for (contender, run) in @runs {
+    sorted[@counts[contender]] = run
+    @counts[contender] += 1
+  }
+
+  @runs.clear()
+  var profiles = Profiles {}, recent = List<Size>.filled(contenders.size, 0), end = 0
+  profile_numbers = contenders.map(contender => {
+    begin = replace(edit end, replace(edit @counts[contender], 0))
+    profiles.number_for(sorted[begin..end], edit recent)
+  })
+
+  Group {
+    block_count: wins.size,
+    weakest_win: wins.min() else 0,
+    contenders: Packed.of(contenders, @counts.size),
+    profile_numbers: Packed.of(profile_numbers, profiles.totals.size),
+    profiles,
+  }
+}
+
+// Returns a profile that has these runs. `recent` is a cache of profiles by their hashes. If it has
+// lost one, a second copy is added, which only costs time.
+fn Profiles.number_for(edit self, runs: [Run], edit recent: [Size]) -> Size {
+  var hash: u64 = 0, total = 0
+  for run in runs {
+    hash = (hash +% u64(run.block) * 256 +% u64(run.count)) *% 0x9e37_79b9_7f4a_7c15
+    total += run.count
+  }
+
+  edit cached = recent[Int(hash.mul_high(u64(recent.size)))]
+  if @runs_of(cached) != runs {
+    cached = @totals.size
+    @runs.extend(runs)
+    @starts.push(@runs.size)
+    @totals.push(total)
+  }
+
+  cached
+}

@@ -1,6 +1,7 @@
 // Where each value occurs in a sequence. Values are known here only by their ids, which are
 // numbered from 0 in the order that the values first appear.
 
+import ./numbering { number_items }
 import ./packed { Packed, width_below }
 import ./scans
 import ./tally { Tally }
@@ -14,16 +15,10 @@ pub type Occurrences {
 
 // Returns the distinct values, in the order of their ids, and where they occur.
 pub fn index_items<T: Key + Copy>(items: [T]) -> (List<T>, Occurrences) {
-  var counts = Map<T, Int>(), wide_ids = Packed.zeros(items.size, width_below(items.size))
-  for position, item in items {
-    id = counts.position_or_insert(item, 0)
-    counts.value_at(id) += 1
-    wide_ids.set(position, id)
-  }
-
-  var ids = Packed.zeros(items.size, width_below(counts.size))
-  for position in 0..items.size { ids.set(position, wide_ids.get(position)) }
-  (counts.keys(), sort_positions(ids, counts.values()))
+  (values, ids) = number_items(items)
+  var counts = List.filled(values.size, 0)
+  ids.for_each(0, ids.size, (_, id) => { counts[id] += 1 })
+  (values, sort_positions(ids, counts))
 }
 
 // A counting sort, which leaves each id's positions in order.

@@ -43,6 +43,18 @@ pub fn Packed.of_bytes(take bytes: List<u8>, width: Width) -> Packed {
 
 pub fn Packed.byte_count(self) -> Size { @bytes.size }
 
+// The bytes of the numbers in from..to, for `store` to fill.
+pub fn Packed.bytes_of(self, from: Size, to: Size) -> edit [u8] {
+  @bytes[from * @width..to * @width]
+}
+
+// Returns a list of this size with one more byte for each number. It has the first `count` of them.
+pub fn Packed.widened(self, count: Size) -> Packed {
+  var wider = Packed.zeros(@size, @width + 1)
+  @for_each(0, count, (index, number) => wider.set(index, number))
+  wider
+}
+
 pub inline fn Packed.get(self, index: Int) -> Size {
   require 0 <= index < @size
 

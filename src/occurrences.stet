@@ -1,47 +1,45 @@
 // Where each value occurs in a sequence. Values are known here only by their ids, which are
 // numbered from 0 in the order that the values first appear.
 
+import parallel
 import ./numbering { number_items }
-import ./packed { Packed, width_below }
+import ./packed { Packed }
+import ./positions { Positions }
 import ./scans
 import ./tally { Tally }
 
-pub type Occurrences {
-  ids: Packed,        // The id at each position.
-  positions: Packed,  // Every position, sorted by id and then by position. Its indexes are "slots".
-  slots: Packed,      // The slot that holds each position.
-  starts: Packed,     // Each id's first slot, and then the number of slots.
-}
+pub type Occurrences { ids: Packed, positions: Positions }
 
 // Returns the distinct values, in the order of their ids, and where they occur.
 pub fn index_items<T: Key + Copy>(items: [T]) -> (List<T>, Occurrences) {
   (values, ids) = number_items(items)
-  var counts = List.filled(values.size, 0)
-  ids.for_each(0, ids.size, (_, id) => { counts[id] += 1 })
-  (values, sort_positions(ids, counts))
+  positions = Positions(ids, totals_of(ids, values.size))
+  (values, Occurrences { ids, positions })
 }
 
-// A counting sort, which leaves each id's positions in order.
-fn sort_positions(take ids: Packed, counts: [Int]) -> Occurrences {
-  var starts = Packed.zeros(counts.size + 1, width_below(ids.size + 1))
-  for id, count in counts { starts.set(id + 1, starts.get(id) + count) }
+fn totals_of(ids: Packed, id_count: Size) -> List<Size> {
+  // Each part needs its own totals, which only pays if they're few beside its items.
+  part_count = (ids.size / (4 * id_count + 65_536)).clamp(1, 4)
+  var parts = parallel.filled_by(part_count, part => {
+    var totals = List<Size>.filled(id_count, 0)
+    ids.for_each(ids.size * part / part_count, ids.size * (part + 1) / part_count, (_, id) => {
+      totals[id] += 1
+    })
 
-  var positions = Packed.zeros(ids.size, width_below(ids.size)), next_slots = copy starts
-  var slots = Packed.zeros(ids.size, width_below(ids.size))
-  for position in 0..ids.size {
-    id = ids.get(position)
-    slot = next_slots.get(id)
-    next_slots.set(id, slot + 1)
-    positions.set(slot, position)
-    slots.set(position, slot)
+    totals
+  })
+
+  var totals = parts.remove(0)
+  for part in parts {
+    for id, total in part { totals[id] += total }
   }
 
-  Occurrences { ids, positions, slots, starts }
+  totals
 }
 
 pub fn Occurrences.size(self) -> Size { @ids.size }
 
-pub fn Occurrences.id_count(self) -> Size { @starts.size - 1 }
+pub fn Occurrences.id_count(self) -> Size { @positions.id_count() }
 
 pub inline fn Occurrences.id_at(self, position: Int) -> Size { @ids.get(position) }
 
@@ -51,7 +49,18 @@ pub inline fn Occurrences.for_each(self, from: Size, to: Size, visit: fn(Size, S
 }
 
 // How often an id occurs in the whole sequence.
-pub fn Occurrences.total(self, id: Size) -> Size { @starts.get(id + 1) - @starts.get(id) }
+pub fn Occurrences.total(self, id: Size) -> Size { @positions.total(id) }
+
+// Counts an id in from..to.
+pub inline fn Occurrences.count(self, id: Size, from: Size, to: Size) -> Size {
+  @positions.count(@ids, id, from, to)
+}
+
+// If this is false, the id occurs fewer than `needed` times in from..to. It's quicker than `count`,
+// and asking it about several ids before counting any of them makes their counts quicker too.
+pub inline fn Occurrences.may_reach(self, id: Size, from: Size, to: Size, needed: Int) -> Bool {
+  @positions.may_reach(id, from, to, needed)
+}
 
 // Returns the commonest id in from..to, by reading all of it.
 pub fn Occurrences.scan_commonest(self, from: Size, to: Size) -> Tally {
@@ -61,48 +70,4 @@ pub fn Occurrences.scan_commonest(self, from: Size, to: Size) -> Tally {
 // Tallies the ids that occur at least `needed` times in from..to, best first, by reading all of it.
 pub fn Occurrences.scan_frequent(self, from: Size, to: Size, needed: Int) -> List<Tally> {
   scans.frequent(@ids, @id_count(), from, to, needed)
-}
-
-// Counts an id in from..to.
-pub fn Occurrences.count(self, id: Size, from: Int, to: Int) -> Size {
-  end = @starts.get(id + 1)
-  first = @first_slot_from(from, @starts.get(id), end)
-  @first_slot_from(to, first, end) - first
-}
-
-// Counts the value at this position in position..to, if it occurs there at least `needed` times.
-// Finding that it doesn't takes one look at its positions.
-pub inline fn Occurrences.count_onward(self, position: Int, to: Int, needed: Int) -> Size? {
-  require position < to, needed >= 1
-
-  first = @slots.get(position)
-  limit = @starts.get(@id_at(position) + 1)
-  var end = first + needed
-  if end > limit or @positions.get(end - 1) >= to { return none }
-  while end < limit and @positions.get(end) < to { end += 1 }
-  end - first
-}
-
-// The same, for from..=position.
-pub inline fn Occurrences.count_backward(self, position: Int, from: Int, needed: Int) -> Size? {
-  require from <= position, needed >= 1
-
-  end = @slots.get(position) + 1
-  limit = @starts.get(@id_at(position))
-  var first = end - needed
-  if first < limit or @positions.get(first) < from { return none }
-  while first > limit and @positions.get(first - 1) >= from { first -= 1 }
-  end - first
-}
-
-// Searches the slots low..high, which belong to one id, for the first that holds this position or a
-// later one. Returns high if there's none.
-fn Occurrences.first_slot_from(self, position: Int, low: Int, high: Int) -> Int {
-  var first = low, last = high
-  while first < last {
-    middle = first + (last - first) / 2
-    if @positions.get(middle) < position { first = middle + 1 } else { last = middle }
-  }
-
-  first
 }

@@ -21,21 +21,43 @@ test "every count matches a tally" (items: Digits) {
   }
 }
 
-test "a count from a position is given only if it's large enough" (items: Digits) {
-  (_, occurrences) = index_items(items)
+test "may_reach never denies a count that's reached" (items: Digits) {
+  (values, occurrences) = index_items(items)
   for to in 0..=items.size {
-    for from in 0..to {
-      of_first = items[from..to].count(item => item == items[from])
-      expect occurrences.count_onward(from, to, 1) == of_first
-      expect occurrences.count_onward(from, to, of_first) == of_first
-      expect occurrences.count_onward(from, to, of_first + 1) is none
-
-      of_last = items[from..to].count(item => item == items[to - 1])
-      expect occurrences.count_backward(to - 1, from, 1) == of_last
-      expect occurrences.count_backward(to - 1, from, of_last) == of_last
-      expect occurrences.count_backward(to - 1, from, of_last + 1) is none
+    for from in 0..=to {
+      for id, value in values {
+        expect occurrences.may_reach(id, from, to, items[from..to].count(item => item == value))
+      }
     }
   }
+}
+
+// 0 is common, and 1 is bunched so that its buckets overflow. The rest are so rare that their marks
+// aren't exact, and come in clusters, so that several share a mark.
+test "counts are exact at every position, for common, bunched and rare values" {
+  size = 140_000
+  items = List.filled_by(size, position => {
+    if position % 30_011 < 9 and position % 30_011 % 4 < 3 {
+      2 + position / 60_000
+    } else {
+      Int(70_000 < position < 71_000 and position % 700 < 400 or position % 5003 == 0)
+    }
+  })
+
+  (values, occurrences) = index_items(items)
+  var counts = List.filled(values.size, 0)
+  for position, item in items {
+    if position % 30_011 < 20 or 69_900 < position < 71_100 or position % 997 == 0 {
+      for id, count in counts {
+        expect occurrences.count(id, 0, position) == count
+        expect occurrences.count(id, position, size) == occurrences.total(id) - count
+      }
+    }
+
+    counts[values.find(item) else panic("every item has a value")] += 1
+  }
+
+  for id, count in counts { expect occurrences.total(id) == count }
 }
 
 test "sizes on each side of a wider number" {

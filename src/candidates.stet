@@ -41,8 +41,10 @@ pub fn Candidates.above(self, occurrences: Occurrences, from: Size, to: Size) ->
   require from <= to <= occurrences.size()
 
   needed = @share.lowest_count_above(to - from)
-  level = @levels.last_where(level => level.stride <= to - from)
-    else return occurrences.scan_frequent(from, to, needed)
+  level = @levels.last_where(level => level.stride <= to - from) else {
+    if from == to or (to - from - 1) / occurrences.gap_in(from, to) + 1 < needed { return [] }
+    return occurrences.scan_frequent(from, to, needed)
+  }
 
   var tallies = count_each(occurrences, level.ids_for(from / level.stride), from, to, needed)
   tallies.sort_with((a, b) => a.beats(b))

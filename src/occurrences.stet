@@ -2,24 +2,26 @@
 // numbered from 0 in the order that the values first appear.
 
 import parallel
+import ./lowest { Lowest }
 import ./numbering { number_items }
 import ./packed { Packed }
 import ./positions { Positions }
 import ./scans
+import ./spacing { Spacing }
 import ./tally { Tally }
 
-pub type Occurrences { ids: Packed, positions: Positions }
+pub type Occurrences { ids: Packed, positions: Positions, spacing: Spacing, lowest: Lowest }
 
 // Returns the distinct values, in the order of their ids, and where they occur.
 pub fn index_items<T: Key + Copy>(items: [T]) -> (List<T>, Occurrences) {
   (values, ids) = number_items(items)
   positions = Positions(ids, totals_of(ids, values.size))
-  (values, Occurrences { ids, positions })
+  (spacing, lowest) = (Spacing(ids, values.size), Lowest(ids, values.size))
+  (values, Occurrences { ids, positions, spacing, lowest })
 }
 
 fn totals_of(ids: Packed, id_count: Size) -> List<Size> {
-  // Each part needs its own totals, which only pays if they're few beside its items.
-  part_count = (ids.size / (4 * id_count + 65_536)).clamp(1, 4)
+  part_count = ids.parts_for(id_count)
   var parts = parallel.filled_by(part_count, part => {
     var totals = List<Size>.filled(id_count, 0)
     ids.for_each(ids.size * part / part_count, ids.size * (part + 1) / part_count, (_, id) => {
@@ -60,6 +62,14 @@ pub inline fn Occurrences.count(self, id: Size, from: Size, to: Size) -> Size {
 // and asking it about several ids before counting any of them makes their counts quicker too.
 pub inline fn Occurrences.may_reach(self, id: Size, from: Size, to: Size, needed: Int) -> Bool {
   @positions.may_reach(id, from, to, needed)
+}
+
+// Any two occurrences of a value in from..to are at least this far apart. The range can't be empty.
+pub inline fn Occurrences.gap_in(self, from: Size, to: Size) -> Size { @spacing.gap_in(from, to) }
+
+// Returns the lowest id in from..to, or `limit` if that's lower.
+pub fn Occurrences.lowest_id(self, from: Size, to: Size, limit: Size) -> Size {
+  @lowest.id_in(@ids, from, to, limit)
 }
 
 // Returns the commonest id in from..to, by reading all of it.

@@ -78,6 +78,17 @@ pub inline fn Packed.for_each(self, from: Size, to: Size, visit: fn(Size, Size))
   }
 }
 
+// Returns the lowest number in from..to, or `limit` if that's lower.
+pub simd fn Packed.lowest(self, from: Size, to: Size, limit: Size) -> Size {
+  var lowest = limit
+  @for_each(from, to, (_, number) => { lowest = min(lowest, number) })
+  lowest
+}
+
+// How many parts to cut the list into for several cores, if each part needs scratch space for
+// every number below `limit`. That only pays if the scratch space is small beside the part.
+pub fn Packed.parts_for(self, limit: Size) -> Size { (@size / (4 * limit + 65_536)).clamp(1, 4) }
+
 pub inline fn Packed.set(edit self, index: Int, number: Size) {
   store(edit @bytes, @width, index, number)
 }

@@ -68,6 +68,16 @@ test "longer sequences of each shape match a tally" {
   }
 }
 
+// The first items give the ids an order that has nothing to do with the turns that follow.
+test "values that take turns for thousands of items match a tally" {
+  items = shaped_items(each(:changing_turns, :missing_turns), 6000, each(8, 45, 400), 5)
+  sequences = [0, 50, 3000, 40_000].map(budget => Sequence<Int>.new(items, budget))
+  for (from, to) in some_ranges(items.size, 100, 6) {
+    tally = full_tally(items, from, to)
+    for sequence in sequences { expect sequence.mode(from, to) == tally.first() }
+  }
+}
+
 // Counts the spans one at a time.
 fn spans_of_whole_blocks(item_count: Int, block_size: Int) -> Int {
   var spans = 0

@@ -32,15 +32,24 @@ pub fn every_list(size: Size, value_count: Int) -> List<List<Int>> {
   })
 }
 
-pub type Shape = even | skewed | taking_turns | runs | drifting
+pub type Shape = even | skewed | taking_turns | missing_turns | changing_turns | runs | drifting
 
 pub fn shaped_items(shape: Shape, size: Size, value_count: Int, seed: u64) -> List<Int> {
-  var rng = random.new(seed), items = List<Int>()
+  var rng = random.new(seed), items = List<Int>(), turn = 0
   for position in 0..size {
     items.push(match shape {
       :even => rng.below(value_count)
       :skewed => rng.below(rng.below(value_count) + 1)
       :taking_turns => value_count - position % value_count
+      :missing_turns => {
+        turn += 1 + Int(rng.below(3 * value_count) == 0)
+        turn % value_count
+      }
+      :changing_turns => if position < value_count {
+        position * 7 % value_count
+      } else {
+        position % value_count
+      }
       :runs => if position > 0 and rng.below(20) > 0 {
         items[position - 1]
       } else {

@@ -1,0 +1,33 @@
+// Finds the lowest id in a short range, which is the one that wins a tie among all of its values.
+
+import ./packed { Packed }
+
+const cell_size = 64
+
+// The lowest id in each cell of the sequence.
+pub type Lowest { by_cell: Packed }
+
+pub fn Lowest.new(ids: Packed, id_count: Size) -> Lowest {
+  var lowest = List.filled(ids.size.ceil_div(cell_size), 0)
+  lowest.parallel_chunks(4096, (first, edit part) => {
+    for n, edit id in part {
+      from = (first + n) * cell_size
+      id = ids.lowest(from, min(from + cell_size, ids.size), id_count)
+    }
+  })
+
+  Lowest { by_cell: Packed.of(lowest, id_count) }
+}
+
+// Returns the lowest id in from..to, or `limit` if that's lower. `ids` is what this was made from.
+pub fn Lowest.id_in(self, ids: Packed, from: Size, to: Size, limit: Size) -> Size {
+  if from >= to { return limit }
+  (first, last) = (from / cell_size, (to - 1) / cell_size)
+  var lowest = if first < last { @by_cell.lowest(first + 1, last, limit) } else { limit }
+  if @by_cell.get(first) < lowest {
+    lowest = ids.lowest(from, min((first + 1) * cell_size, to), lowest)
+  }
+
+  if @by_cell.get(last) < lowest { lowest = ids.lowest(max(last * cell_size, from), to, lowest) }
+  lowest
+}

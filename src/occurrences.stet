@@ -43,6 +43,9 @@ pub fn Occurrences.size(self) -> Size { @ids.size }
 
 pub fn Occurrences.id_count(self) -> Size { @positions.id_count() }
 
+// How many parts to cut the items into for several cores, if each needs a number for every id.
+pub fn Occurrences.part_count(self) -> Size { @ids.parts_for(@id_count()) }
+
 pub inline fn Occurrences.id_at(self, position: Int) -> Size { @ids.get(position) }
 
 // Calls visit with each position in from..to and its id.
@@ -66,6 +69,9 @@ pub inline fn Occurrences.may_reach(self, id: Size, from: Size, to: Size, needed
 
 // Any two occurrences of a value in from..to are at least this far apart. The range can't be empty.
 pub inline fn Occurrences.gap_in(self, from: Size, to: Size) -> Size { @spacing.gap_in(from, to) }
+
+// No value occurs more often than this in any range of this length. The sequence can't be empty.
+pub fn Occurrences.cap_for(self, length: Size) -> Size { (length - 1) / @gap_in(0, @size()) + 1 }
 
 // Returns the lowest id in from..to, or `limit` if that's lower.
 pub fn Occurrences.lowest_id(self, from: Size, to: Size, limit: Size) -> Size {

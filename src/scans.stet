@@ -4,13 +4,10 @@
 // high bits and the id's complement in the low ones, so the higher score is the better tally.
 
 import ./packed { Packed }
-import ./tally { Tally }
+import ./tally { Tally, sort_best_first }
 
 // A table that's mostly empty has few collisions, and each one is a mispredicted branch.
 const slots_per_item = 4
-
-// Up to this many scores are sorted by comparing every pair, which takes no branches.
-const most_ranked = 128
 
 // Returns the commonest id in from..to. Every id has to be below id_count.
 pub fn commonest(ids: Packed, id_count: Size, from: Size, to: Size) -> Tally {
@@ -23,13 +20,7 @@ pub fn commonest(ids: Packed, id_count: Size, from: Size, to: Size) -> Tally {
 }
 
 // Tallies the ids that occur at least `needed` times in from..to, best first.
-pub simd fn frequent(
-  ids: Packed,
-  id_count: Size,
-  from: Size,
-  to: Size,
-  needed: Int,
-) -> List<Tally> {
+pub fn frequent(ids: Packed, id_count: Size, from: Size, to: Size, needed: Int) -> List<Tally> {
   require from <= to <= ids.size, needed >= 1
 
   id_bits = score_id_bits(id_count, to - from) else return unscored(ids, from, to, needed)
@@ -41,9 +32,9 @@ pub simd fn frequent(
     found_count += Int(table.scores[slot] >> id_bits == needed)
   })
 
-  found.truncate(found_count)
-  for edit slot in found { slot = table.scores[slot] }
-  best_first(found, id_bits)
+  var tallies = found[..found_count].map(slot => tally_of(table.scores[slot], id_bits))
+  sort_best_first(edit tallies)
+  tallies
 }
 
 type IdBits = Int where 1 <= it < 63
@@ -88,20 +79,6 @@ inline fn Table.add(edit self, id: Size) -> Int {
 
   @scores[slot] = (@scores[slot] | complement) + (1 << @id_bits)
   slot
-}
-
-// The scores have to be all different.
-inline fn best_first(take scores: List<Int>, id_bits: IdBits) -> List<Tally> {
-  if scores.size > most_ranked {
-    return scores.sorted_by(score => -score).map(score => tally_of(score, id_bits))
-  }
-
-  var tallies = List.filled(scores.size, Tally { id: 0, count: 0 })
-  for score in scores {
-    tallies[scores.count(other => other > score)] = tally_of(score, id_bits)
-  }
-
-  tallies
 }
 
 // Does the job of `frequent` for a range whose tallies are too large for scores.

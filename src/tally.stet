@@ -12,3 +12,30 @@ pub fn Tally.needed_by(self, rival: Size) -> Int {
 
   if rival < @id { @count } else { @count + 1 }
 }
+
+// Up to this many tallies are sorted by comparing every pair, which takes no branches.
+const most_ranked = 128
+
+// Sorts tallies of different ids.
+pub simd fn sort_best_first(edit tallies: [Tally]) {
+  if tallies.size <= 1 { return }
+  var bits = 0
+  for tally in tallies { bits |= tally.id | tally.count }
+  if tallies.size > most_ranked or bits >= 1 << 31 {
+    tallies.sort_with((a, b) => a.beats(b))
+    return
+  }
+
+  // The better tally has the higher score. Rows are filled out with scores that beat none.
+  id_mask = (1 << 31) - 1
+  var scores = [0; most_ranked]
+  for nth, tally in tallies { scores[nth] = (tally.count << 31) | (tally.id ^ id_mask) }
+  for score in scores[..tallies.size] {
+    var better = [0; 8]
+    for row in 0..tallies.size.ceil_div(8) {
+      for lane in 0..8 { better[lane] += Int(scores[8 * row + lane] > score) }
+    }
+
+    tallies[better.sum()] = Tally { id: ~score & id_mask, count: score >> 31 }
+  }
+}

@@ -1,0 +1,212 @@
+// Lists the commonest values in windows of every scale, so that a query can tell which few values
+// could be common in its range.
+//
+// There are levels, whose strides double. A level serves the ranges that are at least one stride
+// long and less than two. It has a window of three strides that starts at each multiple of the
+// stride, so each of those ranges lies inside a window. No value occurs more often in the range
+// than it does in that window.
+
+import parallel
+import ./occurrences { Occurrences }
+import ./packed { Packed }
+import ./tally { Tally, sort_best_first }
+
+const strides_per_window = 3
+
+// The windows that one core takes at a time, when it makes a level from the one below.
+const windows_per_part = 256
+
+// What a level's windows list: the values that occur at least `needed` times, up to `room` of them.
+// A level that isn't scanned is made from the one below, which is faster but may list fewer values.
+pub data Plan { needed: Int, room: Size, is_scanned: Bool }
+
+pub type Shortlists { first_shift: Size, levels: List<Level> }
+
+// A window's numbers are at starts[window]..starts[window + 1]. They're a count and an id for each
+// listed value, best first, and then the window's floor.
+type Level { starts: Packed, numbers: Packed }
+
+// One window's values, best first. Any value that isn't listed occurs at most floor() times there.
+pub type Shortlist { numbers: read Packed, start: Size, pub readonly size: Size }
+
+pub inline fn Shortlist.count_at(self, nth: Size) -> Size { @numbers.get(@start + 2 * nth) }
+
+pub inline fn Shortlist.id_at(self, nth: Size) -> Size { @numbers.get(@start + 2 * nth + 1) }
+
+pub inline fn Shortlist.floor(self) -> Size { @count_at(@size) }
+
+// The first level has a stride of 2^first_shift, and is always scanned.
+pub fn Shortlists.new(
+  occurrences: Occurrences,
+  first_shift: Size,
+  plan_for: fn(Size) -> Plan,
+) -> Shortlists {
+  var levels = List<Level>()
+  for shift in first_shift..occurrences.size().bit_width() {
+    stride = 1 << shift
+    plan = plan_for(stride)
+    parts = if occurrences.cap_for(strides_per_window * stride) < plan.needed {
+      [Part.of_empty_windows(occurrences.size().ceil_div(stride), plan.needed - 1)].list()
+    } else if levels.last() is some(below) and not plan.is_scanned {
+      merge_level(occurrences, stride, plan, below)
+    } else {
+      scan_level(occurrences, stride, plan)
+    }
+
+    levels.push(Level(parts))
+  }
+
+  Shortlists { first_shift, levels }
+}
+
+// Returns the shortlist of a window that holds from..to, or none if the range is too short for one.
+pub inline fn Shortlists.around(self, from: Size, to: Size) -> Shortlist? {
+  shift = (to - from).bit_width() - 1
+  if shift < @first_shift { return none }
+  @levels[shift - @first_shift].shortlist(from >> shift)
+}
+
+inline fn Level.shortlist(self, window: Size) -> Shortlist {
+  start = @starts.get(window)
+  Shortlist { numbers: @numbers, start, size: (@starts.get(window + 1) - start) / 2 }
+}
+
+fn Level.new(parts: [Part]) -> Level {
+  var starts: List<Int> = [0], numbers = List<Int>()
+  for part in parts {
+    for end in part.ends { starts.push(numbers.size + end) }
+    numbers.extend(part.numbers)
+  }
+
+  Level {
+    starts: Packed.of(starts, numbers.size + 1),
+    numbers: Packed.of(numbers, (numbers.max() else 0) + 1),
+  }
+}
+
+// Some consecutive windows of a level that's being made.
+type Part { numbers: List<Int> = [], ends: List<Int> = [] }
+
+fn Part.of_empty_windows(count: Size, floor: Size) -> Part {
+  Part { numbers: List.filled(count, floor), ends: List.filled_by(count, window => window + 1) }
+}
+
+// Adds a window, in which any value that has no tally occurs at most `untallied` times.
+fn Part.add(edit self, edit tallies: [Tally], untallied: Size, plan: Plan) {
+  sort_best_first(edit tallies)
+  floor = max(max(untallied, plan.needed - 1), tallies.get(plan.room)?.count else 0)
+  for tally in tallies {
+    if tally.count <= floor { break }
+    @numbers.push(tally.count)
+    @numbers.push(tally.id)
+  }
+
+  @numbers.push(floor)
+  @ends.push(@numbers.size)
+}
+
+// Makes a level by sliding a window over the items.
+fn scan_level(occurrences: Occurrences, stride: Size, plan: Plan) -> List<Part> {
+  size = occurrences.size()
+  window_count = size.ceil_div(stride)
+  part_count = min(occurrences.part_count(), window_count)
+  parallel.filled_by(part_count, number => {
+    var part = Part {}, tallies = List<Tally>()
+    var counts = List.filled(occurrences.id_count(), 0)
+
+    // The ids whose counts are at least plan.needed.
+    var listed = List.filled(min(strides_per_window * stride / plan.needed, counts.size) + 1, 0)
+    var listed_count = 0
+    first = window_count * number / part_count
+    var counted_to = first * stride
+    for window in first..window_count * (number + 1) / part_count {
+      (from, to) = (window * stride, min((window + strides_per_window) * stride, size))
+      listed_count =
+        count_in(edit counts, edit listed, listed_count, occurrences, counted_to, to, plan.needed)
+      counted_to = to
+
+      tallies.clear()
+      for id in listed[..listed_count] { tallies.push(Tally { id, count: counts[id] }) }
+      part.add(edit tallies, 0, plan)
+
+      occurrences.for_each(from, min(from + stride, size), (_, id) => { counts[id] -= 1 })
+      listed_count = 0
+      for tally in tallies {
+        listed[listed_count] = tally.id
+        listed_count += Int(counts[tally.id] >= plan.needed)
+      }
+    }
+
+    part
+  })
+}
+
+// Counts the items in from..to, and puts each id that reaches `needed` after the first listed_count
+// in `listed`. Returns how many are listed then.
+fn count_in(
+  edit counts: [Int],
+  edit listed: [Int],
+  listed_count: Size,
+  occurrences: Occurrences,
+  from: Size,
+  to: Size,
+  needed: Int,
+) -> Size {
+  var next = listed_count
+  occurrences.for_each(from, to, (_, id) => {
+    counts[id] += 1
+    listed[next] = id
+    next += Int(counts[id] == needed)
+  })
+
+  next
+}
+
+// Makes a level from the one below. Each window is two of that level's, end to end, so a value
+// that neither half lists occurs at most as often as their floors together.
+fn merge_level(occurrences: Occurrences, stride: Size, plan: Plan, below: Level) -> List<Part> {
+  size = occurrences.size()
+  window_count = size.ceil_div(stride)
+  parallel.filled_by(window_count.ceil_div(windows_per_part), number => {
+    var part = Part {}, tallies = List<Tally>(), right_ids = List<Int>()
+    for window in number * windows_per_part..min((number + 1) * windows_per_part, window_count) {
+      (from, to) = (window * stride, min((window + strides_per_window) * stride, size))
+      middle = from + strides_per_window * stride / 2
+      left = below.shortlist(2 * window)
+      tallies.clear()
+      if middle >= size {
+        for nth in 0..left.size {
+          tallies.push(Tally { id: left.id_at(nth), count: left.count_at(nth) })
+        }
+
+        part.add(edit tallies, left.floor(), plan)
+        continue
+      }
+
+      right = below.shortlist(2 * window + strides_per_window)
+      right_ids.clear()
+      for nth in 0..right.size { right_ids.push(right.id_at(nth)) }
+      for nth in 0..left.size {
+        id = left.id_at(nth)
+        in_right = match right_ids.find(id) {
+          some(place) => {
+            right_ids[place] = -1
+            right.count_at(place)
+          }
+          none => occurrences.count(id, middle, to)
+        }
+
+        tallies.push(Tally { id, count: left.count_at(nth) + in_right })
+      }
+
+      for nth, id in right_ids {
+        if id < 0 { continue }
+        tallies.push(Tally { id, count: occurrences.count(id, from, middle) + right.count_at(nth) })
+      }
+
+      part.add(edit tallies, left.floor() + right.floor(), plan)
+    }
+
+    part
+  })
+}

@@ -7,9 +7,10 @@
 pub module
 
 import ./src/candidates { Candidates }
-import ./src/mode { find_mode }
+import ./src/mode { find_mode, find_standouts }
 import ./src/occurrences { Occurrences, index_items }
 import ./src/share as shares
+import ./src/shortlists { Shortlists }
 import ./src/tally { Tally }
 import ./src/winners { Winners }
 
@@ -26,7 +27,11 @@ BadRange is Shown {
   fn text(self) -> Text { "{@from}..{@to} isn't a range within 0..{@size}" }
 }
 
-pub type Sequence<T: Key + Copy + Owned> { contents: Frozen<Contents<T>>, winners: Winners }
+pub type Sequence<T: Key + Copy + Owned> {
+  contents: Frozen<Contents<T>>,
+  winners: Winners,
+  standouts: Shortlists,
+}
 
 // The distinct values, in the order that they first appear, and where each one occurs.
 type Contents<T: Key + Copy + Owned> { values: List<T>, occurrences: Occurrences }
@@ -40,7 +45,8 @@ pub fn Sequence.new(items: [T], budget_bytes: Size) -> Sequence<T> {
 
   (values, occurrences) = index_items(items)
   winners = Winners(occurrences, budget_bytes)
-  Sequence { contents: Frozen.of(Contents { values, occurrences }), winners }
+  standouts = find_standouts(occurrences)
+  Sequence { contents: Frozen.of(Contents { values, occurrences }), winners, standouts }
 }
 
 pub fn Sequence.size(self) -> Size { @contents.occurrences.size() }
@@ -65,7 +71,7 @@ pub fn Sequence.mode(self, from: Int, to: Int) -> Counted<T>? fails BadRange {
 
   @contents.check_range(from, to)
   if from == to { return none }
-  @contents.counted(find_mode(@contents.occurrences, @winners, from, to))
+  @contents.counted(find_mode(@contents.occurrences, @winners, @standouts, from, to))
 }
 
 // Finds the values above one share, in any range of the sequence that it was made from.

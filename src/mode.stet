@@ -2,9 +2,14 @@
 //
 // A value that's in neither ragged end has all its occurrences in the whole blocks, where it lost
 // to their winner. So only that winner and the items in the ends can be the mode.
+//
+// Most of those items can't catch the leader, and there are two ways to tell without reading them.
+// If a few values stand out, a shortlist names them and caps the count of all the others. If values
+// take turns, the gap between their occurrences caps every count.
 
 import ./blocks { whole_blocks }
 import ./occurrences { Occurrences }
+import ./shortlists { Plan, Shortlist, Shortlists }
 import ./tally { Tally }
 import ./winners { Winners }
 
@@ -17,6 +22,20 @@ const batch_size = 32
 // Values are treated as taking turns if none repeats sooner than this.
 const shortest_turn = 8
 
+// Ranges that are shorter than 2 to this power have no shortlist, and are scanned.
+const first_shift = 8
+
+// Makes the shortlists of the values that stand out, which find_mode needs.
+pub fn find_standouts(occurrences: Occurrences) -> Shortlists {
+  // A value that stands out in a long range may be far from the top in any short one. So longer
+  // windows have more room, and every fourth level starts afresh from the items.
+  Shortlists(occurrences, first_shift, stride => Plan {
+    needed: max(stride / 1024, 4),
+    room: stride.isqrt() / 2,
+    is_scanned: stride is 4096 | 65_536,
+  })
+}
+
 // The best value that's been found so far in from..to. The ragged ends are from..left_end and
 // right_start..to.
 type Race {
@@ -28,7 +47,13 @@ type Race {
   leader: Tally = Tally { id: 0, count: 0 },
 }
 
-pub fn find_mode(occurrences: Occurrences, winners: Winners, from: Size, to: Size) -> Tally {
+pub fn find_mode(
+  occurrences: Occurrences,
+  winners: Winners,
+  standouts: Shortlists,
+  from: Size,
+  to: Size,
+) -> Tally {
   require from < to <= occurrences.size()
 
   gap = occurrences.gap_in(from, to)
@@ -36,24 +61,37 @@ pub fn find_mode(occurrences: Occurrences, winners: Winners, from: Size, to: Siz
     return Tally { id: occurrences.lowest_id(from, to, occurrences.id_count()), count: 1 }
   }
 
-  // With no whole block, the range is all one end, and any of its items can stand for the winner.
-  var race = Race { occurrences, from, to, left_end: to, right_start: to }
-  winner = if whole_blocks(from, to, winners.block_size) is some(span) {
+  var race = Race { occurrences, from, to, left_end: to, right_start: to }, winner: Size? = none
+  if whole_blocks(from, to, winners.block_size) is some(span) {
     race.left_end = span.first * winners.block_size
     race.right_start = span.end * winners.block_size
-    winners.id_for(span)
+    winner = winners.id_for(span)
+  }
+
+  // With no whole block, the range is all one end, and any value can stand in for the winner.
+  is_settled = if gap >= shortest_turn {
+    race.settle_turns(winner else occurrences.id_at(from), gap)
+  } else if standouts.around(from, to) is some(shortlist) and shortlist.size > 0 {
+    race.settle_standouts(winner else shortlist.id_at(0), shortlist)
   } else {
-    occurrences.id_at(from)
+    race.check(winner else return occurrences.scan_commonest(from, to))
+    false
   }
 
-  if gap < shortest_turn {
-    race.check(winner)
-  } else if race.settle_turns(winner, gap) {
-    return race.leader
-  }
-
-  race.check_ends()
+  if not is_settled { race.check_ends() }
   race.leader
+}
+
+// Checks the winner, and the listed values that might beat it. Returns true if no other value can.
+fn Race.settle_standouts(edit self, winner: Size, shortlist: Shortlist) -> Bool {
+  @check(winner)
+  for nth in 0..shortlist.size {
+    if shortlist.count_at(nth) < @leader.count { break }
+    id = shortlist.id_at(nth)
+    if id != winner and @may_lose_to(id) { @check(id) }
+  }
+
+  shortlist.floor() < @leader.count
 }
 
 // Checks the winner, and trims the ends by the gap that's between any two occurrences of a value.

@@ -78,6 +78,15 @@ test "values that take turns for thousands of items match a tally" {
   }
 }
 
+test "sequences that are long enough for shortlists match a tally" {
+  items = shaped_items(each(:even, :skewed, :runs, :drifting), 9000, each(3, 20, 400), 7)
+  sequences = [0, 3000].map(budget => Sequence<Int>.new(items, budget))
+  for (from, to) in some_ranges(items.size, 60, 8) {
+    tally = full_tally(items, from, to)
+    for sequence in sequences { expect sequence.mode(from, to) == tally.first() }
+  }
+}
+
 // Counts the spans one at a time.
 fn spans_of_whole_blocks(item_count: Int, block_size: Int) -> Int {
   var spans = 0

@@ -11,7 +11,7 @@ import ./tally { Tally, sort_best_first }
 
 // Levels start at the first stride where a candidate needs this many occurrences. Below that, a
 // window could have nearly as many candidates as a range has items, so the range is just scanned.
-const lowest_indexed_count = 6
+const lowest_indexed_count = 8
 
 pub type Candidates { pub readonly share: Share, shortlists: Shortlists }
 
@@ -49,12 +49,17 @@ pub fn Candidates.above(self, occurrences: Occurrences, from: Size, to: Size) ->
   tallies.reserve(shortlist.size)
   for nth in 0..shortlist.size {
     if shortlist.count_at(nth) < needed { break }
-    id = shortlist.id_at(nth)
-    if occurrences.may_reach(id, from, to, needed) { tallies.push(Tally { id, count: 0 }) }
+    tallies.push(Tally { id: shortlist.id_at(nth), count: 0 })
   }
 
-  for edit tally in tallies { tally.count = occurrences.count(tally.id, from, to) }
+  occurrences.recount(edit tallies, from, to, needed)
+  var kept = 0
+  for nth in 0..tallies.size {
+    tallies[kept] = tallies[nth]
+    kept += Int(tallies[nth].count >= needed)
+  }
+
+  tallies.truncate(kept)
   sort_best_first(edit tallies)
-  tallies.truncate(tallies.count(tally => tally.count >= needed))
   tallies
 }

@@ -16,8 +16,8 @@ import ./winners { Winners }
 // Checking an item of a ragged end takes about as long as scanning this many.
 const check_cost = 16
 
-// The items whose memory is fetched together.
-const batch_size = 32
+// The ids that are counted together.
+const batch_size = 16
 
 // Values are treated as taking turns if none repeats sooner than this.
 const shortest_turn = 8
@@ -85,12 +85,14 @@ pub fn find_mode(
 // Checks the winner, and the listed values that might beat it. Returns true if no other value can.
 fn Race.settle_standouts(edit self, winner: Size, shortlist: Shortlist) -> Bool {
   @check(winner)
+  var batch = Batch {}
   for nth in 0..shortlist.size {
     if shortlist.count_at(nth) < @leader.count { break }
     id = shortlist.id_at(nth)
-    if id != winner and @may_lose_to(id) { @check(id) }
+    if id != winner { @enter(edit batch, id) }
   }
 
+  @check_batch(edit batch)
   shortlist.floor() < @leader.count
 }
 
@@ -126,25 +128,35 @@ fn Race.check_ends(edit self) {
 
 // Lets each item in start..end try to take the lead.
 fn Race.check_items(edit self, start: Size, end: Size) {
-  var checked = [-1; 256], rivals = [0; batch_size]
-  for batch in start..end by batch_size {
-    var rival_count = 0
-    @occurrences.for_each(batch, min(batch + batch_size, end), (_, id) => {
-      if replace(edit checked[id % 256], id) != id and @may_lose_to(id) {
-        rivals[rival_count] = id
-        rival_count += 1
-      }
-    })
+  var checked = [-1; 256], batch = Batch {}
+  @occurrences.for_each(start, end, (_, id) => {
+    if replace(edit checked[id % 256], id) != id { @enter(edit batch, id) }
+  })
 
-    for id in rivals[..rival_count] { @check(id) }
-  }
+  @check_batch(edit batch)
 }
 
-inline fn Race.may_lose_to(self, id: Size) -> Bool {
-  @occurrences.may_reach(id, @from, @to, @leader.needed_by(id))
+// Ids that are waiting to be counted together.
+type Batch { rivals: [Tally; batch_size] = [Tally { id: 0, count: 0 }; batch_size], size: Size = 0 }
+
+inline fn Race.enter(edit self, edit batch: Batch, id: Size) {
+  batch.rivals[batch.size].id = id
+  batch.size += 1
+  if batch.size == batch_size { @check_batch(edit batch) }
+}
+
+inline fn Race.check_batch(edit self, edit batch: Batch) {
+  if batch.size == 0 { return }
+  edit rivals = batch.rivals[..batch.size]
+  @occurrences.recount(edit rivals, @from, @to, @leader.count)
+  for rival in rivals { @offer(rival) }
+  batch.size = 0
 }
 
 inline fn Race.check(edit self, id: Size) {
-  tally = Tally { id, count: @occurrences.count(id, @from, @to) }
+  @offer(Tally { id, count: @occurrences.count(id, @from, @to) })
+}
+
+inline fn Race.offer(edit self, tally: Tally) {
   if tally.beats(@leader) { @leader = tally }
 }

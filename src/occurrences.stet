@@ -61,10 +61,10 @@ pub inline fn Occurrences.count(self, id: Size, from: Size, to: Size) -> Size {
   @positions.count(@ids, id, from, to)
 }
 
-// If this is false, the id occurs fewer than `needed` times in from..to. It's quicker than `count`,
-// and asking it about several ids before counting any of them makes their counts quicker too.
-pub inline fn Occurrences.may_reach(self, id: Size, from: Size, to: Size, needed: Int) -> Bool {
-  @positions.may_reach(id, from, to, needed)
+// Replaces each tally's count with its id's count in from..to, or perhaps with 0 if that's below
+// `needed`. It's quicker than counting each.
+pub inline fn Occurrences.recount(self, edit tallies: [Tally], from: Size, to: Size, needed: Int) {
+  @positions.recount(@ids, edit tallies, from, to, needed)
 }
 
 // Any two occurrences of a value in from..to are at least this far apart. The range can't be empty.

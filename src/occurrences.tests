@@ -1,3 +1,5 @@
+import random
+
 test "ids follow the order in which values first appear" {
   (values, occurrences) = index_items("banana".bytes)
   expect values == "ban".bytes and occurrences.id_count() == 3
@@ -21,14 +23,17 @@ test "every count matches a tally" (items: Digits) {
   }
 }
 
-test "may_reach never denies a count that's reached" (items: Digits) {
+test "recounting gives each true count, or 0 for one that's too low" {
+  var rng = random.new(1)
+  items = List.filled_by(3000, _ => rng.below(rng.below(40) + 1))
   (values, occurrences) = index_items(items)
-  for to in 0..=items.size {
-    for from in 0..=to {
-      for id, value in values {
-        expect occurrences.may_reach(id, from, to, items[from..to].count(item => item == value))
-      }
-    }
+  (from, to) = each((0, 3000), (5, 6), (700, 1900), (2900, 3000))
+  needed = each(0, 1, 30, 200)
+  var tallies = List.filled_by(values.size, id => Tally { id, count: 7 })
+  occurrences.recount(edit tallies, from, to, needed)
+  for tally in tallies {
+    count = items[from..to].count(item => item == values[tally.id])
+    expect tally.count == count or (tally.count == 0 and count < needed)
   }
 }
 

@@ -1,6 +1,8 @@
 // A list of whole numbers that gives each only as many bytes as the largest of them needs. It lets
 // a short sequence have small positions, without putting a limit on a long one.
 
+import hint
+
 // The bytes that one number takes. Seven hold an index into any list.
 pub type Width = Int where 1 <= it <= 7
 
@@ -17,12 +19,19 @@ pub fn width_below(limit: Size) -> Width {
 }
 
 // There's no padding after the last number, so that a table can fill its budget exactly.
-pub type Packed { bytes: List<u8>, pub readonly width: Width, pub readonly size: Size }
+pub type Packed {
+  bytes: List<u8>,
+  pub readonly width: Width,
+  pub readonly size: Size,
+  mask: Mask,  // The bits of a wide load that belong to one number.
+}
+
+type Mask = u64 where it < 1 << 56
 
 pub fn Packed.zeros(size: Size, width: Width) -> Packed {
   claim result.size == size and result.byte_count() == size * width
 
-  Packed { bytes: List.filled(size * width, u8(0)), width, size }
+  Packed.of_bytes(List.filled(size * width, u8(0)), width)
 }
 
 // Each number has to be below limit.
@@ -36,9 +45,10 @@ pub fn Packed.of(numbers: [Int], limit: Size) -> Packed {
 // Makes a list from bytes that `store` has filled, which lets several cores each fill a part.
 pub fn Packed.of_bytes(take bytes: List<u8>, width: Width) -> Packed {
   claim result.byte_count() == bytes.size and result.width == width
+  claim result.size == bytes.size / width
 
   size = bytes.size / width
-  Packed { bytes, width, size }
+  Packed { bytes, width, size, mask: (u64(1) << (8 * width)) - 1 }
 }
 
 pub fn Packed.byte_count(self) -> Size { @bytes.size }
@@ -55,12 +65,29 @@ pub fn Packed.widened(self, count: Size) -> Packed {
   wider
 }
 
-pub inline fn Packed.get(self, index: Int) -> Size {
-  require 0 <= index < @size
-
+pub inline fn Packed.get(self, index: Size) -> Size {
   at = index * @width
-  word = if at + 8 <= @bytes.size { @bytes.load_le64(at) } else { short_word(@bytes[at..]) }
-  Int(word & ((u64(1) << (8 * @width)) - 1))
+  if at + 8 <= @bytes.size { Int(@bytes.load_le64(at) & @mask) } else { @get_near_end(index) }
+}
+
+// Returns the numbers at index and index + 1.
+pub inline fn Packed.get_two(self, index: Size) -> (Size, Size) {
+  at = index * @width
+  if at + @width + 8 > @bytes.size { return (@get_near_end(index), @get_near_end(index + 1)) }
+  (Int(@bytes.load_le64(at) & @mask), Int(@bytes.load_le64(at + @width) & @mask))
+}
+
+// Reads a number that may have too few bytes after it for one wide load.
+fn Packed.get_near_end(self, index: Size) -> Size {
+  require index < @size
+
+  hint.no_inline()
+  Int(@bytes[index * @width..].load_le64_padded() & @mask)
+}
+
+// Starts to fetch the first few hundred bytes of from..to.
+pub inline fn Packed.prefetch(self, from: Size, to: Size) {
+  for at in from * @width..min(to * @width, from * @width + 768) by 64 { @bytes.prefetch(at) }
 }
 
 // Calls visit with each index in from..to and its number. The usual widths get loops of their own.
@@ -111,11 +138,4 @@ pub fn store_numbers(edit bytes: [u8], width: Width, numbers: [Int]) {
   require bytes.size == numbers.size * width
 
   for index, number in numbers { store(edit bytes, width, index, number) }
-}
-
-// Reads the last few bytes of a list as a little-endian number.
-fn short_word(bytes: [u8]) -> u64 {
-  var word: u64 = 0
-  for byte in reverse bytes { word = (word << 8) | u64(byte) }
-  word
 }

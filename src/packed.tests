@@ -23,6 +23,10 @@ test "it behaves like a List" (width: Width, writes: List<(u8, u64)>) {
 
   expect List.filled_by(12, index => Int(numbers.get(index))) == model
 
+  for index in 0..11 {
+    expect numbers.get_two(index) == (numbers.get(index), numbers.get(index + 1))
+  }
+
   var visited = List<(Int, Int)>()
   numbers.for_each(3, 12, (index, number) => visited.push((index, number)))
   expect visited == List.filled_by(9, offset => (3 + offset, model[3 + offset]))

@@ -7,15 +7,20 @@
 // buckets are longer than 2^16. A mark then stands for a few neighboring positions, and the rare
 // count that starts or ends among those reads their ids.
 
+import hint
 import masks
 import parallel
 import ./packed { Packed, width_below }
+import ./tally { Tally }
 
 // On average, a bucket has from this many occurrences to twice as many.
 const bucket_load = 12
 
 // The marks that are compared at once.
 const lanes = 32
+
+// The ids whose marks are fetched together.
+const batch_size = 16
 
 // Each part of the build takes some of the ids, and can have its own core.
 const part_count = 4
@@ -108,8 +113,11 @@ fn mark_part(
 
 inline fn bucket_of(head: Size, position: Size) -> Int { (head >> 6) + (position >> (head & 63)) }
 
-// How far through its bucket a position is, in 65,536ths.
-inline fn mark_of(head: Size, position: Size) -> u16 { u16((u64(position) <<% (-head & 63)) >> 48) }
+// How far through its bucket a position is, as a fraction of 2^64. The shift drops the bucket's
+// bits.
+inline fn fraction_of(head: Size, position: Size) -> u64 { u64(position) <<% (-head & 63) }
+
+inline fn mark_of(head: Size, position: Size) -> u16 { u16(fraction_of(head, position) >> 48) }
 
 pub fn Positions.id_count(self) -> Size { @heads.size }
 
@@ -121,52 +129,111 @@ pub fn Positions.total(self, id: Size) -> Size {
 
 // Where to look for a position among one id's marks. Its bucket has the slots first..end, and the
 // answer is probably among the `lanes` slots from `guess` on.
-data Search { first: Size, end: Size, guess: Size, mark: u16 }
+data Search { first: Size = 0, end: Size = 0, guess: Size = 0 }
 
 inline fn Positions.search_for(self, head: Size, position: Size) -> Search {
-  bucket = bucket_of(head, position)
-  (first, end) = (@starts.get(bucket), @starts.get(bucket + 1))
-  mark = mark_of(head, position)
-  middle = first + Int(u64(end - first).mul_high(u64(mark) << 48))
-  Search { first, end, guess: max(first, min(middle - lanes / 2, end - lanes)), mark }
-}
-
-// Returns false if the buckets alone show that the id occurs fewer than `needed` times in from..to.
-// Otherwise it starts to fetch what `count` will read, so that several ids can be fetched at once.
-pub inline fn Positions.may_reach(self, id: Size, from: Size, to: Size, needed: Int) -> Bool {
-  head = @heads.get(id)
-  (left, right) = (@search_for(head, from), @search_for(head, to))
-  if right.end - left.first < needed { return false }
-  for guess in [left.guess, right.guess] {
-    @marks.prefetch(guess)
-    @marks.prefetch(guess + lanes - 1)
-  }
-
-  true
+  (first, end) = @starts.get_two(bucket_of(head, position))
+  middle = first + Int(u64(end - first).mul_high(fraction_of(head, position)))
+  Search { first, end, guess: max(first, min(middle - lanes / 2, end - lanes)) }
 }
 
 // Counts an id in from..to. `ids` is what this was made from.
 pub simd fn Positions.count(self, ids: Packed, id: Size, from: Size, to: Size) -> Size {
-  @slot_from(ids, id, to) - @slot_from(ids, id, from)
+  head = @heads.get(id)
+  (left, right) = (@search_for(head, from), @search_for(head, to))
+  @slot_from(ids, id, head, to, right) - @slot_from(ids, id, head, from, left)
+}
+
+// Replaces each tally's count with its id's count in from..to, or with 0 if the buckets alone show
+// that it's below `needed`. The ids' memory is fetched together, so this beats counting each.
+pub simd fn Positions.recount(
+  self,
+  ids: Packed,
+  edit tallies: [Tally],
+  from: Size,
+  to: Size,
+  needed: Int,
+) {
+  var pending = [Pending {}; batch_size]
+  for start in 0..tallies.size by batch_size {
+    edit batch = tallies[start..].first_items(batch_size)
+    var pending_count = 0
+    for nth, edit tally in batch {
+      head = @heads.get(tally.id)
+      (left, right) = (@search_for(head, from), @search_for(head, to))
+      tally.count = 0
+      if right.end - left.first < needed { continue }
+      @prefetch(left)
+      @prefetch(right)
+      pending[pending_count] = Pending { nth, head, left, right }
+      pending_count += 1
+    }
+
+    for Pending { nth, head, left, right } in pending[..pending_count] {
+      edit tally = batch[nth]
+      tally.count =
+        @slot_from(ids, tally.id, head, to, right) - @slot_from(ids, tally.id, head, from, left)
+    }
+  }
+}
+
+// A count whose marks are being fetched.
+data Pending { nth: Size = 0, head: Size = 0, left: Search = Search {}, right: Search = Search {} }
+
+inline fn Positions.prefetch(self, search: Search) {
+  @marks.prefetch(search.guess)
+  @marks.prefetch(search.guess + lanes - 1)
 }
 
 // Returns the id's first slot whose occurrence is at this position or later, or the one after its
 // last.
-inline fn Positions.slot_from(self, ids: Packed, id: Size, position: Size) -> Size {
-  head = @heads.get(id)
-  Search { first, end, guess, mark } = @search_for(head, position)
+inline fn Positions.slot_from(
+  self,
+  ids: Packed,
+  id: Size,
+  head: Size,
+  position: Size,
+  search: Search,
+) -> Int {
+  Search { first, end, guess } = search
+  mark = mark_of(head, position)
   row = @marks[guess..guess + lanes]
   later = u64(masks.bitmask_x32(lane => row[lane] >= mark))
-  var slot = guess + (later | (u64(1) << min(end - guess, lanes))).trailing_zeros()
-  if ((slot > first) & (slot == guess)) | ((slot < end) & (slot == guess + lanes)) {
-    slot = first + @marks[first..end].partition_point(other => other < mark)
+  var slot = min(guess + (later | (u64(1) << lanes)).trailing_zeros(), end)
+  if min(slot - first, 1) > slot - guess or min(end - slot, 1) > guess + lanes - slot {
+    slot = first + count_below(@marks[first..end], mark)
   }
 
-  if (@marks[slot] == mark) & ((head & 63) > 16) {
-    for earlier in position - position % (1 << ((head & 63) - 16))..position {
-      slot += Int(ids.get(earlier) == id)
-    }
+  if (head & 63) > 16 and @marks[slot] == mark {
+    slot += count_sharing_mark(ids, id, head, position)
   }
 
   slot
+}
+
+// Searches a crowded bucket. Each step reads several marks at once, since most of them are far
+// apart and won't be in the cache.
+fn count_below(marks: [u16], mark: u16) -> Size {
+  hint.no_inline()
+  var first = 0, size = marks.size
+  while size > 8 {
+    step = size / 8
+    var passed = 0
+    for nth in 1..8 { passed += Int(marks[first + nth * step] < mark) }
+    first += passed * step
+    size -= 7 * step
+  }
+
+  first + marks[first..first + size].count(other => other < mark)
+}
+
+// Counts the id among the positions just before this one that have the same mark.
+fn count_sharing_mark(ids: Packed, id: Size, head: Size, position: Size) -> Size {
+  hint.no_inline()
+  var count = 0
+  for earlier in position.round_down(1 << ((head & 63) - 16))..position {
+    count += Int(ids.get(earlier) == id)
+  }
+
+  count
 }

@@ -14,6 +14,7 @@ pub fn commonest(ids: Packed, id_count: Size, from: Size, to: Size) -> Tally {
   require from < to <= ids.size
 
   id_bits = score_id_bits(id_count, to - from) else return unscored(ids, from, to, 1)[0]
+  ids.prefetch(from, to)
   var table = Table(id_bits, to - from), best = 0
   ids.for_each(from, to, (_, id) => { best = max(best, table.scores[table.add(id)]) })
   tally_of(best, id_bits)
@@ -24,6 +25,7 @@ pub fn frequent(ids: Packed, id_count: Size, from: Size, to: Size, needed: Int) 
   require from <= to <= ids.size, needed >= 1
 
   id_bits = score_id_bits(id_count, to - from) else return unscored(ids, from, to, needed)
+  ids.prefetch(from, to)
   var table = Table(id_bits, to - from)
   var found = List.filled(min((to - from) / needed, id_count) + 1, 0), found_count = 0
   ids.for_each(from, to, (_, id) => {

@@ -26,16 +26,19 @@ pub simd fn sort_best_first(edit tallies: [Tally]) {
     return
   }
 
-  // The better tally has the higher score. Rows are filled out with scores that beat none.
+  // The better tally has the higher score, so a tally's place is the number of higher scores.
   id_mask = (1 << 31) - 1
   var scores = [0; most_ranked]
   for nth, tally in tallies { scores[nth] = (tally.count << 31) | (tally.id ^ id_mask) }
-  for score in scores[..tallies.size] {
-    var better = [0; 8]
-    for row in 0..tallies.size.ceil_div(8) {
-      for lane in 0..8 { better[lane] += Int(scores[8 * row + lane] > score) }
+  for first in 0..tallies.size by 16 {
+    var row = [0; 16], places = [0; 16]
+    row.copy_from(scores[first..first + 16])
+    for other in scores[..tallies.size] {
+      for lane in 0..16 { places[lane] += Int(other > row[lane]) }
     }
 
-    tallies[better.sum()] = Tally { id: ~score & id_mask, count: score >> 31 }
+    for lane in 0..min(tallies.size - first, 16) {
+      tallies[places[lane]] = Tally { id: ~row[lane] & id_mask, count: row[lane] >> 31 }
+    }
   }
 }

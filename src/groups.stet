@@ -4,20 +4,26 @@
 import parallel
 import ./occurrences { Occurrences }
 import ./packed { Packed }
+import ./tally { Tally }
 
 pub const group_blocks = 64
 
 // Each batch of groups has its own scratch space, and can have its own core.
 const batch_count = 8
 
-// Only a contender can win a span. They're numbered from 0, in the order of their ids.
-pub data Groups { groups: List<Group>, contender_ids: List<Size> }
+// Only a contender can win a span. They're numbered from 0, in the order of their ids,
+// and have their tallies for the whole sequence here.
+pub data Groups { groups: List<Group>, contenders: List<Tally> }
 
 pub type Group {
   pub readonly block_count: Size,
-  pub readonly weakest_win: Size,        // The lowest count that wins one of its blocks.
-  pub readonly contenders: Packed,       // Those that occur in it.
-  pub readonly profile_numbers: Packed,  // The profile that each of those has.
+  pub readonly weakest_win: Size,  // The lowest count that wins one of its blocks.
+
+  // The contenders that occur in it, by falling rank, and each one's profile. A rank is the bit
+  // width of the contender's total, and the first rank_ends[n] have a rank of at least n.
+  contenders: Packed,
+  profile_numbers: Packed,
+  rank_ends: [Size; 64],
   profiles: Profiles,
 }
 
@@ -25,35 +31,42 @@ pub type Group {
 type Profiles { runs: List<Run> = [], starts: List<Size> = [0, 0], totals: List<Size> = [0] }
 
 // Occurrences in one block of a group. A larger count takes several runs.
-data Run { block: u8, count: u8 }
+pub data Run { block: u8, count: u8 }
 
 pub fn Groups.new(occurrences: Occurrences, block_size: Size, block_count: Size) -> Groups {
-  wins = parallel.filled_by(block_count, block => {
-    occurrences.scan_commonest(block * block_size, (block + 1) * block_size).count
+  group_count = block_count.ceil_div(group_blocks)
+  weakest_wins = parallel.filled_by(group_count, group => {
+    weakest_win(
+      occurrences,
+      block_size,
+      group * group_blocks,
+      min((group + 1) * group_blocks, block_count),
+    )
   })
 
   // A span's winner occurs at least as often as the winner of any block in the span.
-  weakest_win = wins.min() else 0
-  var contender_ids = List<Size>()
+  needed = weakest_wins.min() else 0
+  var contenders = List<Tally>()
   for id in 0..occurrences.id_count() {
-    if occurrences.total(id) >= weakest_win { contender_ids.push(id) }
+    count = occurrences.total(id)
+    if count >= needed { contenders.push(Tally { id, count }) }
   }
 
-  var numbers = List<Size>.filled(occurrences.id_count(), contender_ids.size)
-  for number, id in contender_ids { numbers[id] = number }
+  var numbers = List<Size>.filled(occurrences.id_count(), contenders.size)
+  for number, contender in contenders { numbers[contender.id] = number }
 
-  group_count = block_count.ceil_div(group_blocks)
   batch_size = max(group_count.ceil_div(batch_count), 1)
   batches = parallel.filled_by(group_count.ceil_div(batch_size), batch => {
-    var builder = Builder { counts: List.filled(contender_ids.size + 1, 0) }, groups = List<Group>()
+    var builder = Builder { counts: List.filled(contenders.size + 1, 0) }, groups = List<Group>()
     for group in batch * batch_size..min((batch + 1) * batch_size, group_count) {
-      group_wins = wins.chunk_up_to(group, group_blocks)
-      for block in 0..group_wins.size {
-        from = (group * group_blocks + block) * block_size
+      first = group * group_blocks
+      own_blocks = min(block_count - first, group_blocks)
+      for block in 0..own_blocks {
+        from = (first + block) * block_size
         builder.add_block(occurrences, numbers, from, from + block_size, u8(block))
       }
 
-      groups.push(builder.finish(group_wins))
+      groups.push(builder.finish(own_blocks, weakest_wins[group], contenders))
     }
 
     groups
@@ -61,7 +74,28 @@ pub fn Groups.new(occurrences: Occurrences, block_size: Size, block_count: Size)
 
   var groups = List<Group>()
   for batch in take batches { groups.append(batch) }
-  Groups { groups, contender_ids }
+  Groups { groups, contenders }
+}
+
+// Returns the lowest count that wins one of the blocks first..end. A block needs no scan if an
+// earlier block's winner has that count in it too.
+fn weakest_win(occurrences: Occurrences, block_size: Size, first: Size, end: Size) -> Size {
+  var weakest = block_size + 1, latest = 0
+  for from in first * block_size..end * block_size by block_size {
+    if weakest == 1 or occurrences.count(latest, from, from + block_size) >= weakest { continue }
+    winner = occurrences.scan_commonest(from, from + block_size)
+    (weakest, latest) = (min(weakest, winner.count), winner.id)
+  }
+
+  weakest
+}
+
+// Calls visit with each contender that occurs in this group and its profile, but may leave out
+// those that occur fewer than `needed` times in the whole sequence.
+pub inline fn Group.for_each(self, needed: Size, visit: fn(Size, Size)) {
+  @contenders.for_each(0, @rank_ends[needed.bit_width()], (member, contender) => {
+    visit(contender, @profile_numbers.get(member))
+  })
 }
 
 pub fn Group.profile_count(self) -> Size { @profiles.totals.size }
@@ -69,10 +103,12 @@ pub fn Group.profile_count(self) -> Size { @profiles.totals.size }
 // How often a value with this profile occurs in the whole group.
 pub inline fn Group.total(self, profile: Size) -> Size { @profiles.totals[profile] }
 
+pub inline fn Group.runs_of(self, profile: Size) -> [Run] { @profiles.runs_of(profile) }
+
 // Returns how often a value with this profile occurs in each block.
 pub inline fn Group.block_counts(self, profile: Size) -> [Int; group_blocks] {
   var counts = [0; group_blocks]
-  for run in @profiles.runs_of(profile) { counts[run.block] += run.count }
+  for run in @runs_of(profile) { counts[run.block] += run.count }
   counts
 }
 
@@ -114,13 +150,20 @@ fn Builder.add_block(
   }
 }
 
-// Makes a group of the blocks that were added, whose winners had these counts.
-fn Builder.finish(edit self, wins: [Size]) -> Group {
-  var contenders = List<Size>()
+// Makes a group of the blocks that were added.
+fn Builder.finish(edit self, block_count: Size, weakest_win: Size, totals: [Tally]) -> Group {
+  var contenders = List<Size>(), rank_ends: [Size; 64] = [0; 64]
   for (contender, _) in @runs {
-    if @counts[contender] == 0 { contenders.push(contender) }
+    if @counts[contender] == 0 {
+      contenders.push(contender)
+      rank_ends[totals[contender].count.bit_width()] += 1
+    }
+
     @counts[contender] += 1
   }
+
+  contenders.sort_by_int(contender => 63 - totals[contender].count.bit_width())
+  for rank in reverse 0..63 { rank_ends[rank] += rank_ends[rank + 1] }
 
   // A counting sort by contender, which leaves the end of each one's runs in `counts`.
   var sorted = List.filled(@runs.size, Run { block: 0, count: 0 }), start = 0
@@ -138,10 +181,11 @@ fn Builder.finish(edit self, wins: [Size]) -> Group {
   })
 
   Group {
-    block_count: wins.size,
-    weakest_win: wins.min() else 0,
+    block_count,
+    weakest_win,
     contenders: Packed.of(contenders, @counts.size),
     profile_numbers: Packed.of(profile_numbers, profiles.totals.size),
+    rank_ends,
     profiles,
   }
 }

@@ -137,5 +137,9 @@ pub inline fn store(edit bytes: [u8], width: Width, index: Int, number: Size) {
 pub fn store_numbers(edit bytes: [u8], width: Width, numbers: [Int]) {
   require bytes.size == numbers.size * width
 
-  for index, number in numbers { store(edit bytes, width, index, number) }
+  match width {
+    2 => for index, number in numbers { store(edit bytes, 2, index, number) }
+    3 => for index, number in numbers { store(edit bytes, 3, index, number) }
+    else => for index, number in numbers { store(edit bytes, width, index, number) }
+  }
 }

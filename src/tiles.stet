@@ -30,12 +30,10 @@ type ScorePart = i32 where -(1 << score_bits) < it < 1 << score_bits
 // winning ids of the spans that start in that block and those after it.
 pub fn find_winners(all: Groups, late_number: Size, record: fn(Size, Size, [Int])) {
   late = all.groups[late_number]
-  var standings = List.filled(all.contender_ids.size, Standing {}), entrants = List<Entrant>()
-  for member in 0..late.contenders.size {
-    contender = late.contenders.get(member)
-    profile = late.profile_numbers.get(member)
+  var standings = List.filled(all.contenders.size, Standing {}), entrants = List<Entrant>()
+  late.for_each(late.weakest_win, (contender, profile) => {
     standings[contender] = Standing { late: profile, late_total: late.total(profile) }
-  }
+  })
 
   var leader = Tally { id: 0, count: 0 }, tile = [[0; group_blocks]; group_blocks]
   for early_number in reverse 0..=late_number {
@@ -47,7 +45,7 @@ pub fn find_winners(all: Groups, late_number: Size, record: fn(Size, Size, [Int]
     }
 
     entrants.sort_by(entrant => -entrant.tally.id)
-    ids = entrants.map(entrant => all.contender_ids[entrant.tally.id])
+    ids = entrants.map(entrant => all.contenders[entrant.tally.id].id)
     if has_room_for_scores(entrants, late) {
       compete(edit tile, entrants, ids, early, late)
     } else {
@@ -69,12 +67,12 @@ pub fn find_winners(all: Groups, late_number: Size, record: fn(Size, Size, [Int]
 fn enter_within(edit entrants: List<Entrant>, group: Group) {
   entrants.clear()
   var places = List.filled(group.profile_count(), -1)
-  for member in 0..group.contenders.size {
-    profile = group.profile_numbers.get(member)
-    if group.total(profile) < group.weakest_win { continue }
-    tally = Tally { id: group.contenders.get(member), count: 0 }
-    enter(edit entrants, edit places[profile], Entrant { tally, early: profile, late: profile })
-  }
+  group.for_each(group.weakest_win, (contender, profile) => {
+    if group.total(profile) >= group.weakest_win {
+      tally = Tally { id: contender, count: 0 }
+      enter(edit entrants, edit places[profile], Entrant { tally, early: profile, late: profile })
+    }
+  })
 }
 
 // Lists the entrants for the spans from one group to a later one. The standings and the leader
@@ -89,10 +87,13 @@ fn enter_across(
 ) {
   entrants.clear()
   middle_leader = leader
-  needed = max(middle_leader.count, max(early.weakest_win, late.weakest_win))
+
+  // Every span in this tile and the ones to come needs this count. So a contender that doesn't have
+  // it in the whole sequence is out for good, and its standing needn't be kept up.
+  needed_onward = max(middle_leader.count, late.weakest_win)
+  needed = max(needed_onward, early.weakest_win)
   var places = List.filled(early.profile_count(), -1)
-  early.contenders.for_each(0, early.contenders.size, (member, contender) => {
-    profile = early.profile_numbers.get(member)
+  early.for_each(needed_onward, (contender, profile) => {
     edit standing = standings[contender]
     standing.count += early.total(profile)
     standing.last_seen_in = early_number
@@ -105,7 +106,7 @@ fn enter_across(
   })
 
   places = List.filled(late.profile_count(), -1)
-  late.contenders.for_each(0, late.contenders.size, (_, contender) => {
+  late.for_each(needed, (contender, _) => {
     standing = standings[contender]
     if standing.count + standing.late_total >= needed and standing.last_seen_in != early_number {
       tally = Tally { id: contender, count: standing.count }
@@ -150,21 +151,31 @@ simd fn compete(edit tile: Tile, entrants: [Entrant], ids: [Size], early: Group,
       score -= count << place_bits
     }
 
+    // A score only changes in a block where the entrant occurs, so the other rows are left out.
+    raise(edit scores[0], from_first, 0)
     score = 0
-    for last, count in late.block_counts(entrant.late) {
-      score += count << place_bits
-      through_last = ScorePart(score)
-      edit row = scores[last]
-      for first in 0..group_blocks {
-        row[first] = max(row[first], from_first[first] + through_last)
-      }
+    for run in late.runs_of(entrant.late) {
+      score += Int(run.count) << place_bits
+      raise(edit scores[run.block], from_first, ScorePart(score))
     }
   }
 
+  var best = [i32(0); group_blocks]
   for last in 0..late.block_count {
-    for first, score in scores[last] {
+    for first in 0..group_blocks { best[first] = max(best[first], scores[last][first]) }
+    for first, score in best {
       tile[last][first] = ids[Int(score) & ((1 << place_bits) - 1)]
     }
+  }
+}
+
+inline fn raise(
+  edit row: [i32; group_blocks],
+  from_first: [ScorePart; group_blocks],
+  through_last: ScorePart,
+) {
+  for first in 0..group_blocks {
+    row[first] = max(row[first], from_first[first] + through_last)
   }
 }
 

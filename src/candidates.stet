@@ -6,7 +6,7 @@
 
 import ./occurrences { Occurrences }
 import ./share { Share }
-import ./shortlists { Plan, Shortlists }
+import ./shortlists { Plan, Shortlists, highest_scanned_shift }
 import ./tally { Tally, sort_best_first }
 
 // Levels start at the first stride where a candidate needs this many occurrences. Below that, a
@@ -17,9 +17,13 @@ pub type Candidates { pub readonly share: Share, shortlists: Shortlists }
 
 pub fn Candidates.new(occurrences: Occurrences, share: Share) -> Candidates {
   var first_shift = 0
-  while 1 << first_shift <= occurrences.size()
-      and share.lowest_count_above(1 << first_shift) < lowest_indexed_count {
+  while share.lowest_count_above(1 << first_shift) < lowest_indexed_count {
     first_shift += 1
+    if first_shift > highest_scanned_shift {
+      // The share is so near 0 that no range is worth indexing.
+      first_shift = occurrences.size().bit_width()
+      break
+    }
   }
 
   // Two floors of the level below never add up to `needed`, so merging loses no candidate.

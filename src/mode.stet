@@ -30,9 +30,9 @@ pub fn find_standouts(occurrences: Occurrences) -> Shortlists {
   // A value that stands out in a long range may be far from the top in any short one. So longer
   // windows have more room, and every fourth level starts afresh from the items.
   Shortlists(occurrences, first_shift, stride => Plan {
-    needed: max(stride / 1024, 4),
+    needed: max(stride / 512, 4),
     room: stride.isqrt() / 2,
-    is_scanned: stride is 4096 | 65_536,
+    is_scanned: stride == 16_384,
   })
 }
 

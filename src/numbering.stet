@@ -40,12 +40,20 @@ fn look_up<T: Key>(
   var unknown = List.filled(items.size.ceil_div(piece_size), List<Size>())
   parallel.each_index(unknown.size, piece => {
     edit piece_ids = ids.chunk_up_to(piece, piece_size * width)
-    var offsets = List<Size>()
+    var offsets = List<Size>(), next_id = 0, is_in_order = false
     for offset, item in items.chunk_up_to(piece, piece_size) {
-      match values.position(item) {
-        some(id) => store(edit piece_ids, width, offset, id)
-        none => offsets.push(piece * piece_size + offset)
+      // Values that take turns come in the order of their ids, and then need no hashing.
+      id = if is_in_order and next_id < values.size and values.key_at(next_id) == item {
+        next_id
+      } else {
+        values.position(item) else {
+          offsets.push(piece * piece_size + offset)
+          continue
+        }
       }
+
+      store(edit piece_ids, width, offset, id)
+      (is_in_order, next_id) = (id == next_id, id + 1)
     }
 
     unknown[piece] = offsets

@@ -2,6 +2,7 @@
 // a short sequence have small positions, without putting a limit on a long one.
 
 import hint
+import masks
 
 // The bytes that one number takes. Seven hold an index into any list.
 pub type Width = Int where 1 <= it <= 7
@@ -97,12 +98,41 @@ pub inline fn Packed.for_each(self, from: Size, to: Size, visit: fn(Size, Size))
   bytes = @bytes[from * @width..to * @width]
   match @width {
     1 => for at, byte in bytes { visit(from + at, byte) }
-    2 => for at in 0..bytes.size / 2 { visit(from + at, bytes.load_le16(2 * at)) }
-    3 => for at in 0..bytes.size / 3 {
-      visit(from + at, Int(bytes.load_le16(3 * at)) | (Int(bytes[3 * at + 2]) << 16))
-    }
+    2 => for at in 0..bytes.size / 2 { visit(from + at, load_short(bytes, 2, at)) }
+    3 => for at in 0..bytes.size / 3 { visit(from + at, load_short(bytes, 3, at)) }
     else => for index in from..to { visit(index, @get(index)) }
   }
+}
+
+// Returns a bit for each of the 64 numbers from `from` on, which is set if it's in low..high. There
+// may be fewer numbers left than that.
+pub inline fn Packed.mask_of_range(self, from: Size, low: Size, high: Size) -> u64 {
+  require low <= high <= 1 << (8 * @width)
+
+  if from + 64 <= @size {
+    row = @bytes[from * @width..]
+    if @width == 2 { return mask_of_row(row[..128], 2, u32(low), u32(high)) }
+    if @width == 3 { return mask_of_row(row[..192], 3, u32(low), u32(high)) }
+  }
+
+  var mask: u64 = 0
+  @for_each(from, min(from + 64, @size), (index, number) => {
+    mask |= u64((low <= number) & (number < high)) << (index - from)
+  })
+
+  mask
+}
+
+inline fn mask_of_row(row: [u8], width: Width, low: u32, high: u32) -> u64 {
+  masks.bitmask_x64(
+    lane => (low <= load_short(row, width, lane)) & (load_short(row, width, lane) < high)
+  )
+}
+
+// Reads a number that's two or three bytes wide. Pass the width as a literal.
+inline fn load_short(bytes: [u8], width: Width, index: Int) -> u32 {
+  low = u32(bytes.load_le16(width * index))
+  if width == 2 { low } else { low | (u32(bytes[width * index + 2]) << 16) }
 }
 
 // Returns the lowest number in from..to, or `limit` if that's lower.

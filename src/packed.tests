@@ -13,6 +13,20 @@ test "the largest number of each width fits anywhere, and leaves its neighbors a
   }
 }
 
+test "a mask has a bit for each number that's in a range" {
+  width = each(1..=4)
+  largest = (1 << (8 * width)) - 1
+  numbers = List.filled_by(150, index => largest * (index * 7 % 11) / 10)
+  packed = Packed.of(numbers, largest + 1)
+  (low, high) = each((0, 1), (largest / 5, largest / 2), (largest / 2, largest + 1))
+  for from in [0, 3, 85, 86, 87, 149] {
+    mask = packed.mask_of_range(from, low, high)
+    for bit in 0..64 {
+      expect ((mask >> bit) & 1 == 1) == (numbers.get(from + bit) is some(n) and low <= n < high)
+    }
+  }
+}
+
 test "it behaves like a List" (width: Width, writes: List<(u8, u64)>) {
   var numbers = Packed.zeros(12, width), model = List.filled(12, 0)
   for (place, bits) in writes {

@@ -24,7 +24,6 @@ const batch_size = 16
 
 // Each part of the build takes some of the ids, and can have its own core.
 const part_count = 4
-const piece_size = 2048
 
 pub type Positions {
   // For each id, its first bucket's number times 64, plus the log of its buckets' length.
@@ -54,16 +53,16 @@ pub fn Positions.new(ids: Packed, totals: [Size]) -> Positions {
   first_ids.push(totals.size)
   first_slots.push(slot_count)
   var marks = List.filled(ids.size + lanes, u16(0))
-  bucket_sizes = parallel.map_parts(edit marks, first_slots, (part, edit part_marks) => {
+  bucket_ends = parallel.map_parts(edit marks, first_slots, (part, edit part_marks) => {
     (first, end) = (first_ids[part], first_ids[part + 1])
     mark_part(edit part_marks, ids, first, heads[first..end], totals[first..end])
   })
 
   var starts = Packed.zeros(bucket_count + 1, width_below(ids.size + 1)), bucket = 0, start = 0
-  for sizes in bucket_sizes {
-    for size in sizes {
+  for part, ends in bucket_ends {
+    for end in ends {
       bucket += 1
-      start += size
+      start = max(start, first_slots[part] + end)
       starts.set(bucket, start)
     }
   }
@@ -74,9 +73,9 @@ pub fn Positions.new(ids: Packed, totals: [Size]) -> Positions {
 // Where a value's next occurrence goes.
 data Cursor { head: Size, slot: Size }
 
-// Fills in the marks of the ids from first_id on that have these heads and totals. Returns how many
-// occurrences each of their buckets has.
-fn mark_part(
+// Fills in the marks of the ids from first_id on that have these heads and totals. Returns the slot
+// after each of their buckets, counting from the first of these marks, or 0 for an empty bucket.
+simd fn mark_part(
   edit marks: [u16],
   ids: Packed,
   first_id: Size,
@@ -85,30 +84,26 @@ fn mark_part(
 ) -> List<Size> {
   first_head = heads[0] & ~63
   last_head = heads[heads.size - 1] - first_head
-  var sizes = List<Size>.filled((last_head >> 6) + (ids.size >> (last_head & 63)) + 1, 0), slot = 0
+  var ends = List<Size>.filled((last_head >> 6) + (ids.size >> (last_head & 63)) + 1, 0), slot = 0
   var cursors = List.filled_by(heads.size, nth => {
     slot += totals[nth]
     Cursor { head: heads[nth] - first_head, slot: slot - totals[nth] }
   })
 
-  var picked = [(0, 0); piece_size + 1]
-  for from in 0..ids.size by piece_size {
-    // Picking this part's items first takes no branch that depends on them.
-    var picked_count = 0
-    ids.for_each(from, min(from + piece_size, ids.size), (position, id) => {
-      picked[picked_count] = (position, id - first_id)
-      picked_count += Int(u64.wrap(id - first_id) < u64(heads.size))
-    })
-
-    for (position, nth) in picked[..picked_count] {
-      edit cursor = cursors[nth]
+  for from in 0..ids.size by 64 {
+    // Picking this part's items by a mask takes no branch that depends on them.
+    var picked = ids.mask_of_range(from, first_id, first_id + heads.size)
+    while picked != 0 {
+      position = from + masks.first_set_bit(picked)
+      picked = masks.clear_first_set_bit(picked)
+      edit cursor = cursors[ids.get(position) - first_id]
       marks[cursor.slot] = mark_of(cursor.head, position)
       cursor.slot += 1
-      sizes[bucket_of(cursor.head, position)] += 1
+      ends[bucket_of(cursor.head, position)] = cursor.slot
     }
   }
 
-  sizes
+  ends
 }
 
 inline fn bucket_of(head: Size, position: Size) -> Int { (head >> 6) + (position >> (head & 63)) }

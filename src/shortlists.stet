@@ -8,10 +8,13 @@
 
 import parallel
 import ./occurrences { Occurrences }
-import ./packed { Packed }
+import ./packed { Packed, store_numbers, width_below }
 import ./tally { Tally, sort_best_first }
 
 const strides_per_window = 3
+
+// A scanned level's stride is at most 2 to this power, so that a window's counts fit in a u32.
+pub const highest_scanned_shift = 30
 
 // The windows that one core takes at a time, when it makes a level from the one below.
 const windows_per_part = 256
@@ -53,7 +56,8 @@ pub fn Shortlists.new(
       scan_level(occurrences, stride, plan)
     }
 
-    levels.push(Level(parts))
+    most = max(plan.needed, min(strides_per_window * stride, occurrences.size()))
+    levels.push(Level(parts, max(most + 1, occurrences.id_count())))
   }
 
   Shortlists { first_shift, levels }
@@ -67,21 +71,30 @@ pub inline fn Shortlists.around(self, from: Size, to: Size) -> Shortlist? {
 }
 
 inline fn Level.shortlist(self, window: Size) -> Shortlist {
-  start = @starts.get(window)
-  Shortlist { numbers: @numbers, start, size: (@starts.get(window + 1) - start) / 2 }
+  (start, end) = @starts.get_two(window)
+  Shortlist { numbers: @numbers, start, size: (end - start) / 2 }
 }
 
-fn Level.new(parts: [Part]) -> Level {
-  var starts: List<Int> = [0], numbers = List<Int>()
+// Each number in the parts has to be below `limit`.
+fn Level.new(parts: [Part], limit: Size) -> Level {
+  number_count = parts.sum(part => part.numbers.size)
+  var starts = Packed.zeros(parts.sum(part => part.ends.size) + 1, width_below(number_count + 1))
+  var numbers = Packed.zeros(number_count, width_below(limit)), window = 0, start = 0
   for part in parts {
-    for end in part.ends { starts.push(numbers.size + end) }
-    numbers.extend(part.numbers)
+    for end in part.ends {
+      window += 1
+      starts.set(window, start + end)
+    }
+
+    store_numbers(
+      edit numbers.bytes_of(start, start + part.numbers.size),
+      width_below(limit),
+      part.numbers,
+    )
+    start += part.numbers.size
   }
 
-  Level {
-    starts: Packed.of(starts, numbers.size + 1),
-    numbers: Packed.of(numbers, (numbers.max() else 0) + 1),
-  }
+  Level { starts, numbers }
 }
 
 // Some consecutive windows of a level that's being made.
@@ -107,12 +120,14 @@ fn Part.add(edit self, edit tallies: [Tally], untallied: Size, plan: Plan) {
 
 // Makes a level by sliding a window over the items.
 fn scan_level(occurrences: Occurrences, stride: Size, plan: Plan) -> List<Part> {
+  require stride <= 1 << highest_scanned_shift
+
   size = occurrences.size()
   window_count = size.ceil_div(stride)
   part_count = min(occurrences.part_count(), window_count)
   parallel.filled_by(part_count, number => {
     var part = Part {}, tallies = List<Tally>()
-    var counts = List.filled(occurrences.id_count(), 0)
+    var counts = List.filled(occurrences.id_count(), u32(0))
 
     // The ids whose counts are at least plan.needed.
     var listed = List.filled(min(strides_per_window * stride / plan.needed, counts.size) + 1, 0)
@@ -144,7 +159,7 @@ fn scan_level(occurrences: Occurrences, stride: Size, plan: Plan) -> List<Part> 
 // Counts the items in from..to, and puts each id that reaches `needed` after the first listed_count
 // in `listed`. Returns how many are listed then.
 fn count_in(
-  edit counts: [Int],
+  edit counts: [u32],
   edit listed: [Int],
   listed_count: Size,
   occurrences: Occurrences,
@@ -155,8 +170,10 @@ fn count_in(
   var next = listed_count
   occurrences.for_each(from, to, (_, id) => {
     counts[id] += 1
-    listed[next] = id
-    next += Int(counts[id] == needed)
+    if counts[id] == needed {
+      listed[next] = id
+      next += 1
+    }
   })
 
   next

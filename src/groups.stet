@@ -44,14 +44,7 @@ pub fn Groups.new(occurrences: Occurrences, block_size: Size, block_count: Size)
     )
   })
 
-  // A span's winner occurs at least as often as the winner of any block in the span.
-  needed = weakest_wins.min() else 0
-  var contenders = List<Tally>()
-  for id in 0..occurrences.id_count() {
-    count = occurrences.total(id)
-    if count >= needed { contenders.push(Tally { id, count }) }
-  }
-
+  contenders = find_contenders(occurrences, block_size, block_count, weakest_wins.min() else 0)
   var numbers = List<Size>.filled(occurrences.id_count(), contenders.size)
   for number, contender in contenders { numbers[contender.id] = number }
 
@@ -75,6 +68,30 @@ pub fn Groups.new(occurrences: Occurrences, block_size: Size, block_count: Size)
   var groups = List<Group>()
   for batch in take batches { groups.append(batch) }
   Groups { groups, contenders }
+}
+
+// A span's winner occurs at least as often as the weakest winner of a block. If it occurs only once
+// in the whole sequence, it won a tie with every item in the span, so it's the lowest in its block.
+fn find_contenders(
+  occurrences: Occurrences,
+  block_size: Size,
+  block_count: Size,
+  weakest: Size,
+) -> List<Tally> {
+  id_count = occurrences.id_count()
+  var is_lowest = List.filled(id_count, false), contenders = List<Tally>()
+  if weakest == 1 {
+    for from in 0..block_count * block_size by block_size {
+      is_lowest[occurrences.lowest_id(from, from + block_size, id_count)] = true
+    }
+  }
+
+  for id in 0..id_count {
+    count = occurrences.total(id)
+    if count >= max(weakest, 2) or is_lowest[id] { contenders.push(Tally { id, count }) }
+  }
+
+  contenders
 }
 
 // Returns the lowest count that wins one of the blocks first..end. A block needs no scan if an

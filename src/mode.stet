@@ -9,15 +9,16 @@
 
 import ./blocks { whole_blocks }
 import ./occurrences { Occurrences }
+import ./scans
 import ./shortlists { Plan, Shortlist, Shortlists }
 import ./tally { Tally }
 import ./winners { Winners }
 
 // Checking an item of a ragged end takes about as long as scanning this many.
-const check_cost = 16
+const check_cost = 14
 
 // The ids that are counted together.
-const batch_size = 16
+const batch_size = 32
 
 // Values are treated as taking turns if none repeats sooner than this.
 const shortest_turn = 8
@@ -28,7 +29,7 @@ const first_shift = 8
 // Makes the shortlists of the values that stand out, which find_mode needs.
 pub fn find_standouts(occurrences: Occurrences) -> Shortlists {
   // A value that stands out in a long range may be far from the top in any short one. So longer
-  // windows have more room, and every fourth level starts afresh from the items.
+  // windows have more room, and one level starts afresh from the items.
   Shortlists(occurrences, first_shift, stride => Plan {
     needed: max(stride / 512, 4),
     room: stride.isqrt() / 2,
@@ -44,6 +45,7 @@ type Race {
   to: Size,
   left_end: Size,
   right_start: Size,
+  ceiling: Size,  // No value's count is above this.
   leader: Tally = Tally { id: 0, count: 0 },
 }
 
@@ -61,7 +63,16 @@ pub fn find_mode(
     return Tally { id: occurrences.lowest_id(from, to, occurrences.id_count()), count: 1 }
   }
 
-  var race = Race { occurrences, from, to, left_end: to, right_start: to }, winner: Size? = none
+  var race = Race {
+    occurrences,
+    from,
+    to,
+    left_end: to,
+    right_start: to,
+    ceiling: (to - from - 1) / gap + 1,
+  }
+
+  var winner: Size? = none
   if whole_blocks(from, to, winners.block_size) is some(span) {
     race.left_end = span.first * winners.block_size
     race.right_start = span.end * winners.block_size
@@ -99,16 +110,15 @@ fn Race.settle_standouts(edit self, winner: Size, shortlist: Shortlist) -> Bool 
 // Checks the winner, and trims the ends by the gap that's between any two occurrences of a value.
 // Returns true if that leaves nothing in them that could take the lead.
 fn Race.settle_turns(edit self, winner: Size, gap: Size) -> Bool {
-  // No count is above this. The first item has the most room to reach it.
-  ceiling = (@to - @from - 1) / gap + 1
+  // The first item has the most room to reach the ceiling.
   @check(@occurrences.id_at(@from))
-  if @leader.needed_by(winner) <= ceiling { @check(winner) }
+  if @leader.needed_by(winner) <= @ceiling { @check(winner) }
 
   // To match the leader, a value's first and last occurrences have to be this far apart.
   reach = (@leader.count - 1) * gap
   @left_end = min(@left_end, @to - reach)
   @right_start = max(@right_start, @from + reach)
-  if @leader.count < ceiling { return false }
+  if @leader.count < @ceiling { return false }
 
   // Only a tie can take the lead now, so the lowest id that's left is the one to try.
   left_lowest = @occurrences.lowest_id(@from, @left_end, @leader.id)
@@ -118,7 +128,8 @@ fn Race.settle_turns(edit self, winner: Size, gap: Size) -> Bool {
 }
 
 fn Race.check_ends(edit self) {
-  if check_cost * (@left_end - @from + @to - @right_start) > @to - @from {
+  end_size = @left_end - @from + @to - @right_start
+  if check_cost * end_size > scans.cost(@occurrences.id_count(), @to - @from) {
     @leader = @occurrences.scan_commonest(@from, @to)
   } else {
     @check_items(@from, @left_end)
@@ -130,7 +141,9 @@ fn Race.check_ends(edit self) {
 fn Race.check_items(edit self, start: Size, end: Size) {
   var checked = [-1; 256], batch = Batch {}
   @occurrences.for_each(start, end, (_, id) => {
-    if replace(edit checked[id % 256], id) != id { @enter(edit batch, id) }
+    if @leader.needed_by(id) <= @ceiling and replace(edit checked[id % 256], id) != id {
+      @enter(edit batch, id)
+    }
   })
 
   @check_batch(edit batch)

@@ -86,6 +86,8 @@ fn Packed.get_near_end(self, index: Size) -> Size {
   Int(@bytes[index * @width..].load_le64_padded() & @mask)
 }
 
+pub inline fn Packed.prefetch_at(self, index: Int) { @bytes.prefetch(index * @width) }
+
 // Starts to fetch the first few hundred bytes of from..to.
 pub inline fn Packed.prefetch(self, from: Size, to: Size) {
   for at in from * @width..min(to * @width, from * @width + 768) by 64 { @bytes.prefetch(at) }

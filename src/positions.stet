@@ -20,7 +20,7 @@ const bucket_load = 12
 const lanes = 32
 
 // The ids whose marks are fetched together.
-const batch_size = 16
+const batch_size = 32
 
 // Each part of the build takes some of the ids, and can have its own core.
 const part_count = 4
@@ -149,12 +149,18 @@ pub simd fn Positions.recount(
   to: Size,
   needed: Int,
 ) {
-  var pending = [Pending {}; batch_size]
+  var heads: [Size; batch_size] = [0; batch_size], pending = [Pending {}; batch_size]
   for start in 0..tallies.size by batch_size {
     edit batch = tallies[start..].first_items(batch_size)
+    for nth, tally in batch {
+      head = @heads.get(tally.id)
+      heads[nth] = head
+      for position in [from, to] { @starts.prefetch_at(bucket_of(head, position)) }
+    }
+
     var pending_count = 0
     for nth, edit tally in batch {
-      head = @heads.get(tally.id)
+      head = heads[nth]
       (left, right) = (@search_for(head, from), @search_for(head, to))
       tally.count = 0
       if right.end - left.first < needed { continue }

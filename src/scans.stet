@@ -9,6 +9,14 @@ import ./tally { Tally, sort_best_first }
 // A table that's mostly empty has few collisions, and each one is a mispredicted branch.
 const slots_per_item = 4
 
+// A table with more slots than this is slow to clear and to read.
+const most_cached_slots = 16_384
+
+// About how long a scan takes, in units of one item of a short scan.
+pub fn cost(id_count: Size, length: Size) -> Int {
+  if min(id_count, slots_per_item * length) > most_cached_slots { 4 * length } else { length }
+}
+
 // Returns the commonest id in from..to. Every id has to be below id_count.
 pub fn commonest(ids: Packed, id_count: Size, from: Size, to: Size) -> Tally {
   require from < to <= ids.size

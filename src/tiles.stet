@@ -13,8 +13,9 @@ import ./tally { Tally }
 // the early group to the start of the late one. The tally's id is the contender's number.
 data Entrant { tally: Tally, early: Size, late: Size }
 
-// What's known of a contender, as the early group moves back from the late one.
-data Standing { count: Size = 0, late: Size = 0, late_total: Size = 0, last_seen_in: Int = -1 }
+// What's known of a contender, as the early group moves back from the late one. It was last
+// seen in the group that's last_seen_back before the late one.
+data Standing { count: Size = 0, late: Size = 0, late_total: Size = 0, last_seen_back: Size = 0 }
 
 // tile[last][first] is the id that wins the span from block `first` of the early group to block
 // `last` of the late one. If those are the same group, it means nothing unless first <= last.
@@ -41,7 +42,14 @@ pub fn find_winners(all: Groups, late_number: Size, record: fn(Size, Size, [Int]
     if early_number == late_number {
       enter_within(edit entrants, late)
     } else {
-      enter_across(edit entrants, edit standings, edit leader, early, early_number, late)
+      enter_across(
+        edit entrants,
+        edit standings,
+        edit leader,
+        early,
+        late_number - early_number,
+        late,
+      )
     }
 
     entrants.sort_by(entrant => -entrant.tally.id)
@@ -82,7 +90,7 @@ fn enter_across(
   edit standings: [Standing],
   edit leader: Tally,
   early: Group,
-  early_number: Size,
+  groups_back: Size,
   late: Group,
 ) {
   entrants.clear()
@@ -96,7 +104,7 @@ fn enter_across(
   early.for_each(needed_onward, (contender, profile) => {
     edit standing = standings[contender]
     standing.count += early.total(profile)
-    standing.last_seen_in = early_number
+    standing.last_seen_back = groups_back
     tally = Tally { id: contender, count: standing.count }
     if tally.beats(leader) { leader = tally }
     if standing.count + standing.late_total >= needed {
@@ -108,7 +116,7 @@ fn enter_across(
   places = List.filled(late.profile_count(), -1)
   late.for_each(needed, (contender, _) => {
     standing = standings[contender]
-    if standing.count + standing.late_total >= needed and standing.last_seen_in != early_number {
+    if standing.count + standing.late_total >= needed and standing.last_seen_back != groups_back {
       tally = Tally { id: contender, count: standing.count }
       enter(edit entrants, edit places[standing.late], Entrant {
         tally,

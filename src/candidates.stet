@@ -31,7 +31,7 @@ pub fn Candidates.new(occurrences: Occurrences, share: Share) -> Candidates {
     Plan {
       needed: share.lowest_count_above(stride),
       room: occurrences.id_count(),
-      is_scanned: false,
+      may_rescan: false,
     }
   })
 

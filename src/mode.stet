@@ -29,11 +29,11 @@ const first_shift = 8
 // Makes the shortlists of the values that stand out, which find_mode needs.
 pub fn find_standouts(occurrences: Occurrences) -> Shortlists {
   // A value that stands out in a long range may be far from the top in any short one. So longer
-  // windows have more room, and one level starts afresh from the items.
+  // windows have more room.
   Shortlists(occurrences, first_shift, stride => Plan {
-    needed: max(stride / 512, 4),
+    needed: max(stride.isqrt() / 4, 4),
     room: stride.isqrt() / 2,
-    is_scanned: stride == 16_384,
+    may_rescan: true,
   })
 }
 

@@ -20,8 +20,9 @@ pub const highest_scanned_shift = 30
 const windows_per_part = 256
 
 // What a level's windows list: the values that occur at least `needed` times, up to `room` of them.
-// A level that isn't scanned is made from the one below, which is faster but may list fewer values.
-pub data Plan { needed: Int, room: Size, is_scanned: Bool }
+// Most levels are merged from the one below, which is faster than scanning the items but keeps its
+// high floors. With `may_rescan`, a level is scanned afresh if those floors have got in the way.
+pub data Plan { needed: Int, room: Size, may_rescan: Bool }
 
 pub type Shortlists { first_shift: Size, levels: List<Level> }
 
@@ -44,13 +45,19 @@ pub fn Shortlists.new(
   first_shift: Size,
   plan_for: fn(Size) -> Plan,
 ) -> Shortlists {
-  var levels = List<Level>()
+  var levels = List<Level>(), was_merged = false
   for shift in first_shift..occurrences.size().bit_width() {
     stride = 1 << shift
     plan = plan_for(stride)
+    wants_scan = plan.may_rescan
+      and was_merged
+      and shift <= highest_scanned_shift
+      and levels[levels.size - 1].has_high_floors()
+    was_merged = false
     parts = if occurrences.cap_for(strides_per_window * stride) < plan.needed {
       [Part.of_empty_windows(occurrences.size().ceil_div(stride), plan.needed - 1)].list()
-    } else if levels.last() is some(below) and not plan.is_scanned {
+    } else if levels.last() is some(below) and not wants_scan {
+      was_merged = true
       merge_level(occurrences, stride, plan, below)
     } else {
       scan_level(occurrences, stride, plan)
@@ -73,6 +80,19 @@ pub inline fn Shortlists.around(self, from: Size, to: Size) -> Shortlist? {
 inline fn Level.shortlist(self, window: Size) -> Shortlist {
   (start, end) = @starts.get_two(window)
   Shortlist { numbers: @numbers, start, size: (end - start) / 2 }
+}
+
+// Whether many windows have a floor that their commonest value might not beat in a range, which
+// can be as little as a third of the window.
+fn Level.has_high_floors(self) -> Bool {
+  window_count = @starts.size - 1
+  var high_count = 0
+  for window in 0..window_count {
+    shortlist = @shortlist(window)
+    high_count += Int(5 * shortlist.floor() > shortlist.count_at(0))
+  }
+
+  16 * high_count > window_count
 }
 
 // Each number in the parts has to be below `limit`.

@@ -3,7 +3,7 @@
 
 import parallel
 import ./occurrences { Occurrences }
-import ./packed { Packed }
+import ./packed { Packed, width_below }
 import ./tally { Tally }
 
 pub const group_blocks = 64
@@ -50,7 +50,8 @@ pub fn Groups.new(occurrences: Occurrences, block_size: Size, block_count: Size)
 
   batch_size = max(group_count.ceil_div(batch_count), 1)
   batches = parallel.filled_by(group_count.ceil_div(batch_size), batch => {
-    var builder = Builder { counts: List.filled(contenders.size + 1, 0) }, groups = List<Group>()
+    var builder = Builder(contenders.size, min(block_count, group_blocks) * block_size)
+    var groups = List<Group>()
     for group in batch * batch_size..min((batch + 1) * batch_size, group_count) {
       first = group * group_blocks
       own_blocks = min(block_count - first, group_blocks)
@@ -134,8 +135,15 @@ inline fn Profiles.runs_of(self, profile: Size) -> [Run] {
 }
 
 // Gathers one group after another. `counts` has an item for each contender, and one more that all
-// the other values share. They're 0 between calls.
-type Builder { counts: List<Int>, seen: List<Size> = [], runs: List<(Size, Run)> = [] }
+// the other values share. They're 0 between calls. `owners` has the contender of each run.
+type Builder { counts: List<Int>, owners: Packed, runs: List<Run> = [], seen: List<Size> = [] }
+
+fn Builder.new(contender_count: Size, group_size: Size) -> Builder {
+  Builder {
+    counts: List.filled(contender_count + 1, 0),
+    owners: Packed.zeros(group_size, width_below(contender_count)),
+  }
+}
 
 fn Builder.add_block(
   edit self,
@@ -161,7 +169,8 @@ fn Builder.add_block(
     var left = replace(edit counts[contender], 0)
     while left > 0 {
       count = u8(min(left, 255))
-      @runs.push((contender, Run { block, count }))
+      @owners.set(@runs.size, contender)
+      @runs.push(Run { block, count })
       left -= count
     }
   }
@@ -170,14 +179,14 @@ fn Builder.add_block(
 // Makes a group of the blocks that were added.
 fn Builder.finish(edit self, block_count: Size, weakest_win: Size, totals: [Tally]) -> Group {
   var contenders = List<Size>(), rank_ends: [Size; 64] = [0; 64]
-  for (contender, _) in @runs {
+  @owners.for_each(0, @runs.size, (_, contender) => {
     if @counts[contender] == 0 {
       contenders.push(contender)
       rank_ends[totals[contender].count.bit_width()] += 1
     }
 
     @counts[contender] += 1
-  }
+  })
 
   contenders.sort_by_int(contender => 63 - totals[contender].count.bit_width())
   for rank in reverse 0..63 { rank_ends[rank] += rank_ends[rank + 1] }
@@ -185,10 +194,10 @@ fn Builder.finish(edit self, block_count: Size, weakest_win: Size, totals: [Tall
   // A counting sort by contender, which leaves the end of each one's runs in `counts`.
   var sorted = List.filled(@runs.size, Run { block: 0, count: 0 }), start = 0
   for contender in contenders { start += replace(edit @counts[contender], start) }
-  for (contender, run) in @runs {
-    sorted[@counts[contender]] = run
+  @owners.for_each(0, @runs.size, (nth, contender) => {
+    sorted[@counts[contender]] = @runs[nth]
     @counts[contender] += 1
-  }
+  })
 
   @runs.clear()
   var profiles = Profiles {}, recent = List<Size>.filled(contenders.size, 0), end = 0

@@ -11,7 +11,7 @@ import ./tally { Tally, sort_best_first }
 
 // Levels start at the first stride where a candidate needs this many occurrences. Below that, a
 // window could have nearly as many candidates as a range has items, so the range is just scanned.
-const lowest_indexed_count = 8
+const lowest_indexed_count = 6
 
 pub type Candidates { pub readonly share: Share, shortlists: Shortlists }
 

@@ -22,9 +22,6 @@ const lanes = 32
 // The ids whose marks are fetched together.
 const batch_size = 32
 
-// Each part of the build takes some of the ids, and can have its own core.
-const part_count = 4
-
 pub type Positions {
   // For each id, its first bucket's number times 64, plus the log of its buckets' length.
   heads: Packed,
@@ -34,6 +31,8 @@ pub type Positions {
 
 // `totals` says how often each id occurs.
 pub fn Positions.new(ids: Packed, totals: [Size]) -> Positions {
+  // Each part of the build takes some of the ids, and can have its own core.
+  part_count = ids.parts_for(0)
   var heads = List<Size>(), bucket_count = 0, slot_count = 0
   var first_ids = List<Size>(), first_slots = List<Int>()
   heads.reserve_exact(totals.size)

@@ -1,0 +1,84 @@
+// Compares the package with a plain tally, on generated sequences that are long enough to reach the
+// code that only runs at scale. test/compare.sh runs an optimized build of it. The argument is the
+// number of sequences.
+
+import random
+import rangemode { Counted, Sequence, Share }
+
+// A sequence is a few stretches of these shapes, so that ranges also cross from one to another.
+type Shape = even | skewed | taking_turns | missing_turns | shuffled_turns | bursts | drifting
+
+// A number from 1 to `most`, with each scale as likely as any other.
+fn any_scale(edit rng: random.Rng, most: Int) -> Int {
+  F64(most + 1).pow(rng.float()).to_int_clamped(1, most)
+}
+
+fn add_stretch(edit items: List<Int>, edit rng: random.Rng, size: Int, value_count: Int) {
+  shape = Shape.all[rng.below(Shape.all.size)]
+  period = any_scale(edit rng, value_count)
+  rarity = any_scale(edit rng, 10_000)
+  var order = List.filled_by(period, value => value), turn = 0, bursting = 0
+  if rng.chance(0.5) { rng.shuffle(edit order) }
+  for position in 0..size {
+    is_event = rng.below(rarity) == 0
+    turn += 1 + Int(shape is :missing_turns and is_event)
+    if is_event { bursting = rng.below(value_count) }
+    if shape is :shuffled_turns and turn % period == 0 { rng.shuffle(edit order) }
+    items.push(match shape {
+      :even => rng.below(period)
+      :skewed => order[any_scale(edit rng, period) - 1]
+      :taking_turns | :missing_turns | :shuffled_turns => order[turn % period]
+      :bursts => if rng.chance(0.3) { bursting } else { rng.below(value_count) }
+      :drifting => (position / rarity + any_scale(edit rng, period)) % value_count
+    })
+  }
+}
+
+// `firsts` has the position where each value first appears.
+fn plain_tally(items: [Int], firsts: Map<Int, Int>) -> List<Counted<Int>> {
+  var counts = Map<Int, Int>()
+  for item in items { counts.increment(item) }
+  counts
+    .map((value, count) => Counted { value, count })
+    .sorted_by(counted => (-counted.count, firsts[counted.value]))
+}
+
+// Returns whether every answer about this seed's sequence was right.
+fn compare(seed: Int) -> Bool {
+  var rng = random.new(seed), items = List<Int>(), firsts = Map<Int, Int>()
+  value_count = any_scale(edit rng, 300_000)
+  for _ in 0..=rng.below(3) {
+    add_stretch(edit items, edit rng, 200 * any_scale(edit rng, 1500) + rng.below(200), value_count)
+  }
+
+  for position, item in items { _ = firsts.get_or_insert(item, position) }
+  sequence = Sequence<Int>.new(items, any_scale(edit rng, 2000).pow(2) - 1)
+  share = Share(1, any_scale(edit rng, 3000))
+  index = sequence.share_index(share)
+  for _ in 0..100 {
+    length = any_scale(edit rng, items.size)
+    from = if rng.chance(0.1) { items.size - length } else { rng.below(items.size - length + 1) }
+    to = from + length
+    tally = plain_tally(items[from..to], firsts)
+    above = tally.filter(counted => counted.count * share.denominator > length)
+    if sequence.mode(from, to) != tally.first() or index.above(from, to) != above {
+      Log.line("wrong answer for {from}..{to} with seed {seed}")
+      return false
+    }
+  }
+
+  true
+}
+
+fn main() -> u8 {
+  [some(count)] = Env.args().map(argument => argument.to_int()) else {
+    Log.line("usage: compare SEQUENCES")
+    return 2
+  }
+
+  for seed in 0..count {
+    if not compare(seed) { return 1 }
+  }
+
+  0
+}

@@ -39,9 +39,9 @@ type Contents<T: Key + Copy + Owned> { values: List<T>, occurrences: Occurrences
 // Copies the items into a sequence whose table of winners takes at most budget_bytes. A larger
 // budget makes queries faster, and this call slower. Any budget works, even 0.
 pub fn Sequence.new(items: [T], budget_bytes: Size) -> Sequence<T> {
-  tested claim result.size() == items.size
-  tested claim result.table_bytes() <= budget_bytes
-  tested claim result.winners.is_finest_within(budget_bytes, items.size)
+  claim result.size() == items.size
+  claim result.table_bytes() <= budget_bytes
+  claim result.winners.is_finest_within(budget_bytes, items.size)
 
   (values, occurrences) = index_items(items)
   winners = Winners(occurrences, budget_bytes)
@@ -66,8 +66,8 @@ pub fn Sequence.table_bytes(self) -> Size { @winners.byte_count() }
 // Returns the commonest value in from..to, or none if the range is empty. A tie goes to the value
 // that appeared first in the whole sequence, wherever that was.
 pub fn Sequence.mode(self, from: Int, to: Int) -> Counted<T>? fails BadRange {
-  tested claim succeeds == (0 <= from <= to <= @size())
-  tested claim if succeeds { (result is none) == (from == to) }
+  claim succeeds == (0 <= from <= to <= @size())
+  claim if succeeds { (result is none) == (from == to) }
 
   @contents.check_range(from, to)
   if from == to { return none }
@@ -88,7 +88,7 @@ pub fn ShareIndex.share(self) -> Share { @candidates.share }
 // Returns every value that makes up more than the share of from..to. The commonest come first, and
 // ties are in the order that the values first appeared in the whole sequence.
 pub fn ShareIndex.above(self, from: Int, to: Int) -> List<Counted<T>> fails BadRange {
-  tested claim succeeds == (0 <= from <= to <= @contents.occurrences.size())
+  claim succeeds == (0 <= from <= to <= @contents.occurrences.size())
 
   @contents.check_range(from, to)
   @candidates.above(@contents.occurrences, from, to).map(tally => @contents.counted(tally))

@@ -12,8 +12,8 @@ import ./tiles { find_winners }
 pub type Winners { pub readonly block_size: Int, ids: Packed }
 
 pub fn Winners.new(occurrences: Occurrences, budget: Size) -> Winners {
-  tested claim result.is_finest_within(budget, occurrences.size())
-  tested claim result.entry_bytes() == width_below(occurrences.id_count())
+  claim result.is_finest_within(budget, occurrences.size())
+  claim result.entry_bytes() == width_below(occurrences.id_count())
 
   width = width_below(occurrences.id_count())
   block_size = smallest_block_size(occurrences.size(), width, budget)

@@ -1,7 +1,6 @@
 // A list of whole numbers that gives each only as many bytes as the largest of them needs. It lets
 // a short sequence have small positions, without putting a limit on a long one.
 
-import hint
 import masks
 
 // The bytes that one number takes. Seven hold an index into any list.
@@ -82,7 +81,6 @@ pub inline fn Packed.get_two(self, index: Size) -> (Size, Size) {
 fn Packed.get_near_end(self, index: Size) -> Size {
   require index < @size
 
-  hint.no_inline()
   Int(@bytes[index * @width..].load_le64_padded() & @mask)
 }
 

@@ -7,7 +7,6 @@
 // buckets are longer than 2^16. A mark then stands for a few neighboring positions, and the rare
 // count that starts or ends among those reads their ids.
 
-import hint
 import masks
 import parallel
 import ./packed { Packed, width_below }
@@ -200,6 +199,9 @@ inline fn Positions.slot_from(
   row = @marks[guess..guess + lanes]
   later = u64(masks.bitmask_x32(lane => row[lane] >= mark))
   var slot = min(guess + (later | (u64(1) << lanes)).trailing_zeros(), end)
+
+  // The row may have missed if the answer is at its edge, and the bucket goes on beyond that edge.
+  // Written with `and`, this would branch on an empty bucket, which nothing can predict.
   if min(slot - first, 1) > slot - guess or min(end - slot, 1) > guess + lanes - slot {
     slot = first + count_below(@marks[first..end], mark)
   }
@@ -214,7 +216,6 @@ inline fn Positions.slot_from(
 // Searches a crowded bucket. Each step reads several marks at once, since most of them are far
 // apart and won't be in the cache.
 fn count_below(marks: [u16], mark: u16) -> Size {
-  hint.no_inline()
   var first = 0, size = marks.size
   while size > 8 {
     step = size / 8
@@ -229,7 +230,6 @@ fn count_below(marks: [u16], mark: u16) -> Size {
 
 // Counts the id among the positions just before this one that have the same mark.
 fn count_sharing_mark(ids: Packed, id: Size, head: Size, position: Size) -> Size {
-  hint.no_inline()
   var count = 0
   for earlier in position.round_down(1 << ((head & 63) - 16))..position {
     count += Int(ids.get(earlier) == id)

@@ -205,45 +205,38 @@ fn merge_level(occurrences: Occurrences, stride: Size, plan: Plan, below: Level)
   size = occurrences.size()
   window_count = size.ceil_div(stride)
   parallel.filled_by(window_count.ceil_div(windows_per_part), number => {
-    var part = Part {}, tallies = List<Tally>(), right_ids = List<Int>()
+    var part = Part {}, tallies = List<Tally>(), listed = Map<Size, Halves>()
     for window in number * windows_per_part..min((number + 1) * windows_per_part, window_count) {
       (from, to) = (window * stride, min((window + strides_per_window) * stride, size))
-      middle = from + strides_per_window * stride / 2
+      middle = min(from + strides_per_window * stride / 2, size)
       left = below.shortlist(2 * window)
-      tallies.clear()
-      if middle >= size {
-        for nth in 0..left.size {
-          tallies.push(Tally { id: left.id_at(nth), count: left.count_at(nth) })
-        }
-
-        part.add(edit tallies, left.floor(), plan)
-        continue
-      }
-
-      right = below.shortlist(2 * window + strides_per_window)
-      right_ids.clear()
-      for nth in 0..right.size { right_ids.push(right.id_at(nth)) }
+      var floors = left.floor()
+      listed.clear()
       for nth in 0..left.size {
-        id = left.id_at(nth)
-        in_right = match right_ids.find(id) {
-          some(place) => {
-            right_ids[place] = -1
-            right.count_at(place)
-          }
-          none => occurrences.count(id, middle, to)
+        listed[left.id_at(nth)] = Halves { left: left.count_at(nth) }
+      }
+
+      if middle < size {
+        right = below.shortlist(2 * window + strides_per_window)
+        floors += right.floor()
+        for nth in 0..right.size {
+          listed.get_or_insert(right.id_at(nth), Halves {}).right = right.count_at(nth)
         }
-
-        tallies.push(Tally { id, count: left.count_at(nth) + in_right })
       }
 
-      for nth, id in right_ids {
-        if id < 0 { continue }
-        tallies.push(Tally { id, count: occurrences.count(id, from, middle) + right.count_at(nth) })
+      tallies.clear()
+      for id, halves in listed {
+        in_left = halves.left else occurrences.count(id, from, middle)
+        in_right = halves.right else occurrences.count(id, middle, to)
+        tallies.push(Tally { id, count: in_left + in_right })
       }
 
-      part.add(edit tallies, left.floor() + right.floor(), plan)
+      part.add(edit tallies, floors, plan)
     }
 
     part
   })
 }
+
+// A value's counts in the halves of a window that list it.
+data Halves { left: Size? = none, right: Size? = none }

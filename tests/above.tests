@@ -19,6 +19,11 @@ test "a value that's exactly at the share isn't above it" {
   expect index.above(1, 1000) == [Counted { value: 2, count: 700 }]
 }
 
+test "a share that's barely above 0 finds every value" {
+  expect index_of([4, 5, 5], 1, Int.max_value()).above(0, 3)
+    == [Counted { value: 5, count: 2 }, Counted { value: 4, count: 1 }]
+}
+
 test "an empty range has no values" {
   expect index_of([], 0, 1).above(0, 0).is_empty()
   expect index_of([4, 5], 0, 1).above(2, 2).is_empty()

@@ -13,10 +13,14 @@ import ./tally { Tally, sort_best_first }
 // window could have nearly as many candidates as a range has items, so the range is just scanned.
 const lowest_indexed_count = 6
 
+// Nor do they start below a stride of 2 to this power, since a shorter range is as quick to scan,
+// and each lower level would double the index's size.
+const lowest_indexed_shift = 7
+
 pub type Candidates { pub readonly share: Share, shortlists: Shortlists }
 
 pub fn Candidates.new(occurrences: Occurrences, share: Share) -> Candidates {
-  var first_shift = 0
+  var first_shift = lowest_indexed_shift
   while share.lowest_count_above(1 << first_shift) < lowest_indexed_count {
     first_shift += 1
     if first_shift > highest_scanned_shift {

@@ -24,11 +24,12 @@ pub type Group {
   contenders: Packed,
   profile_numbers: Packed,
   rank_ends: [Size; 64],
-  profiles: Profiles,
-}
 
-// Profile n is runs[starts[n]..starts[n + 1]]. Profile 0 is empty, for a value that isn't there.
-type Profiles { runs: List<Run> = [], starts: List<Size> = [0, 0], totals: List<Size> = [0] }
+  // Profile n is runs[starts[n]..starts[n + 1]]. Profile 0 is empty, for a value that isn't there.
+  runs: List<Run>,
+  starts: Packed,
+  totals: Packed,
+}
 
 // Occurrences in one block of a group. A larger count takes several runs.
 pub data Run { block: u8, count: u8 }
@@ -116,22 +117,21 @@ pub inline fn Group.for_each(self, needed: Size, visit: fn(Size, Size)) {
   })
 }
 
-pub fn Group.profile_count(self) -> Size { @profiles.totals.size }
+pub fn Group.profile_count(self) -> Size { @totals.size }
 
 // How often a value with this profile occurs in the whole group.
-pub inline fn Group.total(self, profile: Size) -> Size { @profiles.totals[profile] }
+pub inline fn Group.total(self, profile: Size) -> Size { @totals.get(profile) }
 
-pub inline fn Group.runs_of(self, profile: Size) -> [Run] { @profiles.runs_of(profile) }
+pub inline fn Group.runs_of(self, profile: Size) -> [Run] {
+  (start, end) = @starts.get_two(profile)
+  @runs[start..end]
+}
 
 // Returns how often a value with this profile occurs in each block.
 pub inline fn Group.block_counts(self, profile: Size) -> [Int; group_blocks] {
   var counts = [0; group_blocks]
   for run in @runs_of(profile) { counts[run.block] += run.count }
   counts
-}
-
-inline fn Profiles.runs_of(self, profile: Size) -> [Run] {
-  @runs[@starts[profile]..@starts[profile + 1]]
 }
 
 // Gathers one group after another. `counts` has an item for each contender, and one more that all
@@ -212,9 +212,14 @@ fn Builder.finish(edit self, block_count: Size, weakest_win: Size, totals: [Tall
     contenders: Packed.of(contenders, @counts.size),
     profile_numbers: Packed.of(profile_numbers, profiles.totals.size),
     rank_ends,
-    profiles,
+    runs: profiles.runs[..].list(),
+    starts: Packed.of(profiles.starts, profiles.runs.size + 1),
+    totals: Packed.of(profiles.totals, (profiles.totals.max() else 0) + 1),
   }
 }
+
+// A group's profiles, before they're packed.
+type Profiles { runs: List<Run> = [], starts: List<Size> = [0, 0], totals: List<Size> = [0] }
 
 // Returns a profile that has these runs. `recent` is a cache of profiles by their hashes. If it has
 // lost one, a second copy is added, which only costs time.
@@ -226,7 +231,7 @@ fn Profiles.number_for(edit self, runs: [Run], edit recent: [Size]) -> Size {
   }
 
   edit cached = recent[Int(hash.mul_high(u64(recent.size)))]
-  if @runs_of(cached) != runs {
+  if @runs[@starts[cached]..@starts[cached + 1]] != runs {
     cached = @totals.size
     @runs.extend(runs)
     @starts.push(@runs.size)

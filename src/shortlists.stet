@@ -8,7 +8,7 @@
 
 import parallel
 import ./occurrences { Occurrences }
-import ./packed { Packed, store_numbers, width_below }
+import ./packed { Packed, Width, store, width_below }
 import ./tally { Tally, sort_best_first }
 
 const strides_per_window = 3
@@ -49,22 +49,23 @@ pub fn Shortlists.new(
   for shift in first_shift..occurrences.size().bit_width() {
     stride = 1 << shift
     plan = plan_for(stride)
+    highest_count = max(plan.needed, min(strides_per_window * stride, occurrences.size()))
+    width = width_below(max(highest_count + 1, occurrences.id_count()))
     wants_scan = plan.may_rescan
       and was_merged
       and shift <= highest_scanned_shift
       and levels[levels.size - 1].has_high_floors()
     was_merged = false
     parts = if occurrences.cap_for(strides_per_window * stride) < plan.needed {
-      [Part.of_empty_windows(occurrences.size().ceil_div(stride), plan.needed - 1)].list()
+      empty_level(occurrences.size().ceil_div(stride), plan, width)
     } else if levels.last() is some(below) and not wants_scan {
       was_merged = true
-      merge_level(occurrences, stride, plan, below)
+      merge_level(occurrences, stride, plan, width, below)
     } else {
-      scan_level(occurrences, stride, plan)
+      scan_level(occurrences, stride, plan, width)
     }
 
-    most = max(plan.needed, min(strides_per_window * stride, occurrences.size()))
-    levels.push(Level(parts, max(most + 1, occurrences.id_count())))
+    levels.push(Level(parts, width))
   }
 
   Shortlists { first_shift, levels }
@@ -95,58 +96,60 @@ fn Level.has_high_floors(self) -> Bool {
   16 * high_count > window_count
 }
 
-// Each number in the parts has to be below `limit`.
-fn Level.new(parts: [Part], limit: Size) -> Level {
-  number_count = parts.sum(part => part.numbers.size)
+fn Level.new(parts: [Part], width: Width) -> Level {
+  number_count = parts.sum(part => part.bytes.size) / width
   var starts = Packed.zeros(parts.sum(part => part.ends.size) + 1, width_below(number_count + 1))
-  var numbers = Packed.zeros(number_count, width_below(limit)), window = 0, start = 0
+  var bytes = List<u8>(), window = 0
+  bytes.reserve_exact(number_count * width)
   for part in parts {
+    start = bytes.size / width
     for end in part.ends {
       window += 1
       starts.set(window, start + end)
     }
 
-    store_numbers(
-      edit numbers.bytes_of(start, start + part.numbers.size),
-      width_below(limit),
-      part.numbers,
-    )
-    start += part.numbers.size
+    bytes.extend(part.bytes)
   }
 
-  Level { starts, numbers }
+  Level { starts, numbers: Packed.of_bytes(bytes, width) }
 }
 
-// Some consecutive windows of a level that's being made.
-type Part { numbers: List<Int> = [], ends: List<Int> = [] }
-
-fn Part.of_empty_windows(count: Size, floor: Size) -> Part {
-  Part { numbers: List.filled(count, floor), ends: List.filled_by(count, window => window + 1) }
-}
+// Some consecutive windows of a level that's being made, and where each one's numbers end.
+type Part { width: Width, bytes: List<u8> = [], ends: List<Size> = [] }
 
 // Adds a window, in which any value that has no tally occurs at most `untallied` times.
 fn Part.add(edit self, edit tallies: [Tally], untallied: Size, plan: Plan) {
   sort_best_first(edit tallies)
   floor = max(max(untallied, plan.needed - 1), tallies.get(plan.room)?.count else 0)
-  for tally in tallies {
-    if tally.count <= floor { break }
-    @numbers.push(tally.count)
-    @numbers.push(tally.id)
+  listed = tallies[..tallies.count(tally => tally.count > floor)]
+  start = @ends.last() else 0
+  end = start + 2 * listed.size + 1
+  @bytes.grow_to(end * @width, 0)
+  for nth, tally in listed {
+    store(edit @bytes, @width, start + 2 * nth, tally.count)
+    store(edit @bytes, @width, start + 2 * nth + 1, tally.id)
   }
 
-  @numbers.push(floor)
-  @ends.push(@numbers.size)
+  store(edit @bytes, @width, end - 1, floor)
+  @ends.push(end)
+}
+
+// Makes a level in which no value occurs often enough to be listed.
+fn empty_level(window_count: Size, plan: Plan, width: Width) -> List<Part> {
+  var part = Part { width }, tallies = List<Tally>()
+  for _ in 0..window_count { part.add(edit tallies, 0, plan) }
+  [part]
 }
 
 // Makes a level by sliding a window over the items.
-fn scan_level(occurrences: Occurrences, stride: Size, plan: Plan) -> List<Part> {
+fn scan_level(occurrences: Occurrences, stride: Size, plan: Plan, width: Width) -> List<Part> {
   require stride <= 1 << highest_scanned_shift
 
   size = occurrences.size()
   window_count = size.ceil_div(stride)
   part_count = min(occurrences.part_count(), window_count)
   parallel.filled_by(part_count, number => {
-    var part = Part {}, tallies = List<Tally>()
+    var part = Part { width }, tallies = List<Tally>()
     var counts = List.filled(occurrences.id_count(), u32(0))
 
     // The ids whose counts are at least plan.needed.
@@ -201,11 +204,17 @@ fn count_in(
 
 // Makes a level from the one below. Each window is two of that level's, end to end, so a value
 // that neither half lists occurs at most as often as their floors together.
-fn merge_level(occurrences: Occurrences, stride: Size, plan: Plan, below: Level) -> List<Part> {
+fn merge_level(
+  occurrences: Occurrences,
+  stride: Size,
+  plan: Plan,
+  width: Width,
+  below: Level,
+) -> List<Part> {
   size = occurrences.size()
   window_count = size.ceil_div(stride)
   parallel.filled_by(window_count.ceil_div(windows_per_part), number => {
-    var part = Part {}, tallies = List<Tally>(), listed = Map<Size, Halves>()
+    var part = Part { width }, tallies = List<Tally>(), listed = Map<Size, Halves>()
     for window in number * windows_per_part..min((number + 1) * windows_per_part, window_count) {
       (from, to) = (window * stride, min((window + strides_per_window) * stride, size))
       middle = min(from + strides_per_window * stride / 2, size)

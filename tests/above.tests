@@ -67,8 +67,17 @@ type Layout = front | back | both_ends | spread
 
 test "a value that's barely above the share is never missed" {
   length = each(15, 16, 17, 31, 32, 33, 63, 64)
-  layout = each(Layout.all)
-  size = each(128, 140)  // The last window is full, or cut short.
+  size = each(128, 140)
+  expect_bare_majority_found(length, each(Layout.all), size)
+}
+
+test "nor is it missed in a range that's long enough to have candidates" {
+  length = each(128, 129, 255, 256)
+  size = each(512, 530)  // The last window is full, or cut short.
+  expect_bare_majority_found(length, each(Layout.all), size)
+}
+
+fn expect_bare_majority_found(length: Size, layout: Layout, size: Size) {
   count = length / 2 + 1
   for from in 0..=size - length {
     var items = List.filled_by(size, position => position)

@@ -30,20 +30,24 @@ fn main() {
 Positions start at 0, and a range includes `from` but not `to`. One that's backward or outside the sequence fails with `BadRange`. Ties go to the value that appeared first in the whole sequence. demo/main.stet is a longer example.
 
 ## Memory and time
-The sequence is cut into blocks, and a table holds the winner of every span of whole blocks. `mode` checks that winner and the items in the two ragged ends, so its time follows the block size, and not the range's length. Four times the budget halves the block size.
+The sequence is cut into blocks, and a table holds the winner of every span of whole blocks. Only that winner or an item in the two ragged ends can be the mode, so at worst `mode`'s time follows the block size, and not the range's length. Four times the budget halves the block size.
+
+Usually `mode` can rule out the ends without reading them: when a few values stand out from the rest, or when values take strict turns. It then takes well under a microsecond, and a larger budget adds little. The budget matters when many values are nearly tied, as evenly random ones are.
 
 - **The budget covers the table alone.** An entry takes one byte for up to 256 distinct values, two for up to 65,536, and so on. The table grows to fill the budget until blocks are one item long, so don't give more than you can spare.
-- **The items take memory beside that:** one copy of each distinct value, and 7 to 9 bytes an item for a sequence of a few million. Building needs some more for a while.
-- **A share index** shares those items, and adds a few candidates for each of a set of overlapping windows. `above` counts fewer than 3 / share candidates, or scans a range that's shorter than 16 / share items. A share of 0 always scans.
+- **The items take memory beside that:** one copy of each distinct value and about 10 bytes more, and 3.5 to 6 bytes an item for a sequence of a few million. Building needs some more for a while.
+- **A share index** shares those items, and adds a few candidates for each of a set of overlapping windows. `above` counts fewer than 3 / share candidates, or scans a range that's shorter than 128 or 10 / share items. A share of 0, or of less than about 5 in a billion, always scans.
+- **`new` and `share_index` use several cores** if they're idle, and give the same answers on any number. A query uses one.
 
-These times are from one core, for random ranges of random items, with 4 to all distinct values and a share of 5%. To repeat them, run `stet build bench/main.stet -o tmp/bench && tmp/bench 1000000 1000000`.
+These times are for 5 million items, a budget of 8 MB and ranges of every scale of length, on four cores. On one, building takes two to three times as long. To repeat them, run `stet build bench/load.stet -o tmp/load && tmp/load`.
 
-| Items | Budget | `new` | `mode` | `share_index` | `above` |
-|-|-|-|-|-|-|
-| 1 million | 1 MB | 0.04 to 0.4 s | 7 to 11 µs | 0.04 s | up to 4 µs |
-| 10 million | 4 MB | 0.3 to 8 s | 40 to 200 µs | 0.3 to 0.6 s | up to 7 µs |
+| Items | `new` | Indexes for 10% and 1% | `mode` | `above` 10% | `above` 1% | Peak memory added |
+|-|-|-|-|-|-|-|
+| A log of 20,000 error names, with bursts | 80 ms | 25 ms | 0.3 µs | 0.25 µs | 1.1 µs | 44 MB |
+| Sales of 200,000 products, whose best sellers change | 140 ms | 25 ms | 0.3 µs | 0.1 µs | 0.8 µs | 55 MB |
+| Readings from 5,000 devices in turn | 80 ms | 1 ms | 0.35 µs | 0.02 µs | 0.1 µs | 37 MB |
 
-At worst, `new` takes time in proportion to the items times the blocks. That happens when thousands of values take strict turns, which took 1.5 s and 56 s at those two sizes.
+Near ties are slower. At that size, `new` takes 0.3 s and `mode` 11 µs if the devices miss one turn in a hundred. The slowest case is evenly random items with hundreds of thousands of values or more, at about 1 s and 40 µs. `stet build bench/main.stet -o tmp/bench && tmp/bench 5000000 8000000` times those and other shapes.
 
 ## What's proved
 - The table has one entry for each span of whole blocks, and never takes more than the budget. With entries of that size, no smaller block size would fit. Counting the distinct values, which sets an entry's size, is only tested.
@@ -56,4 +60,4 @@ These cover calls that return, and the generic ones are checked for items of Int
 - `mode` gives the value and count of a full tally, with ties broken as above.
 - `above` misses no value above the share, reports no other, and gives true counts in order.
 
-Both are compared with a plain tally on every range of every short sequence of three values, on longer sequences of several shapes, on generated ones, and on some ranges of a million items. Indexes and arithmetic that aren't proved safe are checked at run time.
+Both are compared with a plain tally on every range of every short sequence of three values, on longer sequences of several shapes, on generated ones, on 300 sequences of mixed shapes with up to several hundred thousand items, and on some ranges of a million items. That includes the ways that a query rules items out without reading them. Indexes and arithmetic that aren't proved safe are checked at run time.

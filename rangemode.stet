@@ -37,7 +37,7 @@ pub type Sequence<T: Key + Copy + Owned> {
 type Contents<T: Key + Copy + Owned> { values: List<T>, occurrences: Occurrences }
 
 // Copies the items into a sequence whose table of winners takes at most budget_bytes. A larger
-// budget makes queries faster, and this call slower. Any budget works, even 0.
+// budget makes the slowest queries faster, and this call slower. Any budget works, even 0.
 pub fn Sequence.new(items: [T], budget_bytes: Size) -> Sequence<T> {
   claim result.size() == items.size
   claim result.table_bytes() <= budget_bytes
@@ -57,7 +57,7 @@ pub fn Sequence.get(self, position: Int) -> read T? {
   @contents.values[@contents.occurrences.id_at(position)]
 }
 
-// The number of items in a block. A query looks at fewer than two blocks' worth.
+// The number of items in a block. A range's two ragged ends hold fewer than two blocks' worth.
 pub fn Sequence.block_size(self) -> Int { @winners.block_size }
 
 // How much of the budget the table takes.

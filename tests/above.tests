@@ -104,3 +104,9 @@ test "a generated sequence matches a tally" (items: List<Int>, percent: Percent,
     expect index.above(from, to) == tally_above(items, from, to, percent, 100)
   }
 }
+
+test "thousands of values can be above a small share at once" {
+  items = List.filled_by(72_000, position => position % 9000)
+  expect index_of(items, 1, 10_000).above(0, 72_000)
+    == List.filled_by(9000, value => Counted { value, count: 8 })
+}

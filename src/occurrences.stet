@@ -49,7 +49,7 @@ pub fn Occurrences.part_count(self) -> Size { @ids.parts_for(@id_count()) }
 pub inline fn Occurrences.id_at(self, position: Int) -> Size { @ids.get(position) }
 
 // Calls visit with each position in from..to and its id.
-pub inline fn Occurrences.for_each(self, from: Size, to: Size, visit: fn(Size, Size)) {
+pub inline fn Occurrences.for_each(self, from: Size, to: Size, visit: fn(Int, Size)) {
   @ids.for_each(from, to, visit)
 }
 

@@ -3,6 +3,8 @@
 
 import masks
 
+part proofs/packed
+
 // The bytes that one number takes. Seven hold an index into any list.
 pub type Width = Int where 1 <= it <= 7
 
@@ -25,17 +27,45 @@ pub type Packed {
   pub readonly size: Size,
   mask: Mask,  // The bits of a wide load that belong to one number.
 }
+  claim @size == @bytes.size / @width and @mask == (1 << (8 * @width)) - 1
 
 type Mask = u64 where it < 1 << 56
 
+// The number that some bytes hold at an index, with its lowest byte first.
+pub spec fn number_at(bytes: [u8], width: Int, index: Int) -> Int {
+  opaque
+
+  claim result >= 0
+
+  at = index * width
+  byte_at(bytes, at)
+    + (if width > 1 { byte_at(bytes, at + 1) << 8 } else { 0 })
+    + (if width > 2 { byte_at(bytes, at + 2) << 16 } else { 0 })
+    + (if width > 3 { byte_at(bytes, at + 3) << 24 } else { 0 })
+    + (if width > 4 { byte_at(bytes, at + 4) << 32 } else { 0 })
+    + (if width > 5 { byte_at(bytes, at + 5) << 40 } else { 0 })
+    + (if width > 6 { byte_at(bytes, at + 6) << 48 } else { 0 })
+}
+
+spec fn byte_at(bytes: [u8], at: Int) -> Int {
+  if 0 <= at < bytes.size { bytes[at] } else { 0 }
+}
+
+// What claims call the number at an index.
+pub spec fn Packed.at(self, index: Int) -> Int { number_at(@bytes, @width, index) }
+
 pub fn Packed.zeros(size: Size, width: Width) -> Packed {
   claim result.size == size and result.byte_count() == size * width
+  claim result.width == width and every index in 0..size { result.at(index) == 0 }
 
   Packed.of_bytes(List.filled(size * width, u8(0)), width)
 }
 
 // Each number has to be below limit.
 pub fn Packed.of(numbers: [Int], limit: Size) -> Packed {
+  claim result.size == numbers.size
+  claim every index, number in numbers { result.at(index) == number }
+
   width = width_below(limit)
   var bytes = List.filled(numbers.size * width, u8(0))
   store_numbers(edit bytes, width, numbers)
@@ -46,6 +76,7 @@ pub fn Packed.of(numbers: [Int], limit: Size) -> Packed {
 pub fn Packed.of_bytes(take bytes: List<u8>, width: Width) -> Packed {
   claim result.byte_count() == bytes.size and result.width == width
   claim result.size == bytes.size / width
+  claim every index in 0..result.size { result.at(index) == number_at(bytes, width, index) }
 
   size = bytes.size / width
   Packed { bytes, width, size, mask: (u64(1) << (8 * width)) - 1 }
@@ -60,18 +91,37 @@ pub fn Packed.bytes_of(self, from: Size, to: Size) -> edit [u8] {
 
 // Returns a list of this size with one more byte for each number. It has the first `count` of them.
 pub fn Packed.widened(self, count: Size) -> Packed {
+  claim result.size == @size and result.width == @width + 1
+  claim every index in 0..count { result.at(index) == @at(index) }
+
   var wider = Packed.zeros(@size, @width + 1)
-  @for_each(0, count, (index, number) => wider.set(index, number))
+  @for_each(0, count, (index, number) => {
+    invariant wider.size == @size and wider.width == @width + 1
+    invariant every done in 0..index { wider.at(done) == @at(done) }
+
+    wider.set(index, number)
+  })
+
   wider
 }
 
 pub inline fn Packed.get(self, index: Size) -> Size {
+  claim index < @size and result == @at(index)
+
+  proof wide_load(@bytes, @width, @mask, index)
   at = index * @width
   if at + 8 <= @bytes.size { Int(@bytes.load_le64(at) & @mask) } else { @get_near_end(index) }
 }
 
 // Returns the numbers at index and index + 1.
 pub inline fn Packed.get_two(self, index: Size) -> (Size, Size) {
+  claim index + 1 < @size and result.0 == @at(index) and result.1 == @at(index + 1)
+
+  proof {
+    wide_load(@bytes, @width, @mask, index)
+    wide_load(@bytes, @width, @mask, index + 1)
+  }
+
   at = index * @width
   if at + @width + 8 > @bytes.size { return (@get_near_end(index), @get_near_end(index + 1)) }
   (Int(@bytes.load_le64(at) & @mask), Int(@bytes.load_le64(at + @width) & @mask))
@@ -80,6 +130,7 @@ pub inline fn Packed.get_two(self, index: Size) -> (Size, Size) {
 // Reads a number that may have too few bytes after it for one wide load.
 fn Packed.get_near_end(self, index: Size) -> Size {
   require index < @size
+  claim result == @at(index) by { padded_load(@bytes, @width, @mask, index) }
 
   Int(@bytes[index * @width..].load_le64_padded() & @mask)
 }
@@ -92,7 +143,7 @@ pub inline fn Packed.prefetch(self, from: Size, to: Size) {
 }
 
 // Calls visit with each index in from..to and its number. The usual widths get loops of their own.
-pub inline fn Packed.for_each(self, from: Size, to: Size, visit: fn(Size, Size)) {
+pub inline fn Packed.for_each(self, from: Size, to: Size, visit: fn(Int, Size)) {
   require from <= to <= @size
 
   bytes = @bytes[from * @width..to * @width]
@@ -108,15 +159,32 @@ pub inline fn Packed.for_each(self, from: Size, to: Size, visit: fn(Size, Size))
 // may be fewer numbers left than that.
 pub inline fn Packed.mask_of_range(self, from: Size, low: Size, high: Size) -> u64 {
   require low <= high <= 1 << (8 * @width)
+  claim every bit in 0..64 {
+    has_bit(result, bit) == (from + bit < @size and low <= @at(from + bit) < high)
+  }
 
   if from + 64 <= @size {
     row = @bytes[from * @width..]
+    prove if @width is 2 | 3 {
+      every lane in 0..64 {
+        number_at(row[..64 * @width], @width, lane) == @at(from + lane)
+      }
+    } by {
+      cases @width
+    }
+
     if @width == 2 { return mask_of_row(row[..128], 2, u32(low), u32(high)) }
     if @width == 3 { return mask_of_row(row[..192], 3, u32(low), u32(high)) }
   }
 
   var mask: u64 = 0
   @for_each(from, min(from + 64, @size), (index, number) => {
+    invariant every bit in 0..64 {
+      has_bit(mask, bit) == (from + bit < index and low <= @at(from + bit) < high)
+    }
+
+    prove number == @at(index)
+    proof set_bit_if(mask, index - from, low <= number < high)
     mask |= u64((low <= number) & (number < high)) << (index - from)
   })
 
@@ -124,6 +192,12 @@ pub inline fn Packed.mask_of_range(self, from: Size, low: Size, high: Size) -> u
 }
 
 inline fn mask_of_row(row: [u8], width: Width, low: u32, high: u32) -> u64 {
+  claim if width is 2 | 3 {
+    every lane in 0..64 {
+      has_bit(result, lane) == (low <= number_at(row, width, lane) < high)
+    }
+  }
+
   masks.bitmask_x64(
     lane => (low <= load_short(row, width, lane)) & (load_short(row, width, lane) < high)
   )
@@ -131,14 +205,31 @@ inline fn mask_of_row(row: [u8], width: Width, low: u32, high: u32) -> u64 {
 
 // Reads a number that's two or three bytes wide. Pass the width as a literal.
 inline fn load_short(bytes: [u8], width: Width, index: Int) -> u32 {
+  claim if width is 2 | 3 { result == number_at(bytes, width, index) }
+
   low = u32(bytes.load_le16(width * index))
   if width == 2 { low } else { low | (u32(bytes[width * index + 2]) << 16) }
 }
 
+// Whether `lowest` is the lowest number in from..to, or is `limit` if that's lower.
+pub spec fn Packed.is_lowest(self, lowest: Int, from: Int, to: Int, limit: Int) -> Bool {
+  lowest <= limit
+    and (every index in from..to { lowest <= @at(index) })
+    and (lowest == limit or any index in from..to { lowest == @at(index) })
+}
+
 // Returns the lowest number in from..to, or `limit` if that's lower.
 pub simd fn Packed.lowest(self, from: Size, to: Size, limit: Size) -> Size {
+  claim @is_lowest(result, from, to, limit)
+
   var lowest = limit
-  @for_each(from, to, (_, number) => { lowest = min(lowest, number) })
+  @for_each(from, to, (index, number) => {
+    invariant @is_lowest(lowest, from, index, limit)
+
+    prove number == @at(index)
+    lowest = min(lowest, number)
+  })
+
   lowest
 }
 
@@ -147,11 +238,22 @@ pub simd fn Packed.lowest(self, from: Size, to: Size, limit: Size) -> Size {
 pub fn Packed.parts_for(self, limit: Size) -> Size { (@size / (4 * limit + 65_536)).clamp(1, 4) }
 
 pub inline fn Packed.set(edit self, index: Int, number: Size) {
+  claim @size == old @size and @width == old @width
+  claim 0 <= index < @size and @at(index) == number
+  claim every other in 0..@size { other == index or @at(other) == (old self).at(other) }
+
   store(edit @bytes, @width, index, number)
 }
 
 pub inline fn store(edit bytes: [u8], width: Width, index: Int, number: Size) {
   require number < 1 << (8 * width)
+  claim bytes.size == old bytes.size and 0 <= index and (index + 1) * width <= bytes.size
+  claim number_at(bytes, width, index) == number by { cases width }
+  claim every other in 0..bytes.size {
+    other == index or number_at(bytes, width, other) == number_at(old bytes, width, other)
+  } by {
+    cases width
+  }
 
   match width {
     1 => bytes[index] = u8(number)
@@ -166,6 +268,7 @@ pub inline fn store(edit bytes: [u8], width: Width, index: Int, number: Size) {
 
 pub fn store_numbers(edit bytes: [u8], width: Width, numbers: [Int]) {
   require bytes.size == numbers.size * width
+  claim every index, number in numbers { number_at(bytes, width, index) == number }
 
   match width {
     2 => for index, number in numbers { store(edit bytes, 2, index, number) }

@@ -249,7 +249,7 @@ pub inline fn store(edit bytes: [u8], width: Width, index: Int, number: Size) {
   require number < 1 << (8 * width)
   claim bytes.size == old bytes.size and 0 <= index and (index + 1) * width <= bytes.size
   claim number_at(bytes, width, index) == number by { cases width }
-  claim every other in 0..bytes.size {
+  claim every other: Int {
     other == index or number_at(bytes, width, other) == number_at(old bytes, width, other)
   } by {
     cases width

@@ -38,3 +38,26 @@ proof fn masked_bytes(word: u64, width: Int, mask: u64) {
     cases width
   }
 }
+
+// A number depends only on its own bytes, wherever they are.
+pub proof fn same_numbers(part: [u8], whole: [u8], width: Int, first: Int, count: Int) {
+  require 1 <= width <= 7, first >= 0, count >= 0
+  require count * width <= part.size, (first + count) * width <= whole.size
+  require every at in 0..count * width { part[at] == whole[first * width + at] }
+  claim every index in first..first + count {
+    number_at(whole, width, index) == number_at(part, width, index - first)
+  } by {
+    unfold number_at(whole, width, index)
+    unfold number_at(part, width, index - first)
+    cases width
+  }
+}
+
+pub proof fn numbers_of_part(packed: Packed, from: Size, to: Size) {
+  require from <= to <= packed.size
+  claim every index in from..to {
+    packed.at(index) == number_at(packed.bytes_of(from, to), packed.width, index - from)
+  } by {
+    same_numbers(packed.bytes_of(from, to), packed.bytes, packed.width, from, to - from)
+  }
+}

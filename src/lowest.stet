@@ -1,16 +1,37 @@
 // Finds the lowest id in a short range, which is the one that wins a tie among all of its values.
 
 import ./packed { Packed }
+import ./counts { are_below }
 
 const cell_size = 64
 
 // The lowest id in each cell of the sequence.
 pub type Lowest { by_cell: Packed }
 
+pub spec fn Lowest.is_for(self, ids: Packed) -> Bool {
+  opaque
+  every cell in 0..ids.size.ceil_div(cell_size) { is_lowest_in_cell(ids, cell, @by_cell.at(cell)) }
+}
+
+spec fn is_lowest_in_cell(ids: Packed, cell: Int, id: Int) -> Bool {
+  (from, to) = (cell * cell_size, min((cell + 1) * cell_size, ids.size))
+  (every position in from..to { id <= ids.at(position) })
+    and any position in from..to { id == ids.at(position) }
+}
+
 pub fn Lowest.new(ids: Packed, id_count: Size) -> Lowest {
+  proved require are_below(ids, id_count)
+  claim result.is_for(ids)
+
   var lowest = List.filled(ids.size.ceil_div(cell_size), 0)
   lowest.parallel_chunks(4096, (first, edit part) => {
+    invariant every cell in 0..min(first, lowest.size) {
+      is_lowest_in_cell(ids, cell, lowest[cell])
+    }
+
     for n, edit id in part {
+      invariant every cell in first..first + n { is_lowest_in_cell(ids, cell, part[cell - first]) }
+
       from = (first + n) * cell_size
       id = ids.lowest(from, min(from + cell_size, ids.size), id_count)
     }
@@ -21,6 +42,14 @@ pub fn Lowest.new(ids: Packed, id_count: Size) -> Lowest {
 
 // Returns the lowest id in from..to, or `limit` if that's lower. `ids` is what this was made from.
 pub fn Lowest.id_in(self, ids: Packed, from: Size, to: Size, limit: Size) -> Size {
+  proved require @is_for(ids)
+  claim if to <= ids.size { ids.is_lowest(result, from, to, limit) }
+
+  proof unfold @is_for(ids)
+  prove every position in from..min(to, ids.size) {
+    @by_cell.at(position / cell_size) <= ids.at(position)
+  }
+
   if from >= to { return limit }
   (first, last) = (from / cell_size, (to - 1) / cell_size)
   var lowest = if first < last { @by_cell.lowest(first + 1, last, limit) } else { limit }

@@ -2,18 +2,28 @@
 // numbered from 0 in the order that the values first appear.
 
 import parallel
+import ./counts { times_in }
 import ./lowest { Lowest }
-import ./numbering { number_items }
+import ./numbering { are_in_order, is_id_of, number_items }
 import ./packed { Packed }
 import ./positions { Positions }
 import ./scans
-import ./spacing { Spacing }
+import ./spacing { Spacing, are_apart, gap_caps_count }
 import ./tally { Tally }
 
-pub type Occurrences { ids: Packed, positions: Positions, spacing: Spacing, lowest: Lowest }
+pub type Occurrences {
+  pub readonly ids: Packed,
+  positions: Positions,
+  spacing: Spacing,
+  lowest: Lowest,
+}
+  claim @spacing.is_for(@ids) and @lowest.is_for(@ids)
 
 // Returns the distinct values, in the order of their ids, and where they occur.
 pub fn index_items<T: Key + Copy>(items: [T]) -> (List<T>, Occurrences) {
+  claim are_in_order(result.0, items, items.size) and result.1.size() == items.size
+  claim every position, item in items { is_id_of(result.0, result.1.ids.at(position), item) }
+
   (values, ids) = number_items(items)
   positions = Positions(ids, totals_of(ids, values.size))
   (spacing, lowest) = (Spacing(ids, values.size), Lowest(ids, values.size))
@@ -68,13 +78,41 @@ pub inline fn Occurrences.recount(self, edit tallies: [Tally], from: Size, to: S
 }
 
 // Any two occurrences of a value in from..to are at least this far apart. The range can't be empty.
-pub inline fn Occurrences.gap_in(self, from: Size, to: Size) -> Size { @spacing.gap_in(from, to) }
+pub inline fn Occurrences.gap_in(self, from: Size, to: Size) -> Size {
+  claim if to <= @size() { are_apart(@ids, result, from, to) }
+
+  @spacing.gap_in(from, to)
+}
 
 // No value occurs more often than this in any range of this length. The sequence can't be empty.
-pub fn Occurrences.cap_for(self, length: Size) -> Size { (length - 1) / @gap_in(0, @size()) + 1 }
+pub fn Occurrences.cap_for(self, length: Size) -> Size {
+  claim every id: Size {
+    every to in 0..=@size() {
+      every from in 0..to {
+        if to - from <= length { times_in(@ids, id, from, to) <= result }
+      }
+    }
+  }
+
+  gap = @gap_in(0, @size())
+  cap = (length - 1) / gap + 1
+  prove every id: Size {
+    every to in 0..=@size() {
+      every from in 0..to {
+        if to - from <= length { times_in(@ids, id, from, to) <= cap }
+      }
+    }
+  } by {
+    gap_caps_count(@ids, gap, id, from, to, length)
+  }
+
+  cap
+}
 
 // Returns the lowest id in from..to, or `limit` if that's lower.
 pub fn Occurrences.lowest_id(self, from: Size, to: Size, limit: Size) -> Size {
+  claim if to <= @size() { @ids.is_lowest(result, from, to, limit) }
+
   @lowest.id_in(@ids, from, to, limit)
 }
 

@@ -1,0 +1,47 @@
+// What the claims mean by a count and a mode, for a list of ids. None of it is ever built.
+
+import ./packed { Packed }
+
+// How often an id occurs before a position.
+pub spec fn times_before(ids: Packed, id: Int, end: Int) -> Int {
+  decreases end
+  claim 0 <= result <= max(end, 0)
+
+  if end <= 0 { 0 } else { times_before(ids, id, end - 1) + Int(ids.at(end - 1) == id) }
+}
+
+pub spec fn times_in(ids: Packed, id: Int, from: Int, to: Int) -> Int {
+  times_before(ids, id, to) - times_before(ids, id, from)
+}
+
+pub spec fn are_below(ids: Packed, id_count: Int) -> Bool {
+  every position in 0..ids.size { ids.at(position) < id_count }
+}
+
+pub proof fn counts_grow(ids: Packed, id: Int, from: Int, to: Int) {
+  about times_before(ids, id, from), times_before(ids, id, to)
+  claim if from <= to {
+    0 <= times_before(ids, id, to) - times_before(ids, id, from) <= to - from
+  }
+}
+
+// Where an id first occurs in from..to, or `to` if it doesn't.
+pub spec fn first_in(ids: Packed, id: Int, from: Int, to: Int) -> Int {
+  opaque
+
+  require 0 <= from <= to
+  decreases to - from
+  claim from <= result <= to and times_in(ids, id, from, result) == 0
+  claim result == to or ids.at(result) == id
+
+  if from == to or ids.at(from) == id { from } else { first_in(ids, id, from + 1, to) }
+}
+
+// Passing a position adds one to its own id's count, and nothing to any other.
+pub proof fn count_step(ids: Packed, position: Int) {
+  require position >= 0
+  claim every id: Int {
+    times_before(ids, id, position + 1)
+      == times_before(ids, id, position) + Int(ids.at(position) == id)
+  }
+}

@@ -2,11 +2,11 @@
 // numbered from 0 in the order that the values first appear.
 
 import parallel
-import ./counts { times_in }
+import ./counts { are_below, times_before, times_in }
 import ./lowest { Lowest }
 import ./numbering { are_in_order, is_id_of, number_items }
 import ./packed { Packed }
-import ./positions { Positions }
+import ./positions { Positions, is_recounted }
 import ./scans
 import ./spacing { Spacing, are_apart, gap_caps_count }
 import ./tally { Tally }
@@ -17,11 +17,13 @@ pub type Occurrences {
   spacing: Spacing,
   lowest: Lowest,
 }
+  claim @positions.is_for(@ids) and are_below(@ids, @positions.id_count())
   claim @spacing.is_for(@ids) and @lowest.is_for(@ids)
 
 // Returns the distinct values, in the order of their ids, and where they occur.
 pub fn index_items<T: Key + Copy>(items: [T]) -> (List<T>, Occurrences) {
   claim are_in_order(result.0, items, items.size) and result.1.size() == items.size
+  claim result.1.id_count() == result.0.size
   claim every position, item in items { is_id_of(result.0, result.1.ids.at(position), item) }
 
   (values, ids) = number_items(items)
@@ -31,22 +33,49 @@ pub fn index_items<T: Key + Copy>(items: [T]) -> (List<T>, Occurrences) {
 }
 
 fn totals_of(ids: Packed, id_count: Size) -> List<Size> {
+  claim result.size == id_count
+    and every id, total in result { total == times_before(ids, id, ids.size) }
+
   part_count = ids.parts_for(id_count)
   var parts = parallel.filled_by(part_count, part => {
-    var totals = List<Size>.filled(id_count, 0)
-    ids.for_each(ids.size * part / part_count, ids.size * (part + 1) / part_count, (_, id) => {
-      totals[id] += 1
-    })
-
-    totals
+    (from, to) = (ids.size * part / part_count, ids.size * (part + 1) / part_count)
+    counts_in(ids, id_count, from, to)
   })
 
+  spec all_parts = parts
   var totals = parts.remove(0)
-  for part in parts {
-    for id, total in part { totals[id] += total }
+  for nth, part in parts {
+    spec done = ids.size * (nth + 1) / part_count
+
+    invariant totals.size == id_count
+      and every id in 0..id_count { totals[id] == times_before(ids, id, done) }
+
+    prove identical(part, all_parts[nth + 1])
+    for id, total in part {
+      invariant totals.size == id_count and every each in 0..id_count {
+        totals[each] == times_before(ids, each, done) + if each < id { part[each] } else { 0 }
+      }
+
+      totals[id] += total
+    }
   }
 
   totals
+}
+
+fn counts_in(ids: Packed, id_count: Size, from: Size, to: Size) -> List<Size> {
+  claim result.size == id_count
+    and every id, count in result { count == times_in(ids, id, from, to) }
+
+  var counts = List<Size>.filled(id_count, 0)
+  ids.for_each(from, to, (position, id) => {
+    invariant counts.size == id_count
+      and every each, count in counts { count == times_in(ids, each, from, position) }
+
+    counts[id] += 1
+  })
+
+  counts
 }
 
 pub fn Occurrences.size(self) -> Size { @ids.size }
@@ -64,16 +93,25 @@ pub inline fn Occurrences.for_each(self, from: Size, to: Size, visit: fn(Int, Si
 }
 
 // How often an id occurs in the whole sequence.
-pub fn Occurrences.total(self, id: Size) -> Size { @positions.total(id) }
+pub fn Occurrences.total(self, id: Size) -> Size {
+  claim result == times_in(@ids, id, 0, @size())
+
+  @positions.total(id)
+}
 
 // Counts an id in from..to.
 pub inline fn Occurrences.count(self, id: Size, from: Size, to: Size) -> Size {
+  claim if from <= to <= @size() { result == times_in(@ids, id, from, to) }
+
   @positions.count(@ids, id, from, to)
 }
 
 // Replaces each tally's count with its id's count in from..to, or perhaps with 0 if that's below
 // `needed`. It's quicker than counting each.
 pub inline fn Occurrences.recount(self, edit tallies: [Tally], from: Size, to: Size, needed: Int) {
+  claim every nth, tally in tallies { tally.id == (old tallies)[nth].id }
+  claim every tally in tallies { is_recounted(tally, @ids, from, to, needed) }
+
   @positions.recount(@ids, edit tallies, from, to, needed)
 }
 

@@ -1,6 +1,7 @@
 // What the claims mean by a count and a mode, for a list of ids. None of it is ever built.
 
 import ./packed { Packed }
+import ./tally { Tally, are_best_first }
 
 // How often an id occurs before a position.
 pub spec fn times_before(ids: Packed, id: Int, end: Int) -> Int {
@@ -12,6 +13,22 @@ pub spec fn times_before(ids: Packed, id: Int, end: Int) -> Int {
 
 pub spec fn times_in(ids: Packed, id: Int, from: Int, to: Int) -> Int {
   times_before(ids, id, to) - times_before(ids, id, from)
+}
+
+// The tally is true, and no other id has a higher count, or the same count and a lower id.
+pub spec fn is_mode(ids: Packed, tally: Tally, from: Int, to: Int) -> Bool {
+  tally.count == times_in(ids, tally.id, from, to) and every id: Size {
+    times_in(ids, id, from, to) < tally.count + Int(id >= tally.id)
+  }
+}
+
+// These are the true tallies of all the ids that occur at least `needed` times, best first.
+pub spec fn are_frequent(ids: Packed, tallies: [Tally], from: Int, to: Int, needed: Int) -> Bool {
+  are_best_first(tallies)
+    and (every tally in tallies { tally.count == times_in(ids, tally.id, from, to) >= needed })
+    and every id: Size {
+      times_in(ids, id, from, to) < needed or any tally in tallies { tally.id == id }
+    }
 }
 
 pub spec fn are_below(ids: Packed, id_count: Int) -> Bool {

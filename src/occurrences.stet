@@ -2,7 +2,7 @@
 // numbered from 0 in the order that the values first appear.
 
 import parallel
-import ./counts { are_below, times_before, times_in }
+import ./counts { are_below, are_frequent, is_mode, times_before, times_in }
 import ./lowest { Lowest }
 import ./numbering { are_in_order, is_id_of, number_items }
 import ./packed { Packed }
@@ -156,10 +156,14 @@ pub fn Occurrences.lowest_id(self, from: Size, to: Size, limit: Size) -> Size {
 
 // Returns the commonest id in from..to, by reading all of it.
 pub fn Occurrences.scan_commonest(self, from: Size, to: Size) -> Tally {
+  claim is_mode(@ids, result, from, to)
+
   scans.commonest(@ids, @id_count(), from, to)
 }
 
 // Tallies the ids that occur at least `needed` times in from..to, best first, by reading all of it.
 pub fn Occurrences.scan_frequent(self, from: Size, to: Size, needed: Int) -> List<Tally> {
+  claim are_frequent(@ids, result, from, to, needed)
+
   scans.frequent(@ids, @id_count(), from, to, needed)
 }

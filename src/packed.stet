@@ -149,10 +149,20 @@ pub inline fn Packed.for_each(self, from: Size, to: Size, visit: fn(Int, Size)) 
   bytes = @bytes[from * @width..to * @width]
   match @width {
     1 => for at, byte in bytes { visit(from + at, byte) }
-    2 => for at in 0..bytes.size / 2 { visit(from + at, load_short(bytes, 2, at)) }
-    3 => for at in 0..bytes.size / 3 { visit(from + at, load_short(bytes, 3, at)) }
+    2 => for at in 0..bytes.size / 2 { visit(from + at, @load_part(bytes, 2, from, to, at)) }
+    3 => for at in 0..bytes.size / 3 { visit(from + at, @load_part(bytes, 3, from, to, at)) }
     else => for index in from..to { visit(index, @get(index)) }
   }
+}
+
+// Reads from the bytes of from..to. It's load_short, with the claim that for_each's callers need.
+inline fn Packed.load_part(self, bytes: [u8], width: Width, from: Size, to: Size, at: Int) -> u32 {
+  spec is_part =
+    width == @width and from <= to <= @size and bytes == @bytes[from * width..to * width]
+  claim if is_part and width is 2 | 3 and 0 <= at < to - from { result == @at(from + at) }
+
+  proof if is_part { same_numbers(bytes, @bytes, width, from, to - from) }
+  load_short(bytes, width, at)
 }
 
 // Returns a bit for each of the 64 numbers from `from` on, which is set if it's in low..high. There

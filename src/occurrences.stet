@@ -122,23 +122,24 @@ pub inline fn Occurrences.gap_in(self, from: Size, to: Size) -> Size {
   @spacing.gap_in(from, to)
 }
 
-// No value occurs more often than this in any range of this length. The sequence can't be empty.
-pub fn Occurrences.cap_for(self, length: Size) -> Size {
-  claim every id: Size {
-    every to in 0..=@size() {
-      every from in 0..to {
-        if to - from <= length { times_in(@ids, id, from, to) <= result }
-      }
+// No value occurs more than `cap` times in any range that's at most this long.
+pub spec fn Occurrences.is_cap(self, cap: Int, length: Int) -> Bool {
+  every to in 0..=@size() {
+    every from in max(to - length, 0)..to {
+      every id: Size { times_in(@ids, id, from, to) <= cap }
     }
   }
+}
+
+// Returns such a cap. The sequence can't be empty.
+pub fn Occurrences.cap_for(self, length: Size) -> Size {
+  claim @is_cap(result, length)
 
   gap = @gap_in(0, @size())
   cap = (length - 1) / gap + 1
-  prove every id: Size {
-    every to in 0..=@size() {
-      every from in 0..to {
-        if to - from <= length { times_in(@ids, id, from, to) <= cap }
-      }
+  prove every to in 0..=@size() {
+    every from in max(to - length, 0)..to {
+      every id: Size { times_in(@ids, id, from, to) <= cap }
     }
   } by {
     gap_caps_count(@ids, gap, id, from, to, length)

@@ -54,6 +54,8 @@ spec fn byte_at(bytes: [u8], at: Int) -> Int {
 // What claims call the number at an index.
 pub spec fn Packed.at(self, index: Int) -> Int { number_at(@bytes, @width, index) }
 
+pub spec fn Packed.all_bytes(self) -> [u8] { @bytes }
+
 pub fn Packed.zeros(size: Size, width: Width) -> Packed {
   claim result.size == size and result.byte_count() == size * width
   claim result.width == width and every index in 0..size { result.at(index) == 0 }
@@ -76,7 +78,7 @@ pub fn Packed.of(numbers: [Int], limit: Size) -> Packed {
 pub fn Packed.of_bytes(take bytes: List<u8>, width: Width) -> Packed {
   claim result.byte_count() == bytes.size and result.width == width
   claim result.size == bytes.size / width
-  claim every index in 0..result.size { result.at(index) == number_at(bytes, width, index) }
+  claim identical(result.all_bytes(), bytes)
 
   size = bytes.size / width
   Packed { bytes, width, size, mask: (u64(1) << (8 * width)) - 1 }

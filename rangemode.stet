@@ -6,13 +6,19 @@
 
 pub module
 
+import ./src/blocks { table_bytes_for }
 import ./src/candidates { Candidates }
+import ./src/counts { times_in }
 import ./src/mode { find_mode, find_standouts }
+import ./src/numbering { are_in_order, first_position, is_id_of }
 import ./src/occurrences { Occurrences, index_items }
+import ./src/packed { Packed }
 import ./src/share as shares
 import ./src/shortlists { Shortlists }
 import ./src/tally { Tally }
 import ./src/winners { Winners }
+
+part src/proofs/contents
 
 pub type Share = shares.Share
 pub type BadShare = shares.BadShare
@@ -27,32 +33,93 @@ BadRange is Shown {
   fn text(self) -> Text { "{@from}..{@to} isn't a range within 0..{@size}" }
 }
 
+// The words that the claims use. They're about the items as they were given, and nothing else.
+
+// How often a value occurs in from..to.
+pub spec fn tally_of<T: Equal + Exact>(items: [T], value: T, from: Int, to: Int) -> Int {
+  if 0 <= from <= to <= items.size { items[from..to].count(item => item == value) } else { 0 }
+}
+
+// One value is commoner than another in from..to, or they're tied and it appeared first in the
+// whole sequence.
+pub spec fn outranks<T: Equal + Exact>(items: [T], value: T, other: T, from: Int, to: Int) -> Bool {
+  (count, other_count) = (tally_of(items, value, from, to), tally_of(items, other, from, to))
+  count > other_count
+    or (count == other_count and first_position(items, value) < first_position(items, other))
+}
+
+// How many different values there are before `end`.
+pub spec fn distinct_count<T: Equal + Exact>(items: [T], end: Int) -> Int {
+  decreases end
+
+  if not 0 < end <= items.size { return 0 }
+  distinct_count(items, end - 1) + Int(first_position(items, items[end - 1]) == end - 1)
+}
+
+// The fewest bytes that can tell this many values apart.
+pub spec fn entry_bytes_for(value_count: Int) -> Int {
+  var bytes = 1
+  for fewer in 1..7 { bytes += Int(value_count > 1 << (8 * fewer)) }
+  bytes
+}
+
+// The bytes that a table of these items' winners takes, for a block size.
+pub spec fn table_bytes_of<T: Equal + Exact>(items: [T], block_size: Int) -> Int {
+  table_bytes_for(items.size, block_size, entry_bytes_for(distinct_count(items, items.size)))
+}
+
+pub spec fn is_above(count: Int, share: Share, length: Int) -> Bool {
+  count * share.denominator > length * share.numerator
+}
+
 pub type Sequence<T: Key + Copy + Owned> {
   contents: Frozen<Contents<T>>,
   winners: Winners,
   standouts: Shortlists,
 }
+  claim @standouts.is_for(@contents.occurrences.ids)
 
-// The distinct values, in the order that they first appear, and where each one occurs.
-type Contents<T: Key + Copy + Owned> { values: List<T>, occurrences: Occurrences }
+// The distinct values, in the order that they first appear, and where each one occurs. `items`
+// is what the sequence was made from. It's only there for the claims, and takes no memory.
+type Contents<T: Key + Copy + Owned> {
+  values: List<T>,
+  occurrences: Occurrences,
+  items: ProofOnly<List<T>>,
+}
+  claim @occurrences.size() == @items.size and @occurrences.id_count() == @values.size
+  claim are_in_order(@values, @items, @items.size)
+  claim every position, item in @items { is_id_of(@values, @occurrences.ids.at(position), item) }
 
 // Copies the items into a sequence whose table of winners takes at most budget_bytes. A larger
 // budget makes the slowest queries faster, and this call slower. Any budget works, even 0.
 pub fn Sequence.new(items: [T], budget_bytes: Size) -> Sequence<T> {
-  claim result.size() == items.size
+  claim result.contents.items == items and result.size() == items.size
   claim result.table_bytes() <= budget_bytes
-  claim result.winners.is_finest_within(budget_bytes, items.size)
+
+  // The table has an entry for every span, and with smaller blocks it wouldn't fit.
+  claim result.block_size() >= 1
+    and result.table_bytes() == table_bytes_of(items, result.block_size())
+  claim every smaller in 1..result.block_size() { table_bytes_of(items, smaller) > budget_bytes }
 
   (values, occurrences) = index_items(items)
+  proof ids_count_distinct_values(items, values, occurrences.ids, items.size)
   winners = Winners(occurrences, budget_bytes)
+  prove winners.entry_bytes() == entry_bytes_for(distinct_count(items, items.size))
   standouts = find_standouts(occurrences)
-  Sequence { contents: Frozen.of(Contents { values, occurrences }), winners, standouts }
+  contents = Frozen.of(Contents { values, occurrences, items: proof_only(items) })
+  Sequence { contents, winners, standouts }
 }
 
-pub fn Sequence.size(self) -> Size { @contents.occurrences.size() }
+pub fn Sequence.size(self) -> Size {
+  claim result == @contents.items.size
+
+  @contents.occurrences.size()
+}
 
 // Returns the item at a position, or none if the sequence has no such position.
 pub fn Sequence.get(self, position: Int) -> read T? {
+  claim result == @contents.items.get(position)
+
   if not 0 <= position < @size() { return none }
   @contents.values[@contents.occurrences.id_at(position)]
 }
@@ -66,20 +133,32 @@ pub fn Sequence.table_bytes(self) -> Size { @winners.byte_count() }
 // Returns the commonest value in from..to, or none if the range is empty. A tie goes to the value
 // that appeared first in the whole sequence, wherever that was.
 pub fn Sequence.mode(self, from: Int, to: Int) -> Counted<T>? fails BadRange {
-  claim succeeds == (0 <= from <= to <= @size())
+  spec items = @contents.items
+  claim succeeds == (0 <= from <= to <= items.size)
   claim if succeeds { (result is none) == (from == to) }
+
+  // The count is true, and every other value is rarer or loses the tie.
+  claim if succeeds and @winners.is_for(@contents.occurrences.ids) and result is some(mode) {
+    mode.count == tally_of(items, mode.value, from, to) and every item in items {
+      item == mode.value or outranks(items, mode.value, item, from, to)
+    }
+  }
 
   @contents.check_range(from, to)
   if from == to { return none }
+  proof ids_count_values(@contents, from, to)
   @contents.counted(find_mode(@contents.occurrences, @winners, @standouts, from, to))
 }
 
 // Finds the values above one share, in any range of the sequence that it was made from.
 pub type ShareIndex<T: Key + Copy + Owned> { contents: Frozen<Contents<T>>, candidates: Candidates }
+  claim @candidates.is_for(@contents.occurrences.ids)
 
 // Builds an index for this share. It uses the sequence's items without copying them, can outlive
 // the sequence, and doesn't use its table or count toward its budget.
 pub fn Sequence.share_index(self, share: Share) -> ShareIndex<T> {
+  claim result.contents.items == @contents.items and result.share() == share
+
   ShareIndex { contents: @contents, candidates: Candidates(@contents.occurrences, share) }
 }
 
@@ -88,10 +167,39 @@ pub fn ShareIndex.share(self) -> Share { @candidates.share }
 // Returns every value that makes up more than the share of from..to. The commonest come first, and
 // ties are in the order that the values first appeared in the whole sequence.
 pub fn ShareIndex.above(self, from: Int, to: Int) -> List<Counted<T>> fails BadRange {
-  claim succeeds == (0 <= from <= to <= @contents.occurrences.size())
+  spec items = @contents.items
+  claim succeeds == (0 <= from <= to <= items.size)
+
+  // No value above the share is missed.
+  claim if succeeds {
+    every item in items {
+      if is_above(tally_of(items, item, from, to), @share(), to - from) {
+        any counted in result { counted.value == item }
+      }
+    }
+  }
+
+  // No other value is reported, and each count is true.
+  claim if succeeds {
+    every counted in result {
+      counted.count == tally_of(items, counted.value, from, to)
+        and is_above(counted.count, @share(), to - from)
+    }
+  }
+
+  // They're in order, so none comes twice.
+  claim if succeeds {
+    every later in 0..result.size {
+      every earlier in 0..later {
+        outranks(items, result[earlier].value, result[later].value, from, to)
+      }
+    }
+  }
 
   @contents.check_range(from, to)
-  @candidates.above(@contents.occurrences, from, to).map(tally => @contents.counted(tally))
+  tallies = @candidates.above(@contents.occurrences, from, to)
+  proof ids_count_values(@contents, from, to)
+  tallies.map(tally => @contents.counted(tally))
 }
 
 fn Contents.check_range(self, from: Int, to: Int) {

@@ -4,10 +4,12 @@
 // shortest range that it serves. There are fewer than 3 / share of them. A query counts those that
 // occur in the window often enough for its own range.
 
+import ./counts { are_frequent, times_in }
 import ./occurrences { Occurrences }
+import ./packed { Packed }
 import ./share { Share }
 import ./shortlists { Plan, Shortlists, highest_scanned_shift }
-import ./tally { Tally, sort_best_first }
+import ./tally { Tally, have_different_ids, sort_best_first }
 
 // Levels start at the first stride where a candidate needs this many occurrences. Below that, a
 // window could have nearly as many candidates as a range has items, so the range is just scanned.
@@ -18,8 +20,20 @@ const lowest_indexed_count = 6
 const lowest_indexed_shift = 7
 
 pub type Candidates { pub readonly share: Share, shortlists: Shortlists }
+  // No value that a window leaves out can be above the share of a range that it serves.
+  claim every shift in 0..63 {
+    is_within_share(@shortlists.highest_floor(shift), @share, 1 << shift)
+  }
+
+pub spec fn Candidates.is_for(self, ids: Packed) -> Bool { @shortlists.is_for(ids) }
+
+spec fn is_within_share(count: Int, share: Share, length: Int) -> Bool {
+  count * share.denominator <= length * share.numerator
+}
 
 pub fn Candidates.new(occurrences: Occurrences, share: Share) -> Candidates {
+  claim result.is_for(occurrences.ids) and result.share == share
+
   var first_shift = lowest_indexed_shift
   while share.lowest_count_above(1 << first_shift) < lowest_indexed_count {
     first_shift += 1
@@ -39,35 +53,89 @@ pub fn Candidates.new(occurrences: Occurrences, share: Share) -> Candidates {
     }
   })
 
+  proof floors_stay_within(shortlists, share, 63)
   Candidates { share, shortlists }
+}
+
+proof fn floors_stay_within(shortlists: Shortlists, share: Share, end: Int) {
+  require shortlists.highest_floor(-1) == 0,
+    every shift in 0..end {
+      floor = shortlists.highest_floor(shift)
+      is_within_share(floor, share, 1 << shift) or floor <= 2 * shortlists.highest_floor(shift - 1)
+    }
+
+  decreases end
+  claim every shift in 0..end {
+    is_within_share(shortlists.highest_floor(shift), share, 1 << shift)
+  }
+
+  if end > 0 { floors_stay_within(shortlists, share, end - 1) }
 }
 
 // Returns the tallies of the values above the share of from..to, best first.
 pub fn Candidates.above(self, occurrences: Occurrences, from: Size, to: Size) -> List<Tally> {
   require from <= to <= occurrences.size()
+  proved require @is_for(occurrences.ids)
+  claim are_frequent(occurrences.ids, result, from, to, @share.lowest_count_above(to - from))
 
   needed = @share.lowest_count_above(to - from)
   shortlist = @shortlists.around(from, to) else {
-    if from == to or (to - from - 1) / occurrences.gap_in(from, to) + 1 < needed { return [] }
+    if from == to or occurrences.cap_in(from, to) < needed { return [] }
     return occurrences.scan_frequent(from, to, needed)
   }
 
+  spec listing = shortlist.listing()
+  spec shift = (to - from).bit_width() - 1
+  prove 1 << shift <= to - from and is_within_share(listing.floor(), @share, 1 << shift)
+  prove listing.caps(occurrences.ids, from, to) and listing.floor() < needed
   var tallies = List<Tally>()
   if shortlist.count_at(0) < needed { return tallies }
   tallies.reserve(shortlist.size)
   for nth in 0..shortlist.size {
+    invariant tallies.size == nth and every done, tally in tallies { tally.id == listing.id(done) }
+
     if shortlist.count_at(nth) < needed { break }
     tallies.push(Tally { id: shortlist.id_at(nth), count: 0 })
   }
 
+  prove every nth in tallies.size..listing.size { listing.count(nth) < needed }
   occurrences.recount(edit tallies, from, to, needed)
+  prove every nth, tally in tallies { tally.id == listing.id(nth) }
+  prove every id: Size {
+    times_in(occurrences.ids, id, from, to) < needed
+      or any tally in tallies { tally.id == id and tally.count >= needed }
+  }
+
+  keep_frequent(edit tallies, needed)
+  sort_best_first(edit tallies)
+  tallies
+}
+
+// Drops the tallies that are below `needed`, with no branch that depends on them.
+inline fn keep_frequent(edit tallies: List<Tally>, needed: Int) {
+  proved require have_different_ids(tallies)
+  claim have_different_ids(tallies)
+  claim every tally in tallies { tally.count >= needed and (old tallies).has(tally) }
+  claim every tally in old tallies { tally.count < needed or tallies.has(tally) }
+
   var kept = 0
   for nth in 0..tallies.size {
+    invariant 0 <= kept <= nth and tallies.size == old tallies.size
+    invariant every later in nth..tallies.size { tallies[later] == (old tallies)[later] }
+    invariant every place in 0..kept {
+      tallies[place].count >= needed
+        and (any done in 0..nth { (old tallies)[done] == tallies[place] })
+        and every earlier in 0..place { tallies[earlier].id != tallies[place].id }
+    }
+
+    invariant every done in 0..nth {
+      (old tallies)[done].count < needed
+        or any place in 0..kept { tallies[place] == (old tallies)[done] }
+    }
+
     tallies[kept] = tallies[nth]
     kept += Int(tallies[nth].count >= needed)
   }
 
   tallies.truncate(kept)
-  sort_best_first(edit tallies)
-  tallies
 }

@@ -15,11 +15,15 @@ pub spec fn times_in(ids: Packed, id: Int, from: Int, to: Int) -> Int {
   times_before(ids, id, to) - times_before(ids, id, from)
 }
 
-// The tally is true, and no other id has a higher count, or the same count and a lower id.
-pub spec fn is_mode(ids: Packed, tally: Tally, from: Int, to: Int) -> Bool {
-  tally.count == times_in(ids, tally.id, from, to) and every id: Size {
-    times_in(ids, id, from, to) < tally.count + Int(id >= tally.id)
+// No other id has a higher count, or the same count and a lower id.
+pub spec fn is_winner(ids: Packed, winner: Int, from: Int, to: Int) -> Bool {
+  every id: Size {
+    times_in(ids, id, from, to) < times_in(ids, winner, from, to) + Int(id >= winner)
   }
+}
+
+pub spec fn is_mode(ids: Packed, tally: Tally, from: Int, to: Int) -> Bool {
+  tally.count == times_in(ids, tally.id, from, to) and is_winner(ids, tally.id, from, to)
 }
 
 // These are the true tallies of all the ids that occur at least `needed` times, best first.
@@ -60,5 +64,19 @@ pub proof fn count_step(ids: Packed, position: Int) {
   claim every id: Int {
     times_before(ids, id, position + 1)
       == times_before(ids, id, position) + Int(ids.at(position) == id)
+  }
+}
+
+// An id has a count in a range exactly when it's at one of the range's positions.
+pub proof fn ids_in_range(ids: Packed, from: Int, to: Int) {
+  require 0 <= from <= to
+  claim every position in from..to { times_in(ids, ids.at(position), from, to) >= 1 } by {
+    prove times_in(ids, ids.at(position), position, position + 1) == 1
+  }
+
+  claim every id: Size {
+    times_in(ids, id, from, to) == 0 or any position in from..to { ids.at(position) == id }
+  } by {
+    prove first_in(ids, id, from, to) <= to
   }
 }

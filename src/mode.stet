@@ -8,11 +8,15 @@
 // take turns, the gap between their occurrences caps every count.
 
 import ./blocks { whole_blocks }
+import ./counts { ids_in_range, is_mode, times_in }
 import ./occurrences { Occurrences }
 import ./scans
 import ./shortlists { Plan, Shortlist, Shortlists }
+import ./spacing { are_apart, gap_caps_count, gap_spreads }
 import ./tally { Tally }
 import ./winners { Winners }
+
+part proofs/mode
 
 // Checking an item of a ragged end takes about as long as scanning this many.
 const check_cost = 14
@@ -28,6 +32,8 @@ const first_shift = 8
 
 // Makes the shortlists of the values that stand out, which find_mode needs.
 pub fn find_standouts(occurrences: Occurrences) -> Shortlists {
+  claim result.is_for(occurrences.ids)
+
   // A value that stands out in a long range may be far from the top in any short one. So longer
   // windows have more room.
   Shortlists(occurrences, first_shift, stride => Plan {
@@ -48,6 +54,11 @@ type Race {
   ceiling: Size,  // No value's count is above this.
   leader: Tally = Tally { id: 0, count: 0 },
 }
+  claim @from < @to <= @occurrences.size()
+    and @from <= @left_end <= @to
+    and @from <= @right_start <= @to
+  claim every id: Size { @count_of(id) <= @ceiling }
+  claim @leader.count <= @count_of(@leader.id) and (@leader.count > 0 or @leader.id == 0)
 
 pub fn find_mode(
   occurrences: Occurrences,
@@ -56,10 +67,22 @@ pub fn find_mode(
   from: Size,
   to: Size,
 ) -> Tally {
+  spec ids = occurrences.ids
   require from < to <= occurrences.size()
+  proved require standouts.is_for(ids)
+  claim if winners.is_for(ids) { is_mode(ids, result, from, to) }
 
   gap = occurrences.gap_in(from, to)
+  prove if gap >= 1 {
+    every id: Size { times_in(ids, id, from, to) <= (to - from - 1) / gap + 1 }
+  } by {
+    prove every id: Size { times_in(ids, id, from, to) <= (to - from - 1) / gap + 1 } by {
+      gap_caps_count(ids, gap, id, from, to, to - from)
+    }
+  }
+
   if gap >= to - from {
+    proof ids_in_range(ids, from, to)
     return Tally { id: occurrences.lowest_id(from, to, occurrences.id_count()), count: 1 }
   }
 
@@ -74,9 +97,14 @@ pub fn find_mode(
 
   var winner: Size? = none
   if whole_blocks(from, to, winners.block_size) is some(span) {
+    prove from <= span.first * winners.block_size < span.end * winners.block_size <= to
     race.left_end = span.first * winners.block_size
     race.right_start = span.end * winners.block_size
     winner = winners.id_for(span)
+  }
+
+  prove if winners.is_for(ids) {
+    every id: Size { winner is some(known) and known != id or race.is_led_by(id) }
   }
 
   // With no whole block, the range is all one end, and any value can stand in for the winner.
@@ -95,14 +123,22 @@ pub fn find_mode(
 
 // Checks the winner, and the listed values that might beat it. Returns true if no other value can.
 fn Race.settle_standouts(edit self, winner: Size, shortlist: Shortlist) -> Bool {
+  spec listing = shortlist.listing()
+  proved require listing.caps(@occurrences.ids, @from, @to)
+  claim @follows(old self) and @is_out(winner) and if result { @is_over() }
+
   @check(winner)
   var batch = Batch {}
   for nth in 0..shortlist.size {
+    invariant @follows(old self) and @is_out(winner)
+    invariant every done in 0..nth { @has_seen(batch, listing.id(done)) }
+
     if shortlist.count_at(nth) < @leader.count { break }
     id = shortlist.id_at(nth)
     if id != winner { @enter(edit batch, id) }
   }
 
+  prove every nth in 0..listing.size { @has_seen(batch, listing.id(nth)) }
   @check_batch(edit batch)
   shortlist.floor() < @leader.count
 }
@@ -110,12 +146,22 @@ fn Race.settle_standouts(edit self, winner: Size, shortlist: Shortlist) -> Bool 
 // Checks the winner, and trims the ends by the gap that's between any two occurrences of a value.
 // Returns true if that leaves nothing in them that could take the lead.
 fn Race.settle_turns(edit self, winner: Size, gap: Size) -> Bool {
+  proved require gap >= 1 and are_apart(@occurrences.ids, gap, @from, @to)
+  claim @has_range_of(old self)
+  claim if (old self).is_led_by(winner) { @has_only_ends_left() and (not result or @is_over()) }
+
   // The first item has the most room to reach the ceiling.
   @check(@occurrences.id_at(@from))
   if @leader.needed_by(winner) <= @ceiling { @check(winner) }
 
   // To match the leader, a value's first and last occurrences have to be this far apart.
   reach = (@leader.count - 1) * gap
+  prove @leader.count >= 1 and @is_out(winner) by {
+    prove times_in(@occurrences.ids, @occurrences.ids.at(@from), @from, @from + 1) == 1
+  }
+
+  prove if (old self).is_led_by(winner) { @has_only_ends_left() }
+  proof rivals_reach_both_ways(self, gap)
   @left_end = min(@left_end, @to - reach)
   @right_start = max(@right_start, @from + reach)
   if @leader.count < @ceiling { return false }
@@ -123,24 +169,43 @@ fn Race.settle_turns(edit self, winner: Size, gap: Size) -> Bool {
   // Only a tie can take the lead now, so the lowest id that's left is the one to try.
   left_lowest = @occurrences.lowest_id(@from, @left_end, @leader.id)
   lowest = @occurrences.lowest_id(@right_start, @to, left_lowest)
+  proof {
+    ids_in_range(@occurrences.ids, @from, @left_end)
+    ids_in_range(@occurrences.ids, @right_start, @to)
+  }
+
+  prove every id: Size { not @is_in_an_end(id) or id >= lowest }
   if lowest != @leader.id { @check(lowest) }
   lowest == @leader.id
 }
 
 fn Race.check_ends(edit self) {
+  claim @has_range_of(old self) and if (old self).has_only_ends_left() { @is_over() }
+
   end_size = @left_end - @from + @to - @right_start
   if check_cost * end_size > scans.cost(@occurrences.id_count(), @to - @from) {
+    prove times_in(@occurrences.ids, @occurrences.ids.at(@from), @from, @from + 1) == 1
     @leader = @occurrences.scan_commonest(@from, @to)
   } else {
     @check_items(@from, @left_end)
     @check_items(@right_start, @to)
+    proof {
+      ids_in_range(@occurrences.ids, @from, @left_end)
+      ids_in_range(@occurrences.ids, @right_start, @to)
+    }
   }
 }
 
 // Lets each item in start..end try to take the lead.
 fn Race.check_items(edit self, start: Size, end: Size) {
+  claim @follows(old self)
+    and every position in start..end { @is_out(@occurrences.ids.at(position)) }
+
   var checked = [-1; 256], batch = Batch {}
-  @occurrences.for_each(start, end, (_, id) => {
+  @occurrences.for_each(start, end, (position, id) => {
+    invariant @follows(old self) and every each in checked { each < 0 or @has_seen(batch, each) }
+    invariant every done in start..position { @has_seen(batch, @occurrences.ids.at(done)) }
+
     if @leader.needed_by(id) <= @ceiling and replace(edit checked[id % 256], id) != id {
       @enter(edit batch, id)
     }
@@ -153,23 +218,47 @@ fn Race.check_items(edit self, start: Size, end: Size) {
 type Batch { rivals: [Tally; batch_size] = [Tally { id: 0, count: 0 }; batch_size], size: Size = 0 }
 
 inline fn Race.enter(edit self, edit batch: Batch, id: Size) {
+  claim @follows(old self) and @has_seen(batch, id)
+  claim every other: Int {
+    if (old batch).has(other) { @has_seen(batch, other) }
+  }
+
   batch.rivals[batch.size].id = id
   batch.size += 1
   if batch.size == batch_size { @check_batch(edit batch) }
 }
 
 inline fn Race.check_batch(edit self, edit batch: Batch) {
+  claim @follows(old self) and batch.size == 0
+  claim every id: Int {
+    if (old batch).has(id) { @is_out(id) }
+  }
+
   if batch.size == 0 { return }
   edit rivals = batch.rivals[..batch.size]
   @occurrences.recount(edit rivals, @from, @to, @leader.count)
-  for rival in rivals { @offer(rival) }
+  for nth, rival in rivals {
+    invariant @follows(old self) and every done in 0..nth { @is_out(rivals[done].id) }
+
+    @offer(rival)
+  }
+
+  prove every nth in 0..rivals.size { @is_out((old batch).rivals[nth].id) } by {
+    prove rivals[nth].id == (old batch).rivals[nth].id
+  }
+
   batch.size = 0
 }
 
 inline fn Race.check(edit self, id: Size) {
+  claim @follows(old self) and @is_out(id)
+
   @offer(Tally { id, count: @occurrences.count(id, @from, @to) })
 }
 
 inline fn Race.offer(edit self, tally: Tally) {
+  proved require tally.count <= @count_of(tally.id)
+  claim @follows(old self) and not tally.beats(@leader)
+
   if tally.beats(@leader) { @leader = tally }
 }

@@ -10,7 +10,7 @@ const piece_size = 8192
 const pieces_per_wave = 16
 
 // Where a value first appears, or the number of items if it never does.
-pub spec fn first_position<T: Key>(items: [T], value: T) -> Int {
+pub spec fn first_position<T: Equal + Exact>(items: [T], value: T) -> Int {
   opaque
 
   claim 0 <= result <= items.size and (result == items.size or items[result] == value)
@@ -20,7 +20,7 @@ pub spec fn first_position<T: Key>(items: [T], value: T) -> Int {
 }
 
 // Each value appears before `end`, and first does so after the one before it. So no two are equal.
-pub spec fn are_in_order<T: Key>(values: [T], items: [T], end: Int) -> Bool {
+pub spec fn are_in_order<T: Equal + Exact>(values: [T], items: [T], end: Int) -> Bool {
   every id in 0..values.size {
     first_position(items, values[id]) < end and every lower in 0..id {
       first_position(items, values[lower]) < first_position(items, values[id])
@@ -28,7 +28,7 @@ pub spec fn are_in_order<T: Key>(values: [T], items: [T], end: Int) -> Bool {
   }
 }
 
-pub spec fn is_id_of<T: Key>(values: [T], id: Int, item: T) -> Bool {
+pub spec fn is_id_of<T: Equal + Exact>(values: [T], id: Int, item: T) -> Bool {
   0 <= id < values.size and values[id] == item
 }
 

@@ -122,6 +122,25 @@ pub inline fn Occurrences.gap_in(self, from: Size, to: Size) -> Size {
   @spacing.gap_in(from, to)
 }
 
+// No value occurs more often than this in from..to. The range can't be empty.
+pub inline fn Occurrences.cap_in(self, from: Size, to: Size) -> Size {
+  claim if from < to <= @size() {
+    every id: Size { times_in(@ids, id, from, to) <= result }
+  }
+
+  gap = @gap_in(from, to)
+  cap = (to - from - 1) / gap + 1
+  prove if from < to <= @size() {
+    every id: Size { times_in(@ids, id, from, to) <= cap }
+  } by {
+    prove every id: Size { times_in(@ids, id, from, to) <= cap } by {
+      gap_caps_count(@ids, gap, id, from, to, to - from)
+    }
+  }
+
+  cap
+}
+
 // No value occurs more than `cap` times in any range that's at most this long.
 pub spec fn Occurrences.is_cap(self, cap: Int, length: Int) -> Bool {
   every to in 0..=@size() {

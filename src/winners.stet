@@ -2,6 +2,7 @@
 
 import parallel
 import ./blocks { Span, smallest_block_size, table_bytes_for }
+import ./counts { is_winner }
 import ./groups { Groups, group_blocks }
 import ./occurrences { Occurrences }
 import ./packed { Packed, store_numbers, width_below }
@@ -37,7 +38,29 @@ pub fn Winners.new(occurrences: Occurrences, budget: Size) -> Winners {
   Winners { block_size, ids: Packed.of_bytes(bytes, width) }
 }
 
-pub fn Winners.id_for(self, span: Span) -> Size { @ids.get(entry_for(span)) }
+// Every span of whole blocks has its true winner.
+pub spec fn Winners.is_for(self, ids: Packed) -> Bool {
+  opaque
+  @block_size >= 1 and every end in 0..=ids.size / @block_size {
+    every first in 0..end {
+      is_winner(ids, @ids.at(entry_at(first, end)), first * @block_size, end * @block_size)
+    }
+  }
+}
+
+spec fn entry_at(first: Int, end: Int) -> Int { (end - 1) * end / 2 + first }
+
+pub fn Winners.id_for(self, span: Span) -> Size {
+  claim every ids: Packed {
+    if @is_for(ids) and span.end * @block_size <= ids.size {
+      is_winner(ids, result, span.first * @block_size, span.end * @block_size)
+    }
+  } by {
+    unfold @is_for(ids)
+  }
+
+  @ids.get(entry_for(span))
+}
 
 pub fn Winners.byte_count(self) -> Size { @ids.byte_count() }
 

@@ -32,7 +32,7 @@ type ScorePart = i32 where -(1 << score_bits) < it < 1 << score_bits
 pub fn find_winners(all: Groups, late_number: Size, record: fn(Size, Size, [Int])) {
   late = all.groups[late_number]
   var standings = List.filled(all.contenders.size, Standing {}), entrants = List<Entrant>()
-  late.for_each(late.weakest_win, (contender, profile) => {
+  late.for_each(late.weakest_win, (_, contender, profile) => {
     standings[contender] = Standing { late: profile, late_total: late.total(profile) }
   })
 
@@ -75,7 +75,7 @@ pub fn find_winners(all: Groups, late_number: Size, record: fn(Size, Size, [Int]
 fn enter_within(edit entrants: List<Entrant>, group: Group) {
   entrants.clear()
   var places = List.filled(group.profile_count(), -1)
-  group.for_each(group.weakest_win, (contender, profile) => {
+  group.for_each(group.weakest_win, (_, contender, profile) => {
     if group.total(profile) >= group.weakest_win {
       tally = Tally { id: contender, count: 0 }
       enter(edit entrants, edit places[profile], Entrant { tally, early: profile, late: profile })
@@ -101,7 +101,7 @@ fn enter_across(
   needed_onward = max(middle_leader.count, late.weakest_win)
   needed = max(needed_onward, early.weakest_win)
   var places = List.filled(early.profile_count(), -1)
-  early.for_each(needed_onward, (contender, profile) => {
+  early.for_each(needed_onward, (_, contender, profile) => {
     edit standing = standings[contender]
     standing.count += early.total(profile)
     standing.last_seen_back = groups_back
@@ -114,7 +114,7 @@ fn enter_across(
   })
 
   places = List.filled(late.profile_count(), -1)
-  late.for_each(needed, (contender, _) => {
+  late.for_each(needed, (_, contender, _) => {
     standing = standings[contender]
     if standing.count + standing.late_total >= needed and standing.last_seen_back != groups_back {
       tally = Tally { id: contender, count: standing.count }

@@ -77,7 +77,7 @@ pub type Sequence<T: Key + Copy + Owned> {
   winners: Winners,
   standouts: Shortlists,
 }
-  claim @standouts.is_for(@contents.occurrences.ids)
+  claim @winners.is_for(@contents.occurrences.ids) and @standouts.is_for(@contents.occurrences.ids)
 
 // The distinct values, in the order that they first appear, and where each one occurs. `items`
 // is what the sequence was made from. It's only there for the claims, and takes no memory.
@@ -138,7 +138,7 @@ pub fn Sequence.mode(self, from: Int, to: Int) -> Counted<T>? fails BadRange {
   claim if succeeds { (result is none) == (from == to) }
 
   // The count is true, and every other value is rarer or loses the tie.
-  claim if succeeds and @winners.is_for(@contents.occurrences.ids) and result is some(mode) {
+  claim if succeeds and result is some(mode) {
     mode.count == tally_of(items, mode.value, from, to) and every item in items {
       item == mode.value or outranks(items, mode.value, item, from, to)
     }

@@ -68,6 +68,6 @@ pub spec fn Grid.has_every_winner(self) -> Bool {
 // No contender occurs in a span more often than its tally says.
 pub spec fn Grid.has_totals(self) -> Bool {
   every contender, tally in @contenders {
-    every block: Int { 0 <= @before(contender, block) <= tally.count }
+    every block in 0..=@block_count { 0 <= @before(contender, block) <= tally.count }
   }
 }

@@ -69,8 +69,8 @@ pub fn find_mode(
 ) -> Tally {
   spec ids = occurrences.ids
   require from < to <= occurrences.size()
-  proved require standouts.is_for(ids)
-  claim if winners.is_for(ids) { is_mode(ids, result, from, to) }
+  proved require winners.is_for(ids) and standouts.is_for(ids)
+  claim is_mode(ids, result, from, to)
 
   gap = occurrences.gap_in(from, to)
   prove if gap >= 1 {
@@ -101,10 +101,6 @@ pub fn find_mode(
     race.left_end = span.first * winners.block_size
     race.right_start = span.end * winners.block_size
     winner = winners.id_for(span)
-  }
-
-  prove if winners.is_for(ids) {
-    every id: Size { winner is some(known) and known != id or race.is_led_by(id) }
   }
 
   // With no whole block, the range is all one end, and any value can stand in for the winner.

@@ -288,3 +288,24 @@ pub fn store_numbers(edit bytes: [u8], width: Width, numbers: [Int]) {
     else => for index, number in numbers { store(edit bytes, width, index, number) }
   }
 }
+
+// Stores the numbers from the index `first` on.
+pub inline fn store_from(edit bytes: [u8], width: Width, first: Size, numbers: [Int]) {
+  claim every index in first..first + numbers.size {
+    number_at(bytes, width, index) == numbers[index - first]
+  }
+
+  claim every index in 0..bytes.size / width {
+    first <= index < first + numbers.size
+      or number_at(bytes, width, index) == number_at(old bytes, width, index)
+  }
+
+  end = first + numbers.size
+  store_numbers(edit bytes[first * width..end * width], width, numbers)
+  proof {
+    same_numbers(bytes[first * width..end * width], bytes, width, first, numbers.size)
+    same_numbers(old bytes, bytes, width, 0, first)
+    same_numbers((old bytes)[end * width..], bytes, width, end, bytes.size / width - end)
+    same_numbers((old bytes)[end * width..], old bytes, width, end, bytes.size / width - end)
+  }
+}

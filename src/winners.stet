@@ -3,16 +3,20 @@
 import parallel
 import ./blocks { Span, smallest_block_size, table_bytes_for }
 import ./counts { is_winner }
+import ./grid { Grid }
 import ./groups { Groups, group_blocks }
 import ./occurrences { Occurrences }
-import ./packed { Packed, store_numbers, width_below }
-import ./tiles { find_winners }
+import ./packed { Packed, Width, number_at, same_numbers, store_from, width_below }
+import ./tiles { Sweep }
+
+part proofs/winners
 
 // The table holds only ids. A query has to count the winner in its own range anyway, so a stored
 // count would spend the budget for nothing.
 pub type Winners { pub readonly block_size: Int, ids: Packed }
 
 pub fn Winners.new(occurrences: Occurrences, budget: Size) -> Winners {
+  claim result.is_for(occurrences.ids)
   claim result.is_finest_within(budget, occurrences.size())
   claim result.entry_bytes() == width_below(occurrences.id_count())
 
@@ -21,6 +25,9 @@ pub fn Winners.new(occurrences: Occurrences, budget: Size) -> Winners {
   block_count = occurrences.size() / block_size
 
   groups = Groups(occurrences, block_size, block_count)
+  grid: ProofOnly<Grid> = proof_only(
+    Grid { ids: occurrences.ids, block_size, block_count, contenders: groups.contenders }
+  )
 
   // The spans that end in one group of blocks are next to each other, so each part is one group's.
   bounds = List.filled_by(groups.groups.size + 1, group => {
@@ -29,13 +36,61 @@ pub fn Winners.new(occurrences: Occurrences, budget: Size) -> Winners {
 
   var bytes = List.filled(width * span_count(block_count), u8(0))
   parallel.parts(edit bytes, bounds, (group, edit part) => {
-    find_winners(groups, group, (last, first, ids) => {
-      at = width * entry_for(Span { first, end: last + 1 }) - bounds[group]
-      store_numbers(edit part[at..at + width * ids.size], width, ids)
-    })
+    invariant every done in 0..group {
+      is_part(bytes[bounds[done]..bounds[done + 1]], width, grid, done)
+    }
+
+    fill_part(edit part, width, groups, group, grid)
   })
 
-  Winners { block_size, ids: Packed.of_bytes(bytes, width) }
+  winners = Winners { block_size, ids: Packed.of_bytes(bytes, width) }
+  proof parts_make_table(winners, bounds, grid)
+  winners
+}
+
+// Stores the winners of the spans that end in one group of blocks.
+fn fill_part(edit part: [u8], width: Width, groups: Groups, late: Size, grid: ProofOnly<Grid>) {
+  proved require groups.is_for(grid) and grid.has_every_winner()
+  claim is_part(part, width, grid, late)
+
+  first_row = late * group_blocks
+  row_count = groups.groups[late].block_count
+  proof {
+    unfold groups.groups[late].is_for(grid, first_row)
+    unfold grid.has_every_winner()
+    prove grid.contenders.size > 0 by {
+      prove is_winner(grid.ids, grid.winner(0, 1), 0 * grid.block_size, 1 * grid.block_size)
+    }
+  }
+
+  var sweep = Sweep(groups, late, grid)
+  for early in reverse 0..late + 1 {
+    invariant sweep.is_ready(groups, grid, late, early - 1)
+    invariant every row in first_row..first_row + row_count {
+      has_row(part, width, grid, late, row, early * group_blocks)
+    }
+
+    sweep.fill_tile(groups, early, grid)
+    first = early * group_blocks
+    for last in 0..row_count {
+      invariant every row in first_row..first_row + row_count {
+        has_row(
+          part,
+          width,
+          grid,
+          late,
+          row,
+          if row < first_row + last { first } else { first + group_blocks },
+        )
+      }
+
+      spec before = part
+      ids = sweep.tile[last][..if early == late { last + 1 } else { group_blocks }]
+      at = entry_for(Span { first, end: first_row + last + 1 }) - span_count(first_row)
+      store_from(edit part, width, at, ids)
+      proof row_is_stored(before, part, width, grid, late, first_row + last, first, ids)
+    }
+  }
 }
 
 // Every span of whole blocks has its true winner.
@@ -43,12 +98,10 @@ pub spec fn Winners.is_for(self, ids: Packed) -> Bool {
   opaque
   @block_size >= 1 and every end in 0..=ids.size / @block_size {
     every first in 0..end {
-      is_winner(ids, @ids.at(entry_at(first, end)), first * @block_size, end * @block_size)
+      is_winner(ids, @ids.at(spans_in(end - 1) + first), first * @block_size, end * @block_size)
     }
   }
 }
-
-spec fn entry_at(first: Int, end: Int) -> Int { (end - 1) * end / 2 + first }
 
 pub fn Winners.id_for(self, span: Span) -> Size {
   claim every ids: Packed {
@@ -83,4 +136,8 @@ fn entry_for(span: Span) -> Int {
   span_count(span.end - 1) + span.first
 }
 
-fn span_count(block_count: Size) -> Size { block_count * (block_count + 1) / 2 }
+fn span_count(block_count: Size) -> Size {
+  claim result == spans_in(block_count) by { unfold spans_in(block_count) }
+
+  block_count * (block_count + 1) / 2
+}

@@ -110,7 +110,7 @@ proof fn winners_are_contenders(grid: Grid, wins: [Size], weakest: Int) {
   claim grid.has_every_winner() and grid.has_totals()
 
   prove every contender, tally in grid.contenders {
-    every block: Int { 0 <= grid.before(contender, block) <= tally.count }
+    every block in 0..=grid.block_count { 0 <= grid.before(contender, block) <= tally.count }
   } by {
     unfold grid.before(contender, block)
     prove min(block, grid.block_count) * grid.block_size <= grid.ids.size

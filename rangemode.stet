@@ -80,7 +80,7 @@ pub type Sequence<T: Key + Copy + Owned> {
   claim @winners.is_for(@contents.occurrences.ids) and @standouts.is_for(@contents.occurrences.ids)
 
 // The distinct values, in the order that they first appear, and where each one occurs. `items`
-// is what the sequence was made from. It's only there for the claims, and takes no memory.
+// is what the sequence was made from. It's only there for the claims, and is never stored.
 type Contents<T: Key + Copy + Owned> {
   values: List<T>,
   occurrences: Occurrences,

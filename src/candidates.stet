@@ -98,7 +98,9 @@ pub fn Candidates.above(self, occurrences: Occurrences, from: Size, to: Size) ->
     tallies.push(Tally { id: shortlist.id_at(nth), count: 0 })
   }
 
+  // The listed values that were left out are too rare even in the whole window.
   prove every nth in tallies.size..listing.size { listing.count(nth) < needed }
+
   occurrences.recount(edit tallies, from, to, needed)
   prove every nth, tally in tallies { tally.id == listing.id(nth) }
   prove every id: Size {
@@ -120,19 +122,6 @@ inline fn keep_frequent(edit tallies: List<Tally>, needed: Int) {
 
   var kept = 0
   for nth in 0..tallies.size {
-    invariant 0 <= kept <= nth and tallies.size == old tallies.size
-    invariant every later in nth..tallies.size { tallies[later] == (old tallies)[later] }
-    invariant every place in 0..kept {
-      tallies[place].count >= needed
-        and (any done in 0..nth { (old tallies)[done] == tallies[place] })
-        and every earlier in 0..place { tallies[earlier].id != tallies[place].id }
-    }
-
-    invariant every done in 0..nth {
-      (old tallies)[done].count < needed
-        or any place in 0..kept { tallies[place] == (old tallies)[done] }
-    }
-
     tallies[kept] = tallies[nth]
     kept += Int(tallies[nth].count >= needed)
   }

@@ -58,25 +58,12 @@ pub spec fn first_in(ids: Packed, id: Int, from: Int, to: Int) -> Int {
   if from == to or ids.at(from) == id { from } else { first_in(ids, id, from + 1, to) }
 }
 
-// Passing a position adds one to its own id's count, and nothing to any other.
-pub proof fn count_step(ids: Packed, position: Int) {
-  require position >= 0
-  claim every id: Int {
-    times_before(ids, id, position + 1)
-      == times_before(ids, id, position) + Int(ids.at(position) == id)
-  }
-}
-
 // An id has a count in a range exactly when it's at one of the range's positions.
 pub proof fn ids_in_range(ids: Packed, from: Int, to: Int) {
   require 0 <= from <= to
-  claim every position in from..to { times_in(ids, ids.at(position), from, to) >= 1 } by {
-    prove times_in(ids, ids.at(position), position, position + 1) == 1
-  }
+  claim every position in from..to { times_in(ids, ids.at(position), from, to) >= 1 }
 
   claim every id: Size {
     times_in(ids, id, from, to) == 0 or any position in from..to { ids.at(position) == id }
-  } by {
-    prove first_in(ids, id, from, to) <= to
   }
 }

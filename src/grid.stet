@@ -23,9 +23,6 @@ pub spec fn Grid.count(self, contender: Int, first: Int, end: Int) -> Int {
 pub proof fn grid_counts_grow(grid: Grid, contender: Int, first: Int, end: Int) {
   about grid.before(contender, first), grid.before(contender, end)
   claim if first <= end { grid.before(contender, first) <= grid.before(contender, end) }
-
-  unfold grid.before(contender, first)
-  unfold grid.before(contender, end)
 }
 
 // The contender that's commonest in the blocks first..end. A tie goes to the lowest.

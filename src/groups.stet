@@ -136,7 +136,6 @@ pub fn Groups.new(occurrences: Occurrences, block_size: Size, block_count: Size)
     )
   })
 
-  prove are_weakest_wins(weakest_wins, ids, block_size, block_count)
   weakest = weakest_wins.min() else 0
   contenders = find_contenders(occurrences, block_size, block_count, weakest)
   spec grid = Grid { ids, block_size, block_count, contenders }
@@ -148,17 +147,9 @@ pub fn Groups.new(occurrences: Occurrences, block_size: Size, block_count: Size)
     build_batch(occurrences, block_size, block_count, contenders, numbers, weakest_wins, first, end)
   })
 
-  spec all_batches = batches
   var groups = List<Group>()
   for nth, batch in take batches {
     invariant groups.size == min(nth * batch_size, group_count)
-    invariant every number, group in groups { group.is_for(grid, number * group_blocks) }
-
-    prove identical(batch, all_batches[nth])
-    prove batch.size == min((nth + 1) * batch_size, group_count) - nth * batch_size
-    prove every number, group in batch {
-      group.is_for(grid, (nth * batch_size + number) * group_blocks)
-    }
 
     groups.append(batch)
   }
@@ -172,18 +163,7 @@ fn numbers_of(contenders: [Tally], id_count: Size) -> List<Size> {
   claim are_numbers(result, contenders)
 
   var numbers = List<Size>.filled(id_count, contenders.size)
-  for number, contender in contenders {
-    invariant numbers.size == id_count
-    invariant every done in 0..number {
-      contenders[done].id < id_count and numbers[contenders[done].id] == done
-    }
-
-    invariant every id, each in numbers {
-      each == contenders.size or (each < number and contenders[each].id == id)
-    }
-
-    numbers[contender.id] = number
-  }
+  for number, contender in contenders { numbers[contender.id] = number }
 
   numbers
 }
@@ -212,14 +192,11 @@ fn build_batch(
     invariant builder.runs.size == 0
       and builder.is_clear(contenders.size)
       and groups.size == number - first
-    invariant every nth, group in groups { group.is_for(grid, (first + nth) * group_blocks) }
 
     weakest = weakest_wins[number]
     first_block = number * group_blocks
     own_blocks = min(block_count - first_block, group_blocks)
     for block in 0..own_blocks {
-      invariant builder.is_clear(contenders.size) and builder.has_blocks(grid, first_block, block)
-
       spec before = builder
       from = (first_block + block) * block_size
       builder.add_block(occurrences, numbers, from, from + block_size, u8(block))
@@ -258,13 +235,11 @@ fn find_contenders(
       }
 
       from = block * block_size
-      prove from + block_size <= ids.size
       is_lowest[occurrences.lowest_id(from, from + block_size, id_count)] = true
     }
   }
 
   for id in 0..id_count {
-    invariant have_rising_ids(contenders)
     invariant every tally in contenders {
       tally.id < id and tally.count == times_in(ids, tally.id, 0, ids.size)
     }
@@ -299,10 +274,7 @@ fn weakest_win(occurrences: Occurrences, block_size: Size, first: Size, end: Siz
     }
 
     from = block * block_size
-    prove if is_inside { from + block_size <= ids.size }
-    prove if is_inside { times_in(ids, ids.at(from), from, from + block_size) >= 1 } by {
-      prove times_in(ids, ids.at(from), from, from + 1) == 1
-    }
+    prove if is_inside { times_in(ids, ids.at(from), from, from + block_size) >= 1 }
 
     if weakest == 1 or occurrences.count(latest, from, from + block_size) >= weakest { continue }
     winner = occurrences.scan_commonest(from, from + block_size)
@@ -326,7 +298,7 @@ pub fn Group.profile_count(self) -> Size { @totals.size }
 pub inline fn Group.total(self, profile: Size) -> Size { @totals.get(profile) }
 
 pub inline fn Group.runs_of(self, profile: Size) -> [Run] {
-  claim identical(result, @run_list(profile)) by { unfold @run_list(profile) }
+  claim identical(result, @run_list(profile))
 
   (start, end) = @starts.get_two(profile)
   @runs[start..end]
@@ -348,11 +320,9 @@ pub inline fn Group.block_counts(self, profile: Size) -> [Int; group_blocks] {
       counts[block] == sum_before(runs[..nth], block + 1) - sum_before(runs[..nth], block)
     }
 
-    proof one_more_run(runs, nth)
     counts[run.block] += run.count
   }
 
-  prove identical(runs[..runs.size], runs)
   counts
 }
 
@@ -388,9 +358,6 @@ fn Builder.add_block(
   @counts[@counts.size - 1] = 0
   for nth in 0..seen_count {
     invariant @counts.size == last + 1 and @counts[last] == 0 and @extends(old self, block)
-    invariant every contender, count in @counts {
-      count >= 0 and (count == 0 or any later in nth..seen_count { @seen[later] == contender })
-    }
 
     invariant every contender in 0..last {
       added_runs(@owners, @runs, contender, old @runs.size, @runs.size) + @counts[contender]
@@ -450,8 +417,6 @@ inline fn add_runs(
 
   var left = count
   while left > 0 {
-    invariant 0 <= left <= count and are_extended(old owners, old runs, owners, runs, block)
-    invariant every nth in old runs.size..runs.size { owners.at(nth) == contender and count > 0 }
     invariant every each: Int {
       added_runs(owners, runs, each, start, runs.size)
         == added_runs(old owners, old runs, each, start, old runs.size)
@@ -553,14 +518,11 @@ inline fn sort_by_rank(edit contenders: [Size], totals: [Tally]) -> [Size; 64] {
         and done < rank_ends[totals[contenders[done]].count.bit_width()]
     }
 
-    invariant every end in rank_ends { end <= member }
-
     rank_ends[totals[contender].count.bit_width()] = member + 1
   }
 
   spec own_ends = rank_ends
   for rank in reverse 0..63 {
-    invariant every each in 0..64 { rank_ends[each] >= own_ends[each] }
     invariant every low in rank..64 {
       every high in low..64 { rank_ends[low] >= own_ends[high] }
     }
@@ -594,8 +556,6 @@ inline fn sort_runs(
       counts[contenders[later]] == (old counts)[contenders[later]]
     }
 
-    invariant every each, count in counts { count == 0 or contenders.has(each) }
-
     start += replace(edit counts[contender], start)
   }
 
@@ -609,9 +569,6 @@ inline fn sort_runs(
     invariant are_sorted(sorted, starts, owners, runs, nth)
 
     prove contender == owners.at(nth)
-    prove every done in 0..nth {
-      place_of(starts, owners, done) != place_of(starts, owners, nth)
-    }
 
     sorted[counts[contender]] = runs[nth]
     counts[contender] += 1
@@ -663,10 +620,6 @@ fn Profiles.number_for(edit self, runs: [Run], edit recent: [Size]) -> Size {
     @runs.extend(runs)
     @starts.push(@runs.size)
     @totals.push(total)
-    prove identical(slice_of(@runs, @starts[cached], @starts[cached + 1]), runs)
-    prove every number in 0..cached {
-      identical(slice_of(@runs, @starts[number], @starts[number + 1]), (old self).run_list(number))
-    }
   }
 
   cached

@@ -55,21 +55,6 @@ pub spec fn Listing.caps(self, ids: Packed, from: Int, to: Int) -> Bool {
     and every nth in 0..@size { times_in(ids, @id(nth), from, to) <= @count(nth) }
 }
 
-pub proof fn caps_inner_range(
-  listing: Listing,
-  ids: Packed,
-  start: Int,
-  from: Int,
-  to: Int,
-  end: Int,
-) {
-  require listing.is_exact(ids, start, end), start <= from <= to <= end
-  claim listing.caps(ids, from, to)
-
-  unfold listing.is_exact(ids, start, end)
-  prove every id: Size { times_in(ids, id, from, to) <= times_in(ids, id, start, end) }
-}
-
 // A listing stays true when its numbers are copied somewhere else.
 pub proof fn listing_moves(listing: Listing, moved: Listing, ids: Packed, from: Int, to: Int) {
   require listing.is_exact(ids, from, to), moved.size == listing.size
@@ -80,15 +65,5 @@ pub proof fn listing_moves(listing: Listing, moved: Listing, ids: Packed, from: 
 
   claim moved.is_exact(ids, from, to) and moved.floor() == listing.floor()
 
-  unfold listing.is_exact(ids, from, to)
-  unfold moved.is_exact(ids, from, to)
-  prove every nth in 0..=listing.size { moved.count(nth) == listing.count(nth) } by {
-    unfold moved.count(nth)
-    unfold listing.count(nth)
-  }
-
-  prove every nth in 0..listing.size { moved.id(nth) == listing.id(nth) } by {
-    unfold moved.id(nth)
-    unfold listing.id(nth)
-  }
+  prove every nth in 0..listing.size { moved.id(nth) == listing.id(nth) }
 }

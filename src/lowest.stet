@@ -25,13 +25,7 @@ pub fn Lowest.new(ids: Packed, id_count: Size) -> Lowest {
 
   var lowest = List.filled(ids.size.ceil_div(cell_size), 0)
   lowest.parallel_chunks(4096, (first, edit part) => {
-    invariant every cell in 0..min(first, lowest.size) {
-      is_lowest_in_cell(ids, cell, lowest[cell])
-    }
-
     for n, edit id in part {
-      invariant every cell in first..first + n { is_lowest_in_cell(ids, cell, part[cell - first]) }
-
       from = (first + n) * cell_size
       id = ids.lowest(from, min(from + cell_size, ids.size), id_count)
     }
@@ -45,7 +39,6 @@ pub fn Lowest.id_in(self, ids: Packed, from: Size, to: Size, limit: Size) -> Siz
   proved require @is_for(ids)
   claim if to <= ids.size { ids.is_lowest(result, from, to, limit) }
 
-  proof unfold @is_for(ids)
   prove every position in from..min(to, ids.size) {
     @by_cell.at(position / cell_size) <= ids.at(position)
   }

@@ -127,7 +127,6 @@ fn Race.settle_standouts(edit self, winner: Size, shortlist: Shortlist) -> Bool 
   var batch = Batch {}
   for nth in 0..shortlist.size {
     invariant @follows(old self) and @is_out(winner)
-    invariant every done in 0..nth { @has_seen(batch, listing.id(done)) }
 
     if shortlist.count_at(nth) < @leader.count { break }
     id = shortlist.id_at(nth)
@@ -180,7 +179,6 @@ fn Race.check_ends(edit self) {
 
   end_size = @left_end - @from + @to - @right_start
   if check_cost * end_size > scans.cost(@occurrences.id_count(), @to - @from) {
-    prove times_in(@occurrences.ids, @occurrences.ids.at(@from), @from, @from + 1) == 1
     @leader = @occurrences.scan_commonest(@from, @to)
   } else {
     @check_items(@from, @left_end)
@@ -237,10 +235,6 @@ inline fn Race.check_batch(edit self, edit batch: Batch) {
     invariant @follows(old self) and every done in 0..nth { @is_out(rivals[done].id) }
 
     @offer(rival)
-  }
-
-  prove every nth in 0..rivals.size { @is_out((old batch).rivals[nth].id) } by {
-    prove rivals[nth].id == (old batch).rivals[nth].id
   }
 
   batch.size = 0

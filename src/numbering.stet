@@ -4,7 +4,7 @@
 // so far, and then one core adds those that weren't found, in order.
 
 import parallel
-import ./packed { Packed, Width, number_at, numbers_of_part, same_numbers, store, width_below }
+import ./packed { Packed, Width, number_at, same_numbers, store, width_below }
 
 const piece_size = 8192
 const pieces_per_wave = 16
@@ -39,7 +39,7 @@ pub fn number_items<T: Key + Copy>(items: [T]) -> (List<T>, Packed) {
 
   var values = Map<T, ()>(), ids = Packed.zeros(items.size, 1), done = 0
   while done < items.size {
-    invariant 0 <= done <= items.size and ids.size == items.size
+    // The values are those of the items that are done, in the order that they first appear.
     invariant are_in_order(values.keys(), items, done)
     invariant every position in 0..done {
       is_id_of(values.keys(), ids.at(position), items[position])
@@ -51,7 +51,6 @@ pub fn number_items<T: Key + Copy>(items: [T]) -> (List<T>, Packed) {
     for piece, positions in unknown {
       spec start = min(done + piece * piece_size, end)
 
-      invariant ids.size == items.size and are_in_order(values.keys(), items, start)
       invariant every position in 0..end {
         is_id_of(values.keys(), ids.at(position), items[position])
           or (position >= start and unknown[(position - done) / piece_size].has(position))
@@ -122,7 +121,6 @@ fn add_unknown<T: Key + Copy>(
     prove known.size <= values.size <= known.size + 1
       and is_id_of(values.keys(), id, items[position])
     prove every lower in 0..known.size { values.keys()[lower] == known[lower] }
-    prove if values.size > known.size { first_position(items, items[position]) == position }
     if id >> (8 * ids.width) > 0 { ids = ids.widened(end) }
     ids.set(position, id)
   }
@@ -150,12 +148,6 @@ fn look_up_wave<T: Key + Copy>(
   }
 
   unknown = look_up(values, items[from..to], from, ids.width, edit ids.bytes_of(from, to))
-  proof {
-    numbers_of_part(ids, from, to)
-    numbers_of_part(ids, 0, from)
-    numbers_of_part(old ids, 0, from)
-    prove ids.bytes_of(0, from) == (old ids).bytes_of(0, from)
-  }
 
   unknown
 }
@@ -184,30 +176,18 @@ fn look_up<T: Key + Copy>(
 
   var unknown = List.filled(items.size.ceil_div(piece_size), List<Size>())
   parallel.each_index(unknown.size, piece => {
-    invariant every done in 0..piece {
-      rise_within(
-        unknown[done],
-        from + done * piece_size,
-        from + min((done + 1) * piece_size, items.size),
-      )
-    }
-
     invariant every offset in 0..min(piece * piece_size, items.size) {
       is_id_of(values.keys(), number_at(ids, width, offset), items[offset])
         or unknown[offset / piece_size].has(from + offset)
     }
 
-    spec before = ids
     spec start = piece * piece_size
     edit piece_ids = ids.chunk_up_to(piece, piece_size * width)
     piece_items = items.chunk_up_to(piece, piece_size)
     unknown[piece] =
       look_up_piece(values, piece_items, from + piece * piece_size, width, edit piece_ids)
     spec stored = piece_ids
-    proof {
-      same_numbers(before, ids, width, 0, start)
-      same_numbers(stored, ids, width, start, piece_items.size)
-    }
+    proof { same_numbers(stored, ids, width, start, piece_items.size) }
   })
 
   unknown

@@ -42,7 +42,6 @@ fn totals_of(ids: Packed, id_count: Size) -> List<Size> {
     counts_in(ids, id_count, from, to)
   })
 
-  spec all_parts = parts
   var totals = parts.remove(0)
   for nth, part in parts {
     spec done = ids.size * (nth + 1) / part_count
@@ -50,14 +49,7 @@ fn totals_of(ids: Packed, id_count: Size) -> List<Size> {
     invariant totals.size == id_count
       and every id in 0..id_count { totals[id] == times_before(ids, id, done) }
 
-    prove identical(part, all_parts[nth + 1])
-    for id, total in part {
-      invariant totals.size == id_count and every each in 0..id_count {
-        totals[each] == times_before(ids, each, done) + if each < id { part[each] } else { 0 }
-      }
-
-      totals[id] += total
-    }
+    for id, total in part { totals[id] += total }
   }
 
   totals

@@ -98,7 +98,6 @@ pub fn Packed.widened(self, count: Size) -> Packed {
 
   var wider = Packed.zeros(@size, @width + 1)
   @for_each(0, count, (index, number) => {
-    invariant wider.size == @size and wider.width == @width + 1
     invariant every done in 0..index { wider.at(done) == @at(done) }
 
     wider.set(index, number)
@@ -163,7 +162,6 @@ inline fn Packed.load_part(self, bytes: [u8], width: Width, from: Size, to: Size
     width == @width and from <= to <= @size and bytes == @bytes[from * width..to * width]
   claim if is_part and width is 2 | 3 and 0 <= at < to - from { result == @at(from + at) }
 
-  proof if is_part { same_numbers(bytes, @bytes, width, from, to - from) }
   load_short(bytes, width, at)
 }
 
@@ -177,13 +175,6 @@ pub inline fn Packed.mask_of_range(self, from: Size, low: Size, high: Size) -> u
 
   if from + 64 <= @size {
     row = @bytes[from * @width..]
-    prove if @width is 2 | 3 {
-      every lane in 0..64 {
-        number_at(row[..64 * @width], @width, lane) == @at(from + lane)
-      }
-    } by {
-      cases @width
-    }
 
     if @width == 2 { return mask_of_row(row[..128], 2, u32(low), u32(high)) }
     if @width == 3 { return mask_of_row(row[..192], 3, u32(low), u32(high)) }
@@ -196,7 +187,6 @@ pub inline fn Packed.mask_of_range(self, from: Size, low: Size, high: Size) -> u
     }
 
     prove number == @at(index)
-    proof set_bit_if(mask, index - from, low <= number < high)
     mask |= u64((low <= number) & (number < high)) << (index - from)
   })
 
@@ -238,7 +228,6 @@ pub simd fn Packed.lowest(self, from: Size, to: Size, limit: Size) -> Size {
   @for_each(from, to, (index, number) => {
     invariant @is_lowest(lowest, from, index, limit)
 
-    prove number == @at(index)
     lowest = min(lowest, number)
   })
 
@@ -260,11 +249,9 @@ pub inline fn Packed.set(edit self, index: Int, number: Size) {
 pub inline fn store(edit bytes: [u8], width: Width, index: Int, number: Size) {
   require number < 1 << (8 * width)
   claim bytes.size == old bytes.size and 0 <= index and (index + 1) * width <= bytes.size
-  claim number_at(bytes, width, index) == number by { cases width }
+  claim number_at(bytes, width, index) == number
   claim every other: Int {
     other == index or number_at(bytes, width, other) == number_at(old bytes, width, other)
-  } by {
-    cases width
   }
 
   match width {
@@ -302,10 +289,4 @@ pub inline fn store_from(edit bytes: [u8], width: Width, first: Size, numbers: [
 
   end = first + numbers.size
   store_numbers(edit bytes[first * width..end * width], width, numbers)
-  proof {
-    same_numbers(bytes[first * width..end * width], bytes, width, first, numbers.size)
-    same_numbers(old bytes, bytes, width, 0, first)
-    same_numbers((old bytes)[end * width..], bytes, width, end, bytes.size / width - end)
-    same_numbers((old bytes)[end * width..], old bytes, width, end, bytes.size / width - end)
-  }
 }

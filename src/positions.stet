@@ -93,13 +93,7 @@ pub fn Positions.new(ids: Packed, totals: [Size]) -> Positions {
     invariant start == starts.at(bucket)
     invariant every done in 0..=bucket { is_start(ids, totals.size, done, starts.at(done)) }
 
-    for nth, end in ends {
-      invariant starts.size == bucket_count + 1
-        and bucket == first_bucket(ids, first_ids[part]) + nth
-      invariant start == starts.at(bucket)
-      invariant every done in 0..=bucket { is_start(ids, totals.size, done, starts.at(done)) }
-
-      proof next_start(ends, ids, totals.size, first_ids[part], first_ids[part + 1], nth, start)
+    for end in ends {
       bucket += 1
       start = max(start, first_slots[part] + end)
       starts.set(bucket, start)
@@ -122,7 +116,6 @@ simd fn mark_part(
   totals: [Size],
 ) -> List<Size> {
   spec end_id = first_id + heads.size
-  spec base_bucket = first_bucket(ids, first_id)
   spec base_slot = first_slot(ids, first_id)
   proved require every nth, head in heads { is_head(head, ids, first_id + nth, 0) }
   proved require every nth, total in totals { total == times_before(ids, first_id + nth, ids.size) }
@@ -135,8 +128,6 @@ simd fn mark_part(
   first_head = heads[0] & ~63
   last_head = heads[heads.size - 1] - first_head
   var ends = List<Size>.filled((last_head >> 6) + (ids.size >> (last_head & 63)) + 1, 0), slot = 0
-  prove first_head == 64 * base_bucket
-  prove ends.size == first_bucket(ids, end_id) - base_bucket
   var cursors = List<Cursor>()
   cursors.reserve_exact(heads.size)
   for nth, head in heads {
@@ -147,9 +138,7 @@ simd fn mark_part(
     slot += totals[nth]
   }
 
-  prove has_marked(marks, ends, cursors, ids, first_id, 0)
   for row in 0..ids.size.ceil_div(64) {
-    invariant cursors.size == heads.size
     invariant has_marked(marks, ends, cursors, ids, first_id, min(64 * row, ids.size))
 
     from = 64 * row
@@ -159,7 +148,6 @@ simd fn mark_part(
     var picked = ids.mask_of_range(from, first_id, first_id + heads.size)
     while picked != 0 {
       invariant cursors.size == heads.size and from <= done <= min(from + 64, ids.size)
-      invariant has_marked(marks, ends, cursors, ids, first_id, done)
       invariant every other in from..from + 64 {
         has_bit(picked, other - from)
           == (done <= other < ids.size and first_id <= ids.at(other) < end_id)
@@ -214,7 +202,7 @@ inline fn bucket_of(head: Size, position: Size) -> Int {
 inline fn fraction_of(head: Size, position: Size) -> u64 { u64(position) <<% (-head & 63) }
 
 inline fn mark_of(head: Size, position: Size) -> u16 {
-  claim result == mark_at(head % 64, position) by { unfold mark_at(head % 64, position) }
+  claim result == mark_at(head % 64, position)
 
   u16(fraction_of(head, position) >> 48)
 }
@@ -226,7 +214,6 @@ pub fn Positions.total(self, id: Size) -> Size {
   claim every ids: Packed {
     if @is_for(ids) { result == times_before(ids, id, ids.size) }
   } by {
-    unfold @is_for(ids)
     first_start(ids, @heads.size, id, @starts.at(first_bucket(ids, id)))
     first_start(ids, @heads.size, id + 1, @starts.at(first_bucket(ids, id + 1)))
   }
@@ -279,11 +266,6 @@ pub simd fn Positions.recount(
 
   var heads: [Size; batch_size] = [0; batch_size], pending = [Pending {}; batch_size]
   for start in 0..tallies.size by batch_size {
-    invariant every nth, tally in tallies { tally.id == (old tallies)[nth].id }
-    invariant every nth in 0..min(start, tallies.size) {
-      is_recounted(tallies[nth], ids, from, to, needed)
-    }
-
     @recount_batch(
       ids,
       edit tallies[start..].first_items(batch_size),
@@ -323,8 +305,6 @@ inline fn Positions.recount_batch(
 
   var pending_count = 0
   for nth, edit tally in batch {
-    invariant 0 <= pending_count <= nth
-      and every each in 0..batch.size { batch[each].id == (old batch)[each].id }
     invariant every each in 0..pending_count { @is_pending(pending[each], old batch, from, to) }
     invariant every done in 0..nth {
       is_recounted(batch[done], ids, from, to, needed)
@@ -347,7 +327,6 @@ inline fn Positions.recount_batch(
   }
 
   for next in 0..pending_count {
-    invariant every each in 0..batch.size { batch[each].id == (old batch)[each].id }
     invariant every done in 0..batch.size {
       is_recounted(batch[done], ids, from, to, needed)
         or any each in next..pending_count { pending[each].nth == done }
@@ -398,7 +377,6 @@ inline fn Positions.slot_from(
   // The row may have missed if the answer is at its edge, and the bucket goes on beyond that edge.
   // Written with `and`, this would branch on an empty bucket, which nothing can predict.
   if min(slot - first, 1) > slot - guess or min(end - slot, 1) > guess + lanes - slot {
-    prove position > ids.size or splits_at(@marks[first..end], 0, answer - first, end - first, mark)
     slot = first + count_below(@marks[first..end], mark, proof_only((answer - first).clamp(0, end)))
   }
 
@@ -417,13 +395,11 @@ fn count_below(marks: [u16], mark: u16, answer: ProofOnly<Int>) -> Size {
 
   var first = 0, size = marks.size
   while size > 8 {
-    invariant 0 <= first and 0 <= size and first + size <= marks.size
     invariant if splits_at(marks, 0, answer, marks.size, mark) { first <= answer <= first + size }
 
     step = size / 8
     var passed = 0
     for nth in 1..8 {
-      invariant 0 <= passed < nth
       invariant if splits_at(marks, 0, answer, marks.size, mark) {
         first + passed * step <= answer
           and (passed == nth - 1 or answer <= first + (passed + 1) * step)
@@ -436,7 +412,6 @@ fn count_below(marks: [u16], mark: u16, answer: ProofOnly<Int>) -> Size {
     size -= 7 * step
   }
 
-  proof count_of_split(marks[first..first + size], answer - first, mark)
   first + marks[first..first + size].count(other => other < mark)
 }
 
@@ -446,7 +421,6 @@ fn count_sharing_mark(ids: Packed, id: Size, head: Size, position: Size) -> Size
     result == times_in(ids, id, cell_start(head % 64, position), position)
   }
 
-  proof unfold cell_start(head % 64, position)
   var count = 0
   for earlier in position.round_down(1 << ((head & 63) - 16))..position {
     invariant head % 64 <= 16

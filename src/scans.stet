@@ -30,6 +30,7 @@ pub fn commonest(ids: Packed, id_count: Size, from: Size, to: Size) -> Tally {
   ids.prefetch(from, to)
   var table = Table(id_bits, to - from), best = 0
   ids.for_each(from, to, (position, id) => {
+    // The table has tallied the items so far, and `best` is its highest score.
     invariant table.id_bits == id_bits and table.is_for(ids, from, position)
     invariant best >= 0 and every score in table.scores { score <= best }
     invariant best == 0 or table.scores.has(best)
@@ -56,9 +57,6 @@ pub fn frequent(ids: Packed, id_count: Size, from: Size, to: Size, needed: Int) 
   var table = Table(id_bits, to - from)
   var found = List.filled(min((to - from) / needed, id_count) + 1, 0), found_count = 0
   ids.for_each(from, to, (position, id) => {
-    invariant table.id_bits == id_bits and table.is_for(ids, from, position)
-    invariant table.has_found(found, found_count, needed)
-
     prove position < to and id == ids.at(position) and id < id_count
     spec (old_table, old_found, old_count) = (table, found, found_count)
     slot = table.add(id)
@@ -85,10 +83,7 @@ fn score_id_bits(id_count: Size, length: Size) -> IdBits? {
 }
 
 inline fn tally_of(score: Int, id_bits: IdBits) -> Tally {
-  claim result.id == id_in(score, id_bits) and result.count == count_in(score, id_bits) by {
-    unfold id_in(score, id_bits)
-    unfold count_in(score, id_bits)
-  }
+  claim result.id == id_in(score, id_bits) and result.count == count_in(score, id_bits)
 
   Tally { id: ~score & ((1 << id_bits) - 1), count: score >> id_bits }
 }
@@ -127,17 +122,12 @@ inline fn Table.add(edit self, id: Size) -> Int {
   var slot = Int((u64(id) *% @multiplier) >> (64 - @slot_bits))
 
   // A new id and a repeated one take the same path, since nothing could predict which comes next.
-  prove slot == home_of(@multiplier, @slot_bits, id) by {
-    unfold home_of(@multiplier, @slot_bits, id)
-  }
+  prove slot == home_of(@multiplier, @slot_bits, id)
 
   while min((@scores[slot] ^ complement) & id_mask, @scores[slot]) != 0 {
     invariant id > id_mask or @leads_to(id, slot)
 
-    proof {
-      if id <= id_mask { score_test(@scores[slot], @id_bits, id) }
-      next_slot(slot, @slot_bits)
-    }
+    proof { next_slot(slot, @slot_bits) }
 
     slot = (slot + 1) & (@scores.size - 1)
   }

@@ -8,7 +8,7 @@
 
 import parallel
 import ./counts { are_below, first_in, times_in }
-import ./listing { Listing, caps_inner_range, listing_moves }
+import ./listing { Listing, listing_moves }
 import ./occurrences { Occurrences }
 import ./packed { Packed, Width, number_at, same_numbers, store, width_below }
 import ./tally { Tally, are_best_first, have_different_ids, is_sorting_of, sort_best_first }
@@ -72,13 +72,13 @@ pub spec fn Shortlist.listing(self) -> Listing {
 }
 
 pub inline fn Shortlist.count_at(self, nth: Size) -> Size {
-  claim result == @listing().count(nth) by { unfold @listing().count(nth) }
+  claim result == @listing().count(nth)
 
   @numbers.get(@start + 2 * nth)
 }
 
 pub inline fn Shortlist.id_at(self, nth: Size) -> Size {
-  claim result == @listing().id(nth) by { unfold @listing().id(nth) }
+  claim result == @listing().id(nth)
 
   @numbers.get(@start + 2 * nth + 1)
 }
@@ -104,9 +104,6 @@ pub fn Shortlists.new(
   var levels = List<Level>(), was_merged = false
   for shift in first_shift..occurrences.size().bit_width() {
     invariant levels.size == shift - first_shift
-    invariant every nth, level in levels {
-      identical(level.windows, Windows { ids: occurrences.ids, stride: 1 << (first_shift + nth) })
-    }
 
     invariant every nth, level in levels {
       plan_for(1 << (first_shift + nth)).room < occurrences.id_count()
@@ -153,18 +150,6 @@ pub inline fn Shortlists.around(self, from: Size, to: Size) -> Shortlist? {
   shift = (to - from).bit_width() - 1
   if shift < @first_shift { return none }
   shortlist = @levels[shift - @first_shift].shortlist(from >> shift)
-  spec windows = @levels[shift - @first_shift].windows
-  proof if windows.stride == 1 << shift and to <= windows.ids.size {
-    window_holds_range(from, to, shift)
-    caps_inner_range(
-      shortlist.listing(),
-      windows.ids,
-      windows.edge(from >> shift),
-      from,
-      to,
-      windows.edge((from >> shift) + strides_per_window),
-    )
-  }
 
   shortlist
 }
@@ -206,7 +191,6 @@ fn Level.new(parts: [Part], width: Width, windows: ProofOnly<Windows>) -> Level 
     invariant window == parts[..nth].sum(done => done.ends.size)
       and starts.size == parts.sum(each => each.ends.size) + 1
     invariant are_level(starts, bytes, width, window, windows, highest_floor)
-    invariant highest_floor == 0 or any done in parts { highest_floor == done.highest_floor }
 
     spec (old_starts, old_bytes) = (starts, bytes)
     start = bytes.size / width
@@ -259,7 +243,6 @@ fn Part.add(edit self, edit tallies: [Tally], untallied: Size, plan: Plan) {
   }
 
   sort_best_first(edit tallies)
-  prove @windows.are_tallies(@end_window(), tallies, lowest_floor)
   floor = max(max(untallied, plan.needed - 1), tallies.get(plan.room)?.count else 0)
   proof if are_below(@windows.ids, plan.room) {
     room_for_all(@windows, @end_window(), tallies, lowest_floor, plan.room)
@@ -291,7 +274,6 @@ inline fn append_numbers(
   claim are_stored(bytes, width, start, listed, listed.size)
 
   bytes.grow_to((start + 2 * listed.size + 1) * width, 0)
-  proof same_numbers(old bytes, bytes, width, 0, start)
   for nth, tally in listed {
     invariant bytes.size == end * width and are_stored(bytes, width, start, listed, nth)
     invariant every index in 0..start {
@@ -315,14 +297,8 @@ fn empty_level(occurrences: Occurrences, stride: Size, plan: Plan, width: Width)
   var part = Part(occurrences, stride, 0, width), tallies = List<Tally>()
   for window in 0..occurrences.size().ceil_div(stride) {
     invariant part.is_at(windows, 0, window, width) and tallies.size == 0
-    invariant part.has_floors_within(occurrences, plan, 0)
 
-    prove 0
-      <= windows.edge(window)
-      < windows.edge(window + strides_per_window)
-      <= windows.edge(window) + strides_per_window * stride
     part.add(edit tallies, 0, plan)
-    prove tallies.size == 0 or tallies.has(tallies[0])
   }
 
   [part]
@@ -365,9 +341,7 @@ fn scan_part(
   for window in first..end {
     invariant part.is_at(windows, first, window, width)
       and part.has_floors_within(occurrences, plan, 0)
-    invariant windows.edge(window) <= counted_to <= size
     invariant are_counts(counts, occurrences, windows.edge(window), counted_to)
-    invariant are_listed(listed, listed_count, counts, plan.needed)
 
     (from, to) = (window * stride, min((window + strides_per_window) * stride, size))
     listed_count =
@@ -375,13 +349,7 @@ fn scan_part(
     counted_to = to
 
     tallies.clear()
-    for nth, id in listed[..listed_count] {
-      invariant tallies.size == nth and every done, tally in tallies {
-        tally.id == listed[done] and tally.count == counts[listed[done]]
-      }
-
-      tallies.push(Tally { id, count: counts[id] })
-    }
+    for id in listed[..listed_count] { tallies.push(Tally { id, count: counts[id] }) }
 
     proof listed_are_tallies(windows, window, occurrences, counts, listed, tallies, plan.needed)
     spec (old_counts, unsorted) = (counts, tallies)
@@ -390,8 +358,6 @@ fn scan_part(
     count_out(edit counts, occurrences, from, min(from + stride, size))
     prove every id, count in counts {
       count < plan.needed or any tally in unsorted { tally.id == id }
-    } by {
-      prove count <= old_counts[id]
     }
 
     listed_count = relist(edit listed, tallies, counts, plan.needed)
@@ -419,7 +385,6 @@ fn count_in(
 
   var next = listed_count
   occurrences.for_each(from, to, (position, id) => {
-    invariant are_listed(listed, next, counts, needed)
     invariant every each, count in counts {
       count == (old counts)[each] + times_in(occurrences.ids, each, from, position)
     }
@@ -461,15 +426,8 @@ inline fn relist(edit listed: [Int], tallies: [Tally], counts: [u32], needed: In
 
   var listed_count = 0
   for nth, tally in tallies {
-    invariant are_some_listed(listed, listed_count, counts, needed)
     invariant every place in 0..listed_count {
       any done in 0..nth { tallies[done].id == listed[place] }
-    }
-
-    invariant every done in 0..nth {
-      tallies[done].id < counts.size
-        and (counts[tallies[done].id] < needed
-          or any place in 0..listed_count { listed[place] == tallies[done].id })
     }
 
     listed[listed_count] = tally.id

@@ -43,7 +43,6 @@ pub fn Spacing.new(ids: Packed, id_count: Size) -> Spacing {
 
   var levels = List<Packed>()
   loop {
-    invariant every level, made in levels { is_level(ids, made, base_shift + level) }
     invariant are_gaps(ids, gaps, base_shift + levels.size)
 
     spec shift = base_shift + levels.size
@@ -82,7 +81,6 @@ fn find_gaps(edit gaps: [Int], ids: Packed, id_count: Size, first: Size) {
     spec done = min((first + n) << base_shift, ids.size)
 
     invariant latest.size == id_count and has_latest(ids, latest, max(start - id_count, 0), done)
-    invariant every later in n..gaps.size { gaps[later] <= id_count }
     invariant every position in start..done {
       is_clear(ids, position, gaps[(position >> base_shift) - first])
     }
@@ -106,9 +104,6 @@ fn find_gaps(edit gaps: [Int], ids: Packed, id_count: Size, first: Size) {
 pub inline fn Spacing.gap_in(self, from: Size, to: Size) -> Size {
   claim every ids: Packed {
     if @is_for(ids) and to <= ids.size { are_apart(ids, result, from, to) }
-  } by {
-    unfold @is_for(ids)
-    within_two_strides(from, to, ((to - from - 1) >> base_shift).bit_width())
   }
 
   level = ((to - from - 1) >> base_shift).bit_width()

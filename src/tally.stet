@@ -51,7 +51,6 @@ pub simd fn sort_best_first(edit tallies: [Tally]) {
 
   if tallies.size > most_ranked or bits >= 1 << 31 {
     tallies.sort_with((a, b) => a.beats(b))
-    proof if have_different_ids(old tallies) { no_ties(tallies, old tallies) }
     return
   }
 
@@ -61,26 +60,17 @@ pub simd fn sort_best_first(edit tallies: [Tally]) {
   for nth, tally in tallies {
     invariant every done in 0..nth { scores[done] == score_of(tallies[done]) }
 
-    proof score_bits(tally)
     scores[nth] = (tally.count << 31) | (tally.id ^ id_mask)
   }
 
   spec before = tallies
   for first in 0..tallies.size by 16 {
-    invariant are_placed(tallies, before, min(first, tallies.size))
-
     var row = [0; 16], places = [0; 16]
     row.copy_from(scores[first..first + 16])
     for nth, other in scores[..tallies.size] {
       invariant every lane in 0..16 { places[lane] == higher_count(before, row[lane], nth) }
 
-      for lane in 0..16 {
-        invariant every each in 0..16 {
-          places[each] == higher_count(before, row[each], nth + Int(each < lane))
-        }
-
-        places[lane] += Int(other > row[lane])
-      }
+      for lane in 0..16 { places[lane] += Int(other > row[lane]) }
     }
 
     for lane in 0..min(tallies.size - first, 16) {

@@ -7,7 +7,7 @@
 // rule deals with values that take turns, which are all nearly tied.
 
 import ./grid { Grid }
-import ./groups { Group, Groups, Run, are_rising, group_blocks, one_more_run, sum_before }
+import ./groups { Group, Groups, Run, are_rising, group_blocks, sum_before }
 import ./tally { Tally }
 
 part proofs/entrants, proofs/scores
@@ -108,12 +108,8 @@ pub fn Sweep.fill_tile(edit self, all: Groups, early_number: Size, grid: ProofOn
     enter_across(edit @entrants, edit @standings, edit @leader, early, groups_back, late, contest)
   }
 
-  spec unsorted = @entrants
   @entrants.sort_by(entrant => -entrant.tally.id)
-  prove (every entrant in @entrants { unsorted.has(entrant) })
-    and every entrant in unsorted { @entrants.has(entrant) }
   prove contest.are_sound(@entrants) and contest.has_all_winners(@entrants)
-  prove have_falling_ids(@entrants)
   ids = @entrants.map(entrant => all.contenders[entrant.tally.id].id)
   if has_room_for_scores(@entrants, late) {
     compete(edit @tile, @entrants, ids, early, late)
@@ -138,7 +134,6 @@ fn enter_within(edit entrants: List<Entrant>, group: Group, contest: ProofOnly<C
   proved require identical(contest.early, group) and identical(contest.late, group)
   claim contest.are_sound(entrants) and contest.has_all_winners(entrants)
 
-  proof group_facts(group, contest.grid, contest.late_start(), group.weakest_win)
   entrants.clear()
   var places = List.filled(group.profile_count(), -1)
   group.for_each(group.weakest_win, (member, contender, profile) => {
@@ -273,14 +268,13 @@ simd fn compete(edit tile: Tile, entrants: [Entrant], ids: [Size], early: Group,
   var scores = [[i32(0); group_blocks]; group_blocks]
   var from_first: [ScorePart; group_blocks] = [0; group_blocks]
   for place, entrant in entrants {
+    // No score is more than its entrant earns, and no entrant so far earns more than is recorded.
     invariant heat.are_reached(scores) and heat.are_matched(scores, place)
 
     var score = (entrant.tally.count << place_bits) + place
     for first, count in early.block_counts(entrant.early) {
       invariant score == heat.start_score(place, first)
-      invariant every done in 0..first { from_first[done] == heat.start_score(place, done) }
 
-      proof unfold heat.start_score(place, first)
       from_first[first] = ScorePart(score)
       score -= count << place_bits
     }
@@ -293,12 +287,8 @@ simd fn compete(edit tile: Tile, entrants: [Entrant], ids: [Size], early: Group,
     score = 0
     for nth, run in late.runs_of(entrant.late) {
       invariant score == sum_before(runs[..nth], 256) * heat.unit()
-      invariant heat.are_reached(scores)
-        and heat.are_matched(scores, place)
-        and heat.is_matched(scores, place, runs[..nth])
 
       spec before = scores
-      proof one_more_run(runs, nth)
       score += Int(run.count) << place_bits
       raise(edit scores[run.block], from_first, ScorePart(score))
       proof row_is_raised(heat, before, scores, from_first, place, nth)
@@ -311,11 +301,6 @@ simd fn compete(edit tile: Tile, entrants: [Entrant], ids: [Size], early: Group,
   for last in 0..late.block_count {
     invariant last <= group_blocks
       and every first in 0..group_blocks { best[first] == best_score(scores, first, last) }
-    invariant every done in 0..last {
-      every first in 0..group_blocks {
-        is_picked(tile[done][first], entrants, ids, early, late, first, done)
-      }
-    }
 
     raise_to(edit best, scores[last])
     pick(edit tile[last], best, ids, place_bits)
@@ -356,12 +341,7 @@ inline fn pick(
 ) {
   claim every first in 0..group_blocks { is_id_for(row[first], best[first], ids, place_bits) }
 
-  for first, score in best {
-    invariant every done in 0..first { is_id_for(row[done], best[done], ids, place_bits) }
-
-    proof unfold place_in(score, place_bits)
-    row[first] = ids[Int(score) & ((1 << place_bits) - 1)]
-  }
+  for first, score in best { row[first] = ids[Int(score) & ((1 << place_bits) - 1)] }
 }
 
 // Does the same as `compete`, for counts of any size.
@@ -375,28 +355,10 @@ fn compete_plainly(edit tile: Tile, entrants: [Entrant], ids: [Size], early: Gro
 
   var best = [[0; group_blocks]; group_blocks]
   for place, entrant in entrants {
-    invariant every row in 0..group_blocks {
-      every column in 0..group_blocks {
-        heat.leads(ids, tile[row][column], best[row][column], column, row, place)
-      }
-    }
-
     early_counts = early.block_counts(entrant.early)
     var through_last = entrant.tally.count
     for last, in_last in late.block_counts(entrant.late) {
       invariant through_last == entrant.tally.count + late.before(entrant.late, last)
-      invariant every row in 0..group_blocks {
-        every column in 0..group_blocks {
-          heat.leads(
-            ids,
-            tile[row][column],
-            best[row][column],
-            column,
-            row,
-            place + Int(row < last),
-          )
-        }
-      }
 
       through_last += in_last
       var count = through_last

@@ -36,10 +36,6 @@ pub fn Winners.new(occurrences: Occurrences, budget: Size) -> Winners {
 
   var bytes = List.filled(width * span_count(block_count), u8(0))
   parallel.parts(edit bytes, bounds, (group, edit part) => {
-    invariant every done in 0..group {
-      is_part(bytes[bounds[done]..bounds[done + 1]], width, grid, done)
-    }
-
     fill_part(edit part, width, groups, group, grid)
   })
 
@@ -55,20 +51,10 @@ fn fill_part(edit part: [u8], width: Width, groups: Groups, late: Size, grid: Pr
 
   first_row = late * group_blocks
   row_count = groups.groups[late].block_count
-  proof {
-    unfold groups.groups[late].is_for(grid, first_row)
-    unfold grid.has_every_winner()
-    prove grid.contenders.size > 0 by {
-      prove is_winner(grid.ids, grid.winner(0, 1), 0 * grid.block_size, 1 * grid.block_size)
-    }
-  }
 
   var sweep = Sweep(groups, late, grid)
   for early in reverse 0..late + 1 {
     invariant sweep.is_ready(groups, grid, late, early - 1)
-    invariant every row in first_row..first_row + row_count {
-      has_row(part, width, grid, late, row, early * group_blocks)
-    }
 
     sweep.fill_tile(groups, early, grid)
     first = early * group_blocks
@@ -137,7 +123,7 @@ fn entry_for(span: Span) -> Int {
 }
 
 fn span_count(block_count: Size) -> Size {
-  claim result == spans_in(block_count) by { unfold spans_in(block_count) }
+  claim result == spans_in(block_count)
 
   block_count * (block_count + 1) / 2
 }

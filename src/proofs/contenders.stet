@@ -73,19 +73,15 @@ proof fn winner_is_contender(grid: Grid, weakest: Int, first: Int, end: Int, win
   claim any tally in grid.contenders { tally.id == winner }
 
   (ids, size) = (grid.ids, grid.block_size)
-  prove 0 <= from < (first + 1) * size <= to <= ids.size
-  prove every id: Size {
-    times_in(ids, id, from, (first + 1) * size) <= times_in(ids, id, from, to)
-  }
 
+  // The winner has at least the count that wins the span's first block.
   prove weakest <= times_in(ids, winner, from, to) <= times_in(ids, winner, 0, ids.size)
+
+  // If it occurs only once, it won a tie with every item in the span.
   if times_in(ids, winner, 0, ids.size) == 1 {
     position = first_in(ids, winner, from, to)
     block = position / size
-    prove first <= block < end and block * size <= position < (block + 1) * size
-    prove from <= block * size and (block + 1) * size <= to
     ids_in_range(ids, from, to)
-    prove every other in from..to { winner <= ids.at(other) }
     prove is_lowest_in(ids, winner, size, block)
   }
 }
@@ -95,9 +91,6 @@ proof fn grid_counts(grid: Grid, first: Int, end: Int) {
   claim every contender, tally in grid.contenders {
     grid.count(contender, first, end)
       == times_in(grid.ids, tally.id, first * grid.block_size, end * grid.block_size)
-  } by {
-    unfold grid.before(contender, first)
-    unfold grid.before(contender, end)
   }
 }
 
@@ -109,14 +102,6 @@ proof fn winners_are_contenders(grid: Grid, wins: [Size], weakest: Int) {
   require wins.size == 0 or weakest >= 1, every win in wins { weakest <= win }
   claim grid.has_every_winner() and grid.has_totals()
 
-  prove every contender, tally in grid.contenders {
-    every block in 0..=grid.block_count { 0 <= grid.before(contender, block) <= tally.count }
-  } by {
-    unfold grid.before(contender, block)
-    prove min(block, grid.block_count) * grid.block_size <= grid.ids.size
-  }
-
-  unfold grid.has_every_winner()
   prove every end in 0..=grid.block_count {
     every first in 0..end {
       grid.contenders.size > 0
@@ -129,9 +114,7 @@ proof fn winners_are_contenders(grid: Grid, wins: [Size], weakest: Int) {
     }
   } by {
     winner = best_id(grid.ids, first * grid.block_size, end * grid.block_size, 1 << 56)
-    prove is_won_by(grid.ids, grid.block_size, first, wins[first / group_blocks])
     winner_is_contender(grid, weakest, first, end, winner)
     grid_counts(grid, first, end)
-    prove grid.winner(first, end) == winner
   }
 }

@@ -2,31 +2,10 @@
 
 part of rangemode
 
-proof fn id_counts_value<T: Key + Copy + Owned>(
-  contents: Contents<T>,
-  id: Int,
-  from: Int,
-  to: Int,
-) {
-  require 0 <= id < contents.values.size, 0 <= from <= to <= contents.items.size
-  decreases to - from
-  claim tally_of(contents.items, contents.values[id], from, to)
-    == times_in(contents.occurrences.ids, id, from, to)
-
-  if from < to {
-    id_counts_value(contents, id, from, to - 1)
-    prove contents.items[from..to] == contents.items[from..to - 1] + [contents.items[to - 1]]
-    prove (contents.items[to - 1] == contents.values[id])
-      == (contents.occurrences.ids.at(to - 1) == id)
-  }
-}
-
 proof fn ids_count_values<T: Key + Copy + Owned>(contents: Contents<T>, from: Int, to: Int) {
   require 0 <= from <= to <= contents.items.size
   claim every id, value in contents.values {
     tally_of(contents.items, value, from, to) == times_in(contents.occurrences.ids, id, from, to)
-  } by {
-    id_counts_value(contents, id, from, to)
   }
 }
 
@@ -54,9 +33,5 @@ proof fn ids_count_distinct_values<T: Equal + Exact>(
     if id >= count {
       prove first_position(items, values[count]) == end - 1 and id == count
     }
-  }
-
-  if end == items.size and values.size > 0 {
-    prove first_position(items, values[values.size - 1]) < end
   }
 }

@@ -100,9 +100,7 @@ proof fn group_facts(group: Group, grid: Grid, first: Int, needed: Size) {
   claim group.has_true_members(grid, first) and group.visits_all(grid, first, needed)
   claim group.block_count == min(grid.block_count - first, group_blocks) and group.weakest_win >= 1
   claim group.run_list(0).size == 0
-  claim every block: Int { group.before(0, block) == 0 } by { unfold group.before(0, block) }
-
-  unfold group.is_for(grid, first)
+  claim every block: Int { group.before(0, block) == 0 }
 }
 
 // A span's winner has at least the weakest win of each of the two groups.
@@ -119,15 +117,8 @@ proof fn span_facts(contest: Contest, first: Int, last: Int) {
   (grid, start, end) =
     (contest.grid, contest.early_start() + first, contest.late_start() + last + 1)
   unfold contest.early.is_for(grid, contest.early_start())
-  unfold contest.late.is_for(grid, contest.late_start())
-  prove grid.count(grid.best(start, start + 1), start, start + 1) >= contest.early.weakest_win
-  prove grid.count(grid.best(end - 1, end), end - 1, end) >= contest.late.weakest_win
-  prove grid.contenders.size > 0 by {
-    unfold grid.before(grid.best(end - 1, end), end)
-    unfold grid.before(grid.best(end - 1, end), end - 1)
-  }
+  prove grid.contenders.size > 0
 
-  prove grid.count(grid.best(start, start + 1), start, end) >= contest.early.weakest_win
   prove grid.count(grid.best(end - 1, end), start, end) >= contest.late.weakest_win
 }
 
@@ -174,22 +165,11 @@ proof fn entering_keeps(contest: Contest, before: [Entrant], entrant: Entrant, a
     contest.are_sound(before),
     contest.is_sound(entrant),
     contest.is_enough(entrant)
-  claim contest.are_sound(after) by { unfold contest.is_sound(entrant) }
-  claim contest.has_entered(after, entrant.tally.id) by {
-    unfold contest.is_enough(entrant)
-    unfold contest.has_entered(after, entrant.tally.id)
-  }
+  claim contest.are_sound(after)
+  claim contest.has_entered(after, entrant.tally.id)
 
   claim every contender: Int {
     if contest.has_entered(before, contender) { contest.has_entered(after, contender) }
-  } by {
-    unfold contest.has_entered(before, contender)
-    unfold contest.has_entered(after, contender)
-    prove every last in 0..group_blocks {
-      every first in 0..group_blocks {
-        if contest.has_winner(before, first, last) { contest.has_winner(after, first, last) }
-      }
-    }
   }
 }
 
@@ -207,12 +187,11 @@ proof fn exact_entrant(contest: Contest, entrant: Entrant, entrants: [Entrant]) 
     contender < contest.grid.contenders.size
   require contest.late.fits(contest.grid, start, contender, entrant.late)
 
-  claim contest.is_sound(entrant) by { unfold contest.is_sound(entrant) }
-  claim contest.is_enough(entrant) by { unfold contest.is_enough(entrant) }
+  claim contest.is_sound(entrant)
+  claim contest.is_enough(entrant)
   claim if contest.grid.count(contender, start, start + group_blocks) < contest.late.weakest_win {
     contest.has_entered(entrants, contender)
   } by {
-    unfold contest.has_entered(entrants, contender)
     prove every last in 0..group_blocks {
       every first in 0..group_blocks {
         if contest.has_span(first, last) { contest.best(first, last) != contender }
@@ -239,13 +218,7 @@ proof fn winners_are_within(contest: Contest, entrants: [Entrant]) {
       if contest.has_span(first, last) { contest.has_winner(entrants, first, last) }
     }
   } by {
-    if contest.has_span(first, last) {
-      best = contest.best(first, last)
-      span_facts(contest, first, last)
-      prove contest.grid.count(best, contest.late_start(), contest.late_start() + group_blocks) > 0
-      prove contest.has_entered(entrants, best)
-      unfold contest.has_entered(entrants, best)
-    }
+    if contest.has_span(first, last) { span_facts(contest, first, last) }
   }
 }
 
@@ -384,7 +357,6 @@ proof fn winner_is_in(
     and contest.grid.contenders[best].count >= contest.count(best, first, last)
 
   span_facts(contest, first, last)
-  prove contest.count(leader.id, first, last) >= leader.count
 }
 
 // An entrant that's made from a standing, with the early group's profile or with none.
@@ -429,8 +401,6 @@ proof fn standing_entrant(
   } by {
     prove contest.late.before(entrant.late, last + 1)
       <= grid.count(contender, contest.late_start(), contest.late_start() + last + 1)
-    prove entrant.tally.count - contest.early.before(entrant.early, first)
-      <= grid.count(contender, contest.early_start() + first, contest.late_start())
   }
 
   prove every last in 0..group_blocks {
@@ -446,16 +416,8 @@ proof fn standing_entrant(
       winner_is_in(contest, standings, leader, first, last)
       prove contest.late.before(entrant.late, last + 1)
         >= grid.count(contender, contest.late_start(), contest.late_start() + last + 1)
-      prove entrant.tally.count - contest.early.before(entrant.early, first)
-        >= grid.count(contender, contest.early_start() + first, contest.late_start())
-      prove standing.late_total
-        >= grid.count(contender, contest.late_start(), contest.late_start() + last + 1)
     }
   }
-
-  unfold contest.is_sound(entrant)
-  unfold contest.is_enough(entrant)
-  unfold contest.has_entered(entrants, contender)
 }
 
 proof fn winners_are_across(
@@ -485,7 +447,6 @@ proof fn winners_are_across(
   grid = contest.grid
   group_facts(contest.early, grid, contest.early_start(), needed_onward)
   group_facts(contest.late, grid, contest.late_start(), needed)
-  unfold contest.is_sound(middle)
   prove every last in 0..group_blocks {
     every first in 0..group_blocks {
       if contest.has_span(first, last) {
@@ -499,14 +460,11 @@ proof fn winners_are_across(
       if grid.count(best, contest.early_start(), contest.early_start() + group_blocks) > 0
           or grid.count(best, contest.late_start(), contest.late_start() + group_blocks) > 0 {
         prove contest.has_entered(entrants, best)
-        unfold contest.has_entered(entrants, best)
       } else {
         prove contest.count(best, first, last) == standings[best].count
       }
     }
   }
-
-  prove (entrants + [middle])[entrants.size] == middle
 }
 
 // The id is that of the entrant with the highest count, or of the last one that has it.
@@ -558,9 +516,5 @@ proof fn picked_wins(
         <= contest.count(entrant.tally.id, first, last)
       and contest.count(entrant.tally.id, first, last)
         < contest.count(best, first, last) + Int(entrant.tally.id >= best)
-  } by {
-    unfold contest.is_sound(entrant)
   }
-
-  unfold is_picked(id, entrants, ids, contest.early, contest.late, first, last)
 }

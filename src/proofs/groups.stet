@@ -6,15 +6,6 @@ spec fn slice_of(runs: [Run], start: Int, end: Int) -> [Run] {
   if 0 <= start <= end <= runs.size { runs[start..end] } else { [] }
 }
 
-pub proof fn one_more_run(runs: [Run], nth: Int) {
-  require 0 <= nth < runs.size
-  claim every block: Int {
-    sum_before(runs[..nth + 1], block)
-      == sum_before(runs[..nth], block)
-        + if runs[nth].block < block { Int(runs[nth].count) } else { 0 }
-  }
-}
-
 spec fn are_numbers(numbers: [Size], contenders: [Tally]) -> Bool {
   (every number, tally in contenders { tally.id < numbers.size and numbers[tally.id] == number })
     and every id, number in numbers {
@@ -313,7 +304,6 @@ proof fn starts_are_apart(
       == times_before(owners, owners.at(done), done) + 1
     prove times_before(owners, owners.at(nth), nth + 1)
       == times_before(owners, owners.at(nth), nth) + 1
-    prove counts[owners.at(done)] > 0 and counts[owners.at(nth)] > 0
     prove contenders.has(owners.at(done)) and contenders.has(owners.at(nth))
   }
 }
@@ -346,9 +336,6 @@ proof fn sorted_are_owned(
 
   if end > 0 {
     sorted_are_owned(sorted, starts, owners, runs, contender, end - 1)
-    if owners.at(end - 1) == contender {
-      prove place_of(starts, owners, end - 1) == starts[contender] + owned.size - 1
-    }
   }
 }
 
@@ -381,11 +368,6 @@ spec fn Group.is_made_of(self, owners: Packed, runs: [Run], totals: [Tally]) -> 
     }
 }
 
-proof fn widths_keep_order(low: Size, high: Size) {
-  require low <= high
-  claim low.bit_width() <= high.bit_width()
-}
-
 proof fn group_is_true(group: Group, builder: Builder, grid: Grid, wins: [Size], number: Int) {
   spec first = number * group_blocks
 
@@ -398,19 +380,10 @@ proof fn group_is_true(group: Group, builder: Builder, grid: Grid, wins: [Size],
 
   claim group.is_for(grid, first)
 
-  unfold group.is_for(grid, first)
   prove every block in first..first + group.block_count {
     grid.count(grid.best(block, block + 1), block, block + 1) >= group.weakest_win
   } by {
     unfold grid.has_every_winner()
-    prove is_won_by(grid.ids, grid.block_size, block, wins[block / group_blocks])
-    prove is_winner(
-      grid.ids,
-      grid.winner(block, block + 1),
-      block * grid.block_size,
-      (block + 1) * grid.block_size,
-    )
-    grid_counts(grid, block, block + 1)
   }
 
   // Nothing is counted after the last block.
@@ -418,9 +391,6 @@ proof fn group_is_true(group: Group, builder: Builder, grid: Grid, wins: [Size],
     every block in group.block_count..=group_blocks {
       grid.before(contender, first + block) == grid.before(contender, first + group.block_count)
     }
-  } by {
-    unfold grid.before(contender, first + block)
-    unfold grid.before(contender, first + group.block_count)
   }
 
   prove every member in 0..group.member_count() {
@@ -430,8 +400,6 @@ proof fn group_is_true(group: Group, builder: Builder, grid: Grid, wins: [Size],
     prove are_runs_of(group.run_list(profile), grid, contender, first, group.block_count)
     prove every block in 0..=group_blocks {
       group.before(profile, block) == grid.count(contender, first, first + block)
-    } by {
-      unfold group.before(profile, block)
     }
   }
 
@@ -445,10 +413,6 @@ proof fn group_is_true(group: Group, builder: Builder, grid: Grid, wins: [Size],
     }
   } by {
     owned = owned_runs(builder.owners, builder.runs, contender, builder.runs.size)
-    prove are_runs_of(owned, grid, contender, first, group.block_count)
     prove sum_before(owned, group_blocks) == grid.count(contender, first, first + group.block_count)
-    prove grid.count(contender, first, first + group_blocks) == sum_before(owned, group_blocks)
-    prove sum_before(owned, group_blocks) == 0 or owned.size > 0
-    if needed <= tally.count { widths_keep_order(needed, tally.count) }
   }
 }

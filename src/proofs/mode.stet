@@ -60,7 +60,6 @@ proof fn rivals_reach_both_ways(race: Race, gap: Int) {
       or (times_in(ids, id, race.from, race.to - reach) > 0
         and times_in(ids, id, race.from + reach, race.to) > 0)
   } by {
-    gap_spreads(ids, gap, race.leader.id, race.from, race.to)
     gap_spreads(ids, gap, id, race.to - reach, race.to)
     gap_spreads(ids, gap, id, race.from, race.from + reach)
   }

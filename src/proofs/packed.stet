@@ -4,9 +4,6 @@ proof fn wide_load(bytes: [u8], width: Int, mask: u64, index: Int) {
   require 1 <= width <= 7, mask == (1 << (8 * width)) - 1, index >= 0
   claim if index * width + 8 <= bytes.size {
     bytes.load_le64(index * width) & mask == number_at(bytes, width, index)
-  } by {
-    unfold number_at(bytes, width, index)
-    cases width
   }
 }
 
@@ -15,28 +12,21 @@ proof fn padded_load(bytes: [u8], width: Int, mask: u64, index: Int) {
   require (index + 1) * width <= bytes.size
   claim bytes[index * width..].load_le64_padded() & mask == number_at(bytes, width, index) by {
     word = bytes[index * width..].load_le64_padded()
-    prove every k in 0..width {
-      u8.wrap(word >> (8 * k)) == byte_at(bytes, index * width + k)
-    }
 
     masked_bytes(word, width, mask)
-    unfold number_at(bytes, width, index)
-    cases width
   }
 }
 
 proof fn masked_bytes(word: u64, width: Int, mask: u64) {
   require 1 <= width <= 7, mask == (1 << (8 * width)) - 1
   claim word & mask
-      == Int(u8.wrap(word))
-        + (if width > 1 { Int(u8.wrap(word >> 8)) << 8 } else { 0 })
-        + (if width > 2 { Int(u8.wrap(word >> 16)) << 16 } else { 0 })
-        + (if width > 3 { Int(u8.wrap(word >> 24)) << 24 } else { 0 })
-        + (if width > 4 { Int(u8.wrap(word >> 32)) << 32 } else { 0 })
-        + (if width > 5 { Int(u8.wrap(word >> 40)) << 40 } else { 0 })
-        + (if width > 6 { Int(u8.wrap(word >> 48)) << 48 } else { 0 }) by {
-    cases width
-  }
+    == Int(u8.wrap(word))
+      + (if width > 1 { Int(u8.wrap(word >> 8)) << 8 } else { 0 })
+      + (if width > 2 { Int(u8.wrap(word >> 16)) << 16 } else { 0 })
+      + (if width > 3 { Int(u8.wrap(word >> 24)) << 24 } else { 0 })
+      + (if width > 4 { Int(u8.wrap(word >> 32)) << 32 } else { 0 })
+      + (if width > 5 { Int(u8.wrap(word >> 40)) << 40 } else { 0 })
+      + (if width > 6 { Int(u8.wrap(word >> 48)) << 48 } else { 0 })
 }
 
 // A number depends only on its own bytes, wherever they are.
@@ -46,18 +36,5 @@ pub proof fn same_numbers(part: [u8], whole: [u8], width: Int, first: Int, count
   require every at in 0..count * width { part[at] == whole[first * width + at] }
   claim every index in first..first + count {
     number_at(whole, width, index) == number_at(part, width, index - first)
-  } by {
-    unfold number_at(whole, width, index)
-    unfold number_at(part, width, index - first)
-    cases width
-  }
-}
-
-pub proof fn numbers_of_part(packed: Packed, from: Size, to: Size) {
-  require from <= to <= packed.size
-  claim every index in from..to {
-    packed.at(index) == number_at(packed.bytes_of(from, to), packed.width, index - from)
-  } by {
-    same_numbers(packed.bytes_of(from, to), packed.bytes, packed.width, from, to - from)
   }
 }

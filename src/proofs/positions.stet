@@ -126,8 +126,6 @@ proof fn order(ids: Packed, other: Int, id: Int, position: Int) {
     == times_before(ids, id, position) + Int(ids.at(position) == id)
   prove slot_at(ids, other) < first_slot(ids, own + 1)
   prove first_slot(ids, id + 1) == slot_for(ids, id, ids.size)
-  shifts_keep_order(other, ids.size, shift_for(ids, own))
-  shifts_keep_order(position, ids.size, shift_for(ids, id))
   shifts_keep_order(other, position, shift_for(ids, id))
   prove bucket_at(ids, other) < first_bucket(ids, own + 1)
   prove bucket_for(ids, id, position) < first_bucket(ids, id + 1)
@@ -224,8 +222,6 @@ proof fn within_its_id(ids: Packed, position: Int) {
         <= bucket_at(ids, position)
         < first_bucket(ids, ids.at(position) + 1)
   }
-
-  if 0 <= position < ids.size { order(ids, position, ids.at(position) + 1, 0) }
 }
 
 proof fn skip_others(
@@ -241,30 +237,7 @@ proof fn skip_others(
   require every position in from..to { not first_id <= ids.at(position) < first_id + cursors.size }
   claim has_marked(marks, ends, cursors, ids, first_id, to)
 
-  unfold has_marked(marks, ends, cursors, ids, first_id, from)
-  unfold has_marked(marks, ends, cursors, ids, first_id, to)
-  prove every nth in 0..cursors.size { times_in(ids, first_id + nth, from, to) == 0 } by {
-    prove first_in(ids, first_id + nth, from, to) == to
-  }
-}
-
-proof fn next_start(
-  ends: [Size],
-  ids: Packed,
-  id_count: Int,
-  first_id: Size,
-  end_id: Size,
-  nth: Int,
-  start: Int,
-) {
-  require are_ends(ends, ids, first_id, end_id, ids.size), 0 <= nth < ends.size, end_id <= id_count
-  require is_start(ids, id_count, first_bucket(ids, first_id) + nth, start)
-  claim is_start(
-    ids,
-    id_count,
-    first_bucket(ids, first_id) + nth + 1,
-    max(start, first_slot(ids, first_id) + ends[nth]),
-  )
+  prove every nth in 0..cursors.size { times_in(ids, first_id + nth, from, to) == 0 }
 }
 
 // The queries
@@ -299,18 +272,6 @@ spec fn splits_at(marks: [u16], first: Int, answer: Int, end: Int, mark: Int) ->
   }
 }
 
-proof fn count_of_split(marks: [u16], answer: Int, mark: u16) {
-  claim if splits_at(marks, 0, answer, marks.size, mark) {
-    marks.count(other => other < mark) == answer
-  }
-
-  if splits_at(marks, 0, answer, marks.size, mark) {
-    prove marks == marks[..answer] + marks[answer..]
-    prove marks[..answer].count(other => other < mark) == answer
-    prove marks[answer..].count(other => other < mark) == 0
-  }
-}
-
 proof fn marks_keep_order(shift: Int, position: Size, other: Size) {
   require 1 <= shift <= 63
 
@@ -321,11 +282,6 @@ proof fn marks_keep_order(shift: Int, position: Size, other: Size) {
   }
 
   claim if cell <= other <= position { mark_at(shift, other) == mark_at(shift, position) }
-
-  unfold cell_start(shift, position)
-  unfold mark_at(shift, position)
-  unfold mark_at(shift, other)
-  cases shift
 }
 
 proof fn bucket_holds(positions: Positions, ids: Packed, id: Size, position: Size, search: Search) {
@@ -336,12 +292,10 @@ proof fn bucket_holds(positions: Positions, ids: Packed, id: Size, position: Siz
   claim is_start(ids, positions.heads.size, bucket_for(ids, id, position), search.first)
   claim is_start(ids, positions.heads.size, bucket_for(ids, id, position) + 1, search.end)
 
-  unfold positions.is_for(ids)
   (id_count, slot, bucket) =
     (positions.heads.size, slot_for(ids, id, position), bucket_for(ids, id, position))
   prove positions.heads.at(id) % 64 == shift_for(ids, id)
     and positions.heads.at(id) / 64 == first_bucket(ids, id)
-  shifts_keep_order(position, ids.size, shift_for(ids, id))
   prove 0 <= bucket < first_bucket(ids, id + 1)
   prove slot <= first_slot(ids, id + 1)
   prove is_start(ids, id_count, bucket, search.first)
@@ -371,12 +325,9 @@ proof fn bucket_splits(
     answer < positions.marks.size and positions.marks[answer] == mark_at(shift, position)
   }
 
-  bucket_holds(positions, ids, id, position, search)
   marks_keep_order(shift, position, position)
   bucket_holds(positions, ids, id, cell, search)
-  prove every other in 0..ids.size { is_marked(positions.marks, ids, other, 0) } by {
-    unfold positions.is_for(ids)
-  }
+  prove every other in 0..ids.size { is_marked(positions.marks, ids, other, 0) }
 
   prove every slot in search.first..search.end {
     slot < positions.marks.size
@@ -384,8 +335,6 @@ proof fn bucket_splits(
   } by {
     other = position_in(ids, positions.heads.size, slot)
     order(ids, other, id, cell)
-    prove bucket_at(ids, other) == bucket_for(ids, id, cell)
-    prove ids.at(other) == id
     marks_keep_order(shift, position, other)
   }
 

@@ -92,8 +92,6 @@ proof fn score_test(score: Int, id_bits: IdBits, id: Size) {
   spec id_mask = (1 << id_bits) - 1
   claim (min((score ^ (id ^ id_mask)) & id_mask, score) == 0)
     == (score == 0 or id_in(score, id_bits) == id)
-
-  unfold id_in(score, id_bits)
 }
 
 proof fn score_step(score: Int, id_bits: IdBits, id: Size) {
@@ -103,22 +101,12 @@ proof fn score_step(score: Int, id_bits: IdBits, id: Size) {
   claim next > score
     and id_in(next, id_bits) == id
     and count_in(next, id_bits) == count_in(score, id_bits) + 1
-
-  unfold id_in(score, id_bits)
-  unfold id_in(next, id_bits)
-  unfold count_in(score, id_bits)
-  unfold count_in(next, id_bits)
 }
 
 proof fn scores_keep_order(low: Int, high: Int, id_bits: IdBits) {
   require 0 <= low <= high < 1 << 63
   claim count_in(low, id_bits)
     < count_in(high, id_bits) + Int(id_in(low, id_bits) >= id_in(high, id_bits))
-
-  unfold id_in(low, id_bits)
-  unfold id_in(high, id_bits)
-  unfold count_in(low, id_bits)
-  unfold count_in(high, id_bits)
 }
 
 proof fn adding_keeps_counts(
@@ -140,15 +128,6 @@ proof fn adding_keeps_counts(
   claim table.is_for(ids, from, position + 1)
 
   unfold before.is_for(ids, from, position)
-  unfold table.is_for(ids, from, position + 1)
-  prove every other, score in before.scores {
-    other == slot or score == 0 or id_in(score, table.id_bits) != id
-  }
-
-  prove count_in(before.scores[slot], table.id_bits) == times_in(ids, id, from, position)
-  prove every other, score in table.scores {
-    score == 0 or table.leads_to(id_in(score, table.id_bits), other)
-  }
 }
 
 proof fn best_is_mode(table: Table, ids: Packed, from: Size, to: Size, best: Int) {
@@ -161,7 +140,6 @@ proof fn best_is_mode(table: Table, ids: Packed, from: Size, to: Size, best: Int
       < count_in(best, table.id_bits) + Int(id >= id_in(best, table.id_bits))
   }
 
-  unfold table.is_for(ids, from, to)
   prove times_in(ids, ids.at(from), from, from + 1) == 1
   prove every score in table.scores {
     count_in(score, table.id_bits)
@@ -170,8 +148,6 @@ proof fn best_is_mode(table: Table, ids: Packed, from: Size, to: Size, best: Int
   } by {
     scores_keep_order(score, best, table.id_bits)
   }
-
-  prove count_in(best, table.id_bits) >= 1
 }
 
 proof fn finds_next(
@@ -188,9 +164,6 @@ proof fn finds_next(
   require old_count < old_found.size, found == old_found.with_item_at(old_count, slot)
   require count == old_count + Int(table.scores[slot] >> table.id_bits == needed)
   claim table.has_found(found, count, needed)
-
-  unfold count_in(table.scores[slot], table.id_bits)
-  prove found[old_count] == slot and every nth in 0..old_count { found[nth] == old_found[nth] }
 }
 
 proof fn found_are_frequent(
@@ -216,11 +189,5 @@ proof fn found_are_frequent(
   claim every tally in tallies { tally.count == times_in(ids, tally.id, from, to) >= needed }
   claim every id: Size {
     times_in(ids, id, from, to) < needed or any tally in tallies { tally.id == id }
-  }
-
-  unfold table.is_for(ids, from, to)
-  prove every score in table.scores {
-    count_in(score, table.id_bits) < needed
-      or any tally in tallies { tally.id == id_in(score, table.id_bits) }
   }
 }

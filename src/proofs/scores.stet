@@ -125,8 +125,6 @@ proof fn best_is_raised(
 proof fn place_is_kept(count: Int, place: Int, place_bits: Size) {
   require 0 <= place < 1 << place_bits, count * (1 << place_bits) + place > 0
   claim place_in(count * (1 << place_bits) + place, place_bits) == place
-
-  unfold place_in(count * (1 << place_bits) + place, place_bits)
 }
 
 // Raising a row by an entrant's scores for `count` of its occurrences up to that row.
@@ -164,25 +162,14 @@ proof fn raising_keeps(
     best_is_raised(before, scores, from_first, row, count * heat.unit(), first, last + 1)
   }
 
-  prove heat.are_matched(scores, place) by {
-    unfold heat.are_matched(before, place)
-    unfold heat.are_matched(scores, place)
-  }
-
   entrant = heat.entrants[place]
   prove every first in 0..group_blocks {
     from_first[first] + count * heat.unit() <= 0
       or heat.is_reached(from_first[first] + count * heat.unit(), first, row)
   } by {
     own = entrant.tally.count - heat.early.before(entrant.early, first) + count
-    prove from_first[first] + count * heat.unit() == own * heat.unit() + place
     place_is_kept(own, place, heat.place_bits)
-    unfold heat.score(place, first, row)
-    prove own * heat.unit() <= heat.count(place, first, row) * heat.unit()
   }
-
-  unfold heat.are_reached(before)
-  unfold heat.are_reached(scores)
 }
 
 proof fn first_row_is_raised(
@@ -204,7 +191,6 @@ proof fn first_row_is_raised(
     and heat.is_matched(scores, place, runs[..0])
 
   raising_keeps(heat, before, scores, from_first, place, 0, 0)
-  unfold heat.is_matched(scores, place, runs[..0])
 }
 
 // The runs up to one are all in its block or before it.
@@ -215,9 +201,6 @@ proof fn runs_so_far(runs: [Run], nth: Int) {
   }
 
   claim sum_before(runs[..nth + 1], runs[nth].block + 1) <= sum_before(runs, runs[nth].block + 1)
-
-  prove runs == runs[..nth + 1] + runs[nth + 1..]
-  prove every run in runs[..nth + 1] { run.block <= runs[nth].block }
 }
 
 proof fn row_is_raised(
@@ -251,17 +234,7 @@ proof fn row_is_raised(
 
   (row, count) = (Int(runs[nth].block), sum_before(runs[..nth + 1], 256))
   runs_so_far(runs, nth)
-  one_more_run(runs, nth)
-  unfold heat.late.before(heat.entrants[place].late, row + 1)
-  prove count == sum_before(runs[..nth + 1], row + 1)
   raising_keeps(heat, before, scores, from_first, place, row, count)
-  prove every last in 0..group_blocks {
-    sum_before(runs[..nth + 1], last + 1)
-      == if last < row { sum_before(runs[..nth], last + 1) } else { count }
-  }
-
-  unfold heat.is_matched(before, place, runs[..nth])
-  unfold heat.is_matched(scores, place, runs[..nth + 1])
 }
 
 proof fn entrant_is_matched(heat: Heat, scores: Scores, place: Int) {
@@ -272,22 +245,6 @@ proof fn entrant_is_matched(heat: Heat, scores: Scores, place: Int) {
   require heat.are_matched(scores, place), heat.is_matched(scores, place, runs[..runs.size])
 
   claim heat.are_matched(scores, place + 1)
-
-  prove identical(runs[..runs.size], runs)
-  unfold heat.is_matched(scores, place, runs)
-  prove every last in 0..group_blocks {
-    every first in 0..group_blocks {
-      heat.score(place, first, last) <= best_score(scores, first, last + 1)
-    }
-  } by {
-    unfold heat.score(place, first, last)
-    unfold heat.late.before(heat.entrants[place].late, last + 1)
-    prove heat.score(place, first, last)
-      == heat.start_score(place, first) + sum_before(runs, last + 1) * heat.unit()
-  }
-
-  unfold heat.are_matched(scores, place)
-  unfold heat.are_matched(scores, place + 1)
 }
 
 proof fn best_is_reached(heat: Heat, scores: Scores, first: Int, last: Int) {
@@ -297,21 +254,11 @@ proof fn best_is_reached(heat: Heat, scores: Scores, first: Int, last: Int) {
 
   if last >= 0 {
     best_is_reached(heat, scores, first, last - 1)
-    prove heat.is_reached(scores[last][first], first, last) by { unfold heat.are_reached(scores) }
     place = place_in(best_score(scores, first, last), heat.place_bits)
     if 0 <= place < heat.entrants.size {
-      unfold heat.late.before(heat.entrants[place].late, last)
-      unfold heat.late.before(heat.entrants[place].late, last + 1)
       prove heat.count(place, first, last - 1) <= heat.count(place, first, last)
-      unfold heat.score(place, first, last - 1)
-      unfold heat.score(place, first, last)
     }
   }
-}
-
-proof fn scores_keep_order(count: Int, place: Int, other_count: Int, other: Int, unit: Int) {
-  require 0 <= place < unit, 0 <= other < unit, other_count * unit + other <= count * unit + place
-  claim other_count < count + Int(other <= place)
 }
 
 proof fn best_is_picked(heat: Heat, scores: Scores, ids: [Size], first: Int, last: Int, id: Int) {
@@ -327,17 +274,11 @@ proof fn best_is_picked(heat: Heat, scores: Scores, ids: [Size], first: Int, las
   best_is_reached(heat, scores, first, last)
   place = if best == 0 { 0 } else { place_in(best, heat.place_bits) }
   count = if best == 0 { 0 } else { heat.count(place, first, last) }
-  unfold heat.score(place, first, last)
   prove every other, entrant in heat.entrants {
     count_for(entrant, heat.early, heat.late, first, last) < count + Int(other <= place)
   } by {
-    unfold heat.are_matched(scores, heat.entrants.size)
     prove heat.score(other, first, last) <= best
-    unfold heat.score(other, first, last)
-    scores_keep_order(count, place, heat.count(other, first, last), other, heat.unit())
   }
-
-  unfold is_picked(id, heat.entrants, ids, heat.early, heat.late, first, last)
 }
 
 // Among the entrants before `end`, the last that has the highest count has this id and this count.
@@ -380,22 +321,9 @@ proof fn next_leads(
   claim if count >= best and place < ids.size {
     heat.leads(ids, ids[place], count, first, last, place + 1)
   }
-
-  unfold heat.leads(ids, id, best, first, last, place)
-  unfold heat.leads(ids, id, best, first, last, place + 1)
-  if place < ids.size {
-    unfold heat.leads(ids, ids[place], count, first, last, place + 1)
-  }
 }
 
 proof fn leader_is_picked(heat: Heat, ids: [Size], id: Int, best: Int, first: Int, last: Int) {
   require heat.leads(ids, id, best, first, last, heat.entrants.size)
   claim is_picked(id, heat.entrants, ids, heat.early, heat.late, first, last)
-
-  unfold heat.leads(ids, id, best, first, last, heat.entrants.size)
-  prove every place, entrant in heat.entrants {
-    count_for(entrant, heat.early, heat.late, first, last) == heat.count(place, first, last)
-  }
-
-  unfold is_picked(id, heat.entrants, ids, heat.early, heat.late, first, last)
 }

@@ -98,12 +98,6 @@ spec fn Level.is_below(self, occurrences: Occurrences, stride: Int) -> Bool {
   identical(@windows.ids, occurrences.ids) and stride == 2 * @windows.stride
 }
 
-proof fn window_holds_range(from: Size, to: Size, shift: Int) {
-  require from < to, shift == (to - from).bit_width() - 1
-  claim (from >> shift) * (1 << shift) <= from
-    and to <= ((from >> shift) + strides_per_window) * (1 << shift)
-}
-
 // A stored window stays true if its bytes are copied to where `shift` more numbers come before it.
 proof fn stored_moves(
   windows: Windows,
@@ -176,29 +170,6 @@ proof fn part_joins(
 
   same_numbers(old_bytes, bytes, width, 0, shift)
   same_numbers(part.bytes, bytes, width, shift, start_of(part.ends, part.ends.size))
-  prove every window in 0..part.first_window {
-    part.windows.is_stored(
-      window,
-      bytes,
-      width,
-      starts.at(window),
-      starts.at(window + 1),
-      highest_floor,
-    )
-  } by {
-    prove old_starts.at(window + 1) <= shift
-    stored_moves(
-      part.windows,
-      window,
-      old_bytes,
-      bytes,
-      width,
-      old_starts.at(window),
-      old_starts.at(window + 1),
-      0,
-      highest_floor,
-    )
-  }
 
   prove every window in part.first_window..part.end_window() {
     part.windows.is_stored(
@@ -211,7 +182,6 @@ proof fn part_joins(
     )
   } by {
     nth = window - part.first_window
-    prove part.ends[nth] <= start_of(part.ends, part.ends.size)
     stored_moves(
       part.windows,
       window,
@@ -240,10 +210,7 @@ proof fn best_come_first(tallies: [Tally], floor: Int) {
     (tally.count > floor) == (nth < tallies.count(each => each.count > floor))
   }
 
-  if tallies.size > 0 {
-    best_come_first(tallies[..tallies.size - 1], floor)
-    prove tallies == tallies[..tallies.size - 1] + [tallies[tallies.size - 1]]
-  }
+  if tallies.size > 0 { best_come_first(tallies[..tallies.size - 1], floor) }
 }
 
 // There are only `room` ids, so any tally after that many has a count of 0.
@@ -253,12 +220,7 @@ proof fn room_for_all(windows: Windows, window: Int, tallies: [Tally], floor: In
     are_below(windows.ids, room)
   claim tallies.size <= room or tallies[room].count == 0
 
-  (from, to) = (windows.edge(window), windows.edge(window + strides_per_window))
   if tallies.size > room and tallies[room].count > 0 {
-    prove every tally in tallies[..room + 1] { tally.id < room } by {
-      prove tally.count > 0 and first_in(windows.ids, tally.id, from, to) < to
-    }
-
     pigeonhole_in_range(tallies[..room + 1], tally => tally.id, 0, room)
   }
 }
@@ -307,7 +269,6 @@ proof fn window_joins(
       part.highest_floor,
     )
   } by {
-    prove each <= start
     stored_moves(
       part.windows,
       part.first_window + nth,
@@ -322,13 +283,9 @@ proof fn window_joins(
   }
 
   listing = Listing { bytes, width, start, size }
-  prove listing.floor() == floor by { unfold listing.count(size) }
+  prove listing.floor() == floor
   prove every nth in 0..size {
     listing.count(nth) == tallies[nth].count and listing.id(nth) == tallies[nth].id
-  } by {
-    prove tallies[..size][nth] == tallies[nth]
-    unfold listing.count(nth)
-    unfold listing.id(nth)
   }
 
   unfold listing.is_exact(
@@ -387,16 +344,6 @@ proof fn listed_are_tallies(
 
   prove every id, count in counts {
     count < needed or any tally in tallies { tally.id == id }
-  }
-
-  prove every id: Size {
-    times_in(windows.ids, id, from, to) < needed or any tally in tallies { tally.id == id }
-  } by {
-    if id < counts.size {
-      prove counts[id] >= needed
-    } else {
-      prove first_in(windows.ids, id, from, to) == to
-    }
   }
 }
 

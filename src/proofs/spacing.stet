@@ -33,13 +33,6 @@ proof fn shift_once_more(number: Int, shift: Int) {
   claim number >> (shift + 1) == (number >> shift) / 2
 }
 
-proof fn within_two_strides(from: Size, to: Size, level: Int) {
-  require from < to, level == ((to - from - 1) >> base_shift).bit_width()
-  claim every position in from..to {
-    0 <= (position >> (base_shift + level)) - (from >> (base_shift + level)) <= 1
-  }
-}
-
 // A value's occurrences take up this much of a range.
 pub proof fn gap_spreads(ids: Packed, gap: Int, id: Int, from: Int, to: Int) {
   require 0 <= from <= to, gap >= 1, are_apart(ids, gap, from, to)
@@ -49,9 +42,6 @@ pub proof fn gap_spreads(ids: Packed, gap: Int, id: Int, from: Int, to: Int) {
   first = first_in(ids, id, from, to)
   if first < to {
     next = min(first + gap, to)
-    second = first_in(ids, id, first + 1, next)
-    prove second == next
-    prove times_in(ids, id, from, to) == times_in(ids, id, next, to) + 1
     gap_spreads(ids, gap, id, next, to)
   }
 }

@@ -21,28 +21,12 @@ spec fn place_of(tallies: [Tally], tally: Tally) -> Int {
   higher_count(tallies, score_of(tally), tallies.size)
 }
 
-proof fn places_follow_scores(tallies: [Tally], nth: Int, lower: Int, end: Int) {
-  require 0 <= nth < tallies.size, 0 <= end <= tallies.size, lower < score_of(tallies[nth])
-  decreases end
-  claim higher_count(tallies, score_of(tallies[nth]), end) + Int(nth < end)
-    <= higher_count(tallies, lower, end)
-    <= end
-
-  if end > 0 { places_follow_scores(tallies, nth, lower, end - 1) }
-}
-
 proof fn places_differ(tallies: [Tally], a: Int, b: Int) {
   about place_of(tallies, tallies[a]), place_of(tallies, tallies[b])
   claim if 0 <= a < tallies.size
       and 0 <= b < tallies.size
       and score_of(tallies[a]) > score_of(tallies[b]) {
     place_of(tallies, tallies[a]) < place_of(tallies, tallies[b])
-  }
-
-  if 0 <= a < tallies.size
-      and 0 <= b < tallies.size
-      and score_of(tallies[a]) > score_of(tallies[b]) {
-    places_follow_scores(tallies, a, score_of(tallies[b]), tallies.size)
   }
 }
 
@@ -61,22 +45,10 @@ proof fn placing_sorts(sorted: [Tally], tallies: [Tally]) {
   claim is_sorting_of(sorted, tallies)
 
   places = tallies.map(tally => place_of(tallies, tally))
-  prove every later in 0..places.size {
-    every earlier in 0..later { places[earlier] != places[later] }
-  }
 
   prove every place in 0..places.size { places.has(place) } by {
     if not places.has(place) {
       pigeonhole_in_range(places + [place], each => each, 0, places.size)
     }
   }
-
-  prove every place in 0..sorted.size {
-    tallies.has(sorted[place]) and place_of(tallies, sorted[place]) == place
-  }
-}
-
-proof fn no_ties(sorted: [Tally], tallies: [Tally]) {
-  require have_different_ids(tallies), is_permutation(sorted, tallies)
-  claim have_different_ids(sorted)
 }

@@ -13,9 +13,6 @@ proof fn rows_are_apart(row: Int, later: Int) {
   claim if 0 <= row < later {
     0 <= spans_in(row) and spans_in(row) + row + 1 <= spans_in(later)
   }
-
-  unfold spans_in(row)
-  unfold spans_in(later)
 }
 
 // A group's part has the winners of the spans that end with block `row` and start at `from` or
@@ -94,15 +91,9 @@ proof fn parts_make_table(winners: Winners, bounds: [Int], grid: Grid) {
   } by {
     group = (end - 1) / group_blocks
     (part, start) = (bytes[bounds[group]..bounds[group + 1]], spans_in(group * group_blocks))
-    prove bounds[group] == start * width and start >= 0
     unfold is_part(part, width, grid, group)
-    prove has_row(part, width, grid, group, end - 1, 0)
     index = spans_in(end - 1) + first - start
     prove 0 <= index < part.size / width
       and number_at(part, width, index) == grid.winner(first, end)
-    same_numbers(part, bytes, width, start, part.size / width)
   }
-
-  unfold grid.has_every_winner()
-  unfold winners.is_for(grid.ids)
 }

@@ -50,14 +50,24 @@ These times are for 5 million items, a budget of 8 MB and ranges of every scale 
 Near ties are slower. At that size, `new` takes 0.3 s and `mode` 11 µs if the devices miss one turn in a hundred. The slowest case is evenly random items with hundreds of thousands of values or more, at about 1 s and 40 µs. `stet build bench/main.stet -o tmp/bench && tmp/bench 5000000 8000000` times those and other shapes.
 
 ## What's proved
-- The table has one entry for each span of whole blocks, and never takes more than the budget. With entries of that size, no smaller block size would fit. Counting the distinct values, which sets an entry's size, is only tested.
-- `mode` and `above` refuse a range exactly when it's backward or outside the sequence, and `mode` returns none only for an empty one.
-- `Share` accepts exactly the fractions from 0 to 1 that have a positive denominator, and the lowest count that's above a share is worked out with no rounding error.
+These hold for any items, budget, share and range. The claims are in rangemode.stet, and are about the items as you gave them.
+- `mode` gives the value and count of a full tally, and a tie goes to the value that appeared first in the whole sequence. It returns none only for an empty range.
+- `above` misses no value that's above the share, and reports no other. Each comes once, with its true count, in the order above.
+- The table has one entry for each span of whole blocks, and never takes more than the budget. An entry has the fewest bytes that the number of distinct values allows, and no smaller block size would fit.
+- `mode` and `above` refuse a range exactly when it's backward or outside the sequence.
+- `size` and `get` give back the items.
+- `Share` accepts exactly the fractions from 0 to 1 that have a positive denominator.
 
-These cover calls that return, and the generic ones are checked for items of Int.
+The proofs go through the code that runs, from the packed bytes up. That includes building the table and the indexes, and each way that a query rules values out without reading them. No answer is checked at run time.
+
+Where the proofs stop:
+- They cover calls that return. They don't say that a call can't panic or run forever.
+- They're for items of Int, and all but `get`'s for Text too. Other types run the same generic code, and a record is only tested.
+- They assume the standard library's claims, and that parallel work has a plain loop's result.
 
 ## What's only tested
-- `mode` gives the value and count of a full tally, with ties broken as above.
-- `above` misses no value above the share, reports no other, and gives true counts in order.
+- **That calls return.** Indexes and arithmetic that aren't proved safe are checked at run time, so a slip there would panic, and not give a wrong answer. The tests go up to 5 million items, and there are none near the sizes, of a billion or so, where positions get wider and the table is filled by plainer code.
+- **That the answers are the same on any number of cores.** test/cores.sh runs on one, two, three and all of the machine's, up to 16.
+- **That a long range has few candidates,** for a share of a quarter. The other figures for time and memory were measured by hand.
 
-Both are compared with a plain tally on every range of every short sequence of three values, on longer sequences of several shapes, on generated ones, on 300 sequences of mixed shapes with up to several hundred thousand items, and on some ranges of a million items. That includes the ways that a query rules items out without reading them. Indexes and arithmetic that aren't proved safe are checked at run time.
+The answers are also compared with a plain tally, which checks the claims' wording and the optimized build. That's done on every range of every short sequence of three values, on longer and generated sequences, on 300 of mixed shapes with up to several hundred thousand items, and on some ranges of a million items. test/margins.sh plants values that are one occurrence above a share or ahead of a tie, in ranges of every scale up to a million items, and up to tens of thousands of them at once.

@@ -66,7 +66,7 @@ Where the proofs stop:
 - They assume the standard library's claims, and that parallel work has a plain loop's result.
 
 ## What's only tested
-- **That calls return.** Indexes and arithmetic that aren't proved safe are checked at run time, so a slip there would panic, and not give a wrong answer. The tests go up to 5 million items, and there are none near the sizes, of a billion or so, where positions get wider and the table is filled by plainer code.
+- **That calls return.** Indexes and arithmetic that aren't proved safe are checked at run time, so a slip there would panic, and not give a wrong answer. The tests go up to 5 million items, so only the proofs and tests of single parts cover the wider numbers and plainer code that longer sequences use.
 - **That the answers are the same on any number of cores.** test/cores.sh runs on one, two, three and all of the machine's, up to 16.
 - **That a long range has few candidates,** for a share of a quarter. The other figures for time and memory were measured by hand.
 

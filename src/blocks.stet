@@ -13,7 +13,21 @@ pub fn smallest_block_size(item_count: Size, entry_bytes: Int, budget: Size) -> 
   claim result >= 1 and table_bytes_for(item_count, result, entry_bytes) <= budget
   claim every smaller in 1..result { table_bytes_for(item_count, smaller, entry_bytes) > budget }
 
-  item_count / (most_blocks(budget / entry_bytes) + 1) + 1
+  too_many = most_blocks(budget / entry_bytes) + 1
+  proof small_blocks_overflow(item_count, entry_bytes, budget, too_many)
+  item_count / too_many + 1
+}
+
+// If some number of blocks is too many for the budget, no block size fits that makes as many.
+proof fn small_blocks_overflow(item_count: Size, entry_bytes: Int, budget: Size, too_many: Int) {
+  require entry_bytes >= 1, too_many >= 1, too_many * (too_many + 1) / 2 > budget / entry_bytes
+  claim every size in 1..=item_count / too_many {
+    table_bytes_for(item_count, size, entry_bytes) > budget
+  } by {
+    count = item_count / size
+    prove count >= too_many
+    prove count * (count + 1) / 2 > budget / entry_bytes
+  }
 }
 
 // Returns the most blocks whose spans fit in this many entries.

@@ -36,6 +36,12 @@ pub fn Winners.new(occurrences: Occurrences, budget: Size) -> Winners {
 
   var bytes = List.filled(width * span_count(block_count), u8(0))
   parallel.parts(edit bytes, bounds, (group, edit part) => {
+    // An importer's proof doesn't find this by itself.
+    invariant every done in 0..group {
+      0 <= bounds[done] <= bounds[done + 1] <= bounds[group]
+        and is_part(bytes[bounds[done]..bounds[done + 1]], width, grid, done)
+    }
+
     fill_part(edit part, width, groups, group, grid)
   })
 

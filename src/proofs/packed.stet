@@ -9,7 +9,7 @@ proof fn wide_load(bytes: [u8], width: Int, mask: u64, index: Int) {
 
 proof fn padded_load(bytes: [u8], width: Int, mask: u64, index: Int) {
   require 1 <= width <= 7, mask == (1 << (8 * width)) - 1, index >= 0
-  require (index + 1) * width <= bytes.size
+  require (index + 1) * width <= bytes.size <= Size.max_items()
   claim bytes[index * width..].load_le64_padded() & mask == number_at(bytes, width, index) by {
     word = bytes[index * width..].load_le64_padded()
 

@@ -74,9 +74,11 @@ proof fn floors_stay_within(shortlists: Shortlists, share: Share, end: Int) {
 
 // Returns the tallies of the values above the share of from..to, best first.
 pub fn Candidates.above(self, occurrences: Occurrences, from: Size, to: Size) -> List<Tally> {
+  spec is_true = @is_for(occurrences.ids)
   require from <= to <= occurrences.size()
-  proved require @is_for(occurrences.ids)
-  claim are_frequent(occurrences.ids, result, from, to, @share.lowest_count_above(to - from))
+  claim if is_true {
+    are_frequent(occurrences.ids, result, from, to, @share.lowest_count_above(to - from))
+  }
 
   needed = @share.lowest_count_above(to - from)
   shortlist = @shortlists.around(from, to) else {
@@ -87,7 +89,7 @@ pub fn Candidates.above(self, occurrences: Occurrences, from: Size, to: Size) ->
   spec listing = shortlist.listing()
   spec shift = (to - from).bit_width() - 1
   prove 1 << shift <= to - from and is_within_share(listing.floor(), @share, 1 << shift)
-  prove listing.caps(occurrences.ids, from, to) and listing.floor() < needed
+  prove listing.floor() < needed and if is_true { listing.caps(occurrences.ids, from, to) }
   var tallies = List<Tally>()
   if shortlist.count_at(0) < needed { return tallies }
   tallies.reserve(shortlist.size)
@@ -99,11 +101,11 @@ pub fn Candidates.above(self, occurrences: Occurrences, from: Size, to: Size) ->
   }
 
   // The listed values that were left out are too rare even in the whole window.
-  prove every nth in tallies.size..listing.size { listing.count(nth) < needed }
+  prove not is_true or every nth in tallies.size..listing.size { listing.count(nth) < needed }
 
   occurrences.recount(edit tallies, from, to, needed)
   prove every nth, tally in tallies { tally.id == listing.id(nth) }
-  prove every id: Size {
+  prove not is_true or every id: Size {
     times_in(occurrences.ids, id, from, to) < needed
       or any tally in tallies { tally.id == id and tally.count >= needed }
   }
@@ -115,8 +117,7 @@ pub fn Candidates.above(self, occurrences: Occurrences, from: Size, to: Size) ->
 
 // Drops the tallies that are below `needed`, with no branch that depends on them.
 inline fn keep_frequent(edit tallies: List<Tally>, needed: Int) {
-  proved require have_different_ids(tallies)
-  claim have_different_ids(tallies)
+  claim if have_different_ids(old tallies) { have_different_ids(tallies) }
   claim every tally in tallies { tally.count >= needed and (old tallies).has(tally) }
   claim every tally in old tallies { tally.count < needed or tallies.has(tally) }
 

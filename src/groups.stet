@@ -120,7 +120,7 @@ pub spec fn Group.visits_all(self, grid: Grid, first: Int, needed: Size) -> Bool
   }
 }
 
-pub fn Groups.new(occurrences: Occurrences, block_size: Size, block_count: Size) -> Groups {
+internal fn Groups.new(occurrences: Occurrences, block_size: Size, block_count: Size) -> Groups {
   spec ids = occurrences.ids
   proved require block_size >= 1 and block_count * block_size <= ids.size
   claim result.is_for(Grid { ids, block_size, block_count, contenders: result.contenders })

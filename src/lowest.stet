@@ -19,7 +19,7 @@ spec fn is_lowest_in_cell(ids: Packed, cell: Int, id: Int) -> Bool {
     and any position in from..to { id == ids.at(position) }
 }
 
-pub fn Lowest.new(ids: Packed, id_count: Size) -> Lowest {
+internal fn Lowest.new(ids: Packed, id_count: Size) -> Lowest {
   proved require are_below(ids, id_count)
   claim result.is_for(ids)
 
@@ -35,7 +35,7 @@ pub fn Lowest.new(ids: Packed, id_count: Size) -> Lowest {
 }
 
 // Returns the lowest id in from..to, or `limit` if that's lower. `ids` is what this was made from.
-pub fn Lowest.id_in(self, ids: Packed, from: Size, to: Size, limit: Size) -> Size {
+internal fn Lowest.id_in(self, ids: Packed, from: Size, to: Size, limit: Size) -> Size {
   proved require @is_for(ids)
   claim if to <= ids.size { ids.is_lowest(result, from, to, limit) }
 

@@ -69,8 +69,7 @@ pub fn find_mode(
 ) -> Tally {
   spec ids = occurrences.ids
   require from < to <= occurrences.size()
-  proved require winners.is_for(ids) and standouts.is_for(ids)
-  claim is_mode(ids, result, from, to)
+  claim if winners.is_for(ids) and standouts.is_for(ids) { is_mode(ids, result, from, to) }
 
   gap = occurrences.gap_in(from, to)
   prove if gap >= 1 {
@@ -120,20 +119,20 @@ pub fn find_mode(
 // Checks the winner, and the listed values that might beat it. Returns true if no other value can.
 fn Race.settle_standouts(edit self, winner: Size, shortlist: Shortlist) -> Bool {
   spec listing = shortlist.listing()
-  proved require listing.caps(@occurrences.ids, @from, @to)
-  claim @follows(old self) and @is_out(winner) and if result { @is_over() }
+  claim @follows(old self) and @is_out(winner)
+  claim if result and listing.caps(@occurrences.ids, @from, @to) { @is_over() }
 
   @check(winner)
   var batch = Batch {}
   for nth in 0..shortlist.size {
     invariant @follows(old self) and @is_out(winner)
+    invariant every done in 0..nth { @has_seen(batch, listing.id(done)) }
 
     if shortlist.count_at(nth) < @leader.count { break }
     id = shortlist.id_at(nth)
     if id != winner { @enter(edit batch, id) }
   }
 
-  prove every nth in 0..listing.size { @has_seen(batch, listing.id(nth)) }
   @check_batch(edit batch)
   shortlist.floor() < @leader.count
 }

@@ -42,7 +42,7 @@ pub spec fn Positions.is_for(self, ids: Packed) -> Bool {
 }
 
 // `totals` says how often each id occurs.
-pub fn Positions.new(ids: Packed, totals: [Size]) -> Positions {
+internal fn Positions.new(ids: Packed, totals: [Size]) -> Positions {
   proved require are_below(ids, totals.size)
   proved require every id, total in totals { total == times_before(ids, id, ids.size) }
   claim result.is_for(ids) and result.id_count() == totals.size
@@ -235,7 +235,7 @@ inline fn Positions.search_for(self, head: Size, position: Size) -> Search {
 }
 
 // Counts an id in from..to. `ids` is what this was made from.
-pub simd fn Positions.count(self, ids: Packed, id: Size, from: Size, to: Size) -> Size {
+internal simd fn Positions.count(self, ids: Packed, id: Size, from: Size, to: Size) -> Size {
   proved require @is_for(ids)
   claim if from <= to <= ids.size { result == times_in(ids, id, from, to) }
 
@@ -252,7 +252,7 @@ pub spec fn is_recounted(tally: Tally, ids: Packed, from: Int, to: Int, needed: 
 
 // Replaces each tally's count with its id's count in from..to, or with 0 if the buckets alone show
 // that it's below `needed`. The ids' memory is fetched together, so this beats counting each.
-pub simd fn Positions.recount(
+internal simd fn Positions.recount(
   self,
   ids: Packed,
   edit tallies: [Tally],

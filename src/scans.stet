@@ -21,7 +21,7 @@ pub fn cost(id_count: Size, length: Size) -> Int {
 }
 
 // Returns the commonest id in from..to. Every id has to be below id_count.
-pub fn commonest(ids: Packed, id_count: Size, from: Size, to: Size) -> Tally {
+internal fn commonest(ids: Packed, id_count: Size, from: Size, to: Size) -> Tally {
   require from < to <= ids.size
   proved require are_below(ids, id_count)
   claim is_mode(ids, result, from, to)
@@ -47,7 +47,13 @@ pub fn commonest(ids: Packed, id_count: Size, from: Size, to: Size) -> Tally {
 }
 
 // Tallies the ids that occur at least `needed` times in from..to, best first.
-pub fn frequent(ids: Packed, id_count: Size, from: Size, to: Size, needed: Int) -> List<Tally> {
+internal fn frequent(
+  ids: Packed,
+  id_count: Size,
+  from: Size,
+  to: Size,
+  needed: Int,
+) -> List<Tally> {
   require from <= to <= ids.size, needed >= 1
   proved require are_below(ids, id_count)
   claim are_frequent(ids, result, from, to, needed)

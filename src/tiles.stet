@@ -60,7 +60,7 @@ pub spec fn Sweep.is_ready(
     )
 }
 
-pub fn Sweep.new(all: Groups, late_number: Size, grid: ProofOnly<Grid>) -> Sweep {
+internal fn Sweep.new(all: Groups, late_number: Size, grid: ProofOnly<Grid>) -> Sweep {
   proved require all.is_for(grid) and grid.contenders.size > 0
   claim result.is_ready(all, grid, late_number, late_number)
 
@@ -86,7 +86,7 @@ pub fn Sweep.new(all: Groups, late_number: Size, grid: ProofOnly<Grid>) -> Sweep
   Sweep { late_number, standings }
 }
 
-pub fn Sweep.fill_tile(edit self, all: Groups, early_number: Size, grid: ProofOnly<Grid>) {
+internal fn Sweep.fill_tile(edit self, all: Groups, early_number: Size, grid: ProofOnly<Grid>) {
   spec late_number = old @late_number
   proved require all.is_for(grid)
     and early_number <= late_number

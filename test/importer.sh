@@ -10,3 +10,7 @@ stet add "$package" my/rangemode
 sed -n '/^```stet/,/^```$/p' "$package/README.md" | grep -v '^```' > src/main.stet
 stet release -o out/example
 test "$(out/example | tr '\n' ,)" = "G 2,F 3,G 2,"
+
+# The example has no claims, so it shouldn't have to wait for the package's proofs.
+stet prove > "$folder/verdict" 2>&1
+if grep '^Proved' "$folder/verdict"; then exit 1; fi

@@ -2,6 +2,7 @@
 // of it. Each time is compared with another from the same run, so the machine's speed doesn't
 // matter.
 
+import random
 import rangemode { Sequence, Share }
 
 const value_count = 1_200_000
@@ -33,18 +34,40 @@ fn plain_tally(items: [Int]) -> List<(Int, Int)> {
   counts.map((value, count) => (-count, value)).sorted()
 }
 
-// Every value comes once in order, and then twice in the order of a golden-ratio shuffle. With no
-// table and a share of 0, the queries have to scan.
-fn check_scans() {
-  values = List.filled_by(value_count, value => value)
-  shuffled = values.sorted_by(value => u64(value) *% golden_ratio)
-  items = values + List.filled_by(value_count, nth => shuffled[nth / 2])
-  sequence = Sequence<Int>.new(items, 0)
-  index = sequence.share_index(Share(0, 1))
-  (from, to) = (value_count, value_count + 120_000)
-  limit = best_time(() => plain_tally(items[from..to]).size) * 50
-  check_time("mode", best_time(() => sequence.mode(from, to)?.count else 0), limit)
-  check_time("above", best_time(() => index.above(from, to).size), limit)
+// Orders that have a pattern, of the kinds that defeat a simple hash.
+type Order = by_product(u64) | by_remainder(Int) | by_low_bits
+
+fn rank_in(order: Order, value: Int) -> u64 {
+  match order {
+    :by_product(multiplier) => u64(value) *% multiplier
+    :by_remainder(divisor) => u64(value % divisor)
+    :by_low_bits => u64(value).reverse_bits()
+  }
 }
 
-fn main() { check_scans() }
+// Every value comes once, and then some come twice more in this order. With no table and a share of
+// 0, a query has to scan those, which should be about as quick as a plain tally.
+fn check_scans(order: Order) {
+  values = List.filled_by(value_count, value => value)
+  ordered = values.sorted_by(value => rank_in(order, value))
+  items = values + List.filled_by(value_count, nth => ordered[nth / 2])
+  sequence = Sequence<Int>.new(items, 0)
+  index = sequence.share_index(Share(0, 1))
+  for length in [2000, 30_000, 120_000, 500_000] {
+    (from, to) = (value_count, value_count + length)
+    limit = best_time(() => plain_tally(items[from..to]).size) * 50
+    mode_time = best_time(() => sequence.mode(from, to)?.count else 0)
+    check_time("mode of {length} {order}", mode_time, limit)
+    check_time("above of {length} {order}", best_time(() => index.above(from, to).size), limit)
+  }
+}
+
+fn main() {
+  var rng = random.new(1)
+  for multiplier in [1, golden_ratio, 3 *% golden_ratio, ~golden_ratio, rng.next()] {
+    check_scans(:by_product(multiplier))
+  }
+
+  for divisor in [16, 21, 987, 1024, 2 + rng.below(1000)] { check_scans(:by_remainder(divisor)) }
+  check_scans(:by_low_bits)
+}

@@ -2,6 +2,9 @@
 //
 // The counts go in a hash table of scores. A score is a tally in one Int, with the count in the
 // high bits and the id's complement in the low ones, so the higher score is the better tally.
+//
+// The hash is quick but fixed, so some sets of ids crowd one part of the table. Those are tallied
+// in a Map instead.
 
 import ./counts { are_below, are_frequent, is_mode, times_in }
 import ./packed { Packed }
@@ -14,6 +17,9 @@ const slots_per_item = 4
 
 // A table with more slots than this is slow to clear and to read.
 const most_cached_slots = 16_384
+
+// The table is crowded if a search passes this many slots, which chance alone all but never causes.
+const longest_search = 32
 
 // About how long a scan takes, in units of one item of a short scan.
 pub fn cost(id_count: Size, length: Size) -> Int {
@@ -28,20 +34,26 @@ internal fn commonest(ids: Packed, id_count: Size, from: Size, to: Size) -> Tall
 
   id_bits = score_id_bits(id_count, to - from) else return unscored(ids, from, to, 1)[0]
   ids.prefetch(from, to)
-  var table = Table(id_bits, to - from), best = 0
+  var table = Table(id_bits, to - from), best = 0, is_crowded = false
   ids.for_each(from, to, (position, id) => {
     // The table has tallied the items so far, and `best` is its highest score.
-    invariant table.id_bits == id_bits and table.is_for(ids, from, position)
+    invariant table.id_bits == id_bits and (is_crowded or table.is_for(ids, from, position))
     invariant best >= 0 and every score in table.scores { score <= best }
     invariant best == 0 or table.scores.has(best)
 
+    if is_crowded { return }
     prove position < to and id == ids.at(position) and id < id_count
     spec before = table
-    slot = table.add(id)
+    slot = table.add(id) else {
+      is_crowded = true
+      return
+    }
+
     proof adding_keeps_counts(before, table, ids, from, position, slot)
     best = max(best, table.scores[slot])
   })
 
+  if is_crowded { return unscored(ids, from, to, 1)[0] }
   proof best_is_mode(table, ids, from, to, best)
   tally_of(best, id_bits)
 }
@@ -60,18 +72,26 @@ internal fn frequent(
 
   id_bits = score_id_bits(id_count, to - from) else return unscored(ids, from, to, needed)
   ids.prefetch(from, to)
-  var table = Table(id_bits, to - from)
+  var table = Table(id_bits, to - from), is_crowded = false
   var found = List.filled(min((to - from) / needed, id_count) + 1, 0), found_count = 0
   ids.for_each(from, to, (position, id) => {
+    invariant table.id_bits == id_bits and (is_crowded or table.is_for(ids, from, position))
+
+    if is_crowded { return }
     prove position < to and id == ids.at(position) and id < id_count
     spec (old_table, old_found, old_count) = (table, found, found_count)
-    slot = table.add(id)
+    slot = table.add(id) else {
+      is_crowded = true
+      return
+    }
+
     proof adding_keeps_counts(old_table, table, ids, from, position, slot)
     found[found_count] = slot
     found_count += Int(table.scores[slot] >> id_bits == needed)
     proof finds_next(old_table, old_found, old_count, table, found, found_count, slot, needed)
   })
 
+  if is_crowded { return unscored(ids, from, to, needed) }
   var tallies = found[..found_count].map(slot => tally_of(table.scores[slot], id_bits))
   proof found_are_frequent(table, ids, from, to, found, found_count, needed, tallies)
   sort_best_first(edit tallies)
@@ -115,17 +135,18 @@ inline fn Table.new(id_bits: IdBits, length: Size) -> Table {
   Table { scores: List.filled(1 << slot_bits, 0), id_bits, slot_bits, multiplier }
 }
 
-// Counts one more of this id, and returns its slot.
-inline fn Table.add(edit self, id: Size) -> Int {
-  claim if id < 1 << @id_bits {
-    @is_raised(old self, result) and @has_added(old self, id, result)
+// Counts one more of this id, and returns its slot, or none if the table is too crowded there.
+inline fn Table.add(edit self, id: Size) -> Int? {
+  claim if result is some(added) and id < 1 << @id_bits {
+    @is_raised(old self, added) and @has_added(old self, id, added)
   }
 
+  claim result is not none or identical(self, old self)
   claim @id_bits == old @id_bits
 
   id_mask = (1 << @id_bits) - 1
   complement = id ^ id_mask
-  var slot = Int((u64(id) *% @multiplier) >> (64 - @slot_bits))
+  var slot = Int((u64(id) *% @multiplier) >> (64 - @slot_bits)), passed = 0
 
   // A new id and a repeated one take the same path, since nothing could predict which comes next.
   prove slot == home_of(@multiplier, @slot_bits, id)
@@ -133,6 +154,8 @@ inline fn Table.add(edit self, id: Size) -> Int {
   while min((@scores[slot] ^ complement) & id_mask, @scores[slot]) != 0 {
     invariant id > id_mask or @leads_to(id, slot)
 
+    passed += 1
+    if passed >= longest_search { return none }
     proof { next_slot(slot, @slot_bits) }
 
     slot = (slot + 1) & (@scores.size - 1)
@@ -147,7 +170,8 @@ inline fn Table.add(edit self, id: Size) -> Int {
   slot
 }
 
-// Does the job of `frequent` for a range whose tallies are too large for scores.
+// Does the job of `frequent` for a range whose tallies are too large for scores, or whose ids crowd
+// the table.
 fn unscored(ids: Packed, from: Size, to: Size, needed: Int) -> List<Tally> {
   proved require from <= to and needed >= 1
   claim are_frequent(ids, result, from, to, needed)

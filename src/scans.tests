@@ -23,3 +23,18 @@ test "a scan agrees with counting each id" {
 
   expect frequent(ids, id_count, 5, 5, 1).is_empty()
 }
+
+test "ids that crowd the table are still counted" {
+  id_count = 1 << 16
+  table = Table(16, 120)
+  pool = List
+    .filled_by(id_count, id => id)
+    .filter(id => (u64(id) *% table.multiplier) >> (64 - table.slot_bits) == 0)
+
+  // The last id to arrive has the longest search, and it's the commonest.
+  crowd = each(longest_search - 1, longest_search, longest_search + 1, 100)
+  numbers: List<Size> = List.filled_by(120, nth => pool[min(nth, crowd - 1)])
+  ids = Packed.of(numbers, id_count)
+  expect commonest(ids, id_count, 0, 120) == plain_tallies(numbers)[0]
+  expect frequent(ids, id_count, 0, 120, 1) == plain_tallies(numbers)
+}

@@ -62,7 +62,31 @@ fn check_scans(order: Order) {
   }
 }
 
+// Times the modes of some ranges that have this many whole blocks, and two items in each end.
+fn time_modes(sequence: Sequence<Int>, block_count: Int) -> Duration {
+  size = sequence.block_size()
+  best_time(() => {
+    var total = 0
+    for nth in 0..1000 {
+      first = 1 + nth % 10
+      total += sequence.mode(first * size - 2, (first + block_count) * size + 2)?.count else 0
+    }
+
+    total
+  })
+}
+
+// With the same ragged ends, a long range should be about as quick as a short one.
+fn check_long_ranges() {
+  sequence = Sequence<Int>.new(List.filled_by(5_000_000, position => position / 2 % 700), 100_000)
+  block_count = sequence.size() / sequence.block_size() - 11
+  limit = time_modes(sequence, 1) * 10
+  check_time("mode of {block_count} blocks", time_modes(sequence, block_count), limit)
+}
+
 fn main() {
+  check_long_ranges()
+
   var rng = random.new(1)
   for multiplier in [1, golden_ratio, 3 *% golden_ratio, ~golden_ratio, rng.next()] {
     check_scans(:by_product(multiplier))

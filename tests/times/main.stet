@@ -5,7 +5,8 @@
 import random
 import rangemode { Sequence, Share }
 
-const value_count = 1_200_000
+const item_count = 5_000_000
+const budget = 100_000
 const golden_ratio: u64 = 0x9e37_79b9_7f4a_7c15
 
 data TooSlow { query: Text, time: Duration, limit: Duration }
@@ -34,7 +35,7 @@ fn plain_tally(items: [Int]) -> List<(Int, Int)> {
   counts.map((value, count) => (-count, value)).sorted()
 }
 
-// Orders that have a pattern, of the kinds that defeat a simple hash.
+// Orders that have a pattern, of the value_count that defeat a simple hash.
 type Order = by_product(u64) | by_remainder(Int) | by_low_bits
 
 fn rank_in(order: Order, value: Int) -> u64 {
@@ -48,6 +49,7 @@ fn rank_in(order: Order, value: Int) -> u64 {
 // Every value comes once, and then some come twice more in this order. With no table and a share of
 // 0, a query has to scan those, which should be about as quick as a plain tally.
 fn check_scans(order: Order) {
+  value_count = 1_200_000
   values = List.filled_by(value_count, value => value)
   ordered = values.sorted_by(value => rank_in(order, value))
   items = values + List.filled_by(value_count, nth => ordered[nth / 2])
@@ -76,12 +78,32 @@ fn time_modes(sequence: Sequence<Int>, block_count: Int) -> Duration {
   })
 }
 
-// With the same ragged ends, a long range should be about as quick as a short one.
+type Shape = even | skewed | taking_turns | in_pairs | sorted
+
+fn make_items(shape: Shape, value_count: Int) -> List<Int> {
+  var rng = random.new(1)
+  List.filled_by(item_count, position => match shape {
+    :even => rng.below(value_count)
+    :skewed => rng.below(rng.below(value_count) + 1)
+    :taking_turns => position % value_count
+    :in_pairs => position / 2 % value_count
+    :sorted => position * value_count / item_count
+  })
+}
+
+// With the same ragged ends, a range of any length and shape should be about as quick as a short
+// one of random items, whose ends have to be checked in full.
 fn check_long_ranges() {
-  sequence = Sequence<Int>.new(List.filled_by(5_000_000, position => position / 2 % 700), 100_000)
-  block_count = sequence.size() / sequence.block_size() - 11
-  limit = time_modes(sequence, 1) * 10
-  check_time("mode of {block_count} blocks", time_modes(sequence, block_count), limit)
+  limit = time_modes(Sequence<Int>.new(make_items(:even, 30_000), budget), 1) * 10
+  for shape in Shape.all {
+    for value_count in [5, 200, 700, 30_000, item_count] {
+      sequence = Sequence<Int>.new(make_items(shape, value_count), budget)
+      for percent in [1, 10, 50, 90] {
+        time = time_modes(sequence, item_count / sequence.block_size() * percent / 100)
+        check_time("mode of {percent}% of {value_count} values, {shape.name}", time, limit)
+      }
+    }
+  }
 }
 
 fn main() {

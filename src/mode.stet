@@ -27,6 +27,10 @@ const batch_size = 32
 // Values are treated as taking turns if none repeats sooner than this.
 const shortest_turn = 8
 
+// If no value repeats in a range, its lowest id wins. Up to this length, it's quicker to look for
+// that than to start from the table.
+const longest_all_tied = 32_768
+
 // Ranges that are shorter than 2 to this power have no shortlist, and are scanned.
 const first_shift = 8
 
@@ -80,7 +84,7 @@ pub fn find_mode(
     }
   }
 
-  if gap >= to - from {
+  if to - from <= min(gap, longest_all_tied) {
     proof ids_in_range(ids, from, to)
     return Tally { id: occurrences.lowest_id(from, to, occurrences.id_count()), count: 1 }
   }
@@ -123,6 +127,12 @@ fn Race.settle_standouts(edit self, winner: Size, shortlist: Shortlist) -> Bool 
   claim if result and listing.caps(@occurrences.ids, @from, @to) { @is_over() }
 
   @check(winner)
+
+  // If more of the listed values might than the ends have items, it's quicker to check those.
+  if @end_size() < shortlist.size and shortlist.count_at(@end_size()) >= @leader.count {
+    return false
+  }
+
   var batch = Batch {}
   for nth in 0..shortlist.size {
     invariant @follows(old self) and @is_out(winner)
@@ -173,11 +183,12 @@ fn Race.settle_turns(edit self, winner: Size, gap: Size) -> Bool {
   lowest == @leader.id
 }
 
+fn Race.end_size(self) -> Int { @left_end - @from + @to - @right_start }
+
 fn Race.check_ends(edit self) {
   claim @has_range_of(old self) and if (old self).has_only_ends_left() { @is_over() }
 
-  end_size = @left_end - @from + @to - @right_start
-  if check_cost * end_size > scans.cost(@occurrences.id_count(), @to - @from) {
+  if check_cost * @end_size() > scans.cost(@occurrences.id_count(), @to - @from) {
     @leader = @occurrences.scan_commonest(@from, @to)
   } else {
     @check_items(@from, @left_end)

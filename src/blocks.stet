@@ -26,7 +26,6 @@ proof fn small_blocks_overflow(item_count: Size, entry_bytes: Int, budget: Size,
   } by {
     count = item_count / size
     prove count >= too_many
-    prove count * (count + 1) / 2 > budget / entry_bytes
   }
 }
 

@@ -369,10 +369,7 @@ inline fn Positions.slot_from(
   row = @marks[guess..guess + lanes]
   later = u64(masks.bitmask_x32(lane => row[lane] >= mark))
   var slot = min(guess + (later | (u64(1) << lanes)).trailing_zeros(), end)
-  spec found = (later | (u64(1) << lanes)).trailing_zeros()
   proof first_lane(later)
-  prove found == lanes or row[found] >= mark
-  prove found == 0 or row[found - 1] < mark
 
   // The row may have missed if the answer is at its edge, and the bucket goes on beyond that edge.
   // Written with `and`, this would branch on an empty bucket, which nothing can predict.

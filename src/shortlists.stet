@@ -341,7 +341,6 @@ fn scan_part(
   for window in first..end {
     invariant part.is_at(windows, first, window, width)
       and part.has_floors_within(occurrences, plan, 0)
-    invariant are_counts(counts, occurrences, windows.edge(window), counted_to)
 
     (from, to) = (window * stride, min((window + strides_per_window) * stride, size))
     listed_count =

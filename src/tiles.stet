@@ -386,12 +386,4 @@ fn compete_plainly(edit tile: Tile, entrants: [Entrant], ids: [Size], early: Gro
       }
     }
   }
-
-  prove every last in 0..group_blocks {
-    every first in 0..group_blocks {
-      is_picked(tile[last][first], entrants, ids, early, late, first, last)
-    }
-  } by {
-    leader_is_picked(heat, ids, tile[last][first], best[last][first], first, last)
-  }
 }

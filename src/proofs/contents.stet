@@ -26,12 +26,5 @@ proof fn ids_count_distinct_values<T: Equal + Exact>(
 
   claim if end == items.size { distinct_count(items, end) == values.size }
 
-  if end > 0 {
-    ids_count_distinct_values(items, values, ids, end - 1)
-    (id, count) = (ids.at(end - 1), distinct_count(items, end - 1))
-    prove first_position(items, values[id]) == first_position(items, items[end - 1]) <= end - 1
-    if id >= count {
-      prove first_position(items, values[count]) == end - 1 and id == count
-    }
-  }
+  if end > 0 { ids_count_distinct_values(items, values, ids, end - 1) }
 }

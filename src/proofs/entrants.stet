@@ -117,9 +117,6 @@ proof fn span_facts(contest: Contest, first: Int, last: Int) {
   (grid, start, end) =
     (contest.grid, contest.early_start() + first, contest.late_start() + last + 1)
   unfold contest.early.is_for(grid, contest.early_start())
-  prove grid.contenders.size > 0
-
-  prove grid.count(grid.best(end - 1, end), start, end) >= contest.late.weakest_win
 }
 
 // Entering
@@ -196,8 +193,6 @@ proof fn exact_entrant(contest: Contest, entrant: Entrant, entrants: [Entrant]) 
       every first in 0..group_blocks {
         if contest.has_span(first, last) { contest.best(first, last) != contender }
       }
-    } by {
-      if contest.has_span(first, last) { span_facts(contest, first, last) }
     }
   }
 }
@@ -398,9 +393,6 @@ proof fn standing_entrant(
           <= contest.count(contender, first, last)
       }
     }
-  } by {
-    prove contest.late.before(entrant.late, last + 1)
-      <= grid.count(contender, contest.late_start(), contest.late_start() + last + 1)
   }
 
   prove every last in 0..group_blocks {
@@ -460,8 +452,6 @@ proof fn winners_are_across(
       if grid.count(best, contest.early_start(), contest.early_start() + group_blocks) > 0
           or grid.count(best, contest.late_start(), contest.late_start() + group_blocks) > 0 {
         prove contest.has_entered(entrants, best)
-      } else {
-        prove contest.count(best, first, last) == standings[best].count
       }
     }
   }

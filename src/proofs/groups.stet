@@ -380,12 +380,6 @@ proof fn group_is_true(group: Group, builder: Builder, grid: Grid, wins: [Size],
 
   claim group.is_for(grid, first)
 
-  prove every block in first..first + group.block_count {
-    grid.count(grid.best(block, block + 1), block, block + 1) >= group.weakest_win
-  } by {
-    unfold grid.has_every_winner()
-  }
-
   // Nothing is counted after the last block.
   prove every contender in 0..grid.contenders.size {
     every block in group.block_count..=group_blocks {

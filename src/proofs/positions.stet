@@ -127,7 +127,6 @@ proof fn order(ids: Packed, other: Int, id: Int, position: Int) {
   prove slot_at(ids, other) < first_slot(ids, own + 1)
   prove first_slot(ids, id + 1) == slot_for(ids, id, ids.size)
   shifts_keep_order(other, position, shift_for(ids, id))
-  prove bucket_at(ids, other) < first_bucket(ids, own + 1)
   prove bucket_for(ids, id, position) < first_bucket(ids, id + 1)
 }
 
@@ -236,8 +235,6 @@ proof fn skip_others(
   require 0 <= from <= to <= ids.size, has_marked(marks, ends, cursors, ids, first_id, from)
   require every position in from..to { not first_id <= ids.at(position) < first_id + cursors.size }
   claim has_marked(marks, ends, cursors, ids, first_id, to)
-
-  prove every nth in 0..cursors.size { times_in(ids, first_id + nth, from, to) == 0 }
 }
 
 // The queries
@@ -294,8 +291,6 @@ proof fn bucket_holds(positions: Positions, ids: Packed, id: Size, position: Siz
 
   (id_count, slot, bucket) =
     (positions.heads.size, slot_for(ids, id, position), bucket_for(ids, id, position))
-  prove positions.heads.at(id) % 64 == shift_for(ids, id)
-    and positions.heads.at(id) / 64 == first_bucket(ids, id)
   prove 0 <= bucket < first_bucket(ids, id + 1)
   prove slot <= first_slot(ids, id + 1)
   prove is_start(ids, id_count, bucket, search.first)

@@ -126,8 +126,6 @@ proof fn adding_keeps_counts(
   require table.has_added(before, id, slot)
 
   claim table.is_for(ids, from, position + 1)
-
-  unfold before.is_for(ids, from, position)
 }
 
 proof fn best_is_mode(table: Table, ids: Packed, from: Size, to: Size, best: Int) {

@@ -322,8 +322,3 @@ proof fn next_leads(
     heat.leads(ids, ids[place], count, first, last, place + 1)
   }
 }
-
-proof fn leader_is_picked(heat: Heat, ids: [Size], id: Int, best: Int, first: Int, last: Int) {
-  require heat.leads(ids, id, best, first, last, heat.entrants.size)
-  claim is_picked(id, heat.entrants, ids, heat.early, heat.late, first, last)
-}

@@ -49,4 +49,4 @@ fn main() {
   _ = (commonest(song, 10), frequent(song, Share(1, 4)), block_size(song, 10))
 }
 END
-stet prove --thorough
+stet prove --thorough --fresh

@@ -2,7 +2,7 @@
 
 ## Open questions about the spec
 - **Does the budget cover more than the table?** The spec says that the table fits it, so only the table is counted. The items and their positions take the same memory whatever the budget is.
-- **Does a query have to read the ragged ends?** The spec says that it "checks only that winner and the items in the ragged ends". That's taken as a limit on what can win, and not as a list of what has to be read. A query starts from the table's winner, and skips the ends' items that can't catch it. Where a short list of the values that stand out nearby shows that only those could, it counts them, without first looking whether they're in an end. It scans a whole range when that's quicker. The lists don't grow with the budget, and aren't counted in it.
+- **Does a query have to read the ragged ends?** The spec says that it "checks only that winner and the items in the ragged ends". That's taken as a limit on what can win, and not as a list of what has to be read. A query starts from the table's winner, and skips the ends' items that can't catch it. Where a short list of the values that stand out nearby names those that might, and they're no more than the ends' items, it counts them, without first looking whether they're in an end. It scans a whole range when that's quicker. The lists don't grow with the budget, and aren't counted in it.
 - **Is the end of a range inside it?** "Between two positions" doesn't say. It isn't, as with a slice.
 - **When is the share chosen?** The spec calls it both "chosen" and "declared". It's declared once for each index, and a sequence can have any number of indexes.
 
@@ -14,6 +14,7 @@
 5. No value above the share that I declared is ever missed.
 6. A value at or below that share is never reported, and each one that is comes once, with its true count.
 7. A range that isn't inside the sequence is refused, and is never trimmed to fit.
+8. At worst, the time that I wait for a mode follows the block size, whatever my range's length and values are.
 
 ## Other rules
 - Items after the last whole block belong to no block, and have no entries in the table.

@@ -19,7 +19,7 @@ fn main() {
 
 | Call | What it does |
 |-|-|
-| `Sequence<T>.new(items, budget_bytes)` | Copies the items, and builds the largest table that fits the budget. Any budget works, even 0. |
+| `Sequence<T>.new(items, budget_bytes)` | Copies the items, and builds the largest table that fits the budget. No budget is too small, even 0. |
 | `sequence.mode(from, to)` | Returns the commonest value and its count, or none for an empty range. |
 | `sequence.size()`, `sequence.get(position)` | Read the items back. |
 | `sequence.block_size()`, `sequence.table_bytes()` | Say what the budget bought. |
@@ -34,7 +34,7 @@ The sequence is cut into blocks, and a table holds the winner of every span of w
 
 Usually `mode` can rule out the ends without reading them: when a few values stand out from the rest, or when values take strict turns. It then takes well under a microsecond, and a larger budget adds little. The budget matters when many values are nearly tied, as evenly random ones are.
 
-- **The budget covers the table alone.** An entry takes one byte for up to 256 distinct values, two for up to 65,536, and so on. The table grows to fill the budget until blocks are one item long, so don't give more than you can spare.
+- **The budget covers the table alone.** An entry takes one byte for up to 256 distinct values, two for up to 65,536, and so on. The table grows to fill the budget until blocks are one item long, so don't give more than you can spare. A huge budget doesn't mean "no limit": a million items could take 500 GB, and the program stops if memory runs out.
 - **The items take memory beside that:** one copy of each distinct value and about 10 bytes more, and 3.5 to 6 bytes an item for a sequence of a few million. Building needs some more for a while.
 - **A share index** shares those items, and adds a few candidates for each of a set of overlapping windows. `above` counts fewer than 3 / share candidates, or scans a range that's shorter than 128 or 10 / share items. A share of 0, or of less than about 5 in a billion, always scans.
 - **`new` and `share_index` use several cores** if they're idle, and give the same answers on any number. A query uses one.
@@ -62,12 +62,13 @@ The proofs go through the code that runs, from the packed bytes up. That include
 
 Where the proofs stop:
 - They cover calls that return. They don't say that a call can't panic or run forever.
-- They're for items of Int, and all but `get`'s for Text too. Other types run the same generic code, and a record is only tested.
+- They're for items of Int, and all but `get`'s for Text too. Other types run the same generic code. To prove a rule for your own type, claim it of a function that calls the package, as slow/importer_claims.sh does for a record. That takes a few minutes the first time. A program without such a claim doesn't wait for these proofs.
 - They assume the standard library's claims, and that parallel work has a plain loop's result.
 
 ## What's only tested
 - **That calls return.** Indexes and arithmetic that aren't proved safe are checked at run time, so a slip there would panic, and not give a wrong answer. The tests go up to 5 million items, so only the proofs and tests of single parts cover the wider numbers and plainer code that longer sequences use.
 - **That the answers are the same on any number of cores.** test/cores.sh runs on one, two, three and all of the machine's, up to 16.
+- **That time follows the block size.** test/times.sh checks that `mode` is about as quick for a long range as for a short one with the same ends, and that a scan keeps up with a plain tally when values come in patterned orders.
 - **That a long range has few candidates,** for a share of a quarter. The other figures for time and memory were measured by hand.
 
 The answers are also compared with a plain tally, which checks the claims' wording and the optimized build. That's done on every range of every short sequence of three values, on longer and generated sequences, on 300 of mixed shapes with up to several hundred thousand items, and on some ranges of a million items. test/margins.sh plants values that are one occurrence above a share or ahead of a tie, in ranges of every scale up to a million items, and up to tens of thousands of them at once.

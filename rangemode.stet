@@ -91,7 +91,7 @@ type Contents<T: Key + Copy + Owned> {
   claim every position, item in @items { is_id_of(@values, @occurrences.ids.at(position), item) }
 
 // Copies the items into a sequence whose table of winners takes at most budget_bytes. A larger
-// budget makes the slowest queries faster, and this call slower. Any budget works, even 0.
+// budget makes the slowest queries faster, and this call slower. No budget is too small, even 0.
 pub fn Sequence.new(items: [T], budget_bytes: Size) -> Sequence<T> {
   claim result.contents.items == items and result.size() == items.size
   claim result.table_bytes() <= budget_bytes

@@ -1,10 +1,7 @@
 # Notes
 
 ## Open questions about the spec
-- **Does the budget cover more than the table?** The spec says that the table fits it, so only the table is counted. The items and their positions take the same memory whatever the budget is.
-- **Does a query have to read the ragged ends?** The spec says that it "checks only that winner and the items in the ragged ends". That's taken as a limit on what can win, and not as a list of what has to be read. A query starts from the table's winner, and skips the ends' items that can't catch it. Where a short list of the values that stand out nearby names those that might, and they're no more than the ends' items, it counts them, without first looking whether they're in an end. It scans a whole range when that's quicker. The lists don't grow with the budget, and aren't counted in it.
-- **Is the end of a range inside it?** "Between two positions" doesn't say. It isn't, as with a slice.
-- **When is the share chosen?** The spec calls it both "chosen" and "declared". It's declared once for each index, and a sequence can have any number of indexes.
+None.
 
 ## Rules that must always hold
 1. The value and the count that I'm given for a range are the ones that I'd get by tallying it.
@@ -20,4 +17,12 @@
 - Items after the last whole block belong to no block, and have no entries in the table.
 - If the budget can't hold one entry, the block size is one more than the number of items, and every query scans its range.
 - An empty sequence has a block size of 1.
-- Shares are equal only if they're written alike, so `Share(1, 2)` isn't `Share(2, 4)`, though they find the same values.
+
+### Decided by the owner
+These were open questions, here or in REVIEWS.md.
+- **A budget covers only its table.** The items and their positions take the same memory whatever the budget is.
+- **A budget beyond the machine's memory isn't refused.** The block size is still the smallest that fits it, and the program stops if memory runs out.
+- **A mode doesn't have to read the ragged ends.** The spec's "checks only that winner and the items in the ragged ends" limits what can win, and isn't a list of what has to be read. A query starts from the table's winner, and skips the ends' items that can't catch it. Where a short list of the values that stand out nearby names those that might, and they're no more than the ends' items, it counts them, without first looking whether they're in an end. It scans a whole range when that's quicker. The lists don't grow with the budget, and aren't counted in it.
+- **The end of a range isn't inside it,** as with a slice.
+- **A share is declared once for each index,** and a sequence can have any number of indexes.
+- **Shares are equal only if they're written alike,** so `Share(1, 2)` isn't `Share(2, 4)`, though they find the same values.

@@ -14,7 +14,8 @@ No answer was wrong, and no valid call panicked. The public claims say what the 
 - Thirteen types of item, among them optionals, lists, variants and `()`, and queries from several cores at once.
 - The times of twelve shapes, at budgets of 1 KB, 8 MB and 1 GB.
 
-### For the owner to decide
-- **Should the budget cover all of the memory?** It covers only the table, as the spec says. With a budget of 0, 5 million distinct Ints still added about 200 MB to the process, and 280 MB at the peak. Counting everything would mean refusing small budgets.
-- **Should a budget beyond the machine's memory be refused?** A million items with `Size.largest()` stop the program, which runs out of memory. That follows from the spec's smallest block size. A floor on the block size would break that rule.
-- **Should `Share(1, 2)` equal `Share(2, 4)`?** It doesn't, so a caller who keeps indexes by share may build one twice. Reducing the fraction would change the numerator and denominator that they read back.
+### Decided by the owner
+All three stay as the package behaves, and NOTES.md has them as rules.
+- **Should the budget cover all of the memory?** No. It covers only the table, as the spec says. With a budget of 0, 5 million distinct Ints still added about 200 MB to the process, and 280 MB at the peak. Counting everything would mean refusing small budgets.
+- **Should a budget beyond the machine's memory be refused?** No. A million items with `Size.largest()` stop the program, which runs out of memory. That follows from the spec's smallest block size. A floor on the block size would break that rule.
+- **Should `Share(1, 2)` equal `Share(2, 4)`?** No, so a caller who keeps indexes by share may build one twice. Reducing the fraction would change the numerator and denominator that they read back.

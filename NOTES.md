@@ -12,11 +12,17 @@ None.
 6. A value at or below that share is never reported, and each one that is comes once, with its true count.
 7. A range that isn't inside the sequence is refused, and is never trimmed to fit.
 8. At worst, the time that I wait for a mode follows the block size, whatever my range's length and values are.
+9. A ranking's leaders, their counts, their order and the total are what I'd get by tallying the range without the values that I left out, whatever the budget. Rule 2 also decides who gets the last place.
+10. A ranking's table never takes more than its own budget, and no smaller block size would fit.
+11. With a given block size and places, I wait about as long for a ranking of a long range as for a short one with the same ragged ends. At worst, the time follows that block size and the slots, and not the number of values left out or the sequence's budget.
+12. A ranking changes nothing about its sequence, the share indexes or other rankings. If I make none, it costs me no time or memory.
 
 ## Other rules
 - Items after the last whole block belong to no block, and have no entries in the table.
 - If the budget can't hold one entry, the block size is one more than the number of items, and every query scans its range.
 - An empty sequence has a block size of 1.
+- The three rules above hold for a ranking too, except that one with no value left to rank has a block size of 1 and a table of 0 bytes, whatever its budget.
+- A ranking with fewer than 1 place is refused, even if there's nothing to rank.
 
 ### Decided by the owner
 These were open questions, here or in REVIEWS.md.

@@ -1,5 +1,5 @@
-// A frozen sequence that finds the commonest value in any range, or all the values above a given
-// share of it, trading memory for speed.
+// A frozen sequence that finds the commonest value in any range, all the values above a given
+// share of it, or its leading few, trading memory for speed.
 //
 // Positions start at 0. A range is from..to, which includes from and leaves out to, as a slice
 // does.
@@ -13,6 +13,7 @@ import ./src/mode { find_mode, find_standouts }
 import ./src/numbering { are_in_order, first_position, is_id_of }
 import ./src/occurrences { Occurrences, index_items }
 import ./src/packed { Packed }
+import ./src/ranks { Ranks }
 import ./src/share as shares
 import ./src/shortlists { Shortlists }
 import ./src/tally { Tally }
@@ -31,6 +32,17 @@ pub data BadRange { from: Int, to: Int, size: Size }
 
 BadRange is Shown {
   fn text(self) -> Text { "{@from}..{@to} isn't a range within 0..{@size}" }
+}
+
+// A range's commonest values, commonest first, and how many of its items aren't left out, whether
+// or not their values got a place.
+pub data Standings<T> { leaders: List<Counted<T>>, total: Size }
+
+// A ranking was asked for with fewer than 1 place.
+pub data BadPlaces { places: Int }
+
+BadPlaces is Shown {
+  fn text(self) -> Text { "a ranking needs at least 1 place, not {@places}" }
 }
 
 // The words that the claims use. They're about the items as they were given, and nothing else.
@@ -200,6 +212,27 @@ pub fn ShareIndex.above(self, from: Int, to: Int) -> List<Counted<T>> fails BadR
   tallies = @candidates.above(@contents.occurrences, from, to)
   proof ids_count_values(@contents, from, to)
   tallies.map(tally => @contents.counted(tally))
+}
+
+// Finds the commonest few values in any range of the sequence that it was made from.
+pub type Ranking<T: Key + Copy + Owned> { contents: Frozen<Contents<T>>, ranks: Ranks }
+
+// Builds a ranking with this many places, of all the values but those in left_out. It uses the
+// sequence's items without copying them, and can outlive the sequence.
+pub fn Sequence.ranking(self, places: Int, left_out: [T]) -> Ranking<T> fails BadPlaces {
+  if places < 1 { fail BadPlaces { places } }
+  unwanted = Set.of(left_out)
+  is_ranked = @contents.values.map(value => not unwanted.has(value))
+  Ranking { contents: @contents, ranks: Ranks(is_ranked, places) }
+}
+
+// Returns a leader for each place, or all the values in from..to that aren't left out if they're
+// fewer. A tie goes to the value that appeared first in the whole sequence, even for the last
+// place.
+pub fn Ranking.standings(self, from: Int, to: Int) -> Standings<T> fails BadRange {
+  @contents.check_range(from, to)
+  (tallies, total) = @ranks.standings(@contents.occurrences, from, to)
+  Standings { leaders: tallies.map(tally => @contents.counted(tally)), total }
 }
 
 fn Contents.check_range(self, from: Int, to: Int) {

@@ -1,7 +1,7 @@
 // A slow, plain version of the package, written from the spec, and inputs to compare them on.
 
 import random
-import rangemode { Counted }
+import rangemode { Counted, Standings }
 
 // Every value in from..to, commonest first, and then in the order of the whole sequence.
 pub fn full_tally(items: [Int], from: Int, to: Int) -> List<Counted<Int>> {
@@ -23,6 +23,20 @@ pub fn tally_above(
 ) -> List<Counted<Int>> {
   full_tally(items, from, to)
     .filter(counted => counted.count * denominator > (to - from) * numerator)
+}
+
+pub fn tally_standings(
+  items: [Int],
+  from: Int,
+  to: Int,
+  places: Int,
+  left_out: [Int],
+) -> Standings<Int> {
+  ranked = full_tally(items, from, to).filter(counted => not left_out.has(counted.value))
+  Standings {
+    leaders: copy ranked[..min(places, ranked.size)],
+    total: items[from..to].count(item => not left_out.has(item)),
+  }
 }
 
 // Every list of this size whose items are in 0..value_count.

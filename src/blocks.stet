@@ -51,3 +51,29 @@ pub fn whole_blocks(from: Size, to: Size, block_size: Int) -> Span? {
   span = Span { first: from.ceil_div(block_size), end: to / block_size }
   if span.first < span.end { span } else { none }
 }
+
+// A table is a triangle, with a row for each end.
+pub fn entry_for(span: Span) -> Int {
+  require span.first < span.end
+
+  span_count(span.end - 1) + span.first
+}
+
+pub fn span_count(block_count: Size) -> Size {
+  claim result == spans_in(block_count)
+
+  block_count * (block_count + 1) / 2
+}
+
+pub spec fn spans_in(block_count: Int) -> Int {
+  opaque
+  block_count * (block_count + 1) / 2
+}
+
+// A table's rows don't overlap.
+pub proof fn rows_are_apart(row: Int, later: Int) {
+  about spans_in(row), spans_in(later)
+  claim if 0 <= row < later {
+    0 <= spans_in(row) and spans_in(row) + row + 1 <= spans_in(later)
+  }
+}

@@ -1,7 +1,7 @@
 // The table that has the commonest value of every span of whole blocks.
 
 import parallel
-import ./blocks { Span, smallest_block_size, table_bytes_for }
+import ./blocks { Span, entry_for, smallest_block_size, span_count, spans_in, table_bytes_for }
 import ./counts { is_winner }
 import ./grid { Grid }
 import ./groups { Groups, group_blocks }
@@ -119,17 +119,4 @@ pub spec fn Winners.is_finest_within(self, budget: Int, item_count: Int) -> Bool
     and every smaller in 1..@block_size {
       table_bytes_for(item_count, smaller, @entry_bytes()) > budget
     }
-}
-
-// The table is a triangle, with a row for each end.
-fn entry_for(span: Span) -> Int {
-  require span.first < span.end
-
-  span_count(span.end - 1) + span.first
-}
-
-fn span_count(block_count: Size) -> Size {
-  claim result == spans_in(block_count)
-
-  block_count * (block_count + 1) / 2
 }

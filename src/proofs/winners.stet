@@ -2,19 +2,6 @@
 
 part of winners
 
-spec fn spans_in(block_count: Int) -> Int {
-  opaque
-  block_count * (block_count + 1) / 2
-}
-
-// The table's rows don't overlap.
-proof fn rows_are_apart(row: Int, later: Int) {
-  about spans_in(row), spans_in(later)
-  claim if 0 <= row < later {
-    0 <= spans_in(row) and spans_in(row) + row + 1 <= spans_in(later)
-  }
-}
-
 // A group's part has the winners of the spans that end with block `row` and start at `from` or
 // later.
 spec fn has_row(part: [u8], width: Width, grid: Grid, group: Int, row: Int, from: Int) -> Bool {

@@ -1,0 +1,34 @@
+import random
+import ./occurrences { index_items }
+
+test "each span's entry has the leaders that a tally finds" {
+  var rng = random.new(1)
+  (values, occurrences) = index_items(List.filled_by(120, _ => rng.below(rng.below(30) + 1)))
+  is_ranked = List.filled_by(values.size, id => id % 3 != 0)
+  slots = each(1, 2, 7)
+  leaders = Leaders(occurrences, is_ranked, slots, each(7, 100, 100_000))
+  size = leaders.block_size
+  for end in 1..=120 / size {
+    for first in 0..end {
+      tallies = occurrences.scan_frequent(first * size, end * size, 1)
+      ids = tallies.map(tally => tally.id).filter(id => is_ranked[id]) + List<Size>.filled(slots, 0)
+      expect leaders.ids_for(Span { first, end }) == ids[..slots]
+    }
+  }
+}
+
+test "an entry has a slot for each leader, with as many bytes as the ids need" {
+  (_, few) = index_items(List.filled_by(1000, position => position % 256))
+  narrow = Leaders(few, List.filled(256, true), 3, 330)
+  expect narrow.block_size == 67 and narrow.byte_count() == 315
+
+  (_, many) = index_items(List.filled_by(1000, position => position % 257))
+  wide = Leaders(many, List.filled(257, true), 3, 330)
+  expect wide.block_size == 91 and wide.byte_count() == 330
+}
+
+test "with no slots there's no table, whatever the budget" {
+  (_, occurrences) = index_items([4, 5, 4])
+  leaders = Leaders(occurrences, [false, false], 0, each(0, 1000))
+  expect leaders.block_size == 1 and leaders.byte_count() == 0
+}

@@ -218,13 +218,22 @@ pub fn ShareIndex.above(self, from: Int, to: Int) -> List<Counted<T>> fails BadR
 pub type Ranking<T: Key + Copy + Owned> { contents: Frozen<Contents<T>>, ranks: Ranks }
 
 // Builds a ranking with this many places, of all the values but those in left_out. It uses the
-// sequence's items without copying them, and can outlive the sequence.
-pub fn Sequence.ranking(self, places: Int, left_out: [T]) -> Ranking<T> fails BadPlaces {
+// sequence's items without copying them, and can outlive the sequence. It has a table of its own,
+// which takes at most budget_bytes. No budget is too small, even 0.
+pub fn Sequence.ranking(self, places: Int, budget_bytes: Size, left_out: [T]) -> Ranking<T>
+    fails BadPlaces {
   if places < 1 { fail BadPlaces { places } }
   unwanted = Set.of(left_out)
   is_ranked = @contents.values.map(value => not unwanted.has(value))
-  Ranking { contents: @contents, ranks: Ranks(is_ranked, places) }
+  ranks = Ranks(@contents.occurrences, is_ranked, places, budget_bytes)
+  Ranking { contents: @contents, ranks }
 }
+
+// The number of items in one of the ranking's own blocks.
+pub fn Ranking.block_size(self) -> Int { @ranks.leaders.block_size }
+
+// How much of the ranking's budget its table takes.
+pub fn Ranking.table_bytes(self) -> Size { @ranks.leaders.byte_count() }
 
 // Returns a leader for each place, or all the values in from..to that aren't left out if they're
 // fewer. A tie goes to the value that appeared first in the whole sequence, even for the last

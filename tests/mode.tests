@@ -1,5 +1,5 @@
 import rangemode { BadRange, Counted, Sequence }
-import ./model { Shape, every_list, full_tally, shaped_items, some_ranges }
+import ./model { Shape, every_list, full_tally, shaped_items, some_ranges, spans_of_whole_blocks }
 
 test "the commonest value comes with its count" {
   chords = Sequence<Text>.new(["C", "G", "Am", "F", "G", "F", "F", "C"], each(0, 3, 10, 1000))
@@ -85,16 +85,6 @@ test "sequences that are long enough for shortlists match a tally" {
     tally = full_tally(items, from, to)
     for sequence in sequences { expect sequence.mode(from, to) == tally.first() }
   }
-}
-
-// Counts the spans one at a time.
-fn spans_of_whole_blocks(item_count: Int, block_size: Int) -> Int {
-  var spans = 0
-  for start in 0..item_count by block_size {
-    for _ in start + block_size..=item_count by block_size { spans += 1 }
-  }
-
-  spans
 }
 
 test "the block size is the smallest whose table fits" {

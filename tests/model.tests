@@ -39,6 +39,16 @@ pub fn tally_standings(
   }
 }
 
+// Counts the spans one at a time.
+pub fn spans_of_whole_blocks(item_count: Int, block_size: Int) -> Int {
+  var spans = 0
+  for start in 0..item_count by block_size {
+    for _ in start + block_size..=item_count by block_size { spans += 1 }
+  }
+
+  spans
+}
+
 // Every list of this size whose items are in 0..value_count.
 pub fn every_list(size: Size, value_count: Int) -> List<List<Int>> {
   List.filled_by(value_count.pow(size), number => {

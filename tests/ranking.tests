@@ -1,5 +1,7 @@
 import rangemode { BadPlaces, BadRange, Counted, Ranking, Sequence, Share, Standings }
-import ./model { Shape, every_list, shaped_items, some_ranges, tally_standings }
+import ./model {
+  Shape, every_list, shaped_items, some_ranges, spans_of_whole_blocks, tally_standings,
+}
 
 fn sequence_of(words: Str) -> Sequence<Text> {
   Sequence<Text>.new(words.words().map(word => Text(word)), 100)
@@ -13,7 +15,7 @@ fn summary<T: Shown>(standings: Standings<T>) -> Text {
 }
 
 test "the leaders come commonest first, with the total of all that aren't left out" {
-  ranking = short_log().ranking(2, ["ok"])
+  ranking = short_log().ranking(2, each(0..=156), ["ok"])
   expect summary(ranking.standings(0, 12)) == "net 3, disk 2 of 6"
   expect summary(ranking.standings(5, 9)) == "disk 1, net 1 of 3"
   expect summary(ranking.standings(3, 6)) == "net 2 of 2"
@@ -21,49 +23,60 @@ test "the leaders come commonest first, with the total of all that aren't left o
 
 test "a range that's empty or all left out has no leaders" {
   (from, to) = each((0, 2), (4, 4), (12, 12))
-  expect short_log().ranking(2, ["ok"]).standings(from, to)
+  expect short_log().ranking(2, each(0, 20, 156), ["ok"]).standings(from, to)
     == Standings<Text> { leaders: [], total: 0 }
 }
 
 test "a range that isn't inside the sequence is refused" {
   (from, to) = each((5, 4), (-1, 3), (0, 13), (13, 13), (Int.min_value(), Int.max_value()))
   left_out: List<Text> = each(["ok"], ["ok", "disk", "net", "auth"])
-  expect short_log().ranking(2, left_out).standings(from, to) fails BadRange { size: 12, .. }
+  expect short_log().ranking(2, 156, left_out).standings(from, to) fails BadRange { size: 12, .. }
 }
 
 test "fewer than 1 place is refused" {
   log = sequence_of(each("", "ok"))
-  expect log.ranking(each(0, -1, Int.min_value()), []) fails BadPlaces { .. }
+  expect log.ranking(each(0, -1, Int.min_value()), 156, []) fails BadPlaces { .. }
 }
 
 expect "{BadPlaces { places: 0 }}" == "a ranking needs at least 1 place, not 0"
 
 test "a ranking changes nothing about its sequence or its other indexes" {
   log = short_log()
-  (index, first) = (log.share_index(Share(1, 3)), log.ranking(1, ["net"]))
-  expect summary(log.ranking(2, ["ok"]).standings(0, 12)) == "net 3, disk 2 of 6"
+  (index, first) = (log.share_index(Share(1, 3)), log.ranking(1, 20, ["net"]))
+  expect summary(log.ranking(2, 156, ["ok"]).standings(0, 12)) == "net 3, disk 2 of 6"
   expect log.mode(0, 12) == Counted<Text> { value: "ok", count: 6 }
   expect index.above(0, 12) == [Counted<Text> { value: "ok", count: 6 }]
+  expect log.block_size() == 1 and log.table_bytes() == 78
   expect summary(first.standings(0, 12)) == "ok 6 of 9"
+}
+
+test "a ranking says what its budget bought" {
+  (budget, block_size, bytes) =
+    each((156, 1, 156), (155, 2, 42), (20, 3, 20), (19, 4, 12), (1, 13, 0))
+  ranking = short_log().ranking(2, budget, ["ok"])
+  expect ranking.block_size() == block_size and ranking.table_bytes() == bytes
 }
 
 test "places may be spare, and the list may repeat a value or name one that never occurs" {
   places = each(1_000_000_000, Int.max_value())
-  all = short_log().ranking(places, [])
+  all = short_log().ranking(places, 30, [])
+  expect all.block_size() == 4 and all.table_bytes() == 24
   expect summary(all.standings(0, 12)) == "ok 6, net 3, disk 2, auth 1 of 12"
 
-  errors = short_log().ranking(places, ["ok", "ok", "fan"])
+  errors = short_log().ranking(places, 30, ["ok", "ok", "fan"])
+  expect errors.block_size() == 3 and errors.table_bytes() == 30
   expect summary(errors.standings(0, 12)) == "net 3, disk 2, auth 1 of 6"
 }
 
 test "there may be no value left to rank" {
   log = sequence_of(each("ok ok disk ok net net ok disk auth ok net ok", ""))
-  ranking = log.ranking(2, ["ok", "disk", "net", "auth"])
+  ranking = log.ranking(2, each(0, 1000), ["ok", "disk", "net", "auth"])
+  expect ranking.block_size() == 1 and ranking.table_bytes() == 0
   expect ranking.standings(0, log.size()) == Standings<Text> { leaders: [], total: 0 }
 }
 
 test "a leader may lead no block, and a tie for the last place goes by the whole sequence" {
-  ranking = sequence_of("a a b b x c c d d x e e f f x").ranking(2, [])
+  ranking = sequence_of("a a b b x c c d d x e e f f x").ranking(2, each(0, 12, 1000), [])
   expect summary(ranking.standings(0, 15)) == "x 3, a 2 of 15"
   expect summary(ranking.standings(1, 15)) == "x 3, b 2 of 14"
   expect summary(ranking.standings(3, 14)) == "x 2, c 2 of 11"
@@ -71,22 +84,24 @@ test "a leader may lead no block, and a tie for the last place goes by the whole
 
 test "many values may be left out" {
   numbers = Sequence<Int>.new(List.filled_by(600, position => position % 300), 0)
-  ranking = numbers.ranking(3, List.filled_by(100, number => number))
+  ranking = numbers.ranking(3, 1000, List.filled_by(100, number => number))
+  expect ranking.block_size() == 34 and ranking.table_bytes() == 918
   expect summary(ranking.standings(50, 450)) == "100 2, 101 2, 102 2 of 250"
 }
 
-fn ranking_of(items: [Int], places: Int, left_out: [Int]) -> Ranking<Int> {
-  Sequence<Int>.new(items, 0).ranking(places, left_out)
+fn ranking_of(items: [Int], places: Int, budget: Size, left_out: [Int]) -> Ranking<Int> {
+  Sequence<Int>.new(items, 0).ranking(places, budget, left_out)
 }
 
-test "every range of every short sequence matches a tally" {
+test "every range of every short sequence matches a tally, at every block size" {
   places = each(1, 2, 3)
   left_out: List<Int> = each([], [0], [2, 1])
   for items in every_list(each(0..=5), 3) {
-    ranking = ranking_of(items, places, left_out)
+    rankings = [0, 1, 3, 15].map(entries => ranking_of(items, places, entries * places, left_out))
     for to in 0..=items.size {
       for from in 0..=to {
-        expect ranking.standings(from, to) == tally_standings(items, from, to, places, left_out)
+        tally = tally_standings(items, from, to, places, left_out)
+        for ranking in rankings { expect ranking.standings(from, to) == tally }
       }
     }
   }
@@ -96,9 +111,27 @@ test "longer sequences of each shape match a tally" {
   items = shaped_items(each(Shape.all), 700, each(2, 9, 60, 500), 9)
   places = each(1, 4, 100)
   left_out = [items[0], items[350], 3]
-  ranking = ranking_of(items, places, left_out)
+  rankings = [0, 200, 5000].map(budget => ranking_of(items, places, budget, left_out))
   for (from, to) in some_ranges(items.size, 30, 10) {
-    expect ranking.standings(from, to) == tally_standings(items, from, to, places, left_out)
+    tally = tally_standings(items, from, to, places, left_out)
+    for ranking in rankings { expect ranking.standings(from, to) == tally }
+  }
+}
+
+// A slot's bytes follow all the sequence's values, even those that are left out.
+test "the block size is the smallest whose table fits" {
+  (value_count, slot_bytes) = each((5, 1), (256, 1), (257, 2))
+  (places, left_count) = each((1, 0), (3, 2), (1000, 2))
+  entry_bytes = min(places, value_count - left_count) * slot_bytes
+  items = List.filled_by(300, position => position % value_count)
+  for entries in [1, 3, 55, 1000] {
+    for budget in [entries * entry_bytes - 1, entries * entry_bytes] {
+      ranking = ranking_of(items, places, budget, items[..left_count])
+      size = ranking.block_size()
+      expect ranking.table_bytes() == spans_of_whole_blocks(300, size) * entry_bytes
+      expect ranking.table_bytes() <= budget
+      expect spans_of_whole_blocks(300, size - 1) * entry_bytes > budget
+    }
   }
 }
 
@@ -108,11 +141,12 @@ type Places = Int where it >= 1
 test "a generated sequence matches a tally" (
   digits: List<Digit>,
   places: Places,
+  budget: Size,
   left_out_digits: List<Digit>,
   seed: u64,
 ) {
   (items, left_out) = (digits.map(digit => Int(digit)), left_out_digits.map(digit => Int(digit)))
-  ranking = ranking_of(items, places, left_out)
+  ranking = ranking_of(items, places, budget, left_out)
   for (from, to) in some_ranges(items.size, 10, seed) {
     expect ranking.standings(from, to) == tally_standings(items, from, to, places, left_out)
   }

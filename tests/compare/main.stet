@@ -3,7 +3,7 @@
 // number of sequences.
 
 import random
-import rangemode { Counted, Sequence, Share }
+import rangemode { Counted, Sequence, Share, Standings }
 
 // A sequence is a few stretches of these shapes, so that ranges also cross from one to another.
 type Shape = even | skewed | taking_turns | missing_turns | shuffled_turns | bursts | drifting
@@ -43,6 +43,14 @@ fn plain_tally(items: [Int], firsts: Map<Int, Int>) -> List<Counted<Int>> {
     .sorted_by(counted => (-counted.count, firsts[counted.value]))
 }
 
+fn plain_standings(tally: [Counted<Int>], places: Int, left_out: Set<Int>) -> Standings<Int> {
+  ranked = tally.filter(counted => not left_out.has(counted.value))
+  Standings {
+    leaders: copy ranked.first_items(places),
+    total: ranked.sum(counted => counted.count),
+  }
+}
+
 // Returns whether every answer about this seed's sequence was right.
 fn compare(seed: Int) -> Bool {
   var rng = random.new(seed), items = List<Int>(), firsts = Map<Int, Int>()
@@ -55,13 +63,21 @@ fn compare(seed: Int) -> Bool {
   sequence = Sequence<Int>.new(items, any_scale(edit rng, 2000).pow(2) - 1)
   share = Share(1, any_scale(edit rng, 3000))
   index = sequence.share_index(share)
+
+  // The list is drawn from the items, so the common values are the likeliest to be left out.
+  var picker = random.new(-1 - seed)
+  list = List.filled_by(any_scale(edit picker, 3000) - 1, _ => items[picker.below(items.size)])
+  (places, left_out) = (any_scale(edit picker, 1000), Set.of(list))
+  ranking = sequence.ranking(places, any_scale(edit picker, 2000).pow(2) - 1, list)
   for _ in 0..100 {
     length = any_scale(edit rng, items.size)
     from = if rng.chance(0.1) { items.size - length } else { rng.below(items.size - length + 1) }
     to = from + length
     tally = plain_tally(items[from..to], firsts)
     above = tally.filter(counted => counted.count * share.denominator > length)
-    if sequence.mode(from, to) != tally.first() or index.above(from, to) != above {
+    if sequence.mode(from, to) != tally.first()
+        or index.above(from, to) != above
+        or ranking.standings(from, to) != plain_standings(tally, places, left_out) {
       Log.line("wrong answer for {from}..{to} with seed {seed}")
       return false
     }

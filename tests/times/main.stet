@@ -3,7 +3,7 @@
 // matter.
 
 import random
-import rangemode { Sequence, Share }
+import rangemode { Ranking, Sequence, Share }
 
 const item_count = 5_000_000
 const budget = 100_000
@@ -55,12 +55,15 @@ fn check_scans(order: Order) {
   items = values + List.filled_by(value_count, nth => ordered[nth / 2])
   sequence = Sequence<Int>.new(items, 0)
   index = sequence.share_index(Share(0, 1))
+  ranking = sequence.ranking(10, 0, [])
   for length in [2000, 30_000, 120_000, 500_000] {
     (from, to) = (value_count, value_count + length)
     limit = best_time(() => plain_tally(items[from..to]).size) * 50
     mode_time = best_time(() => sequence.mode(from, to)?.count else 0)
     check_time("mode of {length} {order}", mode_time, limit)
     check_time("above of {length} {order}", best_time(() => index.above(from, to).size), limit)
+    standings_time = best_time(() => ranking.standings(from, to).total)
+    check_time("standings of {length} {order}", standings_time, limit)
   }
 }
 
@@ -106,8 +109,49 @@ fn check_long_ranges() {
   }
 }
 
+// Times the standings of some ranges that have this many whole blocks, and items in each end.
+fn time_standings(ranking: Ranking<Int>, block_count: Int, end_size: Int) -> Duration {
+  size = ranking.block_size()
+  best_time(() => {
+    var total = 0
+    for nth in 0..200 {
+      first = 1 + nth % 10
+      (from, to) = (first * size - end_size, (first + block_count) * size + end_size)
+      total += ranking.standings(from, to).total
+    }
+
+    total
+  })
+}
+
+// With the same ragged ends, a ranking should be about as quick for a long range as for one block.
+// The sequence has no table of its own to help.
+fn check_long_standings(shape: Shape, value_count: Int) {
+  ranking = Sequence<Int>.new(make_items(shape, value_count), 0).ranking(10, budget, [1])
+  for end_size in [2, 500] {
+    limit = time_standings(ranking, 1, end_size) * 5
+    for percent in [10, 85] {
+      time = time_standings(ranking, item_count / ranking.block_size() * percent / 100, end_size)
+      query = "standings of {percent}% of {value_count} values, {shape.name}, ends of {end_size}"
+      check_time(query, time, limit)
+    }
+  }
+}
+
+// Leaving out a million values should make a ranking no slower than leaving out none.
+fn check_long_list() {
+  sequence = Sequence<Int>.new(make_items(:even, 2_000_000), 0)
+  limit = time_standings(sequence.ranking(10, budget, []), 50, 2) * 5
+  ranking = sequence.ranking(10, budget, List.filled_by(1_000_000, value => value))
+  check_time("standings with a million values left out", time_standings(ranking, 50, 2), limit)
+}
+
 fn main() {
   check_long_ranges()
+  check_long_list()
+  for shape in Shape.all {
+    for value_count in [3, 700, item_count] { check_long_standings(shape, value_count) }
+  }
 
   var rng = random.new(1)
   for multiplier in [1, golden_ratio, 3 *% golden_ratio, ~golden_ratio, rng.next()] {

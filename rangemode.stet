@@ -8,11 +8,12 @@ pub module
 
 import ./src/blocks { table_bytes_for }
 import ./src/candidates { Candidates }
+import ./src/contest { Contest, all_can_lead }
 import ./src/counts { times_in }
 import ./src/mode { find_mode, find_standouts }
 import ./src/numbering { are_in_order, first_position, is_id_of }
 import ./src/occurrences { Occurrences, index_items }
-import ./src/packed { Packed }
+import ./src/packed { Packed, width_below }
 import ./src/ranks { Ranks }
 import ./src/share as shares
 import ./src/shortlists { Shortlists }
@@ -82,6 +83,36 @@ pub spec fn table_bytes_of<T: Equal + Exact>(items: [T], block_size: Int) -> Int
 
 pub spec fn is_above(count: Int, share: Share, length: Int) -> Bool {
   count * share.denominator > length * share.numerator
+}
+
+// How many items in from..to aren't left out.
+pub spec fn total_of<T: Equal + Exact>(items: [T], left_out: [T], from: Int, to: Int) -> Int {
+  if 0 <= from <= to <= items.size {
+    items[from..to].count(item => not left_out.has(item))
+  } else {
+    0
+  }
+}
+
+// How many different values there are before `end` that aren't left out.
+pub spec fn ranked_count<T: Equal + Exact>(items: [T], left_out: [T], end: Int) -> Int {
+  decreases end
+
+  if not 0 < end <= items.size { return 0 }
+  is_new = first_position(items, items[end - 1]) == end - 1
+  ranked_count(items, left_out, end - 1) + Int(is_new and not left_out.has(items[end - 1]))
+}
+
+// The bytes that a ranking's table takes, for a block size.
+pub spec fn ranking_bytes_of<T: Equal + Exact>(
+  items: [T],
+  places: Int,
+  left_out: [T],
+  block_size: Int,
+) -> Int {
+  slots = min(places, ranked_count(items, left_out, items.size))
+  slot_bytes = entry_bytes_for(distinct_count(items, items.size))
+  table_bytes_for(items.size, block_size, slots * slot_bytes)
 }
 
 pub type Sequence<T: Key + Copy + Owned> {
@@ -214,19 +245,59 @@ pub fn ShareIndex.above(self, from: Int, to: Int) -> List<Counted<T>> fails BadR
   tallies.map(tally => @contents.counted(tally))
 }
 
-// Finds the commonest few values in any range of the sequence that it was made from.
-pub type Ranking<T: Key + Copy + Owned> { contents: Frozen<Contents<T>>, ranks: Ranks }
+// Finds the commonest few values in any range of the sequence that it was made from. `places` and
+// `left_out` are only there for the claims, and are never stored.
+pub type Ranking<T: Key + Copy + Owned> {
+  contents: Frozen<Contents<T>>,
+  ranks: Ranks,
+  places: ProofOnly<Int>,
+  left_out: ProofOnly<List<T>>,
+}
+  claim @ranks.is_for(@contents.occurrences.ids)
+  claim are_flags_for(@ranks.is_ranked, @contents.values, @left_out)
+  claim @ranks.leaders.slots == min(@places, @ranks.is_ranked.count(is_in => is_in))
 
 // Builds a ranking with this many places, of all the values but those in left_out. It uses the
 // sequence's items without copying them, and can outlive the sequence. It has a table of its own,
 // which takes at most budget_bytes. No budget is too small, even 0.
 pub fn Sequence.ranking(self, places: Int, budget_bytes: Size, left_out: [T]) -> Ranking<T>
     fails BadPlaces {
+  spec items = @contents.items
+  claim succeeds == (places >= 1)
+  claim if succeeds {
+    result.contents.items == items and result.places == places and result.left_out == left_out
+  }
+
+  claim if succeeds { result.table_bytes() <= budget_bytes }
+
+  // The table has an entry for every span, and with smaller blocks it wouldn't fit.
+  claim if succeeds {
+    result.block_size() >= 1
+      and result.table_bytes() == ranking_bytes_of(items, places, left_out, result.block_size())
+  }
+
+  claim if succeeds {
+    every smaller in 1..result.block_size() {
+      ranking_bytes_of(items, places, left_out, smaller) > budget_bytes
+    }
+  }
+
   if places < 1 { fail BadPlaces { places } }
   unwanted = Set.of(left_out)
   is_ranked = @contents.values.map(value => not unwanted.has(value))
+  prove are_flags_for(is_ranked, @contents.values, left_out)
+  proof {
+    ids_count_distinct_values(items, @contents.values, @contents.occurrences.ids, items.size)
+    flags_count_ranked_values(
+      items, @contents.values, @contents.occurrences.ids, left_out, is_ranked, items.size,
+    )
+  }
+
+  prove width_below(@contents.occurrences.id_count())
+    == entry_bytes_for(distinct_count(items, items.size))
+  prove is_ranked.count(is_in => is_in) == ranked_count(items, left_out, items.size)
   ranks = Ranks(@contents.occurrences, is_ranked, places, budget_bytes)
-  Ranking { contents: @contents, ranks }
+  Ranking { contents: @contents, ranks, places: proof_only(places), left_out: proof_only(left_out) }
 }
 
 // The number of items in one of the ranking's own blocks.
@@ -239,8 +310,47 @@ pub fn Ranking.table_bytes(self) -> Size { @ranks.leaders.byte_count() }
 // fewer. A tie goes to the value that appeared first in the whole sequence, even for the last
 // place.
 pub fn Ranking.standings(self, from: Int, to: Int) -> Standings<T> fails BadRange {
+  spec items = @contents.items
+  claim succeeds == (0 <= from <= to <= items.size)
+  claim if succeeds { result.total == total_of(items, @left_out, from, to) }
+
+  // The leaders fit the places. None is left out, and each has its true count, which isn't 0.
+  claim if succeeds {
+    result.leaders.size <= @places and every leader in result.leaders {
+      not @left_out.has(leader.value)
+        and leader.count == tally_of(items, leader.value, from, to) >= 1
+    }
+  }
+
+  // They're in order, so none comes twice.
+  claim if succeeds {
+    every later in 0..result.leaders.size {
+      every earlier in 0..later {
+        outranks(items, result.leaders[earlier].value, result.leaders[later].value, from, to)
+      }
+    }
+  }
+
+  // Any other value of the range was left out, or else every place went to one that outranks it.
+  claim if succeeds {
+    every item in items {
+      tally_of(items, item, from, to) == 0
+        or @left_out.has(item)
+        or (any leader in result.leaders { leader.value == item })
+        or (result.leaders.size == @places
+          and every leader in result.leaders { outranks(items, leader.value, item, from, to) })
+    }
+  }
+
   @contents.check_range(from, to)
   (tallies, total) = @ranks.standings(@contents.occurrences, from, to)
+  proof {
+    contest = @ranks.contest(@contents.occurrences.ids)
+    ids_count_values(@contents, from, to)
+    flags_count_items(items, @contents.values, @left_out, contest, from, to)
+    if tallies.size == contest.slots < @places { all_can_lead(contest, tallies, from, to) }
+  }
+
   Standings { leaders: tallies.map(tally => @contents.counted(tally)), total }
 }
 

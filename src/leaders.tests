@@ -11,7 +11,7 @@ test "each span's entry has the leaders that a tally finds" {
   for end in 1..=120 / size {
     for first in 0..end {
       tallies = occurrences.scan_frequent(first * size, end * size, 1)
-      ids = tallies.map(tally => tally.id).filter(id => is_ranked[id]) + List<Size>.filled(slots, 0)
+      ids = tallies.map(tally => Int(tally.id)).filter(id => is_ranked[id]) + List.filled(slots, 0)
       expect leaders.ids_for(Span { first, end }) == ids[..slots]
     }
   }

@@ -5,15 +5,38 @@
 // and the items in the ends can get a place.
 
 import ./blocks { whole_blocks }
+import ./contest { Contest, leaders_extend, nothing_totals_zero }
+import ./counts { times_in }
 import ./leaders { Leaders }
 import ./occurrences { Occurrences }
+import ./packed { Packed, width_below }
 import ./podium { Podium }
-import ./tally { Tally }
+import ./tally { Tally, have_different_ids }
 
 pub type Ranks {
-  is_ranked: List<Bool>,  // For each id.
+  pub readonly is_ranked: List<Bool>,  // For each id.
   pub readonly leaders: Leaders,
   totals: List<Size>,  // How many ranked items come before each block, and before their end.
+}
+
+pub spec fn Ranks.contest(self, ids: Packed) -> Contest {
+  Contest { ids, is_ranked: @is_ranked, slots: @leaders.slots }
+}
+
+// The table and the totals are true of these ids.
+pub spec fn Ranks.is_for(self, ids: Packed) -> Bool {
+  @leaders.is_for(@contest(ids))
+    and if @leaders.slots == 0 {
+      every is_in in @is_ranked { not is_in }
+    } else {
+      are_totals(@totals, @contest(ids), @leaders.block_size)
+    }
+}
+
+spec fn are_totals(totals: [Size], contest: Contest, block_size: Int) -> Bool {
+  block_size >= 1
+    and totals.size == contest.ids.size / block_size + 1
+    and every block, total in totals { total == contest.total_before(block * block_size) }
 }
 
 pub fn Ranks.new(
@@ -23,17 +46,45 @@ pub fn Ranks.new(
   budget: Size,
 ) -> Ranks {
   require places >= 1
+  claim result.is_ranked == is_ranked and result.is_for(occurrences.ids)
+  claim result.leaders.slots == min(places, is_ranked.count(is_in => is_in))
+  claim result.leaders.is_finest_within(
+    budget,
+    occurrences.size(),
+    result.leaders.slots * width_below(occurrences.id_count()),
+  )
 
   slots = min(places, is_ranked.count(is_in => is_in))
   leaders = Leaders(occurrences, is_ranked, slots, budget)
-  totals = if slots == 0 { [] } else { block_totals(occurrences, is_ranked, leaders.block_size) }
+  contest: ProofOnly<Contest> = proof_only(Contest { ids: occurrences.ids, is_ranked, slots })
+  totals = if slots == 0 {
+    []
+  } else {
+    block_totals(occurrences, is_ranked, leaders.block_size, contest)
+  }
+
   Ranks { is_ranked, leaders, totals }
 }
 
-fn block_totals(occurrences: Occurrences, is_ranked: [Bool], block_size: Int) -> List<Size> {
+fn block_totals(
+  occurrences: Occurrences,
+  is_ranked: [Bool],
+  block_size: Int,
+  contest: ProofOnly<Contest>,
+) -> List<Size> {
+  proved require identical(contest.ids, occurrences.ids)
+    and contest.is_ranked == is_ranked
+    and block_size >= 1
+  claim are_totals(result, contest, block_size)
+
   var totals: List<Size> = [0], total = 0
   for block in 0..occurrences.size() / block_size {
-    occurrences.for_each(block * block_size, (block + 1) * block_size, (_, id) => {
+    invariant totals.size == block + 1 and total == contest.total_before(block * block_size)
+    invariant every done, before in totals { before == contest.total_before(done * block_size) }
+
+    occurrences.for_each(block * block_size, (block + 1) * block_size, (position, id) => {
+      invariant total == contest.total_before(position)
+
       total += Int(is_ranked[id])
     })
 
@@ -50,40 +101,88 @@ pub fn Ranks.standings(
   from: Size,
   to: Size,
 ) -> (List<Tally>, Size) {
+  spec ids = occurrences.ids
+  spec contest = @contest(ids)
   require from <= to <= occurrences.size()
+  claim if @is_for(ids) { contest.are_leaders(result.0, from, to) }
+  claim if @is_for(ids) {
+    result.1 == contest.total_before(to) - contest.total_before(from)
+  }
 
-  if @leaders.slots == 0 { return ([], 0) }
+  if @leaders.slots == 0 {
+    proof if @is_for(ids) { nothing_totals_zero(contest) }
+    return ([], 0)
+  }
 
   // With no whole block, the range is all one end.
-  var rivals = Set<Size>(), total = 0, left_end = to, right_start = to
+  var entry = List<Int>(), total = 0, left_end = to, right_start = to
   if whole_blocks(from, to, @leaders.block_size) is some(span) {
+    prove from <= span.first * @leaders.block_size < span.end * @leaders.block_size <= to
+    prove span.end <= ids.size / @leaders.block_size
     left_end = span.first * @leaders.block_size
     right_start = span.end * @leaders.block_size
     total = @totals[span.end] - @totals[span.first]
-    for id in @leaders.ids_for(span) {
-      if @is_ranked[id] { rivals.add(id) }
-    }
+    entry = @leaders.ids_for(span)
   }
 
+  prove if @is_for(ids) { contest.is_entry(entry, left_end, right_start) }
+  prove if @is_for(ids) {
+    total == contest.total_before(right_start) - contest.total_before(left_end)
+  }
+
+  var rivals = Set.of(entry.filter(id => @is_ranked[id]))
   total += @add_rivals(edit rivals, occurrences, from, left_end)
   total += @add_rivals(edit rivals, occurrences, right_start, to)
 
-  var tallies = rivals.map(id => Tally { id, count: 0 }), podium = Podium(@leaders.slots)
+  var tallies = rivals.keys().map(id => Tally { id, count: 0 })
+  spec keys = rivals.keys()
   occurrences.recount(edit tallies, from, to, 1)
-  for tally in tallies { podium.offer(tally) }
-  (podium.finish(), total)
+  prove every nth, tally in tallies { tally.id == keys[nth] }
+  prove have_different_ids(tallies)
+  prove every tally in tallies {
+    contest.has(tally.id) and tally.count == times_in(ids, tally.id, from, to)
+  }
+
+  prove every id: Size {
+    not rivals.has(id) or any tally in tallies { tally.id == id }
+  }
+
+  var podium = Podium(@leaders.slots)
+  for nth, tally in tallies {
+    invariant podium.slots == @leaders.slots and podium.offered == tallies[..nth]
+
+    podium.offer(tally)
+  }
+
+  best = podium.finish()
+  proof if @is_for(ids) {
+    leaders_extend(contest, entry, left_end, right_start, tallies, best, from, to)
+  }
+
+  (best, total)
 }
 
 // Adds the id of each ranked item in from..to, and returns the number of those items.
 fn Ranks.add_rivals(
   self,
-  edit rivals: Set<Size>,
+  edit rivals: Set<Int>,
   occurrences: Occurrences,
   from: Size,
   to: Size,
 ) -> Size {
+  spec contest = @contest(occurrences.ids)
+  claim result == contest.total_before(to) - contest.total_before(from)
+  claim every id: Int {
+    rivals.has(id) == ((old rivals).has(id) or contest.is_running(id, from, to))
+  }
+
   var total = 0
-  occurrences.for_each(from, to, (_, id) => {
+  occurrences.for_each(from, to, (position, id) => {
+    invariant total == contest.total_before(position) - contest.total_before(from)
+    invariant every each: Int {
+      rivals.has(each) == ((old rivals).has(each) or contest.is_running(each, from, position))
+    }
+
     if not @is_ranked[id] { return }
     rivals.add(id)
     total += 1

@@ -1,0 +1,177 @@
+// What the claims mean by the leaders of a range, and by a table's entry. None of it is ever built.
+
+import ./counts { times_in }
+import ./packed { Packed }
+import ./podium { are_best_of }
+import ./tally { Tally, are_best_first, have_different_ids }
+
+// A sequence, whether each of its ids can be a leader, and how many can at once.
+pub spec data Contest { ids: Packed, is_ranked: List<Bool>, slots: Size }
+
+pub spec fn Contest.has(self, id: Int) -> Bool { 0 <= id < @is_ranked.size and @is_ranked[id] }
+
+// How many ranked items come before a position.
+pub spec fn Contest.total_before(self, end: Int) -> Int {
+  decreases end
+
+  if end <= 0 { 0 } else { @total_before(end - 1) + Int(@has(@ids.at(end - 1))) }
+}
+
+pub spec fn Contest.beats(self, id: Int, other: Int, from: Int, to: Int) -> Bool {
+  times_in(@ids, id, from, to) >= times_in(@ids, other, from, to) + Int(id >= other)
+}
+
+// The id is ranked, and occurs in from..to.
+pub spec fn Contest.is_running(self, id: Int, from: Int, to: Int) -> Bool {
+  @has(id) and times_in(@ids, id, from, to) >= 1
+}
+
+// These are the true tallies of ranked ids, best first. Any other in from..to lost to them all, and
+// had no slot left.
+pub spec fn Contest.are_leaders(self, tallies: [Tally], from: Int, to: Int) -> Bool {
+  are_best_first(tallies)
+    and tallies.size <= @slots
+    and (every tally in tallies {
+      @has(tally.id) and tally.count == times_in(@ids, tally.id, from, to) >= 1
+    })
+    and every id: Size {
+      not @is_running(id, from, to)
+        or (any tally in tallies { tally.id == id })
+        or (tallies.size == @slots and every tally in tallies { @beats(tally.id, id, from, to) })
+    }
+}
+
+// The rivals are enough different ranked ids to fill the slots, and they all beat this one.
+pub spec fn Contest.shuts_out(self, rivals: [Int], id: Int, from: Int, to: Int) -> Bool {
+  rivals.size == @slots and every nth, rival in rivals {
+    @has(rival)
+      and @beats(rival, id, from, to)
+      and every earlier in 0..nth { rivals[earlier] != rival }
+  }
+}
+
+// No id that's missing from the entry can lead from..to.
+pub spec fn Contest.is_entry(self, entry: [Int], from: Int, to: Int) -> Bool {
+  opaque
+  every id: Size {
+    not @is_running(id, from, to) or entry.has(id) or @shuts_out(entry, id, from, to)
+  }
+}
+
+// An entry stays one wherever it's copied, and whatever is in its spare slots.
+pub proof fn entry_moves(contest: Contest, entry: [Int], moved: [Int], from: Int, to: Int) {
+  require contest.is_entry(entry, from, to), entry.size <= moved.size <= contest.slots
+  require every slot, id in entry { moved[slot] == id }
+  claim contest.is_entry(moved, from, to)
+}
+
+pub proof fn leaders_make_entry(
+  contest: Contest,
+  leaders: [Tally],
+  entry: [Int],
+  from: Int,
+  to: Int,
+) {
+  require contest.are_leaders(leaders, from, to), leaders.size <= entry.size <= contest.slots
+  require every slot, leader in leaders { entry[slot] == leader.id }
+  claim contest.is_entry(entry, from, to)
+}
+
+// To find a range's leaders, it's enough to try the entry of a part of it, and the ids that occur
+// outside that part.
+pub proof fn leaders_extend(
+  contest: Contest,
+  entry: [Int],
+  start: Int,
+  end: Int,
+  offered: [Tally],
+  best: [Tally],
+  from: Int,
+  to: Int,
+) {
+  spec ids = contest.ids
+
+  require from <= start <= end <= to, contest.is_entry(entry, start, end)
+  require are_best_of(best, offered, contest.slots)
+  require every tally in offered {
+    contest.has(tally.id) and tally.count == times_in(ids, tally.id, from, to)
+  }
+
+  require every id: Size {
+    if contest.has(id)
+        and (entry.has(id) or times_in(ids, id, from, to) > times_in(ids, id, start, end)) {
+      any tally in offered { tally.id == id }
+    }
+  }
+
+  claim contest.are_leaders(best, from, to)
+
+  prove every id: Size {
+    not contest.is_running(id, from, to)
+      or (any tally in best { tally.id == id })
+      or (best.size == contest.slots
+        and every tally in best { contest.beats(tally.id, id, from, to) })
+  } by {
+    if contest.is_running(id, from, to) and not any tally in offered { tally.id == id } {
+      prove contest.shuts_out(entry, id, start, end)
+      prove contest.shuts_out(entry, id, from, to)
+      stays_shut_out(contest, entry, id, offered, best, from, to)
+    }
+  }
+}
+
+// If an id is shut out by some that were offered, it is by the best of those that were offered.
+proof fn stays_shut_out(
+  contest: Contest,
+  rivals: [Int],
+  id: Size,
+  offered: [Tally],
+  best: [Tally],
+  from: Int,
+  to: Int,
+) {
+  require contest.is_running(id, from, to), contest.shuts_out(rivals, id, from, to)
+  require are_best_of(best, offered, contest.slots)
+  require every tally in offered { tally.count == times_in(contest.ids, tally.id, from, to) }
+  require every rival in rivals {
+    any tally in offered { tally.id == rival }
+  }
+
+  claim best.size == contest.slots and every tally in best { contest.beats(tally.id, id, from, to) }
+
+  best_ids = best.map(tally => Int(tally.id))
+  if every rival in rivals { best_ids.has(rival) } { pigeonhole(rivals, rival => rival, best_ids) }
+}
+
+pub proof fn nothing_totals_zero(contest: Contest) {
+  require every is_in in contest.is_ranked { not is_in }
+  claim every end: Size { contest.total_before(end) == 0 }
+}
+
+// Leaders that are as many as the ranked ids are all of those ids.
+pub proof fn all_can_lead(contest: Contest, leaders: [Tally], from: Int, to: Int) {
+  require contest.are_leaders(leaders, from, to)
+  require leaders.size == contest.is_ranked.count(is_in => is_in)
+  claim every id: Size {
+    not contest.has(id) or any leader in leaders { leader.id == id }
+  }
+
+  ranked = ranked_ids(contest.is_ranked, contest.is_ranked.size)
+  prove have_different_ids(leaders)
+  pigeonhole(leaders, leader => Int(leader.id), ranked)
+}
+
+// The ranked ids that are below `end`.
+spec fn ranked_ids(is_ranked: [Bool], end: Int) -> [Int] {
+  require 0 <= end <= is_ranked.size
+  decreases end
+  claim result.size == is_ranked[..end].count(is_in => is_in)
+  claim every id in 0..end { not is_ranked[id] or result.has(id) }
+
+  if end == 0 { return [] }
+  if is_ranked[end - 1] {
+    ranked_ids(is_ranked, end - 1) + [end - 1]
+  } else {
+    ranked_ids(is_ranked, end - 1)
+  }
+}

@@ -10,7 +10,10 @@ stet new "$folder/app" tool empty
 cd "$folder/app"
 stet add "$package" my/rangemode
 cat > src/main.stet <<'END'
-import my/rangemode { Counted, Sequence, Share, is_above, outranks, table_bytes_of, tally_of }
+import my/rangemode {
+  Counted, Sequence, Share, Standings, is_above, outranks, ranking_bytes_of, table_bytes_of, tally_of,
+  total_of,
+}
 
 data Chord { root: Text, is_minor: Bool }
 
@@ -44,9 +47,28 @@ fn block_size(song: [Chord], budget: Size) -> Int {
   Sequence<Chord>.new(song, budget).block_size()
 }
 
+fn top_three(song: [Chord], budget: Size, dull: [Chord]) -> Standings<Chord> {
+  claim succeeds
+  claim if succeeds { result.total == total_of(song, dull, 0, song.size) }
+  claim if succeeds {
+    result.leaders.size <= 3 and every leader in result.leaders {
+      not dull.has(leader.value) and leader.count == tally_of(song, leader.value, 0, song.size)
+    }
+  }
+
+  Sequence<Chord>.new(song, 0).ranking(3, budget, dull).standings(0, song.size)
+}
+
+fn ranking_block_size(song: [Chord], budget: Size, dull: [Chord]) -> Int {
+  claim if succeeds { ranking_bytes_of(song, 3, dull, result) <= budget }
+
+  Sequence<Chord>.new(song, 0).ranking(3, budget, dull).block_size()
+}
+
 fn main() {
   song = [Chord { root: "A", is_minor: true }]
   _ = (commonest(song, 10), frequent(song, Share(1, 4)), block_size(song, 10))
+  _ = (top_three(song, 10, []), ranking_block_size(song, 10, []))
 }
 END
 stet prove --thorough --fresh

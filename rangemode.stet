@@ -285,7 +285,6 @@ pub fn Sequence.ranking(self, places: Int, budget_bytes: Size, left_out: [T]) ->
   if places < 1 { fail BadPlaces { places } }
   unwanted = Set.of(left_out)
   is_ranked = @contents.values.map(value => not unwanted.has(value))
-  prove are_flags_for(is_ranked, @contents.values, left_out)
   proof {
     ids_count_distinct_values(items, @contents.values, @contents.occurrences.ids, items.size)
     flags_count_ranked_values(
@@ -295,7 +294,6 @@ pub fn Sequence.ranking(self, places: Int, budget_bytes: Size, left_out: [T]) ->
 
   prove width_below(@contents.occurrences.id_count())
     == entry_bytes_for(distinct_count(items, items.size))
-  prove is_ranked.count(is_in => is_in) == ranked_count(items, left_out, items.size)
   ranks = Ranks(@contents.occurrences, is_ranked, places, budget_bytes)
   Ranking { contents: @contents, ranks, places: proof_only(places), left_out: proof_only(left_out) }
 }

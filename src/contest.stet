@@ -113,7 +113,6 @@ pub proof fn leaders_extend(
         and every tally in best { contest.beats(tally.id, id, from, to) })
   } by {
     if contest.is_running(id, from, to) and not any tally in offered { tally.id == id } {
-      prove contest.shuts_out(entry, id, start, end)
       prove contest.shuts_out(entry, id, from, to)
       stays_shut_out(contest, entry, id, offered, best, from, to)
     }
@@ -143,11 +142,6 @@ proof fn stays_shut_out(
   if every rival in rivals { best_ids.has(rival) } { pigeonhole(rivals, rival => rival, best_ids) }
 }
 
-pub proof fn nothing_totals_zero(contest: Contest) {
-  require every is_in in contest.is_ranked { not is_in }
-  claim every end: Size { contest.total_before(end) == 0 }
-}
-
 // Leaders that are as many as the ranked ids are all of those ids.
 pub proof fn all_can_lead(contest: Contest, leaders: [Tally], from: Int, to: Int) {
   require contest.are_leaders(leaders, from, to)
@@ -157,7 +151,6 @@ pub proof fn all_can_lead(contest: Contest, leaders: [Tally], from: Int, to: Int
   }
 
   ranked = ranked_ids(contest.is_ranked, contest.is_ranked.size)
-  prove have_different_ids(leaders)
   pigeonhole(leaders, leader => Int(leader.id), ranked)
 }
 

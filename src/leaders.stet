@@ -85,7 +85,6 @@ fn fill_row(
   block_size: ProofOnly<Int>,
   contest: ProofOnly<Contest>,
 ) {
-  spec to = blocks.size * block_size
   proved require slots == contest.slots and id_count == contest.is_ranked.size and block_size >= 1
   proved require row.size == blocks.size * slots * width
   proved require every nth, block in blocks {
@@ -96,9 +95,9 @@ fn fill_row(
 
   var counts = List<Size>.filled(id_count, 0), leaders = List<Tally>()
   for first, block in reverse blocks {
-    invariant are_counts(counts, contest, first * block_size, to)
-    invariant contest.are_leaders(leaders, first * block_size, to)
-    invariant has_entries(row, width, contest, block_size, first, blocks.size)
+    // The counts and the leaders are those of the blocks that are done.
+    invariant are_counts(counts, contest, first * block_size, blocks.size * block_size)
+      and contest.are_leaders(leaders, first * block_size, blocks.size * block_size)
 
     leaders = add_block(
       edit counts,
@@ -163,7 +162,6 @@ fn add_block(
 
   // A leader whose count has changed is in the block, and has been offered.
   for nth, leader in leaders {
-    invariant podium.slots == slots
     invariant every offer in podium.offered {
       contest.has(offer.id)
         and offer.count == times_in(ids, offer.id, from, to)
@@ -171,22 +169,12 @@ fn add_block(
           or any done in 0..nth { leaders[done].id == offer.id })
     }
 
-    invariant every id: Size {
-      if contest.is_running(id, from, start) or any done in 0..nth { leaders[done].id == id } {
-        any offer in podium.offered { offer.id == id }
-      }
-    }
-
     if counts[leader.id] == leader.count { podium.offer(leader) }
   }
 
   spec (offered, entry) = (podium.offered, leaders.map(leader => Int(leader.id)))
   best = podium.finish()
-  proof {
-    leaders_make_entry(contest, leaders, entry, start, to)
-    leaders_extend(contest, entry, start, to, offered, best, from, to)
-  }
-
+  proof leaders_extend(contest, entry, start, to, offered, best, from, to)
   best
 }
 
@@ -212,14 +200,10 @@ pub fn Leaders.ids_for(self, span: Span) -> List<Int> {
     if @is_for(contest) and @slots >= 1 and span.end * @block_size <= contest.ids.size {
       contest.is_entry(result, span.first * @block_size, span.end * @block_size)
     }
-  } by {
-    unfold @is_for(contest)
   }
 
   start = entry_for(span) * @slots
-  entry = List.filled_by(@slots, slot => Int(@ids.get(start + slot)))
-  prove entry == entry_at(@ids.all_bytes(), @ids.width, @slots, spans_in(span.end - 1) + span.first)
-  entry
+  List.filled_by(@slots, slot => Int(@ids.get(start + slot)))
 }
 
 pub fn Leaders.byte_count(self) -> Size { @ids.byte_count() }

@@ -5,7 +5,7 @@
 // and the items in the ends can get a place.
 
 import ./blocks { whole_blocks }
-import ./contest { Contest, leaders_extend, nothing_totals_zero }
+import ./contest { Contest, leaders_extend }
 import ./counts { times_in }
 import ./leaders { Leaders }
 import ./occurrences { Occurrences }
@@ -80,7 +80,6 @@ fn block_totals(
   var totals: List<Size> = [0], total = 0
   for block in 0..occurrences.size() / block_size {
     invariant totals.size == block + 1 and total == contest.total_before(block * block_size)
-    invariant every done, before in totals { before == contest.total_before(done * block_size) }
 
     occurrences.for_each(block * block_size, (block + 1) * block_size, (position, id) => {
       invariant total == contest.total_before(position)
@@ -109,16 +108,12 @@ pub fn Ranks.standings(
     result.1 == contest.total_before(to) - contest.total_before(from)
   }
 
-  if @leaders.slots == 0 {
-    proof if @is_for(ids) { nothing_totals_zero(contest) }
-    return ([], 0)
-  }
+  if @leaders.slots == 0 { return ([], 0) }
 
   // With no whole block, the range is all one end.
   var entry = List<Int>(), total = 0, left_end = to, right_start = to
   if whole_blocks(from, to, @leaders.block_size) is some(span) {
     prove from <= span.first * @leaders.block_size < span.end * @leaders.block_size <= to
-    prove span.end <= ids.size / @leaders.block_size
     left_end = span.first * @leaders.block_size
     right_start = span.end * @leaders.block_size
     total = @totals[span.end] - @totals[span.first]

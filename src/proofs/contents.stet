@@ -73,7 +73,6 @@ proof fn flags_count_ranked_values<T: Equal + Exact>(
 
   ids_count_distinct_values(items, values, ids, end)
   if end > 0 {
-    ids_count_distinct_values(items, values, ids, end - 1)
     flags_count_ranked_values(items, values, ids, left_out, is_ranked, end - 1)
   }
 }

@@ -86,13 +86,6 @@ proof fn entry_is_stored(
     first * block_size,
     end * block_size,
   )
-  prove every later in first + 1..end {
-    contest.is_entry(entry_at(row, width, slots, later), later * block_size, end * block_size)
-  } by {
-    prove at + slots <= later * slots and later * slots + slots <= end * slots == row.size / width
-    (entry, kept) = (entry_at(before, width, slots, later), entry_at(row, width, slots, later))
-    entry_moves(contest, entry, kept, later * block_size, end * block_size)
-  }
 }
 
 proof fn rows_make_table(leaders: Leaders, bounds: [Int], contest: Contest) {
@@ -120,10 +113,7 @@ proof fn rows_make_table(leaders: Leaders, bounds: [Int], contest: Contest) {
     }
   } by {
     (row, start) = (bytes[bounds[end - 1]..bounds[end]], spans_in(end - 1))
-    unfold is_row(row, width, contest, block_size, end)
-    prove row.size >= end * slots * width
     same_numbers(row, bytes, width, start * slots, end * slots)
-    prove 0 <= first * slots and first * slots + slots <= end * slots
     (entry, moved) =
       (entry_at(row, width, slots, first), entry_at(bytes, width, slots, start + first))
     entry_moves(contest, entry, moved, first * block_size, end * block_size)

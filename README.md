@@ -1,5 +1,5 @@
 # rangemode
-A frozen sequence that finds the commonest value between any two positions, or every value above a given share. You give it a memory budget, and it turns that into speed. The items can be of any type that's a Map key and owns its data, such as numbers, Text (but not Str) and records of those.
+A frozen sequence that finds the commonest value between any two positions, every value above a given share, or the leading few. You give it a memory budget, and it turns that into speed. The items can be of any type that's a Map key and owns its data, such as numbers, Text (but not Str) and records of those.
 
 Add it with `stet add PATH_TO_THIS_FOLDER my/rangemode`, and then:
 
@@ -26,6 +26,9 @@ fn main() {
 | `Share(numerator, denominator)` | Makes an exact share from 0 to 1, or fails with `BadShare`. |
 | `sequence.share_index(share)` | Builds the separate index for that share. If that's all you need, give the sequence a budget of 0. |
 | `index.above(from, to)` | Returns every value that's strictly above the share of the range, with its count, commonest first. |
+| `sequence.ranking(places, budget_bytes, left_out)` | Builds a separate index, with its own table and budget, of all the values but those in the list. Fewer than 1 place fails with `BadPlaces`, and spare places cost nothing. |
+| `ranking.standings(from, to)` | Returns the range's `leaders` with their counts, commonest first, and the `total` of its items that aren't left out. |
+| `ranking.block_size()`, `ranking.table_bytes()` | Say what the ranking's budget bought. |
 
 Positions start at 0, and a range includes `from` but not `to`. One that's backward or outside the sequence fails with `BadRange`. Ties go to the value that appeared first in the whole sequence. demo/main.stet is a longer example.
 
@@ -37,7 +40,7 @@ Usually `mode` can rule out the ends without reading them: when a few values sta
 - **The budget covers the table alone.** An entry takes one byte for up to 256 distinct values, two for up to 65,536, and so on. The table grows to fill the budget until blocks are one item long, so don't give more than you can spare. A huge budget doesn't mean "no limit": a million items could take 500 GB, and the program stops if memory runs out.
 - **The items take memory beside that:** one copy of each distinct value and about 10 bytes more, and 3.5 to 6 bytes an item for a sequence of a few million. Building needs some more for a while.
 - **A share index** shares those items, and adds a few candidates for each of a set of overlapping windows. `above` counts fewer than 3 / share candidates, or scans a range that's shorter than 128 or 10 / share items. A share of 0, or of less than about 5 in a billion, always scans.
-- **`new` and `share_index` use several cores** if they're idle, and give the same answers on any number. A query uses one.
+- **`new`, `share_index` and `ranking` use several cores** if they're idle, and give the same answers on any number. A query uses one.
 
 These times are for 5 million items, a budget of 8 MB and ranges of every scale of length, on four cores. On one, building takes two to three times as long. To repeat them, run `stet build bench/load.stet -o tmp/load && tmp/load`.
 
@@ -49,16 +52,57 @@ These times are for 5 million items, a budget of 8 MB and ranges of every scale 
 
 Near ties are slower. At that size, `new` takes 0.3 s and `mode` 11 µs if the devices miss one turn in a hundred. The slowest case is evenly random items with hundreds of thousands of values or more, at about 1 s and 40 µs. `stet build bench/main.stet -o tmp/bench && tmp/bench 5000000 8000000` times those and other shapes.
 
+## Ranking a log's errors
+In a log that's nine tenths "ok", the mode is always "ok". A ranking leaves it out, and finds the ten commonest errors between any two points:
+
+```stet
+import my/rangemode { Sequence }
+
+fn main() {
+  lines: List<Text> = List.filled_by(5_000_000, position => {
+    if position % 10 == 0 { "e{position / 10 % 20_000}" } else { "ok" }
+  })
+
+  log = Sequence<Text>.new(lines, budget_bytes: 0)
+  errors = log.ranking(places: 10, budget_bytes: 8_000_000, left_out: ["ok"])
+  standings = errors.standings(1_000_005, 4_000_035)
+  Console.print("{standings.total} errors")  // 300003 errors
+  for leader in standings.leaders {
+    Console.print("{leader.value} {leader.count}")  // e1 16, e2 16, e3 16, e0 15, e4 15 and so on
+  }
+}
+```
+
+There's a leader for each place, or for each of the range's values that isn't left out if that's fewer. Items that are left out keep their positions. The list may be empty, repeat a value or name one that never occurs. A sequence can have any number of rankings, which share its items and can outlive it.
+
+- **Its budget covers its table alone.** Each span of whole blocks has an entry, with a slot for each place, or for each distinct value that isn't left out if that's fewer. A slot has as many bytes as an entry of the sequence's table. If no entry fits, queries scan. Here the blocks have 5,593 items, and the table takes 7,983,420 bytes.
+- **Beside that,** it keeps a byte for each distinct value and 8 for each block. For a while, building needs about 16 bytes for each value that's ranked in each block, and on each core 8 for each distinct value.
+- **A query** counts one entry's values and those in the ragged ends. So its time follows the ranking's block size and slots, and not the range's length, the list's, or the sequence's budget.
+
+These times are for rankings like that one, on four cores. On one, building takes up to four times as long. To repeat them, run `stet build bench/ranking.stet -o tmp/ranking && tmp/ranking errors_in_turn skewed_errors even all_distinct`.
+
+| 5 million items | `ranking` | A range of 100 | Of 20,000 | Of 4 million | Of 4 million, with a budget of 0 |
+|-|-|-|-|-|-|
+| The log above | 80 ms | 1 µs | 16 µs | 16 µs | 2.6 ms |
+| The same, with errors that come at random | 140 ms | 1 µs | 24 µs | 23 µs | 7.5 ms |
+| 20,000 evenly random values, and no "ok" | 1.1 s | 4 µs | 145 µs | 145 µs | 16 ms |
+| No value twice | 2.1 s | 9 µs | 180 µs | 180 µs | 250 ms |
+
+Building is slower with more entries, so with a larger budget or fewer places. The log takes 3 s at 1 GB, and the last row takes 8 s with one place.
+
 ## What's proved
-These hold for any items, budget, share and range. The claims are in rangemode.stet, and are about the items as you gave them.
+These hold for any items, budget, share, places, list and range. The claims are in rangemode.stet, and are about the items as you gave them.
 - `mode` gives the value and count of a full tally, and a tie goes to the value that appeared first in the whole sequence. It returns none only for an empty range.
 - `above` misses no value that's above the share, and reports no other. Each comes once, with its true count, in the order above.
 - The table has one entry for each span of whole blocks, and never takes more than the budget. An entry has the fewest bytes that the number of distinct values allows, and no smaller block size would fit.
-- `mode` and `above` refuse a range exactly when it's backward or outside the sequence.
+- `standings` gives the leaders, counts, order and total of a full tally without the values that are left out. No leader has a count of 0. A value of the range goes without a place only if all are taken by values that are commoner, or as common and appeared earlier.
+- A ranking's table has the entries and slots that are described above, and never takes more than its budget. No smaller block size would fit.
+- `ranking` is refused exactly when it's given fewer than 1 place.
+- `mode`, `above` and `standings` refuse a range exactly when it's backward or outside the sequence.
 - `size` and `get` give back the items.
 - `Share` accepts exactly the fractions from 0 to 1 that have a positive denominator.
 
-The proofs go through the code that runs, from the packed bytes up. That includes building the table and the indexes, and each way that a query rules values out without reading them. No answer is checked at run time.
+The proofs go through the code that runs, from the packed bytes up. That includes building the tables and the indexes, and each way that a query rules values out without reading them. No answer is checked at run time.
 
 Where the proofs stop:
 - They cover calls that return. They don't say that a call can't panic or run forever.
@@ -68,7 +112,7 @@ Where the proofs stop:
 ## What's only tested
 - **That calls return.** Indexes and arithmetic that aren't proved safe are checked at run time, so a slip there would panic, and not give a wrong answer. The tests go up to 5 million items, so only the proofs and tests of single parts cover the wider numbers and plainer code that longer sequences use.
 - **That the answers are the same on any number of cores.** test/cores.sh runs on one, two, three and all of the machine's, up to 16.
-- **That time follows the block size.** test/times.sh checks that `mode` is about as quick for a long range as for a short one with the same ends, and that a scan keeps up with a plain tally when values come in patterned orders.
+- **That time follows the block size.** test/times.sh checks that `mode` is about as quick for a long range as for a short one with the same ends, and that a scan keeps up with a plain tally when values come in patterned orders. It checks the same of `standings`, and that leaving out a million values doesn't slow it down.
 - **That a long range has few candidates,** for a share of a quarter. The other figures for time and memory were measured by hand.
 
-The answers are also compared with a plain tally, which checks the claims' wording and the optimized build. That's done on every range of every short sequence of three values, on longer and generated sequences, on 300 of mixed shapes with up to several hundred thousand items, and on some ranges of a million items. test/margins.sh plants values that are one occurrence above a share or ahead of a tie, in ranges of every scale up to a million items, and up to tens of thousands of them at once.
+The answers are also compared with a plain tally, which checks the claims' wording and the optimized build. That's done on every range of every short sequence of three values, on longer and generated sequences, on 300 of mixed shapes with up to several hundred thousand items, and on some ranges of a million items. For a ranking, test/ranking.sh checks the log above in place of those last. test/margins.sh plants values that are one occurrence above a share or ahead of a tie, in ranges of every scale up to a million items, and up to tens of thousands of them at once.

@@ -115,4 +115,4 @@ Where the proofs stop:
 - **That time follows the block size.** test/times.sh checks that `mode` is about as quick for a long range as for a short one with the same ends, and that a scan keeps up with a plain tally when values come in patterned orders. It checks the same of `standings`, and that leaving out a million values doesn't slow it down.
 - **That a long range has few candidates,** for a share of a quarter. The other figures for time and memory were measured by hand.
 
-The answers are also compared with a plain tally, which checks the claims' wording and the optimized build. That's done on every range of every short sequence of three values, on longer and generated sequences, on 300 of mixed shapes with up to several hundred thousand items, and on some ranges of a million items. For a ranking, test/ranking.sh checks the log above in place of those last. test/margins.sh plants values that are one occurrence above a share or ahead of a tie, in ranges of every scale up to a million items, and up to tens of thousands of them at once.
+The answers are also compared with a plain tally, which checks the claims' wording and the optimized build. That's done on every range of every short sequence of three values, on longer and generated sequences, on 300 of mixed shapes with up to several hundred thousand items, and, for `mode` and `above`, on some ranges of a million items. test/ranking.sh checks one answer for the log of 5 million. test/margins.sh plants values that are one occurrence above a share or ahead of a tie, in ranges of every scale up to a million items, and up to tens of thousands of them at once.

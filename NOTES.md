@@ -1,14 +1,14 @@
 # Notes
 
 ## Open questions about the spec
-None.
+- **What should a ranking do if more values are above a share than it has places?** Up to 19 can pass 5%, and the table of a ranking with ten places can't name them all. It gives them all, by rule 5, and takes longer. So rule 11 is read as being about the leaders, and rule 15 says how long a share takes. To keep to rule 11's time there too, it would have to refuse those calls, or keep a larger table.
 
 ## Rules that must always hold
 1. The value and the count that I'm given for a range are the ones that I'd get by tallying it.
 2. A tie goes to the value that appeared first in the whole sequence, even if another comes first in my range.
 3. The table never takes more bytes than my budget.
 4. The block size is the smallest whose table fits my budget.
-5. No value above the share that I declared is ever missed.
+5. No value above the share that I declared is ever missed, by a share index or by a ranking, however few its places are.
 6. A value at or below that share is never reported, and each one that is comes once, with its true count.
 7. A range that isn't inside the sequence is refused, and is never trimmed to fit.
 8. At worst, the time that I wait for a mode follows the block size, whatever my range's length and values are.
@@ -16,6 +16,9 @@ None.
 10. A ranking's table never takes more than its own budget, and no smaller block size would fit.
 11. With a given block size and places, I wait about as long for a ranking of a long range as for a short one with the same ragged ends. At worst, the time follows that block size and the slots, and not the number of values left out or the sequence's budget.
 12. A ranking changes nothing about its sequence, the share indexes or other rankings. If I make none, it costs me no time or memory.
+13. Each value that a ranking gives me for a share is strictly above that share of the range's total, isn't one that I left out, and comes once, with its true count, in the leaders' order. The comparison is exact, and the total is the one that comes with the leaders.
+14. A ranking's answer for a share is the same whatever its budget.
+15. I wait about as long for a share as for the leaders, if fewer values are above it than there are places, or the values without a place aren't above it even together. Otherwise the extra time follows the range's length or the sequence's number of distinct values, whichever is less.
 
 ## Other rules
 - Items after the last whole block belong to no block, and have no entries in the table.

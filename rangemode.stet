@@ -36,7 +36,7 @@ BadRange is Shown {
 }
 
 // A range's commonest values, commonest first, and how many of its items aren't left out, whether
-// or not their values got a place.
+// or not their values are among those.
 pub data Standings<T> { leaders: List<Counted<T>>, total: Size }
 
 // A ranking was asked for with fewer than 1 place.
@@ -349,6 +349,15 @@ pub fn Ranking.standings(self, from: Int, to: Int) -> Standings<T> fails BadRang
     if tallies.size == contest.slots < @places { all_can_lead(contest, tallies, from, to) }
   }
 
+  Standings { leaders: tallies.map(tally => @contents.counted(tally)), total }
+}
+
+// Returns every value that isn't left out and makes up more than the share of the total in
+// from..to, in the leaders' order. The places don't limit them, but it can be slower if they fill
+// every place.
+pub fn Ranking.above(self, from: Int, to: Int, share: Share) -> Standings<T> fails BadRange {
+  @contents.check_range(from, to)
+  (tallies, total) = @ranks.above(@contents.occurrences, from, to, share)
   Standings { leaders: tallies.map(tally => @contents.counted(tally)), total }
 }
 

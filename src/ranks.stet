@@ -11,6 +11,7 @@ import ./leaders { Leaders }
 import ./occurrences { Occurrences }
 import ./packed { Packed, width_below }
 import ./podium { Podium }
+import ./share { Share }
 import ./tally { Tally, have_different_ids }
 
 pub type Ranks {
@@ -155,6 +156,30 @@ pub fn Ranks.standings(
   }
 
   (best, total)
+}
+
+// Returns the tallies of all the ranked ids that are above a share of the ranked items in from..to,
+// best first, and the number of those items.
+pub fn Ranks.above(
+  self,
+  occurrences: Occurrences,
+  from: Size,
+  to: Size,
+  share: Share,
+) -> (List<Tally>, Size) {
+  require from <= to <= occurrences.size()
+
+  (leaders, total) = @standings(occurrences, from, to)
+  needed = share.lowest_count_above(total)
+
+  // An id without a place is no commoner than any leader, and has at most the items that they
+  // leave.
+  if leaders.any(leader => leader.count < needed)
+      or total - leaders.sum(leader => leader.count) < needed {
+    return (leaders.filter(leader => leader.count >= needed), total)
+  }
+
+  (occurrences.scan_frequent(from, to, needed).filter(tally => @is_ranked[tally.id]), total)
 }
 
 // Adds the id of each ranked item in from..to, and returns the number of those items.

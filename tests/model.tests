@@ -39,6 +39,24 @@ pub fn tally_standings(
   }
 }
 
+// The share is of the items that aren't left out.
+pub fn tally_above_total(
+  items: [Int],
+  from: Int,
+  to: Int,
+  numerator: Int,
+  denominator: Int,
+  left_out: [Int],
+) -> Standings<Int> {
+  total = items[from..to].count(item => not left_out.has(item))
+  leaders = full_tally(items, from, to).filter(counted => {
+    not left_out.has(counted.value)
+      and i128(counted.count) * i128(denominator) > i128(total) * i128(numerator)
+  })
+
+  Standings { leaders, total }
+}
+
 // Counts the spans one at a time.
 pub fn spans_of_whole_blocks(item_count: Int, block_size: Int) -> Int {
   var spans = 0

@@ -1,6 +1,7 @@
 import rangemode { BadPlaces, BadRange, Counted, Ranking, Sequence, Share, Standings }
 import ./model {
-  Shape, every_list, shaped_items, some_ranges, spans_of_whole_blocks, tally_standings,
+  Shape, every_list, shaped_items, some_ranges, spans_of_whole_blocks, tally_above_total,
+  tally_standings,
 }
 
 fn sequence_of(words: Str) -> Sequence<Text> {
@@ -149,5 +150,107 @@ test "a generated sequence matches a tally" (
   ranking = ranking_of(items, places, budget, left_out)
   for (from, to) in some_ranges(items.size, 10, seed) {
     expect ranking.standings(from, to) == tally_standings(items, from, to, places, left_out)
+  }
+}
+
+test "a share is of the total, and a value that's exactly at it isn't given" {
+  ranking = short_log().ranking(3, each(0, 30, 1000), ["ok"])
+  expect summary(ranking.above(0, 12, Share(1, 4))) == "net 3, disk 2 of 6"
+  expect summary(ranking.above(0, 12, Share(1, 3))) == "net 3 of 6"
+  expect ranking.above(0, 12, Share(1, 2)) == Standings<Text> { leaders: [], total: 6 }
+  expect summary(ranking.above(5, 9, Share(1, 4))) == "disk 1, net 1, auth 1 of 3"
+  expect ranking.above(5, 9, Share(1, 3)) == Standings<Text> { leaders: [], total: 3 }
+  expect summary(ranking.above(3, 6, Share(0, 1))) == "net 2 of 2"
+  expect summary(ranking.above(3, 6, Share(99, 100))) == "net 2 of 2"
+  expect ranking.above(3, 6, Share(1, 1)) == Standings<Text> { leaders: [], total: 2 }
+}
+
+test "a range that's empty or all left out has nothing above a share" {
+  (from, to) = each((0, 2), (4, 4))
+  expect short_log().ranking(3, each(0, 30, 1000), ["ok"]).above(from, to, Share(1, 4))
+    == Standings<Text> { leaders: [], total: 0 }
+}
+
+test "a share of a range that isn't inside the sequence is refused" {
+  (from, to) = each((5, 4), (-1, 3), (0, 13), (Int.min_value(), Int.max_value()))
+  ranking = short_log().ranking(3, each(0, 30, 1000), ["ok"])
+  expect ranking.above(from, to, Share(1, 4)) fails BadRange { size: 12, .. }
+}
+
+test "a share is exact, however large its numbers are" {
+  ranking = short_log().ranking(3, each(0, 30, 1000), ["ok"])
+  under_half = Share(4_611_686_018_427_387_903, 9_223_372_036_854_775_807)
+  over_half = Share(4_611_686_018_427_387_904, 9_223_372_036_854_775_807)
+  expect summary(ranking.above(0, 12, under_half)) == "net 3 of 6"
+  expect ranking.above(0, 12, over_half) == Standings<Text> { leaders: [], total: 6 }
+}
+
+test "with nothing left out, a ranking agrees with a share index" {
+  (log, share) = (short_log(), Share(1, 5))
+  above = log.ranking(3, 30, []).above(0, 12, share)
+  expect summary(above) == "ok 6, net 3 of 12"
+  expect above.leaders == log.share_index(share).above(0, 12)
+}
+
+test "with every value left out, none is above a share" {
+  ranking = short_log().ranking(3, 30, ["ok", "disk", "net", "auth"])
+  expect ranking.above(0, 12, Share(each(0, 1), 5)) == Standings<Text> { leaders: [], total: 0 }
+}
+
+test "a value above the share is given even if it has no place" {
+  ranking = short_log().ranking(each(1, 2), each(0, 30, 1000), ["ok"])
+  expect summary(ranking.above(0, 12, Share(1, 4))) == "net 3, disk 2 of 6"
+  expect summary(ranking.above(0, 12, Share(0, 1))) == "net 3, disk 2, auth 1 of 6"
+  expect summary(ranking.above(5, 9, Share(1, 4))) == "disk 1, net 1, auth 1 of 3"
+  expect summary(ranking.above(2, 5, Share(1, 4))) == "disk 1, net 1 of 2"
+}
+
+test "shares of every range of every short sequence match a tally" {
+  (numerator, denominator) = each((0, 1), (1, 4), (1, 3), (1, 2))
+  share = Share(numerator, denominator)
+  left_out: List<Int> = each([], [0])
+  for items in every_list(each(0..=5), 3) {
+    rankings = [(1, 0), (1, 3), (2, 30), (3, 3)].map(
+      ((places, budget)) => ranking_of(items, places, budget, left_out)
+    )
+    for to in 0..=items.size {
+      for from in 0..=to {
+        tally = tally_above_total(items, from, to, numerator, denominator, left_out)
+        for ranking in rankings { expect ranking.above(from, to, share) == tally }
+      }
+    }
+  }
+}
+
+test "shares of longer sequences of each shape match a tally" {
+  items = shaped_items(each(Shape.all), 700, each(2, 14, 60, 500), 11)
+  places = each(1, 10)
+  left_out = [items[0], items[350], 3]
+  rankings = [0, 200, 5000].map(budget => ranking_of(items, places, budget, left_out))
+  for (from, to) in some_ranges(items.size, 15, 12) {
+    for percent in [0, 1, 5, 30] {
+      tally = tally_above_total(items, from, to, percent, 100, left_out)
+      for ranking in rankings { expect ranking.above(from, to, Share(percent, 100)) == tally }
+    }
+  }
+}
+
+type Numerator = Int where it >= 0
+type Denominator = Int where it >= 1
+
+test "a generated share of a generated sequence matches a tally" (
+  digits: List<Digit>,
+  places: Places,
+  budget: Size,
+  left_out_digits: List<Digit>,
+  fraction: (Numerator, Denominator),
+  seed: u64,
+) {
+  (items, left_out) = (digits.map(digit => Int(digit)), left_out_digits.map(digit => Int(digit)))
+  (numerator, denominator) = (min(fraction.0, fraction.1), max(fraction.0, fraction.1))
+  ranking = ranking_of(items, places, budget, left_out)
+  for (from, to) in some_ranges(items.size, 10, seed) {
+    expect ranking.above(from, to, Share(numerator, denominator))
+      == tally_above_total(items, from, to, numerator, denominator, left_out)
   }
 }

@@ -1,21 +1,33 @@
-// Times a ranking of 5 million items that has 10 places, 8 MB and "ok" left out, and prints its
-// answer for one range. Arguments pick logs by their names, and the default is `errors_in_turn`.
+// Times a ranking of 5 million items that has 10 places, 8 MB and "ok" left out, and prints a few
+// of its answers. Arguments pick logs by their names, and the default is `errors_in_turn`.
 
 import random
-import rangemode { Sequence }
+import rangemode { Ranking, Sequence, Share, Standings }
 
 const item_count = 5_000_000
 const budget_bytes = 8_000_000
 const range_count = 2000
 
-// The first two are nine tenths "ok", with 20,000 errors. The others have no "ok" at all.
-type Shape = errors_in_turn | skewed_errors | even | taking_turns | all_distinct
+// The first four are nine tenths "ok", with about 20,000 errors. In `many_alerts`, more of those
+// are above 5% than there are places. The others have no "ok" at all.
+type Shape =
+  | errors_in_turn
+  | skewed_errors
+  | failing_disk
+  | many_alerts
+  | even
+  | taking_turns
+  | all_distinct
 
 fn make_log(shape: Shape) -> List<Text> {
   var rng = random.new(1)
   List.filled_by(item_count, position => match shape {
-    :errors_in_turn => if position % 10 == 0 { "e{position / 10 % 20_000}" } else { "ok" }
     :skewed_errors => if rng.chance(0.1) { "e{rng.below(rng.below(20_000) + 1)}" } else { "ok" }
+    :failing_disk if position % 100 == 0 => "disk"
+    :many_alerts if position % 10 == 0 and rng.chance(0.9) => "e{rng.below(15)}"
+    :errors_in_turn | :failing_disk | :many_alerts => {
+      if position % 10 == 0 { "e{position / 10 % 20_000}" } else { "ok" }
+    }
     :even => "e{rng.below(20_000)}"
     :taking_turns => "e{position % 20_000}"
     :all_distinct => "e{position}"
@@ -36,26 +48,44 @@ fn time_queries<E>(length: Size, count: Size, query: fn(Int, Int) -> Int fails E
   (Clock.monotonic() - start) / count
 }
 
+fn summary(standings: Standings<Text>) -> Text {
+  leaders = standings.leaders.map(leader => "{leader.value} {leader.count}")
+  "{if leaders.is_empty() { "none" } else { leaders.join(", ") }} of {standings.total}"
+}
+
+// Times a query of a ranking at three lengths, and then of one that has no table.
+fn report_times<E>(
+  errors: Ranking<Text>,
+  unindexed: Ranking<Text>,
+  query: fn(Ranking<Text>, Int, Int) -> Standings<Text> fails E,
+) -> Text fails E {
+  times = [100, 20_000, 4_000_000].map(length => {
+    time = time_queries(length, range_count, (from, to) => query(errors, from, to).total)
+    "{length} items {time}"
+  })
+
+  scan_time = time_queries(4_000_000, 10, (from, to) => query(unindexed, from, to).total)
+  "{times.join(", ")}, with no table {scan_time}"
+}
+
 fn measure(shape: Shape) {
   log = Sequence<Text>.new(make_log(shape), 0)
   start = Clock.monotonic()
   errors = log.ranking(10, budget_bytes, ["ok"])
   build_time = Clock.monotonic() - start
-  times = [100, 20_000, 4_000_000].map(length => {
-    time = time_queries(length, range_count, (from, to) => errors.standings(from, to).total)
-    "{length} items {time}"
-  })
-
   unindexed = log.ranking(10, 0, ["ok"])
-  scan_time = time_queries(4_000_000, 10, (from, to) => unindexed.standings(from, to).total)
-  Console.print(
-    "{shape.name}: building {build_time}, {times.join(", ")}, with no table {scan_time}"
-  )
+  times = report_times(errors, unindexed, (ranking, from, to) => ranking.standings(from, to))
+  Console.print("{shape.name}: building {build_time}, {times}")
+  (twentieth, tenth) = (Share(1, 20), Share(1, 10))
+  share_times =
+    report_times(errors, unindexed, (ranking, from, to) => ranking.above(from, to, twentieth))
+  Console.print("  above 5%: {share_times}")
 
-  standings = errors.standings(1_000_005, 4_000_035)
-  leaders = standings.leaders.map(leader => "{leader.value} {leader.count}")
   Console.print("  blocks of {errors.block_size()} in {errors.table_bytes()} bytes")
-  Console.print("  {leaders.join(", ")} of {standings.total}")
+  Console.print("  {summary(errors.standings(1_000_005, 4_000_035))}")
+  Console.print("  5%: {summary(errors.above(1_000_005, 4_000_035, twentieth))}")
+  Console.print("  10%: {summary(errors.above(1_000_005, 4_000_035, tenth))}")
+  Console.print("  10%, from a million: {summary(errors.above(1_000_000, 4_000_001, tenth))}")
 }
 
 fn main() -> u8 {

@@ -51,6 +51,15 @@ fn plain_standings(tally: [Counted<Int>], places: Int, left_out: Set<Int>) -> St
   }
 }
 
+fn plain_above_total(tally: [Counted<Int>], share: Share, left_out: Set<Int>) -> Standings<Int> {
+  ranked = tally.filter(counted => not left_out.has(counted.value))
+  total = ranked.sum(counted => counted.count)
+  Standings {
+    leaders: ranked.filter(counted => counted.count * share.denominator > total * share.numerator),
+    total,
+  }
+}
+
 // Returns whether every answer about this seed's sequence was right.
 fn compare(seed: Int) -> Bool {
   var rng = random.new(seed), items = List<Int>(), firsts = Map<Int, Int>()
@@ -75,9 +84,11 @@ fn compare(seed: Int) -> Bool {
     to = from + length
     tally = plain_tally(items[from..to], firsts)
     above = tally.filter(counted => counted.count * share.denominator > length)
+    alert_share = Share(picker.below(4), 2 + any_scale(edit picker, 10_000))
     if sequence.mode(from, to) != tally.first()
         or index.above(from, to) != above
-        or ranking.standings(from, to) != plain_standings(tally, places, left_out) {
+        or ranking.standings(from, to) != plain_standings(tally, places, left_out)
+        or ranking.above(from, to, alert_share) != plain_above_total(tally, alert_share, left_out) {
       Log.line("wrong answer for {from}..{to} with seed {seed}")
       return false
     }

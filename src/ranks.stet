@@ -12,7 +12,7 @@ import ./occurrences { Occurrences }
 import ./packed { Packed, width_below }
 import ./podium { Podium }
 import ./share { Share }
-import ./tally { Tally, have_different_ids }
+import ./tally { Tally, have_different_ids, sort_best_first }
 
 pub type Ranks {
   pub readonly is_ranked: List<Bool>,  // For each id.
@@ -172,14 +172,41 @@ pub fn Ranks.above(
   (leaders, total) = @standings(occurrences, from, to)
   needed = share.lowest_count_above(total)
 
-  // An id without a place is no commoner than any leader, and has at most the items that they
-  // leave.
+  // An id without a place is no commoner than any leader, and has at most the remaining items.
   if leaders.any(leader => leader.count < needed)
       or total - leaders.sum(leader => leader.count) < needed {
     return (leaders.filter(leader => leader.count >= needed), total)
   }
 
-  (occurrences.scan_frequent(from, to, needed).filter(tally => @is_ranked[tally.id]), total)
+  // The table can't name the others, so they're sought among the ids or the items, whichever are
+  // fewer.
+  tallies = if occurrences.id_count() < to - from {
+    @count_frequent(occurrences, from, to, needed)
+  } else {
+    occurrences.scan_frequent(from, to, needed).filter(tally => @is_ranked[tally.id])
+  }
+
+  (tallies, total)
+}
+
+// Tallies the ranked ids that occur at least `needed` times in from..to, best first, by trying
+// every id.
+fn Ranks.count_frequent(
+  self,
+  occurrences: Occurrences,
+  from: Size,
+  to: Size,
+  needed: Int,
+) -> List<Tally> {
+  var tallies = List<Tally>()
+  for id, is_in in @is_ranked {
+    if is_in and occurrences.total(id) >= needed { tallies.push(Tally { id, count: 0 }) }
+  }
+
+  occurrences.recount(edit tallies, from, to, needed)
+  tallies.retain(tally => tally.count >= needed)
+  sort_best_first(edit tallies)
+  tallies
 }
 
 // Adds the id of each ranked item in from..to, and returns the number of those items.

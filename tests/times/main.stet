@@ -109,18 +109,28 @@ fn check_long_ranges() {
   }
 }
 
-// Times the standings of some ranges that have this many whole blocks, and items in each end.
-fn time_standings(ranking: Ranking<Int>, block_count: Int, end_size: Int) -> Duration {
-  size = ranking.block_size()
+// Times a query of some ranges that have this many whole blocks of a size, and items in each end.
+fn time_ranges<E>(
+  size: Int,
+  block_count: Int,
+  end_size: Int,
+  query: fn(Int, Int) -> Int fails E,
+) -> Duration fails E {
   best_time(() => {
     var total = 0
     for nth in 0..200 {
       first = 1 + nth % 10
       (from, to) = (first * size - end_size, (first + block_count) * size + end_size)
-      total += ranking.standings(from, to).total
+      total += query(from, to)
     }
 
     total
+  })
+}
+
+fn time_standings(ranking: Ranking<Int>, block_count: Int, end_size: Int) -> Duration {
+  time_ranges(ranking.block_size(), block_count, end_size, (from, to) => {
+    ranking.standings(from, to).total
   })
 }
 
@@ -146,9 +156,52 @@ fn check_long_list() {
   check_time("standings with a million values left out", time_standings(ranking, 50, 2), limit)
 }
 
+// Ranks a log that's nine tenths 0, which is left out. Each common error makes up so many in a
+// thousand of the errors, and the rest are drawn from 20,000 rare ones.
+fn rank_errors(common_count: Int, per_thousand: Int) -> Ranking<Int> {
+  var rng = random.new(1)
+  items = List.filled_by(item_count, position => {
+    if position % 10 != 0 { return 0 }
+    common = rng.below(1000) / per_thousand
+    1 + if common < common_count { common } else { common_count + rng.below(20_000) }
+  })
+
+  Sequence<Int>.new(items, 0).ranking(10, budget, [0])
+}
+
+fn time_alerts(ranking: Ranking<Int>, block_count: Int, end_size: Int) -> Duration {
+  share = Share(5, 100)
+  time_ranges(ranking.block_size(), block_count, end_size, (from, to) => {
+    ranking.above(from, to, share).total
+  })
+}
+
+// A share should be about as quick as the leaders when they settle it. In the last log they're
+// all above it, and the other errors are too few to be.
+fn check_alerts() {
+  for (common_count, per_thousand) in [(0, 60), (2, 60), (9, 60), (10, 97)] {
+    ranking = rank_errors(common_count, per_thousand)
+    for block_count in [1, 80] {
+      limit = time_standings(ranking, block_count, 500) * 3
+      query = "alerts of {block_count} blocks, {common_count} common errors"
+      check_time(query, time_alerts(ranking, block_count, 500), limit)
+    }
+  }
+}
+
+// With more errors above the share than places, a long range should still be about as quick as one
+// block.
+fn check_many_alerts() {
+  ranking = rank_errors(15, 60)
+  limit = time_alerts(ranking, 1, 500) * 5
+  check_time("more alerts than places", time_alerts(ranking, 80, 500), limit)
+}
+
 fn main() {
   check_long_ranges()
   check_long_list()
+  check_alerts()
+  check_many_alerts()
   for shape in Shape.all {
     for value_count in [3, 700, item_count] { check_long_standings(shape, value_count) }
   }

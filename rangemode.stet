@@ -356,8 +356,46 @@ pub fn Ranking.standings(self, from: Int, to: Int) -> Standings<T> fails BadRang
 // from..to, in the leaders' order. The places don't limit them, but it can be slower if they fill
 // every place.
 pub fn Ranking.above(self, from: Int, to: Int, share: Share) -> Standings<T> fails BadRange {
+  spec items = @contents.items
+  claim succeeds == (0 <= from <= to <= items.size)
+  claim if succeeds { result.total == total_of(items, @left_out, from, to) }
+
+  // No value above the share is missed, whatever the places are.
+  claim if succeeds {
+    every item in items {
+      if not @left_out.has(item)
+          and is_above(tally_of(items, item, from, to), share, result.total) {
+        any leader in result.leaders { leader.value == item }
+      }
+    }
+  }
+
+  // No other value is reported, and each count is true.
+  claim if succeeds {
+    every leader in result.leaders {
+      not @left_out.has(leader.value)
+        and leader.count == tally_of(items, leader.value, from, to)
+        and is_above(leader.count, share, result.total)
+    }
+  }
+
+  // They're in order, so none comes twice.
+  claim if succeeds {
+    every later in 0..result.leaders.size {
+      every earlier in 0..later {
+        outranks(items, result.leaders[earlier].value, result.leaders[later].value, from, to)
+      }
+    }
+  }
+
   @contents.check_range(from, to)
   (tallies, total) = @ranks.above(@contents.occurrences, from, to, share)
+  proof {
+    contest = @ranks.contest(@contents.occurrences.ids)
+    ids_count_values(@contents, from, to)
+    flags_count_items(items, @contents.values, @left_out, contest, from, to)
+  }
+
   Standings { leaders: tallies.map(tally => @contents.counted(tally)), total }
 }
 

@@ -59,6 +59,19 @@ fn top_three(song: [Chord], budget: Size, dull: [Chord]) -> Standings<Chord> {
   Sequence<Chord>.new(song, 0).ranking(3, budget, dull).standings(0, song.size)
 }
 
+fn frequent_apart_from(song: [Chord], dull: [Chord], share: Share) -> Standings<Chord> {
+  spec total = total_of(song, dull, 0, song.size)
+  claim succeeds
+  claim if succeeds {
+    every chord in song {
+      (any leader in result.leaders { leader.value == chord })
+        == (not dull.has(chord) and is_above(tally_of(song, chord, 0, song.size), share, total))
+    }
+  }
+
+  Sequence<Chord>.new(song, 0).ranking(1, 10, dull).above(0, song.size, share)
+}
+
 fn ranking_block_size(song: [Chord], budget: Size, dull: [Chord]) -> Int {
   claim if succeeds { ranking_bytes_of(song, 3, dull, result) <= budget }
 
@@ -69,6 +82,7 @@ fn main() {
   song = [Chord { root: "A", is_minor: true }]
   _ = (commonest(song, 10), frequent(song, Share(1, 4)), block_size(song, 10))
   _ = (top_three(song, 10, []), ranking_block_size(song, 10, []))
+  _ = frequent_apart_from(song, [], Share(1, 4))
 }
 END
 stet prove --thorough --fresh

@@ -41,6 +41,19 @@ pub spec fn Contest.are_leaders(self, tallies: [Tally], from: Int, to: Int) -> B
     }
 }
 
+// These are the true tallies of all the ranked ids that occur at least `needed` times, best first.
+pub spec fn Contest.are_frequent(self, tallies: [Tally], from: Int, to: Int, needed: Int) -> Bool {
+  are_best_first(tallies)
+    and (every tally in tallies {
+      @has(tally.id) and tally.count == times_in(@ids, tally.id, from, to) >= needed
+    })
+    and every id: Size {
+      not @has(id)
+        or times_in(@ids, id, from, to) < needed
+        or any tally in tallies { tally.id == id }
+    }
+}
+
 // The rivals are enough different ranked ids to fill the slots, and they all beat this one.
 pub spec fn Contest.shuts_out(self, rivals: [Int], id: Int, from: Int, to: Int) -> Bool {
   rivals.size == @slots and every nth, rival in rivals {
@@ -167,4 +180,62 @@ spec fn ranked_ids(is_ranked: [Bool], end: Int) -> [Int] {
   } else {
     ranked_ids(is_ranked, end - 1)
   }
+}
+
+// A ranked id that isn't a leader has at most the ranked items that no leader has.
+pub proof fn others_have_the_rest(contest: Contest, leaders: [Tally], from: Int, to: Int) {
+  spec total = contest.total_before(to) - contest.total_before(from)
+
+  require 0 <= from <= to, contest.are_leaders(leaders, from, to)
+
+  claim every id: Size {
+    not contest.has(id)
+      or (any leader in leaders { leader.id == id })
+      or times_in(contest.ids, id, from, to) <= total - leaders.sum(leader => leader.count)
+  } by {
+    if contest.has(id) and not any leader in leaders { leader.id == id } {
+      counts_fit_total(contest, leaders, id, from, to)
+    }
+  }
+}
+
+// Each tally's id is left out in turn, which takes its count from the total.
+proof fn counts_fit_total(contest: Contest, tallies: [Tally], other: Int, from: Int, to: Int) {
+  require 0 <= from <= to, contest.has(other), have_different_ids(tallies)
+  require every tally in tallies {
+    contest.has(tally.id)
+      and tally.id != other
+      and tally.count == times_in(contest.ids, tally.id, from, to)
+  }
+
+  decreases tallies.size
+  claim times_in(contest.ids, other, from, to) + tallies.sum(tally => tally.count)
+    <= contest.total_before(to) - contest.total_before(from)
+
+  if tallies.last() is some(last) {
+    leaving_out_lowers_total(contest, last.id, from, to)
+    counts_fit_total(contest.without(last.id), tallies[..tallies.size - 1], other, from, to)
+  } else {
+    leaving_out_lowers_total(contest, other, from, to)
+  }
+}
+
+spec fn Contest.without(self, id: Int) -> Contest {
+  Contest {
+    ..self,
+    is_ranked: range_list(0, @is_ranked.size).map(each => @has(each) and each != id),
+  }
+}
+
+proof fn leaving_out_lowers_total(contest: Contest, id: Int, from: Int, to: Int) {
+  spec rest = contest.without(id)
+
+  require 0 <= from <= to, contest.has(id)
+  decreases to - from
+
+  claim 0
+    <= rest.total_before(to) - rest.total_before(from)
+    == contest.total_before(to) - contest.total_before(from) - times_in(contest.ids, id, from, to)
+
+  if from < to { leaving_out_lowers_total(contest, id, from, to - 1) }
 }

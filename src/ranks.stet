@@ -5,7 +5,7 @@
 // and the items in the ends can get a place.
 
 import ./blocks { whole_blocks }
-import ./contest { Contest, leaders_extend }
+import ./contest { Contest, leaders_extend, others_have_the_rest }
 import ./counts { times_in }
 import ./leaders { Leaders }
 import ./occurrences { Occurrences }
@@ -167,12 +167,19 @@ pub fn Ranks.above(
   to: Size,
   share: Share,
 ) -> (List<Tally>, Size) {
+  spec ids = occurrences.ids
+  spec contest = @contest(ids)
   require from <= to <= occurrences.size()
+  claim if @is_for(ids) {
+    contest.are_frequent(result.0, from, to, share.lowest_count_above(result.1))
+      and result.1 == contest.total_before(to) - contest.total_before(from)
+  }
 
   (leaders, total) = @standings(occurrences, from, to)
   needed = share.lowest_count_above(total)
 
   // An id without a place is no commoner than any leader, and has at most the remaining items.
+  proof if @is_for(ids) { others_have_the_rest(contest, leaders, from, to) }
   if leaders.any(leader => leader.count < needed)
       or total - leaders.sum(leader => leader.count) < needed {
     return (leaders.filter(leader => leader.count >= needed), total)
@@ -198,13 +205,36 @@ fn Ranks.count_frequent(
   to: Size,
   needed: Int,
 ) -> List<Tally> {
+  spec ids = occurrences.ids
+  spec contest = @contest(ids)
+  proved require from <= to <= occurrences.size() and needed >= 1
+  claim contest.are_frequent(result, from, to, needed)
+
   var tallies = List<Tally>()
   for id, is_in in @is_ranked {
+    invariant have_different_ids(tallies)
+    invariant every tally in tallies { tally.id < id and contest.has(tally.id) }
+    invariant every done in 0..id {
+      if contest.has(done) and times_in(ids, done, from, to) >= needed {
+        any tally in tallies { tally.id == done }
+      }
+    }
+
     if is_in and occurrences.total(id) >= needed { tallies.push(Tally { id, count: 0 }) }
   }
 
+  spec tried = tallies
   occurrences.recount(edit tallies, from, to, needed)
+  prove every nth, tally in tried { tallies[nth].id == tally.id }
+  prove have_different_ids(tallies)
+  prove every id: Size {
+    if contest.has(id) and times_in(ids, id, from, to) >= needed {
+      any tally in tallies { tally.id == id and tally.count >= needed }
+    }
+  }
+
   tallies.retain(tally => tally.count >= needed)
+  prove have_different_ids(tallies)
   sort_best_first(edit tallies)
   tallies
 }

@@ -216,6 +216,7 @@ proof fn counts_fit_total(contest: Contest, tallies: [Tally], other: Int, from: 
     leaving_out_lowers_total(contest, last.id, from, to)
     counts_fit_total(contest.without(last.id), tallies[..tallies.size - 1], other, from, to)
   } else {
+    // What's left of the total still includes the other id's items.
     leaving_out_lowers_total(contest, other, from, to)
   }
 }

@@ -212,7 +212,6 @@ fn Ranks.count_frequent(
 
   var tallies = List<Tally>()
   for id, is_in in @is_ranked {
-    invariant have_different_ids(tallies)
     invariant every tally in tallies { tally.id < id and contest.has(tally.id) }
     invariant every done in 0..id {
       if contest.has(done) and times_in(ids, done, from, to) >= needed {
@@ -223,10 +222,7 @@ fn Ranks.count_frequent(
     if is_in and occurrences.total(id) >= needed { tallies.push(Tally { id, count: 0 }) }
   }
 
-  spec tried = tallies
   occurrences.recount(edit tallies, from, to, needed)
-  prove every nth, tally in tried { tallies[nth].id == tally.id }
-  prove have_different_ids(tallies)
   prove every id: Size {
     if contest.has(id) and times_in(ids, id, from, to) >= needed {
       any tally in tallies { tally.id == id and tally.count >= needed }

@@ -28,6 +28,7 @@ fn main() {
 | `index.above(from, to)` | Returns every value that's strictly above the share of the range, with its count, commonest first. |
 | `sequence.ranking(places, budget_bytes, left_out)` | Builds a separate index, with its own table and budget, of all the values but those in the list. Fewer than 1 place fails with `BadPlaces`, and spare places cost nothing. |
 | `ranking.standings(from, to)` | Returns the range's `leaders` with their counts, commonest first, and the `total` of its items that aren't left out. |
+| `ranking.above(from, to, share)` | Returns the same `total`, and as its `leaders` every value that isn't left out and is strictly above that share of it, however few the places are. |
 | `ranking.block_size()`, `ranking.table_bytes()` | Say what the ranking's budget bought. |
 
 Positions start at 0, and a range includes `from` but not `to`. One that's backward or outside the sequence fails with `BadRange`. Ties go to the value that appeared first in the whole sequence. demo/main.stet is a longer example.
@@ -77,7 +78,7 @@ There's a leader for each place, or for each of the range's values that isn't le
 
 - **Its budget covers its table alone.** Each span of whole blocks has an entry, with a slot for each place, or for each distinct value that isn't left out if that's fewer. A slot has as many bytes as an entry of the sequence's table. If no entry fits, queries scan. Here the blocks have 5,593 items, and the table takes 7,983,420 bytes.
 - **Beside that,** it keeps a byte for each distinct value and 8 for each block. For a while, building needs about 16 bytes for each value that's ranked in each block, and on each core 8 for each distinct value.
-- **A query** counts one entry's values and those in the ragged ends. So its time follows the ranking's block size and slots, and not the range's length, the list's, or the sequence's budget.
+- **`standings`** counts one entry's values and those in the ragged ends. So its time follows the ranking's block size and slots, and not the range's length, the list's, or the sequence's budget.
 
 These times are for rankings like that one, on four cores. On one, building takes up to four times as long. To repeat them, run `stet build bench/ranking.stet -o tmp/ranking && tmp/ranking errors_in_turn skewed_errors even all_distinct`.
 
@@ -90,15 +91,44 @@ These times are for rankings like that one, on four cores. On one, building take
 
 Building is slower with more entries, so with a larger budget or fewer places. The log takes 3 s at 1 GB, and the last row takes 8 s with one place.
 
+## Alerting on a share of the errors
+A share index's share is of all the items, "ok" included. To find the errors that make up more than 5% of the errors, ask a ranking:
+
+```stet
+import my/rangemode { Sequence, Share }
+
+fn main() {
+  lines: List<Text> = List.filled_by(5_000_000, position => {
+    if position % 100 == 0 { return "disk" }
+    if position % 10 == 0 { "e{position / 10 % 20_000}" } else { "ok" }
+  })
+
+  log = Sequence<Text>.new(lines, budget_bytes: 0)
+  errors = log.ranking(places: 10, budget_bytes: 8_000_000, left_out: ["ok"])
+  alerts = errors.above(1_000_005, 4_000_035, Share(5, 100))
+  for alert in alerts.leaders {
+    Console.print("{alert.value}: {alert.count} of {alerts.total}")  // disk: 30000 of 300003
+  }
+}
+```
+
+Each call can have its own share, and the values come in the leaders' order. The places and the budget change only the time, so you may get more values than there are places.
+
+- **It takes about as long as `standings`,** 17 µs here, if fewer values are above the share than there are places, or those without a place aren't above it even together. That's always so with at least 1 / share places, such as 20 for 5%.
+- **Otherwise** it also tries each of the sequence's distinct values, or scans the range if that's shorter. With ten places, and 15 of about 20,000 errors above 5%, a range of 4 million takes 100 µs, where `standings` takes 6 µs.
+
+To repeat those times, run `tmp/ranking failing_disk many_alerts`.
+
 ## What's proved
 These hold for any items, budget, share, places, list and range. The claims are in rangemode.stet, and are about the items as you gave them.
 - `mode` gives the value and count of a full tally, and a tie goes to the value that appeared first in the whole sequence. It returns none only for an empty range.
-- `above` misses no value that's above the share, and reports no other. Each comes once, with its true count, in the order above.
+- A share index's `above` misses no value that's above the share, and reports no other. Each comes once, with its true count, in the order above.
 - The table has one entry for each span of whole blocks, and never takes more than the budget. An entry has the fewest bytes that the number of distinct values allows, and no smaller block size would fit.
 - `standings` gives the leaders, counts, order and total of a full tally without the values that are left out. No leader has a count of 0. A value of the range goes without a place only if all are taken by values that are commoner, or as common and appeared earlier.
+- A ranking's `above` gives exactly the values that aren't left out and are strictly above the share of the true total, and that total. Each comes once, with its true count, in the leaders' order. So its answer is the same for any budget and places.
 - A ranking's table has the entries and slots that are described above, and never takes more than its budget. No smaller block size would fit.
 - `ranking` is refused exactly when it's given fewer than 1 place.
-- `mode`, `above` and `standings` refuse a range exactly when it's backward or outside the sequence.
+- `mode`, `standings` and both kinds of `above` refuse a range exactly when it's backward or outside the sequence.
 - `size` and `get` give back the items.
 - `Share` accepts exactly the fractions from 0 to 1 that have a positive denominator.
 
@@ -112,7 +142,7 @@ Where the proofs stop:
 ## What's only tested
 - **That calls return.** Indexes and arithmetic that aren't proved safe are checked at run time, so a slip there would panic, and not give a wrong answer. The tests go up to 5 million items, so only the proofs and tests of single parts cover the wider numbers and plainer code that longer sequences use.
 - **That the answers are the same on any number of cores.** test/cores.sh runs on one, two, three and all of the machine's, up to 16.
-- **That time follows the block size.** test/times.sh checks that `mode` is about as quick for a long range as for a short one with the same ends, and that a scan keeps up with a plain tally when values come in patterned orders. It checks the same of `standings`, and that leaving out a million values doesn't slow it down.
+- **That time follows the block size.** test/times.sh checks that `mode` is about as quick for a long range as for a short one with the same ends, and that a scan keeps up with a plain tally when values come in patterned orders. It checks the same of `standings`, and that leaving out a million values doesn't slow it down. On logs of errors, it checks that a ranking's `above` keeps up with `standings` when the leaders settle it, and otherwise is about as quick for 80 blocks as for one.
 - **That a long range has few candidates,** for a share of a quarter. The other figures for time and memory were measured by hand.
 
-The answers are also compared with a plain tally, which checks the claims' wording and the optimized build. That's done on every range of every short sequence of three values, on longer and generated sequences, on 300 of mixed shapes with up to several hundred thousand items, and, for `mode` and `above`, on some ranges of a million items. test/ranking.sh checks one answer for the log of 5 million. test/margins.sh plants values that are one occurrence above a share or ahead of a tie, in ranges of every scale up to a million items, and up to tens of thousands of them at once.
+The answers are also compared with a plain tally, which checks the claims' wording and the optimized build. That's done on every range of every short sequence of three values, on longer and generated sequences, on 300 of mixed shapes with up to several hundred thousand items, and, for `mode` and a share index, on some ranges of a million items. test/ranking.sh checks a few answers for the two examples' logs of 5 million. test/margins.sh plants values that are one occurrence above a share or ahead of a tie, in ranges of every scale up to a million items, and up to tens of thousands of them at once.

@@ -22,3 +22,4 @@ ship() {
 
 ship 1 "G 2,F 3,G 2,"
 ship 2 "300003 errors,e1 16,e2 16,e3 16,e0 15,e4 15,e5 15,e6 15,e7 15,e8 15,e9 15,"
+ship 3 "disk: 30000 of 300003,"

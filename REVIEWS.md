@@ -19,3 +19,28 @@ All three stay as the package behaves, and NOTES.md has them as rules.
 - **Should the budget cover all of the memory?** No. It covers only the table, as the spec says. With a budget of 0, 5 million distinct Ints still added about 200 MB to the process, and 280 MB at the peak. Counting everything would mean refusing small budgets.
 - **Should a budget beyond the machine's memory be refused?** No. A million items with `Size.largest()` stop the program, which runs out of memory. That follows from the spec's smallest block size. A floor on the block size would break that rule.
 - **Should `Share(1, 2)` equal `Share(2, 4)`?** No, so a caller who keeps indexes by share may build one twice. Reducing the fraction would change the numerator and denominator that they read back.
+
+## Second independent review, of rankings and their shares, 2027-01-07
+No answer was wrong, and no valid call panicked. There's one bug, in the time that a ranking takes to build. Times are from an optimized importer, on four cores.
+
+### Bugs
+1. **A ranking with few places and a large budget takes minutes to build, where seconds would do.** The items are 5 million Ints, the call is `ranking(1, 1_000_000_000, left_out)`, and the sequence is given the same budget.
+
+   | The item at position p | Left out | `Sequence.new` | `ranking` |
+   |-|-|-|-|
+   | `p` | nothing | 1.4 s | 127 s |
+   | Evenly random, below a million | nothing | 3.1 s | 120 s |
+   | Skewed like sales, as `below(below(below(200_000) + 1) + 1)` | nothing | 1.2 s | 107 s |
+   | `if p % 10 == 0 { -1 } else { p * p % 400_009 }` | -1 | 0.6 s | 66 s |
+
+   It should take a few seconds. With one place and nothing left out, a ranking's table has the same blocks (194 items), size and winners as the sequence's, which is built 40 to 90 times as fast. For the last row, a sequence of just the items that aren't left out takes 2.9 s. The second row also takes 74 s with three places, and 37 s with one place at 100 MB. The first takes 40 s with ten places. README.md does say that a larger budget or fewer places is slower, but its figures for that are 3 s and 8 s.
+
+### Also tried
+- 911,000 generated sequences of up to 4 million items, in twelve shapes, against a plain tally. Each had three rankings, with 1 to the largest Int of places, budgets from 0 up, and none, some, nearly all or all of the values left out. That checked `standings`, both kinds of `above`, `mode` and a ranking's block size, often at a block's edge.
+- Shares of 0 and 1, and at and just under the last place's count, with denominators near the largest Int. In 3.6 million calls, more values were above the share than there were places.
+- Rankings of eleven types of item, of an empty sequence, and that outlive their sequence. Ranges and places at the ends of Int. Building and querying from several cores at once.
+- The times of eleven shapes, with 1 to a billion places and budgets of 8 MB to 1 GB, and of one at 50 million items.
+- Each thing that README.md calls proved, against its claims and the item types that they're proved for. All hold.
+
+### For the owner to decide
+- **Is it all right for an alert to be up to 1,000 times slower than the leaders, just when many errors pass the share?** This is the open question in NOTES.md, and it keeps to rule 15, but it can cost far more than README.md's 100 µs. These have 5 million items, ten places, 8 MB, a share of 5% and ranges of 4 million. With 15 common errors among 500,000 that occur once, `above` took 2.2 ms and `standings` 55 µs. Values that are left out count too: with 15 errors and 4.5 million other values, all left out, they took 11 ms and 11 µs. A caller can avoid it by asking for at least 1 / share places.

@@ -122,9 +122,9 @@ To repeat those times, run `tmp/ranking failing_disk many_alerts`.
 ## What's proved
 These hold for any items, budget, share, places, list and range. The claims are in rangemode.stet, and are about the items as you gave them.
 - `mode` gives the value and count of a full tally, and a tie goes to the value that appeared first in the whole sequence. It returns none only for an empty range.
-- A share index's `above` misses no value that's above the share, and reports no other. Each comes once, with its true count, in the order above.
-- The table has one entry for each span of whole blocks, and never takes more than the budget. An entry has the fewest bytes that the number of distinct values allows, and no smaller block size would fit.
-- `standings` gives the leaders, counts, order and total of a full tally without the values that are left out. No leader has a count of 0. A value of the range goes without a place only if all are taken by values that are commoner, or as common and appeared earlier.
+- A share index's `above` misses no value that's above the share, and reports no other. Each comes once, with its true count, commonest first. Ties go as they do for `mode`.
+- A sequence's table has one entry for each span of whole blocks, and never takes more than the budget. An entry has the fewest bytes that the number of distinct values allows, and no smaller block size would fit.
+- `standings` gives the leaders, counts, order and total of a full tally without the values that are left out. No leader has a count of 0. Any other value in the range was left out, or else every place went to a value that's commoner or wins the tie.
 - A ranking's `above` gives exactly the values that aren't left out and are strictly above the share of the true total, and that total. Each comes once, with its true count, in the leaders' order. So its answer is the same for any budget and places.
 - A ranking's table has the entries and slots that are described above, and never takes more than its budget. No smaller block size would fit.
 - `ranking` is refused exactly when it's given fewer than 1 place.
@@ -135,8 +135,8 @@ These hold for any items, budget, share, places, list and range. The claims are 
 The proofs go through the code that runs, from the packed bytes up. That includes building the tables and the indexes, and each way that a query rules values out without reading them. No answer is checked at run time.
 
 Where the proofs stop:
-- They cover calls that return. They don't say that a call can't panic or run forever.
-- They're for items of Int, and all but `get`'s for Text too. Other types run the same generic code. To prove a rule for your own type, claim it of a function that calls the package, as slow/importer_claims.sh does for a record. That takes a few minutes the first time. A program without such a claim doesn't wait for these proofs.
+- They cover calls that return. They don't say how long a call takes, or that it can't panic or run forever. The only memory that they cover is the tables'.
+- They're for items of Int and of Text, though `get` is proved only for Int. Other types run the same generic code. To prove a rule for your own type, claim it of a function that calls the package, as slow/importer_claims.sh does for a record. That takes a few minutes the first time. A program without such a claim doesn't wait for these proofs.
 - They assume the standard library's claims, and that parallel work has a plain loop's result.
 
 ## What's only tested

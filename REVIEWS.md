@@ -44,3 +44,27 @@ No answer was wrong, and no valid call panicked. There's one bug, in the time th
 
 ### For the owner to decide
 - **Is it all right for an alert to be up to 1,000 times slower than the leaders, just when many errors pass the share?** This is the open question in NOTES.md, and it keeps to rule 15, but it can cost far more than README.md's 100 µs. These have 5 million items, ten places, 8 MB, a share of 5% and ranges of 4 million. With 15 common errors among 500,000 that occur once, `above` took 2.2 ms and `standings` 55 µs. Values that are left out count too: with 15 errors and 4.5 million other values, all left out, they took 11 ms and 11 µs. A caller can avoid it by asking for at least 1 / share places.
+
+## Third independent review, of building a sequence, 2027-01-08
+This one looked at sequences whose character changes partway, at small and middling budgets, and at importers in other languages. There's one bug, a panic. No call that returned gave a wrong answer. Times are from an optimized importer.
+
+### Bugs
+1. **`Sequence.new` panics on ordinary logs, in which one value floods a stretch and many values share another.** The items are `List.filled_by(size, p => …)`, after `var rng = random.new(1)`, and the call is `Sequence<Int>.new(items, budget)`.
+
+   | The log | Size | The item at position p | Budgets that panic | The mode of it all |
+   |-|-|-|-|-|
+   | One error floods the start | 200,000 | `if p < 70_000 { -1 } else { rng.below(20_000) }` | 1,024 and 4,096 | -1, 70,000 times |
+   | Nine tenths "ok", with one outage | 5 million | `if p % 10 == 0 or 2_500_000 <= p < 2_550_000 { rng.below(20_000) } else { -1 }` | 16,384, 65,536 and 1,000,000 | -1, 4,455,000 times |
+   | The same, twice as long | 10 million | `if p % 10 == 0 or 5_000_000 <= p < 5_100_000 { rng.below(20_000) } else { -1 }` | 8,000,000 | -1, 8,910,000 times |
+
+   It should return a sequence, since README.md says that any such items will do and that no budget is too small. With a budget of 0 it does, and gives those modes. With the budgets above, the program exits with 101, and prints `stopped: Where at deps/my.rangemode/src/tiles.stet:385 (not a valid Size)`. Two of those budgets, 1,024 and 8,000,000, are README.md's own.
+
+   A caller can't tell which budgets are safe: the first row works at 100 and at 16,384, and the second at 4,096 and at 8,000,000. The first row panics in a release, under `stet run` and on one core. Text items panic too, as do 5 million sales with one burst of a best seller, or with a product that's launched partway. README.md names this gap, under "That calls return", but says that the plainer code is for sequences of over 5 million items. These logs show that short ones use it.
+
+### Also tried
+- 2,000 generated sequences, each of two to six unlike stretches of up to 1.5 million items, with budgets of 1 byte to 30 MB. 49 of them panicked as above, and none in any other way. For the rest, `mode`, `standings` and both kinds of `above` matched a plain tally.
+- An importer built as a library for JavaScript, for WebAssembly and for Python. All three gave the same answers for 300 sequences of up to 300,000 items, with denominators of the largest Int.
+- The times of `new`, `mode` and share indexes down to 1 in 100,000, for 5 million items at 8 MB, 100 MB and 1 GB. The shapes included request ids that each occur a fixed number of times, shuffled rounds, late devices, drifting values, long runs, and Ints whose low 32 bits are 0.
+
+### For the owner to decide
+- **Is it all right for `new` to be 20 times slower when devices report in a changing order?** With 5 million items and 1 GB, rounds of 10,000 devices that are shuffled each time take 30 s on four cores and 119 s on one. Devices in turn that are each up to 1,000 positions late also take 30 s on four, and 10,000 evenly random values take 1.4 s. README.md warns that near ties are slower, but calls evenly random items the slowest case, at about 1 s for 8 MB. At that budget, shuffled rounds of 200,000 take 3.4 s.

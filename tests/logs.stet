@@ -1,0 +1,23 @@
+// Long logs that users have reported trouble with.
+
+// Makes each item from its position and a draw. Every position has a draw, even if it's not used.
+fn drawn(size: Size, item_at: fn(Int, Int) -> Int) -> List<Int> {
+  var draw = 1
+  List.filled_by(size, position => {
+    draw = draw * 48_271 % 2_147_483_647
+    item_at(position, draw)
+  })
+}
+
+// One value floods the start, and 20,000 others share the rest.
+pub fn flood() -> List<Int> {
+  drawn(200_000, (position, draw) => if position < 70_000 { -1 } else { draw % 20_000 })
+}
+
+// Nine tenths of the items are -1, apart from one stretch that has only errors.
+pub fn outage(size: Size) -> List<Int> {
+  drawn(size, (position, draw) => {
+    is_error = position % 10 == 0 or size / 2 <= position < size / 2 + size / 100
+    if is_error { draw % 20_000 } else { -1 }
+  })
+}

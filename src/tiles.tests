@@ -1,7 +1,6 @@
 import random
 import ./occurrences { index_items }
 
-// No test could build a sequence that's long enough to need compete_plainly.
 test "both ways to fill a tile agree" {
   var rng = random.new(1)
   (_, occurrences) = index_items(List.filled_by(6 * group_blocks, _ => rng.below(12)))
@@ -26,4 +25,32 @@ test "both ways to fill a tile agree" {
     [Entrant { tally: Tally { id: 0, count: 1 << 29 }, early: 0, late: 0 }],
     late,
   )
+}
+
+type Digit = Int where 0 <= it <= 9
+type BlockSize = Int where 1 <= it <= 4
+
+// Which way a tile is filled depends on the sizes of its counts, so either has to serve for any
+// tile.
+test "either way fills any tile of any sequence alike" (digits: List<Digit>, size: BlockSize) {
+  (_, occurrences) = index_items(List.filled(each(1, 20), digits).flat_map(run => run))
+  block_count = occurrences.size() / size
+  all = Groups(occurrences, size, block_count)
+  grid: ProofOnly<Grid> = proof_only(
+    Grid { ids: occurrences.ids, block_size: size, block_count, contenders: all.contenders }
+  )
+
+  for late_number, late in all.groups.first_items(3) {
+    var sweep = Sweep(all, late_number, grid)
+    for early_number, early in reverse all.groups[..late_number + 1] {
+      sweep.fill_tile(all, early_number, grid)
+      ids = sweep.entrants.map(entrant => all.contenders[entrant.tally.id].id)
+      var plain = [[0; group_blocks]; group_blocks]
+      compete_plainly(edit plain, sweep.entrants, ids, early, late)
+      for last in 0..late.block_count {
+        end = if early_number == late_number { last + 1 } else { group_blocks }
+        expect plain[last][..end] == sweep.tile[last][..end]
+      }
+    }
+  }
 }

@@ -1,6 +1,6 @@
 // Compares the package with a plain tally, on generated sequences that are long enough to reach the
 // code that only runs at scale. test/compare.sh runs an optimized build of it. The argument is the
-// number of sequences.
+// number of mixed sequences, and there's a lopsided one for every five of those.
 
 import random
 import rangemode { Counted, Sequence, Share, Standings }
@@ -34,6 +34,31 @@ fn add_stretch(edit items: List<Int>, edit rng: random.Rng, size: Int, value_cou
   }
 }
 
+fn mixed_items(edit rng: random.Rng) -> List<Int> {
+  var items = List<Int>()
+  value_count = any_scale(edit rng, 300_000)
+  for _ in 0..=rng.below(3) {
+    add_stretch(edit items, edit rng, 200 * any_scale(edit rng, 1500) + rng.below(200), value_count)
+  }
+
+  items
+}
+
+// A few values flood some stretches, and very many share the others. So the counts are high and the
+// rivals are many at once, which mixed items seldom have.
+fn lopsided_items(edit rng: random.Rng) -> List<Int> {
+  var items = List<Int>()
+  value_count = 5000 * any_scale(edit rng, 20)
+  for _ in 0..2 + rng.below(4) {
+    (flooding, flood_share) = (-1 - rng.below(2), [0.0, 0.0, 0.9, 1.0][rng.below(4)])
+    for _ in 0..rng.below(300_000) + 1 {
+      items.push(if rng.chance(flood_share) { flooding } else { rng.below(value_count) })
+    }
+  }
+
+  items
+}
+
 // `firsts` has the position where each value first appears.
 fn plain_tally(items: [Int], firsts: Map<Int, Int>) -> List<Counted<Int>> {
   var counts = Map<Int, Int>()
@@ -61,13 +86,9 @@ fn plain_above_total(tally: [Counted<Int>], share: Share, left_out: Set<Int>) ->
 }
 
 // Returns whether every answer about this seed's sequence was right.
-fn compare(seed: Int) -> Bool {
-  var rng = random.new(seed), items = List<Int>(), firsts = Map<Int, Int>()
-  value_count = any_scale(edit rng, 300_000)
-  for _ in 0..=rng.below(3) {
-    add_stretch(edit items, edit rng, 200 * any_scale(edit rng, 1500) + rng.below(200), value_count)
-  }
-
+fn compare(seed: Int, make_items: fn(edit random.Rng) -> List<Int>) -> Bool {
+  var rng = random.new(seed), firsts = Map<Int, Int>()
+  items = make_items(edit rng)
   for position, item in items { _ = firsts.get_or_insert(item, position) }
   sequence = Sequence<Int>.new(items, any_scale(edit rng, 2000).pow(2) - 1)
   share = Share(1, any_scale(edit rng, 3000))
@@ -104,7 +125,11 @@ fn main() -> u8 {
   }
 
   for seed in 0..count {
-    if not compare(seed) { return 1 }
+    if not compare(seed, mixed_items) { return 1 }
+  }
+
+  for seed in count..count + count / 5 {
+    if not compare(seed, lopsided_items) { return 1 }
   }
 
   0

@@ -19,6 +19,7 @@
 13. Each value that a ranking gives me for a share is strictly above that share of the range's total, isn't one that I left out, and comes once, with its true count, in the leaders' order. The comparison is exact, and the total is the one that comes with the leaders.
 14. A ranking's answer for a share is the same whatever its budget.
 15. I wait about as long for a share as for the leaders, if fewer values are above it than there are places, or the values without a place aren't above it even together. Otherwise the extra time follows the range's length or the sequence's number of distinct values, whichever is less.
+16. Whatever my items are, and with any budget that memory can hold, making a sequence or a ranking returns.
 
 ## Other rules
 - Items after the last whole block belong to no block, and have no entries in the table.

@@ -140,9 +140,9 @@ Where the proofs stop:
 - They assume the standard library's claims, and that parallel work has a plain loop's result.
 
 ## What's only tested
-- **That calls return.** Indexes and arithmetic that aren't proved safe are checked at run time, so a slip there would panic, and not give a wrong answer. The tests go up to 5 million items, so only the proofs and tests of single parts cover the wider numbers and plainer code that longer sequences use.
+- **That calls return.** Indexes and arithmetic that aren't proved safe are checked at run time, so a slip there would panic, and not give a wrong answer. The tests go up to 10 million items, so only the proofs and tests of single parts cover the wider numbers that longer sequences use. There's also plainer code for high counts among many rivals, and for values that crowd a scan's hash table, and short sequences can reach both. The first is tested on logs with floods and outages and on generated ones, and the second on made-up crowds.
 - **That the answers are the same on any number of cores.** test/cores.sh runs on one, two, three and all of the machine's, up to 16.
 - **That time follows the block size.** test/times.sh checks that `mode` is about as quick for a long range as for a short one with the same ends, and that a scan keeps up with a plain tally when values come in patterned orders. It checks the same of `standings`, and that leaving out a million values doesn't slow it down. On logs of errors, it checks that a ranking's `above` keeps up with `standings` when the leaders settle it, and otherwise is about as quick for 80 blocks as for one.
 - **That a long range has few candidates,** for a share of a quarter. The other figures for time and memory were measured by hand.
 
-The answers are also compared with a plain tally, which checks the claims' wording and the optimized build. That's done on every range of every short sequence of three values, on longer and generated sequences, on 300 of mixed shapes with up to several hundred thousand items, and, for `mode` and a share index, on some ranges of a million items. test/ranking.sh checks a few answers for the two examples' logs of 5 million. test/margins.sh plants values that are one occurrence above a share or ahead of a tie, in ranges of every scale up to a million items, and up to tens of thousands of them at once.
+The answers are also compared with a plain tally, which checks the claims' wording and the optimized build. That's done on every range of every short sequence of three values, on longer and generated sequences, on 300 of mixed shapes with up to several hundred thousand items, on 60 in which a value floods some stretches, and, for `mode` and a share index, on some ranges of a million items. test/ranking.sh checks a few answers for the two examples' logs of 5 million. test/margins.sh plants values that are one occurrence above a share or ahead of a tie, in ranges of every scale up to a million items, and up to tens of thousands of them at once.

@@ -361,7 +361,9 @@ fn compete_plainly(edit tile: Tile, entrants: [Entrant], ids: [Size], early: Gro
       invariant through_last == entrant.tally.count + late.before(entrant.late, last)
 
       through_last += in_last
-      var count = through_last
+
+      // Within one group, `first` goes past `last`, where there's no span and this can be below 0.
+      var count: Int = through_last
       for first, in_first in early_counts {
         invariant count == count_for(entrant, early, late, first, last)
         invariant every row in 0..group_blocks {

@@ -1,7 +1,7 @@
 # Notes
 
 ## Open questions about the spec
-- **What should a ranking do if more values are above a share than it has places?** Up to 19 can pass 5%, and the table of a ranking with ten places can't name them all. It gives them all, by rule 5, and takes longer. So rule 11 is read as being about the leaders, and rule 15 says how long a share takes. To keep to rule 11's time there too, it would have to refuse those calls, or keep a larger table.
+None.
 
 ## Rules that must always hold
 1. The value and the count that I'm given for a range are the ones that I'd get by tallying it.
@@ -18,8 +18,9 @@
 12. A ranking changes nothing about its sequence, the share indexes or other rankings. If I make none, it costs me no time or memory.
 13. Each value that a ranking gives me for a share is strictly above that share of the range's total, isn't one that I left out, and comes once, with its true count, in the leaders' order. The comparison is exact, and the total is the one that comes with the leaders.
 14. A ranking's answer for a share is the same whatever its budget.
-15. I wait about as long for a share as for the leaders, if fewer values are above it than there are places, or the values without a place aren't above it even together. Otherwise the extra time follows the range's length or the sequence's number of distinct values, whichever is less.
+15. I wait about as long for a share as for the leaders, if fewer values are above it than there are places, or the values without a place aren't above it even together. Otherwise the extra time follows the range's length or the number of distinct values that aren't left out, whichever is less.
 16. Whatever my items are, and with any budget that memory can hold, making a sequence or a ranking returns.
+17. The number of values that I left out never adds to my wait for a share.
 
 ## Other rules
 - Items after the last whole block belong to no block, and have no entries in the table.
@@ -27,6 +28,7 @@
 - An empty sequence has a block size of 1.
 - The three rules above hold for a ranking too, except that one with no value left to rank has a block size of 1 and a table of 0 bytes, whatever its budget.
 - A ranking with fewer than 1 place is refused, even if there's nothing to rank.
+- With 1 to 10 places and a budget of 1 GB, a ranking of 5 million items that are distinct, evenly random or squares takes at most about ten times as long to make as a sequence with that budget. Its own sequence's budget makes no difference.
 
 ### Decided by the owner
 These were open questions, here or in REVIEWS.md.
@@ -36,3 +38,6 @@ These were open questions, here or in REVIEWS.md.
 - **The end of a range isn't inside it,** as with a slice.
 - **A share is declared once for each index,** and a sequence can have any number of indexes.
 - **Shares are equal only if they're written alike,** so `Share(1, 2)` isn't `Share(2, 4)`, though they find the same values.
+- **With more values above a share than places, a ranking gives them all.** Rule 11 is about the leaders, and rule 15 about shares. Very many rare values may make such a call slow.
+- **A ranking may keep a few bytes for each value that isn't left out,** outside its budget.
+- **Making a sequence may be slow when values come in shuffled rounds,** if the budget is large.

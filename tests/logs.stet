@@ -21,3 +21,13 @@ pub fn outage(size: Size) -> List<Int> {
     if is_error { draw % 20_000 } else { -1 }
   })
 }
+
+// Fifteen errors take turns in a tenth of the items, and each other item has a negative value of
+// its own.
+pub fn tagged() -> List<Int> {
+  List.filled_by(5_000_000, position => if position % 10 == 0 {
+    position / 10 % 15
+  } else {
+    -position
+  })
+}

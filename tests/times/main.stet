@@ -3,13 +3,15 @@
 // matter.
 
 import random
-import rangemode { Ranking, Sequence, Share }
+import rangemode { Counted, Ranking, Sequence, Share, Standings }
+import ../logs
 
 const item_count = 5_000_000
 const budget = 100_000
 const golden_ratio: u64 = 0x9e37_79b9_7f4a_7c15
 
 data TooSlow { query: Text, time: Duration, limit: Duration }
+data WrongAlerts { denominator: Int, alerts: Standings<Int> }
 
 // The best of several runs, since other programs may be running too. The work returns a count, so
 // that it can't be left out.
@@ -197,11 +199,32 @@ fn check_many_alerts() {
   check_time("more alerts than places", time_alerts(ranking, 80, 500), limit)
 }
 
+// With 4.5 million values left out and 15 ranked, a share should be about as quick as the leaders.
+fn check_tagged() {
+  items = logs.tagged()
+  ranking = Sequence<Int>.new(items, 0).ranking(10, 8_000_000, items.filter(item => item < 0))
+  (from, to) = (500_000, 4_500_000)
+  errors =
+    List.filled_by(15, nth => Counted { value: (nth + 5) % 15, count: 26_666 + Int(nth < 10) })
+  limit = best_time(() => ranking.standings(from, to).total) * 3
+  for (denominator, count) in [(20, 15), (15, 10)] {
+    share = Share(1, denominator)
+    alerts = ranking.above(from, to, share)
+    if alerts != Standings { leaders: copy errors[..count], total: 400_000 } {
+      fail WrongAlerts { denominator, alerts }
+    }
+
+    time = best_time(() => ranking.above(from, to, share).total)
+    check_time("1/{denominator} of a tagged log", time, limit)
+  }
+}
+
 fn main() {
   check_long_ranges()
   check_long_list()
   check_alerts()
   check_many_alerts()
+  check_tagged()
   for shape in Shape.all {
     for value_count in [3, 700, item_count] { check_long_standings(shape, value_count) }
   }

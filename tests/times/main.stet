@@ -26,6 +26,15 @@ fn best_time<E>(work: fn() -> Int fails E) -> Duration fails E {
   best
 }
 
+// The same for work that may be too quick for the clock.
+fn best_time_of_20<E>(work: fn() -> Int fails E) -> Duration fails E {
+  best_time(() => {
+    var total = 0
+    for _ in 0..20 { total += work() }
+    total
+  })
+}
+
 fn check_time(query: Str, time: Duration, limit: Duration) {
   Console.print("{query}: {time} of {limit}")
   if time > limit { fail TooSlow { query, time, limit } }
@@ -206,7 +215,7 @@ fn check_tagged() {
   (from, to) = (500_000, 4_500_000)
   errors =
     List.filled_by(15, nth => Counted { value: (nth + 5) % 15, count: 26_666 + Int(nth < 10) })
-  limit = best_time(() => ranking.standings(from, to).total) * 3
+  limit = best_time_of_20(() => ranking.standings(from, to).total) * 3
   for (denominator, count) in [(20, 15), (15, 10)] {
     share = Share(1, denominator)
     alerts = ranking.above(from, to, share)
@@ -214,8 +223,34 @@ fn check_tagged() {
       fail WrongAlerts { denominator, alerts }
     }
 
-    time = best_time(() => ranking.above(from, to, share).total)
+    time = best_time_of_20(() => ranking.above(from, to, share).total)
     check_time("1/{denominator} of a tagged log", time, limit)
+  }
+}
+
+// Ranks a log whose every tenth item is one of 15 common errors, or at times a rare one. The other
+// items are drawn from left_count values, which are left out.
+fn rank_among(rare_count: Int, left_count: Int) -> Ranking<Int> {
+  var rng = random.new(1), left_rng = random.new(2)
+  items = List.filled_by(item_count, position => {
+    if position % 10 != 0 { return -1 - left_rng.below(left_count) }
+    if rng.chance(0.9) { rng.below(15) } else { 15 + rng.below(rare_count) }
+  })
+
+  Sequence<Int>.new(items, 0).ranking(10, 8_000_000, items.filter(item => item < 0))
+}
+
+// For any range and share, the same errors should be about as quick to find among millions of
+// values that are left out as among one.
+fn check_left_out(rare_count: Int) {
+  (among_one, among_many) = (rank_among(rare_count, 1), rank_among(rare_count, 100 * item_count))
+  for length in [1000, 15_000, 40_000, 400_000, 4_000_000] {
+    for share in [Share(0, 1), Share(1, 1000), Share(1, 20)] {
+      (from, to) = (500_001, 500_001 + length)
+      limit = best_time_of_20(() => among_one.above(from, to, share).total) * 4
+      query = "{share.numerator}/{share.denominator} of {length}, {rare_count} rare errors"
+      check_time(query, best_time_of_20(() => among_many.above(from, to, share).total), limit)
+    }
   }
 }
 
@@ -224,6 +259,7 @@ fn main() {
   check_long_list()
   check_alerts()
   check_many_alerts()
+  for rare_count in [1, 20_000, item_count] { check_left_out(rare_count) }
   check_tagged()
   for shape in Shape.all {
     for value_count in [3, 700, item_count] { check_long_standings(shape, value_count) }

@@ -77,7 +77,7 @@ fn main() {
 There's a leader for each place, or for each of the range's values that isn't left out if that's fewer. Items that are left out keep their positions. The list may be empty, repeat a value or name one that never occurs. A sequence can have any number of rankings, which share its items and can outlive it.
 
 - **Its budget covers its table alone.** Each span of whole blocks has an entry, with a slot for each place, or for each distinct value that isn't left out if that's fewer. A slot has as many bytes as an entry of the sequence's table. If no entry fits, queries scan. Here the blocks have 5,593 items, and the table takes 7,983,420 bytes.
-- **Beside that,** it keeps a byte for each distinct value and 8 for each block. For a while, building needs about 16 bytes for each value that's ranked in each block, and on each core 8 for each distinct value.
+- **Beside that,** it keeps a byte for each distinct value, up to 6 more for each that isn't left out in a sequence of a few million, and 8 for each block. For a while, building needs about 16 bytes for each value that's ranked in each block, and on each core 8 for each distinct value.
 - **`standings`** counts one entry's values and those in the ragged ends. So its time follows the ranking's block size and slots, and not the range's length, the list's, or the sequence's budget.
 
 These times are for rankings like that one, on four cores. On one, building takes up to four times as long. To repeat them, run `stet build bench/ranking.stet -o tmp/ranking && tmp/ranking errors_in_turn skewed_errors even all_distinct`.
@@ -115,9 +115,9 @@ fn main() {
 Each call can have its own share, and the values come in the leaders' order. The places and the budget change only the time, so you may get more values than there are places.
 
 - **It takes about as long as `standings`,** 17 µs here, if fewer values are above the share than there are places, or those without a place aren't above it even together. That's always so with at least 1 / share places, such as 20 for 5%.
-- **Otherwise** it also tries each of the sequence's distinct values, or scans the range if that's shorter. With ten places, and 15 of about 20,000 errors above 5%, a range of 4 million takes 100 µs, where `standings` takes 6 µs.
+- **Otherwise** it also tries each distinct value that isn't left out, or scans the range if that's shorter. The number that are left out doesn't matter. With ten places, and 15 of about 20,000 errors above 5%, a range of 4 million takes 12 µs, where `standings` takes 6 µs. With 500,000 rare errors beside those 15, it takes 300 µs, where `standings` takes 30 µs.
 
-To repeat those times, run `tmp/ranking failing_disk many_alerts`.
+To repeat those times, run `tmp/ranking failing_disk many_alerts rare_errors`.
 
 ## What's proved
 These hold for any items, budget, share, places, list and range. The claims are in rangemode.stet, and are about the items as you gave them.
@@ -142,7 +142,7 @@ Where the proofs stop:
 ## What's only tested
 - **That calls return.** Indexes and arithmetic that aren't proved safe are checked at run time, so a slip there would panic, and not give a wrong answer. The tests go up to 10 million items, so only the proofs and tests of single parts cover the wider numbers that longer sequences use. There's also plainer code for high counts among many rivals, and for values that crowd a scan's hash table, and short sequences can reach both. The first is tested on logs with floods and outages and on generated ones, and the second on made-up crowds.
 - **That the answers are the same on any number of cores.** test/cores.sh runs on one, two, three and all of the machine's, up to 16.
-- **That time follows the block size.** test/times.sh checks that `mode` is about as quick for a long range as for a short one with the same ends, and that a scan keeps up with a plain tally when values come in patterned orders. It checks the same of `standings`, and that leaving out a million values doesn't slow it down. On logs of errors, it checks that a ranking's `above` keeps up with `standings` when the leaders settle it, and otherwise is about as quick for 80 blocks as for one.
+- **That time follows the block size.** test/times.sh checks that `mode` is about as quick for a long range as for a short one with the same ends, and that a scan keeps up with a plain tally when values come in patterned orders. It checks the same of `standings`, and that leaving out a million values doesn't slow it down. On logs of errors, it checks that a ranking's `above` keeps up with `standings` when the leaders settle it, and otherwise is about as quick for 80 blocks as for one, and with millions of values left out as with one.
 - **That a long range has few candidates,** for a share of a quarter. The other figures for time and memory were measured by hand.
 
 The answers are also compared with a plain tally, which checks the claims' wording and the optimized build. That's done on every range of every short sequence of three values, on longer and generated sequences, on 300 of mixed shapes with up to several hundred thousand items, on 60 in which a value floods some stretches, and, for `mode` and a share index, on some ranges of a million items. test/ranking.sh checks a few answers for the two examples' logs of 5 million. test/margins.sh plants values that are one occurrence above a share or ahead of a tie, in ranges of every scale up to a million items, and up to tens of thousands of them at once.

@@ -9,12 +9,14 @@ const budget_bytes = 8_000_000
 const range_count = 2000
 
 // The first four are nine tenths "ok", with about 20,000 errors. In `many_alerts`, more of those
-// are above 5% than there are places. The others have no "ok" at all.
+// are above 5% than there are places. So they are in `rare_errors`, which also has 500,000 errors
+// that occur once. The others have no "ok" at all.
 type Shape =
   | errors_in_turn
   | skewed_errors
   | failing_disk
   | many_alerts
+  | rare_errors
   | even
   | taking_turns
   | all_distinct
@@ -28,6 +30,8 @@ fn make_log(shape: Shape) -> List<Text> {
     :errors_in_turn | :failing_disk | :many_alerts => {
       if position % 10 == 0 { "e{position / 10 % 20_000}" } else { "ok" }
     }
+    :rare_errors if position % 10 == 0 => "rare {position}"
+    :rare_errors => if position % 2 == 1 { "e{rng.below(15)}" } else { "ok" }
     :even => "e{rng.below(20_000)}"
     :taking_turns => "e{position % 20_000}"
     :all_distinct => "e{position}"

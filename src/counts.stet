@@ -67,3 +67,12 @@ pub proof fn ids_in_range(ids: Packed, from: Int, to: Int) {
     times_in(ids, id, from, to) == 0 or any position in from..to { ids.at(position) == id }
   }
 }
+
+// The counts before a position don't depend on what's there or later.
+pub proof fn same_counts(ids: Packed, others: Packed, end: Int) {
+  require every position in 0..end { ids.at(position) == others.at(position) }
+  decreases end
+  claim every id: Size { times_before(ids, id, end) == times_before(others, id, end) }
+
+  if end > 0 { same_counts(ids, others, end - 1) }
+}

@@ -6,17 +6,20 @@
 
 import ./blocks { whole_blocks }
 import ./contest { Contest, leaders_extend, others_have_the_rest }
-import ./counts { times_in }
+import ./counts { are_below, same_counts, times_before, times_in }
 import ./leaders { Leaders }
 import ./occurrences { Occurrences }
 import ./packed { Packed, width_below }
 import ./podium { Podium }
+import ./roster { Roster }
+import ./scans
 import ./share { Share }
-import ./tally { Tally, have_different_ids, sort_best_first }
+import ./tally { Tally, have_different_ids }
 
 pub type Ranks {
   pub readonly is_ranked: List<Bool>,  // For each id.
   pub readonly leaders: Leaders,
+  roster: Roster,
   totals: List<Size>,  // How many ranked items come before each block, and before their end.
 }
 
@@ -27,6 +30,7 @@ pub spec fn Ranks.contest(self, ids: Packed) -> Contest {
 // The table and the totals are true of these ids.
 pub spec fn Ranks.is_for(self, ids: Packed) -> Bool {
   @leaders.is_for(@contest(ids))
+    and @roster.is_for(@contest(ids))
     and if @leaders.slots == 0 {
       every is_in in @is_ranked { not is_in }
     } else {
@@ -64,7 +68,8 @@ pub fn Ranks.new(
     block_totals(occurrences, is_ranked, leaders.block_size, contest)
   }
 
-  Ranks { is_ranked, leaders, totals }
+  roster = Roster(occurrences, is_ranked, contest)
+  Ranks { is_ranked, leaders, roster, totals }
 }
 
 fn block_totals(
@@ -185,54 +190,56 @@ pub fn Ranks.above(
     return (leaders.filter(leader => leader.count >= needed), total)
   }
 
-  // The table can't name the others, so they're sought among the ids or the items, whichever are
-  // fewer.
-  tallies = if occurrences.id_count() < to - from {
-    @count_frequent(occurrences, from, to, needed)
+  // The table can't name the others, so they're sought among the ranked ids or the items, whichever
+  // are fewer.
+  tallies = if @roster.size() < to - from {
+    @roster.frequent(occurrences, from, to, needed, proof_only(contest))
   } else {
-    occurrences.scan_frequent(from, to, needed).filter(tally => @is_ranked[tally.id])
+    @scan_frequent(occurrences, from, to, total, needed)
   }
 
   (tallies, total)
 }
 
-// Tallies the ranked ids that occur at least `needed` times in from..to, best first, by trying
-// every id.
-fn Ranks.count_frequent(
+// Tallies the ranked ids that occur at least `needed` times in from..to, best first, by reading all
+// of it. `total` of its items are ranked. The others are dropped first, since they could have far
+// more values.
+fn Ranks.scan_frequent(
   self,
   occurrences: Occurrences,
   from: Size,
   to: Size,
+  total: Size,
   needed: Int,
 ) -> List<Tally> {
   spec ids = occurrences.ids
   spec contest = @contest(ids)
-  proved require from <= to <= occurrences.size() and needed >= 1
+  proved require from < to <= occurrences.size() and needed >= 1
   claim contest.are_frequent(result, from, to, needed)
 
-  var tallies = List<Tally>()
-  for id, is_in in @is_ranked {
-    invariant every tally in tallies { tally.id < id and contest.has(tally.id) }
-    invariant every done in 0..id {
-      if contest.has(done) and times_in(ids, done, from, to) >= needed {
-        any tally in tallies { tally.id == done }
-      }
-    }
-
-    if is_in and occurrences.total(id) >= needed { tallies.push(Tally { id, count: 0 }) }
+  if total == to - from {
+    return occurrences.scan_frequent(from, to, needed).filter(tally => @is_ranked[tally.id])
   }
 
-  occurrences.recount(edit tallies, from, to, needed)
-  prove every id: Size {
-    if contest.has(id) and times_in(ids, id, from, to) >= needed {
-      any tally in tallies { tally.id == id and tally.count >= needed }
+  prove ids.at(from) < occurrences.id_count()
+  var ranked = Packed.zeros(total + 1, occurrences.ids.width), size = 0
+  occurrences.for_each(from, to, (position, id) => {
+    invariant 0 <= size <= ranked.size
+    invariant are_below(ranked, occurrences.id_count())
+    invariant every each: Size {
+      times_before(ranked, each, size)
+        == if contest.has(each) { times_in(ids, each, from, position) } else { 0 }
     }
-  }
 
-  tallies.retain(tally => tally.count >= needed)
-  prove have_different_ids(tallies)
-  sort_best_first(edit tallies)
-  tallies
+    // Each id is stored, and the next overwrites one that isn't ranked. That takes no branch.
+    prove id == ids.at(position) and id < occurrences.id_count()
+    spec before = ranked
+    ranked.set(size, id)
+    proof same_counts(before, ranked, size)
+    size += Int(@is_ranked[id])
+  })
+
+  scans.frequent(ranked, occurrences.id_count(), 0, size, needed)
 }
 
 // Adds the id of each ranked item in from..to, and returns the number of those items.

@@ -31,3 +31,18 @@ pub fn tagged() -> List<Int> {
     -position
   })
 }
+
+pub fn distinct(size: Size) -> List<Int> { List.filled_by(size, position => position) }
+
+pub fn even(size: Size, value_count: Int) -> List<Int> {
+  drawn(size, (_, draw) => draw % value_count)
+}
+
+// Apart from -1, each value comes twice in a period, so nearly all of them are nearly tied.
+pub fn squares(size: Size, period: Int) -> List<Int> {
+  List.filled_by(size, position => if position % 10 == 0 {
+    -1
+  } else {
+    position * position % period
+  })
+}

@@ -3,4 +3,4 @@
 # project's top after you change how a ranking is built.
 set -e
 stet build tests/builds/main.stet -o tmp/large-rankings
-tmp/large-rankings
+tmp/large-rankings large

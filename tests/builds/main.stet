@@ -1,6 +1,8 @@
 // Checks that a ranking with few places and a large budget takes at most ten times as long to make
-// as a sequence with that budget. slow/large_rankings.sh runs an optimized build of it.
+// as a sequence with that budget. test/builds.sh runs an optimized build of it, and
+// slow/large_rankings.sh passes `large`, for tables of a gigabyte.
 
+import random
 import rangemode { Ranking, Sequence }
 import ../logs
 
@@ -10,25 +12,38 @@ const gigabyte = 1_000_000_000
 data TooSlow { time: Duration, limit: Duration }
 data Wrong { found: Text, expected: Text }
 
-// Makes a ranking of a sequence that has no table of its own to help.
+fn time_limit(items: [Int], budget: Size) -> Duration {
+  start = Clock.monotonic()
+  if Sequence<Int>.new(items, budget).table_bytes() == 0 { panic("the budget holds a table") }
+  (Clock.monotonic() - start) * 10
+}
+
+// Makes a ranking of a sequence that has no table of its own to help. It gets three tries, since
+// other programs may be running too.
 fn rank_in_time(
   name: Str,
   items: [Int],
   places: Int,
   budget: Size,
   left_out: [Int],
+  yardstick: [Int],
 ) -> Ranking<Int> {
-  var start = Clock.monotonic()
-  if Sequence<Int>.new(items, budget).table_bytes() == 0 { panic("the budget holds a table") }
-  limit = (Clock.monotonic() - start) * 10
-
   sequence = Sequence<Int>.new(items, 0)
-  start = Clock.monotonic()
-  ranking = sequence.ranking(places, budget, left_out)
-  time = Clock.monotonic() - start
-  Console.print("{name} with {places.with_noun("place", "places")}: {time} of {limit}")
-  if time > limit { fail TooSlow { time, limit } }
-  ranking
+  var tries = 0
+  loop {
+    limit = time_limit(yardstick, budget)
+    start = Clock.monotonic()
+    ranking = sequence.ranking(places, budget, left_out)
+    time = Clock.monotonic() - start
+    Console.print("{name} with {places.with_noun("place", "places")}: {time} of {limit}")
+    if time <= limit { return ranking }
+    tries += 1
+    if tries == 3 { fail TooSlow { time, limit } }
+  }
+}
+
+fn rank_large(name: Str, items: [Int], places: Int, left_out: [Int]) -> Ranking<Int> {
+  rank_in_time(name, items, places, gigabyte, left_out, items)
 }
 
 fn check(found: Str, expected: Str) {
@@ -46,27 +61,55 @@ fn leaders_of(ranking: Ranking<Int>, from: Int, to: Int) -> Text {
 }
 
 fn check_distinct(places: Int, expected_table: Str) {
-  ranking = rank_in_time("distinct", logs.distinct(item_count), places, gigabyte, [])
+  ranking = rank_large("distinct", logs.distinct(item_count), places, [])
   check(table_of(ranking), expected_table)
   leaders = List.filled_by(places, place => "{1_000_005 + place} 1")
   check(leaders_of(ranking, 1_000_005, 4_000_035), "{leaders.join(", ")} of 3000030")
 }
 
 fn check_even() {
-  ranking = rank_in_time("even", logs.even(item_count, 1_000_000), 1, gigabyte, [])
+  ranking = rank_large("even", logs.even(item_count, 1_000_000), 1, [])
   check(table_of(ranking), "blocks of 194 in 996409953 bytes")
   check(leaders_of(ranking, 0, item_count), "879358 18 of 5000000")
   check(leaders_of(ranking, 1_000_005, 4_000_035), "457729 15 of 3000030")
 }
 
 fn check_squares() {
-  ranking = rank_in_time("squares", logs.squares(item_count, 400_009), 1, gigabyte, [-1])
+  ranking = rank_large("squares", logs.squares(item_count, 400_009), 1, [-1])
   check(table_of(ranking), "blocks of 194 in 996409953 bytes")
   check(leaders_of(ranking, 0, item_count), "9 23 of 4500000")
   check(leaders_of(ranking, 1_000_005, 4_000_035), "300279 15 of 2700027")
 }
 
+type Shape = even | skewed | drifting | in_runs | long_turns | distinct | squares
+
+fn make_items(shape: Shape, size: Size) -> List<Int> {
+  var rng = random.new(1)
+  List.filled_by(size, position => match shape {
+    :even => rng.below(size / 5)
+    :skewed => rng.below(rng.below(rng.below(size / 25) + 1) + 1)
+    :drifting => position / 10 + rng.below(1000)
+    :in_runs => position / 3
+    :long_turns => position % (size / 4)
+    :distinct => position
+    :squares => position * position % 200_003
+  })
+}
+
+// A sequence of some of these shapes takes next to no time, so each is held to one of evenly random
+// items.
+fn check_shapes() {
+  yardstick = make_items(:even, 2_000_000)
+  for shape in Shape.all {
+    items = make_items(shape, yardstick.size)
+    for places in [1, 3, 10] {
+      _ = rank_in_time(shape.name, items, places, 100_000_000, [0], yardstick)
+    }
+  }
+}
+
 fn main() {
+  if not Env.args().any(argument => argument == "large") { return check_shapes() }
   check_distinct(10, "blocks of 613 in 997927380 bytes")
   check_distinct(1, "blocks of 194 in 996409953 bytes")
   check_even()

@@ -6,10 +6,18 @@ import ./contest { Contest, entry_moves, leaders_extend, leaders_make_entry }
 import ./counts { times_in }
 import ./occurrences { Occurrences }
 import ./packed { Packed, Width, number_at, same_numbers, store_from, width_below }
-import ./podium { Podium }
+import ./rows { fill_row, fill_single_row }
+import ./runners { Counter, Runner, list_runners, narrow, tally_blocks }
 import ./tally { Tally, have_different_ids }
 
 part proofs/leaders
+
+// Each part of the table has its own scratch space, and can have its own core.
+const most_parts = 32
+
+// Narrowing the runners costs about as much as a row, so it's done for at least this many rows.
+// Those are then cut into this many runs.
+const fan_out = 8
 
 // Each entry is `slots` ids. There may be no id to spare for marking an empty slot, so one holds 0.
 // That's harmless, since a query counts each id for itself.
@@ -37,145 +45,87 @@ pub fn Leaders.new(
   entry_bytes = slots * width
   block_size = smallest_block_size(occurrences.size(), entry_bytes, budget)
   block_count = occurrences.size() / block_size
-  contest: ProofOnly<Contest> = proof_only(Contest { ids: occurrences.ids, is_ranked, slots })
-  stride: ProofOnly<Int> = proof_only(block_size)
-
-  blocks = parallel.filled_by(block_count, block => {
-    tally_block(occurrences, is_ranked, block * block_size, (block + 1) * block_size, contest)
-  })
-
+  blocks = tally_blocks(occurrences, is_ranked, block_size)
+  runners = list_runners(blocks, is_ranked.size)
   bounds = List.filled_by(block_count + 1, row => entry_bytes * span_count(row))
-  var bytes = List.filled(bounds[block_count], u8(0))
-  parallel.parts(edit bytes, bounds, (row, edit part) => {
-    invariant every done in 0..row {
-      0 <= bounds[done] <= bounds[done + 1] <= bounds[row]
-        and is_row(bytes[bounds[done]..bounds[done + 1]], width, contest, block_size, done + 1)
-    }
+  plan = Plan { width, slots, id_count: is_ranked.size, blocks, bounds }
 
-    fill_row(edit part, width, slots, blocks[..row + 1], is_ranked.size, stride, contest)
+  // Starting a part costs about as much as a row, so even a small table has several rows in each.
+  part_size = max(block_count.ceil_div(most_parts), (block_count + 1).isqrt())
+  cuts = List.filled_by(block_count.ceil_div(part_size) + 1, number => {
+    min(number * part_size, block_count)
   })
 
-  leaders = Leaders { block_size, slots, ids: Packed.of_bytes(bytes, width) }
-  proof rows_make_table(leaders, bounds, contest)
-  leaders
+  var bytes = List.filled(plan.bounds[block_count], u8(0))
+  parallel.parts(edit bytes, cuts.map(row => plan.bounds[row]), (number, edit part) => {
+    fill_part(edit part, plan, runners, cuts[number], cuts[number + 1])
+  })
+
+  Leaders { block_size, slots, ids: Packed.of_bytes(bytes, width) }
 }
 
-// Tallies the ranked ids in from..to. The best come first, so a podium soon turns the rest away.
-fn tally_block(
-  occurrences: Occurrences,
-  is_ranked: [Bool],
-  from: Size,
-  to: Size,
-  contest: ProofOnly<Contest>,
-) -> List<Tally> {
-  proved require identical(contest.ids, occurrences.ids) and contest.is_ranked == is_ranked
-  claim is_block(result, contest, from, to)
-
-  occurrences.scan_frequent(from, to, 1).filter(tally => is_ranked[tally.id])
-}
-
-// Stores the entries of the spans that end with the last of these blocks, by growing one span
-// backward.
-fn fill_row(
-  edit row: [u8],
+// What every part of the build reads. A row of the table has the spans that end with one block, and
+// takes the bytes bounds[row]..bounds[row + 1].
+type Plan {
   width: Width,
   slots: Size,
-  blocks: [List<Tally>],
   id_count: Size,
-  block_size: ProofOnly<Int>,
-  contest: ProofOnly<Contest>,
-) {
-  proved require slots == contest.slots and id_count == contest.is_ranked.size and block_size >= 1
-  proved require row.size == blocks.size * slots * width
-  proved require every nth, block in blocks {
-    is_block(block, contest, nth * block_size, (nth + 1) * block_size)
+  blocks: List<List<Tally>>,
+  bounds: List<Int>,
+}
+
+// One part's scratch space. A block's cutoff is that of the latest span that started with it.
+type Sweep { counter: Counter, offers: List<Size>, cutoffs: List<Tally> }
+
+// Fills the rows first..end.
+fn fill_part(edit part: [u8], plan: Plan, runners: [Runner], first: Size, end: Size) {
+  var kept = List<Runner>()
+  var sweep = Sweep {
+    counter: Counter(plan.id_count),
+    offers: List.filled(plan.id_count, 0),
+    cutoffs: List.filled(end, Tally { id: 0, count: 0 }),
   }
 
-  claim is_row(row, width, contest, block_size, blocks.size)
+  // No runner can be ruled out until one row has set the cutoffs.
+  middle = plan.bounds[first + 1] - plan.bounds[first]
+  sweep.fill_rows(edit part[..middle], plan, runners, first, first + 1, edit kept)
+  sweep.fill_rows(edit part[middle..], plan, runners, first + 1, end, edit kept)
+}
 
-  var counts = List<Size>.filled(id_count, 0), leaders = List<Tally>()
-  for first, block in reverse blocks {
-    // The counts and the leaders are those of the blocks that are done.
-    invariant are_counts(counts, contest, first * block_size, blocks.size * block_size)
-      and contest.are_leaders(leaders, first * block_size, blocks.size * block_size)
+// Fills the rows first..end in order, narrowing the runners for ever shorter runs of them. `kept`
+// is scratch space.
+fn Sweep.fill_rows(
+  edit self,
+  edit rows: [u8],
+  plan: Plan,
+  all: [Runner],
+  first: Size,
+  end: Size,
+  edit kept: List<Runner>,
+) {
+  runners = all[..all.partition_point(runner => runner.block < end)]
+  @counter.move_to(plan.blocks, end)
+  if end - first == 1 { return @fill_row(edit rows, plan, runners, end) }
 
-    leaders = add_block(
-      edit counts,
-      leaders,
-      block,
-      slots,
-      proof_only(first),
-      proof_only(blocks.size),
-      block_size,
-      contest,
-    )
-
-    spec before = row
-    store_from(edit row, width, first * slots, leaders.map(leader => Int(leader.id)))
-    proof entry_is_stored(before, row, width, contest, block_size, first, blocks.size, leaders)
+  is_narrowed = end - first >= fan_out and narrow(edit kept, runners, @counter.counts, @cutoffs)
+  left = if is_narrowed { kept[..] } else { runners }
+  var spare = List<Runner>(), start = first
+  while start < end {
+    stop = min(start + (end - first).ceil_div(fan_out), end)
+    edit run = rows[plan.bounds[start] - plan.bounds[first]..plan.bounds[stop] - plan.bounds[first]]
+    @fill_rows(edit run, plan, left, start, stop, edit spare)
+    start = stop
   }
 }
 
-// Adds a block to a span's counts, and returns the longer span's leaders. Only those that led
-// before or are in the block can lead now.
-fn add_block(
-  edit counts: [Size],
-  leaders: [Tally],
-  block: [Tally],
-  slots: Size,
-  first: ProofOnly<Int>,
-  end: ProofOnly<Int>,
-  block_size: ProofOnly<Int>,
-  contest: ProofOnly<Contest>,
-) -> List<Tally> {
-  spec ids = contest.ids
-  spec from = first * block_size
-  spec start = (first + 1) * block_size
-  spec to = end * block_size
-  proved require slots == contest.slots
-    and from <= start <= to
-    and is_block(block, contest, from, start)
-  proved require are_counts(counts, contest, start, to) and contest.are_leaders(leaders, start, to)
-  claim are_counts(counts, contest, from, to) and contest.are_leaders(result, from, to)
-
-  var podium = Podium(slots)
-  for nth, tally in block {
-    invariant podium.slots == slots and podium.offered.size == nth
-    invariant every done, offer in podium.offered {
-      offer.id == block[done].id and offer.count == times_in(ids, offer.id, from, to)
-    }
-
-    invariant counts.size == contest.is_ranked.size and every id in 0..counts.size {
-      counts[id]
-        == if any done in 0..nth { block[done].id == id } {
-          times_in(ids, id, from, to)
-        } else {
-          (old counts)[id]
-        }
-    }
-
-    counts[tally.id] += tally.count
-    podium.offer(Tally { id: tally.id, count: counts[tally.id] })
+// Fills the row of the spans that end before the block `end`.
+fn Sweep.fill_row(edit self, edit row: [u8], plan: Plan, runners: [Runner], end: Size) {
+  edit cutoffs = @cutoffs[..end]
+  if plan.slots == 1 {
+    fill_single_row(edit row, plan.width, runners, @counter.counts, edit cutoffs)
+  } else {
+    fill_row(edit row, plan.width, plan.slots, runners, @counter.counts, edit @offers, edit cutoffs)
   }
-
-  prove are_counts(counts, contest, from, to)
-
-  // A leader whose count has changed is in the block, and has been offered.
-  for nth, leader in leaders {
-    invariant every offer in podium.offered {
-      contest.has(offer.id)
-        and offer.count == times_in(ids, offer.id, from, to)
-        and (times_in(ids, offer.id, from, start) >= 1
-          or any done in 0..nth { leaders[done].id == offer.id })
-    }
-
-    if counts[leader.id] == leader.count { podium.offer(leader) }
-  }
-
-  spec (offered, entry) = (podium.offered, leaders.map(leader => Int(leader.id)))
-  best = podium.finish()
-  proof leaders_extend(contest, entry, start, to, offered, best, from, to)
-  best
 }
 
 // Every span of whole blocks has a true entry.

@@ -17,6 +17,33 @@ test "each span's entry has the leaders that a tally finds" {
   }
 }
 
+type Shape = even | skewed | taking_turns | bursts | distinct | squares
+
+// With 330 blocks, a part has enough rows for its runners to be narrowed.
+test "each entry of a table with many rows has the leaders that a tally finds" {
+  var rng = random.new(1)
+  (shape, slots) = (each(Shape.all), each(1, 3))
+  (values, occurrences) = index_items(List.filled_by(330, position => match shape {
+    :even => rng.below(100)
+    :skewed => rng.below(rng.below(rng.below(200) + 1) + 1)
+    :taking_turns => position % 70
+    :bursts => if position % 47 < position % 13 { position / 47 } else { 10 + rng.below(300) }
+    :distinct => position
+    :squares => position * position % 151
+  }))
+
+  is_ranked = List.filled_by(values.size, id => id % 5 != 0)
+  leaders = Leaders(occurrences, is_ranked, slots, 1_000_000)
+  expect leaders.block_size == 1
+  for end in 1..=330 {
+    for first in end % 7..end by 7 {
+      tallies = occurrences.scan_frequent(first, end, 1)
+      ids = tallies.map(tally => Int(tally.id)).filter(id => is_ranked[id]) + List.filled(slots, 0)
+      expect leaders.ids_for(Span { first, end }) == ids[..slots]
+    }
+  }
+}
+
 test "an entry has a slot for each leader, with as many bytes as the ids need" {
   (_, few) = index_items(List.filled_by(1000, position => position % 256))
   narrow = Leaders(few, List.filled(256, true), 3, 330)

@@ -7,7 +7,9 @@ import ./tally { Tally, are_best_first, have_different_ids, sort_best_first }
 pub type Podium {
   pub readonly slots: Size,
   tallies: List<Tally>,
-  cutoff: Tally,  // A tally has to beat this to be kept, which one with a count of 0 never does.
+
+  // A tally has to beat this to be kept, which one with a count of 0 never does.
+  pub readonly cutoff: Tally,
   pub readonly offered: ProofOnly<List<Tally>>,
 }
   claim @slots >= 1 and have_different_ids(@tallies)

@@ -240,3 +240,118 @@ proof fn leaving_out_lowers_total(contest: Contest, id: Int, from: Int, to: Int)
 
   if from < to { leaving_out_lowers_total(contest, id, from, to - 1) }
 }
+
+// The ranked ids that beat this one in from..to.
+spec fn Contest.rivals_of(self, id: Int, from: Int, to: Int) -> [Int] {
+  opaque
+
+  claim every nth, rival in result {
+    @has(rival)
+      and @beats(rival, id, from, to)
+      and every earlier in 0..nth { result[earlier] < rival }
+  }
+
+  claim every other in 0..@is_ranked.size {
+    not (@has(other) and @beats(other, id, from, to)) or result.has(other)
+  }
+
+  range_list(0, @is_ranked.size).filter(other => @has(other) and @beats(other, id, from, to))
+}
+
+// The id is in from..to, and too few beat it there to fill the slots.
+pub spec fn Contest.can_lead(self, id: Int, from: Int, to: Int) -> Bool {
+  opaque
+
+  claim if result { @is_running(id, from, to) }
+
+  @is_running(id, from, to) and @rivals_of(id, from, to).size < @slots
+}
+
+pub proof fn too_many_rivals(contest: Contest, rivals: [Tally], id: Int, from: Int, to: Int) {
+  require have_different_ids(rivals), rivals.size >= contest.slots
+  require every rival in rivals {
+    contest.has(rival.id) and contest.beats(rival.id, id, from, to)
+  }
+
+  claim not contest.can_lead(id, from, to)
+
+  pigeonhole(rivals, rival => Int(rival.id), contest.rivals_of(id, from, to))
+}
+
+// Every id that can lead from..to has its true tally here. Any other tally may be too low.
+pub spec fn Contest.are_enough(self, tallies: [Tally], from: Int, to: Int) -> Bool {
+  (every tally in tallies {
+    @has(tally.id) and tally.count <= times_in(@ids, tally.id, from, to)
+  })
+    and every id: Size {
+      not @can_lead(id, from, to) or any tally in tallies {
+        tally.id == id and tally.count == times_in(@ids, id, from, to)
+      }
+    }
+}
+
+// To find a range's leaders, it's enough to try the ids that can lead it.
+pub proof fn best_are_leaders(
+  contest: Contest,
+  offered: [Tally],
+  best: [Tally],
+  from: Int,
+  to: Int,
+) {
+  require from <= to, have_different_ids(offered)
+  require contest.are_enough(offered, from, to), are_best_of(best, offered, contest.slots)
+  claim contest.are_leaders(best, from, to)
+
+  prove every id: Size {
+    if contest.is_running(id, from, to) and not contest.can_lead(id, from, to) {
+      is_below(contest, best, id, from, to)
+    }
+  } by {
+    loses_to_best(contest, offered, best, id, from, to)
+  }
+
+  prove every tally in best { contest.can_lead(tally.id, from, to) }
+  prove every tally in best { tally.count == times_in(contest.ids, tally.id, from, to) }
+}
+
+// The tallies fill the slots, and each beats this id's true one.
+spec fn is_below(contest: Contest, tallies: [Tally], id: Int, from: Int, to: Int) -> Bool {
+  tallies.size == contest.slots and every tally in tallies {
+    tally.count >= times_in(contest.ids, id, from, to) + Int(tally.id >= id)
+  }
+}
+
+// If one of an id's rivals can't lead either, the best beat that one. Otherwise they were all
+// offered.
+proof fn loses_to_best(
+  contest: Contest,
+  offered: [Tally],
+  best: [Tally],
+  id: Size,
+  from: Int,
+  to: Int,
+) {
+  require from <= to,
+    have_different_ids(offered),
+    contest.are_enough(offered, from, to),
+    are_best_of(best, offered, contest.slots)
+  require contest.is_running(id, from, to), not contest.can_lead(id, from, to)
+  decreases (to - from - times_in(contest.ids, id, from, to), id)
+  claim is_below(contest, best, id, from, to)
+
+  rivals = contest.rivals_of(id, from, to)
+  prove rivals.size >= contest.slots by { unfold contest.can_lead(id, from, to) }
+  if rivals.first_where(rival => not contest.can_lead(rival, from, to)) is some(rival) {
+    loses_to_best(contest, offered, best, rival, from, to)
+  } else {
+    best_ids = best.map(tally => Int(tally.id))
+    if rivals.first_where(rival => not best_ids.has(rival)) is some(rival) {
+      prove contest.can_lead(rival, from, to)
+    } else {
+      pigeonhole(rivals, rival => rival, best_ids)
+      prove every tally in best {
+        rivals.has(tally.id) and contest.can_lead(tally.id, from, to)
+      }
+    }
+  }
+}

@@ -2,13 +2,16 @@
 
 import parallel
 import ./blocks { Span, entry_for, smallest_block_size, span_count, spans_in, table_bytes_for }
-import ./contest { Contest, entry_moves, leaders_extend, leaders_make_entry }
-import ./counts { times_in }
+import ./contest { Contest, entry_moves }
+import ./course { Course }
 import ./occurrences { Occurrences }
-import ./packed { Packed, Width, number_at, same_numbers, store_from, width_below }
-import ./rows { fill_row, fill_single_row }
-import ./runners { Counter, Runner, list_runners, narrow, tally_blocks }
-import ./tally { Tally, have_different_ids }
+import ./packed { Packed, Width, same_numbers, width_below }
+import ./rows { are_for_row, entry_at, fill_row, fill_single_row, is_row }
+import ./runners {
+  Counter, Runner, are_blocks, are_cutoffs, are_runners, cover, early_runners_cover,
+  fewer_rows_are_covered, list_runners, narrow, tally_blocks,
+}
+import ./tally { Tally }
 
 part proofs/leaders
 
@@ -45,9 +48,12 @@ pub fn Leaders.new(
   entry_bytes = slots * width
   block_size = smallest_block_size(occurrences.size(), entry_bytes, budget)
   block_count = occurrences.size() / block_size
-  blocks = tally_blocks(occurrences, is_ranked, block_size)
-  runners = list_runners(blocks, is_ranked.size)
+  course: ProofOnly<Course> =
+    proof_only(Course { contest: Contest { ids: occurrences.ids, is_ranked, slots }, block_size })
+  blocks = tally_blocks(occurrences, is_ranked, block_size, course)
+  runners = list_runners(blocks, is_ranked.size, course)
   bounds = List.filled_by(block_count + 1, row => entry_bytes * span_count(row))
+  proof bounds_rise(bounds, slots, width)
   plan = Plan { width, slots, id_count: is_ranked.size, blocks, bounds }
 
   // Starting a part costs about as much as a row, so even a small table has several rows in each.
@@ -56,12 +62,29 @@ pub fn Leaders.new(
     min(number * part_size, block_count)
   })
 
+  prove cuts[0] == 0 and cuts[cuts.size - 1] == block_count
+  prove every number in 0..cuts.size - 1 { 0 <= cuts[number] < cuts[number + 1] <= block_count }
+  prove plan.bounds[block_count]
+      == table_bytes_for(occurrences.size(), block_size, entry_bytes) by {
+    unfold spans_in(block_count)
+  }
+
   var bytes = List.filled(plan.bounds[block_count], u8(0))
-  parallel.parts(edit bytes, cuts.map(row => plan.bounds[row]), (number, edit part) => {
-    fill_part(edit part, plan, runners, cuts[number], cuts[number + 1])
+  starts = cuts.map(row => plan.bounds[row])
+  parallel.parts(edit bytes, starts, (number, edit part) => {
+    invariant every done in 0..number {
+      0 <= starts[done] <= starts[done + 1] <= starts[number]
+        and plan.has_rows(bytes[starts[done]..starts[done + 1]], course, cuts[done], cuts[done + 1])
+    }
+
+    fill_part(edit part, plan, runners, cuts[number], cuts[number + 1], course)
   })
 
-  Leaders { block_size, slots, ids: Packed.of_bytes(bytes, width) }
+  proof parts_join(plan, bytes, course, cuts, cuts.size - 1)
+  leaders = Leaders { block_size, slots, ids: Packed.of_bytes(bytes, width) }
+  prove leaders.byte_count() == table_bytes_for(occurrences.size(), block_size, entry_bytes)
+  proof rows_make_table(leaders, plan.bounds, course)
+  leaders
 }
 
 // What every part of the build reads. A row of the table has the spans that end with one block, and
@@ -78,18 +101,38 @@ type Plan {
 type Sweep { counter: Counter, offers: List<Size>, cutoffs: List<Tally> }
 
 // Fills the rows first..end.
-fn fill_part(edit part: [u8], plan: Plan, runners: [Runner], first: Size, end: Size) {
+fn fill_part(
+  edit part: [u8],
+  plan: Plan,
+  runners: [Runner],
+  first: Size,
+  end: Size,
+  course: ProofOnly<Course>,
+) {
+  proved require plan.is_for(course)
+    and first < end <= plan.blocks.size
+    and part.size == plan.bounds[end] - plan.bounds[first]
+  proved require are_runners(runners, course) and cover(runners, course, 0, plan.blocks.size)
+  claim plan.has_rows(part, course, first, end)
+
   var kept = List<Runner>()
   var sweep = Sweep {
-    counter: Counter(plan.id_count),
+    counter: Counter(plan.id_count, course),
     offers: List.filled(plan.id_count, 0),
     cutoffs: List.filled(end, Tally { id: 0, count: 0 }),
   }
 
+  proof {
+    fewer_rows_are_covered(runners, course, 0, plan.blocks.size, first, first + 1)
+    fewer_rows_are_covered(runners, course, 0, plan.blocks.size, first + 1, end)
+  }
+
   // No runner can be ruled out until one row has set the cutoffs.
   middle = plan.bounds[first + 1] - plan.bounds[first]
-  sweep.fill_rows(edit part[..middle], plan, runners, first, first + 1, edit kept)
-  sweep.fill_rows(edit part[middle..], plan, runners, first + 1, end, edit kept)
+  sweep.fill_rows(edit part[..middle], plan, runners, first, first + 1, edit kept, course)
+  spec before = part
+  sweep.fill_rows(edit part[middle..], plan, runners, first + 1, end, edit kept, course)
+  proof rows_join(plan, before, part, course, first, first + 1, end)
 }
 
 // Fills the rows first..end in order, narrowing the runners for ever shorter runs of them. `kept`
@@ -102,29 +145,79 @@ fn Sweep.fill_rows(
   first: Size,
   end: Size,
   edit kept: List<Runner>,
+  course: ProofOnly<Course>,
 ) {
-  runners = all[..all.partition_point(runner => runner.block < end)]
-  @counter.move_to(plan.blocks, end)
-  if end - first == 1 { return @fill_row(edit rows, plan, runners, end) }
+  proved require plan.is_for(course)
+    and first <= end <= plan.blocks.size
+    and rows.size == plan.bounds[end] - plan.bounds[first]
+  proved require @is_ready(course, first)
+    and are_runners(all, course)
+    and cover(all, course, first, end)
+  decreases end - first
+  claim @is_ready(course, end) and plan.has_rows(rows, course, first, end)
 
-  is_narrowed = end - first >= fan_out and narrow(edit kept, runners, @counter.counts, @cutoffs)
+  runners = all[..all.partition_point(runner => runner.block < end)]
+  prove are_runners(runners, course) and every runner in runners { runner.block < end }
+  proof early_runners_cover(all, runners, course, first, end)
+  @counter.move_to(plan.blocks, end, course)
+  if end - first == 1 { return @fill_row(edit rows, plan, runners, end, course) }
+
+  is_narrowed = end - first >= fan_out
+    and narrow(
+      edit kept,
+      runners,
+      @counter.counts,
+      @cutoffs,
+      course,
+      proof_only(first),
+      proof_only(end),
+    )
   left = if is_narrowed { kept[..] } else { runners }
+  prove are_runners(left, course) and cover(left, course, first, end)
   var spare = List<Runner>(), start = first
   while start < end {
+    invariant first <= start <= end
+      and @is_ready(course, start)
+      and plan.has_rows(rows, course, first, start)
+
     stop = min(start + (end - first).ceil_div(fan_out), end)
-    edit run = rows[plan.bounds[start] - plan.bounds[first]..plan.bounds[stop] - plan.bounds[first]]
-    @fill_rows(edit run, plan, left, start, stop, edit spare)
+    spec before = rows
+    proof fewer_rows_are_covered(left, course, first, end, start, stop)
+    (from, to) = (plan.bounds[start] - plan.bounds[first], plan.bounds[stop] - plan.bounds[first])
+    @fill_rows(edit rows[from..to], plan, left, start, stop, edit spare, course)
+    proof rows_join(plan, before, rows, course, first, start, stop)
     start = stop
   }
 }
 
 // Fills the row of the spans that end before the block `end`.
-fn Sweep.fill_row(edit self, edit row: [u8], plan: Plan, runners: [Runner], end: Size) {
+fn Sweep.fill_row(
+  edit self,
+  edit row: [u8],
+  plan: Plan,
+  runners: [Runner],
+  end: Size,
+  course: ProofOnly<Course>,
+) {
+  proved require plan.slots == course.contest.slots
+    and row.size == row_bytes(end - 1, plan.slots, plan.width)
+  proved require @is_ready(course, end - 1) and are_for_row(runners, @counter.counts, course, end)
+  claim @is_ready(course, end) and is_row(row, plan.width, course, end)
+
   edit cutoffs = @cutoffs[..end]
   if plan.slots == 1 {
-    fill_single_row(edit row, plan.width, runners, @counter.counts, edit cutoffs)
+    fill_single_row(edit row, plan.width, runners, @counter.counts, edit cutoffs, course)
   } else {
-    fill_row(edit row, plan.width, plan.slots, runners, @counter.counts, edit @offers, edit cutoffs)
+    fill_row(
+      edit row,
+      plan.width,
+      plan.slots,
+      runners,
+      @counter.counts,
+      edit @offers,
+      edit cutoffs,
+      course,
+    )
   }
 }
 

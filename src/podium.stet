@@ -6,7 +6,7 @@ import ./tally { Tally, are_best_first, have_different_ids, sort_best_first }
 // So whatever order they come in, each costs at most its part of one sort.
 pub type Podium {
   pub readonly slots: Size,
-  tallies: List<Tally>,
+  pub readonly tallies: List<Tally>,
 
   // A tally has to beat this to be kept, which one with a count of 0 never does.
   pub readonly cutoff: Tally,

@@ -1,10 +1,14 @@
 // Finds the leaders of all the spans that end with one block, which make a row of a ranking's
 // table. Each way grows one span backward, and records each span's cutoff as well as its entry.
 
-import ./packed { Width, store, store_from }
+import ./contest { best_are_leaders, leaders_make_entry, too_many_rivals }
+import ./course { Course, leader_reaches, tallies_make_cutoff }
+import ./packed { Width, number_at, store, store_from }
 import ./podium { Podium }
-import ./runners { Runner }
-import ./tally { Tally }
+import ./runners { Runner, are_counts, are_cutoffs, are_runners, cover, runner_for }
+import ./tally { Tally, have_different_ids }
+
+part proofs/rows
 
 // Fills a row whose entries have one slot. The leader is its own cutoff, so it needs no podium.
 internal fn fill_single_row(
@@ -13,16 +17,48 @@ internal fn fill_single_row(
   runners: [Runner],
   counts: [Size],
   edit cutoffs: [Tally],
+  course: ProofOnly<Course>,
 ) {
+  spec end = old cutoffs.size
+  proved require course.contest.slots == 1 and are_for_row(runners, counts, course, end)
+  claim is_row(row, width, course, end) and are_cutoffs(cutoffs, course, end)
+
   var leader = Tally { id: 0, count: 0 }, done = cutoffs.size
-  for runner in reverse runners {
+  for nth, runner in reverse runners {
+    invariant 0 <= done <= end and is_within(leader, course, done - 1, end)
+    invariant every earlier in 0..nth { runners[earlier].block < done }
+    invariant every later in nth..runners.size { is_behind(runners[later], leader, course, end) }
+    invariant every first in done..end {
+      is_best_runner(cutoffs[first], runners, course, first, end)
+    }
+
     if not runner.reaches(leader, counts) { continue }
+    prove every first in runner.block + 1..done {
+      is_best_runner(leader, runners, course, first, end)
+    }
+
     cutoffs[runner.block + 1..done].fill(leader)
     (leader, done) = (runner.tally(counts), runner.block + 1)
   }
 
+  prove every first in 0..done { is_best_runner(leader, runners, course, first, end) }
   cutoffs[..done].fill(leader)
-  for first, cutoff in cutoffs { store(edit row, width, first, cutoff.id) }
+  for first, cutoff in cutoffs {
+    invariant every stored in 0..first { number_at(row, width, stored) == cutoffs[stored].id }
+
+    store(edit row, width, first, cutoff.id)
+  }
+
+  prove every first in 0..end {
+    course.is_cutoff(cutoffs[first], first, end)
+      and course.contest.is_entry(
+        entry_at(row, width, 1, first),
+        course.edge(first),
+        course.edge(end),
+      )
+  } by {
+    best_runner_leads(cutoffs[first], runners, course, first, end, entry_at(row, width, 1, first))
+  }
 }
 
 // Fills a row whose entries have any number of slots. `offers` is scratch space for each id.
@@ -34,20 +70,57 @@ internal fn fill_row(
   counts: [Size],
   edit offers: [Size],
   edit cutoffs: [Tally],
+  course: ProofOnly<Course>,
 ) {
+  spec end = old cutoffs.size
+  proved require course.contest.slots == slots and are_for_row(runners, counts, course, end)
+  proved require row.size == end * slots * width
+  claim is_row(row, width, course, end) and are_cutoffs(cutoffs, course, end)
+
   var leaders = List<Tally>(), entry = List<Int>()
   var cutoff = Tally { id: 0, count: 0 }, left: Size = runners.size
   for first in reverse 0..cutoffs.size {
+    invariant course.are_leaders(leaders, first, end) and are_recorded(leaders, offers)
+    invariant entry.size == leaders.size and every slot, id in entry { id == leaders[slot].id }
+    invariant course.is_cutoff(cutoff, first, end) and splits_at(runners, left, first)
+    invariant every later in first..end { course.is_cutoff(cutoffs[later], later, end) }
+    invariant has_entries(row, width, course, first, end)
+
+    spec old_offers = offers
     var podium = Podium(slots)
-    if offer_block(edit podium, edit cutoff, edit offers, edit left, runners, counts, first) {
-      offer_leaders(edit podium, leaders, offers)
-      leaders = podium.finish()
+    if offer_block(
+      edit podium,
+      edit cutoff,
+      edit offers,
+      edit left,
+      runners,
+      counts,
+      first,
+      course,
+      proof_only(end),
+    ) {
+      leaders = finish_block(
+        podium,
+        leaders,
+        offers,
+        proof_only(old_offers),
+        course,
+        proof_only(first),
+        proof_only(end),
+      )
       entry = leaders.map(leader => Int(leader.id))
-      if leaders.size == slots { cutoff = leaders[slots - 1] }
+      if leaders.size == slots {
+        cutoff = leaders[slots - 1]
+        proof tallies_make_cutoff(course, leaders, cutoff, first, end)
+      }
+    } else {
+      proof leaders_stay(course, leaders, first, end)
     }
 
     cutoffs[first] = cutoff
+    spec before = row
     store_from(edit row, width, first * slots, entry)
+    proof entry_is_stored(before, row, width, course, first, end, leaders)
   }
 }
 
@@ -61,24 +134,104 @@ inline fn offer_block(
   runners: [Runner],
   counts: [Size],
   block: Size,
+  course: ProofOnly<Course>,
+  end: ProofOnly<Size>,
 ) -> Bool {
+  proved require podium.slots == course.contest.slots and podium.offered.size == 0 and block < end
+  proved require are_for_row(runners, counts, course, end) and splits_at(runners, left, block + 1)
+  proved require course.is_cutoff(cutoff, block + 1, end)
+  claim podium.slots == old podium.slots and result == (podium.offered.size > 0)
+  claim course.is_cutoff(cutoff, block, end) and splits_at(runners, left, block)
+  claim are_offers(podium.offered, offers, old offers, course, block, end)
+  claim has_newcomers(podium.offered, course, block, end)
+
   var has_offered = false
   while left > 0 and runners[left - 1].block == block {
+    invariant podium.slots == old podium.slots and has_offered == (podium.offered.size > 0)
+    invariant left <= old left and course.is_cutoff(cutoff, block, end)
+    invariant are_offers(podium.offered, offers, old offers, course, block, end)
+    invariant every offer in podium.offered {
+      any nth in left..old left { runners[nth].id == offer.id }
+    }
+
+    invariant every nth in left..old left {
+      runners[nth].block == block
+        and (not course.can_lead(runners[nth].id, block, end)
+          or any offer in podium.offered { offer.id == runners[nth].id })
+    }
+
     left -= 1
+    proof if course.can_lead(runners[left].id, block, end) {
+      leader_reaches(course, cutoff, block, end, runners[left].id, block, end)
+    }
+
     if not runners[left].reaches(cutoff, counts) { continue }
     tally = runners[left].tally(counts)
     offers[tally.id] = tally.count
     podium.offer(tally)
     has_offered = true
-    if podium.cutoff.beats(cutoff) { cutoff = podium.cutoff }
+    if podium.cutoff.beats(cutoff) {
+      cutoff = podium.cutoff
+      proof if cutoff.count > 0 {
+        tallies_make_cutoff(course, podium.tallies, cutoff, block, end)
+      }
+    }
+  }
+
+  prove every id: Size {
+    if course.can_lead(id, block, end) and course.count(id, block, block + 1) != 0 {
+      any offer in podium.offered { offer.id == id }
+    }
+  } by {
+    runner = runner_for(runners, course, id, block, end, end - 1, end)
+    prove runner.block == block
   }
 
   has_offered
 }
 
-// Offers the shorter span's leaders, apart from those that have been offered with a new count.
-inline fn offer_leaders(edit podium: Podium, leaders: [Tally], offers: [Size]) {
-  for leader in leaders {
+// Offers the shorter span's leaders, apart from those that have been offered with a new count, and
+// returns the longer span's.
+inline fn finish_block(
+  take podium: Podium,
+  leaders: [Tally],
+  offers: [Size],
+  old_offers: ProofOnly<List<Size>>,
+  course: ProofOnly<Course>,
+  first: ProofOnly<Size>,
+  end: ProofOnly<Size>,
+) -> List<Tally> {
+  spec newcomers = old podium.offered
+  proved require podium.slots == course.contest.slots and first < end
+  proved require course.are_leaders(leaders, first + 1, end) and are_recorded(leaders, old_offers)
+  proved require are_offers(newcomers, offers, old_offers, course, first, end)
+    and has_newcomers(newcomers, course, first, end)
+  claim course.are_leaders(result, first, end) and are_recorded(result, offers)
+
+  for nth, leader in leaders {
+    invariant podium.slots == course.contest.slots and have_different_ids(podium.offered)
+    invariant every offer in newcomers { podium.offered.has(offer) }
+    invariant every offer in podium.offered {
+      course.contest.has(offer.id)
+        and offer.count <= course.count(offer.id, first, end)
+        and offer.id < offers.size
+        and offers[offer.id] == offer.count
+        and (newcomers.has(offer) or any done in 0..nth { leaders[done].id == offer.id })
+    }
+
+    invariant every done in 0..nth {
+      podium.offered.has(leaders[done]) or any offer in newcomers { offer.id == leaders[done].id }
+    }
+
     if offers[leader.id] == leader.count { podium.offer(leader) }
   }
+
+  spec offered = podium.offered
+  best = podium.finish()
+  proof {
+    others_led_before(course, leaders, first, end)
+    best_are_leaders(course.contest, offered, best, course.edge(first), course.edge(end))
+  }
+
+  best
 }

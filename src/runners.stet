@@ -6,8 +6,11 @@
 // it.
 
 import parallel
+import ./course { Course, leader_reaches }
 import ./occurrences { Occurrences }
-import ./tally { Tally }
+import ./tally { Tally, have_different_ids }
+
+part proofs/runners
 
 // A ranked id that's in a block, and how often it occurs before that block.
 pub data Runner { block: Size, id: Size, before: Size }
@@ -27,25 +30,59 @@ internal fn tally_blocks(
   occurrences: Occurrences,
   is_ranked: [Bool],
   block_size: Int,
+  course: ProofOnly<Course>,
 ) -> List<List<Tally>> {
+  proved require identical(course.contest.ids, occurrences.ids)
+    and course.contest.is_ranked == is_ranked
+    and course.block_size == block_size >= 1
+  claim result.size == occurrences.size() / block_size and are_blocks(result, course)
+
   parallel.filled_by(occurrences.size() / block_size, block => {
-    occurrences.scan_frequent(block * block_size, (block + 1) * block_size, 1)
-      .filter(tally => is_ranked[tally.id])
+    (from, to) = (block * block_size, (block + 1) * block_size)
+    prove from == course.edge(block) and to == course.edge(block + 1)
+    tallies = occurrences.scan_frequent(from, to, 1).filter(tally => is_ranked[tally.id])
+    prove is_block(tallies, course, block)
+    tallies
   })
 }
 
 // Lists a runner for each of the blocks' tallies. They're read backward, so a block's best come
 // last, and then soon turn the rest away.
-internal fn list_runners(blocks: [List<Tally>], id_count: Size) -> List<Runner> {
-  var runners = List<Runner>(), counter = Counter(id_count)
+internal fn list_runners(
+  blocks: [List<Tally>],
+  id_count: Size,
+  course: ProofOnly<Course>,
+) -> List<Runner> {
+  proved require are_blocks(blocks, course) and id_count == course.contest.is_ranked.size
+  claim are_runners(result, course) and cover(result, course, 0, blocks.size)
+
+  var runners = List<Runner>(), counter = Counter(id_count, course)
   runners.reserve_exact(blocks.sum(tallies => tallies.size))
   for block, tallies in blocks {
-    counter.move_to(blocks, block)
-    for tally in reverse tallies {
+    invariant counter.is_for(course)
+      and are_runners(runners, course)
+      and are_complete(runners, course, block)
+    invariant every runner in runners { runner.block < block }
+
+    counter.move_to(blocks, block, course)
+    prove is_block(tallies, course, block)
+    for nth, tally in reverse tallies {
+      invariant are_runners(runners, course) and are_complete(runners, course, block)
+      invariant every runner in runners {
+        runner.block < block
+          or (runner.block == block
+            and any done in nth..tallies.size { tallies[done].id == runner.id })
+      }
+
+      invariant every done in nth..tallies.size {
+        any runner in runners { runner.id == tallies[done].id and runner.block == block }
+      }
+
       runners.push(Runner { block, id: tally.id, before: counter.counts[tally.id] })
     }
   }
 
+  proof complete_runners_cover(runners, course, blocks.size)
   runners
 }
 
@@ -56,32 +93,84 @@ internal fn narrow(
   runners: [Runner],
   counts: [Size],
   cutoffs: [Tally],
+  course: ProofOnly<Course>,
+  first_row: ProofOnly<Size>,
+  end_row: ProofOnly<Size>,
 ) -> Bool {
+  proved require are_runners(runners, course) and cover(runners, course, first_row, end_row)
+  proved require are_counts(counts, course, end_row) and are_cutoffs(cutoffs, course, first_row)
+  claim if result {
+    are_runners(kept, course) and cover(kept, course, first_row, end_row)
+  }
+
   kept.clear()
-  for runner in runners {
+  for nth, runner in runners {
+    invariant are_runners(kept, course)
+    invariant every each in kept {
+      any done in 0..nth { runners[done] == each }
+    }
+
+    invariant every done in 0..nth {
+      runners[done].block < cutoffs.size
+        and (kept.has(runners[done])
+          or course.before(runners[done].id, end_row) - runners[done].before
+            < cutoffs[runners[done].block].count
+              + Int(cutoffs[runners[done].block].id < runners[done].id))
+    }
+
     if not runner.reaches(cutoffs[runner.block], counts) { continue }
     if kept.size >= runners.size / 2 { return false }
     kept.push(runner)
   }
 
+  proof kept_runners_cover(runners, kept, cutoffs, course, first_row, end_row)
   true
 }
 
 // How often each ranked id occurs before the block `end`.
 pub type Counter { pub readonly counts: List<Size>, end: Size }
 
-pub fn Counter.new(id_count: Size) -> Counter {
+pub spec fn Counter.is_for(self, course: Course) -> Bool { are_counts(@counts, course, @end) }
+
+pub fn Counter.new(id_count: Size, course: ProofOnly<Course>) -> Counter {
+  claim if id_count == course.contest.is_ranked.size { result.is_for(course) }
+
   Counter { counts: List.filled(id_count, 0), end: 0 }
 }
 
-internal fn Counter.move_to(edit self, blocks: [List<Tally>], end: Size) {
+internal fn Counter.move_to(
+  edit self,
+  blocks: [List<Tally>],
+  end: Size,
+  course: ProofOnly<Course>,
+) {
+  proved require @is_for(course) and are_blocks(blocks, course)
+  claim @is_for(course) and are_counts(@counts, course, end)
+
   while @end < end {
-    for tally in blocks[@end] { @counts[tally.id] += tally.count }
+    invariant @is_for(course)
+
+    tallies = blocks[@end]
+    prove is_block(tallies, course, @end)
+    for nth, tally in tallies {
+      invariant are_moved(@counts, course, @end, tallies, nth, @end + 1)
+
+      @counts[tally.id] += tally.count
+    }
+
     @end += 1
   }
 
   while @end > end {
+    invariant @is_for(course) and @end >= end
+
     @end -= 1
-    for tally in blocks[@end] { @counts[tally.id] -= tally.count }
+    tallies = blocks[@end]
+    prove is_block(tallies, course, @end)
+    for nth, tally in tallies {
+      invariant are_moved(@counts, course, @end + 1, tallies, nth, @end)
+
+      @counts[tally.id] -= tally.count
+    }
   }
 }

@@ -1,104 +1,136 @@
-// Why each span's leaders are found, and are stored where a query looks for them.
+// Why each span's leaders are stored where a query looks for them.
 
 part of leaders
 
-// These are the true tallies of all the ranked ids in from..to.
-spec fn is_block(tallies: [Tally], contest: Contest, from: Int, to: Int) -> Bool {
-  have_different_ids(tallies)
-    and (every tally in tallies {
-      contest.has(tally.id) and tally.count == times_in(contest.ids, tally.id, from, to) >= 1
+spec fn Plan.is_for(self, course: Course) -> Bool {
+  @slots == course.contest.slots >= 1
+    and @id_count == course.contest.is_ranked.size
+    and are_blocks(@blocks, course)
+    and are_bounds(@bounds, @blocks.size, @slots, @width)
+}
+
+spec fn are_bounds(bounds: [Int], row_count: Int, slots: Int, width: Int) -> Bool {
+  bounds.size == row_count + 1
+    and (every row in 0..row_count {
+      bounds[row + 1] - bounds[row] == row_bytes(row, slots, width)
     })
-    and every id: Size {
-      not contest.is_running(id, from, to) or any tally in tallies { tally.id == id }
+    and every later in 0..bounds.size {
+      every earlier in 0..later { bounds[earlier] <= bounds[later] }
     }
 }
 
-spec fn are_counts(counts: [Size], contest: Contest, from: Int, to: Int) -> Bool {
-  counts.size == contest.is_ranked.size and every id, count in counts {
-    not contest.has(id) or count == times_in(contest.ids, id, from, to)
+spec fn row_bytes(row: Int, slots: Int, width: Int) -> Int {
+  opaque
+  (row + 1) * slots * width
+}
+
+proof fn bounds_rise(bounds: [Int], slots: Size, width: Width) {
+  require bounds.size >= 1, every row, bound in bounds { bound == slots * width * spans_in(row) }
+  claim are_bounds(bounds, bounds.size - 1, slots, width) and bounds[0] == 0
+
+  prove every row in 0..bounds.size - 1 {
+    bounds[row + 1] - bounds[row] == row_bytes(row, slots, width)
+  } by {
+    prove spans_in(row + 1) == spans_in(row) + row + 1
   }
 }
 
-// The ids in the nth entry of some bytes.
-spec fn entry_at(bytes: [u8], width: Int, slots: Size, nth: Int) -> [Int] {
+// These bytes start with the rows first..end.
+spec fn Plan.has_rows(self, bytes: [u8], course: Course, first: Int, end: Int) -> Bool {
   opaque
-
-  claim result.size == slots
-  claim every slot, id in result { id == number_at(bytes, width, nth * slots + slot) }
-
-  range_list(0, slots).map(slot => number_at(bytes, width, nth * slots + slot))
-}
-
-// A row has the entries of the spans that end at block `end`, and start at block `from` or later.
-spec fn has_entries(
-  row: [u8],
-  width: Width,
-  contest: Contest,
-  block_size: Int,
-  from: Int,
-  end: Int,
-) -> Bool {
-  every first in from..end {
-    contest.is_entry(
-      entry_at(row, width, contest.slots, first),
-      first * block_size,
-      end * block_size,
-    )
+  0 <= first <= end < @bounds.size and every row in first..end {
+    (from, to) = (@bounds[row] - @bounds[first], @bounds[row + 1] - @bounds[first])
+    0 <= from <= to <= bytes.size and is_row(bytes[from..to], @width, course, row + 1)
   }
 }
 
-spec fn is_row(row: [u8], width: Width, contest: Contest, block_size: Int, end: Int) -> Bool {
-  opaque
-  has_entries(row, width, contest, block_size, 0, end)
-}
-
-proof fn entry_is_stored(
+// The rows middle..end were filled after the rows first..middle.
+proof fn rows_join(
+  plan: Plan,
   before: [u8],
-  row: [u8],
-  width: Width,
-  contest: Contest,
-  block_size: Int,
-  first: Size,
-  end: Size,
-  leaders: [Tally],
+  bytes: [u8],
+  course: Course,
+  first: Int,
+  middle: Int,
+  end: Int,
 ) {
-  spec slots = contest.slots
-  spec at = first * slots
+  require are_bounds(plan.bounds, plan.blocks.size, plan.slots, plan.width),
+    0 <= first <= middle <= end < plan.bounds.size
 
-  require first < end, row.size == end * slots * width
-  require contest.are_leaders(leaders, first * block_size, end * block_size)
-  require every index in at..at + leaders.size {
-    number_at(row, width, index) == leaders[index - at].id
+  spec from = plan.bounds[middle] - plan.bounds[first]
+  spec to = plan.bounds[end] - plan.bounds[first]
+
+  require to <= bytes.size, before.size == bytes.size, before[..from] == bytes[..from]
+  require plan.has_rows(before, course, first, middle),
+    plan.has_rows(bytes[from..to], course, middle, end)
+
+  claim plan.has_rows(bytes, course, first, end)
+
+  prove every row in first..end {
+    (start, stop) =
+      (plan.bounds[row] - plan.bounds[first], plan.bounds[row + 1] - plan.bounds[first])
+    0 <= start <= stop <= bytes.size and is_row(bytes[start..stop], plan.width, course, row + 1)
+  } by {
+    (start, stop) =
+      (plan.bounds[row] - plan.bounds[first], plan.bounds[row + 1] - plan.bounds[first])
+    if row < middle {
+      prove bytes[start..stop] == before[start..stop]
+    } else {
+      prove bytes[start..stop]
+        == bytes[from..to][
+          plan.bounds[row] - plan.bounds[middle]..plan.bounds[row + 1] - plan.bounds[middle]
+        ]
+    }
   }
-
-  require every index in at + slots..row.size / width {
-    number_at(row, width, index) == number_at(before, width, index)
-  }
-
-  require has_entries(before, width, contest, block_size, first + 1, end)
-
-  claim has_entries(row, width, contest, block_size, first, end)
-
-  leaders_make_entry(
-    contest,
-    leaders,
-    entry_at(row, width, slots, first),
-    first * block_size,
-    end * block_size,
-  )
 }
 
-proof fn rows_make_table(leaders: Leaders, bounds: [Int], contest: Contest) {
+// The sweep can go on to this row.
+spec fn Sweep.is_ready(self, course: Course, row: Int) -> Bool {
+  @counter.is_for(course) and are_cutoffs(@cutoffs, course, row)
+}
+
+// Each part of the table has its rows.
+spec fn Plan.has_parts(self, bytes: [u8], course: Course, cuts: [Int], end: Int) -> Bool {
+  every number in 0..min(end, cuts.size - 1) {
+    0 <= cuts[number] <= cuts[number + 1] < @bounds.size
+      and 0 <= @bounds[cuts[number]] <= @bounds[cuts[number + 1]] <= bytes.size
+      and @has_rows(
+        bytes[@bounds[cuts[number]]..@bounds[cuts[number + 1]]],
+        course,
+        cuts[number],
+        cuts[number + 1],
+      )
+  }
+}
+
+proof fn parts_join(plan: Plan, bytes: [u8], course: Course, cuts: [Int], end: Int) {
+  require are_bounds(plan.bounds, plan.blocks.size, plan.slots, plan.width),
+    plan.bounds.size >= 1,
+    plan.bounds[0] == 0
+  require 0 <= end < cuts.size, cuts[0] == 0, plan.has_parts(bytes, course, cuts, end)
+  decreases end
+  claim plan.has_rows(bytes, course, 0, cuts[end])
+
+  if end > 0 {
+    parts_join(plan, bytes, course, cuts, end - 1)
+    rows_join(plan, bytes, bytes, course, 0, cuts[end - 1], cuts[end])
+  }
+}
+
+proof fn rows_make_table(leaders: Leaders, bounds: [Int], course: Course) {
+  spec contest = course.contest
   spec bytes = leaders.ids.all_bytes()
   spec width = leaders.ids.width
   spec slots = leaders.slots
   spec block_size = leaders.block_size
 
-  require slots == contest.slots, block_size >= 1, bounds.size == contest.ids.size / block_size + 1
+  require slots == contest.slots,
+    block_size == course.block_size >= 1,
+    bounds.size == contest.ids.size / block_size + 1
   require every row, bound in bounds { bound == slots * width * spans_in(row) }
   require every row in 0..bounds.size - 1 {
     0 <= bounds[row] <= bounds[row + 1] <= bytes.size
-      and is_row(bytes[bounds[row]..bounds[row + 1]], width, contest, block_size, row + 1)
+      and is_row(bytes[bounds[row]..bounds[row + 1]], width, course, row + 1)
   }
 
   claim leaders.is_for(contest)
@@ -112,6 +144,7 @@ proof fn rows_make_table(leaders: Leaders, bounds: [Int], contest: Contest) {
       )
     }
   } by {
+    prove course.edge(first) == first * block_size and course.edge(end) == end * block_size
     (row, start) = (bytes[bounds[end - 1]..bounds[end]], spans_in(end - 1))
     same_numbers(row, bytes, width, start * slots, end * slots)
     (entry, moved) =

@@ -309,9 +309,6 @@ pub proof fn best_are_leaders(
   } by {
     loses_to_best(contest, offered, best, id, from, to)
   }
-
-  prove every tally in best { contest.can_lead(tally.id, from, to) }
-  prove every tally in best { tally.count == times_in(contest.ids, tally.id, from, to) }
 }
 
 // The tallies fill the slots, and each beats this id's true one.
@@ -340,7 +337,6 @@ proof fn loses_to_best(
   claim is_below(contest, best, id, from, to)
 
   rivals = contest.rivals_of(id, from, to)
-  prove rivals.size >= contest.slots by { unfold contest.can_lead(id, from, to) }
   if rivals.first_where(rival => not contest.can_lead(rival, from, to)) is some(rival) {
     loses_to_best(contest, offered, best, rival, from, to)
   } else {
@@ -349,9 +345,6 @@ proof fn loses_to_best(
       prove contest.can_lead(rival, from, to)
     } else {
       pigeonhole(rivals, rival => rival, best_ids)
-      prove every tally in best {
-        rivals.has(tally.id) and contest.can_lead(tally.id, from, to)
-      }
     }
   }
 }

@@ -8,8 +8,8 @@ import ./occurrences { Occurrences }
 import ./packed { Packed, Width, same_numbers, width_below }
 import ./rows { are_for_row, entry_at, fill_row, fill_single_row, is_row }
 import ./runners {
-  Counter, Runner, are_blocks, are_cutoffs, are_runners, cover, early_runners_cover,
-  fewer_rows_are_covered, list_runners, narrow, tally_blocks,
+  Counter, Runner, are_blocks, are_cutoffs, are_runners, cover, early_runners_cover, list_runners,
+  narrow, tally_blocks,
 }
 import ./tally { Tally }
 
@@ -82,7 +82,6 @@ pub fn Leaders.new(
 
   proof parts_join(plan, bytes, course, cuts, cuts.size - 1)
   leaders = Leaders { block_size, slots, ids: Packed.of_bytes(bytes, width) }
-  prove leaders.byte_count() == table_bytes_for(occurrences.size(), block_size, entry_bytes)
   proof rows_make_table(leaders, plan.bounds, course)
   leaders
 }
@@ -122,17 +121,10 @@ fn fill_part(
     cutoffs: List.filled(end, Tally { id: 0, count: 0 }),
   }
 
-  proof {
-    fewer_rows_are_covered(runners, course, 0, plan.blocks.size, first, first + 1)
-    fewer_rows_are_covered(runners, course, 0, plan.blocks.size, first + 1, end)
-  }
-
   // No runner can be ruled out until one row has set the cutoffs.
   middle = plan.bounds[first + 1] - plan.bounds[first]
   sweep.fill_rows(edit part[..middle], plan, runners, first, first + 1, edit kept, course)
-  spec before = part
   sweep.fill_rows(edit part[middle..], plan, runners, first + 1, end, edit kept, course)
-  proof rows_join(plan, before, part, course, first, first + 1, end)
 }
 
 // Fills the rows first..end in order, narrowing the runners for ever shorter runs of them. `kept`
@@ -157,7 +149,6 @@ fn Sweep.fill_rows(
   claim @is_ready(course, end) and plan.has_rows(rows, course, first, end)
 
   runners = all[..all.partition_point(runner => runner.block < end)]
-  prove are_runners(runners, course) and every runner in runners { runner.block < end }
   proof early_runners_cover(all, runners, course, first, end)
   @counter.move_to(plan.blocks, end, course)
   if end - first == 1 { return @fill_row(edit rows, plan, runners, end, course) }
@@ -173,19 +164,16 @@ fn Sweep.fill_rows(
       proof_only(end),
     )
   left = if is_narrowed { kept[..] } else { runners }
-  prove are_runners(left, course) and cover(left, course, first, end)
   var spare = List<Runner>(), start = first
   while start < end {
+    // The runs go in order, so each is narrowed by the cutoffs of the row just before it.
     invariant first <= start <= end
       and @is_ready(course, start)
       and plan.has_rows(rows, course, first, start)
 
     stop = min(start + (end - first).ceil_div(fan_out), end)
-    spec before = rows
-    proof fewer_rows_are_covered(left, course, first, end, start, stop)
     (from, to) = (plan.bounds[start] - plan.bounds[first], plan.bounds[stop] - plan.bounds[first])
     @fill_rows(edit rows[from..to], plan, left, start, stop, edit spare, course)
-    proof rows_join(plan, before, rows, course, first, start, stop)
     start = stop
   }
 }

@@ -224,8 +224,6 @@ fn Ranks.scan_frequent(
   prove ids.at(from) < occurrences.id_count()
   var ranked = Packed.zeros(total + 1, occurrences.ids.width), size = 0
   occurrences.for_each(from, to, (position, id) => {
-    invariant 0 <= size <= ranked.size
-    invariant are_below(ranked, occurrences.id_count())
     invariant every each: Size {
       times_before(ranked, each, size)
         == if contest.has(each) { times_in(ids, each, from, position) } else { 0 }

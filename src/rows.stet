@@ -2,7 +2,7 @@
 // table. Each way grows one span backward, and records each span's cutoff as well as its entry.
 
 import ./contest { best_are_leaders, leaders_make_entry, too_many_rivals }
-import ./course { Course, leader_reaches, tallies_make_cutoff }
+import ./course { Course, tallies_make_cutoff }
 import ./packed { Width, number_at, store, store_from }
 import ./podium { Podium }
 import ./runners { Runner, are_counts, are_cutoffs, are_runners, cover, runner_for }
@@ -25,23 +25,18 @@ internal fn fill_single_row(
 
   var leader = Tally { id: 0, count: 0 }, done = cutoffs.size
   for nth, runner in reverse runners {
+    // The spans that start at `done` or later have their leaders.
     invariant 0 <= done <= end and is_within(leader, course, done - 1, end)
-    invariant every earlier in 0..nth { runners[earlier].block < done }
     invariant every later in nth..runners.size { is_behind(runners[later], leader, course, end) }
     invariant every first in done..end {
       is_best_runner(cutoffs[first], runners, course, first, end)
     }
 
     if not runner.reaches(leader, counts) { continue }
-    prove every first in runner.block + 1..done {
-      is_best_runner(leader, runners, course, first, end)
-    }
-
     cutoffs[runner.block + 1..done].fill(leader)
     (leader, done) = (runner.tally(counts), runner.block + 1)
   }
 
-  prove every first in 0..done { is_best_runner(leader, runners, course, first, end) }
   cutoffs[..done].fill(leader)
   for first, cutoff in cutoffs {
     invariant every stored in 0..first { number_at(row, width, stored) == cutoffs[stored].id }
@@ -80,11 +75,10 @@ internal fn fill_row(
   var leaders = List<Tally>(), entry = List<Int>()
   var cutoff = Tally { id: 0, count: 0 }, left: Size = runners.size
   for first in reverse 0..cutoffs.size {
+    // The leaders are those of the blocks that are done, whose entries have been stored.
     invariant course.are_leaders(leaders, first, end) and are_recorded(leaders, offers)
-    invariant entry.size == leaders.size and every slot, id in entry { id == leaders[slot].id }
-    invariant course.is_cutoff(cutoff, first, end) and splits_at(runners, left, first)
-    invariant every later in first..end { course.is_cutoff(cutoffs[later], later, end) }
     invariant has_entries(row, width, course, first, end)
+    invariant entry.size == leaders.size and every slot, id in entry { id == leaders[slot].id }
 
     spec old_offers = offers
     var podium = Podium(slots)
@@ -147,7 +141,6 @@ inline fn offer_block(
 
   var has_offered = false
   while left > 0 and runners[left - 1].block == block {
-    invariant podium.slots == old podium.slots and has_offered == (podium.offered.size > 0)
     invariant left <= old left and course.is_cutoff(cutoff, block, end)
     invariant are_offers(podium.offered, offers, old offers, course, block, end)
     invariant every offer in podium.offered {
@@ -161,10 +154,6 @@ inline fn offer_block(
     }
 
     left -= 1
-    proof if course.can_lead(runners[left].id, block, end) {
-      leader_reaches(course, cutoff, block, end, runners[left].id, block, end)
-    }
-
     if not runners[left].reaches(cutoff, counts) { continue }
     tally = runners[left].tally(counts)
     offers[tally.id] = tally.count

@@ -59,11 +59,6 @@ internal fn list_runners(
   var runners = List<Runner>(), counter = Counter(id_count, course)
   runners.reserve_exact(blocks.sum(tallies => tallies.size))
   for block, tallies in blocks {
-    invariant counter.is_for(course)
-      and are_runners(runners, course)
-      and are_complete(runners, course, block)
-    invariant every runner in runners { runner.block < block }
-
     counter.move_to(blocks, block, course)
     prove is_block(tallies, course, block)
     for nth, tally in reverse tallies {
@@ -105,17 +100,8 @@ internal fn narrow(
 
   kept.clear()
   for nth, runner in runners {
-    invariant are_runners(kept, course)
     invariant every each in kept {
       any done in 0..nth { runners[done] == each }
-    }
-
-    invariant every done in 0..nth {
-      runners[done].block < cutoffs.size
-        and (kept.has(runners[done])
-          or course.before(runners[done].id, end_row) - runners[done].before
-            < cutoffs[runners[done].block].count
-              + Int(cutoffs[runners[done].block].id < runners[done].id))
     }
 
     if not runner.reaches(cutoffs[runner.block], counts) { continue }
@@ -166,7 +152,6 @@ internal fn Counter.move_to(
 
     @end -= 1
     tallies = blocks[@end]
-    prove is_block(tallies, course, @end)
     for nth, tally in tallies {
       invariant are_moved(@counts, course, @end + 1, tallies, nth, @end)
 

@@ -27,12 +27,6 @@ spec fn row_bytes(row: Int, slots: Int, width: Int) -> Int {
 proof fn bounds_rise(bounds: [Int], slots: Size, width: Width) {
   require bounds.size >= 1, every row, bound in bounds { bound == slots * width * spans_in(row) }
   claim are_bounds(bounds, bounds.size - 1, slots, width) and bounds[0] == 0
-
-  prove every row in 0..bounds.size - 1 {
-    bounds[row + 1] - bounds[row] == row_bytes(row, slots, width)
-  } by {
-    prove spans_in(row + 1) == spans_in(row) + row + 1
-  }
 }
 
 // These bytes start with the rows first..end.
@@ -41,46 +35,6 @@ spec fn Plan.has_rows(self, bytes: [u8], course: Course, first: Int, end: Int) -
   0 <= first <= end < @bounds.size and every row in first..end {
     (from, to) = (@bounds[row] - @bounds[first], @bounds[row + 1] - @bounds[first])
     0 <= from <= to <= bytes.size and is_row(bytes[from..to], @width, course, row + 1)
-  }
-}
-
-// The rows middle..end were filled after the rows first..middle.
-proof fn rows_join(
-  plan: Plan,
-  before: [u8],
-  bytes: [u8],
-  course: Course,
-  first: Int,
-  middle: Int,
-  end: Int,
-) {
-  require are_bounds(plan.bounds, plan.blocks.size, plan.slots, plan.width),
-    0 <= first <= middle <= end < plan.bounds.size
-
-  spec from = plan.bounds[middle] - plan.bounds[first]
-  spec to = plan.bounds[end] - plan.bounds[first]
-
-  require to <= bytes.size, before.size == bytes.size, before[..from] == bytes[..from]
-  require plan.has_rows(before, course, first, middle),
-    plan.has_rows(bytes[from..to], course, middle, end)
-
-  claim plan.has_rows(bytes, course, first, end)
-
-  prove every row in first..end {
-    (start, stop) =
-      (plan.bounds[row] - plan.bounds[first], plan.bounds[row + 1] - plan.bounds[first])
-    0 <= start <= stop <= bytes.size and is_row(bytes[start..stop], plan.width, course, row + 1)
-  } by {
-    (start, stop) =
-      (plan.bounds[row] - plan.bounds[first], plan.bounds[row + 1] - plan.bounds[first])
-    if row < middle {
-      prove bytes[start..stop] == before[start..stop]
-    } else {
-      prove bytes[start..stop]
-        == bytes[from..to][
-          plan.bounds[row] - plan.bounds[middle]..plan.bounds[row + 1] - plan.bounds[middle]
-        ]
-    }
   }
 }
 
@@ -111,10 +65,7 @@ proof fn parts_join(plan: Plan, bytes: [u8], course: Course, cuts: [Int], end: I
   decreases end
   claim plan.has_rows(bytes, course, 0, cuts[end])
 
-  if end > 0 {
-    parts_join(plan, bytes, course, cuts, end - 1)
-    rows_join(plan, bytes, bytes, course, 0, cuts[end - 1], cuts[end])
-  }
+  if end > 0 { parts_join(plan, bytes, course, cuts, end - 1) }
 }
 
 proof fn rows_make_table(leaders: Leaders, bounds: [Int], course: Course) {

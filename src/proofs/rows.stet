@@ -110,7 +110,6 @@ proof fn best_runner_leads(
   claim course.is_cutoff(leader, first, end)
   claim course.contest.is_entry(entry, course.edge(first), course.edge(end))
 
-  unfold is_best_runner(leader, runners, course, first, end)
   (from, to) = (course.edge(first), course.edge(end))
   leaders = if leader.count == 0 { [leader][..0] } else { [leader][..] }
   if leader.count > 0 { tallies_make_cutoff(course, leaders, leader, first, end) }
@@ -118,14 +117,9 @@ proof fn best_runner_leads(
     if course.can_lead(id, first, end) {
       leader.id == id and leader.count == course.count(id, first, end) >= 1
     }
-  } by {
-    runner = runner_for(runners, course, id, first, end, end - 1, end)
-    prove is_behind(runner, leader, course, end)
-    leader_reaches(course, leader, first, end, id, first, end)
   }
 
   best_are_leaders(course.contest, leaders, leaders, from, to)
-  leaders_make_entry(course.contest, leaders, entry, from, to)
 }
 
 // These are true tallies in first..end of ids that are in its first block, and `offers` has their

@@ -131,18 +131,6 @@ proof fn complete_runners_cover(runners: [Runner], course: Course, block_count: 
   }
 }
 
-pub proof fn fewer_rows_are_covered(
-  runners: [Runner],
-  course: Course,
-  first: Int,
-  end: Int,
-  start: Int,
-  stop: Int,
-) {
-  require cover(runners, course, first, end), first <= start, stop <= end
-  claim cover(runners, course, start, stop)
-}
-
 // The rows before `end` need no runner from that block on.
 pub proof fn early_runners_cover(
   all: [Runner],

@@ -28,7 +28,7 @@ None.
 - An empty sequence has a block size of 1.
 - The three rules above hold for a ranking too, except that one with no value left to rank has a block size of 1 and a table of 0 bytes, whatever its budget.
 - A ranking with fewer than 1 place is refused, even if there's nothing to rank.
-- With 1 to 10 places and a budget of 1 GB, a ranking of 5 million items that are distinct, evenly random or squares takes at most about ten times as long to make as a sequence with that budget. Its own sequence's budget makes no difference.
+- With 5 million items and a budget of 1 GB, a ranking takes at most about ten times as long to make as a sequence with that budget, whatever its own sequence's budget is. That's for one place, if the items are distinct, evenly random among a million values or squares, and for ten if they're distinct. Other items or places may be slower, if README.md gives the worst time that was measured.
 
 ### Decided by the owner
 These were open questions, here or in REVIEWS.md.

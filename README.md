@@ -51,7 +51,18 @@ These times are for 5 million items, a budget of 8 MB and ranges of every scale 
 | Sales of 200,000 products, whose best sellers change | 140 ms | 25 ms | 0.3 µs | 0.1 µs | 0.8 µs | 55 MB |
 | Readings from 5,000 devices in turn | 80 ms | 1 ms | 0.35 µs | 0.02 µs | 0.1 µs | 37 MB |
 
-Near ties are slower. At that size, `new` takes 0.3 s and `mode` 11 µs if the devices miss one turn in a hundred. The slowest case is evenly random items with hundreds of thousands of values or more, at about 1 s and 40 µs. `stet build bench/main.stet -o tmp/bench && tmp/bench 5000000 8000000` times those and other shapes.
+Near ties are slower. At that size, `new` takes 0.3 s and `mode` 11 µs if the devices miss one turn in a hundred. Evenly random items with hundreds of thousands of values or more take about 1 s and 40 µs. `stet build bench/main.stet -o tmp/bench && tmp/bench 5000000 8000000` times those and other shapes.
+
+`new` takes longer still when devices report in rounds that are each shuffled afresh. The first row here is the slowest that was measured, and other items may be slower. A smaller budget shortens the wait. To repeat that row, run `stet build bench/building.stet -o tmp/building && tmp/building shuffled_rounds 10000 1000000000`.
+
+| 5 million items | Budget | `new` |
+|-|-|-|
+| Shuffled rounds of 10,000 devices | 1 GB | 28 s |
+| The same | 100 MB | 4.3 s |
+| The same | 8 MB | 0.6 s |
+| 10,000 evenly random values | 1 GB | 1.4 s |
+| Shuffled rounds of 200,000 devices | 8 MB | 3.2 s |
+| A million evenly random values | 8 MB | 0.8 s |
 
 ## Ranking a log's errors
 In a log that's nine tenths "ok", the mode is always "ok". A ranking leaves it out, and finds the ten commonest errors between any two points:
@@ -77,19 +88,29 @@ fn main() {
 There's a leader for each place, or for each of the range's values that isn't left out if that's fewer. Items that are left out keep their positions. The list may be empty, repeat a value or name one that never occurs. A sequence can have any number of rankings, which share its items and can outlive it.
 
 - **Its budget covers its table alone.** Each span of whole blocks has an entry, with a slot for each place, or for each distinct value that isn't left out if that's fewer. A slot has as many bytes as an entry of the sequence's table. If no entry fits, queries scan. Here the blocks have 5,593 items, and the table takes 7,983,420 bytes.
-- **Beside that,** it keeps a byte for each distinct value, up to 6 more for each that isn't left out in a sequence of a few million, and 8 for each block. For a while, building needs about 16 bytes for each value that's ranked in each block, and on each core 8 for each distinct value.
+- **Beside that,** it keeps a byte for each distinct value, up to 6 more for each that isn't left out in a sequence of a few million, and 8 for each block. For a while, building needs about 40 bytes for each value that's ranked in each block. Each core needs 16 for each distinct value, and with many near ties about 24 more for each ranked value in each block.
 - **`standings`** counts one entry's values and those in the ragged ends. So its time follows the ranking's block size and slots, and not the range's length, the list's, or the sequence's budget.
 
 These times are for rankings like that one, on four cores. On one, building takes up to four times as long. To repeat them, run `stet build bench/ranking.stet -o tmp/ranking && tmp/ranking errors_in_turn skewed_errors even all_distinct`.
 
 | 5 million items | `ranking` | A range of 100 | Of 20,000 | Of 4 million | Of 4 million, with a budget of 0 |
 |-|-|-|-|-|-|
-| The log above | 80 ms | 1 µs | 16 µs | 16 µs | 2.6 ms |
-| The same, with errors that come at random | 140 ms | 1 µs | 24 µs | 23 µs | 7.5 ms |
-| 20,000 evenly random values, and no "ok" | 1.1 s | 4 µs | 145 µs | 145 µs | 16 ms |
-| No value twice | 2.1 s | 9 µs | 180 µs | 180 µs | 250 ms |
+| The log above | 90 ms | 1 µs | 16 µs | 16 µs | 2.6 ms |
+| The same, with errors that come at random | 40 ms | 1 µs | 24 µs | 23 µs | 7.5 ms |
+| 20,000 evenly random values, and no "ok" | 0.3 s | 4 µs | 145 µs | 145 µs | 16 ms |
+| No value twice | 0.3 s | 9 µs | 180 µs | 180 µs | 250 ms |
 
-Building is slower with more entries, so with a larger budget or fewer places. The log takes 3 s at 1 GB, and the last row takes 8 s with one place.
+Building takes longer with a larger budget, and the sequence's own budget makes no difference. These times are for 1 GB. `tmp/building shuffled_rounds 200 1000000000 2` repeats the slowest that was measured.
+
+| 5 million items | 1 place | 2 places | 10 places |
+|-|-|-|-|
+| A million evenly random values | 0.5 s | 0.6 s | 0.5 s |
+| Squares modulo 400,009 | 0.7 s | 1.6 s | 1 s |
+| No value twice | 1.1 s | 5 s | 2 s |
+| Shuffled rounds of 10,000 devices | 6 s | 7 s | 22 s |
+| Shuffled rounds of 200 devices | 35 s | 43 s | 18 s |
+
+Usually few values come near a place, and the time follows the table's size. Values that stay nearly tied and come back every few blocks, as in turns or rounds, have to be tried for every span. The time then grows with the number of spans times the distinct values in a block, so a smaller budget shortens it. With 2 places, the last row takes 4.5 s at 100 MB, and 0.4 s at 8 MB.
 
 ## Alerting on a share of the errors
 A share index's share is of all the items, "ok" included. To find the errors that make up more than 5% of the errors, ask a ranking:
@@ -143,6 +164,7 @@ Where the proofs stop:
 - **That calls return.** Indexes and arithmetic that aren't proved safe are checked at run time, so a slip there would panic, and not give a wrong answer. The tests go up to 10 million items, so only the proofs and tests of single parts cover the wider numbers that longer sequences use. There's also plainer code for high counts among many rivals, and for values that crowd a scan's hash table, and short sequences can reach both. The first is tested on logs with floods and outages and on generated ones, and the second on made-up crowds.
 - **That the answers are the same on any number of cores.** test/cores.sh runs on one, two, three and all of the machine's, up to 16.
 - **That time follows the block size.** test/times.sh checks that `mode` is about as quick for a long range as for a short one with the same ends, and that a scan keeps up with a plain tally when values come in patterned orders. It checks the same of `standings`, and that leaving out a million values doesn't slow it down. On logs of errors, it checks that a ranking's `above` keeps up with `standings` when the leaders settle it, and otherwise is about as quick for 80 blocks as for one, and with millions of values left out as with one.
+- **That a ranking is quick to make.** test/builds.sh checks that with 1, 3 and 10 places, seven shapes take at most ten times as long as a sequence of evenly random items. slow/large_rankings.sh holds four rankings of 1 GB to ten times a sequence of their own items, and checks some of their answers.
 - **That a long range has few candidates,** for a share of a quarter. The other figures for time and memory were measured by hand.
 
 The answers are also compared with a plain tally, which checks the claims' wording and the optimized build. That's done on every range of every short sequence of three values, on longer and generated sequences, on 300 of mixed shapes with up to several hundred thousand items, on 60 in which a value floods some stretches, and, for `mode` and a share index, on some ranges of a million items. test/ranking.sh checks a few answers for the two examples' logs of 5 million. test/margins.sh plants values that are one occurrence above a share or ahead of a tie, in ranges of every scale up to a million items, and up to tens of thousands of them at once.

@@ -23,7 +23,7 @@ All three stay as the package behaves, and NOTES.md has them as rules.
 ## Second independent review, of rankings and their shares, 2027-01-07
 No answer was wrong, and no valid call panicked. There's one bug, in the time that a ranking takes to build. Times are from an optimized importer, on four cores.
 
-### Bugs
+### Bugs, all fixed
 1. **A ranking with few places and a large budget takes minutes to build, where seconds would do.** The items are 5 million Ints, the call is `ranking(1, 1_000_000_000, left_out)`, and the sequence is given the same budget.
 
    | The item at position p | Left out | `Sequence.new` | `ranking` |
@@ -42,13 +42,14 @@ No answer was wrong, and no valid call panicked. There's one bug, in the time th
 - The times of eleven shapes, with 1 to a billion places and budgets of 8 MB to 1 GB, and of one at 50 million items.
 - Each thing that README.md calls proved, against its claims and the item types that they're proved for. All hold.
 
-### For the owner to decide
-- **Is it all right for an alert to be up to 1,000 times slower than the leaders, just when many errors pass the share?** This is the open question in NOTES.md, and it keeps to rule 15, but it can cost far more than README.md's 100 µs. These have 5 million items, ten places, 8 MB, a share of 5% and ranges of 4 million. With 15 common errors among 500,000 that occur once, `above` took 2.2 ms and `standings` 55 µs. Values that are left out count too: with 15 errors and 4.5 million other values, all left out, they took 11 ms and 11 µs. A caller can avoid it by asking for at least 1 / share places.
+### Decided by the owner
+Yes for very many rare errors, and no for values that are left out, which no longer add to the time.
+- **Is it all right for an alert to be up to 1,000 times slower than the leaders, just when many errors pass the share?** This was the open question in NOTES.md, and it keeps to rule 15, but it can cost far more than README.md's 100 µs. These have 5 million items, ten places, 8 MB, a share of 5% and ranges of 4 million. With 15 common errors among 500,000 that occur once, `above` took 2.2 ms and `standings` 55 µs. Values that are left out count too: with 15 errors and 4.5 million other values, all left out, they took 11 ms and 11 µs. A caller can avoid it by asking for at least 1 / share places.
 
 ## Third independent review, of building a sequence, 2027-01-08
 This one looked at sequences whose character changes partway, at small and middling budgets, and at importers in other languages. There's one bug, a panic. No call that returned gave a wrong answer. Times are from an optimized importer.
 
-### Bugs
+### Bugs, all fixed
 1. **`Sequence.new` panics on ordinary logs, in which one value floods a stretch and many values share another.** The items are `List.filled_by(size, p => …)`, after `var rng = random.new(1)`, and the call is `Sequence<Int>.new(items, budget)`.
 
    | The log | Size | The item at position p | Budgets that panic | The mode of it all |
@@ -66,5 +67,6 @@ This one looked at sequences whose character changes partway, at small and middl
 - An importer built as a library for JavaScript, for WebAssembly and for Python. All three gave the same answers for 300 sequences of up to 300,000 items, with denominators of the largest Int.
 - The times of `new`, `mode` and share indexes down to 1 in 100,000, for 5 million items at 8 MB, 100 MB and 1 GB. The shapes included request ids that each occur a fixed number of times, shuffled rounds, late devices, drifting values, long runs, and Ints whose low 32 bits are 0.
 
-### For the owner to decide
+### Decided by the owner
+Yes, and README.md gives the times.
 - **Is it all right for `new` to be 20 times slower when devices report in a changing order?** With 5 million items and 1 GB, rounds of 10,000 devices that are shuffled each time take 30 s on four cores and 119 s on one. Devices in turn that are each up to 1,000 positions late also take 30 s on four, and 10,000 evenly random values take 1.4 s. README.md warns that near ties are slower, but calls evenly random items the slowest case, at about 1 s for 8 MB. At that budget, shuffled rounds of 200,000 take 3.4 s.

@@ -110,3 +110,12 @@ test "thousands of values can be above a small share at once" {
   expect index_of(items, 1, 10_000).above(0, 72_000)
     == List.filled_by(9000, value => Counted { value, count: 8 })
 }
+
+test "shares that are written differently aren't equal, but find the same values" {
+  expect Share(1, 2) != Share(2, 4)
+  (numerator, denominator) = each((1, 2), (2, 4))
+  index = index_of([4, 4, 4, 9], numerator, denominator)
+  expect index.share().numerator == numerator and index.share().denominator == denominator
+  expect index.above(0, 4) == [Counted { value: 4, count: 3 }]
+  expect index.above(2, 4).is_empty()
+}

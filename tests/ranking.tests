@@ -136,6 +136,17 @@ test "the block size is the smallest whose table fits" {
   }
 }
 
+test "both tables have wider entries once there are more than 65,536 values" {
+  (value_count, sequence_table, ranking_table) =
+    each((65_536, (2801, 600), (4118, 544)), (65_537, (3501, 570), (5001, 546)))
+  numbers = Sequence<Int>.new(List.filled_by(70_000, position => position % value_count), 600)
+  expect (numbers.block_size(), numbers.table_bytes()) == sequence_table
+
+  ranking = numbers.ranking(2, 600, [0])
+  expect (ranking.block_size(), ranking.table_bytes()) == ranking_table
+  expect summary(ranking.standings(2, 70_000)) == "2 2, 3 2 of 69997"
+}
+
 type Digit = Int where 0 <= it <= 9
 type Places = Int where it >= 1
 

@@ -157,7 +157,7 @@ The proofs go through the code that runs, from the packed bytes up. That include
 
 Where the proofs stop:
 - They cover calls that return. They don't say how long a call takes, or that it can't panic or run forever. The only memory that they cover is the tables'.
-- They're for items of Int and of Text, though `get` is proved only for Int. Other types run the same generic code. To prove a rule for your own type, claim it of a function that calls the package, as slow/importer_claims.sh does for a record. That takes a few minutes the first time. A program without such a claim doesn't wait for these proofs.
+- They're for items of Int and of Text, which proved.stet names. Other types run the same generic code. To prove a rule for your own type, claim it of a function that calls the package, as slow/importer_claims.sh does for a record. That takes a few minutes the first time. A program without such a claim doesn't wait for these proofs.
 - They assume the standard library's claims, and that parallel work has a plain loop's result.
 
 ## What's only tested

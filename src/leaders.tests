@@ -1,9 +1,8 @@
-import random
 import ./occurrences { index_items }
+import /tests/support/shapes { Shape }
 
 test "each span's entry has the leaders that a tally finds" {
-  var rng = random.new(1)
-  (values, occurrences) = index_items(List.filled_by(120, _ => rng.below(rng.below(30) + 1)))
+  (values, occurrences) = index_items(Shape.skewed(30).items(120))
   is_ranked = List.filled_by(values.size, id => id % 3 != 0)
   slots = each(1, 2, 7)
   leaders = Leaders(occurrences, is_ranked, slots, each(7, 100, 100_000))
@@ -17,21 +16,19 @@ test "each span's entry has the leaders that a tally finds" {
   }
 }
 
-type Shape = even | skewed | taking_turns | bursts | distinct | squares
-
 // With 330 blocks, a part has enough rows for its runners to be narrowed.
 test "each entry of a table with many rows has the leaders that a tally finds" {
-  var rng = random.new(1)
-  (shape, slots) = (each(Shape.all), each(1, 3))
-  (values, occurrences) = index_items(List.filled_by(330, position => match shape {
-    :even => rng.below(100)
-    :skewed => rng.below(rng.below(rng.below(200) + 1) + 1)
-    :taking_turns => position % 70
-    :bursts => if position % 47 < position % 13 { position / 47 } else { 10 + rng.below(300) }
-    :distinct => position
-    :squares => position * position % 151
-  }))
+  shape: Shape = each(
+    :even(100),
+    :steeply_skewed(200),
+    :taking_turns(70),
+    :regular_bursts(300, 47, 10),
+    :distinct,
+    :squares(151),
+  )
 
+  slots = each(1, 3)
+  (values, occurrences) = index_items(shape.items(330))
   is_ranked = List.filled_by(values.size, id => id % 5 != 0)
   leaders = Leaders(occurrences, is_ranked, slots, 1_000_000)
   expect leaders.block_size == 1

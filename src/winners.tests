@@ -1,5 +1,6 @@
 import random
 import ./occurrences { index_items }
+import /tests/support/shapes { Shape }
 
 // Tallies the items, and breaks a tie by the order of values.
 fn commonest(values: [Int], items: [Int]) -> Int? {
@@ -29,23 +30,6 @@ test "values that take turns, so that most spans are tied" {
   expect_every_winner(List.filled_by(100, position => position % period), each(0, 1, 10, 100, 600))
 }
 
-type Shape = even | skewed | taking_turns | missing_turns | bursts | all_distinct
-
-fn shaped_items(shape: Shape, size: Size) -> List<Int> {
-  var rng = random.new(1), turn = 0
-  List.filled_by(size, position => match shape {
-    :even => rng.below(40)
-    :skewed => rng.below(rng.below(rng.below(200) + 1) + 1)
-    :taking_turns => position % 150
-    :missing_turns => {
-      turn += 1 + Int(rng.below(20) == 0)
-      turn % 90
-    }
-    :bursts => if position % 97 < position % 13 { position / 97 } else { 100 + rng.below(500) }
-    :all_distinct => position
-  })
-}
-
 // Grows each span an item at a time.
 fn expect_every_long_winner(items: [Int], budget: Size) {
   (values, occurrences) = index_items(items)
@@ -67,7 +51,16 @@ fn expect_every_long_winner(items: [Int], budget: Size) {
 
 test "spans across several groups of blocks" {
   (size, budget) = each((256, 1_000_000), (330, 1_000_000), (900, 60_000))
-  expect_every_long_winner(shaped_items(each(Shape.all), size), budget)
+  shape: Shape = each(
+    :even(40),
+    :steeply_skewed(200),
+    :taking_turns(150),
+    :missing_turns(90, 20),
+    :regular_bursts(500, 97, 100),
+    :distinct,
+  )
+
+  expect_every_long_winner(shape.items(size), budget)
 }
 
 test "a span's winner may be in neither its first group nor its last" {

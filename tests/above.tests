@@ -1,5 +1,7 @@
 import rangemode { BadRange, BadShare, Counted, Sequence, Share, ShareIndex }
-import ./model { Shape, every_list, shaped_items, some_ranges, tally_above }
+import ./support/model { tally_above }
+import ./support/ranges { some_ranges }
+import ./support/shapes { every_list, varied }
 
 fn index_of(items: [Int], numerator: Int, denominator: Int) -> ShareIndex<Int> {
   Sequence<Int>.new(items, 0).share_index(Share(numerator, denominator))
@@ -52,7 +54,7 @@ test "every range of every short sequence matches a tally" {
 }
 
 test "longer sequences of each shape match a tally" {
-  items = shaped_items(each(Shape.all), 700, each(2, 5, 30, 300), 3)
+  items = each(varied(each(2, 5, 30, 300))).items(700, seed: 3)
   for (numerator, denominator) in [(0, 1), (1, 30), (1, 5), (1, 2), (9, 10), (1, 1)] {
     index = index_of(items, numerator, denominator)
     for (from, to) in some_ranges(items.size, 30, 4) {

@@ -1,5 +1,7 @@
 import rangemode { BadRange, Counted, Sequence }
-import ./model { Shape, every_list, full_tally, shaped_items, some_ranges, spans_of_whole_blocks }
+import ./support/model { full_tally, spans_of_whole_blocks }
+import ./support/ranges { some_ranges }
+import ./support/shapes { Shape, every_list, varied }
 
 test "the commonest value comes with its count" {
   chords = Sequence<Text>.new(["C", "G", "Am", "F", "G", "F", "F", "C"], each(0, 3, 10, 1000))
@@ -60,7 +62,7 @@ test "every range of every short sequence matches a tally, at every block size" 
 }
 
 test "longer sequences of each shape match a tally" {
-  items = shaped_items(each(Shape.all), 700, each(2, 9, 60, 500), 1)
+  items = each(varied(each(2, 9, 60, 500))).items(700)
   sequences = [0, 10, 200, 5000].map(budget => Sequence<Int>.new(items, budget))
   for (from, to) in some_ranges(items.size, 60, 2) {
     tally = full_tally(items, from, to)
@@ -70,7 +72,9 @@ test "longer sequences of each shape match a tally" {
 
 // The first items give the ids an order that has nothing to do with the turns that follow.
 test "values that take turns for thousands of items match a tally" {
-  items = shaped_items(each(:changing_turns, :missing_turns), 6000, each(8, 45, 400), 5)
+  values = each(8, 45, 400)
+  shape: Shape = each(:changing_turns(values), :missing_turns(values, 3 * values))
+  items = shape.items(6000, seed: 5)
   sequences = [0, 50, 3000, 40_000].map(budget => Sequence<Int>.new(items, budget))
   for (from, to) in some_ranges(items.size, 100, 6) {
     tally = full_tally(items, from, to)
@@ -79,7 +83,9 @@ test "values that take turns for thousands of items match a tally" {
 }
 
 test "sequences that are long enough for shortlists match a tally" {
-  items = shaped_items(each(:even, :skewed, :runs, :drifting), 9000, each(3, 20, 400), 7)
+  values = each(3, 20, 400)
+  shape: Shape = each(:even(values), :skewed(values), :runs(values), :drifting(values, 4))
+  items = shape.items(9000, seed: 7)
   sequences = [0, 3000].map(budget => Sequence<Int>.new(items, budget))
   for (from, to) in some_ranges(items.size, 60, 8) {
     tally = full_tally(items, from, to)
@@ -89,7 +95,7 @@ test "sequences that are long enough for shortlists match a tally" {
 
 test "the block size is the smallest whose table fits" {
   (value_count, entry_bytes) = each((5, 1), (257, 2))
-  items = shaped_items(:taking_turns, 300, value_count, 0)
+  items = Shape.falling_turns(value_count).items(300)
   for budget in [0, 1, 2, 3, 5, 6, 54, 55, 109, 110, 5000, 45_149, 45_150, Size.largest()] {
     sequence = Sequence<Int>.new(items, budget)
     size = sequence.block_size()

@@ -1,8 +1,7 @@
 import rangemode { BadPlaces, BadRange, Counted, Ranking, Sequence, Share, Standings }
-import ./model {
-  Shape, every_list, shaped_items, some_ranges, spans_of_whole_blocks, tally_above_total,
-  tally_standings,
-}
+import ./support/model { spans_of_whole_blocks, tally_above_total, tally_standings }
+import ./support/ranges { some_ranges }
+import ./support/shapes { every_list, varied }
 
 fn sequence_of(words: Str) -> Sequence<Text> {
   Sequence<Text>.new(words.words().map(word => Text(word)), 100)
@@ -109,7 +108,7 @@ test "every range of every short sequence matches a tally, at every block size" 
 }
 
 test "longer sequences of each shape match a tally" {
-  items = shaped_items(each(Shape.all), 700, each(2, 9, 60, 500), 9)
+  items = each(varied(each(2, 9, 60, 500))).items(700, seed: 9)
   places = each(1, 4, 100)
   left_out = [items[0], items[350], 3]
   rankings = [0, 200, 5000].map(budget => ranking_of(items, places, budget, left_out))
@@ -234,7 +233,7 @@ test "shares of every range of every short sequence match a tally" {
 }
 
 test "shares of longer sequences of each shape match a tally" {
-  items = shaped_items(each(Shape.all), 700, each(2, 14, 60, 500), 11)
+  items = each(varied(each(2, 14, 60, 500))).items(700, seed: 11)
   places = each(1, 10)
   left_out = [items[0], items[350], 3]
   rankings = [0, 200, 5000].map(budget => ranking_of(items, places, budget, left_out))

@@ -1,0 +1,15 @@
+// Ranges to ask about, for all the tests and benchmarks.
+
+import random
+
+// The whole sequence, and then some ranges that are often short and may be empty.
+pub fn some_ranges(size: Size, count: Size, seed: u64) -> List<(Int, Int)> {
+  var rng = random.new(seed), ranges: List<(Int, Int)> = [(0, size)]
+  for _ in 0..count {
+    length = rng.below((size >> rng.below(8)) + 1)
+    from = rng.below(size - length + 1)
+    ranges.push((from, from + length))
+  }
+
+  ranges
+}

@@ -1,36 +1,12 @@
 // Times the package on made-up sequences, and checks some of its answers against a plain tally.
 // The arguments are the number of items and the budget in bytes.
 
-import random
 import rangemode { Counted, Sequence, Share }
+import ../tests/support/ranges { ranges_of_every_scale }
+import ../tests/support/shapes { Shape }
 
 const query_count = 20_000
 const checked_count = 20
-
-type Shape = even | skewed | taking_turns | missing_turns
-
-fn make_items(shape: Shape, size: Size, value_count: Int) -> List<Int> {
-  var rng = random.new(1), turn = 0
-  List.filled_by(size, position => match shape {
-    :even => rng.below(value_count)
-    :skewed => rng.below(rng.below(rng.below(value_count) + 1) + 1)
-    :taking_turns => position % value_count
-    :missing_turns => {
-      turn += if rng.below(100) == 0 { 2 } else { 1 }
-      turn % value_count
-    }
-  })
-}
-
-// Each scale of length is as likely as any other.
-fn make_ranges(size: Size) -> List<(Int, Int)> {
-  var rng = random.new(2)
-  List.filled_by(query_count, _ => {
-    length = F64(size).pow(rng.float()).to_int_clamped(1, size)
-    from = rng.below(size - length + 1)
-    (from, from + length)
-  })
-}
 
 fn plain_tally(items: [Int], from: Int, to: Int) -> List<Counted<Int>> {
   var counts = Map<Int, Int>()
@@ -46,16 +22,16 @@ fn timed<R, E>(work: fn() -> R fails E) -> (R, Duration) fails E {
 }
 
 // Prints one line of times, and returns whether the answers that were checked were right.
-fn measure(shape: Shape, size: Size, value_count: Int, budget: Size) -> Bool {
-  items = make_items(shape, size, value_count)
-  ranges = make_ranges(size)
+fn measure(shape: Shape, size: Size, budget: Size) -> Bool {
+  items = shape.items(size)
+  ranges = ranges_of_every_scale(size, query_count, shortest: 1, seed: 2)
   share = Share(1, 20)
   (sequence, build_time) = timed(() => Sequence<Int>.new(items, budget))
   (modes, mode_time) = timed(() => ranges.map(((from, to)) => sequence.mode(from, to)))
   (index, index_time) = timed(() => sequence.share_index(share))
   (aboves, above_time) = timed(() => ranges.map(((from, to)) => index.above(from, to)))
   Console.print(
-    "{shape.name}, {value_count} values, blocks of {sequence.block_size()}: "
+    "{shape}, blocks of {sequence.block_size()}: "
       + "new {build_time}, mode {mode_time.micros() * 1000 / query_count} ns, "
       + "share_index {index_time}, above {above_time.micros() * 1000 / query_count} ns"
   )
@@ -85,9 +61,15 @@ fn main() -> u8 {
     return 2
   }
 
-  for shape in Shape.all {
-    for value_count in [4, 200, 5000, size / 25 + 1, size] {
-      if not measure(shape, size, value_count, budget) { return 1 }
+  for values in [4, 200, 5000, size / 25 + 1, size] {
+    shapes: List<Shape> = [
+      :even(values),
+      :steeply_skewed(values),
+      :taking_turns(values),
+      :missing_turns(values, 100),
+    ]
+    for shape in shapes {
+      if not measure(shape, size, budget) { return 1 }
     }
   }
 

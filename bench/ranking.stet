@@ -3,40 +3,10 @@
 
 import random
 import rangemode { Ranking, Sequence, Share, Standings }
+import ../tests/support/logs { TextLog, item_count }
 
-const item_count = 5_000_000
 const budget_bytes = 8_000_000
 const range_count = 2000
-
-// The first four are nine tenths "ok", with about 20,000 errors. In `many_alerts`, more of those
-// are above 5% than there are places. So they are in `rare_errors`, which also has 500,000 errors
-// that occur once. The others have no "ok" at all.
-type Shape =
-  | errors_in_turn
-  | skewed_errors
-  | failing_disk
-  | many_alerts
-  | rare_errors
-  | even
-  | taking_turns
-  | all_distinct
-
-fn make_log(shape: Shape) -> List<Text> {
-  var rng = random.new(1)
-  List.filled_by(item_count, position => match shape {
-    :skewed_errors => if rng.chance(0.1) { "e{rng.below(rng.below(20_000) + 1)}" } else { "ok" }
-    :failing_disk if position % 100 == 0 => "disk"
-    :many_alerts if position % 10 == 0 and rng.chance(0.9) => "e{rng.below(15)}"
-    :errors_in_turn | :failing_disk | :many_alerts => {
-      if position % 10 == 0 { "e{position / 10 % 20_000}" } else { "ok" }
-    }
-    :rare_errors if position % 10 == 0 => "rare {position}"
-    :rare_errors => if position % 2 == 1 { "e{rng.below(15)}" } else { "ok" }
-    :even => "e{rng.below(20_000)}"
-    :taking_turns => "e{position % 20_000}"
-    :all_distinct => "e{position}"
-  })
-}
 
 // Returns the mean time of a query, for random ranges of one length.
 fn time_queries<E>(length: Size, count: Size, query: fn(Int, Int) -> Int fails E) -> Duration
@@ -72,14 +42,14 @@ fn report_times<E>(
   "{times.join(", ")}, with no table {scan_time}"
 }
 
-fn measure(shape: Shape) {
-  log = Sequence<Text>.new(make_log(shape), 0)
+fn measure(name: TextLog) {
+  log = Sequence<Text>.new(name.lines(), 0)
   start = Clock.monotonic()
   errors = log.ranking(10, budget_bytes, ["ok"])
   build_time = Clock.monotonic() - start
   unindexed = log.ranking(10, 0, ["ok"])
   times = report_times(errors, unindexed, (ranking, from, to) => ranking.standings(from, to))
-  Console.print("{shape.name}: building {build_time}, {times}")
+  Console.print("{name.name}: building {build_time}, {times}")
   (twentieth, tenth) = (Share(1, 20), Share(1, 10))
   share_times =
     report_times(errors, unindexed, (ranking, from, to) => ranking.above(from, to, twentieth))
@@ -95,12 +65,12 @@ fn measure(shape: Shape) {
 fn main() -> u8 {
   if Env.args().is_empty() { measure(:errors_in_turn) }
   for argument in Env.args() {
-    shape = Shape.all.first_where(shape => argument == shape.name) else {
+    name = TextLog.all.first_where(each => argument == each.name) else {
       Log.line("there's no log called {argument}")
       return 2
     }
 
-    measure(shape)
+    measure(name)
   }
 
   0

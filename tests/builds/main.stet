@@ -2,9 +2,8 @@
 // as a sequence with that budget. test/builds.sh runs an optimized build of it, and
 // slow/large_rankings.sh passes `large`, for tables of a gigabyte.
 
-import random
 import rangemode { Ranking, Sequence }
-import ../logs
+import ../support/shapes { Shape }
 
 const item_count = 5_000_000
 const gigabyte = 1_000_000_000
@@ -61,49 +60,45 @@ fn leaders_of(ranking: Ranking<Int>, from: Int, to: Int) -> Text {
 }
 
 fn check_distinct(places: Int, expected_table: Str) {
-  ranking = rank_large("distinct", logs.distinct(item_count), places, [])
+  ranking = rank_large("distinct", Shape.distinct.items(item_count), places, [])
   check(table_of(ranking), expected_table)
   leaders = List.filled_by(places, place => "{1_000_005 + place} 1")
   check(leaders_of(ranking, 1_000_005, 4_000_035), "{leaders.join(", ")} of 3000030")
 }
 
 fn check_even() {
-  ranking = rank_large("even", logs.even(item_count, 1_000_000), 1, [])
+  ranking = rank_large("even", Shape.reported_even(1_000_000).items(item_count), 1, [])
   check(table_of(ranking), "blocks of 194 in 996409953 bytes")
   check(leaders_of(ranking, 0, item_count), "879358 18 of 5000000")
   check(leaders_of(ranking, 1_000_005, 4_000_035), "457729 15 of 3000030")
 }
 
 fn check_squares() {
-  ranking = rank_large("squares", logs.squares(item_count, 400_009), 1, [-1])
+  ranking = rank_large("squares", Shape.gapped_squares(400_009).items(item_count), 1, [-1])
   check(table_of(ranking), "blocks of 194 in 996409953 bytes")
   check(leaders_of(ranking, 0, item_count), "9 23 of 4500000")
   check(leaders_of(ranking, 1_000_005, 4_000_035), "300279 15 of 2700027")
 }
 
-type Shape = even | skewed | drifting | in_runs | long_turns | distinct | squares
-
-fn make_items(shape: Shape, size: Size) -> List<Int> {
-  var rng = random.new(1)
-  List.filled_by(size, position => match shape {
-    :even => rng.below(size / 5)
-    :skewed => rng.below(rng.below(rng.below(size / 25) + 1) + 1)
-    :drifting => position / 10 + rng.below(1000)
-    :in_runs => position / 3
-    :long_turns => position % (size / 4)
-    :distinct => position
-    :squares => position * position % 200_003
-  })
-}
-
 // A sequence of some of these shapes takes next to no time, so each is held to one of evenly random
 // items.
 fn check_shapes() {
-  yardstick = make_items(:even, 2_000_000)
-  for shape in Shape.all {
-    items = make_items(shape, yardstick.size)
+  size = 2_000_000
+  shapes: List<Shape> = [
+    :even(size / 5),
+    :steeply_skewed(size / 25),
+    :drifting(size / 10, 1000),
+    :long_turns(size, 3),
+    :taking_turns(size / 4),
+    :distinct,
+    :squares(200_003),
+  ]
+
+  yardstick = shapes[0].items(size)
+  for shape in shapes {
+    items = shape.items(size)
     for places in [1, 3, 10] {
-      _ = rank_in_time(shape.name, items, places, 100_000_000, [0], yardstick)
+      _ = rank_in_time("{shape}", items, places, 100_000_000, [0], yardstick)
     }
   }
 }

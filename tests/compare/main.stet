@@ -4,36 +4,28 @@
 
 import random
 import rangemode { Counted, Sequence, Share, Standings }
-
-// A sequence is a few stretches of these shapes, so that ranges also cross from one to another.
-type Shape = even | skewed | taking_turns | missing_turns | shuffled_turns | bursts | drifting
-
-// A number from 1 to `most`, with each scale as likely as any other.
-fn any_scale(edit rng: random.Rng, most: Int) -> Int {
-  F64(most + 1).pow(rng.float()).to_int_clamped(1, most)
-}
+import ../support/shapes { Shape, any_scale }
 
 fn add_stretch(edit items: List<Int>, edit rng: random.Rng, size: Int, value_count: Int) {
-  shape = Shape.all[rng.below(Shape.all.size)]
-  period = any_scale(edit rng, value_count)
-  rarity = any_scale(edit rng, 10_000)
-  var order = List.filled_by(period, value => value), turn = 0, bursting = 0
-  if rng.chance(0.5) { rng.shuffle(edit order) }
-  for position in 0..size {
-    is_event = rng.below(rarity) == 0
-    turn += 1 + Int(shape is :missing_turns and is_event)
-    if is_event { bursting = rng.below(value_count) }
-    if shape is :shuffled_turns and turn % period == 0 { rng.shuffle(edit order) }
-    items.push(match shape {
-      :even => rng.below(period)
-      :skewed => order[any_scale(edit rng, period) - 1]
-      :taking_turns | :missing_turns | :shuffled_turns => order[turn % period]
-      :bursts => if rng.chance(0.3) { bursting } else { rng.below(value_count) }
-      :drifting => (position / rarity + any_scale(edit rng, period)) % value_count
-    })
-  }
+  (period, rarity) = (any_scale(edit rng, value_count), any_scale(edit rng, 10_000))
+  shapes: List<Shape> = [
+    :even(period),
+    :long_tail(period),
+    :taking_turns(period),
+    :missing_turns(period, rarity),
+    :shuffled_rounds(period),
+    :random_bursts(value_count, rarity),
+    :wandering(value_count, rarity, period),
+  ]
+
+  // Half of the stretches have their values in an order that has nothing to do with the ids.
+  var order = Shape.distinct.items(value_count)
+  if rng.chance(0.5) { rng.shuffle(edit order[..period]) }
+  shape = shapes[rng.below(shapes.size)]
+  items.append(shape.items(size, rng.next()).map(item => order[item]))
 }
 
+// A few stretches of different shapes, so that ranges also cross from one to another.
 fn mixed_items(edit rng: random.Rng) -> List<Int> {
   var items = List<Int>()
   value_count = any_scale(edit rng, 300_000)

@@ -2,7 +2,7 @@
 // test/outages.sh runs an optimized build of it.
 
 import rangemode { Sequence }
-import ../logs
+import ../support/logs
 
 data Wrong { found: Text, expected: Text }
 

@@ -13,3 +13,19 @@ pub fn some_ranges(size: Size, count: Size, seed: u64) -> List<(Int, Int)> {
 
   ranges
 }
+
+// Each scale of length is as likely as any other, from `shortest` up to the whole sequence.
+pub fn ranges_of_every_scale(
+  size: Size,
+  count: Size,
+  shortest: Size,
+  seed: u64,
+) -> List<(Int, Int)> {
+  var rng = random.new(seed)
+  List.filled_by(count, _ => {
+    scale = (F64(size) / F64(shortest)).pow(rng.float())
+    length = (F64(shortest) * scale).to_int_clamped(shortest, size)
+    from = rng.below(size - length + 1)
+    (from, from + length)
+  })
+}

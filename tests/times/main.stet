@@ -4,9 +4,9 @@
 
 import random
 import rangemode { Counted, Ranking, Sequence, Share, Standings }
-import ../logs
+import ../support/logs { item_count }
+import ../support/shapes { Shape }
 
-const item_count = 5_000_000
 const budget = 100_000
 const golden_ratio: u64 = 0x9e37_79b9_7f4a_7c15
 
@@ -46,10 +46,10 @@ fn plain_tally(items: [Int]) -> List<(Int, Int)> {
   counts.map((value, count) => (-count, value)).sorted()
 }
 
-// Orders that have a pattern, of the value_count that defeat a simple hash.
+// Orders that have a pattern, of the kinds that defeat a simple hash.
 type Order = by_product(u64) | by_remainder(Int) | by_low_bits
 
-fn rank_in(order: Order, value: Int) -> u64 {
+fn sort_key(order: Order, value: Int) -> u64 {
   match order {
     :by_product(multiplier) => u64(value) *% multiplier
     :by_remainder(divisor) => u64(value % divisor)
@@ -62,7 +62,7 @@ fn rank_in(order: Order, value: Int) -> u64 {
 fn check_scans(order: Order) {
   value_count = 1_200_000
   values = List.filled_by(value_count, value => value)
-  ordered = values.sorted_by(value => rank_in(order, value))
+  ordered = values.sorted_by(value => sort_key(order, value))
   items = values + List.filled_by(value_count, nth => ordered[nth / 2])
   sequence = Sequence<Int>.new(items, 0)
   index = sequence.share_index(Share(0, 1))
@@ -92,29 +92,26 @@ fn time_modes(sequence: Sequence<Int>, block_count: Int) -> Duration {
   })
 }
 
-type Shape = even | skewed | taking_turns | in_pairs | sorted
-
-fn make_items(shape: Shape, value_count: Int) -> List<Int> {
-  var rng = random.new(1)
-  List.filled_by(item_count, position => match shape {
-    :even => rng.below(value_count)
-    :skewed => rng.below(rng.below(value_count) + 1)
-    :taking_turns => position % value_count
-    :in_pairs => position / 2 % value_count
-    :sorted => position * value_count / item_count
-  })
+fn shapes_for(value_count: Int) -> List<Shape> {
+  [
+    :even(value_count),
+    :skewed(value_count),
+    :taking_turns(value_count),
+    :long_turns(value_count, 2),
+    :drifting(value_count, 1),
+  ]
 }
 
 // With the same ragged ends, a range of any length and shape should be about as quick as a short
 // one of random items, whose ends have to be checked in full.
 fn check_long_ranges() {
-  limit = time_modes(Sequence<Int>.new(make_items(:even, 30_000), budget), 1) * 10
-  for shape in Shape.all {
-    for value_count in [5, 200, 700, 30_000, item_count] {
-      sequence = Sequence<Int>.new(make_items(shape, value_count), budget)
+  limit = time_modes(Sequence<Int>.new(Shape.even(30_000).items(item_count), budget), 1) * 10
+  for value_count in [5, 200, 700, 30_000, item_count] {
+    for shape in shapes_for(value_count) {
+      sequence = Sequence<Int>.new(shape.items(item_count), budget)
       for percent in [1, 10, 50, 90] {
         time = time_modes(sequence, item_count / sequence.block_size() * percent / 100)
-        check_time("mode of {percent}% of {value_count} values, {shape.name}", time, limit)
+        check_time("mode of {percent}% of {shape}", time, limit)
       }
     }
   }
@@ -147,13 +144,13 @@ fn time_standings(ranking: Ranking<Int>, block_count: Int, end_size: Int) -> Dur
 
 // With the same ragged ends, a ranking should be about as quick for a long range as for one block.
 // The sequence has no table of its own to help.
-fn check_long_standings(shape: Shape, value_count: Int) {
-  ranking = Sequence<Int>.new(make_items(shape, value_count), 0).ranking(10, budget, [1])
+fn check_long_standings(shape: Shape) {
+  ranking = Sequence<Int>.new(shape.items(item_count), 0).ranking(10, budget, [1])
   for end_size in [2, 500] {
     limit = time_standings(ranking, 1, end_size) * 5
     for percent in [10, 85] {
       time = time_standings(ranking, item_count / ranking.block_size() * percent / 100, end_size)
-      query = "standings of {percent}% of {value_count} values, {shape.name}, ends of {end_size}"
+      query = "standings of {percent}% of {shape}, ends of {end_size}"
       check_time(query, time, limit)
     }
   }
@@ -161,23 +158,14 @@ fn check_long_standings(shape: Shape, value_count: Int) {
 
 // Leaving out a million values should make a ranking no slower than leaving out none.
 fn check_long_list() {
-  sequence = Sequence<Int>.new(make_items(:even, 2_000_000), 0)
+  sequence = Sequence<Int>.new(Shape.even(2_000_000).items(item_count), 0)
   limit = time_standings(sequence.ranking(10, budget, []), 50, 2) * 5
   ranking = sequence.ranking(10, budget, List.filled_by(1_000_000, value => value))
   check_time("standings with a million values left out", time_standings(ranking, 50, 2), limit)
 }
 
-// Ranks a log that's nine tenths 0, which is left out. Each common error makes up so many in a
-// thousand of the errors, and the rest are drawn from 20,000 rare ones.
 fn rank_errors(common_count: Int, per_thousand: Int) -> Ranking<Int> {
-  var rng = random.new(1)
-  items = List.filled_by(item_count, position => {
-    if position % 10 != 0 { return 0 }
-    common = rng.below(1000) / per_thousand
-    1 + if common < common_count { common } else { common_count + rng.below(20_000) }
-  })
-
-  Sequence<Int>.new(items, 0).ranking(10, budget, [0])
+  Sequence<Int>.new(logs.common_errors(common_count, per_thousand), 0).ranking(10, budget, [0])
 }
 
 fn time_alerts(ranking: Ranking<Int>, block_count: Int, end_size: Int) -> Duration {
@@ -228,15 +216,9 @@ fn check_tagged() {
   }
 }
 
-// Ranks a log whose every tenth item is one of 15 common errors, or at times a rare one. The other
-// items are drawn from left_count values, which are left out.
-fn rank_among(rare_count: Int, left_count: Int) -> Ranking<Int> {
-  var rng = random.new(1), left_rng = random.new(2)
-  items = List.filled_by(item_count, position => {
-    if position % 10 != 0 { return -1 - left_rng.below(left_count) }
-    if rng.chance(0.9) { rng.below(15) } else { 15 + rng.below(rare_count) }
-  })
-
+// Ranks just the errors of a log.
+fn rank_among(rare_count: Int, other_count: Int) -> Ranking<Int> {
+  items = logs.errors_among(rare_count, other_count)
   Sequence<Int>.new(items, 0).ranking(10, 8_000_000, items.filter(item => item < 0))
 }
 
@@ -261,8 +243,8 @@ fn main() {
   check_many_alerts()
   for rare_count in [1, 20_000, item_count] { check_left_out(rare_count) }
   check_tagged()
-  for shape in Shape.all {
-    for value_count in [3, 700, item_count] { check_long_standings(shape, value_count) }
+  for value_count in [3, 700, item_count] {
+    for shape in shapes_for(value_count) { check_long_standings(shape) }
   }
 
   var rng = random.new(1)

@@ -3,6 +3,7 @@
 
 import rangemode { Sequence }
 import ../tests/support/shapes { Shape }
+import ../tests/support/timing { timed }
 
 const item_count = 5_000_000
 
@@ -35,14 +36,15 @@ fn main() -> u8 {
 
   shape = shape_named("{name}", value_count) else return usage()
   items = shape.items(item_count)
-  var start = Clock.monotonic()
-  sequence = Sequence<Int>.new(items, if places == 0 { budget } else { 0 })
-  var block_size = sequence.block_size()
-  if places >= 1 {
-    start = Clock.monotonic()
-    block_size = sequence.ranking(places, budget, [-1]).block_size()
+  (block_size, time) = if places == 0 {
+    (sequence, sequence_time) = timed(() => Sequence<Int>.new(items, budget))
+    (sequence.block_size(), sequence_time)
+  } else {
+    sequence = Sequence<Int>.new(items, 0)
+    (ranking, ranking_time) = timed(() => sequence.ranking(places, budget, [-1]))
+    (ranking.block_size(), ranking_time)
   }
 
-  Console.print("{Clock.monotonic() - start}, with blocks of {block_size}")
+  Console.print("{time}, with blocks of {block_size}")
   0
 }

@@ -4,6 +4,7 @@
 import rangemode { Counted, Sequence, Share }
 import ../tests/support/ranges { ranges_of_every_scale }
 import ../tests/support/shapes { Shape }
+import ../tests/support/timing { timed }
 
 const query_count = 20_000
 const checked_count = 20
@@ -13,12 +14,6 @@ fn plain_tally(items: [Int], from: Int, to: Int) -> List<Counted<Int>> {
   for item in items { counts[item] = 0 }
   for item in items[from..to] { counts[item] += 1 }
   counts.map((value, count) => Counted { value, count }).sorted_by(counted => -counted.count)
-}
-
-fn timed<R, E>(work: fn() -> R fails E) -> (R, Duration) fails E {
-  start = Clock.monotonic()
-  answer = work()
-  (answer, Clock.monotonic() - start)
 }
 
 // Prints one line of times, and returns whether the answers that were checked were right.

@@ -3,7 +3,9 @@
 
 import random
 import rangemode { Ranking, Sequence, Share, Standings }
+import ../tests/support/answers { summary }
 import ../tests/support/logs { TextLog, item_count }
+import ../tests/support/timing { timed }
 
 const budget_bytes = 8_000_000
 const range_count = 2000
@@ -20,11 +22,6 @@ fn time_queries<E>(length: Size, count: Size, query: fn(Int, Int) -> Int fails E
 
   if total <= 0 { panic("every log has errors") }
   (Clock.monotonic() - start) / count
-}
-
-fn summary(standings: Standings<Text>) -> Text {
-  leaders = standings.leaders.map(leader => "{leader.value} {leader.count}")
-  "{if leaders.is_empty() { "none" } else { leaders.join(", ") }} of {standings.total}"
 }
 
 // Times a query of a ranking at three lengths, and then of one that has no table.
@@ -44,9 +41,7 @@ fn report_times<E>(
 
 fn measure(name: TextLog) {
   log = Sequence<Text>.new(name.lines(), 0)
-  start = Clock.monotonic()
-  errors = log.ranking(10, budget_bytes, ["ok"])
-  build_time = Clock.monotonic() - start
+  (errors, build_time) = timed(() => log.ranking(10, budget_bytes, ["ok"]))
   unindexed = log.ranking(10, 0, ["ok"])
   times = report_times(errors, unindexed, (ranking, from, to) => ranking.standings(from, to))
   Console.print("{name.name}: building {build_time}, {times}")

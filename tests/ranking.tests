@@ -1,4 +1,5 @@
 import rangemode { BadPlaces, BadRange, Counted, Ranking, Sequence, Share, Standings }
+import ./support/answers { summary }
 import ./support/model { spans_of_whole_blocks, tally_above_total, tally_standings }
 import ./support/ranges { some_ranges }
 import ./support/shapes { every_list, varied }
@@ -8,11 +9,6 @@ fn sequence_of(words: Str) -> Sequence<Text> {
 }
 
 fn short_log() -> Sequence<Text> { sequence_of("ok ok disk ok net net ok disk auth ok net ok") }
-
-fn summary<T: Shown>(standings: Standings<T>) -> Text {
-  leaders = standings.leaders.map(leader => "{leader.value} {leader.count}")
-  "{leaders.join(", ")} of {standings.total}"
-}
 
 test "the leaders come commonest first, with the total of all that aren't left out" {
   ranking = short_log().ranking(2, each(0..=156), ["ok"])

@@ -3,18 +3,17 @@
 // slow/large_rankings.sh passes `large`, for tables of a gigabyte.
 
 import rangemode { Ranking, Sequence }
+import ../support/answers { check, summary }
 import ../support/shapes { Shape }
+import ../support/timing { check_time, timed }
 
 const item_count = 5_000_000
 const gigabyte = 1_000_000_000
 
-data TooSlow { time: Duration, limit: Duration }
-data Wrong { found: Text, expected: Text }
-
 fn time_limit(items: [Int], budget: Size) -> Duration {
-  start = Clock.monotonic()
-  if Sequence<Int>.new(items, budget).table_bytes() == 0 { panic("the budget holds a table") }
-  (Clock.monotonic() - start) * 10
+  (table_bytes, time) = timed(() => Sequence<Int>.new(items, budget).table_bytes())
+  if table_bytes == 0 { panic("the budget holds a table") }
+  time * 10
 }
 
 // Makes a ranking of a sequence that has no table of its own to help. It gets three tries, since
@@ -31,13 +30,11 @@ fn rank_in_time(
   var tries = 0
   loop {
     limit = time_limit(yardstick, budget)
-    start = Clock.monotonic()
-    ranking = sequence.ranking(places, budget, left_out)
-    time = Clock.monotonic() - start
-    Console.print("{name} with {places.with_noun("place", "places")}: {time} of {limit}")
-    if time <= limit { return ranking }
+    (ranking, time) = timed(() => sequence.ranking(places, budget, left_out))
     tries += 1
-    if tries == 3 { fail TooSlow { time, limit } }
+    if time > limit and tries < 3 { continue }
+    check_time("{name} with {places.with_noun("place", "places")}", time, limit)
+    return ranking
   }
 }
 
@@ -45,39 +42,29 @@ fn rank_large(name: Str, items: [Int], places: Int, left_out: [Int]) -> Ranking<
   rank_in_time(name, items, places, gigabyte, left_out, items)
 }
 
-fn check(found: Str, expected: Str) {
-  if found != expected { fail Wrong { found, expected } }
-}
-
 fn table_of(ranking: Ranking<Int>) -> Text {
   "blocks of {ranking.block_size()} in {ranking.table_bytes()} bytes"
-}
-
-fn leaders_of(ranking: Ranking<Int>, from: Int, to: Int) -> Text {
-  standings = ranking.standings(from, to)
-  leaders = standings.leaders.map(leader => "{leader.value} {leader.count}")
-  "{leaders.join(", ")} of {standings.total}"
 }
 
 fn check_distinct(places: Int, expected_table: Str) {
   ranking = rank_large("distinct", Shape.distinct.items(item_count), places, [])
   check(table_of(ranking), expected_table)
   leaders = List.filled_by(places, place => "{1_000_005 + place} 1")
-  check(leaders_of(ranking, 1_000_005, 4_000_035), "{leaders.join(", ")} of 3000030")
+  check(summary(ranking.standings(1_000_005, 4_000_035)), "{leaders.join(", ")} of 3000030")
 }
 
 fn check_even() {
   ranking = rank_large("even", Shape.reported_even(1_000_000).items(item_count), 1, [])
   check(table_of(ranking), "blocks of 194 in 996409953 bytes")
-  check(leaders_of(ranking, 0, item_count), "879358 18 of 5000000")
-  check(leaders_of(ranking, 1_000_005, 4_000_035), "457729 15 of 3000030")
+  check(summary(ranking.standings(0, item_count)), "879358 18 of 5000000")
+  check(summary(ranking.standings(1_000_005, 4_000_035)), "457729 15 of 3000030")
 }
 
 fn check_squares() {
   ranking = rank_large("squares", Shape.gapped_squares(400_009).items(item_count), 1, [-1])
   check(table_of(ranking), "blocks of 194 in 996409953 bytes")
-  check(leaders_of(ranking, 0, item_count), "9 23 of 4500000")
-  check(leaders_of(ranking, 1_000_005, 4_000_035), "300279 15 of 2700027")
+  check(summary(ranking.standings(0, item_count)), "9 23 of 4500000")
+  check(summary(ranking.standings(1_000_005, 4_000_035)), "300279 15 of 2700027")
 }
 
 // A sequence of some of these shapes takes next to no time, so each is held to one of evenly random

@@ -2,23 +2,17 @@
 // test/outages.sh runs an optimized build of it.
 
 import rangemode { Sequence }
+import ../support/answers { check }
 import ../support/logs
-
-data Wrong { found: Text, expected: Text }
 
 // Each mode is a range, and then its value and count.
 fn check_log(items: [Int], budget: Size, block_size: Int, modes: [(Int, Int, Int, Int)]) {
   Console.print("{items.size} items with a budget of {budget}")
   sequence = Sequence<Int>.new(items, budget)
-  if sequence.block_size() != block_size {
-    fail Wrong { found: "blocks of {sequence.block_size()}", expected: "blocks of {block_size}" }
-  }
-
+  check("blocks of {sequence.block_size()}", "blocks of {block_size}")
   for (from, to, value, count) in modes {
     mode = sequence.mode(from, to) else panic("no range is empty")
-    if (mode.value, mode.count) != (value, count) {
-      fail Wrong { found: "{mode}", expected: "{value}, {count} times in {from}..{to}" }
-    }
+    check("{mode.value} {mode.count} in {from}..{to}", "{value} {count} in {from}..{to}")
   }
 }
 

@@ -6,39 +6,12 @@ import random
 import rangemode { Counted, Ranking, Sequence, Share, Standings }
 import ../support/logs { item_count }
 import ../support/shapes { Shape }
+import ../support/timing { best_time, best_time_of_20, check_time }
 
 const budget = 100_000
 const golden_ratio: u64 = 0x9e37_79b9_7f4a_7c15
 
-data TooSlow { query: Text, time: Duration, limit: Duration }
 data WrongAlerts { denominator: Int, alerts: Standings<Int> }
-
-// The best of several runs, since other programs may be running too. The work returns a count, so
-// that it can't be left out.
-fn best_time<E>(work: fn() -> Int fails E) -> Duration fails E {
-  var best = 1h
-  for _ in 0..5 {
-    start = Clock.monotonic()
-    if work() <= 0 { panic("no range is empty") }
-    best = min(best, Clock.monotonic() - start)
-  }
-
-  best
-}
-
-// The same for work that may be too quick for the clock.
-fn best_time_of_20<E>(work: fn() -> Int fails E) -> Duration fails E {
-  best_time(() => {
-    var total = 0
-    for _ in 0..20 { total += work() }
-    total
-  })
-}
-
-fn check_time(query: Str, time: Duration, limit: Duration) {
-  Console.print("{query}: {time} of {limit}")
-  if time > limit { fail TooSlow { query, time, limit } }
-}
 
 fn plain_tally(items: [Int]) -> List<(Int, Int)> {
   var counts = Map<Int, Int>()
@@ -78,17 +51,30 @@ fn check_scans(order: Order) {
   }
 }
 
-// Times the modes of some ranges that have this many whole blocks, and two items in each end.
-fn time_modes(sequence: Sequence<Int>, block_count: Int) -> Duration {
-  size = sequence.block_size()
+// Times a query of range_count ranges that have this many whole blocks of a size, and this many
+// items in each end.
+fn time_ranges<E>(
+  range_count: Int,
+  size: Int,
+  block_count: Int,
+  end_size: Int,
+  query: fn(Int, Int) -> Int fails E,
+) -> Duration fails E {
   best_time(() => {
     var total = 0
-    for nth in 0..1000 {
+    for nth in 0..range_count {
       first = 1 + nth % 10
-      total += sequence.mode(first * size - 2, (first + block_count) * size + 2)?.count else 0
+      (from, to) = (first * size - end_size, (first + block_count) * size + end_size)
+      total += query(from, to)
     }
 
     total
+  })
+}
+
+fn time_modes(sequence: Sequence<Int>, block_count: Int) -> Duration {
+  time_ranges(1000, sequence.block_size(), block_count, 2, (from, to) => {
+    sequence.mode(from, to)?.count else 0
   })
 }
 
@@ -117,27 +103,8 @@ fn check_long_ranges() {
   }
 }
 
-// Times a query of some ranges that have this many whole blocks of a size, and items in each end.
-fn time_ranges<E>(
-  size: Int,
-  block_count: Int,
-  end_size: Int,
-  query: fn(Int, Int) -> Int fails E,
-) -> Duration fails E {
-  best_time(() => {
-    var total = 0
-    for nth in 0..200 {
-      first = 1 + nth % 10
-      (from, to) = (first * size - end_size, (first + block_count) * size + end_size)
-      total += query(from, to)
-    }
-
-    total
-  })
-}
-
 fn time_standings(ranking: Ranking<Int>, block_count: Int, end_size: Int) -> Duration {
-  time_ranges(ranking.block_size(), block_count, end_size, (from, to) => {
+  time_ranges(200, ranking.block_size(), block_count, end_size, (from, to) => {
     ranking.standings(from, to).total
   })
 }
@@ -170,7 +137,7 @@ fn rank_errors(common_count: Int, per_thousand: Int) -> Ranking<Int> {
 
 fn time_alerts(ranking: Ranking<Int>, block_count: Int, end_size: Int) -> Duration {
   share = Share(5, 100)
-  time_ranges(ranking.block_size(), block_count, end_size, (from, to) => {
+  time_ranges(200, ranking.block_size(), block_count, end_size, (from, to) => {
     ranking.above(from, to, share).total
   })
 }

@@ -1,8 +1,8 @@
 // Times the package on three lifelike sequences: a log of errors, a shop's sales, and readings from
-// devices that report in turn. It prints the times in milliseconds, and a checksum of the answers,
-// so that two builds can be compared. An argument picks one sequence by its name.
+// devices that report in turn. It prints the times in milliseconds. An argument picks one sequence
+// by its name.
 
-import rangemode { Counted, Sequence, Share }
+import rangemode { Sequence, Share }
 import ../tests/support/logs
 import ../tests/support/ranges { ranges_of_every_scale }
 
@@ -19,46 +19,30 @@ fn Stopwatch.lap(edit self, name: Str) {
   @since = now
 }
 
-fn mixed(checksum: u64, value: Int, count: Int) -> u64 {
-  (checksum *% 31 +% u64(value)) *% 31 +% u64(count)
-}
-
-fn text_digest(name: Str) -> Int { name.size * 256 + name[name.size - 1] }
-
-fn measure<T: Key + Copy + Owned>(name: Str, items: [T], digest: fn(T) -> Int) {
+fn measure<T: Key + Copy + Owned>(name: Str, items: [T]) {
   ranges = ranges_of_every_scale(items.size, range_count, shortest_range, seed: 3)
-  var watch = Stopwatch { since: Clock.monotonic() }, checksum: u64 = 0
+  var watch = Stopwatch { since: Clock.monotonic() }
   sequence = Sequence<T>.new(items, budget_bytes)
   watch.lap("new")
   indexes = [10, 1].map(percent => sequence.share_index(Share(percent, 100)))
   watch.lap("indexes")
 
-  for (from, to) in ranges {
-    Counted { value, count } = sequence.mode(from, to) else panic("no range is empty")
-    checksum = mixed(checksum, digest(value), count)
-  }
-
+  // The counts are added up and printed, so that no query can be left out.
+  var counted = 0
+  for (from, to) in ranges { counted += sequence.mode(from, to)?.count else 0 }
   watch.lap("mode")
   for index in indexes {
-    for (from, to) in ranges {
-      for counted in index.above(from, to) {
-        checksum = mixed(checksum, digest(counted.value), counted.count)
-      }
-    }
-
+    for (from, to) in ranges { counted += index.above(from, to).sum(each => each.count) }
     watch.lap("above {index.share().numerator}%")
   }
 
-  Console.print("{name}: {watch.laps}in all {watch.total.ms()}, answers {checksum.hex(16)}")
+  Console.print("{name}: {watch.laps}in all {watch.total.ms()}, {counted} items counted")
 }
 
 fn is_chosen(name: Str) -> Bool { Env.args().all(argument => argument == name) }
 
 fn main() {
-  if is_chosen("log") {
-    measure<Text>("log", logs.error_log(), name => text_digest(name))
-  }
-
-  if is_chosen("sales") { measure<Int>("sales", logs.sales(), number => number) }
-  if is_chosen("readings") { measure<Int>("readings", logs.readings(), number => number) }
+  if is_chosen("log") { measure<Text>("log", logs.error_log()) }
+  if is_chosen("sales") { measure<Int>("sales", logs.sales()) }
+  if is_chosen("readings") { measure<Int>("readings", logs.readings()) }
 }

@@ -1,10 +1,10 @@
-// Times a ranking of 5 million items that has 10 places, 8 MB and "ok" left out, and prints a few
-// of its answers. Arguments pick logs by their names, and the default is `errors_in_turn`.
+// Times a ranking of 5 million items that has 10 places, 8 MB and "ok" left out. Arguments pick
+// logs by their names, and the default is `errors_in_turn`.
 
-import random
 import rangemode { Ranking, Sequence, Share, Standings }
-import ../tests/support/answers { summary }
+import ../tests/support/answers { table_of }
 import ../tests/support/logs { TextLog, item_count }
+import ../tests/support/ranges { ranges_of_length }
 import ../tests/support/timing { timed }
 
 const budget_bytes = 8_000_000
@@ -13,15 +13,10 @@ const range_count = 2000
 // Returns the mean time of a query, for random ranges of one length.
 fn time_queries<E>(length: Size, count: Size, query: fn(Int, Int) -> Int fails E) -> Duration
     fails E {
-  var rng = random.new(2), total = 0
-  start = Clock.monotonic()
-  for _ in 0..count {
-    from = rng.below(item_count - length + 1)
-    total += query(from, from + length)
-  }
-
+  ranges = ranges_of_length(item_count, count, length, seed: 2)
+  (total, time) = timed(() => ranges.sum(((from, to)) => query(from, to)))
   if total <= 0 { panic("every log has errors") }
-  (Clock.monotonic() - start) / count
+  time / count
 }
 
 // Times a query of a ranking at three lengths, and then of one that has no table.
@@ -45,16 +40,11 @@ fn measure(name: TextLog) {
   unindexed = log.ranking(10, 0, ["ok"])
   times = report_times(errors, unindexed, (ranking, from, to) => ranking.standings(from, to))
   Console.print("{name.name}: building {build_time}, {times}")
-  (twentieth, tenth) = (Share(1, 20), Share(1, 10))
+  twentieth = Share(1, 20)
   share_times =
     report_times(errors, unindexed, (ranking, from, to) => ranking.above(from, to, twentieth))
   Console.print("  above 5%: {share_times}")
-
-  Console.print("  blocks of {errors.block_size()} in {errors.table_bytes()} bytes")
-  Console.print("  {summary(errors.standings(1_000_005, 4_000_035))}")
-  Console.print("  5%: {summary(errors.above(1_000_005, 4_000_035, twentieth))}")
-  Console.print("  10%: {summary(errors.above(1_000_005, 4_000_035, tenth))}")
-  Console.print("  10%, from a million: {summary(errors.above(1_000_000, 4_000_001, tenth))}")
+  Console.print("  {table_of(errors)}")
 }
 
 fn main() -> u8 {

@@ -1,5 +1,5 @@
 #!/bin/sh
 # Runs a million items of each shape through an optimized build, which checks its answers.
 set -e
-stet build bench/main.stet -o tmp/large
-tmp/large 1000000 100000
+stet build tests/large/main.stet -o tmp/large
+tmp/large

@@ -3,7 +3,7 @@
 // slow/large_rankings.sh passes `large`, for tables of a gigabyte.
 
 import rangemode { Ranking, Sequence }
-import ../support/answers { check, summary }
+import ../support/answers { check, summary, table_of }
 import ../support/shapes { Shape }
 import ../support/timing { check_time, timed }
 
@@ -40,10 +40,6 @@ fn rank_in_time(
 
 fn rank_large(name: Str, items: [Int], places: Int, left_out: [Int]) -> Ranking<Int> {
   rank_in_time(name, items, places, gigabyte, left_out, items)
-}
-
-fn table_of(ranking: Ranking<Int>) -> Text {
-  "blocks of {ranking.block_size()} in {ranking.table_bytes()} bytes"
 }
 
 fn check_distinct(places: Int, expected_table: Str) {

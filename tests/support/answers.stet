@@ -1,6 +1,6 @@
 // Words the package's answers, and checks them in a program that has no `expect`.
 
-import rangemode { Standings }
+import rangemode { Ranking, Standings }
 
 pub data Wrong { found: Text, expected: Text }
 
@@ -16,4 +16,8 @@ pub fn check(found: Str, expected: Str) {
 pub fn summary<T: Shown>(standings: Standings<T>) -> Text {
   leaders = standings.leaders.map(leader => "{leader.value} {leader.count}")
   "{if leaders.is_empty() { "none" } else { leaders.join(", ") }} of {standings.total}"
+}
+
+pub fn table_of<T: Key + Copy + Owned>(ranking: Ranking<T>) -> Text {
+  "blocks of {ranking.block_size()} in {ranking.table_bytes()} bytes"
 }

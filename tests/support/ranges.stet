@@ -29,3 +29,11 @@ pub fn ranges_of_every_scale(
     (from, from + length)
   })
 }
+
+pub fn ranges_of_length(size: Size, count: Size, length: Size, seed: u64) -> List<(Int, Int)> {
+  var rng = random.new(seed)
+  List.filled_by(count, _ => {
+    from = rng.below(size - length + 1)
+    (from, from + length)
+  })
+}

@@ -7,18 +7,18 @@
 pub module
 
 import ./src/blocks { table_bytes_for }
-import ./src/candidates { Candidates }
-import ./src/contest { Contest, all_can_lead }
 import ./src/counts { times_in }
-import ./src/mode { find_mode, find_standouts }
+import ./src/mode/search { find_mode, find_standouts }
+import ./src/mode/winners { Winners }
 import ./src/numbering { are_in_order, first_position, is_id_of }
 import ./src/occurrences { Occurrences, index_items }
 import ./src/packed { Packed, width_below }
-import ./src/ranks { Ranks }
+import ./src/ranking/contest { Contest, all_can_lead }
+import ./src/ranking/ranks { Ranks }
 import ./src/share as shares
-import ./src/shortlists { Shortlists }
+import ./src/share_index/candidates { Candidates }
+import ./src/shortlists/shortlists { Shortlists }
 import ./src/tally { Tally }
-import ./src/winners { Winners }
 
 part src/proofs/contents
 

@@ -1,7 +1,7 @@
 // Finds the lowest id in a short range, which is the one that wins a tie among all of its values.
 
-import ./packed { Packed }
 import ./counts { are_below }
+import ./packed { Packed }
 
 const cell_size = 64
 

@@ -1,9 +1,9 @@
 // What the claims mean by the leaders of a range, and by a table's entry. None of it is ever built.
 
-import ./counts { times_in }
-import ./packed { Packed }
+import ../counts { times_in }
+import ../packed { Packed }
+import ../tally { Tally, are_best_first, have_different_ids }
 import ./podium { are_best_of }
-import ./tally { Tally, are_best_first, have_different_ids }
 
 // A sequence, whether each of its ids can be a leader, and how many can at once.
 pub spec data Contest { ids: Packed, is_ranked: List<Bool>, slots: Size }

@@ -1,12 +1,12 @@
 // The table that has the commonest value of every span of whole blocks.
 
 import parallel
-import ./blocks { Span, entry_for, smallest_block_size, span_count, spans_in, table_bytes_for }
-import ./counts { is_winner }
+import ../blocks { Span, entry_for, smallest_block_size, span_count, spans_in, table_bytes_for }
+import ../counts { is_winner }
+import ../occurrences { Occurrences }
+import ../packed { Packed, Width, number_at, same_numbers, store_from, width_below }
 import ./grid { Grid }
 import ./groups { Groups, group_blocks }
-import ./occurrences { Occurrences }
-import ./packed { Packed, Width, number_at, same_numbers, store_from, width_below }
 import ./tiles { Sweep }
 
 part proofs/winners

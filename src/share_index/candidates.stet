@@ -4,12 +4,12 @@
 // shortest range that it serves. There are fewer than 3 / share of them. A query counts those that
 // occur in the window often enough for its own range.
 
-import ./counts { are_frequent, times_in }
-import ./occurrences { Occurrences }
-import ./packed { Packed }
-import ./share { Share }
-import ./shortlists { Plan, Shortlists, highest_scanned_shift }
-import ./tally { Tally, have_different_ids, sort_best_first }
+import ../counts { are_frequent, times_in }
+import ../occurrences { Occurrences }
+import ../packed { Packed }
+import ../share { Share }
+import ../shortlists/shortlists { Plan, Shortlists, highest_scanned_shift }
+import ../tally { Tally, have_different_ids, sort_best_first }
 
 // Levels start at the first stride where a candidate needs this many occurrences. Below that, a
 // window could have nearly as many candidates as a range has items, so the range is just scanned.

@@ -1,11 +1,11 @@
 // Lists the ids that a ranking doesn't leave out, so that it can try them all without looking at
 // any other.
 
+import ../counts { times_in }
+import ../occurrences { Occurrences }
+import ../packed { Packed }
+import ../tally { Tally, have_different_ids, sort_best_first }
 import ./contest { Contest }
-import ./counts { times_in }
-import ./occurrences { Occurrences }
-import ./packed { Packed }
-import ./tally { Tally, have_different_ids, sort_best_first }
 
 // The ids are in rising order. `totals` says how often each occurs in the whole sequence, which is
 // quicker to read here than from among those of all the ids.

@@ -6,9 +6,9 @@
 // it.
 
 import parallel
+import ../occurrences { Occurrences }
+import ../tally { Tally, have_different_ids }
 import ./course { Course, leader_reaches }
-import ./occurrences { Occurrences }
-import ./tally { Tally, have_different_ids }
 
 part proofs/runners
 

@@ -1,6 +1,6 @@
 // Keeps the best few of the tallies that it's offered.
 
-import ./tally { Tally, are_best_first, have_different_ids, sort_best_first }
+import ../tally { Tally, are_best_first, have_different_ids, sort_best_first }
 
 // Tallies pile up until there are twice as many as the slots, and then the worse half is dropped.
 // So whatever order they come in, each costs at most its part of one sort.

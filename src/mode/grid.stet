@@ -1,9 +1,9 @@
 // What the claims mean by a contender's counts in blocks, and by the best contender of a span. None
 // of it is ever built.
 
-import ./counts { is_winner, times_before }
-import ./packed { Packed }
-import ./tally { Tally }
+import ../counts { is_winner, times_before }
+import ../packed { Packed }
+import ../tally { Tally }
 
 // A sequence that's cut into blocks, and the values that can win a span of them.
 pub spec data Grid { ids: Packed, block_size: Int, block_count: Int, contenders: List<Tally> }

@@ -1,4 +1,4 @@
-import ./occurrences { index_items }
+import ../occurrences { index_items }
 import /tests/support/shapes { Shape }
 
 test "each span's entry has the leaders that a tally finds" {

@@ -1,9 +1,9 @@
 // What the claims mean by a span's counts and its cutoff, as a ranking's table is built. None of it
 // is ever built.
 
+import ../counts { times_before, times_in }
+import ../tally { Tally, have_different_ids }
 import ./contest { Contest, too_many_rivals }
-import ./counts { times_before, times_in }
-import ./tally { Tally, have_different_ids }
 
 // A contest whose sequence is cut into blocks.
 pub spec data Course { contest: Contest, block_size: Size }

@@ -4,17 +4,17 @@
 // of their leaders, they all beat it there, and so they do in the range too. So only those leaders
 // and the items in the ends can get a place.
 
-import ./blocks { whole_blocks }
+import ../blocks { whole_blocks }
+import ../counts { are_below, same_counts, times_before, times_in }
+import ../occurrences { Occurrences }
+import ../packed { Packed, width_below }
+import ../scans
+import ../share { Share }
+import ../tally { Tally, have_different_ids }
 import ./contest { Contest, leaders_extend, others_have_the_rest }
-import ./counts { are_below, same_counts, times_before, times_in }
 import ./leaders { Leaders }
-import ./occurrences { Occurrences }
-import ./packed { Packed, width_below }
 import ./podium { Podium }
 import ./roster { Roster }
-import ./scans
-import ./share { Share }
-import ./tally { Tally, have_different_ids }
 
 pub type Ranks {
   pub readonly is_ranked: List<Bool>,  // For each id.

@@ -1,7 +1,7 @@
 // What the claims mean by a true shortlist. None of it is ever built.
 
-import ./counts { times_in }
-import ./packed { Packed, number_at }
+import ../counts { times_in }
+import ../packed { Packed, number_at }
 
 // Some packed numbers from `start` on: a count and an id for each of `size` values, and a floor.
 pub spec data Listing { bytes: List<u8>, width: Int, start: Int, size: Int }

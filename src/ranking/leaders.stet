@@ -1,17 +1,17 @@
 // The table that has the leaders of every span of whole blocks.
 
 import parallel
-import ./blocks { Span, entry_for, smallest_block_size, span_count, spans_in, table_bytes_for }
+import ../blocks { Span, entry_for, smallest_block_size, span_count, spans_in, table_bytes_for }
+import ../occurrences { Occurrences }
+import ../packed { Packed, Width, same_numbers, width_below }
+import ../tally { Tally }
 import ./contest { Contest, entry_moves }
 import ./course { Course }
-import ./occurrences { Occurrences }
-import ./packed { Packed, Width, same_numbers, width_below }
 import ./rows { are_for_row, entry_at, fill_row, fill_single_row, is_row }
 import ./runners {
   Counter, Runner, are_blocks, are_cutoffs, are_runners, cover, early_runners_cover, list_runners,
   narrow, tally_blocks,
 }
-import ./tally { Tally }
 
 part proofs/leaders
 

@@ -2,11 +2,11 @@
 // it, and how often they occur in each block. Values with the same counts can share a profile.
 
 import parallel
-import ./counts { first_in, ids_in_range, is_winner, times_before, times_in }
+import ../counts { first_in, ids_in_range, is_winner, times_before, times_in }
+import ../occurrences { Occurrences }
+import ../packed { Packed, width_below }
+import ../tally { Tally }
 import ./grid { Grid }
-import ./occurrences { Occurrences }
-import ./packed { Packed, width_below }
-import ./tally { Tally }
 
 part proofs/contenders, proofs/groups
 

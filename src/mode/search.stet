@@ -7,16 +7,16 @@
 // If a few values stand out, a shortlist names them and caps the count of all the others. If values
 // take turns, the gap between their occurrences caps every count.
 
-import ./blocks { whole_blocks }
-import ./counts { ids_in_range, is_mode, times_in }
-import ./occurrences { Occurrences }
-import ./scans
-import ./shortlists { Plan, Shortlist, Shortlists }
-import ./spacing { are_apart, gap_caps_count, gap_spreads }
-import ./tally { Tally }
+import ../blocks { whole_blocks }
+import ../counts { ids_in_range, is_mode, times_in }
+import ../occurrences { Occurrences }
+import ../scans
+import ../shortlists/shortlists { Plan, Shortlist, Shortlists }
+import ../spacing { are_apart, gap_caps_count, gap_spreads }
+import ../tally { Tally }
 import ./winners { Winners }
 
-part proofs/mode
+part proofs/search
 
 // Checking an item of a ragged end takes about as long as scanning this many.
 const check_cost = 14

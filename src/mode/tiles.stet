@@ -6,9 +6,9 @@
 // have the same profiles in both groups, only the one that's best between them can win. The second
 // rule deals with values that take turns, which are all nearly tied.
 
+import ../tally { Tally }
 import ./grid { Grid }
 import ./groups { Group, Groups, Run, are_rising, group_blocks, sum_before }
-import ./tally { Tally }
 
 part proofs/entrants, proofs/scores
 

@@ -1,5 +1,5 @@
 import random
-import ./occurrences { index_items }
+import ../occurrences { index_items }
 
 // Checks the window of this stride that starts at `from` against a count of its items.
 fn expect_true_window(occurrences: Occurrences, shortlist: Shortlist, from: Size, stride: Size) {

@@ -1,4 +1,4 @@
-part of mode
+part of search
 
 spec fn Race.count_of(self, id: Int) -> Int { times_in(@occurrences.ids, id, @from, @to) }
 

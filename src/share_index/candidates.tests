@@ -1,4 +1,4 @@
-import ./occurrences { index_items }
+import ../occurrences { index_items }
 
 // This is what keeps a query's time from growing with its range.
 test "long ranges have a shortlist, which has few candidates" {

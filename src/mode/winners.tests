@@ -1,5 +1,5 @@
 import random
-import ./occurrences { index_items }
+import ../occurrences { index_items }
 import /tests/support/shapes { Shape }
 
 // Tallies the items, and breaks a tie by the order of values.

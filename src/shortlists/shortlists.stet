@@ -7,11 +7,11 @@
 // than it does in that window.
 
 import parallel
-import ./counts { are_below, first_in, times_in }
+import ../counts { are_below, first_in, times_in }
+import ../occurrences { Occurrences }
+import ../packed { Packed, Width, number_at, same_numbers, store, width_below }
+import ../tally { Tally, are_best_first, have_different_ids, is_sorting_of, sort_best_first }
 import ./listing { Listing, listing_moves }
-import ./occurrences { Occurrences }
-import ./packed { Packed, Width, number_at, same_numbers, store, width_below }
-import ./tally { Tally, are_best_first, have_different_ids, is_sorting_of, sort_best_first }
 
 part proofs/shortlists
 

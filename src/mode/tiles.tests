@@ -1,5 +1,5 @@
 import random
-import ./occurrences { index_items }
+import ../occurrences { index_items }
 
 test "both ways to fill a tile agree" {
   var rng = random.new(1)

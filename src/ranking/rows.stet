@@ -1,12 +1,12 @@
 // Finds the leaders of all the spans that end with one block, which make a row of a ranking's
 // table. Each way grows one span backward, and records each span's cutoff as well as its entry.
 
+import ../packed { Width, number_at, store, store_from }
+import ../tally { Tally, have_different_ids }
 import ./contest { best_are_leaders, leaders_make_entry, too_many_rivals }
 import ./course { Course, tallies_make_cutoff }
-import ./packed { Width, number_at, store, store_from }
 import ./podium { Podium }
 import ./runners { Runner, are_counts, are_cutoffs, are_runners, cover, runner_for }
-import ./tally { Tally, have_different_ids }
 
 part proofs/rows
 

@@ -34,7 +34,7 @@ internal fn commonest(ids: Packed, id_count: Size, from: Size, to: Size) -> Tall
 
   id_bits = score_id_bits(id_count, to - from) else return unscored(ids, from, to, 1)[0]
   ids.prefetch(from, to)
-  var table = Table(id_bits, to - from), best = 0, is_crowded = false
+  var table = ScoreTable(id_bits, to - from), best = 0, is_crowded = false
   ids.for_each(from, to, (position, id) => {
     // The table has tallied the items so far, and `best` is its highest score.
     invariant table.id_bits == id_bits and (is_crowded or table.is_for(ids, from, position))
@@ -55,7 +55,7 @@ internal fn commonest(ids: Packed, id_count: Size, from: Size, to: Size) -> Tall
 
   if is_crowded { return unscored(ids, from, to, 1)[0] }
   proof best_is_mode(table, ids, from, to, best)
-  tally_of(best, id_bits)
+  tally_in(best, id_bits)
 }
 
 // Tallies the ids that occur at least `needed` times in from..to, best first.
@@ -72,7 +72,7 @@ internal fn frequent(
 
   id_bits = score_id_bits(id_count, to - from) else return unscored(ids, from, to, needed)
   ids.prefetch(from, to)
-  var table = Table(id_bits, to - from), is_crowded = false
+  var table = ScoreTable(id_bits, to - from), is_crowded = false
   var found = List.filled(min((to - from) / needed, id_count) + 1, 0), found_count = 0
   ids.for_each(from, to, (position, id) => {
     invariant table.id_bits == id_bits and (is_crowded or table.is_for(ids, from, position))
@@ -92,7 +92,7 @@ internal fn frequent(
   })
 
   if is_crowded { return unscored(ids, from, to, needed) }
-  var tallies = found[..found_count].map(slot => tally_of(table.scores[slot], id_bits))
+  var tallies = found[..found_count].map(slot => tally_in(table.scores[slot], id_bits))
   proof found_are_frequent(table, ids, from, to, found, found_count, needed, tallies)
   sort_best_first(edit tallies)
   tallies
@@ -108,7 +108,7 @@ fn score_id_bits(id_count: Size, length: Size) -> IdBits? {
   if id_bits + length.bit_width() < 63 { id_bits } else { none }
 }
 
-inline fn tally_of(score: Int, id_bits: IdBits) -> Tally {
+inline fn tally_in(score: Int, id_bits: IdBits) -> Tally {
   claim result.id == id_in(score, id_bits) and result.count == count_in(score, id_bits)
 
   Tally { id: ~score & ((1 << id_bits) - 1), count: score >> id_bits }
@@ -116,10 +116,10 @@ inline fn tally_of(score: Int, id_bits: IdBits) -> Tally {
 
 // An empty slot has a score of 0. An id's first slot is the top bits of its product with
 // multiplier.
-type Table { scores: List<Int>, id_bits: IdBits, slot_bits: IdBits, multiplier: u64 }
+type ScoreTable { scores: List<Int>, id_bits: IdBits, slot_bits: IdBits, multiplier: u64 }
   claim @scores.size == 1 << @slot_bits and every score in @scores { score >= 0 }
 
-inline fn Table.new(id_bits: IdBits, length: Size) -> Table {
+inline fn ScoreTable.new(id_bits: IdBits, length: Size) -> ScoreTable {
   claim result.id_bits == id_bits
   claim every score in result.scores { score == 0 }
 
@@ -132,11 +132,11 @@ inline fn Table.new(id_bits: IdBits, length: Size) -> Table {
     0x9e37_79b9_7f4a_7c15
   }
 
-  Table { scores: List.filled(1 << slot_bits, 0), id_bits, slot_bits, multiplier }
+  ScoreTable { scores: List.filled(1 << slot_bits, 0), id_bits, slot_bits, multiplier }
 }
 
 // Counts one more of this id, and returns its slot, or none if the table is too crowded there.
-inline fn Table.add(edit self, id: Size) -> Int? {
+inline fn ScoreTable.add(edit self, id: Size) -> Int? {
   claim if result is some(added) and id < 1 << @id_bits {
     @is_raised(old self, added) and @has_added(old self, id, added)
   }

@@ -26,7 +26,7 @@ test "a scan agrees with counting each id" {
 
 test "ids that crowd the table are still counted" {
   id_count = 1 << 16
-  table = Table(16, 120)
+  table = ScoreTable(16, 120)
   pool = List
     .filled_by(id_count, id => id)
     .filter(id => (u64(id) *% table.multiplier) >> (64 - table.slot_bits) == 0)

@@ -35,7 +35,7 @@ pub spec fn is_sorting_of(sorted: [Tally], tallies: [Tally]) -> Bool {
 }
 
 // Up to this many tallies are sorted by comparing every pair, which takes no branches.
-const most_ranked = 128
+const longest_pairwise_sort = 128
 
 // Sorts tallies of different ids.
 pub simd fn sort_best_first(edit tallies: [Tally]) {
@@ -49,14 +49,14 @@ pub simd fn sort_best_first(edit tallies: [Tally]) {
     bits |= tally.id | tally.count
   }
 
-  if tallies.size > most_ranked or bits >= 1 << 31 {
+  if tallies.size > longest_pairwise_sort or bits >= 1 << 31 {
     tallies.sort_with((a, b) => a.beats(b))
     return
   }
 
   // The better tally has the higher score, so a tally's place is the number of higher scores.
   id_mask = (1 << 31) - 1
-  var scores = [0; most_ranked]
+  var scores = [0; longest_pairwise_sort]
   for nth, tally in tallies {
     invariant every done in 0..nth { scores[done] == score_of(tallies[done]) }
 
@@ -76,7 +76,7 @@ pub simd fn sort_best_first(edit tallies: [Tally]) {
     for lane in 0..min(tallies.size - first, 16) {
       invariant are_placed(tallies, before, first + lane)
 
-      proof score_bits(before[first + lane])
+      proof score_holds_tally(before[first + lane])
       prove row[lane] == score_of(before[first + lane])
       tallies[places[lane]] = Tally { id: ~row[lane] & id_mask, count: row[lane] >> 31 }
     }

@@ -30,11 +30,11 @@ pub type Group {
   pub readonly block_count: Size,
   pub readonly weakest_win: Size,  // The lowest count that wins one of its blocks.
 
-  // The contenders that occur in it, by falling rank, and each one's profile. A rank is the bit
-  // width of the contender's total, and the first rank_ends[n] have a rank of at least n.
+  // The contenders that occur in it, by falling magnitude, and each one's profile. A magnitude is
+  // the bit width of the contender's total, and the first magnitude_ends[n] have at least n.
   contenders: Packed,
   profile_numbers: Packed,
-  rank_ends: [Size; 64],
+  magnitude_ends: [Size; 64],
 
   // Profile n is runs[starts[n]..starts[n + 1]]. Profile 0 is empty, for a value that isn't there.
   runs: List<Run>,
@@ -86,7 +86,7 @@ pub spec fn Group.fits(self, grid: Grid, first: Int, contender: Int, profile: In
 }
 
 // How many members for_each visits.
-pub spec fn Group.visit_count(self, needed: Size) -> Int { @rank_ends[needed.bit_width()] }
+pub spec fn Group.visit_count(self, needed: Size) -> Int { @magnitude_ends[needed.bit_width()] }
 
 // This is true of the group that starts at block `first`.
 pub spec fn Group.is_for(self, grid: Grid, first: Int) -> Bool {
@@ -186,7 +186,7 @@ fn build_batch(
   claim result.size == end - first
   claim every nth, group in result { group.is_for(grid, (first + nth) * group_blocks) }
 
-  var builder = Builder(contenders.size, min(block_count, group_blocks) * block_size)
+  var builder = GroupBuilder(contenders.size, min(block_count, group_blocks) * block_size)
   var groups = List<Group>()
   for number in first..end {
     invariant builder.runs.size == 0
@@ -287,7 +287,7 @@ fn weakest_win(occurrences: Occurrences, block_size: Size, first: Size, end: Siz
 // Calls visit with each contender that occurs in this group, after its place among them and before
 // its profile. It may leave out those that occur fewer than `needed` times in the whole sequence.
 pub inline fn Group.for_each(self, needed: Size, visit: fn(Int, Size, Size)) {
-  @contenders.for_each(0, @rank_ends[needed.bit_width()], (member, contender) => {
+  @contenders.for_each(0, @magnitude_ends[needed.bit_width()], (member, contender) => {
     visit(member, contender, @profile_numbers.get(member))
   })
 }
@@ -328,16 +328,16 @@ pub inline fn Group.block_counts(self, profile: Size) -> [Int; group_blocks] {
 
 // Gathers one group after another. `counts` has an item for each contender, and one more that all
 // the other values share. They're 0 between calls. `owners` has the contender of each run.
-type Builder { counts: List<Int>, owners: Packed, runs: List<Run> = [], seen: List<Size> = [] }
+type GroupBuilder { counts: List<Int>, owners: Packed, runs: List<Run> = [], seen: List<Size> = [] }
 
-fn Builder.new(contender_count: Size, group_size: Size) -> Builder {
-  Builder {
+fn GroupBuilder.new(contender_count: Size, group_size: Size) -> GroupBuilder {
+  GroupBuilder {
     counts: List.filled(contender_count + 1, 0),
     owners: Packed.zeros(group_size, width_below(contender_count)),
   }
 }
 
-fn Builder.add_block(
+fn GroupBuilder.add_block(
   edit self,
   occurrences: Occurrences,
   numbers: [Size],
@@ -433,7 +433,7 @@ inline fn add_runs(
 }
 
 // Makes a group of the blocks that were added.
-fn Builder.finish(edit self, block_count: Size, weakest_win: Size, totals: [Tally]) -> Group {
+fn GroupBuilder.finish(edit self, block_count: Size, weakest_win: Size, totals: [Tally]) -> Group {
   proved require @is_clear(totals.size)
   claim @is_clear(totals.size) and @runs.size == 0
   claim result.block_count == block_count and result.weakest_win == weakest_win
@@ -441,7 +441,7 @@ fn Builder.finish(edit self, block_count: Size, weakest_win: Size, totals: [Tall
 
   spec (owners, runs) = (@owners, @runs)
   var contenders = list_owners(edit @counts, @owners, @runs.size)
-  rank_ends = sort_by_rank(edit contenders, totals)
+  magnitude_ends = sort_by_magnitude(edit contenders, totals)
   sorted = sort_runs(edit @counts, contenders, @owners, @runs)
   spec ends = @counts
   @runs.clear()
@@ -471,7 +471,7 @@ fn Builder.finish(edit self, block_count: Size, weakest_win: Size, totals: [Tall
     weakest_win,
     contenders: Packed.of(contenders, @counts.size),
     profile_numbers: Packed.of(profile_numbers, profiles.totals.size),
-    rank_ends,
+    magnitude_ends,
     runs: profiles.runs[..].list(),
     starts: Packed.of(profiles.starts, profiles.runs.size + 1),
     totals: Packed.of(profiles.totals, (profiles.totals.max() else 0) + 1),
@@ -506,31 +506,31 @@ inline fn list_owners(edit counts: [Int], owners: Packed, size: Size) -> List<Si
   contenders
 }
 
-// Sorts contenders by falling rank, and returns how many have at least each rank.
-inline fn sort_by_rank(edit contenders: [Size], totals: [Tally]) -> [Size; 64] {
-  claim is_permutation(contenders, old contenders) and are_ranked(contenders, totals, result)
+// Sorts contenders by falling magnitude, and returns how many have at least each magnitude.
+inline fn sort_by_magnitude(edit contenders: [Size], totals: [Tally]) -> [Size; 64] {
+  claim is_permutation(contenders, old contenders) and are_by_magnitude(contenders, totals, result)
 
   contenders.sort_by_int(contender => 63 - totals[contender].count.bit_width())
-  var rank_ends: [Size; 64] = [0; 64]
+  var magnitude_ends: [Size; 64] = [0; 64]
   for member, contender in contenders {
     invariant every done in 0..member {
       contenders[done] < totals.size
-        and done < rank_ends[totals[contenders[done]].count.bit_width()]
+        and done < magnitude_ends[totals[contenders[done]].count.bit_width()]
     }
 
-    rank_ends[totals[contender].count.bit_width()] = member + 1
+    magnitude_ends[totals[contender].count.bit_width()] = member + 1
   }
 
-  spec own_ends = rank_ends
-  for rank in reverse 0..63 {
-    invariant every low in rank..64 {
-      every high in low..64 { rank_ends[low] >= own_ends[high] }
+  spec own_ends = magnitude_ends
+  for magnitude in reverse 0..63 {
+    invariant every low in magnitude..64 {
+      every high in low..64 { magnitude_ends[low] >= own_ends[high] }
     }
 
-    rank_ends[rank] = max(rank_ends[rank], rank_ends[rank + 1])
+    magnitude_ends[magnitude] = max(magnitude_ends[magnitude], magnitude_ends[magnitude + 1])
   }
 
-  rank_ends
+  magnitude_ends
 }
 
 // A counting sort by contender, which leaves the end of each one's runs in `counts`.

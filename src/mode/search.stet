@@ -11,7 +11,7 @@ import ../blocks { whole_blocks }
 import ../counts { ids_in_range, is_mode, times_in }
 import ../occurrences { Occurrences }
 import ../scans
-import ../shortlists/shortlists { Plan, Shortlist, Shortlists }
+import ../shortlists/shortlists { LevelPlan, Shortlist, Shortlists }
 import ../spacing { are_apart, gap_caps_count, gap_spreads }
 import ../tally { Tally }
 import ./winners { Winners }
@@ -40,7 +40,7 @@ pub fn find_standouts(occurrences: Occurrences) -> Shortlists {
 
   // A value that stands out in a long range may be far from the top in any short one. So longer
   // windows have more room.
-  Shortlists(occurrences, first_shift, stride => Plan {
+  Shortlists(occurrences, first_shift, stride => LevelPlan {
     needed: max(stride.isqrt() / 4, 4),
     room: stride.isqrt() / 2,
     may_rescan: true,
@@ -49,7 +49,7 @@ pub fn find_standouts(occurrences: Occurrences) -> Shortlists {
 
 // The best value that's been found so far in from..to. The ragged ends are from..left_end and
 // right_start..to.
-type Race {
+type ModeSearch {
   occurrences: read Occurrences,
   from: Size,
   to: Size,
@@ -89,7 +89,7 @@ pub fn find_mode(
     return Tally { id: occurrences.lowest_id(from, to, occurrences.id_count()), count: 1 }
   }
 
-  var race = Race {
+  var search = ModeSearch {
     occurrences,
     from,
     to,
@@ -101,27 +101,27 @@ pub fn find_mode(
   var winner: Size? = none
   if whole_blocks(from, to, winners.block_size) is some(span) {
     prove from <= span.first * winners.block_size < span.end * winners.block_size <= to
-    race.left_end = span.first * winners.block_size
-    race.right_start = span.end * winners.block_size
+    search.left_end = span.first * winners.block_size
+    search.right_start = span.end * winners.block_size
     winner = winners.id_for(span)
   }
 
   // With no whole block, the range is all one end, and any value can stand in for the winner.
   is_settled = if gap >= shortest_turn {
-    race.settle_turns(winner else occurrences.id_at(from), gap)
+    search.settle_turns(winner else occurrences.id_at(from), gap)
   } else if standouts.around(from, to) is some(shortlist) and shortlist.size > 0 {
-    race.settle_standouts(winner else shortlist.id_at(0), shortlist)
+    search.settle_standouts(winner else shortlist.id_at(0), shortlist)
   } else {
-    race.check(winner else return occurrences.scan_commonest(from, to))
+    search.check(winner else return occurrences.scan_commonest(from, to))
     false
   }
 
-  if not is_settled { race.check_ends() }
-  race.leader
+  if not is_settled { search.check_ends() }
+  search.leader
 }
 
 // Checks the winner, and the listed values that might beat it. Returns true if no other value can.
-fn Race.settle_standouts(edit self, winner: Size, shortlist: Shortlist) -> Bool {
+fn ModeSearch.settle_standouts(edit self, winner: Size, shortlist: Shortlist) -> Bool {
   spec listing = shortlist.listing()
   claim @follows(old self) and @is_out(winner)
   claim if result and listing.caps(@occurrences.ids, @from, @to) { @is_over() }
@@ -149,7 +149,7 @@ fn Race.settle_standouts(edit self, winner: Size, shortlist: Shortlist) -> Bool 
 
 // Checks the winner, and trims the ends by the gap that's between any two occurrences of a value.
 // Returns true if that leaves nothing in them that could take the lead.
-fn Race.settle_turns(edit self, winner: Size, gap: Size) -> Bool {
+fn ModeSearch.settle_turns(edit self, winner: Size, gap: Size) -> Bool {
   proved require gap >= 1 and are_apart(@occurrences.ids, gap, @from, @to)
   claim @has_range_of(old self)
   claim if (old self).is_led_by(winner) { @has_only_ends_left() and (not result or @is_over()) }
@@ -183,9 +183,9 @@ fn Race.settle_turns(edit self, winner: Size, gap: Size) -> Bool {
   lowest == @leader.id
 }
 
-fn Race.end_size(self) -> Int { @left_end - @from + @to - @right_start }
+fn ModeSearch.end_size(self) -> Int { @left_end - @from + @to - @right_start }
 
-fn Race.check_ends(edit self) {
+fn ModeSearch.check_ends(edit self) {
   claim @has_range_of(old self) and if (old self).has_only_ends_left() { @is_over() }
 
   if check_cost * @end_size() > scans.cost(@occurrences.id_count(), @to - @from) {
@@ -201,7 +201,7 @@ fn Race.check_ends(edit self) {
 }
 
 // Lets each item in start..end try to take the lead.
-fn Race.check_items(edit self, start: Size, end: Size) {
+fn ModeSearch.check_items(edit self, start: Size, end: Size) {
   claim @follows(old self)
     and every position in start..end { @is_out(@occurrences.ids.at(position)) }
 
@@ -221,7 +221,7 @@ fn Race.check_items(edit self, start: Size, end: Size) {
 // Ids that are waiting to be counted together.
 type Batch { rivals: [Tally; batch_size] = [Tally { id: 0, count: 0 }; batch_size], size: Size = 0 }
 
-inline fn Race.enter(edit self, edit batch: Batch, id: Size) {
+inline fn ModeSearch.enter(edit self, edit batch: Batch, id: Size) {
   claim @follows(old self) and @has_seen(batch, id)
   claim every other: Int {
     if (old batch).has(other) { @has_seen(batch, other) }
@@ -232,7 +232,7 @@ inline fn Race.enter(edit self, edit batch: Batch, id: Size) {
   if batch.size == batch_size { @check_batch(edit batch) }
 }
 
-inline fn Race.check_batch(edit self, edit batch: Batch) {
+inline fn ModeSearch.check_batch(edit self, edit batch: Batch) {
   claim @follows(old self) and batch.size == 0
   claim every id: Int {
     if (old batch).has(id) { @is_out(id) }
@@ -250,13 +250,13 @@ inline fn Race.check_batch(edit self, edit batch: Batch) {
   batch.size = 0
 }
 
-inline fn Race.check(edit self, id: Size) {
+inline fn ModeSearch.check(edit self, id: Size) {
   claim @follows(old self) and @is_out(id)
 
   @offer(Tally { id, count: @occurrences.count(id, @from, @to) })
 }
 
-inline fn Race.offer(edit self, tally: Tally) {
+inline fn ModeSearch.offer(edit self, tally: Tally) {
   proved require tally.count <= @count_of(tally.id)
   claim @follows(old self) and not tally.beats(@leader)
 

@@ -14,11 +14,11 @@ part proofs/entrants, proofs/scores
 
 // The numbers of a contender's profiles in the tile's two groups, and its tally from the start of
 // the early group to the start of the late one. The tally's id is the contender's number.
-data Entrant { tally: Tally, early: Size, late: Size }
+data TileEntrant { tally: Tally, early: Size, late: Size }
 
 // What's known of a contender, as the early group moves back from the late one. It was last
 // seen in the group that's last_seen_back before the late one.
-data Standing { count: Size = 0, late: Size = 0, late_total: Size = 0, last_seen_back: Size = 0 }
+data History { count: Size = 0, late: Size = 0, late_total: Size = 0, last_seen_back: Size = 0 }
 
 // tile[last][first] is the id that wins the span from block `first` of the early group to block
 // `last` of the late one. If those are the same group, it means nothing unless first <= last.
@@ -32,16 +32,16 @@ type ScorePart = i32 where -(1 << score_bits) < it < 1 << score_bits
 
 // Fills one tile after another for the same late group. The first tile's early group is the late
 // one itself, and each tile after that goes one group back.
-pub type Sweep {
+pub type TileFiller {
   late_number: Size,
-  standings: List<Standing>,
+  histories: List<History>,
   leader: Tally = Tally { id: 0, count: 0 },
-  entrants: List<Entrant> = [],
+  entrants: List<TileEntrant> = [],
   pub readonly tile: Tile = [[0; group_blocks]; group_blocks],
 }
 
 // The next tile's early group is this one.
-pub spec fn Sweep.is_ready(
+pub spec fn TileFiller.is_ready(
   self,
   all: Groups,
   grid: Grid,
@@ -50,8 +50,8 @@ pub spec fn Sweep.is_ready(
 ) -> Bool {
   @late_number == late_number
     and @late_number < all.groups.size
-    and are_standings(
-      @standings,
+    and are_histories(
+      @histories,
       @leader,
       grid,
       all.groups[late_number],
@@ -60,33 +60,38 @@ pub spec fn Sweep.is_ready(
     )
 }
 
-internal fn Sweep.new(all: Groups, late_number: Size, grid: ProofOnly<Grid>) -> Sweep {
+internal fn TileFiller.new(all: Groups, late_number: Size, grid: ProofOnly<Grid>) -> TileFiller {
   proved require all.is_for(grid) and grid.contenders.size > 0
   claim result.is_ready(all, grid, late_number, late_number)
 
   late = all.groups[late_number]
   spec first = late_number * group_blocks
   proof group_facts(late, grid, first, late.weakest_win)
-  var standings = List.filled(all.contenders.size, Standing {})
+  var histories = List.filled(all.contenders.size, History {})
   late.for_each(late.weakest_win, (member, contender, profile) => {
-    invariant standings.size == all.contenders.size and every each, standing in standings {
-      standing.count == 0
-        and standing.last_seen_back == 0
-        and (standing.late == 0 or late.fits(grid, first, each, standing.late))
+    invariant histories.size == all.contenders.size and every each, history in histories {
+      history.count == 0
+        and history.last_seen_back == 0
+        and (history.late == 0 or late.fits(grid, first, each, history.late))
     }
 
     invariant every done in 0..member {
-      has_late(standings[late.contender(done)], grid, late, late_number, late.contender(done))
+      has_late(histories[late.contender(done)], grid, late, late_number, late.contender(done))
     }
 
     prove contender == late.contender(member) and profile == late.profile(member)
-    standings[contender] = Standing { late: profile, late_total: late.total(profile) }
+    histories[contender] = History { late: profile, late_total: late.total(profile) }
   })
 
-  Sweep { late_number, standings }
+  TileFiller { late_number, histories }
 }
 
-internal fn Sweep.fill_tile(edit self, all: Groups, early_number: Size, grid: ProofOnly<Grid>) {
+internal fn TileFiller.fill_tile(
+  edit self,
+  all: Groups,
+  early_number: Size,
+  grid: ProofOnly<Grid>,
+) {
   spec late_number = old @late_number
   proved require all.is_for(grid)
     and early_number <= late_number
@@ -100,16 +105,17 @@ internal fn Sweep.fill_tile(edit self, all: Groups, early_number: Size, grid: Pr
   }
 
   (early, late) = (all.groups[early_number], all.groups[@late_number])
-  contest: ProofOnly<Contest> = proof_only(Contest { grid, early, late, early_number, late_number })
+  spans: ProofOnly<TileSpans> =
+    proof_only(TileSpans { grid, early, late, early_number, late_number })
   if early_number == @late_number {
-    enter_within(edit @entrants, late, contest)
+    enter_within(edit @entrants, late, spans)
   } else {
     groups_back = @late_number - early_number
-    enter_across(edit @entrants, edit @standings, edit @leader, early, groups_back, late, contest)
+    enter_across(edit @entrants, edit @histories, edit @leader, early, groups_back, late, spans)
   }
 
   @entrants.sort_by(entrant => -entrant.tally.id)
-  prove contest.are_sound(@entrants) and contest.has_all_winners(@entrants)
+  prove spans.are_sound(@entrants) and spans.has_all_winners(@entrants)
   ids = @entrants.map(entrant => all.contenders[entrant.tally.id].id)
   if has_room_for_scores(@entrants, late) {
     compete(edit @tile, @entrants, ids, early, late)
@@ -123,120 +129,119 @@ internal fn Sweep.fill_tile(edit self, all: Groups, early_number: Size, grid: Pr
         == grid.winner(early_number * group_blocks + first, late_number * group_blocks + last + 1)
     }
   } by {
-    span_facts(contest, first, last)
-    picked_wins(contest, @entrants, ids, first, last, @tile[last][first])
+    span_facts(spans, first, last)
+    picked_wins(spans, @entrants, ids, first, last, @tile[last][first])
   }
 }
 
 // Lists the entrants for the spans that lie within one group.
-fn enter_within(edit entrants: List<Entrant>, group: Group, contest: ProofOnly<Contest>) {
-  proved require contest.is_true() and contest.early_number == contest.late_number
-  proved require identical(contest.early, group) and identical(contest.late, group)
-  claim contest.are_sound(entrants) and contest.has_all_winners(entrants)
+fn enter_within(edit entrants: List<TileEntrant>, group: Group, spans: ProofOnly<TileSpans>) {
+  proved require spans.is_true() and spans.early_number == spans.late_number
+  proved require identical(spans.early, group) and identical(spans.late, group)
+  claim spans.are_sound(entrants) and spans.has_all_winners(entrants)
 
   entrants.clear()
   var places = List.filled(group.profile_count(), -1)
   group.for_each(group.weakest_win, (member, contender, profile) => {
-    invariant contest.are_sound(entrants) and are_early_places(places, entrants)
-    invariant every done in 0..member { contest.has_entered(entrants, group.contender(done)) }
+    invariant spans.are_sound(entrants) and are_early_places(places, entrants)
+    invariant every done in 0..member { spans.has_entered(entrants, group.contender(done)) }
 
     prove contender == group.contender(member) and profile == group.profile(member)
     spec before = entrants
     tally = Tally { id: contender, count: 0 }
-    entrant = Entrant { tally, early: profile, late: profile }
-    proof exact_entrant(contest, entrant, before)
+    entrant = TileEntrant { tally, early: profile, late: profile }
+    proof exact_entrant(spans, entrant, before)
     if group.total(profile) >= group.weakest_win {
       enter(edit entrants, edit places[profile], entrant)
-      proof entering_keeps(contest, before, entrant, entrants)
+      proof entering_keeps(spans, before, entrant, entrants)
     }
   })
 
-  proof winners_are_within(contest, entrants)
+  proof winners_are_within(spans, entrants)
 }
 
-// Lists the entrants for the spans from one group to a later one. The standings and the leader
+// Lists the entrants for the spans from one group to a later one. The histories and the leader
 // cover the groups between the two, and this adds the early group to them.
 fn enter_across(
-  edit entrants: List<Entrant>,
-  edit standings: [Standing],
+  edit entrants: List<TileEntrant>,
+  edit histories: [History],
   edit leader: Tally,
   early: Group,
   groups_back: Size,
   late: Group,
-  contest: ProofOnly<Contest>,
+  spans: ProofOnly<TileSpans>,
 ) {
-  proved require contest.is_true()
-    and contest.late_number - contest.early_number == groups_back >= 1
-  proved require identical(contest.early, early) and identical(contest.late, late)
-  proved require contest.has_standings(standings, leader, contest.early_number + 1)
-  claim contest.has_standings(standings, leader, contest.early_number)
-  claim contest.are_sound(entrants) and contest.has_all_winners(entrants)
+  proved require spans.is_true() and spans.late_number - spans.early_number == groups_back >= 1
+  proved require identical(spans.early, early) and identical(spans.late, late)
+  proved require spans.has_histories(histories, leader, spans.early_number + 1)
+  claim spans.has_histories(histories, leader, spans.early_number)
+  claim spans.are_sound(entrants) and spans.has_all_winners(entrants)
 
   entrants.clear()
   middle_leader = leader
 
   // Every span in this tile and the ones to come needs this count. So a contender that doesn't have
-  // it in the whole sequence is out for good, and its standing needn't be kept up.
+  // it in the whole sequence is out for good, and its history needn't be kept up.
   needed_onward = max(middle_leader.count, late.weakest_win)
   needed = max(needed_onward, early.weakest_win)
-  proof group_facts(early, contest.grid, contest.early_start(), needed_onward)
+  proof group_facts(early, spans.grid, spans.early_start(), needed_onward)
   var places = List.filled(early.profile_count(), -1)
   early.for_each(needed_onward, (member, contender, profile) => {
-    invariant contest.are_sound(entrants) and are_early_places(places, entrants)
-    invariant contest.has_added(old standings, middle_leader, standings, leader, member)
-    invariant every done in 0..member { contest.has_entered(entrants, early.contender(done)) }
+    invariant spans.are_sound(entrants) and are_early_places(places, entrants)
+    invariant spans.has_added(old histories, middle_leader, histories, leader, member)
+    invariant every done in 0..member { spans.has_entered(entrants, early.contender(done)) }
 
     prove contender == early.contender(member) and profile == early.profile(member)
     spec before = entrants
-    edit standing = standings[contender]
-    prove standing == (old standings)[contender]
-    standing.count += early.total(profile)
-    standing.last_seen_back = groups_back
-    tally = Tally { id: contender, count: standing.count }
+    edit history = histories[contender]
+    prove history == (old histories)[contender]
+    history.count += early.total(profile)
+    history.last_seen_back = groups_back
+    tally = Tally { id: contender, count: history.count }
     if tally.beats(leader) { leader = tally }
-    entrant = Entrant { tally, early: profile, late: standing.late }
-    proof standing_entrant(contest, old standings, middle_leader, entrant, before)
-    if standing.count + standing.late_total >= needed {
+    entrant = TileEntrant { tally, early: profile, late: history.late }
+    proof entrant_from_history(spans, old histories, middle_leader, entrant, before)
+    if history.count + history.late_total >= needed {
       enter(edit entrants, edit places[profile], entrant)
-      proof entering_keeps(contest, before, entrant, entrants)
+      proof entering_keeps(spans, before, entrant, entrants)
     }
   })
 
-  proof early_is_added(contest, old standings, middle_leader, standings, leader, needed_onward)
-  proof group_facts(late, contest.grid, contest.late_start(), needed)
+  proof early_is_added(spans, old histories, middle_leader, histories, leader, needed_onward)
+  proof group_facts(late, spans.grid, spans.late_start(), needed)
   places = List.filled(late.profile_count(), -1)
   late.for_each(needed, (member, contender, _) => {
-    invariant contest.are_sound(entrants) and every place in places { is_place(place, entrants, 0) }
+    invariant spans.are_sound(entrants) and every place in places { is_place(place, entrants, 0) }
     invariant every done in 0..early.visit_count(needed_onward) {
-      contest.has_entered(entrants, early.contender(done))
+      spans.has_entered(entrants, early.contender(done))
     }
 
-    invariant every done in 0..member { contest.has_entered(entrants, late.contender(done)) }
+    invariant every done in 0..member { spans.has_entered(entrants, late.contender(done)) }
 
     prove contender == late.contender(member)
     spec before = entrants
-    standing = standings[contender]
-    tally = Tally { id: contender, count: standing.count }
-    entrant = Entrant { tally, early: 0, late: standing.late }
-    proof if standing.last_seen_back != groups_back {
-      standing_entrant(contest, old standings, middle_leader, entrant, before)
+    history = histories[contender]
+    tally = Tally { id: contender, count: history.count }
+    entrant = TileEntrant { tally, early: 0, late: history.late }
+    proof if history.last_seen_back != groups_back {
+      entrant_from_history(spans, old histories, middle_leader, entrant, before)
     }
 
-    if standing.count + standing.late_total >= needed and standing.last_seen_back != groups_back {
-      enter(edit entrants, edit places[standing.late], entrant)
-      proof entering_keeps(contest, before, entrant, entrants)
+    if history.count + history.late_total >= needed and history.last_seen_back != groups_back {
+      enter(edit entrants, edit places[history.late], entrant)
+      proof entering_keeps(spans, before, entrant, entrants)
     }
   })
 
   // A value that's in neither group can only win if it won the groups between them.
-  proof winners_are_across(contest, old standings, middle_leader, entrants)
-  entrants.push(Entrant { tally: middle_leader, early: 0, late: 0 })
+  proof winners_are_across(spans, old histories, middle_leader, entrants)
+  entrants.push(TileEntrant { tally: middle_leader, early: 0, late: 0 })
 }
 
 // `place` is where the latest entrant with one of this one's profiles is, or -1 if there's none.
-inline fn enter(edit entrants: List<Entrant>, edit place: Int, entrant: Entrant) {
+inline fn enter(edit entrants: List<TileEntrant>, edit place: Int, entrant: TileEntrant) {
   claim if is_place(old place, old entrants, entrant.early) {
-    is_place(place, entrants, entrant.early) and is_entry(old entrants, entrant, entrants)
+    is_place(place, entrants, entrant.early) and is_merged_in(old entrants, entrant, entrants)
   }
 
   if edit entrants.get(place) is some(twin) and twin.late == entrant.late {
@@ -247,7 +252,7 @@ inline fn enter(edit entrants: List<Entrant>, edit place: Int, entrant: Entrant)
   }
 }
 
-fn has_room_for_scores(entrants: [Entrant], late: Group) -> Bool {
+fn has_room_for_scores(entrants: [TileEntrant], late: Group) -> Bool {
   entrants.all(entrant => {
     (entrant.tally.count + late.total(entrant.late)).bit_width() + entrants.size.bit_width()
       <= score_bits
@@ -255,7 +260,7 @@ fn has_room_for_scores(entrants: [Entrant], late: Group) -> Bool {
 }
 
 // Fills the tile. `ids` has the entrants' ids, and a tie goes to the later entrant.
-simd fn compete(edit tile: Tile, entrants: [Entrant], ids: [Size], early: Group, late: Group) {
+simd fn compete(edit tile: Tile, entrants: [TileEntrant], ids: [Size], early: Group, late: Group) {
   proved require every entrant in entrants { are_rising(late.run_list(entrant.late)) }
   claim every last in 0..late.block_count {
     last < group_blocks and every first in 0..group_blocks {
@@ -264,16 +269,16 @@ simd fn compete(edit tile: Tile, entrants: [Entrant], ids: [Size], early: Group,
   }
 
   place_bits = entrants.size.bit_width()
-  spec heat = Heat { entrants, early, late, place_bits }
+  spec scoring = Scoring { entrants, early, late, place_bits }
   var scores = [[i32(0); group_blocks]; group_blocks]
   var from_first: [ScorePart; group_blocks] = [0; group_blocks]
   for place, entrant in entrants {
     // No score is more than its entrant earns, and no entrant so far earns more than is recorded.
-    invariant heat.are_reached(scores) and heat.are_matched(scores, place)
+    invariant scoring.are_reached(scores) and scoring.are_matched(scores, place)
 
     var score = (entrant.tally.count << place_bits) + place
     for first, count in early.block_counts(entrant.early) {
-      invariant score == heat.start_score(place, first)
+      invariant score == scoring.start_score(place, first)
 
       from_first[first] = ScorePart(score)
       score -= count << place_bits
@@ -283,18 +288,18 @@ simd fn compete(edit tile: Tile, entrants: [Entrant], ids: [Size], early: Group,
     spec runs = late.run_list(entrant.late)
     spec old_scores = scores
     raise(edit scores[0], from_first, 0)
-    proof first_row_is_raised(heat, old_scores, scores, from_first, place)
+    proof first_row_is_raised(scoring, old_scores, scores, from_first, place)
     score = 0
     for nth, run in late.runs_of(entrant.late) {
-      invariant score == sum_before(runs[..nth], 256) * heat.unit()
+      invariant score == sum_before(runs[..nth], 256) * scoring.unit()
 
       spec before = scores
       score += Int(run.count) << place_bits
       raise(edit scores[run.block], from_first, ScorePart(score))
-      proof row_is_raised(heat, before, scores, from_first, place, nth)
+      proof row_is_raised(scoring, before, scores, from_first, place, nth)
     }
 
-    proof entrant_is_matched(heat, scores, place)
+    proof entrant_is_matched(scoring, scores, place)
   }
 
   var best = [i32(0); group_blocks]
@@ -307,7 +312,7 @@ simd fn compete(edit tile: Tile, entrants: [Entrant], ids: [Size], early: Group,
     prove every first in 0..group_blocks {
       is_picked(tile[last][first], entrants, ids, early, late, first, last)
     } by {
-      best_is_picked(heat, scores, ids, first, last, tile[last][first])
+      best_is_picked(scoring, scores, ids, first, last, tile[last][first])
     }
   }
 }
@@ -345,8 +350,14 @@ inline fn pick(
 }
 
 // Does the same as `compete`, for counts of any size.
-fn compete_plainly(edit tile: Tile, entrants: [Entrant], ids: [Size], early: Group, late: Group) {
-  spec heat = Heat { entrants, early, late, place_bits: 0 }
+fn compete_plainly(
+  edit tile: Tile,
+  entrants: [TileEntrant],
+  ids: [Size],
+  early: Group,
+  late: Group,
+) {
+  spec scoring = Scoring { entrants, early, late, place_bits: 0 }
   claim every last in 0..group_blocks {
     every first in 0..group_blocks {
       is_picked(tile[last][first], entrants, ids, early, late, first, last)
@@ -368,7 +379,7 @@ fn compete_plainly(edit tile: Tile, entrants: [Entrant], ids: [Size], early: Gro
         invariant count == count_for(entrant, early, late, first, last)
         invariant every row in 0..group_blocks {
           every column in 0..group_blocks {
-            heat.leads(
+            scoring.leads(
               ids,
               tile[row][column],
               best[row][column],
@@ -379,7 +390,7 @@ fn compete_plainly(edit tile: Tile, entrants: [Entrant], ids: [Size], early: Gro
           }
         }
 
-        proof next_leads(heat, ids, tile[last][first], best[last][first], first, last, place)
+        proof next_leads(scoring, ids, tile[last][first], best[last][first], first, last, place)
         if count >= best[last][first] {
           (best[last][first], tile[last][first]) = (count, ids[place])
         }

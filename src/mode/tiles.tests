@@ -8,7 +8,7 @@ test "both ways to fill a tile agree" {
   entrants = List.filled_by(30, id => {
     profile = rng.below(early.profile_count())
     tally = Tally { id, count: early.total(profile) + rng.below(3) }
-    Entrant { tally, early: profile, late: rng.below(late.profile_count()) }
+    TileEntrant { tally, early: profile, late: rng.below(late.profile_count()) }
   })
 
   ids: List<Size> = entrants.map(entrant => entrant.tally.id)
@@ -18,11 +18,11 @@ test "both ways to fill a tile agree" {
   expect fast == plain
 
   expect has_room_for_scores(
-    [Entrant { tally: Tally { id: 0, count: 1 << 28 }, early: 0, late: 0 }],
+    [TileEntrant { tally: Tally { id: 0, count: 1 << 28 }, early: 0, late: 0 }],
     late,
   )
   expect not has_room_for_scores(
-    [Entrant { tally: Tally { id: 0, count: 1 << 29 }, early: 0, late: 0 }],
+    [TileEntrant { tally: Tally { id: 0, count: 1 << 29 }, early: 0, late: 0 }],
     late,
   )
 }
@@ -41,15 +41,15 @@ test "either way fills any tile of any sequence alike" (digits: List<Digit>, siz
   )
 
   for late_number, late in all.groups.first_items(3) {
-    var sweep = Sweep(all, late_number, grid)
+    var filler = TileFiller(all, late_number, grid)
     for early_number, early in reverse all.groups[..late_number + 1] {
-      sweep.fill_tile(all, early_number, grid)
-      ids = sweep.entrants.map(entrant => all.contenders[entrant.tally.id].id)
+      filler.fill_tile(all, early_number, grid)
+      ids = filler.entrants.map(entrant => all.contenders[entrant.tally.id].id)
       var plain = [[0; group_blocks]; group_blocks]
-      compete_plainly(edit plain, sweep.entrants, ids, early, late)
+      compete_plainly(edit plain, filler.entrants, ids, early, late)
       for last in 0..late.block_count {
         end = if early_number == late_number { last + 1 } else { group_blocks }
-        expect plain[last][..end] == sweep.tile[last][..end]
+        expect plain[last][..end] == filler.tile[last][..end]
       }
     }
   }

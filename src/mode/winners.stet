@@ -7,7 +7,7 @@ import ../occurrences { Occurrences }
 import ../packed { Packed, Width, number_at, same_numbers, store_from, width_below }
 import ./grid { Grid }
 import ./groups { Groups, group_blocks }
-import ./tiles { Sweep }
+import ./tiles { TileFiller }
 
 part proofs/winners
 
@@ -58,11 +58,11 @@ fn fill_part(edit part: [u8], width: Width, groups: Groups, late: Size, grid: Pr
   first_row = late * group_blocks
   row_count = groups.groups[late].block_count
 
-  var sweep = Sweep(groups, late, grid)
+  var filler = TileFiller(groups, late, grid)
   for early in reverse 0..late + 1 {
-    invariant sweep.is_ready(groups, grid, late, early - 1)
+    invariant filler.is_ready(groups, grid, late, early - 1)
 
-    sweep.fill_tile(groups, early, grid)
+    filler.fill_tile(groups, early, grid)
     first = early * group_blocks
     for last in 0..row_count {
       invariant every row in first_row..first_row + row_count {
@@ -77,7 +77,7 @@ fn fill_part(edit part: [u8], width: Width, groups: Groups, late: Size, grid: Pr
       }
 
       spec before = part
-      ids = sweep.tile[last][..if early == late { last + 1 } else { group_blocks }]
+      ids = filler.tile[last][..if early == late { last + 1 } else { group_blocks }]
       at = entry_for(Span { first, end: first_row + last + 1 }) - span_count(first_row)
       store_from(edit part, width, at, ids)
       proof row_is_stored(before, part, width, grid, late, first_row + last, first, ids)

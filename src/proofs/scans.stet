@@ -22,7 +22,7 @@ spec fn home_of(multiplier: u64, slot_bits: IdBits, id: Int) -> Int {
 }
 
 // A search from the id's first slot to this one passes only slots that other ids have taken.
-spec fn Table.leads_to(self, id: Int, slot: Int) -> Bool {
+spec fn ScoreTable.leads_to(self, id: Int, slot: Int) -> Bool {
   home = home_of(@multiplier, @slot_bits, id)
   every other in 0..@scores.size {
     is_passed = if home <= slot { home <= other < slot } else { other >= home or other < slot }
@@ -33,7 +33,7 @@ spec fn Table.leads_to(self, id: Int, slot: Int) -> Bool {
 }
 
 // The table has counted the items in from..to.
-spec fn Table.is_for(self, ids: Packed, from: Int, to: Int) -> Bool {
+spec fn ScoreTable.is_for(self, ids: Packed, from: Int, to: Int) -> Bool {
   opaque
   (every slot, score in @scores {
     id = id_in(score, @id_bits)
@@ -49,7 +49,7 @@ spec fn Table.is_for(self, ids: Packed, from: Int, to: Int) -> Bool {
 }
 
 // One slot has counted one more, and the others are as they were.
-spec fn Table.is_raised(self, before: Table, slot: Int) -> Bool {
+spec fn ScoreTable.is_raised(self, before: ScoreTable, slot: Int) -> Bool {
   @id_bits == before.id_bits
     and @scores.size == before.scores.size
     and 0 <= slot < @scores.size
@@ -59,7 +59,7 @@ spec fn Table.is_raised(self, before: Table, slot: Int) -> Bool {
 }
 
 // The slot was the first on the id's search that was empty or its own, and now it's its own.
-spec fn Table.has_added(self, before: Table, id: Int, slot: Int) -> Bool {
+spec fn ScoreTable.has_added(self, before: ScoreTable, id: Int, slot: Int) -> Bool {
   @slot_bits == before.slot_bits
     and @multiplier == before.multiplier
     and 0 <= slot < @scores.size
@@ -69,7 +69,7 @@ spec fn Table.has_added(self, before: Table, id: Int, slot: Int) -> Bool {
 }
 
 // The first `count` of `found` are the slots that have reached `needed`, once each.
-spec fn Table.has_found(self, found: [Int], count: Int, needed: Int) -> Bool {
+spec fn ScoreTable.has_found(self, found: [Int], count: Int, needed: Int) -> Bool {
   0 <= count <= found.size
     and (every nth in 0..count {
       0 <= found[nth] < @scores.size
@@ -110,8 +110,8 @@ proof fn scores_keep_order(low: Int, high: Int, id_bits: IdBits) {
 }
 
 proof fn adding_keeps_counts(
-  before: Table,
-  table: Table,
+  before: ScoreTable,
+  table: ScoreTable,
   ids: Packed,
   from: Int,
   position: Int,
@@ -128,7 +128,7 @@ proof fn adding_keeps_counts(
   claim table.is_for(ids, from, position + 1)
 }
 
-proof fn best_is_mode(table: Table, ids: Packed, from: Size, to: Size, best: Int) {
+proof fn best_is_mode(table: ScoreTable, ids: Packed, from: Size, to: Size, best: Int) {
   require from < to, table.is_for(ids, from, to), ids.at(from) <= 1 << 56
   require best == 0 or table.scores.has(best), every score in table.scores { score <= best }
   claim best > 0
@@ -149,10 +149,10 @@ proof fn best_is_mode(table: Table, ids: Packed, from: Size, to: Size, best: Int
 }
 
 proof fn finds_next(
-  before: Table,
+  before: ScoreTable,
   old_found: [Int],
   old_count: Int,
-  table: Table,
+  table: ScoreTable,
   found: [Int],
   count: Int,
   slot: Int,
@@ -165,7 +165,7 @@ proof fn finds_next(
 }
 
 proof fn found_are_frequent(
-  table: Table,
+  table: ScoreTable,
   ids: Packed,
   from: Int,
   to: Int,

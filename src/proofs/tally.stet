@@ -2,7 +2,7 @@ part of tally
 
 spec fn score_of(tally: Tally) -> Int { tally.count * (1 << 31) + (1 << 31) - 1 - tally.id }
 
-proof fn score_bits(tally: Tally) {
+proof fn score_holds_tally(tally: Tally) {
   require tally.id < 1 << 31, tally.count < 1 << 31
   claim (tally.count << 31) | (tally.id ^ ((1 << 31) - 1)) == score_of(tally)
   claim ~score_of(tally) & ((1 << 31) - 1) == tally.id and score_of(tally) >> 31 == tally.count

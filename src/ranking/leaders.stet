@@ -5,8 +5,8 @@ import ../blocks { Span, entry_for, smallest_block_size, span_count, spans_in, t
 import ../occurrences { Occurrences }
 import ../packed { Packed, Width, same_numbers, width_below }
 import ../tally { Tally }
+import ./blocked_contest { BlockedContest }
 import ./contest { Contest, entry_moves }
-import ./course { Course }
 import ./rows { are_for_row, entry_at, fill_row, fill_single_row, is_row }
 import ./runners {
   Counter, Runner, are_blocks, are_cutoffs, are_runners, cover, early_runners_cover, list_runners,
@@ -48,13 +48,14 @@ pub fn Leaders.new(
   entry_bytes = slots * width
   block_size = smallest_block_size(occurrences.size(), entry_bytes, budget)
   block_count = occurrences.size() / block_size
-  course: ProofOnly<Course> =
-    proof_only(Course { contest: Contest { ids: occurrences.ids, is_ranked, slots }, block_size })
-  blocks = tally_blocks(occurrences, is_ranked, block_size, course)
-  runners = list_runners(blocks, is_ranked.size, course)
+  blocked: ProofOnly<BlockedContest> = proof_only(
+    BlockedContest { contest: Contest { ids: occurrences.ids, is_ranked, slots }, block_size }
+  )
+  blocks = tally_blocks(occurrences, is_ranked, block_size, blocked)
+  runners = list_runners(blocks, is_ranked.size, blocked)
   bounds = List.filled_by(block_count + 1, row => entry_bytes * span_count(row))
   proof bounds_rise(bounds, slots, width)
-  plan = Plan { width, slots, id_count: is_ranked.size, blocks, bounds }
+  plan = TablePlan { width, slots, id_count: is_ranked.size, blocks, bounds }
 
   // Starting a part costs about as much as a row, so even a small table has several rows in each.
   part_size = max(block_count.ceil_div(most_parts), (block_count + 1).isqrt())
@@ -74,21 +75,26 @@ pub fn Leaders.new(
   parallel.parts(edit bytes, starts, (number, edit part) => {
     invariant every done in 0..number {
       0 <= starts[done] <= starts[done + 1] <= starts[number]
-        and plan.has_rows(bytes[starts[done]..starts[done + 1]], course, cuts[done], cuts[done + 1])
+        and plan.has_rows(
+          bytes[starts[done]..starts[done + 1]],
+          blocked,
+          cuts[done],
+          cuts[done + 1],
+        )
     }
 
-    fill_part(edit part, plan, runners, cuts[number], cuts[number + 1], course)
+    fill_part(edit part, plan, runners, cuts[number], cuts[number + 1], blocked)
   })
 
-  proof parts_join(plan, bytes, course, cuts, cuts.size - 1)
+  proof parts_join(plan, bytes, blocked, cuts, cuts.size - 1)
   leaders = Leaders { block_size, slots, ids: Packed.of_bytes(bytes, width) }
-  proof rows_make_table(leaders, plan.bounds, course)
+  proof rows_make_table(leaders, plan.bounds, blocked)
   leaders
 }
 
 // What every part of the build reads. A row of the table has the spans that end with one block, and
 // takes the bytes bounds[row]..bounds[row + 1].
-type Plan {
+type TablePlan {
   width: Width,
   slots: Size,
   id_count: Size,
@@ -97,61 +103,61 @@ type Plan {
 }
 
 // One part's scratch space. A block's cutoff is that of the latest span that started with it.
-type Sweep { counter: Counter, offers: List<Size>, cutoffs: List<Tally> }
+type RowFiller { counter: Counter, offers: List<Size>, cutoffs: List<Tally> }
 
 // Fills the rows first..end.
 fn fill_part(
   edit part: [u8],
-  plan: Plan,
+  plan: TablePlan,
   runners: [Runner],
   first: Size,
   end: Size,
-  course: ProofOnly<Course>,
+  blocked: ProofOnly<BlockedContest>,
 ) {
-  proved require plan.is_for(course)
+  proved require plan.is_for(blocked)
     and first < end <= plan.blocks.size
     and part.size == plan.bounds[end] - plan.bounds[first]
-  proved require are_runners(runners, course) and cover(runners, course, 0, plan.blocks.size)
-  claim plan.has_rows(part, course, first, end)
+  proved require are_runners(runners, blocked) and cover(runners, blocked, 0, plan.blocks.size)
+  claim plan.has_rows(part, blocked, first, end)
 
   var kept = List<Runner>()
-  var sweep = Sweep {
-    counter: Counter(plan.id_count, course),
+  var filler = RowFiller {
+    counter: Counter(plan.id_count, blocked),
     offers: List.filled(plan.id_count, 0),
     cutoffs: List.filled(end, Tally { id: 0, count: 0 }),
   }
 
   // No runner can be ruled out until one row has set the cutoffs.
   middle = plan.bounds[first + 1] - plan.bounds[first]
-  sweep.fill_rows(edit part[..middle], plan, runners, first, first + 1, edit kept, course)
-  sweep.fill_rows(edit part[middle..], plan, runners, first + 1, end, edit kept, course)
+  filler.fill_rows(edit part[..middle], plan, runners, first, first + 1, edit kept, blocked)
+  filler.fill_rows(edit part[middle..], plan, runners, first + 1, end, edit kept, blocked)
 }
 
 // Fills the rows first..end in order, narrowing the runners for ever shorter runs of them. `kept`
 // is scratch space.
-fn Sweep.fill_rows(
+fn RowFiller.fill_rows(
   edit self,
   edit rows: [u8],
-  plan: Plan,
+  plan: TablePlan,
   all: [Runner],
   first: Size,
   end: Size,
   edit kept: List<Runner>,
-  course: ProofOnly<Course>,
+  blocked: ProofOnly<BlockedContest>,
 ) {
-  proved require plan.is_for(course)
+  proved require plan.is_for(blocked)
     and first <= end <= plan.blocks.size
     and rows.size == plan.bounds[end] - plan.bounds[first]
-  proved require @is_ready(course, first)
-    and are_runners(all, course)
-    and cover(all, course, first, end)
+  proved require @is_ready(blocked, first)
+    and are_runners(all, blocked)
+    and cover(all, blocked, first, end)
   decreases end - first
-  claim @is_ready(course, end) and plan.has_rows(rows, course, first, end)
+  claim @is_ready(blocked, end) and plan.has_rows(rows, blocked, first, end)
 
   runners = all[..all.partition_point(runner => runner.block < end)]
-  proof early_runners_cover(all, runners, course, first, end)
-  @counter.move_to(plan.blocks, end, course)
-  if end - first == 1 { return @fill_row(edit rows, plan, runners, end, course) }
+  proof early_runners_cover(all, runners, blocked, first, end)
+  @counter.move_to(plan.blocks, end, blocked)
+  if end - first == 1 { return @fill_row(edit rows, plan, runners, end, blocked) }
 
   is_narrowed = end - first >= fan_out
     and narrow(
@@ -159,7 +165,7 @@ fn Sweep.fill_rows(
       runners,
       @counter.counts,
       @cutoffs,
-      course,
+      blocked,
       proof_only(first),
       proof_only(end),
     )
@@ -168,33 +174,33 @@ fn Sweep.fill_rows(
   while start < end {
     // The runs go in order, so each is narrowed by the cutoffs of the row just before it.
     invariant first <= start <= end
-      and @is_ready(course, start)
-      and plan.has_rows(rows, course, first, start)
+      and @is_ready(blocked, start)
+      and plan.has_rows(rows, blocked, first, start)
 
     stop = min(start + (end - first).ceil_div(fan_out), end)
     (from, to) = (plan.bounds[start] - plan.bounds[first], plan.bounds[stop] - plan.bounds[first])
-    @fill_rows(edit rows[from..to], plan, left, start, stop, edit spare, course)
+    @fill_rows(edit rows[from..to], plan, left, start, stop, edit spare, blocked)
     start = stop
   }
 }
 
 // Fills the row of the spans that end before the block `end`.
-fn Sweep.fill_row(
+fn RowFiller.fill_row(
   edit self,
   edit row: [u8],
-  plan: Plan,
+  plan: TablePlan,
   runners: [Runner],
   end: Size,
-  course: ProofOnly<Course>,
+  blocked: ProofOnly<BlockedContest>,
 ) {
-  proved require plan.slots == course.contest.slots
+  proved require plan.slots == blocked.contest.slots
     and row.size == row_bytes(end - 1, plan.slots, plan.width)
-  proved require @is_ready(course, end - 1) and are_for_row(runners, @counter.counts, course, end)
-  claim @is_ready(course, end) and is_row(row, plan.width, course, end)
+  proved require @is_ready(blocked, end - 1) and are_for_row(runners, @counter.counts, blocked, end)
+  claim @is_ready(blocked, end) and is_row(row, plan.width, blocked, end)
 
   edit cutoffs = @cutoffs[..end]
   if plan.slots == 1 {
-    fill_single_row(edit row, plan.width, runners, @counter.counts, edit cutoffs, course)
+    fill_single_row(edit row, plan.width, runners, @counter.counts, edit cutoffs, blocked)
   } else {
     fill_row(
       edit row,
@@ -204,7 +210,7 @@ fn Sweep.fill_row(
       @counter.counts,
       edit @offers,
       edit cutoffs,
-      course,
+      blocked,
     )
   }
 }

@@ -3,8 +3,8 @@
 
 import ../packed { Width, number_at, store, store_from }
 import ../tally { Tally, have_different_ids }
+import ./blocked_contest { BlockedContest, tallies_make_cutoff }
 import ./contest { best_are_leaders, leaders_make_entry, too_many_rivals }
-import ./course { Course, tallies_make_cutoff }
 import ./podium { Podium }
 import ./runners { Runner, are_counts, are_cutoffs, are_runners, cover, runner_for }
 
@@ -17,19 +17,19 @@ internal fn fill_single_row(
   runners: [Runner],
   counts: [Size],
   edit cutoffs: [Tally],
-  course: ProofOnly<Course>,
+  blocked: ProofOnly<BlockedContest>,
 ) {
   spec end = old cutoffs.size
-  proved require course.contest.slots == 1 and are_for_row(runners, counts, course, end)
-  claim is_row(row, width, course, end) and are_cutoffs(cutoffs, course, end)
+  proved require blocked.contest.slots == 1 and are_for_row(runners, counts, blocked, end)
+  claim is_row(row, width, blocked, end) and are_cutoffs(cutoffs, blocked, end)
 
   var leader = Tally { id: 0, count: 0 }, done = cutoffs.size
   for nth, runner in reverse runners {
     // The spans that start at `done` or later have their leaders.
-    invariant 0 <= done <= end and is_within(leader, course, done - 1, end)
-    invariant every later in nth..runners.size { is_behind(runners[later], leader, course, end) }
+    invariant 0 <= done <= end and is_within(leader, blocked, done - 1, end)
+    invariant every later in nth..runners.size { is_behind(runners[later], leader, blocked, end) }
     invariant every first in done..end {
-      is_best_runner(cutoffs[first], runners, course, first, end)
+      is_best_runner(cutoffs[first], runners, blocked, first, end)
     }
 
     if not runner.reaches(leader, counts) { continue }
@@ -45,14 +45,14 @@ internal fn fill_single_row(
   }
 
   prove every first in 0..end {
-    course.is_cutoff(cutoffs[first], first, end)
-      and course.contest.is_entry(
+    blocked.is_cutoff(cutoffs[first], first, end)
+      and blocked.contest.is_entry(
         entry_at(row, width, 1, first),
-        course.edge(first),
-        course.edge(end),
+        blocked.edge(first),
+        blocked.edge(end),
       )
   } by {
-    best_runner_leads(cutoffs[first], runners, course, first, end, entry_at(row, width, 1, first))
+    best_runner_leads(cutoffs[first], runners, blocked, first, end, entry_at(row, width, 1, first))
   }
 }
 
@@ -65,19 +65,19 @@ internal fn fill_row(
   counts: [Size],
   edit offers: [Size],
   edit cutoffs: [Tally],
-  course: ProofOnly<Course>,
+  blocked: ProofOnly<BlockedContest>,
 ) {
   spec end = old cutoffs.size
-  proved require course.contest.slots == slots and are_for_row(runners, counts, course, end)
+  proved require blocked.contest.slots == slots and are_for_row(runners, counts, blocked, end)
   proved require row.size == end * slots * width
-  claim is_row(row, width, course, end) and are_cutoffs(cutoffs, course, end)
+  claim is_row(row, width, blocked, end) and are_cutoffs(cutoffs, blocked, end)
 
   var leaders = List<Tally>(), entry = List<Int>()
   var cutoff = Tally { id: 0, count: 0 }, left: Size = runners.size
   for first in reverse 0..cutoffs.size {
     // The leaders are those of the blocks that are done, whose entries have been stored.
-    invariant course.are_leaders(leaders, first, end) and are_recorded(leaders, offers)
-    invariant has_entries(row, width, course, first, end)
+    invariant blocked.are_leaders(leaders, first, end) and are_recorded(leaders, offers)
+    invariant has_entries(row, width, blocked, first, end)
     invariant entry.size == leaders.size and every slot, id in entry { id == leaders[slot].id }
 
     spec old_offers = offers
@@ -90,7 +90,7 @@ internal fn fill_row(
       runners,
       counts,
       first,
-      course,
+      blocked,
       proof_only(end),
     ) {
       leaders = finish_block(
@@ -98,23 +98,23 @@ internal fn fill_row(
         leaders,
         offers,
         proof_only(old_offers),
-        course,
+        blocked,
         proof_only(first),
         proof_only(end),
       )
       entry = leaders.map(leader => Int(leader.id))
       if leaders.size == slots {
         cutoff = leaders[slots - 1]
-        proof tallies_make_cutoff(course, leaders, cutoff, first, end)
+        proof tallies_make_cutoff(blocked, leaders, cutoff, first, end)
       }
     } else {
-      proof leaders_stay(course, leaders, first, end)
+      proof leaders_stay(blocked, leaders, first, end)
     }
 
     cutoffs[first] = cutoff
     spec before = row
     store_from(edit row, width, first * slots, entry)
-    proof entry_is_stored(before, row, width, course, first, end, leaders)
+    proof entry_is_stored(before, row, width, blocked, first, end, leaders)
   }
 }
 
@@ -128,28 +128,29 @@ inline fn offer_block(
   runners: [Runner],
   counts: [Size],
   block: Size,
-  course: ProofOnly<Course>,
+  blocked: ProofOnly<BlockedContest>,
   end: ProofOnly<Size>,
 ) -> Bool {
-  proved require podium.slots == course.contest.slots and podium.offered.size == 0 and block < end
-  proved require are_for_row(runners, counts, course, end) and splits_at(runners, left, block + 1)
-  proved require course.is_cutoff(cutoff, block + 1, end)
+  proved require podium.slots == blocked.contest.slots and podium.offered.size == 0 and block < end
+  proved require are_for_row(runners, counts, blocked, end)
+    and runners_split_at(runners, left, block + 1)
+  proved require blocked.is_cutoff(cutoff, block + 1, end)
   claim podium.slots == old podium.slots and result == (podium.offered.size > 0)
-  claim course.is_cutoff(cutoff, block, end) and splits_at(runners, left, block)
-  claim are_offers(podium.offered, offers, old offers, course, block, end)
-  claim has_newcomers(podium.offered, course, block, end)
+  claim blocked.is_cutoff(cutoff, block, end) and runners_split_at(runners, left, block)
+  claim are_offers(podium.offered, offers, old offers, blocked, block, end)
+  claim has_newcomers(podium.offered, blocked, block, end)
 
   var has_offered = false
   while left > 0 and runners[left - 1].block == block {
-    invariant left <= old left and course.is_cutoff(cutoff, block, end)
-    invariant are_offers(podium.offered, offers, old offers, course, block, end)
+    invariant left <= old left and blocked.is_cutoff(cutoff, block, end)
+    invariant are_offers(podium.offered, offers, old offers, blocked, block, end)
     invariant every offer in podium.offered {
       any nth in left..old left { runners[nth].id == offer.id }
     }
 
     invariant every nth in left..old left {
       runners[nth].block == block
-        and (not course.can_lead(runners[nth].id, block, end)
+        and (not blocked.can_lead(runners[nth].id, block, end)
           or any offer in podium.offered { offer.id == runners[nth].id })
     }
 
@@ -162,17 +163,17 @@ inline fn offer_block(
     if podium.cutoff.beats(cutoff) {
       cutoff = podium.cutoff
       proof if cutoff.count > 0 {
-        tallies_make_cutoff(course, podium.tallies, cutoff, block, end)
+        tallies_make_cutoff(blocked, podium.tallies, cutoff, block, end)
       }
     }
   }
 
   prove every id: Size {
-    if course.can_lead(id, block, end) and course.count(id, block, block + 1) != 0 {
+    if blocked.can_lead(id, block, end) and blocked.count(id, block, block + 1) != 0 {
       any offer in podium.offered { offer.id == id }
     }
   } by {
-    runner = runner_for(runners, course, id, block, end, end - 1, end)
+    runner = runner_for(runners, blocked, id, block, end, end - 1, end)
     prove runner.block == block
   }
 
@@ -186,23 +187,23 @@ inline fn finish_block(
   leaders: [Tally],
   offers: [Size],
   old_offers: ProofOnly<List<Size>>,
-  course: ProofOnly<Course>,
+  blocked: ProofOnly<BlockedContest>,
   first: ProofOnly<Size>,
   end: ProofOnly<Size>,
 ) -> List<Tally> {
   spec newcomers = old podium.offered
-  proved require podium.slots == course.contest.slots and first < end
-  proved require course.are_leaders(leaders, first + 1, end) and are_recorded(leaders, old_offers)
-  proved require are_offers(newcomers, offers, old_offers, course, first, end)
-    and has_newcomers(newcomers, course, first, end)
-  claim course.are_leaders(result, first, end) and are_recorded(result, offers)
+  proved require podium.slots == blocked.contest.slots and first < end
+  proved require blocked.are_leaders(leaders, first + 1, end) and are_recorded(leaders, old_offers)
+  proved require are_offers(newcomers, offers, old_offers, blocked, first, end)
+    and has_newcomers(newcomers, blocked, first, end)
+  claim blocked.are_leaders(result, first, end) and are_recorded(result, offers)
 
   for nth, leader in leaders {
-    invariant podium.slots == course.contest.slots and have_different_ids(podium.offered)
+    invariant podium.slots == blocked.contest.slots and have_different_ids(podium.offered)
     invariant every offer in newcomers { podium.offered.has(offer) }
     invariant every offer in podium.offered {
-      course.contest.has(offer.id)
-        and offer.count <= course.count(offer.id, first, end)
+      blocked.contest.has(offer.id)
+        and offer.count <= blocked.count(offer.id, first, end)
         and offer.id < offers.size
         and offers[offer.id] == offer.count
         and (newcomers.has(offer) or any done in 0..nth { leaders[done].id == offer.id })
@@ -218,8 +219,8 @@ inline fn finish_block(
   spec offered = podium.offered
   best = podium.finish()
   proof {
-    others_led_before(course, leaders, first, end)
-    best_are_leaders(course.contest, offered, best, course.edge(first), course.edge(end))
+    others_led_before(blocked, leaders, first, end)
+    best_are_leaders(blocked.contest, offered, best, blocked.edge(first), blocked.edge(end))
   }
 
   best

@@ -8,7 +8,7 @@
 import parallel
 import ../occurrences { Occurrences }
 import ../tally { Tally, have_different_ids }
-import ./course { Course, leader_reaches }
+import ./blocked_contest { BlockedContest, leader_reaches }
 
 part proofs/runners
 
@@ -30,18 +30,18 @@ internal fn tally_blocks(
   occurrences: Occurrences,
   is_ranked: [Bool],
   block_size: Int,
-  course: ProofOnly<Course>,
+  blocked: ProofOnly<BlockedContest>,
 ) -> List<List<Tally>> {
-  proved require identical(course.contest.ids, occurrences.ids)
-    and course.contest.is_ranked == is_ranked
-    and course.block_size == block_size >= 1
-  claim result.size == occurrences.size() / block_size and are_blocks(result, course)
+  proved require identical(blocked.contest.ids, occurrences.ids)
+    and blocked.contest.is_ranked == is_ranked
+    and blocked.block_size == block_size >= 1
+  claim result.size == occurrences.size() / block_size and are_blocks(result, blocked)
 
   parallel.filled_by(occurrences.size() / block_size, block => {
     (from, to) = (block * block_size, (block + 1) * block_size)
-    prove from == course.edge(block) and to == course.edge(block + 1)
+    prove from == blocked.edge(block) and to == blocked.edge(block + 1)
     tallies = occurrences.scan_frequent(from, to, 1).filter(tally => is_ranked[tally.id])
-    prove is_block(tallies, course, block)
+    prove is_block(tallies, blocked, block)
     tallies
   })
 }
@@ -51,18 +51,18 @@ internal fn tally_blocks(
 internal fn list_runners(
   blocks: [List<Tally>],
   id_count: Size,
-  course: ProofOnly<Course>,
+  blocked: ProofOnly<BlockedContest>,
 ) -> List<Runner> {
-  proved require are_blocks(blocks, course) and id_count == course.contest.is_ranked.size
-  claim are_runners(result, course) and cover(result, course, 0, blocks.size)
+  proved require are_blocks(blocks, blocked) and id_count == blocked.contest.is_ranked.size
+  claim are_runners(result, blocked) and cover(result, blocked, 0, blocks.size)
 
-  var runners = List<Runner>(), counter = Counter(id_count, course)
+  var runners = List<Runner>(), counter = Counter(id_count, blocked)
   runners.reserve_exact(blocks.sum(tallies => tallies.size))
   for block, tallies in blocks {
-    counter.move_to(blocks, block, course)
-    prove is_block(tallies, course, block)
+    counter.move_to(blocks, block, blocked)
+    prove is_block(tallies, blocked, block)
     for nth, tally in reverse tallies {
-      invariant are_runners(runners, course) and are_complete(runners, course, block)
+      invariant are_runners(runners, blocked) and are_complete(runners, blocked, block)
       invariant every runner in runners {
         runner.block < block
           or (runner.block == block
@@ -77,7 +77,7 @@ internal fn list_runners(
     }
   }
 
-  proof complete_runners_cover(runners, course, blocks.size)
+  proof complete_runners_cover(runners, blocked, blocks.size)
   runners
 }
 
@@ -88,14 +88,14 @@ internal fn narrow(
   runners: [Runner],
   counts: [Size],
   cutoffs: [Tally],
-  course: ProofOnly<Course>,
+  blocked: ProofOnly<BlockedContest>,
   first_row: ProofOnly<Size>,
   end_row: ProofOnly<Size>,
 ) -> Bool {
-  proved require are_runners(runners, course) and cover(runners, course, first_row, end_row)
-  proved require are_counts(counts, course, end_row) and are_cutoffs(cutoffs, course, first_row)
+  proved require are_runners(runners, blocked) and cover(runners, blocked, first_row, end_row)
+  proved require are_counts(counts, blocked, end_row) and are_cutoffs(cutoffs, blocked, first_row)
   claim if result {
-    are_runners(kept, course) and cover(kept, course, first_row, end_row)
+    are_runners(kept, blocked) and cover(kept, blocked, first_row, end_row)
   }
 
   kept.clear()
@@ -109,17 +109,19 @@ internal fn narrow(
     kept.push(runner)
   }
 
-  proof kept_runners_cover(runners, kept, cutoffs, course, first_row, end_row)
+  proof kept_runners_cover(runners, kept, cutoffs, blocked, first_row, end_row)
   true
 }
 
 // How often each ranked id occurs before the block `end`.
 pub type Counter { pub readonly counts: List<Size>, end: Size }
 
-pub spec fn Counter.is_for(self, course: Course) -> Bool { are_counts(@counts, course, @end) }
+pub spec fn Counter.is_for(self, blocked: BlockedContest) -> Bool {
+  are_counts(@counts, blocked, @end)
+}
 
-pub fn Counter.new(id_count: Size, course: ProofOnly<Course>) -> Counter {
-  claim if id_count == course.contest.is_ranked.size { result.is_for(course) }
+pub fn Counter.new(id_count: Size, blocked: ProofOnly<BlockedContest>) -> Counter {
+  claim if id_count == blocked.contest.is_ranked.size { result.is_for(blocked) }
 
   Counter { counts: List.filled(id_count, 0), end: 0 }
 }
@@ -128,18 +130,18 @@ internal fn Counter.move_to(
   edit self,
   blocks: [List<Tally>],
   end: Size,
-  course: ProofOnly<Course>,
+  blocked: ProofOnly<BlockedContest>,
 ) {
-  proved require @is_for(course) and are_blocks(blocks, course)
-  claim @is_for(course) and are_counts(@counts, course, end)
+  proved require @is_for(blocked) and are_blocks(blocks, blocked)
+  claim @is_for(blocked) and are_counts(@counts, blocked, end)
 
   while @end < end {
-    invariant @is_for(course)
+    invariant @is_for(blocked)
 
     tallies = blocks[@end]
-    prove is_block(tallies, course, @end)
+    prove is_block(tallies, blocked, @end)
     for nth, tally in tallies {
-      invariant are_moved(@counts, course, @end, tallies, nth, @end + 1)
+      invariant are_moved(@counts, blocked, @end, tallies, nth, @end + 1)
 
       @counts[tally.id] += tally.count
     }
@@ -148,12 +150,12 @@ internal fn Counter.move_to(
   }
 
   while @end > end {
-    invariant @is_for(course) and @end >= end
+    invariant @is_for(blocked) and @end >= end
 
     @end -= 1
     tallies = blocks[@end]
     for nth, tally in tallies {
-      invariant are_moved(@counts, course, @end + 1, tallies, nth, @end)
+      invariant are_moved(@counts, blocked, @end + 1, tallies, nth, @end)
 
       @counts[tally.id] -= tally.count
     }

@@ -8,7 +8,7 @@ import ../counts { are_frequent, times_in }
 import ../occurrences { Occurrences }
 import ../packed { Packed }
 import ../share { Share }
-import ../shortlists/shortlists { Plan, Shortlists, highest_scanned_shift }
+import ../shortlists/shortlists { LevelPlan, Shortlists, highest_scanned_shift }
 import ../tally { Tally, have_different_ids, sort_best_first }
 
 // Levels start at the first stride where a candidate needs this many occurrences. Below that, a
@@ -46,7 +46,7 @@ pub fn Candidates.new(occurrences: Occurrences, share: Share) -> Candidates {
 
   // Two floors of the level below never add up to `needed`, so merging loses no candidate.
   shortlists = Shortlists(occurrences, first_shift, stride => {
-    Plan {
+    LevelPlan {
       needed: share.lowest_count_above(stride),
       room: occurrences.id_count(),
       may_rescan: false,

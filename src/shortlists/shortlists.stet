@@ -26,7 +26,7 @@ const windows_per_part = 256
 // What a level's windows list: the values that occur at least `needed` times, up to `room` of them.
 // Most levels are merged from the one below, which is faster than scanning the items but keeps its
 // high floors. With `may_rescan`, a level is scanned afresh if those floors have got in the way.
-pub data Plan { needed: Int, room: Size, may_rescan: Bool } where needed >= 1
+pub data LevelPlan { needed: Int, room: Size, may_rescan: Bool } where needed >= 1
 
 pub type Shortlists { first_shift: Size, levels: List<Level> }
 
@@ -89,7 +89,7 @@ pub inline fn Shortlist.floor(self) -> Size { @count_at(@size) }
 pub fn Shortlists.new(
   occurrences: Occurrences,
   first_shift: Size,
-  plan_for: fn(Size) -> Plan,
+  plan_for: fn(Size) -> LevelPlan,
 ) -> Shortlists {
   claim result.is_for(occurrences.ids)
 
@@ -174,7 +174,7 @@ fn Level.has_high_floors(self) -> Bool {
   16 * high_count > window_count
 }
 
-fn Level.new(parts: [Part], width: Width, windows: ProofOnly<Windows>) -> Level {
+fn Level.new(parts: [LevelPart], width: Width, windows: ProofOnly<Windows>) -> Level {
   proved require are_joined(parts, width, windows)
   claim identical(result.windows, windows)
   claim result.highest_floor == 0
@@ -213,7 +213,7 @@ fn Level.new(parts: [Part], width: Width, windows: ProofOnly<Windows>) -> Level 
 }
 
 // Some consecutive windows of a level that's being made, and where each one's numbers end.
-type Part {
+type LevelPart {
   width: Width,
   bytes: List<u8> = [],
   ends: List<Size> = [],
@@ -224,8 +224,13 @@ type Part {
   claim @highest_floor >= 0 and @bytes.size == start_of(@ends, @ends.size) * @width
   claim are_part(@ends, @bytes, @width, @first_window, @windows, @highest_floor)
 
-fn Part.new(occurrences: Occurrences, stride: Size, first_window: Size, width: Width) -> Part {
-  Part {
+fn LevelPart.new(
+  occurrences: Occurrences,
+  stride: Size,
+  first_window: Size,
+  width: Width,
+) -> LevelPart {
+  LevelPart {
     width,
     windows: proof_only(Windows { ids: occurrences.ids, stride }),
     first_window: proof_only(first_window),
@@ -233,7 +238,7 @@ fn Part.new(occurrences: Occurrences, stride: Size, first_window: Size, width: W
 }
 
 // Adds a window, in which any value that has no tally occurs at most `untallied` times.
-fn Part.add(edit self, edit tallies: [Tally], untallied: Size, plan: Plan) {
+fn LevelPart.add(edit self, edit tallies: [Tally], untallied: Size, plan: LevelPlan) {
   spec lowest_floor = max(untallied, plan.needed - 1)
   proved require @windows.are_tallies(@end_window(), tallies, lowest_floor)
   claim @is_at(old @windows, old @first_window, (old self).end_window() + 1, old @width)
@@ -288,13 +293,18 @@ inline fn append_numbers(
 }
 
 // Makes a level in which no value occurs often enough to be listed.
-fn empty_level(occurrences: Occurrences, stride: Size, plan: Plan, width: Width) -> List<Part> {
+fn empty_level(
+  occurrences: Occurrences,
+  stride: Size,
+  plan: LevelPlan,
+  width: Width,
+) -> List<LevelPart> {
   spec windows = Windows { ids: occurrences.ids, stride }
   proved require occurrences.is_cap(plan.needed - 1, strides_per_window * stride)
   claim are_joined(result, width, windows)
   claim every part in result { part.has_floors_within(occurrences, plan, 0) }
 
-  var part = Part(occurrences, stride, 0, width), tallies = List<Tally>()
+  var part = LevelPart(occurrences, stride, 0, width), tallies = List<Tally>()
   for window in 0..occurrences.size().ceil_div(stride) {
     invariant part.is_at(windows, 0, window, width) and tallies.size == 0
 
@@ -305,7 +315,12 @@ fn empty_level(occurrences: Occurrences, stride: Size, plan: Plan, width: Width)
 }
 
 // Makes a level by sliding a window over the items.
-fn scan_level(occurrences: Occurrences, stride: Size, plan: Plan, width: Width) -> List<Part> {
+fn scan_level(
+  occurrences: Occurrences,
+  stride: Size,
+  plan: LevelPlan,
+  width: Width,
+) -> List<LevelPart> {
   require stride <= 1 << highest_scanned_shift
   claim are_joined(result, width, Windows { ids: occurrences.ids, stride })
   claim every part in result { part.has_floors_within(occurrences, plan, 0) }
@@ -322,17 +337,17 @@ fn scan_level(occurrences: Occurrences, stride: Size, plan: Plan, width: Width) 
 fn scan_part(
   occurrences: Occurrences,
   stride: Size,
-  plan: Plan,
+  plan: LevelPlan,
   width: Width,
   first: Size,
   end: Size,
-) -> Part {
+) -> LevelPart {
   spec windows = Windows { ids: occurrences.ids, stride }
   require first <= end, first * stride <= occurrences.size()
   claim result.is_at(windows, first, end, width) and result.has_floors_within(occurrences, plan, 0)
 
   size = occurrences.size()
-  var part = Part(occurrences, stride, first, width), tallies = List<Tally>()
+  var part = LevelPart(occurrences, stride, first, width), tallies = List<Tally>()
   var counts = List.filled(occurrences.id_count(), u32(0))
 
   // The ids whose counts are at least plan.needed.
@@ -343,8 +358,15 @@ fn scan_part(
       and part.has_floors_within(occurrences, plan, 0)
 
     (from, to) = (window * stride, min((window + strides_per_window) * stride, size))
-    listed_count =
-      count_in(edit counts, edit listed, listed_count, occurrences, counted_to, to, plan.needed)
+    listed_count = count_entering(
+      edit counts,
+      edit listed,
+      listed_count,
+      occurrences,
+      counted_to,
+      to,
+      plan.needed,
+    )
     counted_to = to
 
     tallies.clear()
@@ -354,7 +376,7 @@ fn scan_part(
     spec (old_counts, unsorted) = (counts, tallies)
     part.add(edit tallies, 0, plan)
 
-    count_out(edit counts, occurrences, from, min(from + stride, size))
+    count_leaving(edit counts, occurrences, from, min(from + stride, size))
     prove every id, count in counts {
       count < plan.needed or any tally in unsorted { tally.id == id }
     }
@@ -367,7 +389,7 @@ fn scan_part(
 
 // Counts the items in from..to, and puts each id that reaches `needed` after the first listed_count
 // in `listed`. Returns how many are listed then.
-fn count_in(
+fn count_entering(
   edit counts: [u32],
   edit listed: [Int],
   listed_count: Size,
@@ -399,7 +421,7 @@ fn count_in(
 }
 
 // Takes the items in from..to off the counts.
-inline fn count_out(edit counts: [u32], occurrences: Occurrences, from: Size, to: Size) {
+inline fn count_leaving(edit counts: [u32], occurrences: Occurrences, from: Size, to: Size) {
   claim from <= to
   claim every id, count in counts {
     count == (old counts)[id] - times_in(occurrences.ids, id, from, to)
@@ -441,10 +463,10 @@ inline fn relist(edit listed: [Int], tallies: [Tally], counts: [u32], needed: In
 fn merge_level(
   occurrences: Occurrences,
   stride: Size,
-  plan: Plan,
+  plan: LevelPlan,
   width: Width,
   below: Level,
-) -> List<Part> {
+) -> List<LevelPart> {
   proved require below.is_below(occurrences, stride)
   claim are_joined(result, width, Windows { ids: occurrences.ids, stride })
   claim every part in result {
@@ -462,12 +484,12 @@ fn merge_level(
 fn merge_part(
   occurrences: Occurrences,
   stride: Size,
-  plan: Plan,
+  plan: LevelPlan,
   width: Width,
   below: Level,
   first: Size,
   end: Size,
-) -> Part {
+) -> LevelPart {
   spec windows = Windows { ids: occurrences.ids, stride }
   require first <= end, (end - 1) * stride <= occurrences.size()
   proved require below.is_below(occurrences, stride)
@@ -475,7 +497,7 @@ fn merge_part(
   claim result.has_floors_within(occurrences, plan, 2 * below.highest_floor)
 
   size = occurrences.size()
-  var part = Part(occurrences, stride, first, width)
+  var part = LevelPart(occurrences, stride, first, width)
   var tallies = List<Tally>()
   var listed = Map<Size, Halves>()
   for window in first..end {

@@ -23,7 +23,7 @@ test "listed counts are true and in order, and no other value is above the floor
   }))
 
   (needed, room, may_rescan) = (each(1, 5), each(0, 3, 100), each(true, false))
-  shortlists = Shortlists(occurrences, 2, _ => Plan { needed, room, may_rescan })
+  shortlists = Shortlists(occurrences, 2, _ => LevelPlan { needed, room, may_rescan })
   for level_number, level in shortlists.levels {
     stride = 4 << level_number
     for window in 0..occurrences.size().ceil_div(stride) {
@@ -38,7 +38,7 @@ test "the parts that different cores make fit together" {
   var rng = random.new(2)
   (_, occurrences) = index_items(List.filled_by(135_000, _ => rng.below(rng.below(20) + 1)))
   expect occurrences.part_count() == 2
-  shortlists = Shortlists(occurrences, 7, _ => Plan { needed: 9, room: 6, may_rescan: false })
+  shortlists = Shortlists(occurrences, 7, _ => LevelPlan { needed: 9, room: 6, may_rescan: false })
   for level_number, level in shortlists.levels[..2] {
     stride = 128 << level_number
     for window in 0..occurrences.size().ceil_div(stride) {

@@ -5,14 +5,14 @@
 
 part of tiles
 
-// One tile. A span of it is named by its first block in the early group and its last in the late.
-spec data Contest { grid: Grid, early: Group, late: Group, early_number: Int, late_number: Int }
+// One tile's spans. Each is named by its first block in the early group and its last in the late.
+spec data TileSpans { grid: Grid, early: Group, late: Group, early_number: Int, late_number: Int }
 
-spec fn Contest.early_start(self) -> Int { @early_number * group_blocks }
+spec fn TileSpans.early_start(self) -> Int { @early_number * group_blocks }
 
-spec fn Contest.late_start(self) -> Int { @late_number * group_blocks }
+spec fn TileSpans.late_start(self) -> Int { @late_number * group_blocks }
 
-spec fn Contest.is_true(self) -> Bool {
+spec fn TileSpans.is_true(self) -> Bool {
   0 <= @early_number <= @late_number
     and @late_start() < @grid.block_count
     and @grid.has_totals()
@@ -20,26 +20,26 @@ spec fn Contest.is_true(self) -> Bool {
     and @late.is_for(@grid, @late_start())
 }
 
-spec fn Contest.has_span(self, first: Int, last: Int) -> Bool {
+spec fn TileSpans.has_span(self, first: Int, last: Int) -> Bool {
   0 <= first < group_blocks
     and 0 <= last < @late.block_count
     and (first <= last or @early_number < @late_number)
 }
 
-spec fn Contest.count(self, contender: Int, first: Int, last: Int) -> Int {
+spec fn TileSpans.count(self, contender: Int, first: Int, last: Int) -> Int {
   @grid.count(contender, @early_start() + first, @late_start() + last + 1)
 }
 
-spec fn Contest.best(self, first: Int, last: Int) -> Int {
+spec fn TileSpans.best(self, first: Int, last: Int) -> Int {
   @grid.best(@early_start() + first, @late_start() + last + 1)
 }
 
 // The count that `compete` works out for an entrant.
-spec fn count_for(entrant: Entrant, early: Group, late: Group, first: Int, last: Int) -> Int {
+spec fn count_for(entrant: TileEntrant, early: Group, late: Group, first: Int, last: Int) -> Int {
   entrant.tally.count - early.before(entrant.early, first) + late.before(entrant.late, last + 1)
 }
 
-spec fn Contest.is_sound(self, entrant: Entrant) -> Bool {
+spec fn TileSpans.is_sound(self, entrant: TileEntrant) -> Bool {
   opaque
   entrant.tally.id < @grid.contenders.size
     and are_rising(@late.run_list(entrant.late))
@@ -52,24 +52,24 @@ spec fn Contest.is_sound(self, entrant: Entrant) -> Bool {
     }
 }
 
-spec fn Contest.are_sound(self, entrants: [Entrant]) -> Bool {
+spec fn TileSpans.are_sound(self, entrants: [TileEntrant]) -> Bool {
   every entrant in entrants {
     @is_sound(entrant) and are_rising(@late.run_list(entrant.late))
   }
 }
 
 // The entrant does as well in a span as its true winner.
-spec fn Contest.matches_winner(self, entrant: Entrant, first: Int, last: Int) -> Bool {
+spec fn TileSpans.matches_winner(self, entrant: TileEntrant, first: Int, last: Int) -> Bool {
   best = @best(first, last)
   count_for(entrant, @early, @late, first, last)
     >= @count(best, first, last) + Int(entrant.tally.id > best)
 }
 
-spec fn Contest.has_winner(self, entrants: [Entrant], first: Int, last: Int) -> Bool {
+spec fn TileSpans.has_winner(self, entrants: [TileEntrant], first: Int, last: Int) -> Bool {
   any entrant in entrants { @matches_winner(entrant, first, last) }
 }
 
-spec fn Contest.has_all_winners(self, entrants: [Entrant]) -> Bool {
+spec fn TileSpans.has_all_winners(self, entrants: [TileEntrant]) -> Bool {
   every last in 0..group_blocks {
     every first in 0..group_blocks {
       if @has_span(first, last) { @has_winner(entrants, first, last) }
@@ -78,7 +78,7 @@ spec fn Contest.has_all_winners(self, entrants: [Entrant]) -> Bool {
 }
 
 // The entrants have the winner of each span that this contender wins.
-spec fn Contest.has_entered(self, entrants: [Entrant], contender: Int) -> Bool {
+spec fn TileSpans.has_entered(self, entrants: [TileEntrant], contender: Int) -> Bool {
   opaque
   every last in 0..group_blocks {
     every first in 0..group_blocks {
@@ -89,7 +89,7 @@ spec fn Contest.has_entered(self, entrants: [Entrant], contender: Int) -> Bool {
   }
 }
 
-spec fn have_falling_ids(entrants: [Entrant]) -> Bool {
+spec fn have_falling_ids(entrants: [TileEntrant]) -> Bool {
   every later in 0..entrants.size {
     every earlier in 0..later { entrants[earlier].tally.id >= entrants[later].tally.id }
   }
@@ -104,39 +104,38 @@ proof fn group_facts(group: Group, grid: Grid, first: Int, needed: Size) {
 }
 
 // A span's winner has at least the weakest win of each of the two groups.
-proof fn span_facts(contest: Contest, first: Int, last: Int) {
-  spec best = contest.best(first, last)
+proof fn span_facts(spans: TileSpans, first: Int, last: Int) {
+  spec best = spans.best(first, last)
 
-  require contest.is_true(), contest.has_span(first, last)
+  require spans.is_true(), spans.has_span(first, last)
 
-  claim contest.count(best, first, last) >= max(contest.early.weakest_win, contest.late.weakest_win)
-  claim contest.late.weakest_win >= 1 and last < group_blocks
-  claim best < contest.grid.contenders.size
-    and contest.grid.contenders[best].count >= contest.count(best, first, last)
+  claim spans.count(best, first, last) >= max(spans.early.weakest_win, spans.late.weakest_win)
+  claim spans.late.weakest_win >= 1 and last < group_blocks
+  claim best < spans.grid.contenders.size
+    and spans.grid.contenders[best].count >= spans.count(best, first, last)
 
-  (grid, start, end) =
-    (contest.grid, contest.early_start() + first, contest.late_start() + last + 1)
-  unfold contest.early.is_for(grid, contest.early_start())
+  (grid, start, end) = (spans.grid, spans.early_start() + first, spans.late_start() + last + 1)
+  unfold spans.early.is_for(grid, spans.early_start())
 }
 
 // Entering
 
-spec fn is_place(place: Int, entrants: [Entrant], early: Int) -> Bool {
+spec fn is_place(place: Int, entrants: [TileEntrant], early: Int) -> Bool {
   place < 0 or (place < entrants.size and entrants[place].early == early)
 }
 
-spec fn are_early_places(places: [Int], entrants: [Entrant]) -> Bool {
+spec fn are_early_places(places: [Int], entrants: [TileEntrant]) -> Bool {
   every profile, place in places { is_place(place, entrants, profile) }
 }
 
 // One does at least as well as the other in every span.
-spec fn stands_for(entrant: Entrant, other: Entrant) -> Bool {
+spec fn stands_for(entrant: TileEntrant, other: TileEntrant) -> Bool {
   entrant.early == other.early
     and entrant.late == other.late
     and not other.tally.beats(entrant.tally)
 }
 
-spec fn is_entry(before: [Entrant], entrant: Entrant, after: [Entrant]) -> Bool {
+spec fn is_merged_in(before: [TileEntrant], entrant: TileEntrant, after: [TileEntrant]) -> Bool {
   before.size <= after.size
     and (every place, each in after {
       each == entrant or (place < before.size and each == before[place])
@@ -146,7 +145,7 @@ spec fn is_entry(before: [Entrant], entrant: Entrant, after: [Entrant]) -> Bool 
 }
 
 // This entrant matches the winner of each span that its contender wins.
-spec fn Contest.is_enough(self, entrant: Entrant) -> Bool {
+spec fn TileSpans.is_enough(self, entrant: TileEntrant) -> Bool {
   opaque
   every last in 0..group_blocks {
     every first in 0..group_blocks {
@@ -157,84 +156,89 @@ spec fn Contest.is_enough(self, entrant: Entrant) -> Bool {
   }
 }
 
-proof fn entering_keeps(contest: Contest, before: [Entrant], entrant: Entrant, after: [Entrant]) {
-  require is_entry(before, entrant, after),
-    contest.are_sound(before),
-    contest.is_sound(entrant),
-    contest.is_enough(entrant)
-  claim contest.are_sound(after)
-  claim contest.has_entered(after, entrant.tally.id)
+proof fn entering_keeps(
+  spans: TileSpans,
+  before: [TileEntrant],
+  entrant: TileEntrant,
+  after: [TileEntrant],
+) {
+  require is_merged_in(before, entrant, after),
+    spans.are_sound(before),
+    spans.is_sound(entrant),
+    spans.is_enough(entrant)
+  claim spans.are_sound(after)
+  claim spans.has_entered(after, entrant.tally.id)
 
   claim every contender: Int {
-    if contest.has_entered(before, contender) { contest.has_entered(after, contender) }
+    if spans.has_entered(before, contender) { spans.has_entered(after, contender) }
   }
 }
 
 // Within one group
 
-proof fn exact_entrant(contest: Contest, entrant: Entrant, entrants: [Entrant]) {
+proof fn exact_entrant(spans: TileSpans, entrant: TileEntrant, entrants: [TileEntrant]) {
   spec contender = entrant.tally.id
-  spec start = contest.late_start()
+  spec start = spans.late_start()
 
-  require contest.is_true(),
-    contest.early_number == contest.late_number,
-    identical(contest.early, contest.late)
+  require spans.is_true(),
+    spans.early_number == spans.late_number,
+    identical(spans.early, spans.late)
   require entrant.tally.count == 0,
     entrant.early == entrant.late,
-    contender < contest.grid.contenders.size
-  require contest.late.fits(contest.grid, start, contender, entrant.late)
+    contender < spans.grid.contenders.size
+  require spans.late.fits(spans.grid, start, contender, entrant.late)
 
-  claim contest.is_sound(entrant)
-  claim contest.is_enough(entrant)
-  claim if contest.grid.count(contender, start, start + group_blocks) < contest.late.weakest_win {
-    contest.has_entered(entrants, contender)
+  claim spans.is_sound(entrant)
+  claim spans.is_enough(entrant)
+  claim if spans.grid.count(contender, start, start + group_blocks) < spans.late.weakest_win {
+    spans.has_entered(entrants, contender)
   } by {
     prove every last in 0..group_blocks {
       every first in 0..group_blocks {
-        if contest.has_span(first, last) { contest.best(first, last) != contender }
+        if spans.has_span(first, last) { spans.best(first, last) != contender }
       }
     }
   }
 }
 
-proof fn winners_are_within(contest: Contest, entrants: [Entrant]) {
-  spec group = contest.late
+proof fn winners_are_within(spans: TileSpans, entrants: [TileEntrant]) {
+  spec group = spans.late
 
-  require contest.is_true(), contest.early_number == contest.late_number
+  require spans.is_true(), spans.early_number == spans.late_number
   require every member in 0..group.visit_count(group.weakest_win) {
-    contest.has_entered(entrants, group.contender(member))
+    spans.has_entered(entrants, group.contender(member))
   }
 
-  claim contest.has_all_winners(entrants)
+  claim spans.has_all_winners(entrants)
 
-  group_facts(group, contest.grid, contest.late_start(), group.weakest_win)
+  group_facts(group, spans.grid, spans.late_start(), group.weakest_win)
   prove every last in 0..group_blocks {
     every first in 0..group_blocks {
-      if contest.has_span(first, last) { contest.has_winner(entrants, first, last) }
+      if spans.has_span(first, last) { spans.has_winner(entrants, first, last) }
     }
   } by {
-    if contest.has_span(first, last) { span_facts(contest, first, last) }
+    if spans.has_span(first, last) { span_facts(spans, first, last) }
   }
 }
 
 // Across groups
 
 spec fn has_late(
-  standing: Standing,
+  history: History,
   grid: Grid,
   late: Group,
   late_number: Int,
   contender: Int,
 ) -> Bool {
   start = late_number * group_blocks
-  late.fits(grid, start, contender, standing.late)
-    and standing.late_total == grid.count(contender, start, start + group_blocks)
+  late.fits(grid, start, contender, history.late)
+    and history.late_total == grid.count(contender, start, start + group_blocks)
 }
 
-// The standings and the leader cover the groups from `first_number` up to the late one. No count is
+// The histories and the leader cover the groups from `first_number` up to the late one. No count is
 // too high, and a contender that isn't out for good has its true ones.
-spec fn are_standings(
-  standings: [Standing],
+spec fn are_histories(
+  histories: [History],
   leader: Tally,
   grid: Grid,
   late: Group,
@@ -242,216 +246,206 @@ spec fn are_standings(
   first_number: Int,
 ) -> Bool {
   (first, start) = (first_number * group_blocks, late_number * group_blocks)
-  standings.size == grid.contenders.size
-    and leader.id < standings.size
+  histories.size == grid.contenders.size
+    and leader.id < histories.size
     and leader.count <= grid.count(leader.id, first, start)
-    and every contender, standing in standings {
+    and every contender, history in histories {
       total = grid.contenders[contender].count
-      standing.count <= grid.count(contender, first, start)
-        and standing.count < leader.count + Int(contender >= leader.id)
-        and standing.last_seen_back <= late_number - first_number
-        and (standing.late == 0 or late.fits(grid, start, contender, standing.late))
+      history.count <= grid.count(contender, first, start)
+        and history.count < leader.count + Int(contender >= leader.id)
+        and history.last_seen_back <= late_number - first_number
+        and (history.late == 0 or late.fits(grid, start, contender, history.late))
         and (total < max(leader.count, late.weakest_win)
-          or standing.count == grid.count(contender, first, start))
+          or history.count == grid.count(contender, first, start))
         and (total < late.weakest_win
           or grid.count(contender, start, start + group_blocks) == 0
-          or has_late(standing, grid, late, late_number, contender))
+          or has_late(history, grid, late, late_number, contender))
     }
 }
 
-spec fn Contest.has_standings(
+spec fn TileSpans.has_histories(
   self,
-  standings: [Standing],
+  histories: [History],
   leader: Tally,
   first_number: Int,
 ) -> Bool {
-  are_standings(standings, leader, @grid, @late, @late_number, first_number)
+  are_histories(histories, leader, @grid, @late, @late_number, first_number)
 }
 
-// The early group's first `count` members have been added to the standings and the leader.
-spec fn Contest.has_added(
+// The early group's first `count` members have been added to the histories and the leader.
+spec fn TileSpans.has_added(
   self,
-  before: [Standing],
+  before: [History],
   old_leader: Tally,
-  standings: [Standing],
+  histories: [History],
   leader: Tally,
   count: Int,
 ) -> Bool {
   groups_back = @late_number - @early_number
-  standings.size == before.size
+  histories.size == before.size
     and not old_leader.beats(leader)
-    and leader.id < standings.size
+    and leader.id < histories.size
     and leader.count <= @grid.count(leader.id, @early_start(), @late_start())
     and (every member in 0..count {
-      @early.contender(member) < standings.size
-        and standings[@early.contender(member)].last_seen_back == groups_back
+      @early.contender(member) < histories.size
+        and histories[@early.contender(member)].last_seen_back == groups_back
     })
-    and every contender, standing in standings {
+    and every contender, history in histories {
       was = before[contender]
-      standing.count < leader.count + Int(contender >= leader.id)
-        and if standing.last_seen_back == groups_back {
-          standing.late == was.late
-            and standing.late_total == was.late_total
-            and standing.count
+      history.count < leader.count + Int(contender >= leader.id)
+        and if history.last_seen_back == groups_back {
+          history.late == was.late
+            and history.late_total == was.late_total
+            and history.count
               == was.count + @grid.count(contender, @early_start(), @early_start() + group_blocks)
             and any member in 0..count { @early.contender(member) == contender }
         } else {
-          standing == was
+          history == was
         }
     }
 }
 
 proof fn early_is_added(
-  contest: Contest,
-  before: [Standing],
+  spans: TileSpans,
+  before: [History],
   old_leader: Tally,
-  standings: [Standing],
+  histories: [History],
   leader: Tally,
   needed: Size,
 ) {
-  require contest.is_true(),
-    contest.early_number < contest.late_number,
-    needed == max(old_leader.count, contest.late.weakest_win)
-  require contest.has_standings(before, old_leader, contest.early_number + 1)
-  require contest.has_added(
-    before,
-    old_leader,
-    standings,
-    leader,
-    contest.early.visit_count(needed),
-  )
-  claim contest.has_standings(standings, leader, contest.early_number)
-  claim every contender, standing in standings {
-    standing.last_seen_back == contest.late_number - contest.early_number
-      or contest.grid.contenders[contender].count < needed
-      or contest.grid.count(contender, contest.early_start(), contest.early_start() + group_blocks)
-        == 0
+  require spans.is_true(),
+    spans.early_number < spans.late_number,
+    needed == max(old_leader.count, spans.late.weakest_win)
+  require spans.has_histories(before, old_leader, spans.early_number + 1)
+  require spans.has_added(before, old_leader, histories, leader, spans.early.visit_count(needed))
+  claim spans.has_histories(histories, leader, spans.early_number)
+  claim every contender, history in histories {
+    history.last_seen_back == spans.late_number - spans.early_number
+      or spans.grid.contenders[contender].count < needed
+      or spans.grid.count(contender, spans.early_start(), spans.early_start() + group_blocks) == 0
   }
 
-  group_facts(contest.early, contest.grid, contest.early_start(), needed)
+  group_facts(spans.early, spans.grid, spans.early_start(), needed)
 }
 
 // A span's winner has at least the count of the leader between the two groups.
 proof fn winner_is_in(
-  contest: Contest,
-  standings: [Standing],
+  spans: TileSpans,
+  histories: [History],
   leader: Tally,
   first: Int,
   last: Int,
 ) {
-  spec best = contest.best(first, last)
+  spec best = spans.best(first, last)
 
-  require contest.is_true(),
-    contest.early_number < contest.late_number,
-    contest.has_span(first, last)
-  require contest.has_standings(standings, leader, contest.early_number + 1)
+  require spans.is_true(), spans.early_number < spans.late_number, spans.has_span(first, last)
+  require spans.has_histories(histories, leader, spans.early_number + 1)
 
-  claim contest.count(best, first, last)
-    >= max(leader.count, max(contest.early.weakest_win, contest.late.weakest_win))
-  claim best < standings.size
-    and contest.grid.contenders[best].count >= contest.count(best, first, last)
+  claim spans.count(best, first, last)
+    >= max(leader.count, max(spans.early.weakest_win, spans.late.weakest_win))
+  claim best < histories.size
+    and spans.grid.contenders[best].count >= spans.count(best, first, last)
 
-  span_facts(contest, first, last)
+  span_facts(spans, first, last)
 }
 
-// An entrant that's made from a standing, with the early group's profile or with none.
-proof fn standing_entrant(
-  contest: Contest,
-  standings: [Standing],
+// An entrant that's made from a history, with the early group's profile or with none.
+proof fn entrant_from_history(
+  spans: TileSpans,
+  histories: [History],
   leader: Tally,
-  entrant: Entrant,
-  entrants: [Entrant],
+  entrant: TileEntrant,
+  entrants: [TileEntrant],
 ) {
   spec contender = entrant.tally.id
-  spec standing = standings[contender]
-  spec grid = contest.grid
-  spec in_early = grid.count(contender, contest.early_start(), contest.early_start() + group_blocks)
-  spec needed_onward = max(leader.count, contest.late.weakest_win)
+  spec history = histories[contender]
+  spec grid = spans.grid
+  spec in_early = grid.count(contender, spans.early_start(), spans.early_start() + group_blocks)
+  spec needed_onward = max(leader.count, spans.late.weakest_win)
 
-  require contest.is_true(), contest.early_number < contest.late_number
-  require contest.has_standings(standings, leader, contest.early_number + 1),
-    contender < standings.size,
-    entrant.late == standing.late
-  require (contest.early.fits(grid, contest.early_start(), contender, entrant.early)
-      and entrant.tally.count == standing.count + in_early)
+  require spans.is_true(), spans.early_number < spans.late_number
+  require spans.has_histories(histories, leader, spans.early_number + 1),
+    contender < histories.size,
+    entrant.late == history.late
+  require (spans.early.fits(grid, spans.early_start(), contender, entrant.early)
+      and entrant.tally.count == history.count + in_early)
     or (entrant.early == 0
-      and entrant.tally.count == standing.count
+      and entrant.tally.count == history.count
       and (in_early == 0 or grid.contenders[contender].count < needed_onward))
 
-  claim contest.is_sound(entrant) and contest.is_enough(entrant)
-  claim if entrant.tally.count + standing.late_total
-      < max(needed_onward, contest.early.weakest_win) {
-    contest.has_entered(entrants, contender)
+  claim spans.is_sound(entrant) and spans.is_enough(entrant)
+  claim if entrant.tally.count + history.late_total < max(needed_onward, spans.early.weakest_win) {
+    spans.has_entered(entrants, contender)
   }
 
-  group_facts(contest.early, grid, contest.early_start(), 0)
-  group_facts(contest.late, grid, contest.late_start(), 0)
+  group_facts(spans.early, grid, spans.early_start(), 0)
+  group_facts(spans.late, grid, spans.late_start(), 0)
   prove every last in 0..group_blocks {
     every first in 0..group_blocks {
-      if contest.has_span(first, last) {
-        count_for(entrant, contest.early, contest.late, first, last)
-          <= contest.count(contender, first, last)
+      if spans.has_span(first, last) {
+        count_for(entrant, spans.early, spans.late, first, last)
+          <= spans.count(contender, first, last)
       }
     }
   }
 
   prove every last in 0..group_blocks {
     every first in 0..group_blocks {
-      if contest.has_span(first, last) and contest.best(first, last) == contender {
-        contest.matches_winner(entrant, first, last)
-          and entrant.tally.count + standing.late_total
-            >= max(needed_onward, contest.early.weakest_win)
+      if spans.has_span(first, last) and spans.best(first, last) == contender {
+        spans.matches_winner(entrant, first, last)
+          and entrant.tally.count + history.late_total
+            >= max(needed_onward, spans.early.weakest_win)
       }
     }
   } by {
-    if contest.has_span(first, last) and contest.best(first, last) == contender {
-      winner_is_in(contest, standings, leader, first, last)
-      prove contest.late.before(entrant.late, last + 1)
-        >= grid.count(contender, contest.late_start(), contest.late_start() + last + 1)
+    if spans.has_span(first, last) and spans.best(first, last) == contender {
+      winner_is_in(spans, histories, leader, first, last)
+      prove spans.late.before(entrant.late, last + 1)
+        >= grid.count(contender, spans.late_start(), spans.late_start() + last + 1)
     }
   }
 }
 
 proof fn winners_are_across(
-  contest: Contest,
-  standings: [Standing],
+  spans: TileSpans,
+  histories: [History],
   leader: Tally,
-  entrants: [Entrant],
+  entrants: [TileEntrant],
 ) {
-  spec needed_onward = max(leader.count, contest.late.weakest_win)
-  spec needed = max(needed_onward, contest.early.weakest_win)
-  spec middle = Entrant { tally: leader, early: 0, late: 0 }
+  spec needed_onward = max(leader.count, spans.late.weakest_win)
+  spec needed = max(needed_onward, spans.early.weakest_win)
+  spec middle = TileEntrant { tally: leader, early: 0, late: 0 }
 
-  require contest.is_true(), contest.early_number < contest.late_number
-  require contest.has_standings(standings, leader, contest.early_number + 1)
-  require every member in 0..contest.early.visit_count(needed_onward) {
-    contest.has_entered(entrants, contest.early.contender(member))
+  require spans.is_true(), spans.early_number < spans.late_number
+  require spans.has_histories(histories, leader, spans.early_number + 1)
+  require every member in 0..spans.early.visit_count(needed_onward) {
+    spans.has_entered(entrants, spans.early.contender(member))
   }
 
-  require every member in 0..contest.late.visit_count(needed) {
-    contest.has_entered(entrants, contest.late.contender(member))
+  require every member in 0..spans.late.visit_count(needed) {
+    spans.has_entered(entrants, spans.late.contender(member))
   }
 
-  claim contest.is_sound(middle)
-    and are_rising(contest.late.run_list(0))
-    and contest.has_all_winners(entrants + [middle])
+  claim spans.is_sound(middle)
+    and are_rising(spans.late.run_list(0))
+    and spans.has_all_winners(entrants + [middle])
 
-  grid = contest.grid
-  group_facts(contest.early, grid, contest.early_start(), needed_onward)
-  group_facts(contest.late, grid, contest.late_start(), needed)
+  grid = spans.grid
+  group_facts(spans.early, grid, spans.early_start(), needed_onward)
+  group_facts(spans.late, grid, spans.late_start(), needed)
   prove every last in 0..group_blocks {
     every first in 0..group_blocks {
-      if contest.has_span(first, last) {
-        contest.has_winner(entrants, first, last) or contest.matches_winner(middle, first, last)
+      if spans.has_span(first, last) {
+        spans.has_winner(entrants, first, last) or spans.matches_winner(middle, first, last)
       }
     }
   } by {
-    if contest.has_span(first, last) {
-      best = contest.best(first, last)
-      winner_is_in(contest, standings, leader, first, last)
-      if grid.count(best, contest.early_start(), contest.early_start() + group_blocks) > 0
-          or grid.count(best, contest.late_start(), contest.late_start() + group_blocks) > 0 {
-        prove contest.has_entered(entrants, best)
+    if spans.has_span(first, last) {
+      best = spans.best(first, last)
+      winner_is_in(spans, histories, leader, first, last)
+      if grid.count(best, spans.early_start(), spans.early_start() + group_blocks) > 0
+          or grid.count(best, spans.late_start(), spans.late_start() + group_blocks) > 0 {
+        prove spans.has_entered(entrants, best)
       }
     }
   }
@@ -460,7 +454,7 @@ proof fn winners_are_across(
 // The id is that of the entrant with the highest count, or of the last one that has it.
 spec fn is_picked(
   id: Int,
-  entrants: [Entrant],
+  entrants: [TileEntrant],
   ids: [Size],
   early: Group,
   late: Group,
@@ -478,33 +472,33 @@ spec fn is_picked(
 }
 
 proof fn picked_wins(
-  contest: Contest,
-  entrants: [Entrant],
+  spans: TileSpans,
+  entrants: [TileEntrant],
   ids: [Size],
   first: Int,
   last: Int,
   id: Int,
 ) {
-  spec best = contest.best(first, last)
+  spec best = spans.best(first, last)
 
-  require contest.has_span(first, last), last < group_blocks, contest.count(best, first, last) >= 1
-  require contest.are_sound(entrants),
-    contest.has_winner(entrants, first, last),
+  require spans.has_span(first, last), last < group_blocks, spans.count(best, first, last) >= 1
+  require spans.are_sound(entrants),
+    spans.has_winner(entrants, first, last),
     have_falling_ids(entrants)
   require ids.size == entrants.size,
     every place, entrant in entrants {
-      entrant.tally.id < contest.grid.contenders.size
-        and ids[place] == contest.grid.contenders[entrant.tally.id].id
+      entrant.tally.id < spans.grid.contenders.size
+        and ids[place] == spans.grid.contenders[entrant.tally.id].id
     }
 
-  require is_picked(id, entrants, ids, contest.early, contest.late, first, last)
+  require is_picked(id, entrants, ids, spans.early, spans.late, first, last)
 
-  claim id == contest.grid.winner(contest.early_start() + first, contest.late_start() + last + 1)
+  claim id == spans.grid.winner(spans.early_start() + first, spans.late_start() + last + 1)
 
   prove every entrant in entrants {
-    count_for(entrant, contest.early, contest.late, first, last)
-        <= contest.count(entrant.tally.id, first, last)
-      and contest.count(entrant.tally.id, first, last)
-        < contest.count(best, first, last) + Int(entrant.tally.id >= best)
+    count_for(entrant, spans.early, spans.late, first, last)
+        <= spans.count(entrant.tally.id, first, last)
+      and spans.count(entrant.tally.id, first, last)
+        < spans.count(best, first, last) + Int(entrant.tally.id >= best)
   }
 }

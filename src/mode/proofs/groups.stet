@@ -94,11 +94,11 @@ spec fn are_extended(
     and every nth in old_runs.size..runs.size { runs[nth].block == block }
 }
 
-spec fn Builder.extends(self, before: Builder, block: Int) -> Bool {
+spec fn GroupBuilder.extends(self, before: GroupBuilder, block: Int) -> Bool {
   are_extended(before.owners, before.runs, @owners, @runs, block)
 }
 
-spec fn Builder.is_clear(self, contender_count: Int) -> Bool {
+spec fn GroupBuilder.is_clear(self, contender_count: Int) -> Bool {
   @counts.size == contender_count + 1
     and contender_count >= 0
     and every count in @counts { count == 0 }
@@ -111,7 +111,7 @@ spec fn are_runs_of(runs: [Run], grid: Grid, contender: Int, first: Int, count: 
   }
 }
 
-spec fn Builder.has_blocks(self, grid: Grid, first: Int, count: Int) -> Bool {
+spec fn GroupBuilder.has_blocks(self, grid: Grid, first: Int, count: Int) -> Bool {
   every contender in 0..grid.contenders.size {
     are_runs_of(owned_runs(@owners, @runs, contender, @runs.size), grid, contender, first, count)
   }
@@ -140,7 +140,13 @@ proof fn same_added_runs(
   }
 }
 
-proof fn same_owned_runs(before: Builder, builder: Builder, block: Int, contender: Int, end: Int) {
+proof fn same_owned_runs(
+  before: GroupBuilder,
+  builder: GroupBuilder,
+  block: Int,
+  contender: Int,
+  end: Int,
+) {
   require builder.extends(before, block), end <= before.runs.size
   decreases end
   claim identical(
@@ -180,8 +186,8 @@ proof fn runs_are_added(
 }
 
 proof fn block_is_added(
-  before: Builder,
-  builder: Builder,
+  before: GroupBuilder,
+  builder: GroupBuilder,
   grid: Grid,
   numbers: [Size],
   first: Int,
@@ -244,10 +250,11 @@ spec fn are_owners(contenders: [Size], counts: [Int], owners: Packed, end: Int) 
     }
 }
 
-spec fn are_ranked(contenders: [Size], totals: [Tally], rank_ends: [Size]) -> Bool {
-  rank_ends.size == 64 and every member, contender in contenders {
-    contender < totals.size
-      and every rank in 0..=totals[contender].count.bit_width() { member < rank_ends[rank] }
+spec fn are_by_magnitude(contenders: [Size], totals: [Tally], magnitude_ends: [Size]) -> Bool {
+  magnitude_ends.size == 64 and every member, contender in contenders {
+    contender < totals.size and every magnitude in 0..=totals[contender].count.bit_width() {
+      member < magnitude_ends[magnitude]
+    }
   }
 }
 
@@ -281,7 +288,7 @@ spec fn are_starts(
     }
 }
 
-spec fn place_of(starts: [Int], owners: Packed, nth: Int) -> Int {
+spec fn sorted_place(starts: [Int], owners: Packed, nth: Int) -> Int {
   (starts.get(owners.at(nth)) else 0) + times_before(owners, owners.at(nth), nth)
 }
 
@@ -297,7 +304,7 @@ proof fn starts_are_apart(
   require are_starts(starts, contenders, contenders.size, owners, size, end)
   claim every nth in 0..size {
     every done in 0..nth {
-      place_of(starts, owners, done) != place_of(starts, owners, nth)
+      sorted_place(starts, owners, done) != sorted_place(starts, owners, nth)
     }
   } by {
     prove times_before(owners, owners.at(done), done + 1)
@@ -310,8 +317,8 @@ proof fn starts_are_apart(
 
 spec fn are_sorted(sorted: [Run], starts: [Int], owners: Packed, runs: [Run], end: Int) -> Bool {
   end <= runs.size and sorted.size == runs.size and every nth in 0..end {
-    0 <= place_of(starts, owners, nth) < sorted.size
-      and sorted[place_of(starts, owners, nth)] == runs[nth]
+    0 <= sorted_place(starts, owners, nth) < sorted.size
+      and sorted[sorted_place(starts, owners, nth)] == runs[nth]
   }
 }
 
@@ -359,7 +366,9 @@ spec fn Group.is_made_of(self, owners: Packed, runs: [Run], totals: [Tally]) -> 
       contender < totals.size
         and identical(@run_list(@profile(member)), owned_runs(owners, runs, contender, runs.size))
         and @totals.at(@profile(member)) == sum_before(@run_list(@profile(member)), 256)
-        and (every rank in 0..=totals[contender].count.bit_width() { member < @rank_ends[rank] })
+        and (every magnitude in 0..=totals[contender].count.bit_width() {
+          member < @magnitude_ends[magnitude]
+        })
         and every earlier in 0..member { @contender(earlier) != contender }
     })
     and every contender in 0..totals.size {
@@ -368,7 +377,7 @@ spec fn Group.is_made_of(self, owners: Packed, runs: [Run], totals: [Tally]) -> 
     }
 }
 
-proof fn group_is_true(group: Group, builder: Builder, grid: Grid, wins: [Size], number: Int) {
+proof fn group_is_true(group: Group, builder: GroupBuilder, grid: Grid, wins: [Size], number: Int) {
   spec first = number * group_blocks
 
   require 0 <= number < wins.size,

@@ -5,11 +5,11 @@ part of tiles
 type Scores = [[i32; group_blocks]; group_blocks]
 
 // A tile's entrants, whose scores have this many bits for a place.
-spec data Heat { entrants: List<Entrant>, early: Group, late: Group, place_bits: Size }
+spec data Scoring { entrants: List<TileEntrant>, early: Group, late: Group, place_bits: Size }
 
-spec fn Heat.unit(self) -> Int { 1 << @place_bits }
+spec fn Scoring.unit(self) -> Int { 1 << @place_bits }
 
-spec fn Heat.count(self, place: Int, first: Int, last: Int) -> Int {
+spec fn Scoring.count(self, place: Int, first: Int, last: Int) -> Int {
   if 0 <= place < @entrants.size {
     count_for(@entrants[place], @early, @late, first, last)
   } else {
@@ -18,12 +18,12 @@ spec fn Heat.count(self, place: Int, first: Int, last: Int) -> Int {
 }
 
 // The part of an entrant's score that depends on where the span starts.
-spec fn Heat.start_score(self, place: Int, first: Int) -> Int {
+spec fn Scoring.start_score(self, place: Int, first: Int) -> Int {
   if not 0 <= place < @entrants.size { return 0 }
   (@entrants[place].tally.count - @early.before(@entrants[place].early, first)) * @unit() + place
 }
 
-spec fn Heat.score(self, place: Int, first: Int, last: Int) -> Int {
+spec fn Scoring.score(self, place: Int, first: Int, last: Int) -> Int {
   opaque
   @count(place, first, last) * @unit() + place
 }
@@ -38,12 +38,12 @@ spec fn is_id_for(id: Int, score: Int, ids: [Size], place_bits: Size) -> Bool {
 }
 
 // The score is 0, or the entrant whose place it has scores at least that much.
-spec fn Heat.is_reached(self, score: Int, first: Int, last: Int) -> Bool {
+spec fn Scoring.is_reached(self, score: Int, first: Int, last: Int) -> Bool {
   place = place_in(score, @place_bits)
   score == 0 or (score > 0 and 0 <= place < @entrants.size and score <= @score(place, first, last))
 }
 
-spec fn Heat.are_reached(self, scores: Scores) -> Bool {
+spec fn Scoring.are_reached(self, scores: Scores) -> Bool {
   opaque
   every row in 0..group_blocks {
     every first in 0..group_blocks { @is_reached(scores[row][first], first, row) }
@@ -60,7 +60,7 @@ spec fn best_score(scores: Scores, first: Int, end: Int) -> Int {
 }
 
 // No entrant before `end` scores more in a span than the rows up to that span's have.
-spec fn Heat.are_matched(self, scores: Scores, end: Int) -> Bool {
+spec fn Scoring.are_matched(self, scores: Scores, end: Int) -> Bool {
   opaque
   every place in 0..end {
     every last in 0..group_blocks {
@@ -72,7 +72,7 @@ spec fn Heat.are_matched(self, scores: Scores, end: Int) -> Bool {
 }
 
 // The same for one entrant, if these were all of its runs in the late group.
-spec fn Heat.is_matched(self, scores: Scores, place: Int, runs: [Run]) -> Bool {
+spec fn Scoring.is_matched(self, scores: Scores, place: Int, runs: [Run]) -> Bool {
   opaque
   every last in 0..group_blocks {
     every first in 0..group_blocks {
@@ -129,7 +129,7 @@ proof fn place_is_kept(count: Int, place: Int, place_bits: Size) {
 
 // Raising a row by an entrant's scores for `count` of its occurrences up to that row.
 proof fn raising_keeps(
-  heat: Heat,
+  scoring: Scoring,
   before: Scores,
   scores: Scores,
   from_first: [ScorePart; group_blocks],
@@ -137,18 +137,18 @@ proof fn raising_keeps(
   row: Int,
   count: Int,
 ) {
-  require 0 <= place < heat.entrants.size,
-    place < heat.unit(),
-    count <= heat.late.before(heat.entrants[place].late, row + 1)
-  require every first in 0..group_blocks { from_first[first] == heat.start_score(place, first) }
-  require is_raised(before, scores, from_first, row, count * heat.unit())
-  require heat.are_reached(before), heat.are_matched(before, place)
-  claim heat.are_reached(scores) and heat.are_matched(scores, place)
+  require 0 <= place < scoring.entrants.size,
+    place < scoring.unit(),
+    count <= scoring.late.before(scoring.entrants[place].late, row + 1)
+  require every first in 0..group_blocks { from_first[first] == scoring.start_score(place, first) }
+  require is_raised(before, scores, from_first, row, count * scoring.unit())
+  require scoring.are_reached(before), scoring.are_matched(before, place)
+  claim scoring.are_reached(scores) and scoring.are_matched(scores, place)
   claim every last in 0..group_blocks {
     every first in 0..group_blocks {
       best_score(scores, first, last + 1) >= best_score(before, first, last + 1)
         and (last < row
-          or best_score(scores, first, last + 1) >= from_first[first] + count * heat.unit())
+          or best_score(scores, first, last + 1) >= from_first[first] + count * scoring.unit())
     }
   }
 
@@ -156,41 +156,41 @@ proof fn raising_keeps(
     every first in 0..group_blocks {
       best_score(scores, first, last + 1) >= best_score(before, first, last + 1)
         and (last < row
-          or best_score(scores, first, last + 1) >= from_first[first] + count * heat.unit())
+          or best_score(scores, first, last + 1) >= from_first[first] + count * scoring.unit())
     }
   } by {
-    best_is_raised(before, scores, from_first, row, count * heat.unit(), first, last + 1)
+    best_is_raised(before, scores, from_first, row, count * scoring.unit(), first, last + 1)
   }
 
-  entrant = heat.entrants[place]
+  entrant = scoring.entrants[place]
   prove every first in 0..group_blocks {
-    from_first[first] + count * heat.unit() <= 0
-      or heat.is_reached(from_first[first] + count * heat.unit(), first, row)
+    from_first[first] + count * scoring.unit() <= 0
+      or scoring.is_reached(from_first[first] + count * scoring.unit(), first, row)
   } by {
-    own = entrant.tally.count - heat.early.before(entrant.early, first) + count
-    place_is_kept(own, place, heat.place_bits)
+    own = entrant.tally.count - scoring.early.before(entrant.early, first) + count
+    place_is_kept(own, place, scoring.place_bits)
   }
 }
 
 proof fn first_row_is_raised(
-  heat: Heat,
+  scoring: Scoring,
   before: Scores,
   scores: Scores,
   from_first: [ScorePart; group_blocks],
   place: Int,
 ) {
-  require 0 <= place < heat.entrants.size, place < heat.unit()
-  require every first in 0..group_blocks { from_first[first] == heat.start_score(place, first) }
+  require 0 <= place < scoring.entrants.size, place < scoring.unit()
+  require every first in 0..group_blocks { from_first[first] == scoring.start_score(place, first) }
   require is_raised(before, scores, from_first, 0, 0),
-    heat.are_reached(before),
-    heat.are_matched(before, place)
+    scoring.are_reached(before),
+    scoring.are_matched(before, place)
 
-  spec runs = heat.late.run_list(heat.entrants[place].late)
-  claim heat.are_reached(scores)
-    and heat.are_matched(scores, place)
-    and heat.is_matched(scores, place, runs[..0])
+  spec runs = scoring.late.run_list(scoring.entrants[place].late)
+  claim scoring.are_reached(scores)
+    and scoring.are_matched(scores, place)
+    and scoring.is_matched(scores, place, runs[..0])
 
-  raising_keeps(heat, before, scores, from_first, place, 0, 0)
+  raising_keeps(scoring, before, scores, from_first, place, 0, 0)
 }
 
 // The runs up to one are all in its block or before it.
@@ -204,85 +204,94 @@ proof fn runs_so_far(runs: [Run], nth: Int) {
 }
 
 proof fn row_is_raised(
-  heat: Heat,
+  scoring: Scoring,
   before: Scores,
   scores: Scores,
   from_first: [ScorePart; group_blocks],
   place: Int,
   nth: Int,
 ) {
-  require 0 <= place < heat.entrants.size, place < heat.unit()
+  require 0 <= place < scoring.entrants.size, place < scoring.unit()
 
-  spec runs = heat.late.run_list(heat.entrants[place].late)
+  spec runs = scoring.late.run_list(scoring.entrants[place].late)
 
   require are_rising(runs), 0 <= nth < runs.size
-  require every first in 0..group_blocks { from_first[first] == heat.start_score(place, first) }
+  require every first in 0..group_blocks { from_first[first] == scoring.start_score(place, first) }
   require is_raised(
     before,
     scores,
     from_first,
     runs[nth].block,
-    sum_before(runs[..nth + 1], 256) * heat.unit(),
+    sum_before(runs[..nth + 1], 256) * scoring.unit(),
   )
-  require heat.are_reached(before),
-    heat.are_matched(before, place),
-    heat.is_matched(before, place, runs[..nth])
+  require scoring.are_reached(before),
+    scoring.are_matched(before, place),
+    scoring.is_matched(before, place, runs[..nth])
 
-  claim heat.are_reached(scores)
-    and heat.are_matched(scores, place)
-    and heat.is_matched(scores, place, runs[..nth + 1])
+  claim scoring.are_reached(scores)
+    and scoring.are_matched(scores, place)
+    and scoring.is_matched(scores, place, runs[..nth + 1])
 
   (row, count) = (Int(runs[nth].block), sum_before(runs[..nth + 1], 256))
   runs_so_far(runs, nth)
-  raising_keeps(heat, before, scores, from_first, place, row, count)
+  raising_keeps(scoring, before, scores, from_first, place, row, count)
 }
 
-proof fn entrant_is_matched(heat: Heat, scores: Scores, place: Int) {
-  require 0 <= place < heat.entrants.size
+proof fn entrant_is_matched(scoring: Scoring, scores: Scores, place: Int) {
+  require 0 <= place < scoring.entrants.size
 
-  spec runs = heat.late.run_list(heat.entrants[place].late)
+  spec runs = scoring.late.run_list(scoring.entrants[place].late)
 
-  require heat.are_matched(scores, place), heat.is_matched(scores, place, runs[..runs.size])
+  require scoring.are_matched(scores, place), scoring.is_matched(scores, place, runs[..runs.size])
 
-  claim heat.are_matched(scores, place + 1)
+  claim scoring.are_matched(scores, place + 1)
 }
 
-proof fn best_is_reached(heat: Heat, scores: Scores, first: Int, last: Int) {
-  require heat.are_reached(scores), 0 <= first < group_blocks, -1 <= last < group_blocks
+proof fn best_is_reached(scoring: Scoring, scores: Scores, first: Int, last: Int) {
+  require scoring.are_reached(scores), 0 <= first < group_blocks, -1 <= last < group_blocks
   decreases last + 1
-  claim heat.is_reached(best_score(scores, first, last + 1), first, last)
+  claim scoring.is_reached(best_score(scores, first, last + 1), first, last)
 
   if last >= 0 {
-    best_is_reached(heat, scores, first, last - 1)
-    place = place_in(best_score(scores, first, last), heat.place_bits)
-    if 0 <= place < heat.entrants.size {
-      prove heat.count(place, first, last - 1) <= heat.count(place, first, last)
+    best_is_reached(scoring, scores, first, last - 1)
+    place = place_in(best_score(scores, first, last), scoring.place_bits)
+    if 0 <= place < scoring.entrants.size {
+      prove scoring.count(place, first, last - 1) <= scoring.count(place, first, last)
     }
   }
 }
 
-proof fn best_is_picked(heat: Heat, scores: Scores, ids: [Size], first: Int, last: Int, id: Int) {
+proof fn best_is_picked(
+  scoring: Scoring,
+  scores: Scores,
+  ids: [Size],
+  first: Int,
+  last: Int,
+  id: Int,
+) {
   spec best = best_score(scores, first, last + 1)
 
-  require 0 <= first < group_blocks, 0 <= last < group_blocks, heat.entrants.size <= heat.unit()
-  require heat.are_reached(scores),
-    heat.are_matched(scores, heat.entrants.size),
-    is_id_for(id, best, ids, heat.place_bits)
+  require 0 <= first < group_blocks,
+    0 <= last < group_blocks,
+    scoring.entrants.size <= scoring.unit()
+  require scoring.are_reached(scores),
+    scoring.are_matched(scores, scoring.entrants.size),
+    is_id_for(id, best, ids, scoring.place_bits)
 
-  claim is_picked(id, heat.entrants, ids, heat.early, heat.late, first, last)
+  claim is_picked(id, scoring.entrants, ids, scoring.early, scoring.late, first, last)
 
-  best_is_reached(heat, scores, first, last)
-  place = if best == 0 { 0 } else { place_in(best, heat.place_bits) }
-  count = if best == 0 { 0 } else { heat.count(place, first, last) }
-  prove every other, entrant in heat.entrants {
-    count_for(entrant, heat.early, heat.late, first, last) < count + Int(other <= place)
+  best_is_reached(scoring, scores, first, last)
+  place = if best == 0 { 0 } else { place_in(best, scoring.place_bits) }
+  count = if best == 0 { 0 } else { scoring.count(place, first, last) }
+  prove every other, entrant in scoring.entrants {
+    count_for(entrant, scoring.early, scoring.late, first, last) < count + Int(other <= place)
   } by {
-    prove heat.score(other, first, last) <= best
+    prove scoring.score(other, first, last) <= best
   }
 }
 
 // Among the entrants before `end`, the last that has the highest count has this id and this count.
-spec fn Heat.leads(
+spec fn Scoring.leads(
   self,
   ids: [Size],
   id: Int,
@@ -305,7 +314,7 @@ spec fn Heat.leads(
 }
 
 proof fn next_leads(
-  heat: Heat,
+  scoring: Scoring,
   ids: [Size],
   id: Int,
   best: Int,
@@ -313,12 +322,12 @@ proof fn next_leads(
   last: Int,
   place: Int,
 ) {
-  spec count = heat.count(place, first, last)
+  spec count = scoring.count(place, first, last)
 
-  require heat.leads(ids, id, best, first, last, place), place >= 0
+  require scoring.leads(ids, id, best, first, last, place), place >= 0
 
-  claim if count < best { heat.leads(ids, id, best, first, last, place + 1) }
+  claim if count < best { scoring.leads(ids, id, best, first, last, place + 1) }
   claim if count >= best and place < ids.size {
-    heat.leads(ids, ids[place], count, first, last, place + 1)
+    scoring.leads(ids, ids[place], count, first, last, place + 1)
   }
 }

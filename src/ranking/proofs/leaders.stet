@@ -2,10 +2,10 @@
 
 part of leaders
 
-spec fn Plan.is_for(self, course: Course) -> Bool {
-  @slots == course.contest.slots >= 1
-    and @id_count == course.contest.is_ranked.size
-    and are_blocks(@blocks, course)
+spec fn TablePlan.is_for(self, blocked: BlockedContest) -> Bool {
+  @slots == blocked.contest.slots >= 1
+    and @id_count == blocked.contest.is_ranked.size
+    and are_blocks(@blocks, blocked)
     and are_bounds(@bounds, @blocks.size, @slots, @width)
 }
 
@@ -30,58 +30,70 @@ proof fn bounds_rise(bounds: [Int], slots: Size, width: Width) {
 }
 
 // These bytes start with the rows first..end.
-spec fn Plan.has_rows(self, bytes: [u8], course: Course, first: Int, end: Int) -> Bool {
+spec fn TablePlan.has_rows(
+  self,
+  bytes: [u8],
+  blocked: BlockedContest,
+  first: Int,
+  end: Int,
+) -> Bool {
   opaque
   0 <= first <= end < @bounds.size and every row in first..end {
     (from, to) = (@bounds[row] - @bounds[first], @bounds[row + 1] - @bounds[first])
-    0 <= from <= to <= bytes.size and is_row(bytes[from..to], @width, course, row + 1)
+    0 <= from <= to <= bytes.size and is_row(bytes[from..to], @width, blocked, row + 1)
   }
 }
 
-// The sweep can go on to this row.
-spec fn Sweep.is_ready(self, course: Course, row: Int) -> Bool {
-  @counter.is_for(course) and are_cutoffs(@cutoffs, course, row)
+// The filler can go on to this row.
+spec fn RowFiller.is_ready(self, blocked: BlockedContest, row: Int) -> Bool {
+  @counter.is_for(blocked) and are_cutoffs(@cutoffs, blocked, row)
 }
 
 // Each part of the table has its rows.
-spec fn Plan.has_parts(self, bytes: [u8], course: Course, cuts: [Int], end: Int) -> Bool {
+spec fn TablePlan.has_parts(
+  self,
+  bytes: [u8],
+  blocked: BlockedContest,
+  cuts: [Int],
+  end: Int,
+) -> Bool {
   every number in 0..min(end, cuts.size - 1) {
     0 <= cuts[number] <= cuts[number + 1] < @bounds.size
       and 0 <= @bounds[cuts[number]] <= @bounds[cuts[number + 1]] <= bytes.size
       and @has_rows(
         bytes[@bounds[cuts[number]]..@bounds[cuts[number + 1]]],
-        course,
+        blocked,
         cuts[number],
         cuts[number + 1],
       )
   }
 }
 
-proof fn parts_join(plan: Plan, bytes: [u8], course: Course, cuts: [Int], end: Int) {
+proof fn parts_join(plan: TablePlan, bytes: [u8], blocked: BlockedContest, cuts: [Int], end: Int) {
   require are_bounds(plan.bounds, plan.blocks.size, plan.slots, plan.width),
     plan.bounds.size >= 1,
     plan.bounds[0] == 0
-  require 0 <= end < cuts.size, cuts[0] == 0, plan.has_parts(bytes, course, cuts, end)
+  require 0 <= end < cuts.size, cuts[0] == 0, plan.has_parts(bytes, blocked, cuts, end)
   decreases end
-  claim plan.has_rows(bytes, course, 0, cuts[end])
+  claim plan.has_rows(bytes, blocked, 0, cuts[end])
 
-  if end > 0 { parts_join(plan, bytes, course, cuts, end - 1) }
+  if end > 0 { parts_join(plan, bytes, blocked, cuts, end - 1) }
 }
 
-proof fn rows_make_table(leaders: Leaders, bounds: [Int], course: Course) {
-  spec contest = course.contest
+proof fn rows_make_table(leaders: Leaders, bounds: [Int], blocked: BlockedContest) {
+  spec contest = blocked.contest
   spec bytes = leaders.ids.all_bytes()
   spec width = leaders.ids.width
   spec slots = leaders.slots
   spec block_size = leaders.block_size
 
   require slots == contest.slots,
-    block_size == course.block_size >= 1,
+    block_size == blocked.block_size >= 1,
     bounds.size == contest.ids.size / block_size + 1
   require every row, bound in bounds { bound == slots * width * spans_in(row) }
   require every row in 0..bounds.size - 1 {
     0 <= bounds[row] <= bounds[row + 1] <= bytes.size
-      and is_row(bytes[bounds[row]..bounds[row + 1]], width, course, row + 1)
+      and is_row(bytes[bounds[row]..bounds[row + 1]], width, blocked, row + 1)
   }
 
   claim leaders.is_for(contest)
@@ -95,7 +107,7 @@ proof fn rows_make_table(leaders: Leaders, bounds: [Int], course: Course) {
       )
     }
   } by {
-    prove course.edge(first) == first * block_size and course.edge(end) == end * block_size
+    prove blocked.edge(first) == first * block_size and blocked.edge(end) == end * block_size
     (row, start) = (bytes[bounds[end - 1]..bounds[end]], spans_in(end - 1))
     same_numbers(row, bytes, width, start * slots, end * slots)
     (entry, moved) =

@@ -13,26 +13,37 @@ pub spec fn entry_at(bytes: [u8], width: Int, slots: Size, nth: Int) -> [Int] {
 }
 
 // A row has the entries of the spans that end at block `end`, and start at block `from` or later.
-pub spec fn has_entries(row: [u8], width: Width, course: Course, from: Int, end: Int) -> Bool {
+pub spec fn has_entries(
+  row: [u8],
+  width: Width,
+  blocked: BlockedContest,
+  from: Int,
+  end: Int,
+) -> Bool {
   every first in from..end {
-    course.contest.is_entry(
-      entry_at(row, width, course.contest.slots, first),
-      course.edge(first),
-      course.edge(end),
+    blocked.contest.is_entry(
+      entry_at(row, width, blocked.contest.slots, first),
+      blocked.edge(first),
+      blocked.edge(end),
     )
   }
 }
 
-pub spec fn is_row(row: [u8], width: Width, course: Course, end: Int) -> Bool {
+pub spec fn is_row(row: [u8], width: Width, blocked: BlockedContest, end: Int) -> Bool {
   opaque
-  has_entries(row, width, course, 0, end)
+  has_entries(row, width, blocked, 0, end)
 }
 
 // These are all that the row of the spans that end at block `end` needs.
-pub spec fn are_for_row(runners: [Runner], counts: [Size], course: Course, end: Int) -> Bool {
-  are_runners(runners, course)
-    and cover(runners, course, end - 1, end)
-    and are_counts(counts, course, end)
+pub spec fn are_for_row(
+  runners: [Runner],
+  counts: [Size],
+  blocked: BlockedContest,
+  end: Int,
+) -> Bool {
+  are_runners(runners, blocked)
+    and cover(runners, blocked, end - 1, end)
+    and are_counts(counts, blocked, end)
     and every runner in runners { runner.block < end }
 }
 
@@ -40,16 +51,16 @@ proof fn entry_is_stored(
   before: [u8],
   row: [u8],
   width: Width,
-  course: Course,
+  blocked: BlockedContest,
   first: Size,
   end: Size,
   leaders: [Tally],
 ) {
-  spec slots = course.contest.slots
+  spec slots = blocked.contest.slots
   spec at = first * slots
 
   require first < end, row.size == end * slots * width
-  require course.are_leaders(leaders, first, end)
+  require blocked.are_leaders(leaders, first, end)
   require every index in at..at + leaders.size {
     number_at(row, width, index) == leaders[index - at].id
   }
@@ -58,16 +69,16 @@ proof fn entry_is_stored(
     number_at(row, width, index) == number_at(before, width, index)
   }
 
-  require has_entries(before, width, course, first + 1, end)
+  require has_entries(before, width, blocked, first + 1, end)
 
-  claim has_entries(row, width, course, first, end)
+  claim has_entries(row, width, blocked, first, end)
 
   leaders_make_entry(
-    course.contest,
+    blocked.contest,
     leaders,
     entry_at(row, width, slots, first),
-    course.edge(first),
-    course.edge(end),
+    blocked.edge(first),
+    blocked.edge(end),
   )
 }
 
@@ -75,51 +86,52 @@ proof fn entry_is_stored(
 spec fn is_best_runner(
   leader: Tally,
   runners: [Runner],
-  course: Course,
+  blocked: BlockedContest,
   first: Int,
   end: Int,
 ) -> Bool {
   opaque
-  is_within(leader, course, first, end) and every runner in runners {
-    runner.block < first or is_behind(runner, leader, course, end)
+  is_within(leader, blocked, first, end) and every runner in runners {
+    runner.block < first or is_behind(runner, leader, blocked, end)
   }
 }
 
-spec fn is_within(leader: Tally, course: Course, first: Int, end: Int) -> Bool {
+spec fn is_within(leader: Tally, blocked: BlockedContest, first: Int, end: Int) -> Bool {
   (leader.id == 0 and leader.count == 0)
-    or (course.contest.has(leader.id) and 1 <= leader.count <= course.count(leader.id, first, end))
+    or (blocked.contest.has(leader.id)
+      and 1 <= leader.count <= blocked.count(leader.id, first, end))
 }
 
-spec fn is_behind(runner: Runner, leader: Tally, course: Course, end: Int) -> Bool {
-  course.before(runner.id, end) - runner.before < leader.count + Int(leader.id <= runner.id)
+spec fn is_behind(runner: Runner, leader: Tally, blocked: BlockedContest, end: Int) -> Bool {
+  blocked.before(runner.id, end) - runner.before < leader.count + Int(leader.id <= runner.id)
 }
 
 // With one slot, the best runner is the span's leader.
 proof fn best_runner_leads(
   leader: Tally,
   runners: [Runner],
-  course: Course,
+  blocked: BlockedContest,
   first: Size,
   end: Size,
   entry: [Int],
 ) {
-  require course.contest.slots == 1, first < end, cover(runners, course, end - 1, end)
-  require is_best_runner(leader, runners, course, first, end),
+  require blocked.contest.slots == 1, first < end, cover(runners, blocked, end - 1, end)
+  require is_best_runner(leader, runners, blocked, first, end),
     entry.size == 1,
     entry[0] == leader.id
-  claim course.is_cutoff(leader, first, end)
-  claim course.contest.is_entry(entry, course.edge(first), course.edge(end))
+  claim blocked.is_cutoff(leader, first, end)
+  claim blocked.contest.is_entry(entry, blocked.edge(first), blocked.edge(end))
 
-  (from, to) = (course.edge(first), course.edge(end))
+  (from, to) = (blocked.edge(first), blocked.edge(end))
   leaders = if leader.count == 0 { [leader][..0] } else { [leader][..] }
-  if leader.count > 0 { tallies_make_cutoff(course, leaders, leader, first, end) }
+  if leader.count > 0 { tallies_make_cutoff(blocked, leaders, leader, first, end) }
   prove every id: Size {
-    if course.can_lead(id, first, end) {
-      leader.id == id and leader.count == course.count(id, first, end) >= 1
+    if blocked.can_lead(id, first, end) {
+      leader.id == id and leader.count == blocked.count(id, first, end) >= 1
     }
   }
 
-  best_are_leaders(course.contest, leaders, leaders, from, to)
+  best_are_leaders(blocked.contest, leaders, leaders, from, to)
 }
 
 // These are true tallies in first..end of ids that are in its first block, and `offers` has their
@@ -128,17 +140,17 @@ spec fn are_offers(
   offered: [Tally],
   offers: [Size],
   before: [Size],
-  course: Course,
+  blocked: BlockedContest,
   first: Int,
   end: Int,
 ) -> Bool {
   offers.size == before.size
     and have_different_ids(offered)
     and (every tally in offered {
-      course.contest.has(tally.id)
+      blocked.contest.has(tally.id)
         and tally.count
-          == course.count(tally.id, first, end)
-          > course.count(tally.id, first + 1, end)
+          == blocked.count(tally.id, first, end)
+          > blocked.count(tally.id, first + 1, end)
         and tally.id < offers.size
         and offers[tally.id] == tally.count
     })
@@ -148,10 +160,10 @@ spec fn are_offers(
 }
 
 // Each id that can lead first..end and is in its first block was offered.
-spec fn has_newcomers(offered: [Tally], course: Course, first: Int, end: Int) -> Bool {
+spec fn has_newcomers(offered: [Tally], blocked: BlockedContest, first: Int, end: Int) -> Bool {
   every id: Size {
-    not course.can_lead(id, first, end)
-      or course.count(id, first, first + 1) == 0
+    not blocked.can_lead(id, first, end)
+      or blocked.count(id, first, first + 1) == 0
       or any tally in offered { tally.id == id }
   }
 }
@@ -161,33 +173,33 @@ spec fn are_recorded(tallies: [Tally], offers: [Size]) -> Bool {
 }
 
 // The runners from `left` on are those from block `first` on.
-spec fn splits_at(runners: [Runner], left: Int, first: Int) -> Bool {
+spec fn runners_split_at(runners: [Runner], left: Int, first: Int) -> Bool {
   0 <= left <= runners.size
     and every nth, runner in runners { (nth >= left) == (runner.block >= first) }
 }
 
 // An id that's not in a span's first block can only lead it if it leads the rest.
-proof fn others_led_before(course: Course, leaders: [Tally], first: Size, end: Size) {
-  require first < end, course.are_leaders(leaders, first + 1, end)
+proof fn others_led_before(blocked: BlockedContest, leaders: [Tally], first: Size, end: Size) {
+  require first < end, blocked.are_leaders(leaders, first + 1, end)
   claim every id: Size {
-    if course.can_lead(id, first, end) and course.count(id, first, first + 1) == 0 {
+    if blocked.can_lead(id, first, end) and blocked.count(id, first, first + 1) == 0 {
       any leader in leaders {
-        leader.id == id and leader.count == course.count(id, first, end)
+        leader.id == id and leader.count == blocked.count(id, first, end)
       }
     }
   } by {
     if not any leader in leaders { leader.id == id } {
-      too_many_rivals(course.contest, leaders, id, course.edge(first), course.edge(end))
+      too_many_rivals(blocked.contest, leaders, id, blocked.edge(first), blocked.edge(end))
     }
   }
 }
 
-proof fn leaders_stay(course: Course, leaders: [Tally], first: Size, end: Size) {
+proof fn leaders_stay(blocked: BlockedContest, leaders: [Tally], first: Size, end: Size) {
   require first < end,
-    course.are_leaders(leaders, first + 1, end),
-    has_newcomers(leaders[..0], course, first, end)
-  claim course.are_leaders(leaders, first, end)
+    blocked.are_leaders(leaders, first + 1, end),
+    has_newcomers(leaders[..0], blocked, first, end)
+  claim blocked.are_leaders(leaders, first, end)
 
-  others_led_before(course, leaders, first, end)
-  best_are_leaders(course.contest, leaders, leaders, course.edge(first), course.edge(end))
+  others_led_before(blocked, leaders, first, end)
+  best_are_leaders(blocked.contest, leaders, leaders, blocked.edge(first), blocked.edge(end))
 }

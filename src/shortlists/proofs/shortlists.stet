@@ -68,9 +68,9 @@ spec fn are_part(
   }
 }
 
-spec fn Part.end_window(self) -> Int { @first_window + @ends.size }
+spec fn LevelPart.end_window(self) -> Int { @first_window + @ends.size }
 
-spec fn Part.is_at(self, windows: Windows, first: Int, end: Int, width: Int) -> Bool {
+spec fn LevelPart.is_at(self, windows: Windows, first: Int, end: Int, width: Int) -> Bool {
   identical(@windows, windows)
     and @first_window == first
     and @end_window() == end
@@ -78,12 +78,17 @@ spec fn Part.is_at(self, windows: Windows, first: Int, end: Int, width: Int) -> 
 }
 
 // If there's room for every value, no floor is above what the plan or merging forces.
-spec fn Part.has_floors_within(self, occurrences: Occurrences, plan: Plan, merged: Int) -> Bool {
+spec fn LevelPart.has_floors_within(
+  self,
+  occurrences: Occurrences,
+  plan: LevelPlan,
+  merged: Int,
+) -> Bool {
   plan.room < occurrences.id_count() or @highest_floor <= max(plan.needed - 1, merged)
 }
 
 // Each part starts where the one before it ends.
-spec fn are_joined(parts: [Part], width: Int, windows: Windows) -> Bool {
+spec fn are_joined(parts: [LevelPart], width: Int, windows: Windows) -> Bool {
   every nth, part in parts {
     part.is_at(
       windows,
@@ -129,7 +134,7 @@ proof fn stored_moves(
 }
 
 // `starts` is `before` with the ends of a part's first `count` windows filled in.
-spec fn has_starts_of(starts: Packed, before: Packed, part: Part, count: Int) -> Bool {
+spec fn has_starts_of(starts: Packed, before: Packed, part: LevelPart, count: Int) -> Bool {
   every window in 0..starts.size {
     nth = window - part.first_window
     starts.at(window)
@@ -145,7 +150,7 @@ proof fn part_joins(
   old_starts: Packed,
   old_bytes: [u8],
   highest_floor: Int,
-  part: Part,
+  part: LevelPart,
   starts: Packed,
   bytes: [u8],
 ) {
@@ -226,7 +231,7 @@ proof fn room_for_all(windows: Windows, window: Int, tallies: [Tally], floor: In
 }
 
 proof fn window_joins(
-  part: Part,
+  part: LevelPart,
   bytes: [u8],
   tallies: [Tally],
   size: Int,
@@ -298,7 +303,7 @@ proof fn window_joins(
 
 // Scanning
 
-spec fn are_counts(counts: [u32], occurrences: Occurrences, from: Int, to: Int) -> Bool {
+spec fn are_window_counts(counts: [u32], occurrences: Occurrences, from: Int, to: Int) -> Bool {
   counts.size == occurrences.id_count()
     and every id, count in counts { count == times_in(occurrences.ids, id, from, to) }
 }
@@ -331,7 +336,7 @@ proof fn listed_are_tallies(
   spec to = windows.edge(window + strides_per_window)
 
   require identical(windows.ids, occurrences.ids), 0 <= from <= to, needed >= 1
-  require are_counts(counts, occurrences, from, to),
+  require are_window_counts(counts, occurrences, from, to),
     are_listed(listed, tallies.size, counts, needed)
   require every nth, tally in tallies {
     tally.id == listed[nth] and tally.count == counts[listed[nth]]

@@ -6,10 +6,10 @@ import ../tally { Tally, have_different_ids }
 import ./contest { Contest, too_many_rivals }
 
 // A contest whose sequence is cut into blocks.
-pub spec data Course { contest: Contest, block_size: Size }
+pub spec data BlockedContest { contest: Contest, block_size: Size }
 
 // Where a block starts.
-pub spec fn Course.edge(self, block: Int) -> Int {
+pub spec fn BlockedContest.edge(self, block: Int) -> Int {
   opaque
 
   claim block != 0 or result == 0
@@ -17,31 +17,31 @@ pub spec fn Course.edge(self, block: Int) -> Int {
   block * @block_size
 }
 
-pub proof fn edges_rise(course: Course, block: Int, later: Int) {
-  about course.edge(block), course.edge(later)
-  claim if block <= later { course.edge(block) <= course.edge(later) }
+pub proof fn edges_rise(blocked: BlockedContest, block: Int, later: Int) {
+  about blocked.edge(block), blocked.edge(later)
+  claim if block <= later { blocked.edge(block) <= blocked.edge(later) }
 }
 
 // How often an id occurs before a block.
-pub spec fn Course.before(self, id: Int, block: Int) -> Int {
+pub spec fn BlockedContest.before(self, id: Int, block: Int) -> Int {
   times_before(@contest.ids, id, @edge(block))
 }
 
 // How often it occurs in the blocks first..end.
-pub spec fn Course.count(self, id: Int, first: Int, end: Int) -> Int {
+pub spec fn BlockedContest.count(self, id: Int, first: Int, end: Int) -> Int {
   times_in(@contest.ids, id, @edge(first), @edge(end))
 }
 
-pub spec fn Course.can_lead(self, id: Int, first: Int, end: Int) -> Bool {
+pub spec fn BlockedContest.can_lead(self, id: Int, first: Int, end: Int) -> Bool {
   @contest.can_lead(id, @edge(first), @edge(end))
 }
 
-pub spec fn Course.are_leaders(self, tallies: [Tally], first: Int, end: Int) -> Bool {
+pub spec fn BlockedContest.are_leaders(self, tallies: [Tally], first: Int, end: Int) -> Bool {
   @contest.are_leaders(tallies, @edge(first), @edge(end))
 }
 
 // No id that this tally beats can lead a span that includes the blocks first..end.
-pub spec fn Course.is_cutoff(self, cutoff: Tally, first: Int, end: Int) -> Bool {
+pub spec fn BlockedContest.is_cutoff(self, cutoff: Tally, first: Int, end: Int) -> Bool {
   opaque
 
   claim if cutoff.id == 0 and cutoff.count == 0 { result }
@@ -58,21 +58,21 @@ pub spec fn Course.is_cutoff(self, cutoff: Tally, first: Int, end: Int) -> Bool 
 }
 
 pub proof fn cutoff_lasts(
-  course: Course,
+  blocked: BlockedContest,
   cutoff: Tally,
   first: Int,
   end: Int,
   start: Int,
   stop: Int,
 ) {
-  about course.is_cutoff(cutoff, first, end), course.is_cutoff(cutoff, start, stop)
-  claim if start <= first and end <= stop and course.is_cutoff(cutoff, first, end) {
-    course.is_cutoff(cutoff, start, stop)
+  about blocked.is_cutoff(cutoff, first, end), blocked.is_cutoff(cutoff, start, stop)
+  claim if start <= first and end <= stop and blocked.is_cutoff(cutoff, first, end) {
+    blocked.is_cutoff(cutoff, start, stop)
   }
 }
 
 pub proof fn leader_reaches(
-  course: Course,
+  blocked: BlockedContest,
   cutoff: Tally,
   first: Int,
   end: Int,
@@ -80,41 +80,41 @@ pub proof fn leader_reaches(
   start: Size,
   stop: Size,
 ) {
-  require course.is_cutoff(cutoff, first, end),
+  require blocked.is_cutoff(cutoff, first, end),
     start <= first,
     end <= stop,
-    course.can_lead(id, start, stop)
-  claim course.count(id, start, stop) >= cutoff.count + Int(cutoff.id < id)
+    blocked.can_lead(id, start, stop)
+  claim blocked.count(id, start, stop) >= cutoff.count + Int(cutoff.id < id)
 }
 
 // A tally is a cutoff if the slots can be filled with ids that reach it.
 pub proof fn tallies_make_cutoff(
-  course: Course,
+  blocked: BlockedContest,
   tallies: [Tally],
   cutoff: Tally,
   first: Int,
   end: Int,
 ) {
-  require have_different_ids(tallies), tallies.size >= course.contest.slots
+  require have_different_ids(tallies), tallies.size >= blocked.contest.slots
   require every tally in tallies {
-    course.contest.has(tally.id)
-      and tally.count <= course.count(tally.id, first, end)
+    blocked.contest.has(tally.id)
+      and tally.count <= blocked.count(tally.id, first, end)
       and not cutoff.beats(tally)
   }
 
-  claim course.is_cutoff(cutoff, first, end)
+  claim blocked.is_cutoff(cutoff, first, end)
 
   prove every start: Size {
     every stop: Size {
       every id: Size {
         if start <= first
             and end <= stop
-            and course.count(id, start, stop) < cutoff.count + Int(cutoff.id < id) {
-          not course.can_lead(id, start, stop)
+            and blocked.count(id, start, stop) < cutoff.count + Int(cutoff.id < id) {
+          not blocked.can_lead(id, start, stop)
         }
       }
     }
   } by {
-    too_many_rivals(course.contest, tallies, id, course.edge(start), course.edge(stop))
+    too_many_rivals(blocked.contest, tallies, id, blocked.edge(start), blocked.edge(stop))
   }
 }

@@ -8,7 +8,8 @@
 
 import ../tally { Tally }
 import ./grid { Grid }
-import ./groups { Group, Groups, Run, are_rising, group_blocks, sum_before }
+import ./groups { Group, Groups }
+import ./profiles { Run, are_rising, group_blocks, sum_before }
 
 part proofs/entrants, proofs/scores
 

@@ -6,7 +6,8 @@ import ../counts { is_winner }
 import ../occurrences { Occurrences }
 import ../packed { Packed, Width, number_at, same_numbers, store_from, width_below }
 import ./grid { Grid }
-import ./groups { Groups, group_blocks }
+import ./groups { Groups }
+import ./profiles { group_blocks }
 import ./tiles { TileFiller }
 
 part proofs/winners

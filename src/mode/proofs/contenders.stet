@@ -1,6 +1,6 @@
 // Why only a contender can win a span.
 
-part of groups
+part of contenders
 
 spec fn have_rising_ids(tallies: [Tally]) -> Bool {
   every later in 0..tallies.size {
@@ -9,17 +9,24 @@ spec fn have_rising_ids(tallies: [Tally]) -> Bool {
 }
 
 // Some value has at least this count in the block.
-spec fn is_won_by(ids: Packed, block_size: Int, block: Int, count: Int) -> Bool {
+pub spec fn is_won_by(ids: Packed, block_size: Int, block: Int, count: Int) -> Bool {
   any id: Size {
     times_in(ids, id, block * block_size, (block + 1) * block_size) >= count
   }
 }
 
-spec fn are_weakest_wins(wins: [Size], ids: Packed, block_size: Int, block_count: Int) -> Bool {
+pub spec fn are_weakest_wins(wins: [Size], ids: Packed, block_size: Int, block_count: Int) -> Bool {
   wins.size == block_count.ceil_div(group_blocks)
     and (every win in wins { win >= 1 })
     and every block in 0..block_count {
       is_won_by(ids, block_size, block, wins[block / group_blocks])
+    }
+}
+
+pub spec fn are_numbers(numbers: [Size], contenders: [Tally]) -> Bool {
+  (every number, tally in contenders { tally.id < numbers.size and numbers[tally.id] == number })
+    and every id, number in numbers {
+      number == contenders.size or (number < contenders.size and contenders[number].id == id)
     }
 }
 
@@ -86,7 +93,7 @@ proof fn winner_is_contender(grid: Grid, weakest: Int, first: Int, end: Int, win
   }
 }
 
-proof fn grid_counts(grid: Grid, first: Int, end: Int) {
+pub proof fn grid_counts(grid: Grid, first: Int, end: Int) {
   require grid.block_size >= 1, first <= end <= grid.block_count
   claim every contender, tally in grid.contenders {
     grid.count(contender, first, end)

@@ -2,17 +2,6 @@
 
 part of groups
 
-spec fn slice_of(runs: [Run], start: Int, end: Int) -> [Run] {
-  if 0 <= start <= end <= runs.size { runs[start..end] } else { [] }
-}
-
-spec fn are_numbers(numbers: [Size], contenders: [Tally]) -> Bool {
-  (every number, tally in contenders { tally.id < numbers.size and numbers[tally.id] == number })
-    and every id, number in numbers {
-      number == contenders.size or (number < contenders.size and contenders[number].id == id)
-    }
-}
-
 // Gathering the runs
 
 // How many items in from..to have this contender's number.
@@ -344,18 +333,6 @@ proof fn sorted_are_owned(
   if end > 0 {
     sorted_are_owned(sorted, starts, owners, runs, contender, end - 1)
   }
-}
-
-spec fn Profiles.run_list(self, number: Int) -> [Run] {
-  if 0 <= number < @totals.size {
-    slice_of(@runs, @starts[number], @starts[number + 1])
-  } else {
-    []
-  }
-}
-
-spec fn Profiles.has(self, number: Int, runs: [Run]) -> Bool {
-  0 <= number < @totals.size and identical(@run_list(number), runs)
 }
 
 // The group has a member for each owner of a run, whose profile is that owner's runs.

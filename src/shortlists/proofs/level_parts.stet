@@ -1,55 +1,6 @@
+// Why a window's shortlist stays true as it's packed into a part, and as the parts are joined.
+
 part of shortlists
-
-// The windows of one level.
-spec data Windows { ids: Packed, stride: Int }
-
-// Where a window starts, and where the third before it ends.
-spec fn Windows.edge(self, window: Int) -> Int { min(window * @stride, @ids.size) }
-
-spec fn Windows.has(self, window: Int, listing: Listing, highest_floor: Int) -> Bool {
-  listing.is_exact(@ids, @edge(window), @edge(window + strides_per_window))
-    and listing.floor() <= highest_floor
-}
-
-// These tallies are true of a window, and any id that has none occurs at most `floor` times in it.
-spec fn Windows.are_tallies(self, window: Int, tallies: [Tally], floor: Int) -> Bool {
-  (from, to) = (@edge(window), @edge(window + strides_per_window))
-  0 <= from <= to
-    and have_different_ids(tallies)
-    and (every tally in tallies { tally.count == times_in(@ids, tally.id, from, to) })
-    and every id: Size {
-      times_in(@ids, id, from, to) <= floor or any tally in tallies { tally.id == id }
-    }
-}
-
-// The numbers in start..end are a window's shortlist.
-spec fn Windows.is_stored(
-  self,
-  window: Int,
-  bytes: [u8],
-  width: Int,
-  start: Int,
-  end: Int,
-  highest_floor: Int,
-) -> Bool {
-  0 <= start
-    and start + 2 * ((end - start) / 2) + 1 == end
-    and end * width <= bytes.size
-    and @has(window, Listing { bytes, width, start, size: (end - start) / 2 }, highest_floor)
-}
-
-spec fn are_level(
-  starts: Packed,
-  bytes: [u8],
-  width: Int,
-  count: Int,
-  windows: Windows,
-  highest_floor: Int,
-) -> Bool {
-  every window in 0..count {
-    windows.is_stored(window, bytes, width, starts.at(window), starts.at(window + 1), highest_floor)
-  }
-}
 
 spec fn start_of(ends: [Size], nth: Int) -> Int {
   if 0 < nth <= ends.size { ends[nth - 1] } else { 0 }
@@ -97,10 +48,6 @@ spec fn are_joined(parts: [LevelPart], width: Int, windows: Windows) -> Bool {
       width,
     )
   }
-}
-
-spec fn Level.is_below(self, occurrences: Occurrences, stride: Int) -> Bool {
-  identical(@windows.ids, occurrences.ids) and stride == 2 * @windows.stride
 }
 
 // A stored window stays true if its bytes are copied to where `shift` more numbers come before it.
@@ -300,71 +247,3 @@ proof fn window_joins(
   )
   prove part.windows.is_stored(part.end_window(), bytes, width, start, end, floor)
 }
-
-// Scanning
-
-spec fn are_window_counts(counts: [u32], occurrences: Occurrences, from: Int, to: Int) -> Bool {
-  counts.size == occurrences.id_count()
-    and every id, count in counts { count == times_in(occurrences.ids, id, from, to) }
-}
-
-// The first `size` of `listed` are different ids that have `needed`.
-spec fn are_some_listed(listed: [Int], size: Int, counts: [u32], needed: Int) -> Bool {
-  0 <= size <= listed.size and every place in 0..size {
-    0 <= listed[place] < counts.size
-      and counts[listed[place]] >= needed
-      and every earlier in 0..place { listed[earlier] != listed[place] }
-  }
-}
-
-spec fn are_listed(listed: [Int], size: Int, counts: [u32], needed: Int) -> Bool {
-  are_some_listed(listed, size, counts, needed) and every id, count in counts {
-    count < needed or any place in 0..size { listed[place] == id }
-  }
-}
-
-proof fn listed_are_tallies(
-  windows: Windows,
-  window: Int,
-  occurrences: Occurrences,
-  counts: [u32],
-  listed: [Int],
-  tallies: [Tally],
-  needed: Int,
-) {
-  spec from = windows.edge(window)
-  spec to = windows.edge(window + strides_per_window)
-
-  require identical(windows.ids, occurrences.ids), 0 <= from <= to, needed >= 1
-  require are_window_counts(counts, occurrences, from, to),
-    are_listed(listed, tallies.size, counts, needed)
-  require every nth, tally in tallies {
-    tally.id == listed[nth] and tally.count == counts[listed[nth]]
-  }
-
-  claim windows.are_tallies(window, tallies, needed - 1)
-  claim every id, count in counts {
-    count < needed or any tally in tallies { tally.id == id }
-  }
-
-  prove every id, count in counts {
-    count < needed or any tally in tallies { tally.id == id }
-  }
-}
-
-// Merging
-
-spec fn are_halves(
-  listed: Map<Size, Halves>,
-  ids: Packed,
-  from: Int,
-  middle: Int,
-  to: Int,
-) -> Bool {
-  every id, halves in listed {
-    (if halves.left is some(count) { count == times_in(ids, id, from, middle) })
-      and (if halves.right is some(count) { count == times_in(ids, id, middle, to) })
-  }
-}
-
-spec fn has_id(listed: Map<Size, Halves>, id: Int) -> Bool { 0 <= id <= 1 << 56 and listed.has(id) }

@@ -39,8 +39,29 @@ fn most_blocks(entries: Size) -> Size {
 // The blocks from first up to, but not including, end.
 pub data Span { first: Size, end: Size }
 
+// A range from..to is a span of whole blocks between two ragged ends, from..left_end and
+// right_start..to. With no whole block, it's all one end.
+pub data RangeCut { span: Span?, left_end: Size, right_start: Size }
+
+pub inline fn cut_range(from: Size, to: Size, block_size: Int) -> RangeCut {
+  require block_size >= 1
+  claim if result.span is some(span) {
+    span.first < span.end
+      and result.left_end == span.first * block_size
+      and result.right_start == span.end * block_size
+      and from <= result.left_end < result.right_start <= to
+  } else {
+    result.left_end == to and result.right_start == to
+  }
+
+  span = whole_blocks(from, to, block_size)
+    else return RangeCut { span: none, left_end: to, right_start: to }
+
+  RangeCut { span, left_end: span.first * block_size, right_start: span.end * block_size }
+}
+
 // Returns all the blocks that lie wholly in from..to, or none if no block does.
-pub fn whole_blocks(from: Size, to: Size, block_size: Int) -> Span? {
+fn whole_blocks(from: Size, to: Size, block_size: Int) -> Span? {
   require block_size >= 1
   claim if result is some(span) { span.first < span.end }
   claim every block: Size {

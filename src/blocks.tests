@@ -11,3 +11,8 @@ expect whole_blocks(5, 35, 10) == Span { first: 1, end: 3 }
 expect whole_blocks(10, 20, 10) == Span { first: 1, end: 2 }
 expect whole_blocks(11, 29, 10) is none
 expect whole_blocks(10, 10, 10) is none
+
+expect cut_range(5, 35, 10)
+  == RangeCut { span: Span { first: 1, end: 3 }, left_end: 10, right_start: 30 }
+
+expect cut_range(11, 29, 10) == RangeCut { span: none, left_end: 29, right_start: 29 }

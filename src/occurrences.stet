@@ -8,7 +8,7 @@ import ./numbering { are_in_order, is_id_of, number_items }
 import ./packed { Packed }
 import ./positions { Positions, is_recounted }
 import ./scans
-import ./spacing { Spacing, are_apart, gap_caps_count }
+import ./spacing { Spacing, are_apart, cap_by_gap }
 import ./tally { Tally }
 
 pub type Occurrences {
@@ -120,17 +120,7 @@ pub inline fn Occurrences.cap_in(self, from: Size, to: Size) -> Size {
     every id: Size { times_in(@ids, id, from, to) <= result }
   }
 
-  gap = @gap_in(from, to)
-  cap = (to - from - 1) / gap + 1
-  prove if from < to <= @size() {
-    every id: Size { times_in(@ids, id, from, to) <= cap }
-  } by {
-    prove every id: Size { times_in(@ids, id, from, to) <= cap } by {
-      gap_caps_count(@ids, gap, id, from, to, to - from)
-    }
-  }
-
-  cap
+  cap_by_gap(@gap_in(from, to), to - from)
 }
 
 // No value occurs more than `cap` times in any range that's at most this long.
@@ -146,17 +136,7 @@ pub spec fn Occurrences.is_cap(self, cap: Int, length: Int) -> Bool {
 pub fn Occurrences.cap_for(self, length: Size) -> Size {
   claim @is_cap(result, length)
 
-  gap = @gap_in(0, @size())
-  cap = (length - 1) / gap + 1
-  prove every to in 0..=@size() {
-    every from in max(to - length, 0)..to {
-      every id: Size { times_in(@ids, id, from, to) <= cap }
-    }
-  } by {
-    gap_caps_count(@ids, gap, id, from, to, length)
-  }
-
-  cap
+  cap_by_gap(@gap_in(0, @size()), length)
 }
 
 // Returns the lowest id in from..to, or `limit` if that's lower.

@@ -109,3 +109,23 @@ pub inline fn Spacing.gap_in(self, from: Size, to: Size) -> Size {
   level = ((to - from - 1) >> base_shift).bit_width()
   @levels[level].get(from >> (base_shift + level))
 }
+
+// Returns the most times that a value can occur in a range of at most this length, if any two of
+// its occurrences are `gap` apart.
+pub inline fn cap_by_gap(gap: Size, length: Size) -> Size {
+  claim every ids: Packed {
+    every from: Size {
+      every to: Size {
+        every id: Size {
+          if from < to <= from + length and are_apart(ids, gap, from, to) {
+            times_in(ids, id, from, to) <= result
+          }
+        }
+      }
+    }
+  } by {
+    gap_caps_count(ids, gap, id, from, to, length)
+  }
+
+  (length - 1) / gap + 1
+}

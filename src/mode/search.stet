@@ -7,12 +7,12 @@
 // If a few values stand out, a shortlist names them and caps the count of all the others. If values
 // take turns, the gap between their occurrences caps every count.
 
-import ../blocks { whole_blocks }
-import ../counts { ids_in_range, is_mode, times_in }
+import ../blocks { RangeCut, cut_range }
+import ../counts { ids_in_range, is_mode, is_winner, times_in }
 import ../occurrences { Occurrences }
 import ../scans
 import ../shortlists/shortlists { LevelPlan, Shortlist, Shortlists }
-import ../spacing { are_apart, gap_caps_count, gap_spreads }
+import ../spacing { are_apart, cap_by_gap, gap_spreads }
 import ../tally { Tally }
 import ./winners { Winners }
 
@@ -76,37 +76,21 @@ pub fn find_mode(
   claim if winners.is_for(ids) and standouts.is_for(ids) { is_mode(ids, result, from, to) }
 
   gap = occurrences.gap_in(from, to)
-  prove if gap >= 1 {
-    every id: Size { times_in(ids, id, from, to) <= (to - from - 1) / gap + 1 }
-  } by {
-    prove every id: Size { times_in(ids, id, from, to) <= (to - from - 1) / gap + 1 } by {
-      gap_caps_count(ids, gap, id, from, to, to - from)
-    }
-  }
-
   if to - from <= min(gap, longest_all_tied) {
     proof ids_in_range(ids, from, to)
     return Tally { id: occurrences.lowest_id(from, to, occurrences.id_count()), count: 1 }
   }
 
-  var search = ModeSearch {
-    occurrences,
-    from,
-    to,
-    left_end: to,
-    right_start: to,
-    ceiling: (to - from - 1) / gap + 1,
+  RangeCut { span, left_end, right_start } = cut_range(from, to, winners.block_size)
+  ceiling = cap_by_gap(gap, to - from)
+  var search = ModeSearch { occurrences, from, to, left_end, right_start, ceiling }
+  winner: Size? = if span is some(blocks) { winners.id_for(blocks) } else { none }
+  prove if winners.is_for(ids) and winner is some(id) { is_winner(ids, id, left_end, right_start) }
+  prove every id: Size {
+    if winners.is_for(ids) and (winner is none or winner == some(id)) { search.is_led_by(id) }
   }
 
-  var winner: Size? = none
-  if whole_blocks(from, to, winners.block_size) is some(span) {
-    prove from <= span.first * winners.block_size < span.end * winners.block_size <= to
-    search.left_end = span.first * winners.block_size
-    search.right_start = span.end * winners.block_size
-    winner = winners.id_for(span)
-  }
-
-  // With no whole block, the range is all one end, and any value can stand in for the winner.
+  // With no whole block, any value can stand in for the winner.
   is_settled = if gap >= shortest_turn {
     search.settle_turns(winner else occurrences.id_at(from), gap)
   } else if standouts.around(from, to) is some(shortlist) and shortlist.size > 0 {

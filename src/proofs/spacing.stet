@@ -46,7 +46,7 @@ pub proof fn gap_spreads(ids: Packed, gap: Int, id: Int, from: Int, to: Int) {
   }
 }
 
-pub proof fn gap_caps_count(ids: Packed, gap: Int, id: Int, from: Int, to: Int, length: Int) {
+proof fn gap_caps_count(ids: Packed, gap: Int, id: Int, from: Int, to: Int, length: Int) {
   require 0 <= from < to <= from + length, gap >= 1, are_apart(ids, gap, from, to)
   claim times_in(ids, id, from, to) <= (length - 1) / gap + 1
 

@@ -4,7 +4,7 @@
 // of their leaders, they all beat it there, and so they do in the range too. So only those leaders
 // and the items in the ends can get a place.
 
-import ../blocks { whole_blocks }
+import ../blocks { RangeCut, cut_range }
 import ../counts { are_below, same_counts, times_before, times_in }
 import ../occurrences { Occurrences }
 import ../packed { Packed, width_below }
@@ -116,14 +116,11 @@ pub fn Ranks.standings(
 
   if @leaders.slots == 0 { return ([], 0) }
 
-  // With no whole block, the range is all one end.
-  var entry = List<Int>(), total = 0, left_end = to, right_start = to
-  if whole_blocks(from, to, @leaders.block_size) is some(span) {
-    prove from <= span.first * @leaders.block_size < span.end * @leaders.block_size <= to
-    left_end = span.first * @leaders.block_size
-    right_start = span.end * @leaders.block_size
-    total = @totals[span.end] - @totals[span.first]
-    entry = @leaders.ids_for(span)
+  RangeCut { span, left_end, right_start } = cut_range(from, to, @leaders.block_size)
+  var entry = List<Int>(), total = 0
+  if span is some(blocks) {
+    total = @totals[blocks.end] - @totals[blocks.first]
+    entry = @leaders.ids_for(blocks)
   }
 
   prove if @is_for(ids) { contest.is_entry(entry, left_end, right_start) }

@@ -9,7 +9,7 @@ import ./packed { Packed }
 import ./positions { Positions, is_recounted }
 import ./scans
 import ./spacing { Spacing, are_apart, cap_by_gap }
-import ./tally { Tally }
+import ./tally { Tally, are_best_first, have_different_ids, sort_best_first }
 
 pub type Occurrences {
   pub readonly ids: Packed,
@@ -105,6 +105,50 @@ pub inline fn Occurrences.recount(self, edit tallies: [Tally], from: Size, to: S
   claim every tally in tallies { is_recounted(tally, @ids, from, to, needed) }
 
   @positions.recount(@ids, edit tallies, from, to, needed)
+}
+
+// Counts the tallies' ids in from..to, keeps those that occur at least `needed` times, and sorts
+// them best first.
+pub inline fn Occurrences.keep_frequent(
+  self,
+  edit tallies: List<Tally>,
+  from: Size,
+  to: Size,
+  needed: Int,
+) {
+  spec is_valid = from <= to <= @size() and needed >= 1 and have_different_ids(old tallies)
+  claim if is_valid {
+    are_best_first(tallies) and every tally in tallies {
+      tally.count == times_in(@ids, tally.id, from, to) >= needed
+        and any given in old tallies { given.id == tally.id }
+    }
+  }
+
+  claim if is_valid {
+    every given in old tallies {
+      times_in(@ids, given.id, from, to) < needed or any tally in tallies { tally.id == given.id }
+    }
+  }
+
+  @recount(edit tallies, from, to, needed)
+  prove if is_valid { have_different_ids(tallies) }
+  drop_rare(edit tallies, needed)
+  sort_best_first(edit tallies)
+}
+
+// Drops the tallies that are below `needed`, with no branch that depends on them.
+inline fn drop_rare(edit tallies: List<Tally>, needed: Int) {
+  claim if have_different_ids(old tallies) { have_different_ids(tallies) }
+  claim every tally in tallies { tally.count >= needed and (old tallies).has(tally) }
+  claim every tally in old tallies { tally.count < needed or tallies.has(tally) }
+
+  var kept = 0
+  for nth in 0..tallies.size {
+    tallies[kept] = tallies[nth]
+    kept += Int(tallies[nth].count >= needed)
+  }
+
+  tallies.truncate(kept)
 }
 
 // Any two occurrences of a value in from..to are at least this far apart. The range can't be empty.

@@ -37,6 +37,13 @@ test "recounting gives each true count, or 0 for one that's too low" {
   }
 }
 
+test "only the given ids that are frequent enough are kept, best first" {
+  (_, occurrences) = index_items("abcdbccdda".bytes)
+  var tallies: List<Tally> = [0, 1, 3].map(id => Tally { id, count: 0 })
+  occurrences.keep_frequent(edit tallies, 1, 10, 2)
+  expect tallies == [Tally { id: 3, count: 3 }, Tally { id: 1, count: 2 }]
+}
+
 // 0 is common, and 1 is bunched so that its buckets overflow. The rest are so rare that their marks
 // aren't exact, and come in clusters, so that several share a mark.
 test "counts are exact at every position, for common, bunched and rare values" {

@@ -199,6 +199,21 @@ pub proof fn others_have_the_rest(contest: Contest, leaders: [Tally], from: Int,
   }
 }
 
+// If a range's total is its length, no id that's left out occurs in it.
+pub proof fn only_ranked_occur(contest: Contest, from: Int, to: Int) {
+  spec total = contest.total_before(to) - contest.total_before(from)
+
+  require 0 <= from <= to
+  decreases to - from
+
+  claim total <= to - from
+  claim every id: Size {
+    total < to - from or contest.has(id) or times_in(contest.ids, id, from, to) == 0
+  }
+
+  if from < to { only_ranked_occur(contest, from, to - 1) }
+}
+
 // Each tally's id is left out in turn, which takes its count from the total.
 proof fn counts_fit_total(contest: Contest, tallies: [Tally], other: Int, from: Int, to: Int) {
   require 0 <= from <= to, contest.has(other), have_different_ids(tallies)

@@ -11,7 +11,7 @@ import ../packed { Packed, width_below }
 import ../scans
 import ../share { Share }
 import ../tally { Tally, have_different_ids }
-import ./contest { Contest, leaders_extend, others_have_the_rest }
+import ./contest { Contest, leaders_extend, only_ranked_occur, others_have_the_rest }
 import ./leaders { Leaders }
 import ./podium { Podium }
 import ./roster { Roster }
@@ -212,10 +212,14 @@ fn Ranks.scan_frequent(
   spec ids = occurrences.ids
   spec contest = @contest(ids)
   proved require from < to <= occurrences.size() and needed >= 1
-  claim contest.are_frequent(result, from, to, needed)
+  claim if total == contest.total_before(to) - contest.total_before(from) {
+    contest.are_frequent(result, from, to, needed)
+  }
 
+  // With nothing to drop, the items can be tallied where they are.
   if total == to - from {
-    return occurrences.scan_frequent(from, to, needed).filter(tally => @is_ranked[tally.id])
+    proof only_ranked_occur(contest, from, to)
+    return occurrences.scan_frequent(from, to, needed)
   }
 
   prove ids.at(from) < occurrences.id_count()

@@ -4,7 +4,7 @@
 import ../counts { times_in }
 import ../occurrences { Occurrences }
 import ../packed { Packed }
-import ../tally { Tally, have_different_ids, sort_best_first }
+import ../tally { Tally, have_different_ids }
 import ./contest { Contest }
 
 // The ids are in rising order. `totals` says how often each occurs in the whole sequence, which is
@@ -79,17 +79,14 @@ internal fn Roster.frequent(
     if total >= needed { tallies.push(Tally { id: @ids.get(nth), count: 0 }) }
   })
 
-  occurrences.recount(edit tallies, from, to, needed)
   prove if @is_for(contest) {
     every id: Size {
       if contest.has(id) and times_in(ids, id, from, to) >= needed {
-        any tally in tallies { tally.id == id and tally.count >= needed }
+        any tally in tallies { tally.id == id }
       }
     }
   }
 
-  tallies.retain(tally => tally.count >= needed)
-  prove if @is_for(contest) { have_different_ids(tallies) }
-  sort_best_first(edit tallies)
+  occurrences.keep_frequent(edit tallies, from, to, needed)
   tallies
 }

@@ -9,7 +9,7 @@ import ../occurrences { Occurrences }
 import ../packed { Packed }
 import ../share { Share }
 import ../shortlists/shortlists { LevelPlan, Shortlists, highest_scanned_shift }
-import ../tally { Tally, have_different_ids, sort_best_first }
+import ../tally { Tally }
 
 // Levels start at the first stride where a candidate needs this many occurrences. Below that, a
 // window could have nearly as many candidates as a range has items, so the range is just scanned.
@@ -103,29 +103,10 @@ pub fn Candidates.above(self, occurrences: Occurrences, from: Size, to: Size) ->
   // The listed values that were left out are too rare even in the whole window.
   prove not is_true or every nth in tallies.size..listing.size { listing.count(nth) < needed }
 
-  occurrences.recount(edit tallies, from, to, needed)
-  prove every nth, tally in tallies { tally.id == listing.id(nth) }
   prove not is_true or every id: Size {
-    times_in(occurrences.ids, id, from, to) < needed
-      or any tally in tallies { tally.id == id and tally.count >= needed }
+    times_in(occurrences.ids, id, from, to) < needed or any tally in tallies { tally.id == id }
   }
 
-  keep_frequent(edit tallies, needed)
-  sort_best_first(edit tallies)
+  occurrences.keep_frequent(edit tallies, from, to, needed)
   tallies
-}
-
-// Drops the tallies that are below `needed`, with no branch that depends on them.
-inline fn keep_frequent(edit tallies: List<Tally>, needed: Int) {
-  claim if have_different_ids(old tallies) { have_different_ids(tallies) }
-  claim every tally in tallies { tally.count >= needed and (old tallies).has(tally) }
-  claim every tally in old tallies { tally.count < needed or tallies.has(tally) }
-
-  var kept = 0
-  for nth in 0..tallies.size {
-    tallies[kept] = tallies[nth]
-    kept += Int(tallies[nth].count >= needed)
-  }
-
-  tallies.truncate(kept)
 }

@@ -38,8 +38,13 @@ const first_shift = 8
 pub fn find_standouts(occurrences: Occurrences) -> Shortlists {
   claim result.is_for(occurrences.ids)
 
-  // A value that stands out in a long range may be far from the top in any short one. So longer
-  // windows have more room.
+  // A value that stands out in a long range may be far from the top in any short one, so longer
+  // windows have more room. With a square root, each level still has less room in all than the one
+  // below, since it has half as many windows. So all the levels together stay small.
+  //
+  // A window's floor is at least `needed` - 1, and a mode's count usually grows with the length. So
+  // with a square root there too, the floor falls ever further behind the mode, while the many rare
+  // values of a long window are never sorted. The divisors affect only the speed.
   Shortlists(occurrences, first_shift, stride => LevelPlan {
     needed: max(stride.isqrt() / 4, 4),
     room: stride.isqrt() / 2,

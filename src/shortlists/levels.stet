@@ -2,6 +2,15 @@
 
 part of shortlists
 
+// A floor is high if the window's top count is less than this many times as much. A range can be as
+// little as a third of its window, and a value is seldom spread evenly, so it might not beat that.
+const safe_lead = 5
+
+// A level is worth a scan if more than one window in this many has a high floor. A mode that meets
+// one has to read its ragged ends, which takes tens of times as long. So even that few would take
+// most of the queries' time.
+const windows_per_high_floor = 16
+
 // What a level's windows list: the values that occur at least `needed` times, up to `room` of them.
 // Most levels are merged from the one below, which is faster than scanning the items but keeps its
 // high floors. With `may_rescan`, a level is scanned afresh if those floors have got in the way.
@@ -59,17 +68,15 @@ pub fn Shortlists.new(
   Shortlists { first_shift, levels }
 }
 
-// Whether many windows have a floor that their commonest value might not beat in a range, which
-// can be as little as a third of the window.
 fn Level.has_high_floors(self) -> Bool {
   window_count = @starts.size - 1
   var high_count = 0
   for window in 0..window_count {
     shortlist = @shortlist(window)
-    high_count += Int(5 * shortlist.floor() > shortlist.count_at(0))
+    high_count += Int(safe_lead * shortlist.floor() > shortlist.count_at(0))
   }
 
-  16 * high_count > window_count
+  windows_per_high_floor * high_count > window_count
 }
 
 // Makes a level in which no value occurs often enough to be listed.

@@ -4,7 +4,7 @@
 // so far, and then one core adds those that weren't found, in order.
 
 import parallel
-import ./packed { Packed, Width, number_at, same_numbers, store, width_below }
+import ./packed { Packed, Width, number_at, same_numbers, store }
 
 const piece_size = 8192
 const pieces_per_wave = 16
@@ -147,9 +147,7 @@ fn look_up_wave<T: Key + Copy>(
       or result[(position - from) / piece_size].has(position)
   }
 
-  unknown = look_up(values, items[from..to], from, ids.width, edit ids.bytes_of(from, to))
-
-  unknown
+  look_up(values, items[from..to], from, ids.width, edit ids.bytes_of(from, to))
 }
 
 fn look_up<T: Key + Copy>(

@@ -1,3 +1,5 @@
+import ./packed { width_below }
+
 fn expect_plain_numbering(items: [Int]) {
   var plain = Map<Int, Int>()
   (values, ids) = number_items(items)

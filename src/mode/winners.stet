@@ -4,7 +4,7 @@ import parallel
 import ../blocks { Span, entry_for, smallest_block_size, span_count, spans_in, table_bytes_for }
 import ../counts { is_winner }
 import ../occurrences { Occurrences }
-import ../packed { Packed, Width, number_at, same_numbers, store_from, width_below }
+import ../packed { Packed, Width, number_at, store_from, width_below }
 import ./grid { Grid }
 import ./groups { Groups }
 import ./profiles { group_blocks }

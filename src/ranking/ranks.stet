@@ -5,7 +5,7 @@
 // and the items in the ends can get a place.
 
 import ../blocks { RangeCut, cut_range }
-import ../counts { are_below, same_counts, times_before, times_in }
+import ../counts { same_counts, times_before, times_in }
 import ../occurrences { Occurrences }
 import ../packed { Packed, width_below }
 import ../scans

@@ -10,7 +10,7 @@
 // level_parts.stet packs them.
 
 import parallel
-import ../counts { are_below, first_in, times_in }
+import ../counts { are_below, times_in }
 import ../occurrences { Occurrences }
 import ../packed { Packed, Width, number_at, same_numbers, store, width_below }
 import ../tally { Tally, are_best_first, have_different_ids, is_sorting_of, sort_best_first }

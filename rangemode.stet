@@ -255,7 +255,7 @@ pub type Ranking<T: Key + Copy + Owned> {
 }
   claim @ranks.is_for(@contents.occurrences.ids)
   claim are_flags_for(@ranks.is_ranked, @contents.values, @left_out)
-  claim @ranks.leaders.slots == min(@places, @ranks.is_ranked.count(is_in => is_in))
+  claim @ranks.slots() == min(@places, @ranks.is_ranked.count(is_in => is_in))
 
 // Builds a ranking with this many places, of all the values but those in left_out. It uses the
 // sequence's items without copying them, and can outlive the sequence. It has a table of its own,
@@ -299,10 +299,10 @@ pub fn Sequence.ranking(self, places: Int, budget_bytes: Size, left_out: [T]) ->
 }
 
 // The number of items in one of the ranking's own blocks.
-pub fn Ranking.block_size(self) -> Int { @ranks.leaders.block_size }
+pub fn Ranking.block_size(self) -> Int { @ranks.block_size() }
 
 // How much of the ranking's budget its table takes.
-pub fn Ranking.table_bytes(self) -> Size { @ranks.leaders.byte_count() }
+pub fn Ranking.table_bytes(self) -> Size { @ranks.byte_count() }
 
 // Returns a leader for each place, or all the values in from..to that aren't left out if they're
 // fewer. A tie goes to the value that appeared first in the whole sequence, even for the last

@@ -7,6 +7,22 @@ pub spec fn table_bytes_for(item_count: Int, block_size: Int, entry_bytes: Int) 
   block_count * (block_count + 1) / 2 * entry_bytes
 }
 
+// A table has an entry for every span and fits the budget, and with smaller blocks it wouldn't.
+pub spec fn is_finest_table(
+  block_size: Int,
+  byte_count: Int,
+  item_count: Int,
+  entry_bytes: Int,
+  budget: Int,
+) -> Bool {
+  block_size >= 1
+    and byte_count == table_bytes_for(item_count, block_size, entry_bytes)
+    and byte_count <= budget
+    and every smaller in 1..block_size {
+      table_bytes_for(item_count, smaller, entry_bytes) > budget
+    }
+}
+
 // There's always an answer, since a block that's longer than the sequence needs no table.
 pub fn smallest_block_size(item_count: Size, entry_bytes: Int, budget: Size) -> Int {
   require entry_bytes >= 1

@@ -1,7 +1,7 @@
 // The table that has the commonest value of every span of whole blocks.
 
 import parallel
-import ../blocks { Span, entry_for, smallest_block_size, span_count, spans_in, table_bytes_for }
+import ../blocks { Span, entry_for, is_finest_table, smallest_block_size, span_count, spans_in }
 import ../counts { is_winner }
 import ../occurrences { Occurrences }
 import ../packed { Packed, Width, number_at, store_from, width_below }
@@ -18,7 +18,13 @@ pub type Winners { pub readonly block_size: Int, ids: Packed }
 
 pub fn Winners.new(occurrences: Occurrences, budget: Size) -> Winners {
   claim result.is_for(occurrences.ids)
-  claim result.is_finest_within(budget, occurrences.size())
+  claim is_finest_table(
+    result.block_size,
+    result.byte_count(),
+    occurrences.size(),
+    result.entry_bytes(),
+    budget,
+  )
   claim result.entry_bytes() == width_below(occurrences.id_count())
 
   width = width_below(occurrences.id_count())
@@ -111,13 +117,3 @@ pub fn Winners.id_for(self, span: Span) -> Size {
 pub fn Winners.byte_count(self) -> Size { @ids.byte_count() }
 
 pub spec fn Winners.entry_bytes(self) -> Int { @ids.width }
-
-// The table has an entry for every span and fits the budget, and with smaller blocks it wouldn't.
-pub spec fn Winners.is_finest_within(self, budget: Int, item_count: Int) -> Bool {
-  @block_size >= 1
-    and @byte_count() == table_bytes_for(item_count, @block_size, @entry_bytes())
-    and @byte_count() <= budget
-    and every smaller in 1..@block_size {
-      table_bytes_for(item_count, smaller, @entry_bytes()) > budget
-    }
-}

@@ -1,7 +1,9 @@
-// The table that has the leaders of every span of whole blocks.
+// The table that has the leaders and the total of every span of whole blocks.
 
 import parallel
-import ../blocks { Span, entry_for, smallest_block_size, span_count, spans_in, table_bytes_for }
+import ../blocks {
+  Span, entry_for, is_finest_table, smallest_block_size, span_count, spans_in, table_bytes_for,
+}
 import ../occurrences { Occurrences }
 import ../packed { Packed, Width, same_numbers, width_below }
 import ../tally { Tally }
@@ -24,7 +26,12 @@ const fan_out = 8
 
 // Each entry is `slots` ids. There may be no id to spare for marking an empty slot, so one holds 0.
 // That's harmless, since a query counts each id for itself.
-pub type Leaders { pub readonly block_size: Int, pub readonly slots: Size, ids: Packed }
+pub type Leaders {
+  pub readonly block_size: Int,
+  pub readonly slots: Size,
+  ids: Packed,
+  totals: List<Size>,  // How many ranked items come before each block, and before their end.
+}
 
 // `is_ranked` says for each id whether it can be a leader.
 pub fn Leaders.new(
@@ -33,18 +40,17 @@ pub fn Leaders.new(
   slots: Size,
   budget: Size,
 ) -> Leaders {
+  require slots >= 1
   claim result.slots == slots and result.is_for(Contest { ids: occurrences.ids, is_ranked, slots })
-  claim result.is_finest_within(
-    budget,
+  claim is_finest_table(
+    result.block_size,
+    result.byte_count(),
     occurrences.size(),
     slots * width_below(occurrences.id_count()),
+    budget,
   )
 
   width = width_below(occurrences.id_count())
-  if slots == 0 {
-    return Leaders { block_size: 1, slots, ids: Packed.zeros(0, width) }
-  }
-
   entry_bytes = slots * width
   block_size = smallest_block_size(occurrences.size(), entry_bytes, budget)
   block_count = occurrences.size() / block_size
@@ -87,9 +93,37 @@ pub fn Leaders.new(
   })
 
   proof parts_join(plan, bytes, blocked, cuts, cuts.size - 1)
-  leaders = Leaders { block_size, slots, ids: Packed.of_bytes(bytes, width) }
+  totals = block_totals(occurrences, is_ranked, block_size, proof_only(blocked.contest))
+  leaders = Leaders { block_size, slots, ids: Packed.of_bytes(bytes, width), totals }
   proof rows_make_table(leaders, plan.bounds, blocked)
   leaders
+}
+
+fn block_totals(
+  occurrences: Occurrences,
+  is_ranked: [Bool],
+  block_size: Int,
+  contest: ProofOnly<Contest>,
+) -> List<Size> {
+  proved require identical(contest.ids, occurrences.ids)
+    and contest.is_ranked == is_ranked
+    and block_size >= 1
+  claim are_totals(result, contest, block_size)
+
+  var totals: List<Size> = [0], total = 0
+  for block in 0..occurrences.size() / block_size {
+    invariant totals.size == block + 1 and total == contest.total_before(block * block_size)
+
+    occurrences.for_each(block * block_size, (block + 1) * block_size, (position, id) => {
+      invariant total == contest.total_before(position)
+
+      total += Int(is_ranked[id])
+    })
+
+    totals.push(total)
+  }
+
+  totals
 }
 
 // What every part of the build reads. A row of the table has the spans that end with one block, and
@@ -215,12 +249,12 @@ fn RowFiller.fill_row(
   }
 }
 
-// Every span of whole blocks has a true entry.
+// Every span of whole blocks has a true entry and total.
 pub spec fn Leaders.is_for(self, contest: Contest) -> Bool {
   opaque
-  @block_size >= 1
-    and @slots == contest.slots
-    and (@slots == 0 or every end in 0..=contest.ids.size / @block_size {
+  @slots == contest.slots
+    and are_totals(@totals, contest, @block_size)
+    and every end in 0..=contest.ids.size / @block_size {
       every first in 0..end {
         contest.is_entry(
           entry_at(@ids.all_bytes(), @ids.width, @slots, spans_in(end - 1) + first),
@@ -228,13 +262,19 @@ pub spec fn Leaders.is_for(self, contest: Contest) -> Bool {
           end * @block_size,
         )
       }
-    })
+    }
+}
+
+spec fn are_totals(totals: [Size], contest: Contest, block_size: Int) -> Bool {
+  block_size >= 1
+    and totals.size == contest.ids.size / block_size + 1
+    and every block, total in totals { total == contest.total_before(block * block_size) }
 }
 
 // Returns a span's leaders, and perhaps some zeros.
 pub fn Leaders.ids_for(self, span: Span) -> List<Int> {
   claim every contest: Contest {
-    if @is_for(contest) and @slots >= 1 and span.end * @block_size <= contest.ids.size {
+    if @is_for(contest) and span.end * @block_size <= contest.ids.size {
       contest.is_entry(result, span.first * @block_size, span.end * @block_size)
     }
   }
@@ -243,14 +283,17 @@ pub fn Leaders.ids_for(self, span: Span) -> List<Int> {
   List.filled_by(@slots, slot => Int(@ids.get(start + slot)))
 }
 
-pub fn Leaders.byte_count(self) -> Size { @ids.byte_count() }
-
-// The table has an entry for every span and fits the budget, and with smaller blocks it wouldn't.
-pub spec fn Leaders.is_finest_within(self, budget: Int, item_count: Int, entry_bytes: Int) -> Bool {
-  @block_size >= 1
-    and @byte_count() == table_bytes_for(item_count, @block_size, entry_bytes)
-    and @byte_count() <= budget
-    and every smaller in 1..@block_size {
-      table_bytes_for(item_count, smaller, entry_bytes) > budget
+// Returns how many of a span's items are ranked.
+pub fn Leaders.total_for(self, span: Span) -> Int {
+  claim every contest: Contest {
+    if @is_for(contest) {
+      result
+        == contest.total_before(span.end * @block_size)
+          - contest.total_before(span.first * @block_size)
     }
+  }
+
+  @totals[span.end] - @totals[span.first]
 }
+
+pub fn Leaders.byte_count(self) -> Size { @ids.byte_count() }

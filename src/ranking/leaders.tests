@@ -50,9 +50,3 @@ test "an entry has a slot for each leader, with as many bytes as the ids need" {
   wide = Leaders(many, List.filled(257, true), 3, 330)
   expect wide.block_size == 91 and wide.byte_count() == 330
 }
-
-test "with no slots there's no table, whatever the budget" {
-  (_, occurrences) = index_items([4, 5, 4])
-  leaders = Leaders(occurrences, [false, false], 0, each(0, 1000))
-  expect leaders.block_size == 1 and leaders.byte_count() == 0
-}

@@ -4,7 +4,7 @@
 // of their leaders, they all beat it there, and so they do in the range too. So only those leaders
 // and the items in the ends can get a place.
 
-import ../blocks { RangeCut, cut_range }
+import ../blocks { RangeCut, cut_range, is_finest_table }
 import ../counts { same_counts, times_before, times_in }
 import ../occurrences { Occurrences }
 import ../packed { Packed, width_below }
@@ -16,32 +16,24 @@ import ./leaders { Leaders }
 import ./podium { Podium }
 import ./roster { Roster }
 
+// If every id is left out, there's nothing to lead a range, and so no table of leaders.
 pub type Ranks {
   pub readonly is_ranked: List<Bool>,  // For each id.
-  pub readonly leaders: Leaders,
   roster: Roster,
-  totals: List<Size>,  // How many ranked items come before each block, and before their end.
+  leaders: Leaders?,
 }
+
+pub spec fn Ranks.slots(self) -> Size { @leaders?.slots else 0 }
 
 pub spec fn Ranks.contest(self, ids: Packed) -> Contest {
-  Contest { ids, is_ranked: @is_ranked, slots: @leaders.slots }
+  Contest { ids, is_ranked: @is_ranked, slots: @slots() }
 }
 
-// The table and the totals are true of these ids.
 pub spec fn Ranks.is_for(self, ids: Packed) -> Bool {
-  @leaders.is_for(@contest(ids))
-    and @roster.is_for(@contest(ids))
-    and if @leaders.slots == 0 {
-      every is_in in @is_ranked { not is_in }
-    } else {
-      are_totals(@totals, @contest(ids), @leaders.block_size)
-    }
-}
-
-spec fn are_totals(totals: [Size], contest: Contest, block_size: Int) -> Bool {
-  block_size >= 1
-    and totals.size == contest.ids.size / block_size + 1
-    and every block, total in totals { total == contest.total_before(block * block_size) }
+  @roster.is_for(@contest(ids)) and match @leaders {
+    some(leaders) => leaders.is_for(@contest(ids))
+    none => every is_in in @is_ranked { not is_in }
+  }
 }
 
 pub fn Ranks.new(
@@ -52,52 +44,26 @@ pub fn Ranks.new(
 ) -> Ranks {
   require places >= 1
   claim result.is_ranked == is_ranked and result.is_for(occurrences.ids)
-  claim result.leaders.slots == min(places, is_ranked.count(is_in => is_in))
-  claim result.leaders.is_finest_within(
-    budget,
+  claim result.slots() == min(places, is_ranked.count(is_in => is_in))
+  claim is_finest_table(
+    result.block_size(),
+    result.byte_count(),
     occurrences.size(),
-    result.leaders.slots * width_below(occurrences.id_count()),
+    result.slots() * width_below(occurrences.id_count()),
+    budget,
   )
 
   slots = min(places, is_ranked.count(is_in => is_in))
-  leaders = Leaders(occurrences, is_ranked, slots, budget)
+  leaders: Leaders? = if slots >= 1 { Leaders(occurrences, is_ranked, slots, budget) } else { none }
   contest: ProofOnly<Contest> = proof_only(Contest { ids: occurrences.ids, is_ranked, slots })
-  totals = if slots == 0 {
-    []
-  } else {
-    block_totals(occurrences, is_ranked, leaders.block_size, contest)
-  }
-
   roster = Roster(occurrences, is_ranked, contest)
-  Ranks { is_ranked, leaders, roster, totals }
+  Ranks { is_ranked, roster, leaders }
 }
 
-fn block_totals(
-  occurrences: Occurrences,
-  is_ranked: [Bool],
-  block_size: Int,
-  contest: ProofOnly<Contest>,
-) -> List<Size> {
-  proved require identical(contest.ids, occurrences.ids)
-    and contest.is_ranked == is_ranked
-    and block_size >= 1
-  claim are_totals(result, contest, block_size)
+// With no table, the entries take no bytes, so the smallest block size fits any budget.
+pub fn Ranks.block_size(self) -> Int { @leaders?.block_size else 1 }
 
-  var totals: List<Size> = [0], total = 0
-  for block in 0..occurrences.size() / block_size {
-    invariant totals.size == block + 1 and total == contest.total_before(block * block_size)
-
-    occurrences.for_each(block * block_size, (block + 1) * block_size, (position, id) => {
-      invariant total == contest.total_before(position)
-
-      total += Int(is_ranked[id])
-    })
-
-    totals.push(total)
-  }
-
-  totals
-}
+pub fn Ranks.byte_count(self) -> Size { @leaders?.byte_count() else 0 }
 
 // Returns the leaders of from..to, best first, and how many of its items are ranked.
 pub fn Ranks.standings(
@@ -114,13 +80,12 @@ pub fn Ranks.standings(
     result.1 == contest.total_before(to) - contest.total_before(from)
   }
 
-  if @leaders.slots == 0 { return ([], 0) }
-
-  RangeCut { span, left_end, right_start } = cut_range(from, to, @leaders.block_size)
+  leaders = @leaders else return ([], 0)
+  RangeCut { span, left_end, right_start } = cut_range(from, to, leaders.block_size)
   var entry = List<Int>(), total = 0
   if span is some(blocks) {
-    total = @totals[blocks.end] - @totals[blocks.first]
-    entry = @leaders.ids_for(blocks)
+    total = leaders.total_for(blocks)
+    entry = leaders.ids_for(blocks)
   }
 
   prove if @is_for(ids) { contest.is_entry(entry, left_end, right_start) }
@@ -145,9 +110,9 @@ pub fn Ranks.standings(
     not rivals.has(id) or any tally in tallies { tally.id == id }
   }
 
-  var podium = Podium(@leaders.slots)
+  var podium = Podium(leaders.slots)
   for nth, tally in tallies {
-    invariant podium.slots == @leaders.slots and podium.offered == tallies[..nth]
+    invariant podium.slots == leaders.slots and podium.offered == tallies[..nth]
 
     podium.offer(tally)
   }

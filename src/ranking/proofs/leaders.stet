@@ -87,6 +87,7 @@ proof fn rows_make_table(leaders: Leaders, bounds: [Int], blocked: BlockedContes
   spec slots = leaders.slots
   spec block_size = leaders.block_size
 
+  require are_totals(leaders.totals, contest, block_size)
   require slots == contest.slots,
     block_size == blocked.block_size >= 1,
     bounds.size == contest.ids.size / block_size + 1

@@ -83,7 +83,7 @@ internal fn list_runners(
 
 // Replaces `kept` with the runners that reach their blocks' cutoffs. It gives up and returns false
 // at half of them, so the lists that are in use are together shorter than the first.
-internal fn narrow(
+internal fn keep_reaching(
   edit kept: List<Runner>,
   runners: [Runner],
   counts: [Size],

@@ -13,8 +13,8 @@ pub spec fn entry_at(bytes: [u8], width: Int, slots: Size, nth: Int) -> [Int] {
 }
 
 // A row has the entries of the spans that end at block `end`, and start at block `from` or later.
-pub spec fn has_entries(
-  row: [u8],
+spec fn has_entries(
+  bytes: [u8],
   width: Width,
   blocked: BlockedContest,
   from: Int,
@@ -22,34 +22,28 @@ pub spec fn has_entries(
 ) -> Bool {
   every first in from..end {
     blocked.contest.is_entry(
-      entry_at(row, width, blocked.contest.slots, first),
+      entry_at(bytes, width, blocked.contest.slots, first),
       blocked.edge(first),
       blocked.edge(end),
     )
   }
 }
 
-pub spec fn is_row(row: [u8], width: Width, blocked: BlockedContest, end: Int) -> Bool {
+pub spec fn is_row(bytes: [u8], width: Width, blocked: BlockedContest, row: Int) -> Bool {
   opaque
-  has_entries(row, width, blocked, 0, end)
+  has_entries(bytes, width, blocked, 0, row + 1)
 }
 
-// These are all that the row of the spans that end at block `end` needs.
-pub spec fn are_for_row(
-  runners: [Runner],
-  counts: [Size],
-  blocked: BlockedContest,
-  end: Int,
-) -> Bool {
+// These are all the runners that a row needs.
+pub spec fn are_for_row(runners: [Runner], blocked: BlockedContest, row: Int) -> Bool {
   are_runners(runners, blocked)
-    and cover(runners, blocked, end - 1, end)
-    and are_counts(counts, blocked, end)
-    and every runner in runners { runner.block < end }
+    and cover(runners, blocked, row, row + 1)
+    and every runner in runners { runner.block <= row }
 }
 
 proof fn entry_is_stored(
   before: [u8],
-  row: [u8],
+  bytes: [u8],
   width: Width,
   blocked: BlockedContest,
   first: Size,
@@ -59,24 +53,24 @@ proof fn entry_is_stored(
   spec slots = blocked.contest.slots
   spec at = first * slots
 
-  require first < end, row.size == end * slots * width
+  require first < end, bytes.size == end * slots * width
   require blocked.are_leaders(leaders, first, end)
   require every index in at..at + leaders.size {
-    number_at(row, width, index) == leaders[index - at].id
+    number_at(bytes, width, index) == leaders[index - at].id
   }
 
-  require every index in at + slots..row.size / width {
-    number_at(row, width, index) == number_at(before, width, index)
+  require every index in at + slots..bytes.size / width {
+    number_at(bytes, width, index) == number_at(before, width, index)
   }
 
   require has_entries(before, width, blocked, first + 1, end)
 
-  claim has_entries(row, width, blocked, first, end)
+  claim has_entries(bytes, width, blocked, first, end)
 
   leaders_make_entry(
     blocked.contest,
     leaders,
-    entry_at(row, width, slots, first),
+    entry_at(bytes, width, slots, first),
     blocked.edge(first),
     blocked.edge(end),
   )

@@ -144,17 +144,17 @@ proof fn complete_runners_cover(runners: [Runner], blocked: BlockedContest, bloc
   }
 }
 
-// The rows before `end` need no runner from that block on.
+// The rows before end_row need no runner from that block on.
 pub proof fn early_runners_cover(
   all: [Runner],
   runners: [Runner],
   blocked: BlockedContest,
-  first: Int,
-  end: Int,
+  first_row: Int,
+  end_row: Int,
 ) {
-  require cover(all, blocked, first, end)
-  require every runner in all { runner.block >= end or runners.has(runner) }
-  claim cover(runners, blocked, first, end)
+  require cover(all, blocked, first_row, end_row)
+  require every runner in all { runner.block >= end_row or runners.has(runner) }
+  claim cover(runners, blocked, first_row, end_row)
 }
 
 proof fn kept_runners_cover(

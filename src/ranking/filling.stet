@@ -56,13 +56,13 @@ fn fill_part(edit bytes: [u8], plan: TablePlan, first_row: Size, end_row: Size) 
   var filler = RowFiller(plan, end_row), kept = List<Runner>()
   second_row = first_row + 1
   middle = plan.byte_count(first_row, second_row)
-  fill_run(edit bytes[..middle], edit filler, plan.runners, first_row, second_row, edit kept)
-  fill_run(edit bytes[middle..], edit filler, plan.runners, second_row, end_row, edit kept)
+  fill_rows(edit bytes[..middle], edit filler, plan.runners, first_row, second_row, edit kept)
+  fill_rows(edit bytes[middle..], edit filler, plan.runners, second_row, end_row, edit kept)
 }
 
 // Fills the bytes of the rows first_row..end_row in order, from runners that cover those rows.
 // `kept` is room for narrowing them.
-fn fill_run(
+fn fill_rows(
   edit bytes: [u8],
   edit filler: RowFiller,
   all: [Runner],
@@ -98,7 +98,7 @@ fn fill_run(
     next_row = min(row + row_count.ceil_div(fan_out), end_row)
     (from, to) =
       (filler.plan.byte_count(first_row, row), filler.plan.byte_count(first_row, next_row))
-    fill_run(edit bytes[from..to], edit filler, left, row, next_row, edit spare)
+    fill_rows(edit bytes[from..to], edit filler, left, row, next_row, edit spare)
     row = next_row
   }
 }

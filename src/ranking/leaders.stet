@@ -1,8 +1,6 @@
 // The table that has the leaders and the total of every span of whole blocks.
 
-import ../blocks {
-  Span, entry_for, is_finest_table, smallest_block_size, spans_in, table_bytes_for,
-}
+import ../blocks { Span, entry_for, is_finest_table, smallest_block_size, spans_in }
 import ../occurrences { Occurrences }
 import ../packed { Packed, same_numbers, width_below }
 import ./blocked_contest { BlockedContest }
@@ -45,10 +43,6 @@ pub fn Leaders.new(
   ids = Packed.of_bytes(fill_table(plan), width)
   totals = block_totals(occurrences, is_ranked, block_size, proof_only(plan.blocked.contest))
   leaders = Leaders { block_size, slots, ids, totals }
-  prove leaders.byte_count() == table_bytes_for(occurrences.size(), block_size, slots * width) by {
-    unfold spans_in(plan.row_count())
-  }
-
   proof rows_make_table(leaders, plan.bounds, plan.blocked)
   leaders
 }

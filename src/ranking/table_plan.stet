@@ -2,7 +2,7 @@
 //
 // The table is a triangle. Row n has the spans whose last block is n, so their `end` is n + 1.
 
-import ../blocks { span_count, spans_in }
+import ../blocks { span_count, spans_in, table_bytes_for }
 import ../occurrences { Occurrences }
 import ../packed { Width, width_below }
 import ../tally { Tally }
@@ -35,6 +35,10 @@ internal fn TablePlan.new(
   claim result.has_all_runners() and result.row_count() == occurrences.size() / block_size
   claim result.width == width_below(occurrences.id_count())
   claim every row, bound in result.bounds { bound == slots * result.width * spans_in(row) }
+  claim result.bounds[result.row_count()]
+      == table_bytes_for(occurrences.size(), block_size, slots * result.width) by {
+    unfold spans_in(result.row_count())
+  }
 
   blocked: ProofOnly<BlockedContest> = proof_only(BlockedContest { contest, block_size })
   blocks = tally_blocks(occurrences, is_ranked, block_size, blocked)
@@ -57,7 +61,7 @@ pub spec fn TablePlan.has_all_runners(self) -> Bool {
   are_runners(@runners, @blocked) and cover(@runners, @blocked, 0, @blocks.size)
 }
 
-pub spec fn are_bounds(bounds: [Int], row_count: Int, slots: Int, width: Int) -> Bool {
+spec fn are_bounds(bounds: [Int], row_count: Int, slots: Int, width: Int) -> Bool {
   bounds.size == row_count + 1
     and (every row in 0..row_count {
       bounds[row + 1] - bounds[row] == row_bytes(row, slots, width)

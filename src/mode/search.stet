@@ -77,8 +77,9 @@ pub fn find_mode(
   to: Size,
 ) -> Tally {
   spec ids = occurrences.ids
+  spec is_true = winners.is_for(ids) and standouts.is_for(ids)
   require from < to <= occurrences.size()
-  claim if winners.is_for(ids) and standouts.is_for(ids) { is_mode(ids, result, from, to) }
+  claim if is_true { is_mode(ids, result, from, to) }
 
   gap = occurrences.gap_in(from, to)
   if to - from <= min(gap, longest_all_tied) {
@@ -90,9 +91,9 @@ pub fn find_mode(
   ceiling = cap_by_gap(gap, to - from)
   var search = ModeSearch { occurrences, from, to, left_end, right_start, ceiling }
   winner: Size? = if span is some(blocks) { winners.id_for(blocks) } else { none }
-  prove if winners.is_for(ids) and winner is some(id) { is_winner(ids, id, left_end, right_start) }
+  prove if is_true and winner is some(id) { is_winner(ids, id, left_end, right_start) }
   prove every id: Size {
-    if winners.is_for(ids) and (winner is none or winner == some(id)) { search.is_led_by(id) }
+    if is_true and (winner is none or winner == some(id)) { search.is_led_by(id) }
   }
 
   // With no whole block, any value can stand in for the winner.
@@ -105,7 +106,16 @@ pub fn find_mode(
     false
   }
 
+  // Each way leaves no value that could take the lead, or none outside the ends.
+  prove identical(search.occurrences.ids, ids) and search.from == from and search.to == to
+  prove if is_true {
+    search.has_only_ends_left() and (not is_settled or search.is_over())
+  }
+
   if not is_settled { search.check_ends() }
+
+  // No value beats the leader, so its count is true too.
+  prove if is_true { search.is_over() and search.is_out(search.leader.id) }
   search.leader
 }
 

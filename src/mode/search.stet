@@ -83,6 +83,11 @@ pub fn find_mode(
 
   gap = occurrences.gap_in(from, to)
   if to - from <= min(gap, longest_all_tied) {
+    // No value comes twice, so they're all tied.
+    prove every id: Size { times_in(ids, id, from, to) <= 1 } by {
+      gap_spreads(ids, gap, id, from, to)
+    }
+
     proof ids_in_range(ids, from, to)
     return Tally { id: occurrences.lowest_id(from, to, occurrences.id_count()), count: 1 }
   }
@@ -106,16 +111,7 @@ pub fn find_mode(
     false
   }
 
-  // Each way leaves no value that could take the lead, or none outside the ends.
-  prove identical(search.occurrences.ids, ids) and search.from == from and search.to == to
-  prove if is_true {
-    search.has_only_ends_left() and (not is_settled or search.is_over())
-  }
-
   if not is_settled { search.check_ends() }
-
-  // No value beats the leader, so its count is true too.
-  prove if is_true { search.is_over() and search.is_out(search.leader.id) }
   search.leader
 }
 

@@ -131,7 +131,6 @@ pub inline fn Occurrences.keep_frequent(
   }
 
   @recount(edit tallies, from, to, needed)
-  prove if is_valid { have_different_ids(tallies) }
   drop_rare(edit tallies, needed)
   sort_best_first(edit tallies)
 }

@@ -8,7 +8,7 @@
 // take turns, the gap between their occurrences caps every count.
 
 import ../blocks { RangeCut, cut_range }
-import ../counts { ids_in_range, is_mode, is_winner, times_in }
+import ../counts { ids_in_range, is_mode, times_in }
 import ../occurrences { Occurrences }
 import ../scans
 import ../shortlists/shortlists { LevelPlan, Shortlist, Shortlists }
@@ -96,7 +96,6 @@ pub fn find_mode(
   ceiling = cap_by_gap(gap, to - from)
   var search = ModeSearch { occurrences, from, to, left_end, right_start, ceiling }
   winner: Size? = if span is some(blocks) { winners.id_for(blocks) } else { none }
-  prove if is_true and winner is some(id) { is_winner(ids, id, left_end, right_start) }
   prove every id: Size {
     if is_true and (winner is none or winner == some(id)) { search.is_led_by(id) }
   }

@@ -153,12 +153,12 @@ fn RowFiller.fill_several_slots(edit self, edit bytes: [u8], runners: [Runner], 
   var span = GrowingSpan { end: proof_only(end), unread: runners.size }
   var leaders = List<Tally>(), entry = List<Int>()
   for first in reverse 0..row + 1 {
-    // The leaders are those of the blocks that are done, whose entries have been stored.
+    // The leaders are those of the blocks that are done.
     invariant blocked.are_leaders(leaders, first, end) and are_recorded(leaders, @offers)
+
+    // Their entries have been stored.
     invariant has_entries(bytes, width, blocked, first, end)
     invariant entry.size == leaders.size and every slot, id in entry { id == leaders[slot].id }
-    invariant span.end == end and runners_split_at(runners, span.unread, first)
-    invariant blocked.is_cutoff(span.cutoff, first, end) and are_cutoffs(@cutoffs, blocked, end)
 
     spec old_offers = @offers
     var podium = Podium(slots)

@@ -136,10 +136,7 @@ internal fn Counter.move_to(
   claim @is_for(blocked) and are_counts(@counts, blocked, end)
 
   while @end < end {
-    invariant @is_for(blocked)
-
     tallies = blocks[@end]
-    prove is_block(tallies, blocked, @end)
     for nth, tally in tallies {
       invariant are_moved(@counts, blocked, @end, tallies, nth, @end + 1)
 
@@ -150,8 +147,6 @@ internal fn Counter.move_to(
   }
 
   while @end > end {
-    invariant @is_for(blocked) and @end >= end
-
     @end -= 1
     tallies = blocks[@end]
     for nth, tally in tallies {

@@ -36,9 +36,7 @@ internal fn TablePlan.new(
   claim result.width == width_below(occurrences.id_count())
   claim every row, bound in result.bounds { bound == slots * result.width * spans_in(row) }
   claim result.bounds[result.row_count()]
-      == table_bytes_for(occurrences.size(), block_size, slots * result.width) by {
-    unfold spans_in(result.row_count())
-  }
+    == table_bytes_for(occurrences.size(), block_size, slots * result.width)
 
   blocked: ProofOnly<BlockedContest> = proof_only(BlockedContest { contest, block_size })
   blocks = tally_blocks(occurrences, is_ranked, block_size, blocked)

@@ -4,7 +4,7 @@
 // shortest range that it serves. There are fewer than 3 / share of them. A query counts those that
 // occur in the window often enough for its own range.
 
-import ../counts { are_frequent, times_in }
+import ../counts { are_frequent }
 import ../occurrences { Occurrences }
 import ../packed { Packed }
 import ../share { Share }
@@ -87,8 +87,6 @@ pub fn Candidates.above(self, occurrences: Occurrences, from: Size, to: Size) ->
   }
 
   spec listing = shortlist.listing()
-  spec shift = (to - from).bit_width() - 1
-  prove 1 << shift <= to - from and is_within_share(listing.floor(), @share, 1 << shift)
   prove listing.floor() < needed and if is_true { listing.caps(occurrences.ids, from, to) }
   var tallies = List<Tally>()
   if shortlist.count_at(0) < needed { return tallies }
@@ -102,10 +100,6 @@ pub fn Candidates.above(self, occurrences: Occurrences, from: Size, to: Size) ->
 
   // The listed values that were left out are too rare even in the whole window.
   prove not is_true or every nth in tallies.size..listing.size { listing.count(nth) < needed }
-
-  prove not is_true or every id: Size {
-    times_in(occurrences.ids, id, from, to) < needed or any tally in tallies { tally.id == id }
-  }
 
   occurrences.keep_frequent(edit tallies, from, to, needed)
   tallies

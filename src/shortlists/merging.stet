@@ -50,14 +50,13 @@ fn merge_part(
   var tallies = List<Tally>()
   var listed = Map<Size, Halves>()
   for window in first..end {
-    invariant part.is_at(windows, first, window, width)
-    invariant part.has_floors_within(occurrences, plan, 2 * below.highest_floor)
-
     (from, to) = (window * stride, min((window + strides_per_window) * stride, size))
     middle = min(from + strides_per_window * stride / 2, size)
-    prove from == windows.edge(window) == below.windows.edge(2 * window) and from <= middle <= to
-    prove middle == below.windows.edge(2 * window + strides_per_window)
-    prove to == below.windows.edge(2 * window + 2 * strides_per_window)
+
+    // The halves are two windows of the level below.
+    prove from == windows.edge(window) == below.windows.edge(2 * window)
+      and middle == below.windows.edge(2 * window + strides_per_window)
+      and to == below.windows.edge(2 * window + 2 * strides_per_window)
     floors = list_halves(edit listed, below, 2 * window, from, middle, to)
     add_halves(edit tallies, listed, occurrences, from, middle, to)
     part.add(edit tallies, floors, plan)

@@ -119,11 +119,6 @@ proof fn best_runner_leads(
   (from, to) = (blocked.edge(first), blocked.edge(end))
   leaders = if leader.count == 0 { [leader][..0] } else { [leader][..] }
   if leader.count > 0 { tallies_make_cutoff(blocked, leaders, leader, first, end) }
-  prove every id: Size {
-    if blocked.can_lead(id, first, end) {
-      leader.id == id and leader.count == blocked.count(id, first, end) >= 1
-    }
-  }
 
   best_are_leaders(blocked.contest, leaders, leaders, from, to)
 }
